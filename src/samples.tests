@@ -1,6 +1,8 @@
 // A house and an evening that several modules' tests share.
+import ./clues { Sighting }
 import ./house { Door, House }
-import ./scene { Scene }
+import ./scene { Scene, Step }
+import ./telling { Case, Telling }
 
 //  library - hall    - study (cabinet)
 //     |        |         |
@@ -23,4 +25,43 @@ pub fn manor() -> House {
 // The rooms are those of the Colonel, the Duchess, the Vicar and Miss Vane.
 pub fn opening() -> Scene {
   Scene { rooms: [:hall, :kitchen, :conservatory, :gallery], key: :lying(:library) }
+}
+
+// Either the Colonel or the Duchess could have done this one.
+pub fn open_case() -> Case {
+  Case {
+    house: manor(),
+    opening: opening(),
+    clues: [
+      :one_hand,
+      :missing(:jewel),
+      :found(:key, :study),
+      :cobweb(Door { one: :kitchen, other: :gallery }),
+      :rug(:gallery, :hall),
+      :sighting(Sighting { witness: :vicar, time: 2, room: :conservatory, view: :empty(:study) }),
+      :sighting(Sighting { witness: :actress, time: 1, room: :gallery, view: :empty(:hall) }),
+    ],
+  }
+}
+
+pub const colonel_did_it: List<Step> = [
+  :go(:colonel, :library),
+  :pick_up(:colonel, :key),
+  :flash,
+  :go(:colonel, :hall),
+  :go(:actress, :hall),
+  :flash,
+  :go(:colonel, :study),
+  :pick_up(:colonel, :jewel),
+  :leave(:colonel, :key),
+  :flash,
+  :flash,
+  :flash,
+]
+
+// Tells steps that nobody should object to.
+pub fn told(take case: Case, steps: [Step]) -> Telling {
+  var telling = Telling(case)
+  for step in steps { expect telling.tell(step) is none }
+  telling
 }

@@ -1,4 +1,5 @@
 // The kinds of evidence, and when each one clashes with a step of a telling.
+import ./fairness { is_as_seen }
 import ./house { Door, Figure, Guest, Room, Thing }
 import ./scene { Scene, Step, Time, lights_on }
 
@@ -33,6 +34,8 @@ pub fn Beat.is_flash(self, time: Time) -> Bool { @step == :flash and @before.tim
 pub fn Beat.is_last(self) -> Bool { @is_flash(lights_on) }
 
 pub fn Sighting.matches(self, scene: Scene) -> Bool {
+  claim result == is_as_seen(self, scene)
+
   if scene.room_of(@witness) != @room { return false }
 
   match @view {

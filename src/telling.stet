@@ -1,10 +1,11 @@
 // The judge. A Telling holds a case and the steps that nobody has objected to. A case has no
 // solution in it, so an account can only be measured against the house and the clues.
 import ./clues { Beat, Clue }
+import ./fairness { agrees, is_acted_out, is_possible, reaches_the_end }
 import ./house { Guest, House }
 import ./scene { Impossibility, Scene, Step, lights_on }
 
-pub data Case { house: House, opening: Scene, clues: List<Clue> }
+pub data Case { house: House, opening: Scene, clues: List<Clue> } where opening.time == 0
 
 pub type Objection = impossible(Impossibility) | clashes(List<Clue>)
 
@@ -13,6 +14,8 @@ pub type Telling {
   pub readonly beats: List<Beat> = [],
   pub readonly scene: Scene,
 }
+  claim is_acted_out(@case.house, @case.opening, @beats, @scene)
+  claim every clue in @case.clues { agrees(@beats, clue) }
 
 pub fn Telling.new(take case: Case) -> Telling { Telling { scene: case.opening, case } }
 
@@ -22,6 +25,19 @@ pub fn Telling.is_finished(self) -> Bool { @scene.time == lights_on }
 
 // Adds the step, or else leaves the telling as it was and returns the objection.
 pub fn Telling.tell(edit self, step: Step) -> Objection? {
+  spec longer = (old @beats) + [Beat { before: old @scene, step }]
+  spec could_happen = is_possible((old @case).house, old @scene, step)
+
+  claim (result is none) == (could_happen and every clue in @case.clues { agrees(longer, clue) })
+  claim (result is some(:impossible(_))) == not could_happen
+  claim if result is some(:clashes(cited)) {
+    not cited.is_empty()
+      and every clue in cited { @case.clues.has(clue) and not agrees(longer, clue) }
+  }
+
+  claim @case == old @case
+  claim if result is none { @beats == longer } else { self == old self }
+
   if @scene.impossibility(@case.house, step) is some(reason) { return :impossible(reason) }
 
   beat = Beat { before: @scene, step }
@@ -36,6 +52,8 @@ pub fn Telling.tell(edit self, step: Step) -> Objection? {
 // Keeps only the first `count` steps.
 pub fn Telling.back_up(edit self, count: Size) {
   require count < @beats.size
+  claim @case == old @case and @beats == (old @beats)[..count]
+  claim @scene == (old @beats)[count].before
 
   @scene = @beats[count].before
   @beats.truncate(count)
@@ -43,6 +61,14 @@ pub fn Telling.back_up(edit self, count: Size) {
 
 // The guest who confesses: whoever took the jewel, once the whole story is told.
 pub fn Telling.culprit(self) -> Guest? {
+  claim if result is some(guest) {
+    reaches_the_end(@beats) and any beat in @beats { beat.step == :pick_up(guest, :jewel) }
+  }
+
+  claim if reaches_the_end(@beats) and any beat in @beats { beat.step is :pick_up(_, :jewel) } {
+    result is not none
+  }
+
   if not @is_finished() { return none }
 
   theft = try @beats.first_where(beat => beat.step is :pick_up(_, :jewel))

@@ -19,6 +19,16 @@ pub type Telling {
 
 pub fn Telling.new(take case: Case) -> Telling { Telling { scene: case.opening, case } }
 
+// Tells all of the steps, or returns none if one of them draws an objection.
+pub fn Telling.of(take case: Case, steps: [Step]) -> Telling? {
+  var telling = Telling(case)
+  for step in steps {
+    if telling.tell(step) is not none { return none }
+  }
+
+  telling
+}
+
 pub fn Telling.steps(self) -> List<Step> { @beats.map(beat => beat.step) }
 
 pub fn Telling.is_finished(self) -> Bool { @scene.time == lights_on }

@@ -162,8 +162,8 @@ fn gather_evidence(edit rng: Rng, truth: Telling) -> Case? {
   innocents = Guest.all.filter(guest => truth.culprit() != guest)
   var case = Case { ..truth.case, clues: findings(truth) }
   for guest in innocents {
-    while solver.ending_with(Telling(case), guest) is some(steps) {
-      frame_up = Telling.of(case, steps) else panic("the solver's account drew an objection")
+    while solver.ending_with(Telling(copy case), guest) is some(steps) {
+      frame_up = Telling.of(copy case, steps) else panic("the solver's account drew an objection")
       against = offered.filter(clue => not bears_out(frame_up, clue))
       if not add_one(edit rng, edit case.clues, against) { return none }
     }

@@ -1,0 +1,40 @@
+import ./casting { Item }
+import ./samples { manor, opening }
+
+test "the plan shows the doors, and who has what" {
+  var casting = Casting()
+  casting.cast(:salt, :guest(:colonel))
+  casting.cast(:gravy, :room(:library))
+  casting.cast(:olive, :thing(:jewel))
+  now = opening().after(:go(:colonel, :library)).after(:pick_up(:colonel, :key))
+
+  expect draw(manor(), casting, now).join("\n") == """
+    +-------------------------+-------------------------+-------------------------+
+    | LIBRARY                 | HALL                    | STUDY                   |
+    | (gravy boat)                                        * cabinet, with the     |
+    | Colonel (salt)                                        jewel (olive)         |
+    | has key                 |                         |                         |
+    +---------       ---------+---------       ---------+---------       ---------+
+    | KITCHEN                 | GALLERY                 | CONSERVATORY            |
+    | Duchess                   Miss Vane               | Vicar                   |
+    |                         |                         |                         |
+    +-------------------------+-------------------------+-------------------------+
+    """
+}
+
+test "the walls line up, whatever is cast and wherever it is" (
+  choices: List<(Item, Role)>,
+  now: Scene,
+) {
+  var casting = Casting()
+  for (item, role) in choices { casting.cast(item, role) }
+  casting.lay_table()
+  expect draw(manor(), casting, now).all(line => line.size == 79)
+}
+
+test "the longest label fits its room" {
+  var casting = Casting()
+  casting.cast(:bread, :thing(:jewel))
+  now = Scene { ..opening(), jewel: :pocket(:duchess) }
+  expect draw(manor(), casting, now).all(line => line.size == 79)
+}

@@ -1,0 +1,74 @@
+fn heard(line: Str) -> List<Sentence> { read(vocabulary.words_of(line)) }
+
+fn deed(who: Item?, verb: Verb, object: Item?, place: Item? = none) -> Sentence {
+  :deed(Deed {
+    who: who.map(item => Name.item(item)),
+    verb,
+    object: object.map(item => Name.item(item)),
+    place: place.map(item => Name.item(item)),
+  })
+}
+
+test "casting can be said either way round" {
+  line = each("salt is colonel", "Colonel Blunt is the salt cellar.", "salt = Blunt")
+  expect heard(line) == [:cast(:salt, :guest(:colonel))]
+  expect heard("Cast the salt as the colonel and the gravy boat as the library")
+    == [:cast(:salt, :guest(:colonel)), :cast(:gravy, :room(:library))]
+}
+
+test "a move can be plain or flowery" {
+  line = each(
+    "salt to tureen",
+    "move the salt to the soup tureen",
+    "Meanwhile, the wretched salt crept stealthily into the soup!",
+  )
+
+  expect heard(line) == [deed(:salt, :go, :tureen)]
+}
+
+test "a place that's mentioned is kept, to be checked" {
+  expect heard("salt goes from the gravy boat to the tureen") == [deed(:salt, :go, :tureen, :gravy)]
+  expect heard("salt hides the olive in the tureen") == [deed(:salt, :leave, :olive, :tureen)]
+  expect heard("the salt is in the library")
+    == [:deed(Deed { who: :item(:salt), verb: :stay, place: :role(:room(:library)) })]
+}
+
+test "clauses share their subjects and objects" {
+  expect heard("salt takes the olive, goes to the tureen")
+    == [deed(:salt, :pick_up, :olive), deed(:salt, :go, :tureen)]
+  expect heard("salt picks up the olive, goes to the hall and drops it")[2]
+    == deed(:salt, :leave, :olive)
+  expect heard("salt drops the olive and the spoon")[1] == deed(:salt, :leave, :teaspoon)
+  expect heard("the pepper pot and the salt go to the tureen")
+    == [deed(:pepper, :go, :tureen), deed(:salt, :go, :tureen)]
+  expect heard("she takes the olive from the cabinet") == [deed(none, :pick_up, :olive)]
+}
+
+test "time passes by flashes" {
+  expect heard("Lightning flashes! flash") == [:flash, :flash]
+  expect heard("the second flash; flash 3; before the fourth flash")
+    == [:until(2), :until(3), :until(3)]
+  expect heard("the lights go out, the lights come on") == [:until(0), :until(5)]
+}
+
+test "what might be misread isn't guessed at" {
+  line = each(
+    "slat goes to the tureen",
+    "salt doesn't go to the tureen",
+    "salt goes from the tureen",
+    "salt goes to the tureen with the pepper",
+    "salt puts the olive back in the cabinet",
+    "salt is pepper",
+    "salt",
+    "salt and flash",
+    "drop it",
+    "flash 6",
+    "salt to tureen, flsh",
+  )
+
+  expect heard(line) fails Unclear { .. }
+}
+
+test "no line makes it panic" (line: Text) {
+  _ = heard(line) catch _ { [] }
+}

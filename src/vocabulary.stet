@@ -1,0 +1,105 @@
+// The words that the player's speech is made of.
+import ./casting { Item, Role }
+import ./house { Guest, Room }
+
+pub type Name = item(Item) | role(Role)
+pub type Verb = go | pick_up | leave | stay | unlock
+pub type Preposition = to | into | within | from
+
+pub type Word =
+  | name(Name)
+  | verb(Verb)
+  | preposition(Preposition)
+  | equals
+  | it
+  | cabinet
+  | negation
+  | filler
+  | unknown
+
+// Splits a line into lower-case words. Punctuation that ends a clause becomes a word of its own,
+// the comma, and no other character is kept. So the words are safe to print.
+pub fn words_of(line: [u8]) -> List<Text> {
+  var spaced = ""
+  for byte in line {
+    match byte {
+      'a'..='z' | 'A'..='Z' | '0'..='9' => spaced.push(byte.lower_ascii())
+      ',' | ';' | '.' | '!' | ':' => spaced += " , "
+      '=' => spaced += " is "
+      else => spaced += " "
+    }
+  }
+
+  spaced.words().map(word => "{word}")
+}
+
+table alias(word: Str) -> Name? {
+  "boat"            => :item(:gravy)
+  "soup"            => :item(:tureen)
+  "spoon"           => :item(:teaspoon)
+  "basket"          => :item(:bread)
+  "pepperpot"       => :item(:pepper)
+  "cheeseboard"     => :item(:cheese)
+  "blunt"           => :role(:guest(:colonel))
+  "miss" or "vane"  => :role(:guest(:actress))
+  "key"             => :role(:thing(:key))
+  "jewel" or "ruby" => :role(:thing(:jewel))
+  else              => none
+}
+
+fn name_for(word: Str) -> Name? {
+  if Item.from_name(word) is some(item) { return :item(item) }
+  if Guest.from_name(word) is some(guest) { return :role(:guest(guest)) }
+  if Room.from_name(word) is some(room) { return :role(:room(room)) }
+
+  alias(word)
+}
+
+const verbs: List<(Verb, Text)> = [
+  (:go, "go goes went move moves moved walk walks walked creep creeps crept slip slips slipped"),
+  (:go, "sneak sneaks sneaked enter enters entered run runs ran return returns returned"),
+  (:go, "slide slides slid grope gropes groped hurry hurries hurried tiptoe tiptoes tiptoed"),
+  (
+    :pick_up,
+    "take takes took pick picks picked grab grabs grabbed steal steals stole get gets got",
+  ),
+  (:pick_up, "pocket pockets pocketed snatch snatches snatched"),
+  (:leave, "leave leaves left drop drops dropped hide hides hid put puts stash stashes stashed"),
+  (:stay, "stay stays stayed wait waits waited remain remains remained"),
+  (:unlock, "unlock unlocks unlocked open opens opened"),
+]
+
+pub fn meaning(word: Str) -> Word {
+  if name_for(word) is some(name) { return :name(name) }
+
+  for (verb, forms) in verbs {
+    if forms.words().has(word) { return :verb(verb) }
+  }
+
+  match word {
+    "to" => :preposition(:to)
+    "into" => :preposition(:into)
+    "in" | "inside" | "at" => :preposition(:within)
+    "from" | "out" => :preposition(:from)
+    "is" | "was" | "as" | "be" | "plays" | "represents" | "stands" => :equals
+    "it" => :it
+    "cabinet" => :cabinet
+    // The "t" is what's left of "doesn't".
+    "not" | "never" | "t" | "doesnt" | "didnt" | "nobody" => :negation
+    "the" | "a" | "he" | "she" | "next" | "now" | "meanwhile" | "also" | "so" | "but" => :filler
+    else => if word.ends_with("ly") { :filler } else { :unknown }
+  }
+}
+
+expect words_of("Salt=Colonel; \u{1b}[0m é!") == ["salt", "is", "colonel", ",", "0m", ","]
+
+test "every item, guest and room answers to the name that's printed for it" {
+  for item in Item.all {
+    expect item.title.words().filter_map(name_for).first() == :item(item)
+  }
+
+  for room in Room.all { expect name_for(room.title) == :role(:room(room)) }
+  for guest in Guest.all {
+    expect words_of(guest.title).filter_map(word => name_for(word)).first() == :role(:guest(guest))
+  }
+}

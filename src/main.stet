@@ -1,6 +1,6 @@
 import cli
-import ./casting { Casting }
-import ./evidence
+import io
+import ./game { Game }
 import ./mystery
 import ./page { Page }
 
@@ -19,9 +19,9 @@ fn main() -> u8 {
   options = cli.read<Options>("pepper-pot") catch e { return cli.report(e) }
   number = options.number else (1 + Random.below(99_999))
 
-  var page = Page {}
-  page.say("THE PEPPER POT DID IT: case {number}")
-  evidence.write(edit page, mystery.generate(number).case, Casting())
-  print(page)
+  var game = Game(mystery.generate(number).case), input = io.stdin()
+  print(game.opening(number))
+  while not game.is_over and input.read_line() is some(line) { print(game.respond(line)) }
+
   0
 }

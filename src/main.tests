@@ -15,3 +15,13 @@ test "a case opens with its evidence, and its number brings it back" with scenar
 test "a case has to be a number" with scenarios {
   with_tool(() => { expect run_command("seven").exit_code == 2 })
 }
+
+test "the game answers each line until the player quits" with scenarios {
+  with_tool(() => {
+    result = run_command("3", input: "\nsalt is colonel\r\nquit\nhelp\n")
+    expect result.exit_code == 0 and result.stderr == ""
+    expect result.stdout.ends_with(
+      "The salt is Colonel Blunt.\n\nYou sit down. Somebody at the table breathes out.\n\n"
+    )
+  })
+}

@@ -117,12 +117,10 @@ pub fn read(words: [Text]) -> List<Sentence> {
     meanings.dedup()  // "Colonel Blunt" is one name.
     if meanings.has(:negation) { fail unclear }
 
-    names = mentions(meanings)
-    is_bare = meanings.all(word => word is :name(_) | :unknown)
     var sentence: Sentence? = none
     if has_any(clause.words, "flash flashes flashed lightning lights") {
-      if names.is_empty() { sentence = read_time(clause.words) }
-    } else if is_bare and names[..] is [(_, name)] and meanings[0] != :unknown {
+      if mentions(meanings).is_empty() { sentence = read_time(clause.words) }
+    } else if meanings[..] is [:name(name)] {
       if clause.follows_and and previous is some(deed) and deed.verb is :pick_up | :leave {
         sentence = :deed(Deed { ..deed, object: name })
       } else {

@@ -61,6 +61,7 @@ test "what might be misread isn't guessed at" {
     "salt is pepper",
     "salt",
     "salt and flash",
+    "salt sings and pepper goes to the tureen",
     "drop it",
     "flash 6",
     "salt to tureen, flsh",

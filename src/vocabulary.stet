@@ -87,6 +87,8 @@ pub fn meaning(word: Str) -> Word {
     // The "t" is what's left of "doesn't".
     "not" | "never" | "t" | "doesnt" | "didnt" | "nobody" => :negation
     "the" | "a" | "he" | "she" | "next" | "now" | "meanwhile" | "also" | "so" | "but" => :filler
+    // These only finish an item's name.
+    "pot" | "cellar" | "dish" | "bowl" | "board" | "lump" | "ring" => :filler
     else => if word.ends_with("ly") { :filler } else { :unknown }
   }
 }

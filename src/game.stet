@@ -1,0 +1,224 @@
+// One dinner party. It takes the player's lines, and returns the lines to print.
+import ./casting { Casting, Item, Role }
+import ./dialogue
+import ./evidence
+import ./house { Guest, Room, Thing }
+import ./page { Page, capitalized, listed }
+import ./plan
+import ./scene { Step, Time }
+import ./speech { Deed, Sentence, Unclear }
+import ./staging { role_name }
+import ./telling { Case, Telling }
+import ./vocabulary { Name }
+
+pub type Game { telling: Telling, casting: Casting, pub readonly is_over: Bool = false }
+
+// Why the rest of a line isn't acted out. Guests object to the story. The butler only speaks up,
+// quietly, when it isn't clear what the story is.
+type Halt = interrupted | butler(Text)
+
+pub fn Game.new(take case: Case) -> Game { Game { telling: Telling(case), casting: Casting() } }
+
+fn Game.role_named(self, name: Name) -> Role {
+  match name {
+    :role(role) => role
+    :item(item) => @casting.role_of(item)
+      else fail Halt.butler("The {item.title} doesn't stand for anything yet.")
+  }
+}
+
+fn Game.miscast(self, name: Name, wanted: Str) -> Halt {
+  role = role_name(@role_named(name))
+  :butler(match name {
+    :item(item) => "The {item.title} is {role} at present, which is hardly {wanted}."
+    :role(_) => "{capitalized(role)} is hardly {wanted}."
+  })
+}
+
+fn Game.guest_named(self, name: Name?) -> Guest {
+  some(who) = name else {
+    last = @telling.beats.last_where(beat => beat.step != :flash)
+    return last?.step.actor() else fail Halt.butler("Who does, if I may ask?")
+  }
+
+  :guest(guest) = @role_named(who) else fail @miscast(who, "a guest")
+  guest
+}
+
+fn Game.room_named(self, name: Name) -> Room {
+  :room(room) = @role_named(name) else fail @miscast(name, "a room")
+  room
+}
+
+fn Game.thing_named(self, name: Name) -> Thing {
+  :thing(thing) = @role_named(name) else fail @miscast(name, "a thing to carry about")
+  thing
+}
+
+// The step that a deed comes to, or none if it changes nothing.
+fn Game.step_for(self, deed: Deed) -> Step? {
+  guest = @guest_named(deed.who)
+  here = @telling.scene.room_of(guest)
+  if deed.place is some(place) and @room_named(place) != here {
+    fail Halt.butler("As you've told it so far, {guest.title} is in the {here.title}.")
+  }
+
+  object = try deed.object
+  match deed.verb {
+    :go => :go(guest, @room_named(object))
+    :pick_up => :pick_up(guest, @thing_named(object))
+    :leave => :leave(guest, @thing_named(object))
+    :stay | :unlock => none
+  }
+}
+
+fn Game.cast(edit self, edit page: Page, item: Item, role: Role) {
+  var news = "The {item.title} is {role_name(role)}"
+  if @casting.role_of(item) is some(former) and former != role {
+    news += ", and is no longer {role_name(former)}"
+  }
+
+  if @casting.item_for(role) is some(other) and other != item {
+    news += ". The {other.title} goes back to being itself"
+  }
+
+  @casting.cast(item, role)
+  page.say("{news}.")
+}
+
+// Acts out the step, unless somebody objects.
+fn Game.act(edit self, edit page: Page, step: Step) {
+  if staging.roles_in(step).first_where(role => @casting.item_for(role) is none) is some(role) {
+    example = "the {@casting.suggestion(role).title} is {role_name(role)}"
+    fail Halt.butler("Nothing on the table stands for {role_name(role)}. Perhaps '{example}'?")
+  }
+
+  time = @telling.scene.time
+  gesture = staging.on_the_table(step, time, @casting)
+  if @telling.tell(step) is some(objection) {
+    page.item("     ", "{gesture.trim_suffix(".")}, but...")
+    dialogue.interrupt(edit page, @telling, step, objection)
+    fail Halt.interrupted
+  }
+
+  page.numbered(@telling.beats.size, "{gesture} {staging.in_the_house(step, time)}")
+}
+
+fn Game.wait_until(edit self, edit page: Page, time: Time) {
+  if time < @telling.scene.time { fail Halt.butler("That moment has passed.") }
+
+  while @telling.scene.time < time { @act(edit page, :flash) }
+}
+
+fn Game.perform(edit self, edit page: Page, sentence: Sentence) {
+  match sentence {
+    :cast(item, role) => @cast(edit page, item, role)
+    :flash => @act(edit page, :flash)
+    :until(time) => @wait_until(edit page, time)
+    :deed(deed) => match @step_for(deed) {
+      some(step) => @act(edit page, step)
+      none if deed.verb == :unlock => page.item("     ", "(Just say who takes the jewel.)")
+      none => page.item("     ", "{capitalized(@guest_named(deed.who).title)} stays put.")
+    }
+  }
+}
+
+fn Game.narrate(edit self, edit page: Page, words: [Text]) {
+  sentences = speech.read(words) catch Unclear(unclear) {
+    fail Halt.butler("I didn't quite follow '{unclear.clause}'. You may say 'help'.")
+  }
+
+  for sentence in sentences {
+    if not @telling.is_finished() { @perform(edit page, sentence) }
+  }
+}
+
+fn Game.draw_table(self, edit page: Page) {
+  page.gap()
+  page.lines += plan.draw(@telling.case.house, @casting, @telling.scene)
+}
+
+fn Game.say_when(self, edit page: Page) {
+  page.paragraph(
+    "[Step {@telling.beats.size + 1} comes next, {staging.spell(@telling.scene.time)}.]"
+  )
+}
+
+fn Game.list_items(self, edit page: Page) {
+  page.paragraph("ON THE TABLE")
+  for item in Item.all {
+    role = @casting.role_of(item).map(role => role_name(role)) else "-"
+    page.lines.push("  {item.title.pad_end(14)}{role}")
+  }
+}
+
+const help: [u8] = embed "help.txt"
+
+fn Game.obey(edit self, edit page: Page, words: [Text]) {
+  match words.map(word => word[..]).filter(word => word != "the")[..] {
+    ["help"] => page.lines += help.utf8_lossy().lines().map(line => "{line}")
+    ["evidence" | "clues"] => evidence.write(edit page, @telling.case, @casting)
+    ["table" | "look" | "map"] => @draw_table(edit page)
+    ["cast" | "items"] => @list_items(edit page)
+    ["lay" | "set", "table"] => {
+      @casting.lay_table()
+      page.say("The butler finds something to stand for everything else.")
+      @draw_table(edit page)
+    }
+    ["quit" | "exit"] => {
+      page.say("You sit down. Somebody at the table breathes out.")
+      @is_over = true
+    }
+    else => @narrate(edit page, words)
+  }
+}
+
+pub fn Game.opening(self, number: Int) -> Page {
+  var page = Page {}
+  page.say("THE PEPPER POT DID IT: case {number}")
+  page.paragraph(
+    "Last night, in the storm, the lights failed at Harbottle Court. When they came on again, "
+      + "the Harbottle ruby was gone from its cabinet. Tonight the four guests are at dinner, and you, "
+      + "the celebrated detective, have been over your notes."
+  )
+  evidence.write(edit page, @telling.case, @casting)
+
+  page.paragraph(
+    "You rise, and tap your glass. Within reach are the {listed(Item.all.map(item => "{item.title}"))}."
+  )
+  page.paragraph(
+    "Begin with, say, 'the salt is the colonel and the gravy boat is the library', or have the "
+      + "butler 'lay the table'. Then tell them who went where, and say 'flash' for the lightning. "
+      + "'help' has the rest."
+  )
+  page.gap()
+  page
+}
+
+pub fn Game.respond(edit self, line: [u8]) -> Page {
+  var page = Page {}
+  if line.trim().is_empty() { return page }
+
+  words = vocabulary.words_of(line)
+  (count, time) = (@telling.beats.size, @telling.scene.time)
+  var was_interrupted = false
+  @obey(edit page, if words.last() == "," { words[..words.size - 1] } else { words }) catch halt {
+    match halt {
+      :interrupted => was_interrupted = true
+      :butler(remark) => page.paragraph("The butler bends to your ear. \"{remark}\"")
+    }
+  }
+
+  if was_interrupted { page.paragraph("You take that step back.") }
+  if @telling.scene.time != time { @draw_table(edit page) }
+
+  if @telling.culprit() is some(culprit) {
+    dialogue.confess(edit page, @telling, @casting, culprit)
+    @is_over = true
+  } else if was_interrupted or @telling.beats.size != count {
+    @say_when(edit page)
+  }
+
+  page.gap()
+  page
+}

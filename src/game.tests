@@ -1,0 +1,78 @@
+import ./samples { colonel_did_it, open_case }
+
+// The reply to a line, without its line breaks.
+fn Game.hear(edit self, line: Str) -> Text {
+  @respond(line).lines.join(" ").words().list().join(" ")
+}
+
+fn laid_table() -> Game {
+  var game = Game(open_case())
+  _ = game.respond("Lay the table.")
+  game
+}
+
+const speech_for_the_colonel = [
+  "The salt goes to the gravy boat and takes the teaspoon. Flash!",
+  "the salt and the mustard go to the tureen, flash",
+  "salt to butter dish",
+  "He unlocks the cabinet, takes the olive and drops the teaspoon",
+]
+
+test "a whole speech ends in a confession" {
+  var game = laid_table()
+  for line in speech_for_the_colonel { _ = game.respond(line) }
+  expect not game.is_over
+
+  expect game.hear("the lights come on, flash").ends_with("THE SALT DID IT.")
+  expect game.is_over and game.telling.steps() == colonel_did_it
+}
+
+test "a step is acted out on the table and in the house" {
+  var game = Game(open_case())
+  expect game.hear("cast the salt as the colonel and the gravy boat as the library")
+    == "The salt is Colonel Blunt. The gravy boat is the library."
+  expect game.hear(each("salt goes to gravy boat", "the colonel goes to the library"))
+    == "1. You slide the salt over to the gravy boat. Colonel Blunt blunders into the library. "
+      + "[Step 2 comes next, in the dark before the first flash.]"
+}
+
+test "an interruption stops the line there" {
+  var game = laid_table()
+  reply = game.hear("salt to gravy boat, pepper to cheese board, vinegar to butter dish")
+  expect reply.contains("Clue 4. A cobweb") and reply.contains("You take that step back.")
+  expect game.telling.steps() == [:go(:colonel, :library)]
+}
+
+test "casting an item again changes what it means from then on, and not before" {
+  var game = laid_table()
+  _ = game.respond("salt to gravy boat")
+  expect game.hear("salt is the duchess")
+    == "The salt is the Duchess, and is no longer Colonel Blunt. "
+      + "The pepper pot goes back to being itself."
+
+  _ = game.respond("salt to gravy boat")
+  expect game.telling.steps() == [:go(:colonel, :library), :go(:duchess, :library)]
+  expect game.hear("colonel takes key").contains("Nothing on the table stands for Colonel Blunt.")
+}
+
+test "the butler asks about what isn't clear, and nothing happens" {
+  (line, remark) = each(
+    ("sugar goes to the tureen", "The sugar lump doesn't stand for anything yet."),
+    (
+      "gravy boat goes to the tureen",
+      "The gravy boat is the library at present, which is hardly a guest.",
+    ),
+    ("salt goes to the vicar", "The Vicar is hardly a room."),
+    ("salt takes the hall", "The hall is hardly a thing to carry about."),
+    ("he goes to the study", "Who does, if I may ask?"),
+    (
+      "salt goes from the gallery to the study",
+      "As you've told it so far, Colonel Blunt is in the hall.",
+    ),
+    ("salt to study, salt sings", "I didn't quite follow 'salt sings'. You may say 'help'."),
+  )
+
+  var game = laid_table()
+  expect game.hear(line) == "The butler bends to your ear. \"{remark}\""
+  expect game.telling.beats.is_empty()
+}

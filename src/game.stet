@@ -1,4 +1,6 @@
 // One dinner party. It takes the player's lines, and returns the lines to print.
+part retelling
+
 import ./casting { Casting, Item, Role }
 import ./dialogue
 import ./evidence
@@ -11,7 +13,13 @@ import ./staging { role_name }
 import ./telling { Case, Telling }
 import ./vocabulary { Name }
 
-pub type Game { telling: Telling, casting: Casting, pub readonly is_over: Bool = false }
+pub type Game {
+  telling: Telling,
+  casting: Casting,
+  // Steps that the player has backed up over, and may want again. The next one is last.
+  set_aside: List<Step> = [],
+  pub readonly is_over: Bool = false,
+}
 
 // Why the rest of a line isn't acted out. Guests object to the story. The butler only speaks up,
 // quietly, when it isn't clear what the story is.
@@ -101,11 +109,14 @@ fn Game.act(edit self, edit page: Page, step: Step) {
     fail Halt.interrupted
   }
 
+  if @set_aside.last() == step { _ = @set_aside.pop() }
   page.numbered(@telling.beats.size, "{gesture} {staging.in_the_house(step, time)}")
 }
 
 fn Game.wait_until(edit self, edit page: Page, time: Time) {
-  if time < @telling.scene.time { fail Halt.butler("That moment has passed.") }
+  if time < @telling.scene.time {
+    fail Halt.butler("That moment has passed, unless you go 'back'.")
+  }
 
   while @telling.scene.time < time { @act(edit page, :flash) }
 }
@@ -123,11 +134,14 @@ fn Game.perform(edit self, edit page: Page, sentence: Sentence) {
   }
 }
 
-fn Game.narrate(edit self, edit page: Page, words: [Text]) {
-  sentences = speech.read(words) catch Unclear(unclear) {
-    fail Halt.butler("I didn't quite follow '{unclear.clause}'. You may say 'help'.")
+fn understood(words: [Text]) -> List<Sentence> {
+  speech.read(words) catch Unclear(unclear) {
+    what = if unclear.clause.is_empty() { "that" } else { "'{unclear.clause}'" }
+    fail Halt.butler("I didn't quite follow {what}. You may say 'help'.")
   }
+}
 
+fn Game.narrate(edit self, edit page: Page, sentences: [Sentence]) {
   for sentence in sentences {
     if not @telling.is_finished() { @perform(edit page, sentence) }
   }
@@ -139,9 +153,12 @@ fn Game.draw_table(self, edit page: Page) {
 }
 
 fn Game.say_when(self, edit page: Page) {
-  page.paragraph(
-    "[Step {@telling.beats.size + 1} comes next, {staging.spell(@telling.scene.time)}.]"
-  )
+  var note = "Step {@telling.beats.size + 1} comes next, {staging.spell(@telling.scene.time)}."
+  if not @set_aside.is_empty() {
+    note += " Set aside: {@set_aside.size.with_noun("step", "steps")}, to 'go on' with or 'skip'."
+  }
+
+  page.paragraph("[{note}]")
 }
 
 fn Game.list_items(self, edit page: Page) {
@@ -155,7 +172,7 @@ fn Game.list_items(self, edit page: Page) {
 const help: [u8] = embed "help.txt"
 
 fn Game.obey(edit self, edit page: Page, words: [Text]) {
-  match words.map(word => word[..]).filter(word => word != "the")[..] {
+  match words.map(word => word[..]).filter(word => word is not "the" | "step" | "steps")[..] {
     ["help"] => page.lines += help.utf8_lossy().lines().map(line => "{line}")
     ["evidence" | "clues"] => evidence.write(edit page, @telling.case, @casting)
     ["table" | "look" | "map"] => @draw_table(edit page)
@@ -165,11 +182,24 @@ fn Game.obey(edit self, edit page: Page, words: [Text]) {
       page.say("The butler finds something to stand for everything else.")
       @draw_table(edit page)
     }
+    ["story"] => @recap(edit page)
+    ["back" | "undo"] | ["back", "up"] => @back_by(edit page, "1")
+    ["back", count] | ["back", "up", count] => @back_by(edit page, count)
+    ["back", "to", number] | ["back", "up", "to", number] =>
+      @back_to(edit page, @step_index(number))
+    ["go", "on"] => @go_on(edit page)
+    ["skip"] => @skip(edit page, 1)
+    ["skip", "all"] => @skip(edit page, @set_aside.size)
+    ["strike", number] => @retell(edit page, @step_index(number), [])
+    ["retell", number, ..] => {
+      at = words.find_where(word => word == number) else panic("the number is one of the words")
+      @retell(edit page, @step_index(number), understood(words[at + 1..]))
+    }
     ["quit" | "exit"] => {
       page.say("You sit down. Somebody at the table breathes out.")
       @is_over = true
     }
-    else => @narrate(edit page, words)
+    else => @narrate(edit page, understood(words))
   }
 }
 
@@ -200,7 +230,7 @@ pub fn Game.respond(edit self, line: [u8]) -> Page {
   if line.trim().is_empty() { return page }
 
   words = vocabulary.words_of(line)
-  (count, time) = (@telling.beats.size, @telling.scene.time)
+  (count, time, aside) = (@telling.beats.size, @telling.scene.time, @set_aside.size)
   var was_interrupted = false
   @obey(edit page, if words.last() == "," { words[..words.size - 1] } else { words }) catch halt {
     match halt {
@@ -215,7 +245,7 @@ pub fn Game.respond(edit self, line: [u8]) -> Page {
   if @telling.culprit() is some(culprit) {
     dialogue.confess(edit page, @telling, @casting, culprit)
     @is_over = true
-  } else if was_interrupted or @telling.beats.size != count {
+  } else if was_interrupted or @telling.beats.size != count or @set_aside.size != aside {
     @say_when(edit page)
   }
 

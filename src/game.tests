@@ -76,3 +76,68 @@ test "the butler asks about what isn't clear, and nothing happens" {
   expect game.hear(line) == "The butler bends to your ear. \"{remark}\""
   expect game.telling.beats.is_empty()
 }
+
+// Nine steps in, with only the last three flashes to come.
+fn nearly_done() -> Game {
+  var game = laid_table()
+  for line in speech_for_the_colonel { _ = game.respond(line) }
+  game
+}
+
+test "the player can back up, and then go on" {
+  (line, count) = each(("back", 8), ("back up 3 steps", 6), ("back to step 4", 3), ("back to 1", 0))
+  var game = nearly_done()
+  _ = game.respond(line)
+  expect game.telling == samples.told(open_case(), colonel_did_it[..count])
+
+  _ = game.respond("go on")
+  expect game == nearly_done()
+}
+
+test "a step can be put in, and one that's said again isn't told twice" {
+  var game = nearly_done()
+  _ = game.respond("back 2")
+  _ = game.respond("vinegar goes to the butter dish, salt takes the olive")
+  expect game.hear("story").ends_with(
+    "8. The Vicar tiptoes into the study. 9. Colonel Blunt takes the jewel. "
+      + "SET ASIDE 10. Colonel Blunt leaves the key."
+  )
+}
+
+test "one step can be retold, and the rest follows" {
+  var game = nearly_done(), expected = copy colonel_did_it[..9]
+  _ = game.respond("retell 5: pepper goes to the gravy boat")
+  expected[4] = :go(:duchess, :library)
+  expect game.telling.steps() == expected and game.set_aside.is_empty()
+}
+
+test "a retelling that won't do leaves the story alone" {
+  var game = nearly_done()
+  _ = game.respond(
+    each(
+      "retell 5 pepper goes to the cheese board",
+      "retell 5 sugar goes to the hall",
+      "retell 5",
+      "retell 10 flash",
+      "strike 0",
+      "back 10",
+      "back to 99999999999999999999",
+      "go on",
+      "skip",
+    )
+  )
+
+  expect game == nearly_done()
+}
+
+test "when a change spoils a later step, the story stops there and keeps the rest" {
+  var game = nearly_done()
+  expect game.hear("strike 2").contains("I can't open a locked cabinet.")
+  expect game.telling.beats.size == 6
+  expect game.set_aside == [:leave(:colonel, :key), :pick_up(:colonel, :jewel)]
+
+  _ = game.respond("skip")
+  expect game.set_aside == [:leave(:colonel, :key)]
+  _ = game.respond("skip all")
+  expect game.set_aside.is_empty()
+}

@@ -1,5 +1,5 @@
 // One dinner party. It takes the player's lines, and returns the lines to print.
-part retelling
+part hints, retelling
 
 import ./casting { Casting, Item, Role }
 import ./dialogue
@@ -8,6 +8,7 @@ import ./house { Guest, Room, Thing }
 import ./page { Page, capitalized, listed }
 import ./plan
 import ./scene { Step, Time }
+import ./solver
 import ./speech { Deed, Sentence, Unclear }
 import ./staging { role_name }
 import ./telling { Case, Telling }
@@ -24,6 +25,10 @@ pub type Game {
 // Why the rest of a line isn't acted out. Guests object to the story. The butler only speaks up,
 // quietly, when it isn't clear what the story is.
 type Halt = interrupted | butler(Text)
+
+fn whisper(edit page: Page, remark: Str) {
+  page.paragraph("The butler bends to your ear. \"{remark}\"")
+}
 
 pub fn Game.new(take case: Case) -> Game { Game { telling: Telling(case), casting: Casting() } }
 
@@ -134,9 +139,16 @@ fn Game.perform(edit self, edit page: Page, sentence: Sentence) {
   }
 }
 
+const longest_quotation = 60  // One word of that length still fits on a line.
+
 fn understood(words: [Text]) -> List<Sentence> {
   speech.read(words) catch Unclear(unclear) {
-    what = if unclear.clause.is_empty() { "that" } else { "'{unclear.clause}'" }
+    what = if unclear.clause.is_empty() or unclear.clause.size > longest_quotation {
+      "that"
+    } else {
+      "'{unclear.clause}'"
+    }
+
     fail Halt.butler("I didn't quite follow {what}. You may say 'help'.")
   }
 }
@@ -182,6 +194,8 @@ fn Game.obey(edit self, edit page: Page, words: [Text]) {
       page.say("The butler finds something to stand for everything else.")
       @draw_table(edit page)
     }
+    ["check"] => @advise(edit page, gives_step: false)
+    ["hint"] => @advise(edit page, gives_step: true)
     ["story"] => @recap(edit page)
     ["back" | "undo"] | ["back", "up"] => @back_by(edit page, "1")
     ["back", count] | ["back", "up", count] => @back_by(edit page, count)
@@ -235,7 +249,7 @@ pub fn Game.respond(edit self, line: [u8]) -> Page {
   @obey(edit page, if words.last() == "," { words[..words.size - 1] } else { words }) catch halt {
     match halt {
       :interrupted => was_interrupted = true
-      :butler(remark) => page.paragraph("The butler bends to your ear. \"{remark}\"")
+      :butler(remark) => whisper(edit page, remark)
     }
   }
 

@@ -1,3 +1,4 @@
+import ./mystery
 import ./samples { colonel_did_it, open_case }
 
 // The reply to a line, without its line breaks.
@@ -55,6 +56,8 @@ test "casting an item again changes what it means from then on, and not before" 
   expect game.hear("colonel takes key").contains("Nothing on the table stands for Colonel Blunt.")
 }
 
+const one_long_word = "a".repeat(77)
+
 test "the butler asks about what isn't clear, and nothing happens" {
   (line, remark) = each(
     ("sugar goes to the tureen", "The sugar lump doesn't stand for anything yet."),
@@ -64,6 +67,7 @@ test "the butler asks about what isn't clear, and nothing happens" {
     ),
     ("salt goes to the vicar", "The Vicar is hardly a room."),
     ("salt takes the hall", "The hall is hardly a thing to carry about."),
+    (one_long_word[..], "I didn't quite follow that. You may say 'help'."),
     ("he goes to the study", "Who does, if I may ask?"),
     (
       "salt goes from the gallery to the study",
@@ -140,4 +144,72 @@ test "when a change spoils a later step, the story stops there and keeps the res
   expect game.set_aside == [:leave(:colonel, :key)]
   _ = game.respond("skip all")
   expect game.set_aside.is_empty()
+}
+
+test "the butler says where the story went wrong, and otherwise gives nothing away" {
+  var game = nearly_done()
+  expect game.hear("check").ends_with(`"It could all have happened just as you say, so far."`)
+
+  _ = game.respond("back to 7")
+  _ = game.respond("salt goes to the gravy boat, flash, flash, vinegar goes to the butter dish")
+  expect game.hear(each("check", "hint")).contains("'back to 9'")
+}
+
+// Does what the butler suggests until somebody confesses.
+fn Game.follow_hints(edit self) {
+  _ = @respond("lay the table")
+  for _ in 0..40 {
+    if @is_over { return }
+
+    advice = @hear("hint")
+    expect not @hear(advice.split('\'').get(1) else panic("no advice")).contains("step back")
+  }
+
+  panic("the hints go round in circles")
+}
+
+test "hints lead to the real thief" {
+  mystery.Mystery { case, truth } = mystery.generate(each(41..=60))
+  var game = Game(case)
+  game.follow_hints()
+  expect game.telling.culprit() == truth.culprit()
+}
+
+type Few = Int where 1 <= it <= 6
+
+type Move =
+  | say(Step)
+  | cast(Item, Role)
+  | back(Few)
+  | retell(Few, Step)
+  | strike(Few)
+  | go_on
+  | skip
+  | story
+  | lights
+  | gibberish(Text)
+
+test "whatever the player does, the lines fit and the case can still be won" (moves: List<Move>) {
+  var game = nearly_done()
+  for move in moves {
+    if game.is_over { return }
+
+    page = game.respond(match move {
+      :say(step) => staging.as_spoken(step)
+      :cast(item, role) => "{item.title} is {role_name(role)}"
+      :back(count) => "back {count}"
+      :retell(number, step) => "retell {number} {staging.as_spoken(step)}"
+      :strike(number) => "strike {number}"
+      :go_on => "go on"
+      :skip => "skip"
+      :story => "story"
+      :lights => "lights"
+      :gibberish(text) => text
+    })
+
+    expect page.lines.all(line => line.size <= 79 and line.bytes.all(byte => ' ' <= byte <= '~'))
+    expect Telling.of(open_case(), game.telling.steps()) == game.telling
+  }
+
+  game.follow_hints()
 }

@@ -22,4 +22,6 @@ LOOKING
   evidence                           the house, the rules and the clues
   table                              where you have everyone now
   cast                               what stands for what
+  check                              whether your story can still come right
+  hint                               a next step, which may give the game away
   quit

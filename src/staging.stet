@@ -40,6 +40,16 @@ pub fn in_the_house(step: Step, time: Time) -> Text {
   })
 }
 
+// How the player could say the step.
+pub fn as_spoken(step: Step) -> Text {
+  match step {
+    :go(guest, room) => "{guest.title} goes to the {room.title}"
+    :pick_up(guest, thing) => "{guest.title} takes the {thing}"
+    :leave(guest, thing) => "{guest.title} drops the {thing}"
+    :flash => "flash"
+  }
+}
+
 // What the player's hands do, for a step whose roles are all cast.
 pub fn on_the_table(step: Step, time: Time, casting: Casting) -> Text {
   props = roles_in(step).map(role => (casting.item_for(role) else panic("a role isn't cast")).title)

@@ -4,7 +4,7 @@ part hints, retelling
 import ./casting { Casting, Item, Role }
 import ./dialogue
 import ./evidence
-import ./house { Guest, Room, Thing }
+import ./house { Figure, Guest, Room, Thing }
 import ./page { Page, capitalized, listed }
 import ./plan
 import ./scene { Step, Time }
@@ -32,8 +32,20 @@ fn whisper(edit page: Page, remark: Str) {
 
 pub fn Game.new(take case: Case) -> Game { Game { telling: Telling(case), casting: Casting() } }
 
+// The last guest to have done anything, or else the last man or woman.
+fn Game.last_actor(self, figure: Figure?) -> Guest {
+  for beat in reverse @telling.beats {
+    if beat.step.actor() is some(guest) and (figure is none or figure == guest.figure) {
+      return guest
+    }
+  }
+
+  fail Halt.butler("Who does, if I may ask?")
+}
+
 fn Game.role_named(self, name: Name) -> Role {
   match name {
+    :pronoun(figure) => :guest(@last_actor(figure))
     :role(role) => role
     :item(item) => @casting.role_of(item)
       else fail Halt.butler("The {item.title} doesn't stand for anything yet.")
@@ -44,16 +56,12 @@ fn Game.miscast(self, name: Name, wanted: Str) -> Halt {
   role = role_name(@role_named(name))
   :butler(match name {
     :item(item) => "The {item.title} is {role} at present, which is hardly {wanted}."
-    :role(_) => "{capitalized(role)} is hardly {wanted}."
+    :role(_) | :pronoun(_) => "{capitalized(role)} is hardly {wanted}."
   })
 }
 
 fn Game.guest_named(self, name: Name?) -> Guest {
-  some(who) = name else {
-    last = @telling.beats.last_where(beat => beat.step != :flash)
-    return last?.step.actor() else fail Halt.butler("Who does, if I may ask?")
-  }
-
+  who = name else return @last_actor(none)
   :guest(guest) = @role_named(who) else fail @miscast(who, "a guest")
   guest
 }
@@ -133,7 +141,8 @@ fn Game.perform(edit self, edit page: Page, sentence: Sentence) {
     :until(time) => @wait_until(edit page, time)
     :deed(deed) => match @step_for(deed) {
       some(step) => @act(edit page, step)
-      none if deed.verb == :unlock => page.item("     ", "(Just say who takes the jewel.)")
+      none if deed.verb == :unlock =>
+        page.item("     ", "(The cabinet is opened by taking the jewel.)")
       none => page.item("     ", "{capitalized(@guest_named(deed.who).title)} stays put.")
     }
   }
@@ -253,7 +262,10 @@ pub fn Game.respond(edit self, line: [u8]) -> Page {
     }
   }
 
-  if was_interrupted { page.paragraph("You take that step back.") }
+  if was_interrupted {
+    page.paragraph("You take that step back. Say what's missing, or go 'back', or 'retell' a step.")
+  }
+
   if @telling.scene.time != time { @draw_table(edit page) }
 
   if @telling.culprit() is some(culprit) {

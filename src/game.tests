@@ -37,6 +37,14 @@ test "a step is acted out on the table and in the house" {
       + "[Step 2 comes next, in the dark before the first flash.]"
 }
 
+test "he and she are the last man and woman to have done anything" {
+  var game = laid_table()
+  _ = game.respond("the colonel and the duchess go to the library")
+  _ = game.respond("he takes the key, flash")
+  _ = game.respond("she goes to the hall")
+  expect game.telling.steps()[2..] == [:pick_up(:colonel, :key), :flash, :go(:duchess, :hall)]
+}
+
 test "an interruption stops the line there" {
   var game = laid_table()
   reply = game.hear("salt to gravy boat, pepper to cheese board, vinegar to butter dish")

@@ -89,7 +89,7 @@ fn read_verbless(words: [Word]) -> Sentence? {
   }
 }
 
-// "He" is whoever did the line's previous deed, and "it" is the last thing that was handled.
+// A deed with no subject shares that of the line's previous one. "It" is the thing last handled.
 fn read_sentence(words: [Word], previous: Deed?, handled: Name?) -> Sentence? {
   at = words.find_where(word => word is :verb(_)) else return read_verbless(words)
   :verb(verb) = words[at] else panic("a verb was found there")

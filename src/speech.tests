@@ -41,7 +41,9 @@ test "clauses share their subjects and objects" {
   expect heard("salt drops the olive and the spoon")[1] == deed(:salt, :leave, :teaspoon)
   expect heard("the pepper pot and the salt go to the tureen")
     == [deed(:pepper, :go, :tureen), deed(:salt, :go, :tureen)]
-  expect heard("she takes the olive from the cabinet") == [deed(none, :pick_up, :olive)]
+  expect heard("takes the olive from the cabinet") == [deed(none, :pick_up, :olive)]
+  expect heard("she takes the olive")
+    == [:deed(Deed { who: :pronoun(:woman), verb: :pick_up, object: :item(:olive) })]
 }
 
 test "time passes by flashes" {

@@ -1,8 +1,8 @@
 // The words that the player's speech is made of.
 import ./casting { Item, Role }
-import ./house { Guest, Room }
+import ./house { Figure, Guest, Room }
 
-pub type Name = item(Item) | role(Role)
+pub type Name = item(Item) | role(Role) | pronoun(Figure)
 pub type Verb = go | pick_up | leave | stay | unlock
 pub type Preposition = to | into | within | from
 
@@ -34,6 +34,8 @@ pub fn words_of(line: [u8]) -> List<Text> {
 }
 
 table alias(word: Str) -> Name? {
+  "he"              => :pronoun(:man)
+  "she"             => :pronoun(:woman)
   "boat"            => :item(:gravy)
   "soup"            => :item(:tureen)
   "spoon"           => :item(:teaspoon)
@@ -86,7 +88,7 @@ pub fn meaning(word: Str) -> Word {
     "cabinet" => :cabinet
     // The "t" is what's left of "doesn't".
     "not" | "never" | "t" | "doesnt" | "didnt" | "nobody" => :negation
-    "the" | "a" | "he" | "she" | "next" | "now" | "meanwhile" | "also" | "so" | "but" => :filler
+    "the" | "a" | "next" | "now" | "meanwhile" | "also" | "so" | "but" => :filler
     // These only finish an item's name.
     "pot" | "cellar" | "dish" | "bowl" | "board" | "lump" | "ring" => :filler
     else => if word.ends_with("ly") { :filler } else { :unknown }

@@ -59,15 +59,21 @@ fn testimony(sighting: Sighting, cabinet: Room) -> Text {
 pub fn wording(clue: Clue, cabinet: Room) -> Text {
   match clue {
     :sighting(sighting) => testimony(sighting, cabinet)
-    :dog(room, friend) => "The dog, asleep in the {room.title}, never barked. It barks at anyone who comes in, except {friend.title}."
-    :cobweb(door) => "A cobweb hangs unbroken across the door between the {door.one.title} and the {door.other.title}."
-    :one_hand => "The marks of just one pair of gloves show that the thief alone touched the key and the jewel."
+    :dog(room, friend) => "The dog, asleep in the {room.title}, never barked. "
+      + "It barks at anyone who comes in, except {friend.title}."
+    :cobweb(door) => "A cobweb hangs unbroken across the door "
+      + "between the {door.one.title} and the {door.other.title}."
+    :one_hand => "The marks of just one pair of gloves show that "
+      + "the thief alone touched the key and the jewel."
     :found(thing, room) =>
       "The {thing} was found afterwards in the {room.title}, {hiding_place(thing, room)}."
     :missing(thing) =>
       "The {thing} is in none of the rooms, so somebody at this table still has it."
-    :token(guest, room) => "{capitalized(guest.title)} dropped a {keepsake(guest)} in the {room.title} at some point in the dark."
-    :rug(from, to) => "A rug was rucked up in the dark, by somebody going from the {from.title} into the {to.title}."
+    :token(guest, room) =>
+      "{capitalized(guest.title)} dropped a {keepsake(guest)} in the {room.title} "
+        + "at some point in the dark."
+    :rug(from, to) => "A rug was rucked up in the dark, "
+      + "by somebody going from the {from.title} into the {to.title}."
   }
 }
 
@@ -76,15 +82,15 @@ pub fn write(edit page: Page, case: Case, casting: Casting) {
   page.lines += plan.draw(case.house, casting, case.opening)
 
   page.paragraph("THE DARK")
-  for rule in [
-    "Lightning flashed four times, and then the lights came on. That makes five spells of darkness.",
+  rules: List<Text> = [
+    "Lightning flashed four times, and then the lights came on. "
+      + "That makes five spells of darkness.",
     "In one spell, a guest could grope through one door, or stay put.",
     "It took no time to pick a thing up or to leave it, before a move or after it.",
     "The cabinet opened only for someone who was carrying the key.",
     "Nobody here lies. The thief only leaves things out.",
-  ] {
-    page.item("   - ", rule)
-  }
+  ]
+  for rule in rules { page.item("   - ", rule) }
 
   page.paragraph("THE CLUES")
   for at, clue in case.clues { page.numbered(at + 1, wording(clue, case.house.cabinet)) }

@@ -231,14 +231,13 @@ pub fn Game.opening(self, number: Int) -> Page {
   page.say("THE PEPPER POT DID IT: case {number}")
   page.paragraph(
     "Last night, in the storm, the lights failed at Harbottle Court. When they came on again, "
-      + "the Harbottle ruby was gone from its cabinet. Tonight the four guests are at dinner, and you, "
-      + "the celebrated detective, have been over your notes."
+      + "the Harbottle ruby was gone from its cabinet. Tonight the four guests are at dinner, "
+      + "and you, the celebrated detective, have been over your notes."
   )
   evidence.write(edit page, @telling.case, @casting)
 
-  page.paragraph(
-    "You rise, and tap your glass. Within reach are the {listed(Item.all.map(item => "{item.title}"))}."
-  )
+  items = listed(Item.all.map(item => "{item.title}"))
+  page.paragraph("You rise, and tap your glass. Within reach are the {items}.")
   page.paragraph(
     "Begin with, say, 'the salt is the colonel and the gravy boat is the library', or have the "
       + "butler 'lay the table'. Then tell them who went where, and say 'flash' for the lightning. "

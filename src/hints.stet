@@ -16,7 +16,8 @@ fn wrong_turn(telling: Telling) -> Size {
 
 fn Game.advise(self, edit page: Page, gives_step: Bool) {
   advice = match solver.ending(@telling) {
-    none => "I fear that no ending would suit the story so far. I should go 'back to {wrong_turn(@telling) + 1}'."
+    none => "I fear that no ending would suit the story so far. "
+      + "I should go 'back to {wrong_turn(@telling) + 1}'."
     some(steps) if gives_step => "Might I suggest '{staging.as_spoken(steps[0])}'?"
     some(_) => "It could all have happened just as you say, so far."
   }

@@ -16,3 +16,18 @@
 4. Each table item stands for only one thing at a time.
 5. Every case can be solved, and its evidence points to just one thief.
 6. I can back up to any step, and find everything as it was then.
+
+## Other rules
+- A step needs an item for the guest, room or thing that it names, whichever name is used for it.
+- Casting an item again takes its old role away. Steps already told keep their meaning, and backing
+  up doesn't undo any casting.
+- If any part of a line can't be understood, none of it happens. Otherwise it's acted out up to the
+  first objection, or the first question from the butler. The butler never objects to the story.
+- A sighting is judged at its flash. What was found afterwards is judged when the lights come on.
+  Every clue that clashes is raised at once.
+- "He", "she" or no subject means the last man, woman or guest to have done anything.
+- Steps that are backed up over are set aside. Saying the next of them again uses it up.
+- If the new words of a `retell` draw an objection, the story stays as it was. If a later step does,
+  the story stops there, and the rest is set aside.
+- Each guest makes two statements. At least two of the innocent can't be cleared by their own alone.
+- The game ends, with exit code 0, at a confession, at `quit` or when its input ends.

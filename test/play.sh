@@ -1,0 +1,50 @@
+#!/bin/sh
+# Plays the built program, $PROGRAM. It runs in an empty folder.
+set -e
+
+expect_text() {
+  tr -s '\n ' '  ' < out | grep -qF -- "$1" || { echo "expected '$1' in:"; tail -40 out; exit 1; }
+}
+
+# Case 7, worked out by hand from its evidence, with a false start.
+"$PROGRAM" 7 > out <<'SPEECH'
+Cast the pepper pot as the Colonel and the gravy boat as the library.
+Lay the table.
+The Duchess goes to the hall.
+The pepper pot creeps into the study and pockets the key. Lightning flashes!
+The Vicar goes to the gallery. Flash.
+The pepper pot returns to the kitchen, and the Vicar goes to the hall. Flash.
+The Vicar and Miss Vane go to the study. Flash.
+The pepper pot slips into the gravy boat. Flash.
+back
+skip
+Flash.
+The pepper pot slips into the gravy boat, steals the ruby and drops the key.
+The Duchess goes to the study, and Miss Vane goes to the conservatory.
+The lights come on.
+back to 11
+The Duchess goes to the study.
+go on
+skip
+go on
+The Duchess goes to the kitchen, and the Vicar to the hall.
+The lights come on.
+SPEECH
+expect_text "There's no door from the conservatory to the hall"
+expect_text 'Clue 7. The Vicar: "At the first flash I was alone in the gallery."'
+expect_text 'THE PEPPER POT DID IT.'
+
+# Bytes that aren't text, and a line of a megabyte.
+{ printf '\377\033[2J\000\n'; head -c 1000000 /dev/zero | tr '\0' 'a'; } | "$PROGRAM" 7 > out
+expect_text "I didn't quite follow that."
+
+# A story of 10,000 steps can still be checked, retold and backed out of.
+{
+  echo 'lay the table'
+  echo 'colonel goes to the study'
+  yes 'colonel takes the key and drops it' | head -n 5000
+  printf 'vicar goes to the gallery\ncheck\nretell 1 miss vane and the colonel go to the study\n'
+  printf 'back to 1\n'
+} | "$PROGRAM" 7 > out
+expect_text 'It could all have happened just as you say'
+expect_text 'Set aside: 10,003 steps'

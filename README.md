@@ -30,19 +30,21 @@ one door. Nobody lies. `story`, `back`, `retell` and `go on` let you change your
 `check` and `hint` ask the butler.
 
 ## What's proved
-These are about the judge, which is given steps once your words have been read.
+These are about the judge and the casting, once your words have been read as steps.
 - A step is refused exactly when it's physically impossible, or makes your account disagree with one
   of the case's clues. So any account that's possible and agrees with them all is accepted.
 - An objection on the evidence cites at least one clue, and each is a clue of this case that your
   account disagrees with. Nothing that you could have gone on to say would have mended it.
 - The judge names a thief exactly when your account has reached the lights coming on and somebody
   takes the jewel in it, and names a guest who does.
-- A refused step changes nothing. Backing up keeps exactly the earlier steps, and the scene as it was.
+- No step that's allowed takes a guest through a wall, moves another guest, or gets the jewel out of
+  its cabinet without the key.
+- A refused step changes nothing. Backing up keeps just the earlier steps, and the scene as it was.
 - An item stands for at most one thing, and a thing has at most one item. Casting changes no other
   item, apart from freeing the one that had the role.
 
 ## What's only tested
-- That a step has the right effect on the scene. The judge is compared with a separate, plain model
+- The rest of what a step does to the scene. The judge is compared with a separate, plain model
   on every step that could be said, along randomly chosen accounts.
 - That every case can be solved, by just one thief. The generator checks the second with a solver
   on every case, and the solver is compared with a search of every account on some cases.

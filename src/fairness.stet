@@ -1,7 +1,7 @@
 // What the judge is proved against: the rules as the player is told them, stated over a whole
 // account. Nothing here runs.
 import ./clues { Beat, Clue, Sighting }
-import ./house { Guest, House, Thing }
+import ./house { Door, Guest, House }
 import ./scene { Scene, Step, lights_on }
 
 pub spec fn is_possible(house: House, scene: Scene, step: Step) -> Bool {
@@ -85,4 +85,26 @@ pub spec fn agrees(beats: [Beat], clue: Clue) -> Bool {
 pub proof fn objections_are_final(beats: [Beat], rest: [Beat], clue: Clue) {
   require rest.is_empty() or not reaches_the_end(beats)
   claim if agrees(beats + rest, clue) { agrees(beats, clue) }
+}
+
+// Whatever the rules are, no possible step takes a guest through a wall or moves a bystander.
+pub proof fn nobody_walks_through_walls(house: House, scene: Scene, step: Step, guest: Guest) {
+  require is_possible(house, scene, step)
+
+  spec from = scene.room_of(guest)
+  spec to = scene.after(step).room_of(guest)
+  claim if from != to {
+    step.actor() == guest
+      and (house.doors.has(Door { one: from, other: to })
+        or house.doors.has(Door { one: to, other: from }))
+  }
+}
+
+// Nor does the jewel leave its cabinet, except with a guest who stands there with the key.
+pub proof fn the_lock_holds(house: House, scene: Scene, step: Step) {
+  require is_possible(house, scene, step), scene.jewel == :cabinet
+  claim scene.after(step).jewel == :cabinet
+    or (scene.after(step).jewel is :pocket(guest)
+      and scene.key == :pocket(guest)
+      and scene.room_of(guest) == house.cabinet)
 }

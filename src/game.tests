@@ -221,3 +221,69 @@ test "whatever the player does, the lines fit and the case can still be won" (mo
 
   game.follow_hints()
 }
+
+fn case_seven() -> Game {
+  var game = Game(mystery.generate(7).case)
+  _ = game.respond("lay the table")
+  game
+}
+
+// Case 7, three steps in. The Colonel is in the study with the key, and a flash may come next.
+fn key_in_hand() -> Game {
+  var game = case_seven()
+  _ = game.respond(
+    "The Colonel goes to the study and takes the key. The Vicar goes to the gallery."
+  )
+  game
+}
+
+// Expects the butler to quote the clause, and none of the line to happen.
+fn Game.expect_unfollowed(edit self, line: Str, clause: Str) {
+  before = copy self
+  expect @hear(line)
+    == "The butler bends to your ear. \"I didn't quite follow '{clause}'. You may say 'help'.\""
+  expect self == before
+}
+
+test "a thief who pockets the ruby still has it, and confesses" {
+  var game = key_in_hand()
+  _ = game.respond("Flash. The Colonel goes to the kitchen. The Vicar goes to the hall. Flash.")
+  _ = game.respond("The Vicar and Miss Vane go to the study. Flash.")
+  _ = game.respond("The Duchess goes to the study. Flash.")
+  page = game.respond(
+    "The Colonel goes to the library, takes the ruby and puts it in his pocket. "
+      + "He drops the key on the floor."
+  )
+  expect page.lines[2..5] == [
+    " 14. You balance the olive on the salt. Colonel Blunt takes the jewel.",
+    "     Colonel Blunt keeps the jewel.",
+    " 15. You tip the teaspoon off the salt. Colonel Blunt leaves the key.",
+  ]
+
+  _ = game.respond("The Duchess goes to the kitchen, Miss Vane goes to the conservatory")
+  _ = game.respond("the Vicar goes to the hall")
+  expect game.hear("The lights come on.").ends_with("THE SALT DID IT.")
+}
+
+test "pocketing a thing that isn't in hand is taking it" {
+  var game = case_seven()
+  _ = game.respond("The Colonel goes to the study and slips the key into his pocket.")
+  expect game.hear("He hides the key inside his waistcoat.") == "Colonel Blunt keeps the key."
+  expect game.hear("The Duchess puts the key in her handbag.").contains("I can't pick that up.")
+  expect game.telling.steps() == [:go(:colonel, :study), :pick_up(:colonel, :key)]
+}
+
+test "the key is only left when the player says so" {
+  var game = key_in_hand()
+  game.expect_unfollowed(
+    "The Duchess goes to the library. The Colonel puts the key in the lock.",
+    "the colonel puts the key in the lock",
+  )
+  game.expect_unfollowed("The Colonel leaves with the key.", "the colonel leaves with the key")
+  game.expect_unfollowed("The Colonel leaves the key alone.", "the colonel leaves the key alone")
+
+  _ = game.respond("The Colonel puts the key down quietly, takes it and hides it in the inkwell.")
+  _ = game.respond("He takes the key and leaves it behind in the butter dish.")
+  (taken, left) = (Step.pick_up(:colonel, :key), Step.leave(:colonel, :key))
+  expect game.telling.steps()[3..] == [left, taken, left, taken, left]
+}

@@ -287,3 +287,54 @@ test "the key is only left when the player says so" {
   (taken, left) = (Step.pick_up(:colonel, :key), Step.leave(:colonel, :key))
   expect game.telling.steps()[3..] == [left, taken, left, taken, left]
 }
+
+test "whatever goes into a guest's own pocket is on them afterwards" {
+  (guest, verb) = (each(Guest.all), each("puts", "hid", "stashes", "drops", "slipped", "leaves"))
+  (own, others) = if guest.figure == :man { ("his", "her") } else { ("her", "his") }
+  var case = open_case(), start = case.opening
+  case.opening.key = :lying(start.room_of(guest))
+
+  for place in ["in", "into", "inside", "back in"] {
+    for pocket in ["pocket", "left boot", "jewel case", "napkin", "brolly"] {
+      var game = Game(case)
+      _ = game.respond("lay the table")
+      clause = "the sugar {verb} the key {place} {others} {pocket}"
+      game.expect_unfollowed("sugar is {guest.title}, {clause}", clause)
+
+      _ = game.respond("{guest.title} {verb} the key {place} {own} {pocket}")
+      expect game.hear("{verb} the teaspoon {place} {own} {pocket}")
+        == "{capitalized(guest.title)} keeps the key."
+      expect game.telling.steps() == [:pick_up(guest, :key)]
+    }
+  }
+}
+
+test "a pocket that names a room, or is somebody else's, isn't followed" {
+  clause = each(
+    "the colonel puts the key in his pocket in the study",
+    "the colonel puts the key in his butter dish",
+    "he puts the key in her pocket",
+    "the salt puts the key in her pocket",
+    "the colonel puts the key in his",
+    "the colonel slips the key into the lock",
+    "the colonel hides behind the key",
+  )
+
+  var game = key_in_hand()
+  game.expect_unfollowed("The Duchess goes to the library, {clause}", clause)
+  game.expect_unfollowed("The Duchess goes through the wall to the hall, {clause}", clause)
+  game.expect_unfollowed("retell 3 {clause}", clause)
+}
+
+test "keeping a thing counts as doing something, until it's backed up over" {
+  var game = key_in_hand()
+  _ = game.respond("The Colonel puts the key in his pocket. Flash.")
+  _ = game.respond("He goes to the kitchen.")
+  expect game.telling.steps().last() == :go(:colonel, :kitchen)
+
+  _ = game.respond("back to 3")
+  _ = game.respond("go on")
+  _ = game.respond("back to 4")
+  _ = game.respond("skip all")
+  expect game == key_in_hand()
+}

@@ -75,3 +75,90 @@ test "what might be misread isn't guessed at" {
 test "no line makes it panic" (line: Text) {
   _ = heard(line) catch _ { [] }
 }
+
+// The tests below build every clause of a kind from pieces. Each piece is marked with whether a
+// clause that has it can still mean the step, and any other clause has to be asked about.
+
+fn followed(line: Str) -> List<Sentence>? {
+  some(heard(line)) catch _ { none }
+}
+
+const between_guest_and_verb = [
+  ("", true),
+  ("quietly", true),
+  ("now", true),
+  ("must have", true),
+  ("doesn't", false),
+  ("cannot", false),
+  ("almost", false),
+  ("might have", false),
+  ("refuses to", false),
+  ("is about to", false),
+]
+
+const objects_of_leaving = [
+  ("the olive", true),
+  ("down the olive", true),
+  ("his olive", true),
+  ("the wretched little olive", true),
+  ("with the olive", false),
+  ("without the olive", false),
+  ("clutching the olive", false),
+  ("the room with the olive", false),
+  ("the room with olive", false),
+  ("her the olive", false),
+  ("no olive", false),
+]
+
+const endings_of_leaving = [
+  ("", true),
+  ("down", true),
+  ("there", true),
+  ("behind", true),
+  ("gently", true),
+  ("on the floor", true),
+  ("behind a book of sermons", true),
+  ("in the inkwell", true),
+  ("in the umbrella stand", true),
+  ("under an aspidistra", true),
+  ("inside a suit of armour", true),
+  ("into the flour bin", true),
+  ("alone", false),
+  ("away", false),
+  ("in the lock", false),
+  ("in the cabinet", false),
+  ("in the cellar", false),
+  ("on the chain", false),
+  ("up his sleeve", false),
+  ("behind his back", false),
+  ("under the holly", false),
+  ("to the tureen", false),
+  ("in his study", false),
+]
+
+test "a thing is left exactly when every part of the clause says so" {
+  verb = each("puts", "hid", "stashes", "dropped", "leaves")
+  for (object, is_object) in objects_of_leaving {
+    for (first, is_first_fine) in endings_of_leaving {
+      for (second, is_second_fine) in endings_of_leaving {
+        line = "salt {verb} {object} {first} {second}"
+        is_left = is_object and is_first_fine and is_second_fine
+        expect (line, followed(line))
+          == (line, if is_left { some([deed(:salt, :leave, :olive)]) } else { none })
+      }
+    }
+  }
+}
+
+test "a thing is left only by a guest who does leave it, and the room is kept to be checked" {
+  for (words, does) in between_guest_and_verb {
+    for (ending, is_fine) in endings_of_leaving {
+      line = "salt {words} put the olive {ending} in the tureen"
+      expect (line, followed(line))
+        == (
+          line,
+          if does and is_fine { some([deed(:salt, :leave, :olive, :tureen)]) } else { none },
+        )
+    }
+  }
+}

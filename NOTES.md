@@ -16,6 +16,7 @@
 4. Each table item stands for only one thing at a time.
 5. Every case can be solved, and its evidence points to just one thief.
 6. I can back up to any step, and find everything as it was then.
+7. A guest parts with a thing only when I said so.
 
 ## Other rules
 - A step needs an item for the guest, room or thing that it names, whichever name is used for it.
@@ -25,7 +26,9 @@
   first objection, or the first question from the butler. The butler never objects to the story.
 - A sighting is judged at its flash. What was found afterwards is judged when the lights come on.
   Every clue that clashes is raised at once.
-- "He", "she" or no subject means the last man, woman or guest to have done anything.
+- "He", "she" or no subject means the last man, woman or guest to have done anything. Keeping a
+  thing counts, though it's no step. Staying put and unlocking the cabinet don't.
+- A hiding place, such as "in the inkwell", isn't checked against the room. A room that's named is.
 - Steps that are backed up over are set aside. Saying the next of them again uses it up.
 - If the new words of a `retell` draw an objection, the story stays as it was. If a later step does,
   the story stops there, and the rest is set aside.

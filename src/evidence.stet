@@ -16,7 +16,7 @@ pub fn when(time: Time) -> Text {
   "at the {ordinals[time - 1]} flash"
 }
 
-table hiding_place(thing: Thing, room: Room) -> Str {
+pub table hiding_place(thing: Thing, room: Room) -> Str {
   :key   | _             => "on the floor"
   :jewel | :library      => "behind a book of sermons"
   :jewel | :study        => "in the inkwell"

@@ -19,6 +19,8 @@ pub type Game {
   casting: Casting,
   // Steps that the player has backed up over, and may want again. The next one is last.
   set_aside: List<Step> = [],
+  // Who has kept a thing, and after how many steps. It's no step itself, but "he" can mean them.
+  keepers: List<(Size, Guest)> = [],
   pub readonly is_over: Bool = false,
 }
 
@@ -34,13 +36,16 @@ pub fn Game.new(take case: Case) -> Game { Game { telling: Telling(case), castin
 
 // The last guest to have done anything, or else the last man or woman.
 fn Game.last_actor(self, figure: Figure?) -> Guest {
-  for beat in reverse @telling.beats {
+  keeper = @keepers.last_where(((_, guest)) => figure is none or figure == guest.figure)
+  since = keeper.map(((told, _)) => told) else 0
+  for beat in reverse @telling.beats[since..] {
     if beat.step.actor() is some(guest) and (figure is none or figure == guest.figure) {
       return guest
     }
   }
 
-  fail Halt.butler("Who does, if I may ask?")
+  (_, guest) = keeper else fail Halt.butler("Who does, if I may ask?")
+  guest
 }
 
 fn Game.role_named(self, name: Name) -> Role {
@@ -140,6 +145,11 @@ fn Game.perform(edit self, edit page: Page, sentence: Sentence) {
     :flash => @act(edit page, :flash)
     :until(time) => @wait_until(edit page, time)
     :deed(deed) => match @step_for(deed) {
+      some(:pick_up(guest, thing))
+          if deed.pocket is not none and @telling.scene.spot_of(thing) == :pocket(guest) => {
+        @keepers.push((@telling.beats.size, guest))
+        page.item("     ", "{capitalized(guest.title)} keeps the {thing}.")
+      }
       some(step) => @act(edit page, step)
       none if deed.verb == :unlock =>
         page.item("     ", "(The cabinet is opened by taking the jewel.)")
@@ -150,15 +160,34 @@ fn Game.perform(edit self, edit page: Page, sentence: Sentence) {
 
 const longest_quotation = 60  // One word of that length still fits on a line.
 
+fn unfollowed(clause: Str) -> Halt {
+  what = if clause.is_empty() or clause.size > longest_quotation { "that" } else { "'{clause}'" }
+  :butler("I didn't quite follow {what}. You may say 'help'.")
+}
+
 fn understood(words: [Text]) -> List<Sentence> {
-  speech.read(words) catch Unclear(unclear) {
-    what = if unclear.clause.is_empty() or unclear.clause.size > longest_quotation {
-      "that"
-    } else {
-      "'{unclear.clause}'"
+  speech.read(words) catch Unclear(unclear) { fail unfollowed(unclear.clause) }
+}
+
+// "His ..." is only followed for a man, "her ..." for a woman, and neither for a room. That has to
+// be settled before any of the line happens, by the casting as it will be at each clause.
+fn Game.check_pockets(self, sentences: [Sentence]) {
+  var casting = @casting
+  for sentence in sentences {
+    if sentence is :cast(item, role) { casting.cast(item, role) }
+    :deed(Deed { who, pocket: some(pocket), .. }) = sentence else continue
+
+    is_anothers = match who {
+      none => @last_actor(none).figure != pocket.owner
+      some(:pronoun(figure)) => figure != pocket.owner
+      some(:role(role)) => role is :guest(guest) and guest.figure != pocket.owner
+      some(:item(item)) =>
+        casting.role_of(item) is some(:guest(guest)) and guest.figure != pocket.owner
     }
 
-    fail Halt.butler("I didn't quite follow {what}. You may say 'help'.")
+    if is_anothers or pocket.items.any(item => casting.role_of(item) is some(:room(_))) {
+      fail unfollowed(pocket.clause)
+    }
   }
 }
 
@@ -222,7 +251,11 @@ fn Game.obey(edit self, edit page: Page, words: [Text]) {
       page.say("You sit down. Somebody at the table breathes out.")
       @is_over = true
     }
-    else => @narrate(edit page, understood(words))
+    else => {
+      sentences = understood(words)
+      @check_pockets(sentences)
+      @narrate(edit page, sentences)
+    }
   }
 }
 

@@ -34,10 +34,15 @@ fn Game.step_index(self, word: Str) -> Size {
   fail Halt.butler("That would need a number from 1 to {told}, as in the 'story' so far.")
 }
 
+fn Game.back_up(edit self, count: Size) {
+  @telling.back_up(count)
+  @keepers.retain(((told, _)) => told <= count)
+}
+
 // Sets aside the step at the index, and all those after it.
 fn Game.back_to(edit self, edit page: Page, index: Size) {
   @set_aside += @telling.beats[index..].map(beat => beat.step).reversed()
-  @telling.back_up(index)
+  @back_up(index)
   page.say("\"Or so the thief would have us think,\" you say, and put things back as they were.")
 }
 
@@ -71,7 +76,8 @@ fn Game.skip(edit self, edit page: Page, count: Size) {
 fn Game.retell(edit self, edit page: Page, index: Size, sentences: [Sentence]) {
   later = @telling.beats[index + 1..].map(beat => beat.step)
   var draft = Game { ..self, set_aside: [] }
-  draft.telling.back_up(index)
+  draft.back_up(index)
+  draft.check_pockets(sentences)
   page.say("\"Let me put that another way,\" you say.")
   draft.narrate(edit page, sentences) catch halt {
     page.paragraph("You keep to the story as it was.")

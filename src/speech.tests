@@ -60,6 +60,7 @@ test "what might be misread isn't guessed at" {
     "salt goes from the tureen",
     "salt goes to the tureen with the pepper",
     "salt puts the olive back in the cabinet",
+    "salt puts the olive and the spoon in the tureen",
     "salt is pepper",
     "salt",
     "salt and flash",

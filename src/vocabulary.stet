@@ -88,11 +88,67 @@ pub fn meaning(word: Str) -> Word {
     "cabinet" => :cabinet
     // The "t" is what's left of "doesn't".
     "not" | "never" | "t" | "doesnt" | "didnt" | "nobody" => :negation
-    "the" | "a" | "next" | "now" | "meanwhile" | "also" | "so" | "but" => :filler
+    "the" | "a" | "an" | "next" | "now" | "meanwhile" | "also" | "so" | "but" => :filler
     // These only finish an item's name.
     "pot" | "cellar" | "dish" | "bowl" | "board" | "lump" | "ring" => :filler
     else => if word.ends_with("ly") { :filler } else { :unknown }
   }
+}
+
+// A word of a clause, with what it means there.
+pub data Token { text: Text, word: Word, has_article: Bool }
+
+pub fn Token.is_one_of(self, choices: Str) -> Bool { choices.words().has(@text) }
+
+const adjectives = "big brass dark great harbottle heavy iron little old precious red small stolen"
+
+// After "the" or "his" a verb is a noun, as in "his pocket". So is a word that would be skipped, if
+// it can't be describing one, as in "the cellar" or "her brolly".
+fn meaning_after_determiner(text: Str, is_last: Bool) -> Word {
+  match meaning(text) {
+    :verb(_) => :unknown
+    :filler if is_last or not text.ends_with("ly") => :unknown
+    word => word
+  }
+}
+
+// Drops the words that describe a name that comes next. `article` is where its "the" was, if it has
+// one. Only one of them may be a stranger, or "the room with key" would be a kind of key.
+fn drop_description(edit tokens: List<Token>, article: Size?) {
+  if article is some(start)
+      and tokens[start..].all(token => token.word == :unknown)
+      and tokens[start..].count(token => not token.is_one_of(adjectives)) <= 1 {
+    tokens.truncate(start)
+  }
+
+  while tokens.last() is some(last) and last.is_one_of(adjectives) { _ = tokens.pop() }
+}
+
+// The words of a clause that matter. "The wretched Colonel Blunt" is one token.
+pub fn tokens_of(words: [Text]) -> List<Token> {
+  var tokens = List<Token>(), article: Size? = none
+  for at, text in words {
+    if text[..] is "the" | "a" | "an" {
+      article = tokens.size
+      continue
+    }
+
+    word = if at > 0 and words[at - 1][..] is "the" | "a" | "an" | "his" | "her" {
+      meaning_after_determiner(text, is_last: at + 1 == words.size)
+    } else {
+      meaning(text)
+    }
+
+    has_article = word is :name(_) and article is not none
+    if word is :name(_) {
+      drop_description(edit tokens, article.take())
+      if tokens.last()?.word == word { continue }
+    }
+
+    if word != :filler { tokens.push(Token { text, word, has_article }) }
+  }
+
+  tokens
 }
 
 expect words_of("Salt=Colonel; \u{1b}[0m é!") == ["salt", "is", "colonel", ",", "0m", ","]

@@ -1,0 +1,86 @@
+// Reads what's put somewhere. "Puts", "leaves" and the like only mean that a guest parts with a
+// thing if the rest of the clause agrees, so no word of it goes unread.
+part of speech
+
+// "In his pocket". Only the game knows whether that's the guest's own, and whether an item in it
+// stands for a room, so it may still have to quote the clause.
+pub data Pocket { owner: Figure, items: List<Item>, clause: Text }
+
+// Finds the verb's own object, as in "puts down the key", and returns it with what follows it.
+fn object_of(verb: Token, rest: [Token], it_means: Name?) -> (Name, [Token])? {
+  at = try rest.find_where(token => token.word is :name(_) | :it)
+  particles = if verb.is_one_of("leave leaves left") { "down behind" } else { "down" }
+
+  // "Her key" is an object, but "her the key" is a gift.
+  determiners = if rest[at].has_article or rest[at].word == :it { "" } else { "his her that" }
+  if not rest[..at].all(token => token.is_one_of(particles) or token.is_one_of(determiners)) {
+    return none
+  }
+
+  object = if rest[at].word is :name(name) { name } else { try it_means }
+  (object, rest[at + 1..])
+}
+
+fn read_pocket(ending: [Token], clause: Str) -> Pocket? {
+  at = try ending.find_where(token => not token.is_one_of("back away deep"))
+  [preposition, whose, _, ..] = ending[at..] else return none
+  if not preposition.is_one_of("in into inside") or not whose.is_one_of("his her") { return none }
+
+  var items = List<Item>()
+  for (_, name) in mentions(ending) {
+    if name is :role(:room(_)) { return none }
+    if name is :item(item) { items.push(item) }
+  }
+
+  owner: Figure = if whose.text == "his" { :man } else { :woman }
+  Pocket { owner, items, clause }
+}
+
+// "In", "into" and "inside" are as good as each other.
+fn plainly(tokens: [Token]) -> List<Text> {
+  tokens.map(token => if token.is_one_of("into inside") { "in" } else { copy token.text })
+}
+
+// What may follow a thing that's left, apart from a room. "Behind a book" is ahead of "behind".
+fn resting_places() -> List<List<Text>> {
+  hiding_places = Room.all.map(room => "{hiding_place(:jewel, room)}")
+  (hiding_places + ["on the floor", "down", "there", "behind"]).map(
+    place => plainly(tokens_of(words_of(place)))
+  )
+}
+
+const places_to_leave = resting_places()
+
+fn read_leaving(object: Name, ending: [Token]) -> Deed? {
+  words = plainly(ending)
+  var place: Name? = none, at: Size = 0
+  while at < ending.size {
+    ahead = words[at..]
+    if places_to_leave.first_where(known => ahead.first_items(known.size) == known) is some(known) {
+      at += known.size
+    } else if place is none and ending[at].is_one_of("in into inside at") {
+      :name(name) = (try ending.get(at + 1)).word else return none
+      place = name
+      at += 2
+    } else {
+      return none
+    }
+  }
+
+  Deed { verb: :leave, object, place }
+}
+
+// Reads what follows a verb of leaving, or "slips", which can only put a thing in a pocket.
+fn read_putting(verb: Token, rest: [Token], it_means: Name?, clause: Str) -> Deed? {
+  (object, ending) = try object_of(verb, rest, it_means)
+  if read_pocket(ending, clause) is some(pocket) { return Deed { verb: :pick_up, object, pocket } }
+
+  if verb.word == :verb(:leave) { read_leaving(object, ending) } else { none }
+}
+
+// Whether this is the "slips" of "slips it into the lock", and not that of "slips into the hall".
+fn slips_something(verb: Token, rest: [Token], it_means: Name?) -> Bool {
+  verb.is_one_of("slip slips slipped")
+    and object_of(verb, rest, it_means) is some((_, ending))
+    and not ending.is_empty()
+}

@@ -338,3 +338,35 @@ test "keeping a thing counts as doing something, until it's backed up over" {
   _ = game.respond("skip all")
   expect game == key_in_hand()
 }
+
+test "looking isn't walking" {
+  var game = case_seven()
+  game.expect_unfollowed(
+    "The Duchess looks into the library.",
+    "the duchess looks into the library",
+  )
+  game.expect_unfollowed(
+    "The Duchess cannot go to the library.",
+    "the duchess cannot go to the library",
+  )
+  game.expect_unfollowed(
+    "The salt points to the butter dish.",
+    "the salt points to the butter dish",
+  )
+
+  _ = game.respond(
+    "The Duchess glided into the library, the Colonel heads to the study and vinegar to cheese board."
+  )
+  expect game.telling.steps()
+    == [:go(:duchess, :library), :go(:colonel, :study), :go(:vicar, :gallery)]
+}
+
+test "a guest who is named before 'then' is the only one to move" {
+  var game = case_seven()
+  reply = game.hear("The Duchess goes to the library. The Colonel then goes to the study.")
+  expect not reply.contains("step back")
+  expect game.telling.steps() == [:go(:duchess, :library), :go(:colonel, :study)]
+  expect game.hear("The Vicar, quietly, goes to the gallery.")
+    == "3. You slide the vinegar over to the cheese board. The Vicar tiptoes into the gallery. "
+      + "[Step 4 comes next, in the dark before the first flash.]"
+}

@@ -163,3 +163,92 @@ test "a thing is left only by a guest who does leave it, and the room is kept to
     }
   }
 }
+
+const verbs_of_going = "go goes went move moves moved walk walks walked creep creeps crept "
+  + "slip slips slipped sneak sneaks sneaked enter enters entered run runs ran "
+  + "return returns returned slide slides slid grope gropes groped hurry hurries hurried "
+  + "tiptoe tiptoes tiptoed blunder blunders blundered glide glides glided slink slinks slunk "
+  + "head heads headed come comes came cross crosses crossed dash dashes dashed "
+  + "rush rushes rushed dart darts darted stroll strolls strolled step steps stepped "
+  + "wander wanders wandered"
+
+const ways_to_a_room = [
+  ("to the tureen", true),
+  ("the tureen", true),
+  ("back into the dark old tureen", true),
+  ("for the tureen", true),
+  ("through the door into the tureen", true),
+  ("on tiptoe into his tureen again", true),
+  ("out to the tureen without a sound", true),
+  ("past the tureen", false),
+  ("nowhere near the tureen", false),
+  ("close to the tureen", false),
+  ("to the tureen door", false),
+  ("to the door of the tureen", false),
+  ("to listen at the tureen", false),
+  ("a glance into the tureen", false),
+  ("it into the tureen", false),
+]
+
+fn move_if(is_said: Bool) -> List<Sentence>? {
+  if is_said { some([deed(:salt, :go, :tureen)]) } else { none }
+}
+
+test "a guest goes through a door exactly when every part of the clause says so" {
+  for verb in verbs_of_going.words() {
+    for (words, does) in between_guest_and_verb {
+      for (way, enters) in ways_to_a_room {
+        line = "the salt {words} {verb} {way}"
+        expect (line, followed(line)) == (line, move_if(does and enters))
+      }
+    }
+  }
+}
+
+test "with no verb of going, a guest moves only if there's no verb at all" {
+  for (words, is_no_verb) in [
+    ("", true),
+    ("back", true),
+    ("quietly over", true),
+    ("looks", false),
+    ("pointed", false),
+    ("is drawn", false),
+    ("turns his head", false),
+    ("cannot", false),
+  ] {
+    for line in [
+      "salt {words} to the tureen",
+      "the salt {words} into the tureen",
+      "{words} the salt to the tureen",
+      "salt to the tureen {words}",
+    ] {
+      expect (line, followed(line)) == (line, move_if(is_no_verb))
+    }
+  }
+}
+
+test "a word that the reader has never heard of moves nobody" (letters: List<u8>) {
+  var verb = "zz"
+  for letter in letters { verb.push('a' + letter % 26) }
+  for preposition in ["to", "into", "in", "at"] {
+    expect followed("the salt {verb}s {preposition} the tureen") is none
+  }
+}
+
+test "what's only supposed or denied doesn't happen" {
+  opening = each("if", "unless", "whether", "neither", "nor")
+  expect followed("{opening} the salt {each("goes to the tureen", "drops the olive")}") is none
+  expect followed("the salt {each("cannot", "can't", "cant")} take the olive") is none
+}
+
+test "however a subject is set off from its verb, nobody else acts" {
+  earlier = each("", "pepper to gravy boat.", "pepper drops the spoon, flash,")
+  pause = each("", "then", ", quietly,", ", meanwhile, ")
+  (action, verb, object) =
+    each(("goes to the tureen", Verb.go, Item.tureen), ("drops the olive", Verb.leave, Item.olive))
+
+  before = followed(earlier) else []
+  expect heard("{earlier} the salt {pause} {action}") == before + [deed(:salt, verb, object)]
+  expect heard("{earlier} the vinegar and the salt {pause} {action}")
+    == before + [deed(:vinegar, verb, object), deed(:salt, verb, object)]
+}

@@ -16,7 +16,7 @@
 4. Each table item stands for only one thing at a time.
 5. Every case can be solved, and its evidence points to just one thief.
 6. I can back up to any step, and find everything as it was then.
-7. A guest parts with a thing only when I said so.
+7. A guest parts with a thing, or goes through a door, only when I said so.
 
 ## Other rules
 - A step needs an item for the guest, room or thing that it names, whichever name is used for it.

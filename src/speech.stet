@@ -1,5 +1,5 @@
 // Reads a line of narration, such as "The salt creeps into the gravy boat and takes the olive."
-part putting
+part going, putting
 
 import ./casting { Item, Role }
 import ./evidence { hiding_place, ordinals }
@@ -71,10 +71,8 @@ fn read_predicate(verb: Verb, words: [Token], it_means: Name?) -> Deed? {
     (:unlock, _) => Deed { verb }
     (:stay, []) => Deed { verb }
     (:stay, [(_, place)]) => Deed { verb, place }
-    (:go, [(some(:from), place), (_, object)]) => Deed { verb, object, place }
-    (:go, [(_, object), (some(:from), place)]) => Deed { verb, object, place }
-    (:go, [(leading, object)]) if leading != :from => Deed { verb, object }
-    (:go | :stay, _) => none
+    (:stay, _) => none
+    (:go, _) => read_going(words)
     (_, []) if has(words, :it) => Deed { verb, object: try it_means }
     (_, [(some(_), place)]) if has(words, :it) => Deed { verb, object: try it_means, place }
     (_, [(none, object)]) => Deed { verb, object }
@@ -83,50 +81,54 @@ fn read_predicate(verb: Verb, words: [Token], it_means: Name?) -> Deed? {
   }
 }
 
+const asides = "across again all alone along back both down each first herself himself just later "
+  + "off on over please soon straight together too up"
+
+// Whether the word is sure to be no verb, and can't take back what the clause says.
+fn is_aside(token: Token) -> Bool { token.is_one_of(asides) }
+
 // Reads "salt is the colonel", "salt to the tureen" or "salt is in the tureen".
 fn read_verbless(words: [Token]) -> Sentence? {
+  // Any other word may be a verb that isn't known, such as "looks".
+  is_bare = words.all(token => token.word is :name(_) | :preposition(_) or is_aside(token))
   match mentions(words)[..] {
-    [(none, who), (some(:to | :into), object)] => :deed(Deed { who, verb: :go, object })
-    [(none, who), (some(:within), place)] => :deed(Deed { who, verb: :stay, place })
+    [(none, who), (some(:to | :into), object)] if is_bare => :deed(Deed { who, verb: :go, object })
+    [(none, who), (some(:within), place)] if is_bare or has(words, :equals) =>
+      :deed(Deed { who, verb: :stay, place })
     [(none, :item(item)), (none, :role(role))] if has(words, :equals) => :cast(item, role)
     [(none, :role(role)), (none, :item(item))] if has(words, :equals) => :cast(item, role)
     else => none
   }
 }
 
-// Words that add nothing to a step, and can't take it back.
-const asides =
-  "again all alone both each first herself himself just later soon straight together too"
-
 const auxiliaries = "did do does had has have must will"
 
 // Whether the guest does what the verb says, unlike one who "refuses to" or "almost" does it.
 fn really_does(subject: [Token]) -> Bool {
   start = subject.find_where(token => token.word is :name(_) | :it).map(at => at + 1) else 0
-  subject[start..].all(token => token.is_one_of(asides) or token.is_one_of(auxiliaries))
+  subject[start..].all(token => is_aside(token) or token.is_one_of(auxiliaries))
 }
 
-// A deed with no subject shares that of the line's previous one. "It" is the thing last handled.
-fn read_sentence(words: [Token], previous: Deed?, handled: Name?, clause: Str) -> Sentence? {
+// A deed with no subject has the implied one. "It" is the thing last handled.
+fn read_sentence(words: [Token], implied: Name?, handled: Name?, clause: Str) -> Sentence? {
   at = words.find_where(token => token.word is :verb(_)) else return read_verbless(words)
   :verb(verb) = words[at].word else panic("a verb was found there")
   (subject, rest) = (words[..at], words[at + 1..])
   who = match mentions(subject)[..] {
     [(_, name)] => some(name)
     // An unknown word here may be a misspelled name, and nobody else should act in its place.
-    [] if not has(subject, :unknown) => previous?.who
+    [] if not has(subject, :unknown) => implied
     else => return none
   }
 
+  if verb is :go | :leave and not really_does(subject) { return none }
+
   is_putting = verb == :leave or slips_something(words[at], rest, handled)
-  if is_putting and not really_does(subject) { return none }
   if is_putting and read_putting(words[at], rest, handled, clause) is some(deed) {
     return :deed(Deed { ..deed, who })
   }
 
-  // This is the "move the salt to the tureen" of someone who is thinking of the table.
-  if verb == :go and at == 0 and read_verbless(rest) is some(:deed(deed)) { return :deed(deed) }
-
+  if verb == :go and at == 0 and read_moving(rest) is some(deed) { return :deed(deed) }
   if is_putting { return none }
 
   :deed(Deed { ..try read_predicate(verb, rest, handled), who })
@@ -152,18 +154,26 @@ pub fn read(words: [Text]) -> List<Sentence> {
     if has_any(clause.words, "flash flashes flashed lightning lights") {
       if mentions(tokens).is_empty() { sentence = read_time(clause.words) }
     } else if tokens[..] is [Token { word: :name(name), .. }] {
-      if clause.follows_and and previous is some(deed) and deed.verb is :pick_up | :leave {
+      if clause.follows_and
+          and company.is_empty()
+          and previous is some(deed)
+          and deed.verb is :pick_up | :leave {
         sentence = :deed(Deed { ..deed, object: name })
       } else {
         company.push(name)
         continue
       }
     } else {
-      sentence = read_sentence(tokens, previous, handled, unclear.clause)
+      // A subject can be cut off from its verb, as in "the salt then goes to the tureen".
+      implied = company.last() else previous?.who
+      sentence = read_sentence(tokens, implied, handled, unclear.clause)
     }
 
     if sentence is some(:deed(deed)) {
-      for who in company { sentences.push(:deed(Deed { ..deed, who })) }
+      for who in company {
+        if deed.who != who { sentences.push(:deed(Deed { ..deed, who })) }
+      }
+
       company.clear()
       previous = deed
       if deed.verb is :pick_up | :leave { handled = deed.object }

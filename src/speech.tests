@@ -20,6 +20,8 @@ test "a move can be plain or flowery" {
   line = each(
     "salt to tureen",
     "move the salt to the soup tureen",
+    "slide the salt across the table to the tureen",
+    "In a rush the cross salt heads for the tureen",
     "Meanwhile, the wretched salt crept stealthily into the soup!",
   )
 
@@ -61,6 +63,7 @@ test "what might be misread isn't guessed at" {
     "salt goes to the tureen with the pepper",
     "salt puts the olive back in the cabinet",
     "salt puts the olive and the spoon in the tureen",
+    "salt takes the olive and runs past the pepper into the tureen",
     "salt is pepper",
     "salt",
     "salt and flash",

@@ -61,6 +61,10 @@ const verbs: List<(Verb, Text)> = [
   (:go, "go goes went move moves moved walk walks walked creep creeps crept slip slips slipped"),
   (:go, "sneak sneaks sneaked enter enters entered run runs ran return returns returned"),
   (:go, "slide slides slid grope gropes groped hurry hurries hurried tiptoe tiptoes tiptoed"),
+  (:go, "blunder blunders blundered glide glides glided slink slinks slunk slinked"),
+  (:go, "head heads headed come comes came cross crosses crossed dash dashes dashed"),
+  (:go, "rush rushes rushed dart darts darted stroll strolls strolled step steps stepped"),
+  (:go, "wander wanders wandered"),
   (
     :pick_up,
     "take takes took pick picks picked grab grabs grabbed steal steals stole get gets got",
@@ -87,7 +91,10 @@ pub fn meaning(word: Str) -> Word {
     "it" => :it
     "cabinet" => :cabinet
     // The "t" is what's left of "doesn't".
-    "not" | "never" | "t" | "doesnt" | "didnt" | "nobody" => :negation
+    "not" | "never" | "t" | "doesnt" | "didnt" | "nobody" | "cannot" | "cant" => :negation
+    // After these, too, the rest of the clause isn't said to happen.
+    "neither" | "nor" | "if" | "unless" | "whether" => :negation
+    "refuses" | "refused" | "pretends" | "pretended" => :negation
     "the" | "a" | "an" | "next" | "now" | "meanwhile" | "also" | "so" | "but" => :filler
     // These only finish an item's name.
     "pot" | "cellar" | "dish" | "bowl" | "board" | "lump" | "ring" => :filler

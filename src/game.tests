@@ -370,3 +370,25 @@ test "a guest who is named before 'then' is the only one to move" {
     == "3. You slide the vinegar over to the cheese board. The Vicar tiptoes into the gallery. "
       + "[Step 4 comes next, in the dark before the first flash.]"
 }
+
+test "'after the flash' is the flash that was just told, or else a new one" {
+  var game = key_in_hand()
+  _ = game.respond("Flash. After the flash, the Vicar goes to the hall.")
+  _ = game.respond("The Colonel goes to the kitchen.")
+  _ = game.respond("After the flash, the Vicar goes to the study.")
+  expect game.telling.steps()[3..]
+    == [:flash, :go(:vicar, :hall), :go(:colonel, :kitchen), :flash, :go(:vicar, :study)]
+}
+
+test "time passes only as the player says" {
+  var game = key_in_hand()
+  game.expect_unfollowed("Lightning flashes twice.", "lightning flashes twice")
+  game.expect_unfollowed("2 flashes", "2 flashes")
+  game.expect_unfollowed(
+    "In the third spell the Duchess goes to the library.",
+    "in the third spell the duchess goes to the library",
+  )
+
+  expect not game.hear("Lightning lights up the house.").contains("step back")
+  expect game.telling.steps()[3..] == [:flash]
+}

@@ -392,3 +392,56 @@ test "time passes only as the player says" {
   expect not game.hear("Lightning lights up the house.").contains("step back")
   expect game.telling.steps()[3..] == [:flash]
 }
+
+// What a clause should do to the time.
+type Passing = one_flash | that_flash | until(Time) | unfollowed
+
+const ways_to_tell_time: List<(Passing, Text)> = [
+  (:one_flash, "flash|lightning|another flash|the next flash|there comes a great flash"),
+  (:one_flash, "lightning lights up the house|a flash lights the sky|as lightning flashes"),
+  (:one_flash, "at last lightning flashes once more|after the next flash|after a flash"),
+  (:one_flash, "after that lightning flashes|in a flash of lightning|it flashes again"),
+  (:that_flash, "after the flash|after that flash|after the lightning|just after the bright flash"),
+  (:that_flash, "shortly after the flash of lightning|after the lightning lights up the house"),
+  (:until(3), "flash 3|flash number 3|the third flash|after the third flash|after flash 3"),
+  (:until(3), "the third flash lights up the house|before the fourth flash|by flash 4"),
+  (:until(4), "before the lights come on"),
+  (:until(5), "lights|the lights come on|at last the lights came back|when the lights go up again"),
+  (:until(0), "the lights go out|the lights failed"),
+  (:unfollowed, "lightning flashes twice|two flashes|2 flashes|flash flash|flash 2 times|flash x2"),
+  (:unfollowed, "three more flashes|a couple of flashes|more flashes|flash two|one flash"),
+  (:unfollowed, "the last flash|after the final flash|the fifth flash|the 3rd flash|flash 2 3"),
+  (:unfollowed, "the third spell|in the next spell lightning flashes|before the flash"),
+  (:unfollowed, "in the first spell the vicar waits|the salt takes the key in spell 2"),
+  (:unfollowed, "there is no flash|the lightning stops|waits for the flash|flashes a smile"),
+  (:unfollowed, "in a flash|quick as a flash|like lightning|lightning flashes for a second"),
+  (:unfollowed, "lights a candle|lights the lamp on the desk|the lights flicker|no lights"),
+  (:unfollowed, "looks for the lights|if the lights come on|the lights cannot come on"),
+]
+
+test "every way of telling time passes just the time that it says" {
+  (flashes, has_just_flashed) = (each(0..=4), each(false, true))
+  var start = Game(Case { ..open_case(), clues: [] })
+  _ = start.respond("lay the table")
+  for _ in 0..flashes { _ = start.respond("flash") }
+  if not has_just_flashed { _ = start.respond("colonel goes to the study") }
+  expect start.telling.beats.size == flashes + if has_just_flashed { 0 } else { 1 }
+
+  for (passing, clauses) in ways_to_tell_time {
+    for clause in clauses.split('|') {
+      var game = copy start
+      time: Int = match passing {
+        :one_flash => flashes + 1
+        :that_flash => if has_just_flashed and flashes > 0 { flashes } else { flashes + 1 }
+        :until(named) => max(named, flashes)
+        :unfollowed => {
+          game.expect_unfollowed("flash, {clause}", clause)
+          continue
+        }
+      }
+
+      expect not game.hear(clause).contains("quite follow")
+      expect (clause, Int(game.telling.scene.time)) == (clause, time)
+    }
+  }
+}

@@ -6,6 +6,8 @@
 - May an accepted account name another thief than the generated one? It would be accepted, since
   the judge is never shown the generated account. But cases are chosen so that the evidence leaves
   one possible thief, and accounts differ only in who went where, and when.
+- Should a fifth flash be asked about? Here it brings the lights on, however it's worded, since
+  `help` says that a flash ends a spell and `hint` suggests 'flash' for the last one.
 
 ## Rules that must always hold
 1. Nobody interrupts me unless I've said something impossible, or something that clashes with a clue
@@ -17,6 +19,7 @@
 5. Every case can be solved, and its evidence points to just one thief.
 6. I can back up to any step, and find everything as it was then.
 7. A guest parts with a thing, or goes through a door, only when I said so.
+8. Lightning flashes, and the lights come on, only when I said so.
 
 ## Other rules
 - A step needs an item for the guest, room or thing that it names, whichever name is used for it.

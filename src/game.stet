@@ -143,6 +143,7 @@ fn Game.perform(edit self, edit page: Page, sentence: Sentence) {
   match sentence {
     :cast(item, role) => @cast(edit page, item, role)
     :flash => @act(edit page, :flash)
+    :after_flash => if @telling.beats.last()?.step != :flash { @act(edit page, :flash) }
     :until(time) => @wait_until(edit page, time)
     :deed(deed) => match @step_for(deed) {
       some(:pick_up(guest, thing))

@@ -400,7 +400,10 @@ const ways_to_tell_time: List<(Passing, Text)> = [
   (:one_flash, "flash|lightning|another flash|the next flash|there comes a great flash"),
   (:one_flash, "lightning lights up the house|a flash lights the sky|as lightning flashes"),
   (:one_flash, "at last lightning flashes once more|after the next flash|after a flash"),
-  (:one_flash, "after that lightning flashes|in a flash of lightning|it flashes again"),
+  (
+    :one_flash,
+    "at last there is a flash|after that lightning flashes|in a flash of lightning|it flashes again",
+  ),
   (:that_flash, "after the flash|after that flash|after the lightning|just after the bright flash"),
   (:that_flash, "shortly after the flash of lightning|after the lightning lights up the house"),
   (:until(3), "flash 3|flash number 3|the third flash|after the third flash|after flash 3"),
@@ -416,6 +419,7 @@ const ways_to_tell_time: List<(Passing, Text)> = [
   (:unfollowed, "there is no flash|the lightning stops|waits for the flash|flashes a smile"),
   (:unfollowed, "in a flash|quick as a flash|like lightning|lightning flashes for a second"),
   (:unfollowed, "lights a candle|lights the lamp on the desk|the lights flicker|no lights"),
+  (:unfollowed, "lights up the house|the house lights up|at last flash"),
   (:unfollowed, "looks for the lights|if the lights come on|the lights cannot come on"),
 ]
 

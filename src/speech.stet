@@ -1,5 +1,5 @@
 // Reads a line of narration, such as "The salt creeps into the gravy boat and takes the olive."
-part going, putting
+part going, putting, timing
 
 import ./casting { Item, Role }
 import ./evidence { hiding_place, ordinals }
@@ -15,7 +15,12 @@ pub data Deed {
   pocket: Pocket? = none,  // Where a thing that's picked up goes. The guest may have it already.
 }
 
-pub type Sentence = cast(Item, Role) | deed(Deed) | flash | until(Time)
+pub type Sentence =
+  | cast(Item, Role)
+  | deed(Deed)
+  | flash
+  | after_flash  // A flash, unless that's what was last told.
+  | until(Time)
 
 pub data Unclear { clause: Text }
 
@@ -38,19 +43,6 @@ fn clauses_of(words: [Text]) -> List<Clause> {
 fn has_any(words: [Text], choices: Str) -> Bool { words.any(word => choices.words().has(word)) }
 
 fn has(tokens: [Token], word: Word) -> Bool { tokens.any(token => token.word == word) }
-
-// Reads "flash", "the second flash", "before flash 3" or "the lights come on".
-fn read_time(words: [Text]) -> Sentence? {
-  is_before = has_any(words, "before by")
-  var number = words.filter_map(word => word.to_int()).first()
-  if ordinals.find_where(ordinal => has_any(words, ordinal)) is some(at) { number = at + 1 }
-  if has_any(words, "lights") {
-    number = if has_any(words, "out off fail failed") { 0 } else { lights_on }
-  }
-
-  named = number else return if is_before { none } else { :flash }
-  :until(try Time.of(if is_before { named - 1 } else { named }))
-}
 
 // The names in some words, each with the preposition that led to it.
 fn mentions(words: [Token]) -> List<(Preposition?, Name)> {
@@ -141,7 +133,7 @@ pub fn read(words: [Text]) -> List<Sentence> {
   for clause in clauses_of(words) {
     unclear = Unclear { clause: clause.words.join(" ") }
     tokens = tokens_of(clause.words)
-    if has(tokens, :negation) { fail unclear }
+    if has(tokens, :negation) or has_any(clause.words, "spell spells") { fail unclear }
 
     // In "puts the key and the ruby in the study", the ending was meant for the key as well.
     if clause.follows_and
@@ -151,7 +143,7 @@ pub fn read(words: [Text]) -> List<Sentence> {
     }
 
     var sentence: Sentence? = none
-    if has_any(clause.words, "flash flashes flashed lightning lights") {
+    if is_about_time(clause.words) {
       if mentions(tokens).is_empty() { sentence = read_time(clause.words) }
     } else if tokens[..] is [Token { word: :name(name), .. }] {
       if clause.follows_and

@@ -1,0 +1,131 @@
+// Reads the clauses that make time pass: flashes of lightning, and the lights.
+part of speech
+
+const flashing = "flash flashes flashed"
+
+fn is_about_time(words: [Text]) -> Bool {
+  has_any(words, "lightning lights") or has_any(words, flashing)
+}
+
+// Words that count flashes, deny them, or name one in a way that isn't read.
+const not_one_flash = "one two three four five six seven eight nine ten once twice thrice times "
+  + "both couple double each every few many pair several fifth sixth final last previous same "
+  + "between no ceased ceases stopped stops"
+
+// Phrases in which those words do no harm.
+const idioms = ["at last", "at once", "once again", "once more"]
+
+// Phrases that only sound like one flash.
+const figures_of_speech = [
+  "as a flash",
+  "fast as",
+  "last flash",
+  "like a flash",
+  "like lightning",
+  "quick as",
+  "a second lightning",
+  "without a flash",
+  "without lightning",
+]
+
+// Whether the clause tells of one flash of lightning, and of nothing that a guest does.
+fn is_one_flash(words: [Text]) -> Bool {
+  var phrase = " {words.join(" ")} "
+  if phrase.ends_with(" in a flash ")
+      or figures_of_speech.any(each => phrase.contains(" {each} ")) {
+    return false
+  }
+
+  for idiom in idioms { phrase = phrase.replace(" {idiom} ", " ") }
+  if phrase.words().any(word => not_one_flash.words().has(word)) { return false }
+  if words.count(word => flashing.words().has(word)) > 1 { return false }
+  if words.count(word => word == "lightning") > 1 { return false }
+
+  // "Flashes" may be a plural, or what a guest does with a torch, unless it's the lightning's verb.
+  if words.find_where(word => word[..] is "flashes" | "flashed") is some(at) {
+    return has_any(words[..at], "lightning lights")
+      or words.all(word => word[..] is "it" | "flashes" | "flashed" | "again")
+  }
+
+  // This is the end of a sentence such as "He goes to the hall and waits for the flash."
+  meaning(words[0]) is not :verb(:pick_up | :leave | :stay | :unlock)
+}
+
+fn is_number(word: Str) -> Bool {
+  ordinals.has(word) or word.bytes.any(byte => byte.is_digit())
+}
+
+// Reads the number at `at`, if it says which flash it is and not how many, or how long.
+fn flash_number(words: [Text], at: Size) -> Int? {
+  ahead = words[at + 1..]
+  if ordinals.find(words[at]) is some(index) {
+    names_a_flash =
+      has_any(ahead.first_items(1), "lightning time") or has_any(ahead.first_items(2), "flash")
+    return if names_a_flash { index + 1 } else { none }
+  }
+
+  if not has_any(words[..at].last_items(1), "flash lightning number") { return none }
+  if has_any(words, "flashes flashed") { return none }
+
+  words[at].to_int()
+}
+
+// Whether it's "after the flash", which may have been told, and not "after the next flash".
+fn looks_back(words: [Text]) -> Bool {
+  at = words.find_where(word => word == "after") else return false
+  match words[at + 1..].map(word => word[..])[..] {
+    ["that", "lightning", _, ..] => false  // This is "after that, lightning strikes".
+    ["the" | "that" | "this", "flash" | "lightning", ..] => true
+    ["the" | "that" | "this", which, "flash", ..] =>
+      which is not "next" | "following" | "the" | "a" | "another"
+    else => false
+  }
+}
+
+const lights_coming_on = "on up back return returned restored"
+
+const about_the_lights = "after again all are as at before blaze blazed but by came come comes "
+  + "electric flicker flickered go house in just last lights meanwhile more next now once over so "
+  + "soon switch switched the till turn turned until went were when"
+
+// Whether it's "the lights come on", or just "lights", and not "lights a candle".
+fn do_lights_come_on(words: [Text]) -> Bool {
+  // Without its article it may be a verb, as in "lightning flashes, and the house lights up".
+  if has_any(words, "house") and not words.join(" ").contains("the lights") { return false }
+
+  words.all(word => lights_coming_on.words().has(word) or about_the_lights.words().has(word))
+    and (has_any(words, lights_coming_on) or words.last() == "lights")
+}
+
+// The time that's named, or for "before" the start of the spell that leads up to it.
+fn until(words: [Text], named: Int) -> Sentence? {
+  :until(try Time.of(if has_any(words, "before by") { named - 1 } else { named }))
+}
+
+// Reads "flash", "after the flash", "the second flash" or "before flash 3".
+fn read_flash(words: [Text]) -> Sentence? {
+  if not is_one_flash(words) { return none }
+
+  if words.find_where(word => is_number(word)) is some(at) {
+    if words[at + 1..].any(word => is_number(word)) { return none }
+
+    return until(words, try flash_number(words, at))
+  }
+
+  if has_any(words, "before by") { return none }
+
+  if looks_back(words) { :after_flash } else { :flash }
+}
+
+fn read_time(clause: [Text]) -> Sentence? {
+  words = clause.filter(word => not word.ends_with("ly"))
+  if has_any(words, "lights")
+      and has_any(words, "out off fail failed")
+      and not has_any(words, "up") {
+    return until(words, 0)
+  }
+
+  if has_any(words, "lightning") or has_any(words, flashing) { return read_flash(words) }
+
+  if do_lights_come_on(words) { until(words, lights_on) } else { none }
+}

@@ -8,6 +8,8 @@
   one possible thief, and accounts differ only in who went where, and when.
 - Should a fifth flash be asked about? Here it brings the lights on, however it's worded, since
   `help` says that a flash ends a spell and `hint` suggests 'flash' for the last one.
+- Should taking be read as strictly as going and leaving? Here unknown words around it are skipped,
+  so "stoops to pick up the key" is followed, but "tries to take the key" takes it too.
 
 ## Rules that must always hold
 1. Nobody interrupts me unless I've said something impossible, or something that clashes with a clue
@@ -20,6 +22,7 @@
 6. I can back up to any step, and find everything as it was then.
 7. A guest parts with a thing, or goes through a door, only when I said so.
 8. Lightning flashes, and the lights come on, only when I said so.
+9. A correct account, in words that README.md says are understood, ends in a confession.
 
 ## Other rules
 - A step needs an item for the guest, room or thing that it names, whichever name is used for it.

@@ -1,3 +1,5 @@
+import random { Rng }
+import ./evening { pick }
 import ./mystery
 import ./samples { colonel_did_it, open_case }
 
@@ -447,5 +449,76 @@ test "every way of telling time passes just the time that it says" {
       expect not game.hear(clause).contains("quite follow")
       expect (clause, Int(game.telling.scene.time)) == (clause, time)
     }
+  }
+}
+
+fn any_of(edit rng: Rng, choices: Str) -> Text {
+  pick(edit rng, choices.split('|').map(choice => "{choice}"))
+}
+
+fn Game.either_name(self, edit rng: Rng, role: Role) -> Text {
+  item = @casting.item_for(role) else panic("the table is laid")
+  any_of(edit rng, "{role_name(role)}|the {item.title}|the wretched old {item.title}")
+}
+
+// Puts the next step in some of the words that README.md says are understood.
+fn Game.in_any_words(self, edit rng: Rng, step: Step) -> Text {
+  guest = step.actor() else {
+    time = @telling.scene.time + 1
+    if time == scene.lights_on { return any_of(edit rng, "flash|the lights come on") }
+
+    flash = any_of(
+      edit rng,
+      "flash|Lightning lights up the house|flash {time}|the {evidence.ordinals[time - 1]} flash",
+    )
+
+    return flash + any_of(edit rng, "|. After the flash|. After the lightning")
+  }
+
+  who = @either_name(edit rng, :guest(guest))
+  subject = who + any_of(edit rng, "| quietly| then| at once|, meanwhile,")
+  here = @either_name(edit rng, :room(@telling.scene.room_of(guest)))
+  own = if guest.figure == :man { "his" } else { "her" }
+  any_of(edit rng, match step {
+    :go(_, room) => {
+      there = @either_name(edit rng, :room(room))
+      verb = any_of(edit rng, "goes|crept|slips|slunk|heads|came|crosses|steps|wandered")
+      "{subject} {verb} to {there}|{subject} {verb} from {here} into {there}|{who} back to {there}"
+        + "|{subject} enters {there}|{subject} {verb} like a cat into {there} unseen"
+        + "|move {who} to {there}"
+    }
+    :pick_up(_, thing) => {
+      what = @either_name(edit rng, :thing(thing))
+      verb = any_of(edit rng, "puts|hid|stashes|drops|slips|left")
+      "{subject} takes {what}|{subject} {verb} {what} into {own} sleeve"
+        + "|{subject} picked up {what} and {verb} it in {own} pocket"
+    }
+    :leave(_, thing) => {
+      what = @either_name(edit rng, :thing(thing))
+      ending = any_of(edit rng, "|down|there|behind in {here}|on the floor|under an aspidistra")
+      "{subject} {any_of(edit rng, "drops|puts down|hid|stashes|leaves")} {what} {ending}"
+    }
+    :flash => panic("a flash has no actor")
+  })
+}
+
+test "a correct account in any words that are understood ends in a confession" {
+  number = each(1..=30)
+  mystery.Mystery { case, truth } = mystery.generate(number)
+  var rng = random.new(number)
+  for _ in 0..5 {
+    var game = Game(case), whole_speech = "", reply = ""
+    _ = game.respond("lay the table")
+    var all_at_once = copy game
+    for at, step in truth.steps() {
+      line = game.in_any_words(edit rng, step)
+      whole_speech += "{line}. "
+      reply = game.hear(line)
+      expect (line, game.telling.steps()[..]) == (line, truth.steps()[..=at])
+      expect not reply.contains("step back") and not reply.contains("The butler")
+    }
+
+    expect reply.ends_with("DID IT.") and game.telling.culprit() == truth.culprit()
+    expect all_at_once.hear(whole_speech).ends_with("DID IT.") and all_at_once == game
   }
 }

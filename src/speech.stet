@@ -93,12 +93,13 @@ fn read_verbless(words: [Token]) -> Sentence? {
   }
 }
 
-const auxiliaries = "did do does had has have must will"
+// What else can come between a guest and a verb, as in "must have crept" or "at once goes".
+const before_a_verb = "did do does had has have must will at last once still in dark darkness"
 
 // Whether the guest does what the verb says, unlike one who "refuses to" or "almost" does it.
 fn really_does(subject: [Token]) -> Bool {
   start = subject.find_where(token => token.word is :name(_) | :it).map(at => at + 1) else 0
-  subject[start..].all(token => is_aside(token) or token.is_one_of(auxiliaries))
+  subject[start..].all(token => is_aside(token) or token.is_one_of(before_a_verb))
 }
 
 // A deed with no subject has the implied one. "It" is the thing last handled.

@@ -92,6 +92,8 @@ const between_guest_and_verb = [
   ("quietly", true),
   ("now", true),
   ("must have", true),
+  ("at once", true),
+  ("in the dark", true),
   ("doesn't", false),
   ("cannot", false),
   ("almost", false),

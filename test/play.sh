@@ -48,3 +48,17 @@ expect_text "I didn't quite follow that."
 } | "$PROGRAM" 7 > out
 expect_text 'It could all have happened just as you say'
 expect_text 'Set aside: 10,003 steps'
+
+# Long clauses that have to be read to the end, and a line of 10,000 things kept.
+repeat() { yes "$1" | head -n "$2" | tr '\n' ' '; }
+{
+  echo 'lay the table'
+  echo 'colonel goes to the study and takes the key'
+  echo "colonel puts the key $(repeat 'down there' 50000) alone"
+  echo "duchess goes $(repeat 'the old back' 50000) past the library"
+  echo "lightning $(repeat 'at last' 50000) flashes twice"
+  repeat 'he puts the key in his pocket,' 10000
+  echo 'he drops it'
+} | "$PROGRAM" 7 > out
+[ "$(grep -c "I didn't quite follow that" out)" = 3 ]
+expect_text '3. You tip the teaspoon off the salt.'

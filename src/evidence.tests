@@ -1,3 +1,9 @@
+import ./game { Game }
+import ./model
+import ./mystery
+import ./reader
+import ./staging
+
 fn colonel_says(time: Time, view: clues.View) -> Text {
   wording(:sighting(Sighting { witness: :colonel, time, room: :hall, view }), :study)
 }
@@ -27,4 +33,41 @@ test "a rug gives its direction, and the dog its friend" {
 
 test "different clues never read alike" (one: Clue, other: Clue) {
   expect (wording(one, :study) == wording(other, :study)) == (one == other)
+}
+
+test "every clue reads as what the judge takes it to mean" {
+  cabinet = each(Room.all)
+  for clue in model.every_clue() { expect reader.clue_in(wording(clue, cabinet)) == clue }
+}
+
+const rules_of_the_dark = [
+  "- Lightning flashed four times, and then the lights came on. That makes five spells of darkness.",
+  "- In one spell, a guest could grope through one door, or stay put.",
+  "- It took no time to pick a thing up or to leave it, before a move or after it.",
+  "- The cabinet opened only for someone who was carrying the key.",
+  "- Nobody here lies. The thief only leaves things out.",
+]
+
+fn expect_all_shown(page: Page, case: Case) {
+  expect reader.clues_on(page.lines) == case.clues
+
+  rules = reader.section(page.lines, "THE DARK") else panic("no rules")
+  expect reader.unwrapped(rules) == rules_of_the_dark.join(" ")
+}
+
+test "the player is shown all that the judge holds, at the start and on asking" {
+  number = each(1..=100)
+  mystery.Mystery { case, truth } = mystery.generate(number)
+  var game = Game(case)
+  expect_all_shown(game.opening(number), case)
+
+  _ = game.respond("lay the table")
+  for step in truth.steps()[..truth.beats.size - 1] { _ = game.respond(staging.as_spoken(step)) }
+  expect_all_shown(game.respond("evidence"), case)
+
+  // The judge wants a guest to come into the room where they dropped something. The clue only
+  // means the same if they weren't there to begin with.
+  for guest in Guest.all {
+    expect not case.clues.has(:token(guest, case.opening.room_of(guest)))
+  }
 }

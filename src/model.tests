@@ -1,6 +1,6 @@
 // A slow, plain model of the rules, written from the words that the player reads. It calls none of
 // the judge's or the solver's functions.
-import ./clues { Clue, Sighting }
+import ./clues { Clue, Sighting, View }
 import ./house { Door, Guest, Room, Thing }
 import ./scene { Spot, Step }
 import ./telling { Case }
@@ -28,6 +28,34 @@ pub fn every_step() -> List<Step> {
   }
 
   steps
+}
+
+// Every clue that there are words for, whether or not a case would use it.
+pub fn every_clue() -> List<Clue> {
+  var clues: List<Clue> = [:one_hand, :missing(:key), :missing(:jewel)]
+  var views: List<View> = [:alone, :cabinet_full, :cabinet_empty]
+  for guest in Guest.all { views.push(:company(guest)) }
+  for room in Room.all {
+    views += [:empty(room), :figure(:man, room), :figure(:woman, room)]
+    views += [:key_in(room), :no_key_in(room)]
+    clues += [:found(:key, room), :found(:jewel, room)]
+    for guest in Guest.all { clues += [:dog(room, guest), :token(guest, room)] }
+    for other in Room.all {
+      clues += [:cobweb(Door { one: room, other }), :rug(room, other)]
+    }
+  }
+
+  for time in 1..=5 {
+    for witness in Guest.all {
+      for room in Room.all {
+        for view in views {
+          clues.push(:sighting(Sighting { witness, time, room, view }))
+        }
+      }
+    }
+  }
+
+  clues
 }
 
 fn Model.saw(self, said: Sighting) -> Bool {

@@ -1,7 +1,9 @@
+import ./drawing
 import ./game { Game }
 import ./model
 import ./mystery
 import ./reader
+import ./scene { Scene }
 import ./staging
 
 fn colonel_says(time: Time, view: clues.View) -> Text {
@@ -48,8 +50,14 @@ const rules_of_the_dark = [
   "- Nobody here lies. The thief only leaves things out.",
 ]
 
-fn expect_all_shown(page: Page, case: Case) {
+fn expect_all_shown(page: Page, case: Case, casting: Casting) {
   expect reader.clues_on(page.lines) == case.clues
+
+  // The judge starts from nothing but what a plan can show.
+  Scene { rooms, key, .. } = case.opening
+  expect case.opening == Scene { rooms, key }
+  expect drawing.marks_on(page.lines)
+    == drawing.marks_for(case.house, rooms, [key, :cabinet], casting)
 
   rules = reader.section(page.lines, "THE DARK") else panic("no rules")
   expect reader.unwrapped(rules) == rules_of_the_dark.join(" ")
@@ -59,11 +67,13 @@ test "the player is shown all that the judge holds, at the start and on asking" 
   number = each(1..=100)
   mystery.Mystery { case, truth } = mystery.generate(number)
   var game = Game(case)
-  expect_all_shown(game.opening(number), case)
+  expect_all_shown(game.opening(number), case, Casting())
 
+  var laid = Casting()
+  laid.lay_table()
   _ = game.respond("lay the table")
   for step in truth.steps()[..truth.beats.size - 1] { _ = game.respond(staging.as_spoken(step)) }
-  expect_all_shown(game.respond("evidence"), case)
+  expect_all_shown(game.respond("evidence"), case, laid)
 
   // The judge wants a guest to come into the room where they dropped something. The clue only
   // means the same if they weren't there to begin with.

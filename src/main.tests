@@ -1,4 +1,7 @@
 import server/scenarios { run_command }
+import ./casting { Casting }
+import ./drawing
+import ./reader
 
 fn with_tool(scene: fn()) { scenarios.run(main, autostart: false, scene) }
 
@@ -9,6 +12,16 @@ test "a case opens with its evidence, and its number brings it back" with scenar
 
     number = first.stdout.lines()[0].words().last() else panic("no title")
     expect run_command(number) == first
+  })
+}
+
+test "all of the evidence reaches the terminal" with scenarios {
+  with_tool(() => {
+    case = mystery.generate(1).case
+    lines = run_command("1").stdout.lines().map(line => "{line}")
+    expect reader.clues_on(lines) == case.clues
+    expect drawing.marks_on(lines)
+      == drawing.marks_for(case.house, case.opening.rooms, [case.opening.key, :cabinet], Casting())
   })
 }
 

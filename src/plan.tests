@@ -1,4 +1,7 @@
+import random
 import ./casting { Item }
+import ./drawing
+import ./evening
 import ./samples { manor, opening }
 
 test "the plan shows the doors, and who has what" {
@@ -37,4 +40,19 @@ test "the longest label fits its room" {
   casting.cast(:bread, :thing(:jewel))
   now = Scene { ..opening(), jewel: :pocket(:duchess) }
   expect draw(manor(), casting, now).all(line => line.size == 79)
+}
+
+test "a plan reads back as its doors, and where everyone and everything is" (
+  seed: Int,
+  choices: List<(Item, Role)>,
+  now: Scene,
+) {
+  var rng = random.new(seed), casting = Casting()
+  for (item, role) in choices { casting.cast(item, role) }
+  house = evening.invent(edit rng).case.house
+
+  // No step puts the key in the cabinet.
+  key: Spot = if now.key == :cabinet { :lying(house.cabinet) } else { now.key }
+  expect drawing.marks_on(draw(house, casting, Scene { ..now, key }))
+    == drawing.marks_for(house, now.rooms, [key, now.jewel], casting)
 }

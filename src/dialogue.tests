@@ -1,4 +1,9 @@
+import random
+import ./evening { pick }
+import ./model
+import ./protests { Attempt }
 import ./samples { colonel_did_it, open_case, told }
+import ./telling { Case }
 
 // The interruption that the step draws, after the others, as one line.
 fn interruption(steps: [Step], step: Step) -> Text {
@@ -36,4 +41,48 @@ test "the verdict names the item that stands for the thief" {
   casting.cast(:pepper, :guest(:colonel))
   confess(edit page, told(open_case(), colonel_did_it), casting, :colonel)
   expect page.lines.last() == "THE PEPPER POT DID IT."
+}
+
+// A house with no clues, and a possible story in it. Somebody steals the jewel, and in between the
+// guests pick up and leave whatever they can, so that things change hands.
+fn free_for_all(seed: Int) -> (Case, List<Step>) {
+  var rng = random.new(seed)
+  theft = evening.invent(edit rng)
+  handling = model.every_step().filter(step => step is :pick_up(_, _) | :leave(_, _))
+  var state = model.start(theft.case), story = List<Step>()
+  for planned in theft.steps() {
+    for step in [pick(edit rng, handling), pick(edit rng, handling), planned] {
+      state = state.after(theft.case, step) else continue
+      story.push(step)
+    }
+  }
+
+  (theft.case, story)
+}
+
+// Tells the story until somebody objects, and checks what they say.
+fn expect_fair_hearing(take case: Case, story: [Step]) {
+  var telling = Telling(case), page = Page {}
+  for at, step in story {
+    objection = telling.tell(step) else continue
+    interrupt(edit page, telling, step, objection)
+    Attempt { case, story: copy story[..at], step }.expect_fair(page.lines)
+    return
+  }
+
+  expect model.after_all(case, story) is not none
+}
+
+test "whatever the clue, what's said about the story is true, and is why it clashes" {
+  (case, story) = free_for_all(each(1..=40))
+  for clue in model.every_clue() {
+    // A witness in the wrong room says no more than that, so the library can stand for the rest.
+    if clue is :sighting(said) and said.room != :library {
+      flashes = List.filled_by(story.size, at => at).filter(at => story[at] == :flash)
+      state = model.after_all(case, story[..flashes[said.time - 1]]) else panic("unsound")
+      if state.rooms[Int(said.witness)] != said.room { continue }
+    }
+
+    expect_fair_hearing(Case { ..case, clues: [clue] }, story)
+  }
 }

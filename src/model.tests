@@ -92,7 +92,7 @@ fn Model.go(edit self, case: Case, guest: Guest, to: Room) -> Bool {
 
 fn Model.pick_up(edit self, case: Case, guest: Guest, thing: Thing) -> Bool {
   here = @rooms[Int(guest)]
-  if (@handler else guest) != guest { return false }
+  if case.clues.has(:one_hand) and (@handler else guest) != guest { return false }
 
   if @spots[Int(thing)] == :cabinet {
     if here != case.house.cabinet or @spots[0] != :pocket(guest) { return false }
@@ -140,6 +140,13 @@ pub fn Model.after(self, case: Case, step: Step) -> Model? {
   }
 
   if is_allowed { next } else { none }
+}
+
+// The state after all of the steps, or none if somebody should object to one.
+pub fn after_all(case: Case, steps: [Step]) -> Model? {
+  var state = start(case)
+  for step in steps { state = try state.after(case, step) }
+  state
 }
 
 // The thief of every account that goes on from here, found by trying every step in every state.

@@ -86,3 +86,10 @@ test "whatever the clue, what's said about the story is true, and is why it clas
     expect_fair_hearing(Case { ..case, clues: [clue] }, story)
   }
 }
+
+test "whatever the impossible step, what's said about the story is true, and is why it can't be" {
+  (case, story) = free_for_all(each(1..=40))
+  for count in 0..=story.size {
+    for step in model.every_step() { expect_fair_hearing(case, story[..count] + [step]) }
+  }
+}

@@ -1,6 +1,9 @@
 import random { Rng }
 import ./evening { pick }
+import ./model
 import ./mystery
+import ./protests { Attempt }
+import ./reader
 import ./samples { colonel_did_it, open_case }
 
 // The reply to a line, without its line breaks.
@@ -52,6 +55,35 @@ test "an interruption stops the line there" {
   reply = game.hear("salt to gravy boat, pepper to cheese board, vinegar to butter dish")
   expect reply.contains("Clue 4. A cobweb") and reply.contains("You take that step back.")
   expect game.telling.steps() == [:go(:colonel, :library)]
+}
+
+test "the guests object to just what's impossible or against a clue that was shown, and say which" {
+  number = each(1..=20)
+  mystery.Mystery { case, truth } = mystery.generate(number)
+  var game = Game(case), rng = random.new(number)
+  shown = Case { ..case, clues: reader.clues_on(game.opening(number).lines) }
+  _ = game.respond("lay the table")
+
+  // Tries every step, at each point of the true story and after a step that strays from it.
+  for next in truth.steps() {
+    var astray = copy game
+    allowed = model.every_step().filter(step => {
+      step != :flash and model.after_all(shown, game.telling.steps() + [step]) is not none
+    })
+
+    if rng.choice(allowed) is some(step) { _ = astray.respond(staging.as_spoken(step)) }
+
+    for start in [copy game, astray] {
+      for step in model.every_step() {
+        var tried = copy start
+        page = tried.respond(staging.as_spoken(step))
+        Attempt { case: shown, story: start.telling.steps(), step }.expect_fair(page.lines)
+        expect (tried == start) == not protests.protests_on(page.lines).is_empty()
+      }
+    }
+
+    _ = game.respond(staging.as_spoken(next))
+  }
 }
 
 test "casting an item again changes what it means from then on, and not before" {

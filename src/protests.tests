@@ -19,6 +19,14 @@ type Remark =
   | dog
   | cobweb
   | rug
+  | cant_enter(Room)
+  | no_door(from: Room, to: Room)
+  | has_gone_to(Room)
+  | one_door_a_spell
+  | cant_pick_up
+  | cant_open
+  | cant_leave
+  | lights_are_on
 
 fn remarks_on_story(speaker: Guest, words: Str) -> List<Remark> {
   if blanks(words, "the _ still in its cabinet in the _") is some([thing, room]) {
@@ -51,6 +59,11 @@ table set_phrase(sentence: Str) -> Remark? {
   "That animal would have barked the house down at me" => :dog
   "I'd have come out wearing that cobweb" => :cobweb
   "You haven't explained the rug"         => :rug
+  "Nobody could manage two doors in one spell of darkness" => :one_door_a_spell
+  "I can't pick that up"                  => :cant_pick_up
+  "I can't open a locked cabinet"         => :cant_open
+  "I can't leave what I haven't got"      => :cant_leave
+  "The lights were on by then, and we were all watching" => :lights_are_on
   else                                    => none
 }
 
@@ -61,6 +74,13 @@ fn remarks_in(speaker: Guest, sentence: Str) -> List<Remark> {
     remarks_on_story(speaker, words)
   } else if blanks(sentence, "You never once have me set foot in the _") is some([room]) {
     [:never_entered(room_called(room))]
+  } else if blanks(sentence, "I can't go into the _ when I'm in it already") is some([room]) {
+    [:cant_enter(room_called(room))]
+  } else if blanks(sentence, "There's no door from the _ to the _, and I don't walk through walls")
+      is some([from, to]) {
+    [:no_door(room_called(from), room_called(to))]
+  } else if blanks(sentence, "You've already had me grope as far as the _") is some([room]) {
+    [:has_gone_to(room_called(room))]
   } else {
     panic("no such remark: {sentence}")
   }
@@ -89,11 +109,18 @@ fn Attempt.is_allowed_by(self, take clues: List<Clue>) -> Bool {
     is not none
 }
 
+fn Attempt.has_door(self, from: Room, to: Room) -> Bool {
+  [Door { one: from, other: to }, Door { one: to, other: from }].any(
+    way => @case.house.doors.has(way)
+  )
+}
+
 fn Attempt.bears_out(self, speaker: Guest, remark: Remark) -> Bool {
-  Model { rooms, spots, .. } = @state()
+  Model { rooms, at_last_flash, spots, flashes, .. } = @state()
+  here = rooms[Int(speaker)]
   match remark {
     :is_in(guest, room) => rooms[Int(guest)] == room
-    :is_with_me(guest) => guest != speaker and rooms[Int(guest)] == rooms[Int(speaker)]
+    :is_with_me(guest) => guest != speaker and rooms[Int(guest)] == here
     :no_figure(figure, room) =>
       Guest.all.all(guest => guest.figure != figure or rooms[Int(guest)] != room)
     :is_at(thing, spot) => spots[Int(thing)] == spot
@@ -101,7 +128,13 @@ fn Attempt.bears_out(self, speaker: Guest, remark: Remark) -> Bool {
     :never_entered(room) => not @story.has(:go(speaker, room))
     :others_hands => @story.any(step => step is :pick_up(guest, :key) and guest != speaker)
     :dog | :cobweb => @step is :go(guest, _) and guest == speaker
-    :rug => true
+    :cant_enter(room) => room == here
+    :no_door(from, to) => from == here and to != here and not @has_door(from, to)
+    :has_gone_to(room) => room == here and here != at_last_flash[Int(speaker)]
+    :cant_open => spots[Int(Thing.jewel)] == :cabinet and here == @case.house.cabinet
+    :lights_are_on => flashes == 5
+    // These tell nothing of the story, beyond the objection itself.
+    :rug | :one_door_a_spell | :cant_pick_up | :cant_leave => true
   }
 }
 
@@ -144,6 +177,28 @@ fn Attempt.is_at_odds(self, speaker: Guest, remark: Remark, clue: Clue) -> Bool 
   }
 }
 
+// Whether the remarks, if they're true, show that the speaker couldn't take this very step.
+fn Attempt.is_ruled_out(self, speaker: Guest, remarks: [Remark]) -> Bool {
+  if remarks == [:lights_are_on] { return true }
+
+  match (@step, remarks) {
+    (:go(guest, to), [:cant_enter(room)]) | (:go(guest, to), [:no_door(_, room)]) =>
+      guest == speaker and room == to
+    (:go(guest, to), [:has_gone_to(here), :one_door_a_spell]) =>
+      guest == speaker and @has_door(here, to)
+    (:pick_up(guest, thing), [:cant_pick_up, :is_in(placed, here), where_it_is]) => guest == speaker
+      and placed == guest
+      and where_it_is.spot_of(thing) is some(spot)
+      and spot != :lying(here)
+      and where_it_is != :in_cabinet(thing, here)
+    (:pick_up(guest, :jewel), [:cant_open, :is_at(:key, spot)]) =>
+      guest == speaker and spot != :pocket(guest)
+    (:leave(guest, thing), [:cant_leave, where_it_is]) =>
+      guest == speaker and where_it_is.spot_of(thing) is some(spot) and spot != :pocket(guest)
+    else => false
+  }
+}
+
 // The paragraphs in which somebody interrupts.
 pub fn protests_on(lines: [Text]) -> List<Text> {
   lines
@@ -152,21 +207,34 @@ pub fn protests_on(lines: [Text]) -> List<Text> {
     .filter(words => words.contains(`" Clue `) or words.contains(`" (`))
 }
 
-// Expects a protest for each clue that the step clashes with, and no other.
+fn Attempt.expect_true(self, paragraph: Str) {
+  (speaker, remarks, _) = protest_in(paragraph)
+  expect (paragraph, remarks.filter(remark => not @bears_out(speaker, remark))) == (paragraph, [])
+}
+
+// Expects the protest to quote a clue under its own number, and to show why it clashes.
+fn Attempt.clue_cited_in(self, paragraph: Str) -> Clue {
+  (speaker, remarks, grounds) = protest_in(paragraph)
+  [number, words] = blanks(grounds, "Clue _. _") else panic("no clue is cited: {paragraph}")
+  clue = reader.clue_in(words)
+  expect @case.clues[(number.to_int() else panic("no number")) - 1] == clue
+  expect (paragraph, remarks.all(remark => @is_at_odds(speaker, remark, clue))) == (paragraph, true)
+  clue
+}
+
+// Expects one protest if the step is impossible. Otherwise it expects one for each clue that the
+// step clashes with, and so none if there's nothing wrong.
 pub fn Attempt.expect_fair(self, lines: [Text]) {
-  var cited = List<Clue>()
-  for paragraph in protests_on(lines) {
+  protests = protests_on(lines)
+  for paragraph in protests { @expect_true(paragraph) }
+
+  if @is_allowed_by([]) {
+    expect protests.map(paragraph => @clue_cited_in(paragraph))
+      == @case.clues.filter(clue => not @is_allowed_by([clue]))
+  } else {
+    [paragraph] = protests else panic("{protests.size} protests at an impossible step")
     (speaker, remarks, grounds) = protest_in(paragraph)
-    [number, words] = blanks(grounds, "Clue _. _") else panic("no clue is cited: {paragraph}")
-    clue = reader.clue_in(words)
-    expect @case.clues[(number.to_int() else panic("no number")) - 1] == clue
-    cited.push(clue)
-
-    for remark in remarks {
-      expect (paragraph, @bears_out(speaker, remark)) == (paragraph, true)
-      expect (paragraph, @is_at_odds(speaker, remark, clue)) == (paragraph, true)
-    }
+    expect grounds == "(That's physically impossible.)"
+    expect (paragraph, @is_ruled_out(speaker, remarks)) == (paragraph, true)
   }
-
-  expect cited == @case.clues.filter(clue => not @is_allowed_by([clue]))
 }

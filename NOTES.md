@@ -35,8 +35,10 @@
 - "He", "she" or no subject means the last man, woman or guest to have done anything. Keeping a
   thing counts, though it's no step. Staying put and unlocking the cabinet don't.
 - A hiding place, such as "in the inkwell", isn't checked against the room. A room that's named is.
-- Steps that are backed up over are set aside. Saying the next of them again uses it up.
+- Steps that are backed up over are set aside, ahead of any that were set aside before. Saying the
+  next of them again uses it up. `go on` stops at the first that won't do, which stays set aside.
 - If the new words of a `retell` draw an objection, the story stays as it was. If a later step does,
-  the story stops there, and the rest is set aside.
+  the story stops there, and the rest is set aside. `strike` is a `retell` with no new words.
+  Neither tells or uses up the steps that were already set aside.
 - Each guest makes two statements. At least two of the innocent can't be cleared by their own alone.
 - The game ends, with exit code 0, at a confession, at `quit` or when its input ends.

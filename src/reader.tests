@@ -3,7 +3,7 @@
 // words that it doesn't know, so a change of wording has to be given its meaning here.
 import ./clues { Clue, Sighting, View }
 import ./house { Door, Figure, Guest, Room, Thing }
-import ./scene { Time }
+import ./scene { Step, Time }
 
 // The lines as one, with single spaces.
 pub fn unwrapped(lines: [Text]) -> Text { lines.join(" ").words().list().join(" ") }
@@ -138,4 +138,34 @@ pub fn entries(lines: [Text], first: Int = 1) -> List<Text> {
 
 pub fn clues_on(lines: [Text]) -> List<Clue> {
   entries(section(lines, "THE CLUES") else panic("no clues")).map(words => clue_in(words))
+}
+
+fn step_in(words: Str, flashes: Int) -> Step {
+  if blanks(words, "_ takes the _.") is some([guest, thing]) {
+    :pick_up(guest_called(guest), thing_called(thing))
+  } else if blanks(words, "_ leaves the _.") is some([guest, thing]) {
+    :leave(guest_called(guest), thing_called(thing))
+  } else if blanks(words, "_ _ _ into the _.") is some([title, name, _, room]) {
+    :go(guest_called("{title} {name}"), room_called(room))
+  } else {
+    if blanks(words, "Lightning! The _ flash.") is some([ordinal]) {
+      expect time_called("At the {ordinal} flash") == flashes + 1
+    } else {
+      expect words == if flashes == 4 { "The lights come on." } else { "One flash too many." }
+      expect flashes >= 4
+    }
+
+    :flash
+  }
+}
+
+// Reads the answer to `story`: the steps that are told, and those that are set aside.
+pub fn story_on(lines: [Text]) -> (List<Step>, List<Step>) {
+  told = entries(section(lines, "YOUR STORY SO FAR") else [])
+  var steps = List<Step>()
+  for words in told + entries(section(lines, "SET ASIDE") else [], told.size + 1) {
+    steps.push(step_in(words, steps.count(step => step == :flash)))
+  }
+
+  (steps[..told.size], steps[told.size..])
 }

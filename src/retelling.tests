@@ -1,0 +1,178 @@
+// Plays random runs of telling and retelling, against a plain model of what NOTES.md says they do.
+// The game is only seen through what it prints.
+import random { Rng }
+import ./drawing
+import ./evening { pick }
+import ./model
+import ./mystery
+import ./reader
+
+type Command =
+  | say(List<Step>)
+  | back(Int)
+  | back_to(Int)
+  | go_on
+  | skip
+  | skip_all
+  | retell(Int, List<Step>)
+  | strike(Int)
+  | cast(Item, Role)
+  | lay_table
+
+fn spoken(steps: [Step]) -> Text { steps.map(step => staging.as_spoken(step)).join(". ") }
+
+fn Command.line(self) -> Text {
+  match self {
+    :say(steps) => spoken(steps)
+    :back(count) => if count == 1 { "back" } else { "back {count}" }
+    :back_to(number) => "back to {number}"
+    :go_on => "go on"
+    :skip => "skip"
+    :skip_all => "skip all"
+    :retell(number, steps) => "retell {number} {spoken(steps)}"
+    :strike(number) => "strike {number}"
+    :cast(item, role) => "{item.title} is {role_name(role)}"
+    :lay_table => "lay the table"
+  }
+}
+
+// The steps that are set aside are in the order that they'd be told.
+data Script { case: Case, casting: Casting, story: List<Step> = [], aside: List<Step> = [] }
+
+fn Script.state(self) -> model.Model {
+  model.after_all(@case, @story) else panic("an unsound story")
+}
+
+fn Script.is_over(self) -> Bool { @state().flashes == 5 }
+
+// Adds the step, unless a guest would object or the butler would ask for an item.
+fn Script.tell(edit self, step: Step) -> Bool {
+  roles: List<Role> = match step {
+    :go(guest, room) => [:guest(guest), :room(room)]
+    :pick_up(guest, thing) | :leave(guest, thing) => [:guest(guest), :thing(thing)]
+    :flash => []
+  }
+
+  is_told = roles.all(role => @casting.item_for(role) is not none)
+    and @state().after(@case, step) is not none
+  if is_told { @story.push(step) }
+  is_told
+}
+
+// Tells as many of the steps as will go, and returns the rest.
+fn Script.tell_all(edit self, steps: [Step]) -> List<Step> {
+  for at, step in steps {
+    if not @tell(step) { return steps[at..] }
+  }
+
+  []
+}
+
+fn Script.back_to(edit self, number: Int) {
+  if not (1 <= number <= @story.size) { return }
+
+  @aside = @story.split_off(number - 1) + @aside
+}
+
+fn Script.retell(edit self, number: Int, steps: [Step]) {
+  if not (1 <= number <= @story.size) { return }
+
+  var changed = Script { ..self, story: @story[..number - 1] }
+  refused = changed.tell_all(steps)
+  if not refused.is_empty() and not changed.is_over() { return }
+
+  changed.aside = changed.tell_all(@story[number..]) + @aside
+  self = changed
+}
+
+fn Script.obey(edit self, command: Command) {
+  match command {
+    :say(steps) => for step in steps {
+      if not @tell(step) { return }
+      if @aside.first() == step { _ = @aside.remove(0) }
+    }
+    :back(count) => @back_to(@story.size + 1 - count)
+    :back_to(number) => @back_to(number)
+    :go_on => @aside = @tell_all(copy @aside)
+    :skip => if not @aside.is_empty() { _ = @aside.remove(0) }
+    :skip_all => @aside = []
+    :retell(number, steps) => @retell(number, steps)
+    :strike(number) => @retell(number, [])
+    :cast(item, role) => @casting.cast(item, role)
+    :lay_table => @casting.lay_table()
+  }
+}
+
+// A few steps to follow the first `count`. Most are allowed there, and some were told before.
+fn Script.any_steps(self, edit rng: Rng, count: Int) -> List<Step> {
+  var draft = Script { ..self, story: @story.first_items(max(count, 0)) }, steps = List<Step>()
+  known = @story[draft.story.size..] + @aside + [:flash]
+  for _ in 0..rng.between(1, 3) {
+    allowed = model.every_step().filter(step => draft.state().after(@case, step) is not none)
+    step = match rng.below(6) {
+      0 => pick(edit rng, model.every_step())
+      1 | 2 => pick(edit rng, known.first_items(2))
+      else => rng.choice(allowed) else :flash
+    }
+
+    _ = draft.tell(step)
+    steps.push(step)
+  }
+
+  steps
+}
+
+fn Script.any_command(self, edit rng: Rng) -> Command {
+  number = rng.between(0, @story.size + 1)  // Neither end is the number of a step.
+  match rng.below(20) {
+    0..=3 => :say(@any_steps(edit rng, @story.size))
+    4..=5 => :back(rng.between(0, 4))
+    6 => :back_to(number)
+    7..=9 => :go_on
+    10 => :skip
+    11 => if rng.chance(0.3) { :skip_all } else { :skip }
+    12..=14 => :retell(number, @any_steps(edit rng, number - 1))
+    15..=16 => :strike(number)
+    17 => :cast(pick(edit rng, Item.all), pick(edit rng, casting.all_roles()))
+    else => :lay_table
+  }
+}
+
+fn Script.expect_drawn(self, page: Page) {
+  state = @state()
+  expect drawing.marks_on(page.lines)
+    == drawing.marks_for(@case.house, state.rooms, state.spots, @casting)
+}
+
+// Gives the command to both, and compares all that the player can then see.
+fn play(edit game: Game, edit script: Script, command: Command) {
+  reply = game.respond(command.line())
+  script.obey(command)
+
+  expect (command.line(), reader.story_on(game.respond("story").lines))
+    == (command.line(), (copy script.story, copy script.aside))
+  expect game.is_over == script.is_over()
+  if reply.lines.any(line => line.starts_with("+")) { script.expect_drawn(reply) }
+  script.expect_drawn(game.respond("table"))
+
+  cast = reader.section(game.respond("cast").lines, "ON THE TABLE") else panic("no items")
+  expect cast.map(line => reader.unwrapped([line])) == Item.all.map(item => {
+    "{item.title} {script.casting.role_of(item).map(role => role_name(role)) else "-"}"
+  })
+}
+
+test "any run of commands leaves the story, the steps set aside and the table as the notes say" {
+  (number, has_sightings) = (each(1..=100), each(true, false))
+  mystery.Mystery { case, truth } = mystery.generate(number)
+  clues = case.clues.filter(clue => has_sightings or clue is not :sighting(_))
+  var script = Script { case: Case { ..case, clues }, casting: Casting() }
+  var game = Game(copy script.case), rng = random.new(number)
+
+  play(edit game, edit script, :lay_table)
+  play(edit game, edit script, :say(truth.steps()[..truth.beats.size - 1]))
+  for _ in 0..60 {
+    if game.is_over { return }
+
+    play(edit game, edit script, script.any_command(edit rng))
+  }
+}

@@ -27,7 +27,7 @@
 ## Other rules
 - A step needs an item for the guest, room or thing that it names, whichever name is used for it.
 - Casting an item again takes its old role away. Steps already told keep their meaning, and backing
-  up doesn't undo any casting.
+  up doesn't undo any casting. Nor does a `retell` that's refused.
 - If any part of a line can't be understood, none of it happens. Otherwise it's acted out up to the
   first objection, or the first question from the butler. The butler never objects to the story.
 - A sighting is judged at its flash. What was found afterwards is judged when the lights come on.

@@ -176,6 +176,16 @@ test "a retelling that won't do leaves the story alone" {
   expect game == nearly_done()
 }
 
+test "an item that's cast in a retelling keeps its role, even if the retelling won't do" {
+  var game = nearly_done()
+  reply = game.hear("retell 5 the salt is the duchess, and the salt goes to the cheese board")
+  expect reply.contains("The salt is the Duchess") and reply.contains("keep to the story as it was")
+  expect game.telling == nearly_done().telling
+
+  _ = game.respond("the salt goes to the gravy boat")
+  expect game.telling.steps()[9..] == [:go(:duchess, :library)]
+}
+
 test "when a change spoils a later step, the story stops there and keeps the rest" {
   var game = nearly_done()
   expect game.hear("strike 2").contains("I can't open a locked cabinet.")

@@ -80,6 +80,7 @@ fn Game.retell(edit self, edit page: Page, index: Size, sentences: [Sentence]) {
   draft.check_pockets(sentences)
   page.say("\"Let me put that another way,\" you say.")
   draft.narrate(edit page, sentences) catch halt {
+    @casting = draft.casting  // The player has been told of any new roles.
     page.paragraph("You keep to the story as it was.")
     fail halt
   }

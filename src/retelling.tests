@@ -15,6 +15,7 @@ type Command =
   | skip
   | skip_all
   | retell(Int, List<Step>)
+  | recast_and_retell(Item, Role, Int, List<Step>)
   | strike(Int)
   | cast(Item, Role)
   | lay_table
@@ -30,6 +31,8 @@ fn Command.line(self) -> Text {
     :skip => "skip"
     :skip_all => "skip all"
     :retell(number, steps) => "retell {number} {spoken(steps)}"
+    :recast_and_retell(item, role, number, steps) =>
+      "retell {number} {item.title} is {role_name(role)}. {spoken(steps)}"
     :strike(number) => "strike {number}"
     :cast(item, role) => "{item.title} is {role_name(role)}"
     :lay_table => "lay the table"
@@ -97,6 +100,10 @@ fn Script.obey(edit self, command: Command) {
     :skip => if not @aside.is_empty() { _ = @aside.remove(0) }
     :skip_all => @aside = []
     :retell(number, steps) => @retell(number, steps)
+    :recast_and_retell(item, role, number, steps) => {
+      if 1 <= number <= @story.size { @casting.cast(item, role) }
+      @retell(number, steps)
+    }
     :strike(number) => @retell(number, [])
     :cast(item, role) => @casting.cast(item, role)
     :lay_table => @casting.lay_table()
@@ -124,7 +131,8 @@ fn Script.any_steps(self, edit rng: Rng, count: Int) -> List<Step> {
 
 fn Script.any_command(self, edit rng: Rng) -> Command {
   number = rng.between(0, @story.size + 1)  // Neither end is the number of a step.
-  match rng.below(20) {
+  (item, role) = (pick(edit rng, Item.all), pick(edit rng, casting.all_roles()))
+  match rng.below(22) {
     0..=3 => :say(@any_steps(edit rng, @story.size))
     4..=5 => :back(rng.between(0, 4))
     6 => :back_to(number)
@@ -133,7 +141,8 @@ fn Script.any_command(self, edit rng: Rng) -> Command {
     11 => if rng.chance(0.3) { :skip_all } else { :skip }
     12..=14 => :retell(number, @any_steps(edit rng, number - 1))
     15..=16 => :strike(number)
-    17 => :cast(pick(edit rng, Item.all), pick(edit rng, casting.all_roles()))
+    17 => :cast(item, role)
+    18 => :recast_and_retell(item, role, number, @any_steps(edit rng, number - 1))
     else => :lay_table
   }
 }

@@ -1,21 +1,68 @@
 // What the judge is proved against: the rules as the player is told them, stated over a whole
-// account. Nothing here runs.
+// account. Nothing here runs. The rules read the fields for themselves and call none of the judge's
+// functions, so that a slip in one of those can't change both.
 import ./clues { Beat, Clue, Sighting }
-import ./house { Door, Guest, House }
-import ./scene { Scene, Step, lights_on }
+import ./house { Door, Guest, House, Room, Thing }
+import ./scene { Scene, Spot, Step }
+
+pub spec fn room_of(scene: Scene, guest: Guest) -> Room { scene.rooms[Int(guest)] }
+
+pub spec fn has_moved(scene: Scene, guest: Guest) -> Bool { scene.moved[Int(guest)] }
+
+pub spec fn spot_of(scene: Scene, thing: Thing) -> Spot {
+  if thing == :key { scene.key } else { scene.jewel }
+}
+
+// The player is told of four flashes and then the lights, which count as a fifth.
+pub spec fn is_dark(scene: Scene) -> Bool { scene.time < 5 }
+
+pub spec fn is_between(door: Door, from: Room, to: Room) -> Bool {
+  door == Door { one: from, other: to } or door == Door { one: to, other: from }
+}
+
+pub spec fn has_door(house: House, from: Room, to: Room) -> Bool {
+  any door in house.doors { is_between(door, from, to) }
+}
 
 pub spec fn is_possible(house: House, scene: Scene, step: Step) -> Bool {
-  scene.time < lights_on and match step {
-    :go(guest, room) => room != scene.room_of(guest)
-      and not scene.has_moved(guest)
-      and any door in house.doors { door.joins(scene.room_of(guest), room) }
-    :pick_up(guest, thing) => scene.spot_of(thing) == :lying(scene.room_of(guest))
-      or (scene.spot_of(thing) == :cabinet
-        and scene.room_of(guest) == house.cabinet
+  is_dark(scene) and match step {
+    :go(guest, room) => room != room_of(scene, guest)
+      and not has_moved(scene, guest)
+      and has_door(house, room_of(scene, guest), room)
+    :pick_up(guest, thing) => spot_of(scene, thing) == :lying(room_of(scene, guest))
+      or (spot_of(scene, thing) == :cabinet
+        and room_of(scene, guest) == house.cabinet
         and scene.key == :pocket(guest))
-    :leave(guest, thing) => scene.spot_of(thing) == :pocket(guest)
+    :leave(guest, thing) => spot_of(scene, thing) == :pocket(guest)
     :flash => true
   }
+}
+
+spec fn room_after(scene: Scene, step: Step, guest: Guest) -> Room {
+  if step is :go(mover, room) and mover == guest { room } else { room_of(scene, guest) }
+}
+
+spec fn has_moved_after(scene: Scene, step: Step, guest: Guest) -> Bool {
+  (step is :go(mover, _) and mover == guest) or (has_moved(scene, guest) and step != :flash)
+}
+
+spec fn spot_after(scene: Scene, step: Step, thing: Thing) -> Spot {
+  match step {
+    :pick_up(guest, taken) if taken == thing => :pocket(guest)
+    :leave(guest, left) if left == thing => :lying(room_of(scene, guest))
+    else => spot_of(scene, thing)
+  }
+}
+
+// Whether `after` is the scene that the step leaves. This settles every part of it.
+pub spec fn leads_to(before: Scene, step: Step, after: Scene) -> Bool {
+  after.time == before.time + (if step == :flash { 1 } else { 0 })
+    and after.key == spot_after(before, step, :key)
+    and after.jewel == spot_after(before, step, :jewel)
+    and every guest: Guest {
+      room_of(after, guest) == room_after(before, step, guest)
+        and has_moved(after, guest) == has_moved_after(before, step, guest)
+    }
 }
 
 // Whether the beats lead from the opening to the scene, each one possible where it stands.
@@ -23,20 +70,29 @@ pub spec fn is_acted_out(house: House, opening: Scene, beats: [Beat], scene: Sce
   (if beats.is_empty() { scene } else { beats[0].before }) == opening
     and every at in 0..beats.size {
       is_possible(house, beats[at].before, beats[at].step)
-        and beats[at].before.after(beats[at].step)
-          == if at + 1 < beats.size { beats[at + 1].before } else { scene }
+        and leads_to(
+          beats[at].before,
+          beats[at].step,
+          if at + 1 < beats.size { beats[at + 1].before } else { scene },
+        )
     }
 }
 
+spec fn is_flash(beat: Beat, number: Int) -> Bool {
+  beat.step == :flash and beat.before.time == number - 1
+}
+
+spec fn is_last(beat: Beat) -> Bool { is_flash(beat, 5) }
+
 pub spec fn is_as_seen(sighting: Sighting, scene: Scene) -> Bool {
-  scene.room_of(sighting.witness) == sighting.room and match sighting.view {
+  room_of(scene, sighting.witness) == sighting.room and match sighting.view {
     :alone => every guest: Guest {
-      if scene.room_of(guest) == sighting.room { guest == sighting.witness }
+      if room_of(scene, guest) == sighting.room { guest == sighting.witness }
     }
-    :company(guest) => scene.room_of(guest) == scene.room_of(sighting.witness)
-    :empty(room) => not any guest: Guest { scene.room_of(guest) == room }
+    :company(guest) => room_of(scene, guest) == room_of(scene, sighting.witness)
+    :empty(room) => not any guest: Guest { room_of(scene, guest) == room }
     :figure(figure, room) => any guest: Guest {
-      scene.room_of(guest) == room and guest.figure == figure
+      room_of(scene, guest) == room and (guest is :colonel | :vicar) == (figure == :man)
     }
     :key_in(room) => scene.key == :lying(room)
     :no_key_in(room) => scene.key != :lying(room)
@@ -46,20 +102,20 @@ pub spec fn is_as_seen(sighting: Sighting, scene: Scene) -> Bool {
 }
 
 pub spec fn reaches_the_end(beats: [Beat]) -> Bool {
-  any beat in beats { beat.is_last() }
+  any beat in beats { is_last(beat) }
 }
 
 // Whether an account agrees with a clue, as far as the account goes.
 pub spec fn agrees(beats: [Beat], clue: Clue) -> Bool {
   match clue {
     :sighting(sighting) => every beat in beats {
-      if beat.is_flash(sighting.time) { is_as_seen(sighting, beat.before) }
+      if is_flash(beat, sighting.time) { is_as_seen(sighting, beat.before) }
     }
     :dog(kennel, friend) => every beat in beats {
       if beat.step is :go(guest, room) and room == kennel { guest == friend }
     }
     :cobweb(door) => every beat in beats {
-      if beat.step is :go(guest, room) { not door.joins(beat.before.room_of(guest), room) }
+      if beat.step is :go(guest, room) { not is_between(door, room_of(beat.before, guest), room) }
     }
     :one_hand => every one in beats {
       every other in beats {
@@ -67,15 +123,15 @@ pub spec fn agrees(beats: [Beat], clue: Clue) -> Bool {
       }
     }
     :found(thing, room) => every beat in beats {
-      if beat.is_last() { beat.before.spot_of(thing) == :lying(room) }
+      if is_last(beat) { spot_of(beat.before, thing) == :lying(room) }
     }
     :missing(thing) => every beat in beats {
-      if beat.is_last() { beat.before.spot_of(thing) is :pocket(_) }
+      if is_last(beat) { spot_of(beat.before, thing) is :pocket(_) }
     }
     :token(guest, room) => not reaches_the_end(beats)
       or any beat in beats { beat.step == :go(guest, room) }
     :rug(from, to) => not reaches_the_end(beats) or any beat in beats {
-      beat.step is :go(guest, room) and room == to and beat.before.room_of(guest) == from
+      beat.step is :go(guest, room) and room == to and room_of(beat.before, guest) == from
     }
   }
 }
@@ -88,23 +144,29 @@ pub proof fn objections_are_final(beats: [Beat], rest: [Beat], clue: Clue) {
 }
 
 // Whatever the rules are, no possible step takes a guest through a wall or moves a bystander.
-pub proof fn nobody_walks_through_walls(house: House, scene: Scene, step: Step, guest: Guest) {
-  require is_possible(house, scene, step)
+pub proof fn nobody_walks_through_walls(
+  house: House,
+  scene: Scene,
+  step: Step,
+  after: Scene,
+  guest: Guest,
+) {
+  require is_possible(house, scene, step), leads_to(scene, step, after)
 
-  spec from = scene.room_of(guest)
-  spec to = scene.after(step).room_of(guest)
+  spec from = room_of(scene, guest)
+  spec to = room_of(after, guest)
   claim if from != to {
-    step.actor() == guest
+    step == :go(guest, to)
       and (house.doors.has(Door { one: from, other: to })
         or house.doors.has(Door { one: to, other: from }))
   }
 }
 
 // Nor does the jewel leave its cabinet, except with a guest who stands there with the key.
-pub proof fn the_lock_holds(house: House, scene: Scene, step: Step) {
-  require is_possible(house, scene, step), scene.jewel == :cabinet
-  claim scene.after(step).jewel == :cabinet
-    or (scene.after(step).jewel is :pocket(guest)
+pub proof fn the_lock_holds(house: House, scene: Scene, step: Step, after: Scene) {
+  require is_possible(house, scene, step), leads_to(scene, step, after), scene.jewel == :cabinet
+  claim after.jewel == :cabinet
+    or (after.jewel is :pocket(guest)
       and scene.key == :pocket(guest)
-      and scene.room_of(guest) == house.cabinet)
+      and room_of(scene, guest) == house.cabinet)
 }

@@ -1,5 +1,5 @@
 // What can physically happen in the house during the blackout, whatever the evidence says.
-import ./fairness { is_possible }
+import ./fairness { is_possible, leads_to }
 import ./house { Guest, House, Room, Thing }
 
 // The lights fail at time 0 and come back at `lights_on`. Each time between is a flash of
@@ -85,6 +85,7 @@ fn Scene.put(edit self, thing: Thing, spot: Spot) {
 // Acts out a step, which the caller has found to be possible.
 pub fn Scene.after(self, step: Step) -> Scene {
   require @time < lights_on
+  claim leads_to(self, step, result)
 
   var next = self
   match step {

@@ -3,7 +3,7 @@
 // functions, so that a slip in one of those can't change both.
 import ./clues { Beat, Clue, Sighting }
 import ./house { Door, Guest, House, Room, Thing }
-import ./scene { Scene, Spot, Step }
+import ./scene { Impossibility, Scene, Spot, Step }
 
 pub spec fn room_of(scene: Scene, guest: Guest) -> Room { scene.rooms[Int(guest)] }
 
@@ -35,6 +35,37 @@ pub spec fn is_possible(house: House, scene: Scene, step: Step) -> Bool {
         and scene.key == :pocket(guest))
     :leave(guest, thing) => spot_of(scene, thing) == :pocket(guest)
     :flash => true
+  }
+}
+
+// Whether the reason is the one to give against the step. A lock or a second door is only blamed
+// when nothing else is in the way.
+pub spec fn is_why(reason: Impossibility, house: House, scene: Scene, step: Step) -> Bool {
+  if not is_dark(scene) { return reason == :lights_are_on }
+
+  match reason {
+    :lights_are_on => false
+    :already_there(guest, room) => step == :go(guest, room) and room_of(scene, guest) == room
+    :no_door(guest, room) => step == :go(guest, room)
+      and room_of(scene, guest) != room
+      and not has_door(house, room_of(scene, guest), room)
+    :too_far(guest) => step is :go(mover, room)
+      and mover == guest
+      and has_moved(scene, guest)
+      and room_of(scene, guest) != room
+      and has_door(house, room_of(scene, guest), room)
+    :out_of_reach(guest, thing) => step == :pick_up(guest, thing) and match spot_of(scene, thing) {
+      :cabinet => house.cabinet != room_of(scene, guest)
+      :lying(room) => room != room_of(scene, guest)
+      :pocket(_) => true
+    }
+    :locked(guest) => step is :pick_up(taker, thing)
+      and taker == guest
+      and spot_of(scene, thing) == :cabinet
+      and house.cabinet == room_of(scene, guest)
+      and scene.key != :pocket(guest)
+    :not_carried(guest, thing) =>
+      step == :leave(guest, thing) and spot_of(scene, thing) != :pocket(guest)
   }
 }
 
@@ -141,6 +172,19 @@ pub spec fn agrees(beats: [Beat], clue: Clue) -> Bool {
 pub proof fn objections_are_final(beats: [Beat], rest: [Beat], clue: Clue) {
   require rest.is_empty() or not reaches_the_end(beats)
   claim if agrees(beats + rest, clue) { agrees(beats, clue) }
+}
+
+// No reason could be given against a step that's possible, and there's never a choice of two.
+pub proof fn a_reason_is_the_only_one(
+  one: Impossibility,
+  other: Impossibility,
+  house: House,
+  scene: Scene,
+  step: Step,
+) {
+  require is_why(one, house, scene, step)
+  claim not is_possible(house, scene, step)
+  claim if is_why(other, house, scene, step) { other == one }
 }
 
 // Whatever the rules are, no possible step takes a guest through a wall or moves a bystander.

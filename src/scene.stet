@@ -1,5 +1,5 @@
 // What can physically happen in the house during the blackout, whatever the evidence says.
-import ./fairness { is_possible, leads_to }
+import ./fairness { is_possible, is_why, leads_to }
 import ./house { Guest, House, Room, Thing }
 
 // The lights fail at time 0 and come back at `lights_on`. Each time between is a flash of
@@ -54,6 +54,7 @@ pub fn Scene.spot_of(self, thing: Thing) -> Spot {
 // Says why the step can't happen next, or returns none if it can.
 pub fn Scene.impossibility(self, house: House, step: Step) -> Impossibility? {
   claim (result is none) == is_possible(house, self, step)
+  claim if result is some(reason) { is_why(reason, house, self, step) }
 
   if @time == lights_on { return :lights_are_on }
 

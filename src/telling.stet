@@ -1,7 +1,7 @@
 // The judge. A Telling holds a case and the steps that nobody has objected to. A case has no
 // solution in it, so an account can only be measured against the house and the clues.
 import ./clues { Beat, Clue }
-import ./fairness { agrees, is_acted_out, is_possible, reaches_the_end }
+import ./fairness { agrees, is_acted_out, is_possible, is_why, reaches_the_end }
 import ./house { Guest, House }
 import ./scene { Impossibility, Scene, Step, lights_on }
 
@@ -40,9 +40,11 @@ pub fn Telling.tell(edit self, step: Step) -> Objection? {
 
   claim (result is none) == (could_happen and every clue in @case.clues { agrees(longer, clue) })
   claim (result is some(:impossible(_))) == not could_happen
+  claim if result is some(:impossible(reason)) { is_why(reason, @case.house, old @scene, step) }
   claim if result is some(:clashes(cited)) {
     not cited.is_empty()
       and every clue in cited { @case.clues.has(clue) and not agrees(longer, clue) }
+      and every clue in @case.clues { agrees(longer, clue) or cited.has(clue) }
   }
 
   claim @case == old @case

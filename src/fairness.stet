@@ -113,7 +113,7 @@ spec fn is_flash(beat: Beat, number: Int) -> Bool {
   beat.step == :flash and beat.before.time == number - 1
 }
 
-spec fn is_last(beat: Beat) -> Bool { is_flash(beat, 5) }
+pub spec fn is_last(beat: Beat) -> Bool { is_flash(beat, 5) }
 
 pub spec fn is_as_seen(sighting: Sighting, scene: Scene) -> Bool {
   room_of(scene, sighting.witness) == sighting.room and match sighting.view {

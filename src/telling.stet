@@ -1,7 +1,8 @@
 // The judge. A Telling holds a case and the steps that nobody has objected to. A case has no
 // solution in it, so an account can only be measured against the house and the clues.
+import ./accounts
 import ./clues { Beat, Clue }
-import ./fairness { agrees, is_acted_out, is_possible, is_why, reaches_the_end }
+import ./fairness { agrees, is_acted_out, is_last, is_possible, is_why, reaches_the_end }
 import ./house { Guest, House }
 import ./scene { Impossibility, Scene, Step, lights_on }
 
@@ -71,6 +72,11 @@ pub fn Telling.back_up(edit self, count: Size) {
   @beats.truncate(count)
 }
 
+pub spec fn shows_a_theft(case: Case) -> Bool {
+  case.opening.jewel == :cabinet
+    and any clue in case.clues { clue is :found(:jewel, _) | :missing(:jewel) }
+}
+
 // The guest who confesses: whoever took the jewel, once the whole story is told.
 pub fn Telling.culprit(self) -> Guest? {
   claim if result is some(guest) {
@@ -81,8 +87,21 @@ pub fn Telling.culprit(self) -> Guest? {
     result is not none
   }
 
+  // Given the gloves, nobody confesses to what another guest had a hand in.
+  claim if result is some(guest) and @case.clues.has(:one_hand) {
+    every beat in @beats {
+      if beat.step is :pick_up(taker, _) { taker == guest }
+    }
+  }
+
+  // If the evidence says that the jewel is gone, no finished account is left without a thief.
+  claim if reaches_the_end(@beats) and shows_a_theft(@case) { result is not none }
+
+  proof accounts.no_theft_goes_untold(@case.house, @case.opening, @beats, @scene)
   if not @is_finished() { return none }
 
+  // The lights are on, so the last beat is what brought them on.
+  prove is_last(@beats[@beats.size - 1])
   theft = try @beats.first_where(beat => beat.step is :pick_up(_, :jewel))
   theft.step.actor()
 }

@@ -11,7 +11,7 @@ import ./telling { Case, Telling }
 const statements_each = 2
 const trace_count = 2
 
-// The truth is kept for the tests. The game is only given the case.
+// The truth is an account that solves the case. The game is only given the case.
 pub data Mystery { case: Case, truth: Telling }
 
 fn bears_out(account: Telling, clue: Clue) -> Bool {
@@ -185,9 +185,17 @@ fn gather_evidence(edit rng: Rng, truth: Telling) -> Case? {
 
 // The same number always gives the same mystery.
 pub fn generate(number: Int) -> Mystery {
+  claim result.truth.case == result.case and result.truth.culprit() is not none
+
   var rng = random.new(number)
   loop {
-    truth = evening.invent(edit rng)
-    if gather_evidence(edit rng, truth) is some(case) { return Mystery { case, truth } }
+    events = evening.invent(edit rng)
+    case = gather_evidence(edit rng, events) else continue
+
+    // The judge hears the truth against all of the clues, so no case is dealt that can't be won.
+    truth = Telling.of(copy case, events.steps()) else panic("the truth drew an objection")
+    if truth.culprit() is none { panic("the truth has no thief") }
+
+    return Mystery { case, truth }
   }
 }

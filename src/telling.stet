@@ -22,7 +22,9 @@ pub fn Telling.new(take case: Case) -> Telling { Telling { scene: case.opening, 
 
 // Tells all of the steps, or returns none if one of them draws an objection.
 pub fn Telling.of(take case: Case, steps: [Step]) -> Telling? {
-  var telling = Telling(case)
+  claim if result is some(told) { told.case == case }
+
+  var telling = Telling(copy case)
   for step in steps {
     if telling.tell(step) is not none { return none }
   }

@@ -2,6 +2,7 @@
 part hints, retelling
 
 import ./casting { Casting, Item, Role }
+import ./clues { Beat }
 import ./dialogue
 import ./evidence
 import ./house { Figure, Guest, Room, Thing }
@@ -114,6 +115,13 @@ fn Game.cast(edit self, edit page: Page, item: Item, role: Role) {
 
 // Acts out the step, unless somebody objects.
 fn Game.act(edit self, edit page: Page, step: Step) {
+  spec aside = old @set_aside
+  claim if fails { self == old self }
+  claim if succeeds {
+    @telling.beats == (old @telling.beats) + [Beat { before: old @telling.scene, step }]
+      and @set_aside == if aside.last() == step { aside[..aside.size - 1] } else { aside }
+  }
+
   if staging.roles_in(step).first_where(role => @casting.item_for(role) is none) is some(role) {
     example = "the {@casting.suggestion(role).title} is {role_name(role)}"
     fail Halt.butler("Nothing on the table stands for {role_name(role)}. Perhaps '{example}'?")
@@ -132,6 +140,8 @@ fn Game.act(edit self, edit page: Page, step: Step) {
 }
 
 fn Game.wait_until(edit self, edit page: Page, time: Time) {
+  claim (old @telling.beats).is_prefix_of(@telling.beats)
+
   if time < @telling.scene.time {
     fail Halt.butler("That moment has passed, unless you go 'back'.")
   }
@@ -140,6 +150,8 @@ fn Game.wait_until(edit self, edit page: Page, time: Time) {
 }
 
 fn Game.perform(edit self, edit page: Page, sentence: Sentence) {
+  claim (old @telling.beats).is_prefix_of(@telling.beats)
+
   match sentence {
     :cast(item, role) => @cast(edit page, item, role)
     :flash => @act(edit page, :flash)
@@ -193,6 +205,9 @@ fn Game.check_pockets(self, sentences: [Sentence]) {
 }
 
 fn Game.narrate(edit self, edit page: Page, sentences: [Sentence]) {
+  claim (old @telling.beats).is_prefix_of(@telling.beats)
+  claim if sentences.is_empty() { succeeds and self == old self }
+
   for sentence in sentences {
     if not @telling.is_finished() { @perform(edit page, sentence) }
   }

@@ -1,7 +1,9 @@
 import random
 import ./evening { pick }
 import ./model
+import ./mystery
 import ./protests { Attempt }
+import ./reader
 import ./samples { colonel_did_it, open_case, told }
 import ./telling { Case }
 
@@ -41,6 +43,22 @@ test "the verdict names the item that stands for the thief" {
   casting.cast(:pepper, :guest(:colonel))
   confess(edit page, told(open_case(), colonel_did_it), casting, :colonel)
   expect page.lines.last() == "THE PEPPER POT DID IT."
+}
+
+test "it's the thief who confesses, and the ruby only appears if they kept it" {
+  mystery.Mystery { case, truth } = mystery.generate(each(1..=20))
+  thief = model.after_all(case, truth.steps())?.thief else panic("no thief")
+  var page = Page {}
+  confess(edit page, truth, Casting(), thief)
+
+  words = reader.unwrapped(page.lines)
+  [stared_at, speaker, _] = reader.blanks(
+    words,
+    "Nobody objects. One by one, the guests turn to look at _. _ breaks the silence. _",
+  ) else panic("no confession")
+  expect reader.guest_called(stared_at) == thief and reader.guest_called(speaker) == thief
+  expect words.ends_with("{speaker.upper_ascii()} DID IT.")
+  expect words.contains("The ruby rolls") == case.clues.has(:missing(:jewel))
 }
 
 // A house with no clues, and a possible story in it. Somebody steals the jewel, and in between the

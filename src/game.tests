@@ -564,3 +564,21 @@ test "a correct account in any words that are understood ends in a confession" {
     expect all_at_once.hear(whole_speech).ends_with("DID IT.") and all_at_once == game
   }
 }
+
+test "backing up to any step finds the game just as it was, down to who 'he' and 'she' are" {
+  number = each(1..=30)
+  mystery.Mystery { case, truth } = mystery.generate(number)
+  var game = Game(case), rng = random.new(number), earlier = List<Game>()
+  _ = game.respond("lay the table")
+  for step in truth.steps()[..truth.beats.size - 1] {
+    earlier.push(copy game)
+    _ = game.respond(game.in_any_words(edit rng, step))
+  }
+
+  for at, then in earlier {
+    var backed_up = copy game
+    _ = backed_up.respond("back to {at + 1}")
+    _ = backed_up.respond("skip all")
+    expect backed_up == then
+  }
+}

@@ -207,6 +207,27 @@ test "the butler says where the story went wrong, and otherwise gives nothing aw
   expect game.hear(each("check", "hint")).contains("'back to 9'")
 }
 
+test "the butler names the very step at which a story went wrong, however long ago" {
+  number = each(1..=30)
+  case = mystery.generate(number).case
+  var game = Game(case), rng = random.new(number), wrong_step: Int? = none
+  _ = game.respond("lay the table")
+  for _ in 0..20 {
+    allowed = model.every_step().filter(step => {
+      model.after_all(case, game.telling.steps() + [step]) is some(state) and state.flashes < 5
+    })
+
+    _ = game.respond(staging.as_spoken(rng.choice(allowed) else break))
+
+    if wrong_step is none and solver.ending(game.telling) is none {
+      wrong_step = game.telling.beats.size
+    }
+
+    ending = wrong_step.map(at => "'back to {at}'.\"") else "just as you say, so far.\""
+    expect game.hear("check").ends_with(ending)
+  }
+}
+
 // Does what the butler suggests until somebody confesses.
 fn Game.follow_hints(edit self) {
   _ = @respond("lay the table")

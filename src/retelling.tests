@@ -153,15 +153,43 @@ fn Script.expect_drawn(self, page: Page) {
     == drawing.marks_for(@case.house, state.rooms, state.spots, @casting)
 }
 
+const spells = [
+  "in the dark before the first flash",
+  "in the dark before the second flash",
+  "in the dark before the third flash",
+  "in the dark before the fourth flash",
+  "in the last spell of darkness, before the lights come on",
+]
+
+fn Script.note(self) -> Text {
+  next = "Step {@story.size + 1} comes next, {spells[@state().flashes]}."
+  if @aside.is_empty() { return "[{next}]" }
+
+  "[{next} Set aside: {@aside.size.with_noun("step", "steps")}, to 'go on' with or 'skip'.]"
+}
+
+// A reply shows the table when the time has changed, and ends by saying where the story stands.
+fn Script.expect_reply(self, reply: Page, before: Script, command: Command) {
+  has_plan = reply.lines.any(line => line.starts_with("+"))
+  expect has_plan == (command == :lay_table or @state().flashes != before.state().flashes)
+  if has_plan { @expect_drawn(reply) }
+
+  words = reader.unwrapped(reply.lines)
+  expect words.ends_with("DID IT.") == @is_over()
+  has_changed = @story.size != before.story.size or @aside.size != before.aside.size
+  if words.has('[') or (has_changed and not @is_over()) { expect words.ends_with(@note()) }
+}
+
 // Gives the command to both, and compares all that the player can then see.
 fn play(edit game: Game, edit script: Script, command: Command) {
   reply = game.respond(command.line())
+  before = copy script
   script.obey(command)
 
   expect (command.line(), reader.story_on(game.respond("story").lines))
     == (command.line(), (copy script.story, copy script.aside))
   expect game.is_over == script.is_over()
-  if reply.lines.any(line => line.starts_with("+")) { script.expect_drawn(reply) }
+  script.expect_reply(reply, before, command)
   script.expect_drawn(game.respond("table"))
 
   cast = reader.section(game.respond("cast").lines, "ON THE TABLE") else panic("no items")

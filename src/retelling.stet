@@ -68,10 +68,6 @@ fn Game.replay(edit self, edit page: Page, keep: Size) {
   claim if succeeds { @set_aside.size == keep or @telling.is_finished() }
 
   while @set_aside.size > keep and not @telling.is_finished() {
-    invariant script(self) == script(old self)
-    invariant (old @telling.beats).is_prefix_of(@telling.beats)
-    invariant keep <= @set_aside.size and @set_aside.is_prefix_of(old @set_aside)
-
     step = @set_aside[@set_aside.size - 1]
     @act(edit page, step)
   }

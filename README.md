@@ -73,26 +73,53 @@ names a spell.
   guest is named.
 
 ## What's proved
-These are about the judge and the casting, once your words have been read as steps.
+The proofs begin once your words have been read as steps, and stop before anything is put into
+words. The rules are in src/fairness.stet, and call none of the judge's functions.
+
+**The judge**
 - A step is refused exactly when it's physically impossible, or makes your account disagree with one
   of the case's clues. So any account that's possible and agrees with them all is accepted.
-- An objection on the evidence cites at least one clue, and each is a clue of this case that your
-  account disagrees with. Nothing that you could have gone on to say would have mended it.
+- An impossible step is refused for a reason that holds. A lock or a second door is only blamed when
+  nothing else is in the way.
+- An objection on the evidence cites just the clues of this case that your account disagrees with,
+  and all of them. Nothing that you could have gone on to say would have mended it.
 - The judge names a thief exactly when your account has reached the lights coming on and somebody
-  takes the jewel in it, and names a guest who does.
-- No step that's allowed takes a guest through a wall, moves another guest, or gets the jewel out of
-  its cabinet without the key.
-- A refused step changes nothing. Backing up keeps just the earlier steps, and the scene as it was.
+  takes the jewel in it, and names a guest who does. If the clues say that the jewel is gone from
+  its cabinet, every finished account has a thief. If they include the gloves, nobody else picked
+  anything up. Only that guest is made to confess.
+
+**The scene**
+- A step that's allowed moves its own guest or thing to where it says, or passes one flash, and does
+  nothing else. A refused step changes nothing.
+- Nobody walks through a wall, goes through two doors without a flash between, or gets the jewel out
+  of its cabinet without the key. A thing only changes place when a guest takes it from their room
+  or leaves it there. The time is the number of flashes in your account.
+
+**Retelling and casting**
+- Backing up keeps just the earlier steps, and the scene as it was.
+- `back` and `go on` only move steps between the story and those set aside, in order, and lose none.
+  `skip` drops only the next of those set aside.
+- `retell` and `strike` keep the earlier steps told, keep the later ones in order, and leave set
+  aside what already was. `strike` drops just the one step.
 - An item stands for at most one thing, and a thing has at most one item. Casting changes no other
   item, apart from freeing the one that had the role.
 
+## What's checked as it runs
+- That the case can be won. Before a case is dealt, the judge has to accept a whole account of it
+  with a thief, or the program panics. slow/every_case.sh deals all 99,999 random cases.
+- That it has just one possible thief. A solver looks for an account that blames each other guest.
+  The solver itself is only tested, against a search of every account on some cases.
+
 ## What's only tested
-- The rest of what a step does to the scene. The judge is compared with a separate, plain model
-  on every step that could be said, along randomly chosen accounts.
-- That every case can be solved, by just one thief. The generator checks the second with a solver
-  on every case, and the solver is compared with a search of every account on some cases.
+Tests read the printed page back with a reader of their own, and compare it with a plain model.
+- That you're shown all that the judge holds. Every clue that can be worded has to read back as
+  itself, and the clues, rules and plan of 100 cases have to be complete.
+- That what a guest says about your story is true, and is why the step won't do. That's tried for
+  every kind of clue and every impossible step along 40 stories, and in play on 20 cases.
+- The rest of retelling: which step a number means, where `go on` and `retell` stop, and that a
+  refused `retell` leaves the story alone. After each command of 200 random runs, `story`, `table`
+  and `cast` have to show what the model does.
 - Reading your sentences. That a guest leaves a thing or goes through a door, and that time passes,
   only when you said so is tested on clauses built from lists of right and wrong pieces. Correct
   accounts of many cases are told in a random mix of the sentences above, and have to win.
-- The wording of clues and objections, which impossibility is named, the plan of the house, the
-  retelling commands and the hints.
+- That the game reaches its confession, the words of it, and the butler's `check` and `hint`.

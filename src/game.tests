@@ -603,3 +603,11 @@ test "backing up to any step finds the game just as it was, down to who 'he' and
     expect backed_up == then
   }
 }
+
+test "a guest who is named after 'takes the key and' isn't something else that's taken" {
+  var game = case_seven()
+  _ = game.respond("The Colonel goes to the study.")
+  _ = game.respond("He takes the key and the Vicar and Miss Vane go to the study.")
+  expect game.telling.steps()[1..]
+    == [:pick_up(:colonel, :key), :go(:vicar, :study), :go(:actress, :study)]
+}

@@ -611,3 +611,24 @@ test "a guest who is named after 'takes the key and' isn't something else that's
   expect game.telling.steps()[1..]
     == [:pick_up(:colonel, :key), :go(:vicar, :study), :go(:actress, :study)]
 }
+
+test "a correct account wins however its steps are joined, and whatever the items stand for" {
+  number = each(1..=10)
+  mystery.Mystery { case, truth } = mystery.generate(number)
+  var rng = random.new(number), items = copy Item.all
+  for joint in [",", ";", "!", ":", "and", "then", "while", ", and", "and then"] {
+    var game = Game(case), clauses = List<Text>()
+    rng.shuffle(edit items)
+    for at, role in casting.all_roles() { game.casting.cast(items[at], role) }
+
+    var all_at_once = copy game
+    for step in truth.steps() {
+      clauses.push(game.in_any_words(edit rng, step))
+      _ = game.respond(staging.as_spoken(step))
+    }
+
+    reply = all_at_once.hear(clauses.join(" {joint} "))
+    expect (joint, reply.ends_with("DID IT.")) == (joint, true)
+    expect all_at_once.telling == truth
+  }
+}

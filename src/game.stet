@@ -178,8 +178,8 @@ fn unfollowed(clause: Str) -> Halt {
   :butler("I didn't quite follow {what}. You may say 'help'.")
 }
 
-fn understood(words: [Text]) -> List<Sentence> {
-  speech.read(words) catch Unclear(unclear) { fail unfollowed(unclear.clause) }
+fn Game.understood(self, words: [Text]) -> List<Sentence> {
+  speech.read(words, @casting) catch Unclear(unclear) { fail unfollowed(unclear.clause) }
 }
 
 // "His ..." is only followed for a man, "her ..." for a woman, and neither for a room. That has to
@@ -261,14 +261,14 @@ fn Game.obey(edit self, edit page: Page, words: [Text]) {
     ["strike", number] => @retell(edit page, @step_index(number), [])
     ["retell", number, ..] => {
       at = words.find_where(word => word == number) else panic("the number is one of the words")
-      @retell(edit page, @step_index(number), understood(words[at + 1..]))
+      @retell(edit page, @step_index(number), @understood(words[at + 1..]))
     }
     ["quit" | "exit"] => {
       page.say("You sit down. Somebody at the table breathes out.")
       @is_over = true
     }
     else => {
-      sentences = understood(words)
+      sentences = @understood(words)
       @check_pockets(sentences)
       @narrate(edit page, sentences)
     }

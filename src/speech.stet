@@ -1,7 +1,7 @@
 // Reads a line of narration, such as "The salt creeps into the gravy boat and takes the olive."
 part going, putting, timing
 
-import ./casting { Item, Role }
+import ./casting { Casting, Item, Role }
 import ./evidence { hiding_place, ordinals }
 import ./house { Figure, Room }
 import ./scene { Time, lights_on }
@@ -127,8 +127,17 @@ fn read_sentence(words: [Token], implied: Name?, handled: Name?, clause: Str) ->
   :deed(Deed { ..try read_predicate(verb, rest, handled), who })
 }
 
+fn is_guest(name: Name, casting: Casting) -> Bool {
+  match name {
+    :pronoun(_) => true
+    :role(role) => role is :guest(_)
+    :item(item) => casting.role_of(item) is some(:guest(_))
+  }
+}
+
 // Reads the whole line, or fails with the first clause that it can't follow.
-pub fn read(words: [Text]) -> List<Sentence> {
+pub fn read(words: [Text], casting_at_start: Casting) -> List<Sentence> {
+  var casting = casting_at_start
   var sentences = List<Sentence>(), previous: Deed? = none, handled: Name? = none
   var company = List<Name>()  // The salt, in "the salt and the pepper go to the tureen".
   for clause in clauses_of(words) {
@@ -149,6 +158,7 @@ pub fn read(words: [Text]) -> List<Sentence> {
     } else if tokens[..] is [Token { word: :name(name), .. }] {
       if clause.follows_and
           and company.is_empty()
+          and not is_guest(name, casting)
           and previous is some(deed)
           and deed.verb is :pick_up | :leave {
         sentence = :deed(Deed { ..deed, object: name })
@@ -162,6 +172,7 @@ pub fn read(words: [Text]) -> List<Sentence> {
       sentence = read_sentence(tokens, implied, handled, unclear.clause)
     }
 
+    if sentence is some(:cast(item, role)) { casting.cast(item, role) }
     if sentence is some(:deed(deed)) {
       for who in company {
         if deed.who != who { sentences.push(:deed(Deed { ..deed, who })) }

@@ -1,4 +1,12 @@
-fn heard(line: Str) -> List<Sentence> { read(vocabulary.words_of(line)) }
+fn heard(line: Str) -> List<Sentence> { read(vocabulary.words_of(line), laid_table) }
+
+const laid_table = lay_table()
+
+fn lay_table() -> Casting {
+  var casting = Casting()
+  casting.lay_table()
+  casting
+}
 
 fn deed(who: Item?, verb: Verb, object: Item?, place: Item? = none) -> Sentence {
   :deed(Deed {

@@ -632,3 +632,14 @@ test "a correct account wins however its steps are joined, and whatever the item
     expect all_at_once.telling == truth
   }
 }
+
+test "a guest who is only spoken to, or spoken of, doesn't move" {
+  (line, clause) = each(
+    ("Duchess, Miss Vane goes to the library.", "miss vane goes to the library"),
+    ("All but the Duchess go to the library.", "all but the duchess go to the library"),
+    ("Flash. The Colonel drops the key and it slides into the hall.", "it slides into the hall"),
+  )
+
+  var game = key_in_hand()
+  game.expect_unfollowed(line, clause)
+}

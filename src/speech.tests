@@ -265,3 +265,48 @@ test "however a subject is set off from its verb, nobody else acts" {
   expect heard("{earlier} the vinegar and the salt {pause} {action}")
     == before + [deed(:vinegar, verb, object), deed(:salt, verb, object)]
 }
+
+const actions = [
+  ("went to the tureen", Verb.go, Item.tureen),
+  ("took the olive", Verb.pick_up, Item.olive),
+  ("dropped the olive", Verb.leave, Item.olive),
+]
+
+// With no guests, the subject has to be asked about.
+const subjects: List<(Text, List<Item>)> = [
+  ("but the salt", [:salt]),
+  ("later on the salt", [:salt]),
+  ("with a grin the salt slowly but surely", [:salt]),
+  ("the pepper and the salt", [:pepper, :salt]),
+  ("the pepper and then the salt", [:pepper, :salt]),
+  ("the pepper and, quietly, the salt", [:pepper, :salt]),
+  ("the vinegar, the pepper and the salt", [:vinegar, :pepper, :salt]),
+  ("the vinegar, the pepper, and the salt then", [:vinegar, :pepper, :salt]),
+  ("pepper, the salt", []),
+  ("pepper, the salt then", []),
+  ("the pepper. The salt", []),
+  ("vinegar and pepper: the salt", []),
+  ("the salt, Colonel Blunt,", []),
+  ("everyone but the salt", []),
+  ("every guest except the salt", []),
+  ("all except for the salt", []),
+  ("all apart from the salt", []),
+  ("somebody other than the salt", []),
+  ("the man behind the salt", []),
+  ("the woman with the wretched salt", []),
+  ("the guest next to the salt", []),
+  ("a friend of the salt", []),
+  ("it", []),
+  ("at once it", []),
+]
+
+test "just the guests that a clause has as its subject act" {
+  earlier = each("mustard drops the spoon.", "mustard takes the spoon and")
+  for (subject, guests) in subjects {
+    for (action, verb, object) in actions {
+      line = "{earlier} {subject} {action}"
+      deeds = heard(earlier) + guests.map(guest => deed(guest, verb, object))
+      expect (line, followed(line)) == (line, if guests.is_empty() { none } else { some(deeds) })
+    }
+  }
+}

@@ -48,7 +48,8 @@ own name or by its item's. Verbs can be in the present or the past.
 The verbs of going are go, move, walk, creep, slip, sneak, enter, run, return, slide, grope, hurry,
 tiptoe, blunder, glide, slink, head, come, cross, dash, rush, dart, stroll, step and wander.
 
-Guests can share a verb, as in "the Vicar and Miss Vane go to the study". A clause with no subject
+Guests can share a verb, if "and" comes before the last of them, as in "the Vicar and Miss Vane go
+to the study". A clause with no subject
 is about the line's previous guest. "He" and "she" are the last man and woman to have moved, or to
 have taken, kept or left a thing, and "it" is the thing last handled in that line. Straight after
 taking or leaving, "and" with just a name adds a thing, as in "takes the key and the ruby". A time
@@ -56,7 +57,8 @@ needs a clause of its own, with no guest or room in it.
 
 **These aren't followed:** any other verb, such as "looks into"; a denial or a supposition (not,
 never, can't, cannot, nobody, neither, nor, if, unless, whether, refuses, pretends); going past or
-near a room, or to its door; a count of flashes, "the last flash" or "no flash"; and a clause that
+near a room, or to its door; a guest who's only a landmark, as in "all but the Duchess" or "the man
+behind the Duchess"; a count of flashes, "the last flash" or "no flash"; and a clause that
 names a spell.
 
 **These words are skipped:**

@@ -5,7 +5,9 @@ import ./casting { Casting, Item, Role }
 import ./evidence { hiding_place, ordinals }
 import ./house { Figure, Room }
 import ./scene { Time, lights_on }
-import ./vocabulary { Name, Preposition, Token, Verb, Word, meaning, tokens_of, words_of }
+import ./vocabulary {
+  Name, Preposition, Token, Verb, Word, is_landmark, meaning, tokens_of, words_of,
+}
 
 pub data Deed {
   who: Name? = none,  // If it's none, whoever acted last.
@@ -26,18 +28,21 @@ pub data Unclear { clause: Text }
 
 data Clause { words: List<Text> = [], follows_and: Bool = false }
 
+fn Clause.is_empty(self) -> Bool { @words.all(word => meaning(word) == :filler) }
+
 fn clauses_of(words: [Text]) -> List<Clause> {
   var clauses = List<Clause>(), clause = Clause {}
   for word in words {
     if word[..] is "," | "and" | "then" | "while" {
+      follows_and = word == "and" or (clause.follows_and and clause.is_empty())
       clauses.push(clause)
-      clause = Clause { follows_and: word == "and" }
+      clause = Clause { follows_and }
     } else {
       clause.words.push(word)
     }
   }
 
-  (clauses + [clause]).filter(each => each.words.any(word => meaning(word) != :filler))
+  (clauses + [clause]).filter(each => not each.is_empty())
 }
 
 fn has_any(words: [Text], choices: Str) -> Bool { words.any(word => choices.words().has(word)) }
@@ -102,6 +107,16 @@ fn really_does(subject: [Token]) -> Bool {
   subject[start..].all(token => is_aside(token) or token.is_one_of(before_a_verb))
 }
 
+// Whether the first to be named is the one who acts. "It" isn't, once a thing has been handled.
+fn is_actor(subject: [Token], handled: Name?) -> Bool {
+  if subject.find_where(token => token.word is :name(_)) is some(at) {
+    return not is_landmark(subject, at)
+  }
+
+  at = subject.find_where(token => token.word == :it) else return true
+  handled is none or is_landmark(subject, at)
+}
+
 // A deed with no subject has the implied one. "It" is the thing last handled.
 fn read_sentence(words: [Token], implied: Name?, handled: Name?, clause: Str) -> Sentence? {
   at = words.find_where(token => token.word is :verb(_)) else return read_verbless(words)
@@ -114,6 +129,7 @@ fn read_sentence(words: [Token], implied: Name?, handled: Name?, clause: Str) ->
     else => return none
   }
 
+  if verb != :unlock and not is_actor(subject, handled) { return none }
   if verb is :go | :leave and not really_does(subject) { return none }
 
   is_putting = verb == :leave or slips_something(words[at], rest, handled)
@@ -140,6 +156,7 @@ pub fn read(words: [Text], casting_at_start: Casting) -> List<Sentence> {
   var casting = casting_at_start
   var sentences = List<Sentence>(), previous: Deed? = none, handled: Name? = none
   var company = List<Name>()  // The salt, in "the salt and the pepper go to the tureen".
+  var lacks_and = false       // Whether the company's last name was only put next to the others.
   for clause in clauses_of(words) {
     unclear = Unclear { clause: clause.words.join(" ") }
     tokens = tokens_of(clause.words)
@@ -163,6 +180,7 @@ pub fn read(words: [Text], casting_at_start: Casting) -> List<Sentence> {
           and deed.verb is :pick_up | :leave {
         sentence = :deed(Deed { ..deed, object: name })
       } else {
+        lacks_and = not company.is_empty() and not clause.follows_and
         company.push(name)
         continue
       }
@@ -174,6 +192,10 @@ pub fn read(words: [Text], casting_at_start: Casting) -> List<Sentence> {
 
     if sentence is some(:cast(item, role)) { casting.cast(item, role) }
     if sentence is some(:deed(deed)) {
+      // Guests only share a verb by "and". In "Duchess, the Colonel goes", she's just spoken to.
+      if company.last() is some(last) and deed.who != last { lacks_and = not clause.follows_and }
+      if lacks_and { fail unclear }
+
       for who in company {
         if deed.who != who { sentences.push(:deed(Deed { ..deed, who })) }
       }

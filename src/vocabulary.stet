@@ -107,6 +107,17 @@ pub data Token { text: Text, word: Word, has_article: Bool }
 
 pub fn Token.is_one_of(self, choices: Str) -> Bool { choices.words().has(@text) }
 
+// Prepositions that aren't read. They make what follows a landmark, and not the one who's meant.
+const relations = "about above against among amongst around behind below beneath beside besides "
+  + "between beyond but by except for like near of opposite outside past than under underneath "
+  + "unlike with without"
+
+// Whether a preposition leads to the word at `at`, as in "the man behind the Duchess".
+pub fn is_landmark(tokens: [Token], at: Size) -> Bool {
+  tokens[..at].last() is some(before)
+    and (before.word is :preposition(_) or before.is_one_of(relations))
+}
+
 const adjectives = "big brass dark great harbottle heavy iron little old precious red small stolen"
 
 // After "the" or "his" a verb is a noun, as in "his pocket". So is a word that would be skipped, if
@@ -117,6 +128,11 @@ fn meaning_after_determiner(text: Str, is_last: Bool) -> Word {
     :filler if is_last or not text.ends_with("ly") => :unknown
     word => word
   }
+}
+
+// Whether these follow the "but" of "all but the Duchess", and not that of "goes but slowly".
+fn makes_exception(ahead: [Text]) -> Bool {
+  ahead.first() is some(next) and not next.ends_with("ly")
 }
 
 // Drops the words that describe a name that comes next. `article` is where its "the" was, if it has
@@ -142,6 +158,8 @@ pub fn tokens_of(words: [Text]) -> List<Token> {
 
     word = if at > 0 and words[at - 1][..] is "the" | "a" | "an" | "his" | "her" {
       meaning_after_determiner(text, is_last: at + 1 == words.size)
+    } else if text == "but" and not tokens.is_empty() and makes_exception(words[at + 1..]) {
+      Word.unknown
     } else {
       meaning(text)
     }

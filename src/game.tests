@@ -643,3 +643,15 @@ test "a guest who is only spoken to, or spoken of, doesn't move" {
   var game = key_in_hand()
   game.expect_unfollowed(line, clause)
 }
+
+test "'he' is the man who was just said to wait, and not one who moved before that" {
+  var game = key_in_hand()
+  _ = game.respond("Flash.")
+  _ = game.respond(
+    each(
+      "The Colonel waits, then he goes to the hall.",
+      "The sugar is the Colonel and goes to the hall.",
+    )
+  )
+  expect game.telling.steps()[4..] == [:go(:colonel, :hall)]
+}

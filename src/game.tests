@@ -655,3 +655,29 @@ test "'he' is the man who was just said to wait, and not one who moved before th
   )
   expect game.telling.steps()[4..] == [:go(:colonel, :hall)]
 }
+
+test "after any clause about a guest, a pronoun or no subject means that guest" {
+  (guest, other) = (each(Guest.all), each(Guest.all))
+  (pronoun, own) = if guest.figure == :man { ("he", "his") } else { ("she", "her") }
+  var case = open_case()
+  case.opening.rooms = [:hall; 4]
+  case.opening.key = :pocket(guest)
+
+  var start = Game(case)
+  _ = start.respond("lay the table")
+  _ = start.respond("{other.title} goes to the study")
+  here = start.telling.scene.room_of(guest).title
+
+  predicates = "waits|is in the {here}|unlocks the cabinet|is the sugar|hides the key in {own} hat"
+  for predicate in predicates.split('|') {
+    for subject in [pronoun, ""] {
+      for joint in [" and ", ". ", "\n"] {
+        sequel = "{subject} puts the key in {own} pocket and drops it"
+        lines = "{guest.title} {predicate}{joint}{sequel}"
+        var game = copy start
+        for line in lines.lines() { _ = game.respond(line) }
+        expect (lines, game.telling.steps()[1..]) == (lines, [Step.leave(guest, :key)][..])
+      }
+    }
+  }
+}

@@ -32,8 +32,9 @@
   first objection, or the first question from the butler. The butler never objects to the story.
 - A sighting is judged at its flash. What was found afterwards is judged when the lights come on.
   Every clue that clashes is raised at once.
-- "He", "she" or no subject means the last man, woman or guest to have done anything. Keeping a
-  thing counts, though it's no step. Staying put and unlocking the cabinet don't.
+- "He", "she" or no subject means the last man, woman or guest that a clause was about. Keeping,
+  staying, unlocking and being cast count, though they're no steps. A step that's refused doesn't.
+  `go on` and `retell` only tell steps again, and not those clauses.
 - A hiding place, such as "in the inkwell", isn't checked against the room. A room that's named is.
 - Steps that are backed up over are set aside, ahead of any that were set aside before. Saying the
   next of them again uses it up. `go on` stops at the first that won't do, which stays set aside.

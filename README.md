@@ -50,9 +50,8 @@ tiptoe, blunder, glide, slink, head, come, cross, dash, rush, dart, stroll, step
 
 Guests can share a verb, if "and" comes before the last of them, as in "the Vicar and Miss Vane go
 to the study". A clause with no subject
-is about the line's previous guest. "He" and "she" are the last man and woman to have moved, or to
-have taken, kept or left a thing, and "it" is the thing last handled in that line. Straight after
-taking or leaving, "and" with just a name adds a thing, as in "takes the key and the ruby". A time
+is about the line's previous guest. "He" and "she" are the last man and woman that a clause was about, and "it" is the thing last handled in that line. Straight after
+taking or leaving, "and" with just a thing's name adds it, as in "takes the key and the ruby". A time
 needs a clause of its own, with no guest or room in it.
 
 **These aren't followed:** any other verb, such as "looks into"; a denial or a supposition (not,

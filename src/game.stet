@@ -20,8 +20,8 @@ pub type Game {
   casting: Casting,
   // Steps that the player has backed up over, and may want again. The next one is last.
   set_aside: List<Step> = [],
-  // Who has kept a thing, and after how many steps. It's no step itself, but "he" can mean them.
-  keepers: List<(Size, Guest)> = [],
+  // The guests of clauses that made no step, and after how many steps, since "he" can mean them.
+  mentions: List<(Size, Guest)> = [],
   pub readonly is_over: Bool = false,
 }
 
@@ -35,18 +35,25 @@ fn whisper(edit page: Page, remark: Str) {
 
 pub fn Game.new(take case: Case) -> Game { Game { telling: Telling(case), casting: Casting() } }
 
-// The last guest to have done anything, or else the last man or woman.
-fn Game.last_actor(self, figure: Figure?) -> Guest {
-  keeper = @keepers.last_where(((_, guest)) => figure is none or figure == guest.figure)
-  since = keeper.map(((told, _)) => told) else 0
+// The last guest that a clause was about, or else the last man or woman.
+fn Game.last_guest(self, figure: Figure?) -> Guest? {
+  mention = @mentions.last_where(((_, guest)) => figure is none or figure == guest.figure)
+  since = mention.map(((told, _)) => told) else 0
   for beat in reverse @telling.beats[since..] {
     if beat.step.actor() is some(guest) and (figure is none or figure == guest.figure) {
       return guest
     }
   }
 
-  (_, guest) = keeper else fail Halt.butler("Who does, if I may ask?")
-  guest
+  mention.map(((_, guest)) => guest)
+}
+
+fn Game.last_actor(self, figure: Figure?) -> Guest {
+  @last_guest(figure) else fail Halt.butler("Who does, if I may ask?")
+}
+
+fn Game.mention(edit self, guest: Guest) {
+  if @last_guest(none) != guest { @mentions.push((@telling.beats.size, guest)) }
 }
 
 fn Game.role_named(self, name: Name) -> Role {
@@ -83,8 +90,7 @@ fn Game.thing_named(self, name: Name) -> Thing {
 }
 
 // The step that a deed comes to, or none if it changes nothing.
-fn Game.step_for(self, deed: Deed) -> Step? {
-  guest = @guest_named(deed.who)
+fn Game.step_for(self, guest: Guest, deed: Deed) -> Step? {
   here = @telling.scene.room_of(guest)
   if deed.place is some(place) and @room_named(place) != here {
     fail Halt.butler("As you've told it so far, {guest.title} is in the {here.title}.")
@@ -110,6 +116,7 @@ fn Game.cast(edit self, edit page: Page, item: Item, role: Role) {
   }
 
   @casting.cast(item, role)
+  if role is :guest(guest) { @mention(guest) }
   page.say("{news}.")
 }
 
@@ -149,6 +156,23 @@ fn Game.wait_until(edit self, edit page: Page, time: Time) {
   while @telling.scene.time < time { @act(edit page, :flash) }
 }
 
+fn Game.carry_out(edit self, edit page: Page, deed: Deed) {
+  claim (old @telling.beats).is_prefix_of(@telling.beats)
+
+  guest = @guest_named(deed.who)
+  remark: Text = match @step_for(guest, deed) {
+    some(:pick_up(_, thing))
+      if deed.pocket is not none and @telling.scene.spot_of(thing) == :pocket(guest) =>
+        "{capitalized(guest.title)} keeps the {thing}."
+    some(step) => return @act(edit page, step)
+    none if deed.verb == :unlock => "(The cabinet is opened by taking the jewel.)"
+    none => "{capitalized(guest.title)} stays put."
+  }
+
+  @mention(guest)
+  page.item("     ", remark)
+}
+
 fn Game.perform(edit self, edit page: Page, sentence: Sentence) {
   claim (old @telling.beats).is_prefix_of(@telling.beats)
 
@@ -157,17 +181,7 @@ fn Game.perform(edit self, edit page: Page, sentence: Sentence) {
     :flash => @act(edit page, :flash)
     :after_flash => if @telling.beats.last()?.step != :flash { @act(edit page, :flash) }
     :until(time) => @wait_until(edit page, time)
-    :deed(deed) => match @step_for(deed) {
-      some(:pick_up(guest, thing))
-          if deed.pocket is not none and @telling.scene.spot_of(thing) == :pocket(guest) => {
-        @keepers.push((@telling.beats.size, guest))
-        page.item("     ", "{capitalized(guest.title)} keeps the {thing}.")
-      }
-      some(step) => @act(edit page, step)
-      none if deed.verb == :unlock =>
-        page.item("     ", "(The cabinet is opened by taking the jewel.)")
-      none => page.item("     ", "{capitalized(@guest_named(deed.who).title)} stays put.")
-    }
+    :deed(deed) => @carry_out(edit page, deed)
   }
 }
 

@@ -41,7 +41,7 @@ fn Game.step_index(self, word: Str) -> Size {
 
 fn Game.back_up(edit self, count: Size) {
   @telling.back_up(count)
-  @keepers.retain(((told, _)) => told <= count)
+  @mentions.retain(((told, _)) => told <= count)
 }
 
 // Sets aside the step at the index, and all those after it.

@@ -153,7 +153,7 @@ fn is_guest(name: Name, casting: Casting) -> Bool {
 
 // Reads the whole line, or fails with the first clause that it can't follow.
 pub fn read(words: [Text], casting_at_start: Casting) -> List<Sentence> {
-  var casting = casting_at_start
+  var casting = casting_at_start, last_guest: Name? = none
   var sentences = List<Sentence>(), previous: Deed? = none, handled: Name? = none
   var company = List<Name>()  // The salt, in "the salt and the pepper go to the tureen".
   var lacks_and = false       // Whether the company's last name was only put next to the others.
@@ -186,11 +186,15 @@ pub fn read(words: [Text], casting_at_start: Casting) -> List<Sentence> {
       }
     } else {
       // A subject can be cut off from its verb, as in "the salt then goes to the tureen".
-      implied = company.last() else previous?.who
+      implied = company.last() else last_guest
       sentence = read_sentence(tokens, implied, handled, unclear.clause)
     }
 
-    if sentence is some(:cast(item, role)) { casting.cast(item, role) }
+    if sentence is some(:cast(item, role)) {
+      casting.cast(item, role)
+      if role is :guest(_) { last_guest = :role(role) }
+    }
+
     if sentence is some(:deed(deed)) {
       // Guests only share a verb by "and". In "Duchess, the Colonel goes", she's just spoken to.
       if company.last() is some(last) and deed.who != last { lacks_and = not clause.follows_and }
@@ -202,6 +206,7 @@ pub fn read(words: [Text], casting_at_start: Casting) -> List<Sentence> {
 
       company.clear()
       previous = deed
+      last_guest = deed.who
       if deed.verb is :pick_up | :leave { handled = deed.object }
     }
 

@@ -681,3 +681,9 @@ test "after any clause about a guest, a pronoun or no subject means that guest" 
     }
   }
 }
+
+test "nobody objects to pocketing what they've just taken" {
+  var game = case_seven()
+  reply = game.hear("The Colonel goes to the study, takes the key and pockets it.")
+  expect reply.contains("Colonel Blunt keeps the key.") and not reply.contains("impossible")
+}

@@ -687,3 +687,23 @@ test "nobody objects to pocketing what they've just taken" {
   reply = game.hear("The Colonel goes to the study, takes the key and pockets it.")
   expect reply.contains("Colonel Blunt keeps the key.") and not reply.contains("impossible")
 }
+
+test "'pockets it' is 'puts it in his pocket', whoever does it and wherever the thing is" {
+  var start = laid_table()
+  for step in colonel_did_it[..each(0..colonel_did_it.size)] {
+    _ = start.respond(staging.as_spoken(step))
+  }
+
+  for guest in Guest.all {
+    own = if guest.figure == :man { "his" } else { "her" }
+    for thing in Thing.all {
+      var expected = copy start
+      reply = expected.hear("{guest.title} puts the {thing} in {own} pocket")
+      for verb in ["pocket", "pockets", "pocketed"] {
+        var game = copy start
+        expect game.hear("{guest.title} {verb} the {thing}") == reply
+        expect game == expected
+      }
+    }
+  }
+}

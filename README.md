@@ -38,8 +38,8 @@ own name or by its item's. Verbs can be in the present or the past.
 |-|-|
 | cast | "the salt is the Colonel", either way round, or "cast the salt as the Colonel" |
 | move | "the Colonel goes to the study", "enters the study", "goes from the hall into the study", "heads for the study" or "move the salt to the tureen". With no verb, "salt to tureen" or "salt back to the tureen" |
-| take | "the Colonel takes the key", or picks up, grabs, steals, gets, pockets or snatches it |
-| keep | "the Colonel puts the key in his pocket", or hides, stashes, drops, slips or leaves it "in", "into" or "inside" "his ..." for a man, or "her ..." for a woman, naming no room. A guest who hasn't got the thing takes it |
+| take | "the Colonel takes the key", or picks up, grabs, steals, gets or snatches it |
+| keep | "the Colonel pockets the key" or "puts the key in his pocket", or hides, stashes, drops, slips or leaves it "in", "into" or "inside" "his ..." for a man, or "her ..." for a woman, naming no room. A guest who hasn't got the thing takes it |
 | leave | "the Colonel drops the key", or puts (down), hides, stashes or leaves it. All that may follow is "down", "there", "behind", "on the floor", "in" a room, or a hiding place that clues use, such as "in the inkwell" |
 | change nothing | "the Colonel stays", waits or remains, "is in the study", or "unlocks the cabinet" |
 | flash | "flash", "lightning flashes" or "lightning lights up the house". A fifth brings the lights on. "After the flash", "after that flash" and "after the lightning" are one flash too, unless the last step was one |

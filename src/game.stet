@@ -161,9 +161,8 @@ fn Game.carry_out(edit self, edit page: Page, deed: Deed) {
 
   guest = @guest_named(deed.who)
   remark: Text = match @step_for(guest, deed) {
-    some(:pick_up(_, thing))
-      if deed.pocket is not none and @telling.scene.spot_of(thing) == :pocket(guest) =>
-        "{capitalized(guest.title)} keeps the {thing}."
+    some(:pick_up(_, thing)) if deed.keeps and @telling.scene.spot_of(thing) == :pocket(guest) =>
+      "{capitalized(guest.title)} keeps the {thing}."
     some(step) => return @act(edit page, step)
     none if deed.verb == :unlock => "(The cabinet is opened by taking the jewel.)"
     none => "{capitalized(guest.title)} stays put."

@@ -73,7 +73,9 @@ fn read_leaving(object: Name, ending: [Token]) -> Deed? {
 // Reads what follows a verb of leaving, or "slips", which can only put a thing in a pocket.
 fn read_putting(verb: Token, rest: [Token], it_means: Name?, clause: Str) -> Deed? {
   (object, ending) = try object_of(verb, rest, it_means)
-  if read_pocket(ending, clause) is some(pocket) { return Deed { verb: :pick_up, object, pocket } }
+  if read_pocket(ending, clause) is some(pocket) {
+    return Deed { verb: :pick_up, object, pocket, keeps: true }
+  }
 
   if verb.word == :verb(:leave) { read_leaving(object, ending) } else { none }
 }

@@ -14,7 +14,8 @@ pub data Deed {
   verb: Verb,
   object: Name? = none,    // The room that's entered, or the thing that's handled.
   place: Name? = none,     // Where the player says that the guest is beforehand.
-  pocket: Pocket? = none,  // Where a thing that's picked up goes. The guest may have it already.
+  pocket: Pocket? = none,  // Where a thing that's picked up goes.
+  keeps: Bool = false,     // Whether the guest may already have the thing that's picked up.
 }
 
 pub type Sentence =
@@ -140,7 +141,8 @@ fn read_sentence(words: [Token], implied: Name?, handled: Name?, clause: Str) ->
   if verb == :go and at == 0 and read_moving(rest) is some(deed) { return :deed(deed) }
   if is_putting { return none }
 
-  :deed(Deed { ..try read_predicate(verb, rest, handled), who })
+  keeps = words[at].is_one_of("pocket pockets pocketed")
+  :deed(Deed { ..try read_predicate(verb, rest, handled), who, keeps })
 }
 
 fn is_guest(name: Name, casting: Casting) -> Bool {

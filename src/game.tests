@@ -707,3 +707,11 @@ test "'pockets it' is 'puts it in his pocket', whoever does it and wherever the 
     }
   }
 }
+
+test "going to a room's door, or to the room next to it, isn't going in" {
+  clause =
+    each("the colonel heads for the study door", "the colonel goes into the room next to the study")
+
+  var game = case_seven()
+  game.expect_unfollowed(clause, clause)
+}

@@ -310,3 +310,19 @@ test "just the guests that a clause has as its subject act" {
     }
   }
 }
+
+test "a guest who stops short of a room stays out, whichever way leads there" {
+  for way in ["to", "into", "for", "toward", "towards"] {
+    for before in ["", "straight", "almost", "next", "close", "anywhere but", "everywhere except"] {
+      for after in ["", " again", " door", "'s door", " doors", " doorway", "'s threshold"] {
+        // "Next" only says where before "to". Otherwise it says when.
+        gets_there = before is "" | "straight" or (before == "next" and way != "to")
+        line = "the salt heads {before} {way} the tureen{after}"
+        expect (line, followed(line)) == (line, move_if(gets_there and after is "" | " again"))
+      }
+    }
+  }
+
+  expect followed("the salt goes through the tureen's door") == move_if(true)
+  expect followed("the salt goes next door to the tureen") == move_if(true)
+}

@@ -61,7 +61,8 @@ behind the Duchess"; a count of flashes, "the last flash" or "no flash"; and a c
 names a spell.
 
 **These words are skipped:**
-- Anywhere: the, a, an, next, now, meanwhile, also, so, but, and words that end in -ly.
+- Anywhere: the, a, an, next, now, meanwhile, also, so, but, and words that end in -ly. The
+  exceptions are "next to", and a "but" such as that of "anywhere but".
 - Between "the" and a name: one describing word, as in "the wretched salt", and any of big, brass,
   dark, great, Harbottle, heavy, iron, little, old, precious, red, small and stolen.
 - In a move with no verb, or between a guest and a verb of going, keeping or leaving: across, again,

@@ -1,6 +1,12 @@
 // Reads where a guest goes. Naming a guest and a room together isn't enough to move anyone.
 part of speech
 
+// Whether the room before these words only says which door, as in "the study's door".
+fn names_a_door(after_room: [Token]) -> Bool {
+  after_room.first_where(token => token.text != "s") is some(next)
+    and next.is_one_of("door doors doorway entrance keyhole threshold")
+}
+
 // Whether the words after a verb of going lead into the room at `at`, and not past it, near it or
 // to its door.
 fn leads_into(rest: [Token], at: Size) -> Bool {
@@ -9,15 +15,19 @@ fn leads_into(rest: [Token], at: Size) -> Bool {
     return false
   }
 
+  if names_a_door(rest[at + 1..]) and way.last()?.text != "through" { return false }
+
   last = way.find_last_where(token => not is_aside(token) and not token.is_one_of("his her"))
     else return true
 
   // An earlier "to" gives a purpose, as in "goes to listen at the library".
   if has(way[..last], :preposition(:to)) { return false }
+  if way[..last].last() is some(limit) and limit.is_one_of("almost but except next") {
+    return false
+  }
 
   match way[last].word {
-    :preposition(:to) => not rest[at + 1..].first_items(1).any(next => next.text == "door")
-    :preposition(:into | :within) => true
+    :preposition(:to | :into | :within) => true
     else => way[last].is_one_of("for through toward towards")
   }
 }

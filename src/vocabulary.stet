@@ -130,9 +130,10 @@ fn meaning_after_determiner(text: Str, is_last: Bool) -> Word {
   }
 }
 
-// Whether these follow the "but" of "all but the Duchess", and not that of "goes but slowly".
-fn makes_exception(ahead: [Text]) -> Bool {
-  ahead.first() is some(next) and not next.ends_with("ly")
+// Whether a word that's mostly skipped matters here, as in "all but the Duchess" or "next to".
+fn qualifies(text: Str, ahead: [Text]) -> Bool {
+  next = ahead.first() else return false
+  (text == "but" and not next.ends_with("ly")) or (text == "next" and next == "to")
 }
 
 // Drops the words that describe a name that comes next. `article` is where its "the" was, if it has
@@ -158,7 +159,7 @@ pub fn tokens_of(words: [Text]) -> List<Token> {
 
     word = if at > 0 and words[at - 1][..] is "the" | "a" | "an" | "his" | "her" {
       meaning_after_determiner(text, is_last: at + 1 == words.size)
-    } else if text == "but" and not tokens.is_empty() and makes_exception(words[at + 1..]) {
+    } else if not tokens.is_empty() and qualifies(text, words[at + 1..]) {
       Word.unknown
     } else {
       meaning(text)

@@ -715,3 +715,15 @@ test "going to a room's door, or to the room next to it, isn't going in" {
   var game = case_seven()
   game.expect_unfollowed(clause, clause)
 }
+
+test "what a guest never did, or failed to do, isn't acted out" {
+  clause = each(
+    "at no point did the colonel drop the key",
+    "at no time does the duchess go to the library",
+    "the vicar fails to take the key",
+    "the colonel gets rid of the key",
+  )
+
+  var game = key_in_hand()
+  game.expect_unfollowed(clause, clause)
+}

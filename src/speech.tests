@@ -326,3 +326,66 @@ test "a guest who stops short of a room stays out, whichever way leads there" {
   expect followed("the salt goes through the tureen's door") == move_if(true)
   expect followed("the salt goes next door to the tureen") == move_if(true)
 }
+
+test "no deed happens after an opening that denies it" {
+  for (opening, is_said) in [
+    ("at that point", true),
+    ("no doubt", true),
+    ("at no time", false),
+    ("by no means", false),
+    ("there is no way", false),
+    ("none of us think", false),
+    ("I dont think", false),
+    ("it isnt true that", false),
+    ("I couldn’t say", false),
+  ] {
+    for (action, verb, object) in actions {
+      line = "{opening} the salt {action}"
+      expect (line, followed(line))
+        == (line, if is_said { some([deed(:salt, verb, object)]) } else { none })
+    }
+  }
+}
+
+const before_taking = [
+  ("with a grin", true),
+  ("stoops to", true),
+  ("bends down to", true),
+  ("managed to", true),
+  ("tries to", false),
+  ("tries to just", false),
+  ("fails to", false),
+  ("is too scared to", false),
+  ("no longer", false),
+  ("wont", false),
+  ("could", false),
+  ("would", false),
+]
+
+const objects_of_taking = [
+  ("the olive", true),
+  ("up the wretched little olive", true),
+  ("hold of the olive", true),
+  ("the olive with a flourish", true),
+  ("no olive", false),
+  ("rid of the olive", false),
+  ("a glimpse of the olive", false),
+  ("near the olive", false),
+  ("the lock with the olive", false),
+  ("everything but the olive", false),
+  ("it", true),
+  ("hold of it", true),
+  ("rid of it", false),
+  ("a look at it", false),
+]
+
+test "a thing is taken exactly when every part of the clause says so" {
+  verb = each("take", "picked", "gets", "stole")
+  for (words, does) in between_guest_and_verb[..] + before_taking[..] {
+    for (object, is_object) in objects_of_taking {
+      line = "pepper drops the olive, salt {words} {verb} {object}"
+      deeds: List<Sentence> = [deed(:pepper, :leave, :olive), deed(:salt, :pick_up, :olive)]
+      expect (line, followed(line)) == (line, if does and is_object { some(deeds) } else { none })
+    }
+  }
+}

@@ -8,8 +8,6 @@
   one possible thief, and accounts differ only in who went where, and when.
 - Should a fifth flash be asked about? Here it brings the lights on, however it's worded, since
   `help` says that a flash ends a spell and `hint` suggests 'flash' for the last one.
-- Should taking be read as strictly as going and leaving? Here unknown words around it are skipped,
-  so "stoops to pick up the key" is followed, but "tries to take the key" takes it too.
 
 ## Rules that must always hold
 1. Nobody interrupts me unless I've said something impossible, or something that clashes with a clue

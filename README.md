@@ -38,7 +38,7 @@ own name or by its item's. Verbs can be in the present or the past.
 |-|-|
 | cast | "the salt is the Colonel", either way round, or "cast the salt as the Colonel" |
 | move | "the Colonel goes to the study", "enters the study", "goes from the hall into the study", "heads for the study" or "move the salt to the tureen". With no verb, "salt to tureen" or "salt back to the tureen" |
-| take | "the Colonel takes the key", or picks up, grabs, steals, gets or snatches it |
+| take | "the Colonel takes the key", or picks up, grabs, steals, gets or snatches it. He may stoop, bend, kneel, reach, pause, stop or manage to |
 | keep | "the Colonel pockets the key" or "puts the key in his pocket", or hides, stashes, drops, slips or leaves it "in", "into" or "inside" "his ..." for a man, or "her ..." for a woman, naming no room. A guest who hasn't got the thing takes it |
 | leave | "the Colonel drops the key", or puts (down), hides, stashes or leaves it. All that may follow is "down", "there", "behind", "on the floor", "in" a room, or a hiding place that clues use, such as "in the inkwell" |
 | change nothing | "the Colonel stays", waits or remains, "is in the study", or "unlocks the cabinet" |
@@ -54,8 +54,8 @@ is about the line's previous guest. "He" and "she" are the last man and woman th
 taking or leaving, "and" with just a thing's name adds it, as in "takes the key and the ruby". A time
 needs a clause of its own, with no guest or room in it.
 
-**These aren't followed:** any other verb, such as "looks into"; a denial or a supposition (not,
-never, can't, cannot, nobody, neither, nor, if, unless, whether, refuses, pretends); going past or
+**These aren't followed:** any other verb, such as "looks into"; a denial or a supposition (no, not,
+none, never, can't and its like, cannot, nobody, neither, nor, if, unless, whether, refuses, pretends); a taking that may not come off, as in "tries to take" or "might take", or that isn't of the thing, as in "gets rid of the key"; going past or
 near a room, or to its door; a guest who's only a landmark, as in "all but the Duchess" or "the man
 behind the Duchess"; a count of flashes, "the last flash" or "no flash"; and a clause that
 names a spell.

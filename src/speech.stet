@@ -1,5 +1,5 @@
 // Reads a line of narration, such as "The salt creeps into the gravy boat and takes the olive."
-part going, putting, timing
+part going, putting, taking, timing
 
 import ./casting { Casting, Item, Role }
 import ./evidence { hiding_place, ordinals }
@@ -71,6 +71,7 @@ fn read_predicate(verb: Verb, words: [Token], it_means: Name?) -> Deed? {
     (:stay, [(_, place)]) => Deed { verb, place }
     (:stay, _) => none
     (:go, _) => read_going(words)
+    (_, _) if not has_object(words) => none
     (_, []) if has(words, :it) => Deed { verb, object: try it_means }
     (_, [(some(_), place)]) if has(words, :it) => Deed { verb, object: try it_means, place }
     (_, [(none, object)]) => Deed { verb, object }
@@ -103,9 +104,14 @@ fn read_verbless(words: [Token]) -> Sentence? {
 const before_a_verb = "did do does had has have must will at last once still in dark darkness"
 
 // Whether the guest does what the verb says, unlike one who "refuses to" or "almost" does it.
-fn really_does(subject: [Token]) -> Bool {
+fn really_does(subject: [Token], verb: Verb) -> Bool {
   start = subject.find_where(token => token.word is :name(_) | :it).map(at => at + 1) else 0
-  subject[start..].all(token => is_aside(token) or token.is_one_of(before_a_verb))
+  between = subject[start..]
+  match verb {
+    :go | :leave => between.all(token => is_aside(token) or token.is_one_of(before_a_verb))
+    :pick_up => really_takes(between)
+    :stay | :unlock => true
+  }
 }
 
 // Whether the first to be named is the one who acts. "It" isn't, once a thing has been handled.
@@ -131,7 +137,7 @@ fn read_sentence(words: [Token], implied: Name?, handled: Name?, clause: Str) ->
   }
 
   if verb != :unlock and not is_actor(subject, handled) { return none }
-  if verb is :go | :leave and not really_does(subject) { return none }
+  if not really_does(subject, verb) { return none }
 
   is_putting = verb == :leave or slips_something(words[at], rest, handled)
   if is_putting and read_putting(words[at], rest, handled, clause) is some(deed) {

@@ -91,7 +91,9 @@ pub fn meaning(word: Str) -> Word {
     "it" => :it
     "cabinet" => :cabinet
     // The "t" is what's left of "doesn't".
-    "not" | "never" | "t" | "doesnt" | "didnt" | "nobody" | "cannot" | "cant" => :negation
+    "not" | "never" | "t" | "no" | "none" | "nobody" | "cannot" => :negation
+    "arent" | "cant" | "couldnt" | "didnt" | "doesnt" | "dont" | "hadnt" | "hasnt" => :negation
+    "havent" | "isnt" | "mustnt" | "shouldnt" | "wasnt" | "werent" | "wont" | "wouldnt" => :negation
     // After these, too, the rest of the clause isn't said to happen.
     "neither" | "nor" | "if" | "unless" | "whether" => :negation
     "refuses" | "refused" | "pretends" | "pretended" => :negation
@@ -159,6 +161,8 @@ pub fn tokens_of(words: [Text]) -> List<Token> {
 
     word = if at > 0 and words[at - 1][..] is "the" | "a" | "an" | "his" | "her" {
       meaning_after_determiner(text, is_last: at + 1 == words.size)
+    } else if text == "no" and words.get(at + 1) == "doubt" {
+      Word.filler
     } else if not tokens.is_empty() and qualifies(text, words[at + 1..]) {
       Word.unknown
     } else {

@@ -727,3 +727,14 @@ test "what a guest never did, or failed to do, isn't acted out" {
   var game = key_in_hand()
   game.expect_unfollowed(clause, clause)
 }
+
+test "a sentence about the story doesn't cast an item again" {
+  clause = each(
+    "the salt is entering the library",
+    "the ruby was stolen by the salt",
+    "the salt is behind the duchess",
+  )
+
+  var game = case_seven()
+  game.expect_unfollowed("{clause}, and the salt goes to the study", clause)
+}

@@ -389,3 +389,36 @@ test "a thing is taken exactly when every part of the clause says so" {
     }
   }
 }
+
+test "an item is cast exactly when the words between the names equate them" (letters: List<u8>) {
+  var stranger = "zz"
+  for letter in letters { stranger.push('a' + letter % 26) }
+
+  links: List<(Text, Bool)> = [
+    ("is", true),
+    ("is now our", true),
+    ("will be", true),
+    ("stands for", true),
+    ("is playing", true),
+    ("is cast as", true),
+    ("serves as", true),
+    ("is on", false),
+    ("is with", false),
+    ("stands beside", false),
+    ("is {stranger}ing", false),
+    ("was {stranger}ed by", false),
+    ("{stranger}s as", false),
+    ("is as {stranger}ish as", false),
+  ]
+
+  for (one, other) in [("salt", "duchess"), ("duchess", "salt")] {
+    for (link, equates) in links {
+      line = "the {one} {link} the {other}"
+      cast: List<Sentence> = [:cast(:salt, :guest(:duchess))]
+      expect (line, followed(line)) == (line, if equates { some(cast) } else { none })
+    }
+
+    expect followed("the {one} {stranger}s where the {other} is") is none
+    expect followed("it is the {one} that {stranger}s the {other}") is none
+  }
+}

@@ -86,6 +86,20 @@ const asides = "across again all alone along back both down each first herself h
 // Whether the word is sure to be no verb, and can't take back what the clause says.
 fn is_aside(token: Token) -> Bool { token.is_one_of(asides) }
 
+const casting_words =
+  "acts again cast dear for my our playing poor representing serves shaker still "
+    + "that this your"
+
+// Whether the words between two names say that one is the other, and not "is behind" it.
+fn equates(words: [Token]) -> Bool {
+  [_, between, _] = words.split_where(token => token.word is :name(_))[..] else return false
+
+  // An "as" may follow any verb, as in "the salt watches as the Duchess sleeps".
+  start = between.find_where(token => token.word == :equals and token.text != "as") else 0
+  has(between, :equals)
+    and between[start..].all(token => token.word == :equals or token.is_one_of(casting_words))
+}
+
 // Reads "salt is the colonel", "salt to the tureen" or "salt is in the tureen".
 fn read_verbless(words: [Token]) -> Sentence? {
   // Any other word may be a verb that isn't known, such as "looks".
@@ -94,8 +108,8 @@ fn read_verbless(words: [Token]) -> Sentence? {
     [(none, who), (some(:to | :into), object)] if is_bare => :deed(Deed { who, verb: :go, object })
     [(none, who), (some(:within), place)] if is_bare or has(words, :equals) =>
       :deed(Deed { who, verb: :stay, place })
-    [(none, :item(item)), (none, :role(role))] if has(words, :equals) => :cast(item, role)
-    [(none, :role(role)), (none, :item(item))] if has(words, :equals) => :cast(item, role)
+    [(none, :item(item)), (none, :role(role))] if equates(words) => :cast(item, role)
+    [(none, :role(role)), (none, :item(item))] if equates(words) => :cast(item, role)
     else => none
   }
 }

@@ -738,3 +738,17 @@ test "a sentence about the story doesn't cast an item again" {
   var game = case_seven()
   game.expect_unfollowed("{clause}, and the salt goes to the study", clause)
 }
+
+test "speaking of a flash doesn't make another, and one that's far off still counts" {
+  var game = key_in_hand()
+  game.expect_unfollowed(
+    "Afraid of the lightning, the Duchess goes to the library.",
+    "afraid of the lightning",
+  )
+
+  _ = game.respond("A far-off flash lights the sky.")
+  _ = game.respond(
+    "During the flash, the Vicar is in the gallery. After flash, he goes to the hall."
+  )
+  expect game.telling.steps()[3..] == [:flash, :go(:vicar, :hall)]
+}

@@ -486,6 +486,16 @@ const ways_to_tell_time: List<(Passing, Text)> = [
   (:unfollowed, "lights a candle|lights the lamp on the desk|the lights flicker|no lights"),
   (:unfollowed, "lights up the house|the house lights up|at last flash"),
   (:unfollowed, "looks for the lights|if the lights come on|the lights cannot come on"),
+  (:one_flash, "a far off flash lights the sky|out of nowhere lightning lights the house"),
+  (:one_flash, "a bolt of lightning|without warning lightning flashes|now comes the next flash"),
+  (:one_flash, "in the dark lightning flashes|outside the lightning flashes|at last the lightning"),
+  (:that_flash, "during the flash|in that flash|at the flash|following the lightning|after flash"),
+  (:that_flash, "after the bright lightning|after the great big flash|as the flash fades"),
+  (:until(3), "at the third flash|go on to the third flash|until the third flash|on to flash 3"),
+  (:unfollowed, "afraid of the lightning|waiting for the flash|dreads the next flash"),
+  (:unfollowed, "runs like the lightning|hoping for a flash|without any lightning"),
+  (:unfollowed, "prior to the third flash|ahead of flash 3|expecting the third flash of lightning"),
+  (:unfollowed, "before flash 6|the seventh flash|a dozen lightning flashes"),
 ]
 
 test "every way of telling time passes just the time that it says" {

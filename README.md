@@ -42,7 +42,7 @@ own name or by its item's. Verbs can be in the present or the past.
 | keep | "the Colonel pockets the key" or "puts the key in his pocket", or hides, stashes, drops, slips or leaves it "in", "into" or "inside" "his ..." for a man, or "her ..." for a woman, naming no room. A guest who hasn't got the thing takes it |
 | leave | "the Colonel drops the key", or puts (down), hides, stashes or leaves it. All that may follow is "down", "there", "behind", "on the floor", "in" a room, or a hiding place that clues use, such as "in the inkwell" |
 | change nothing | "the Colonel stays", waits or remains, "is in the study", or "unlocks the cabinet" |
-| flash | "flash", "lightning flashes" or "lightning lights up the house". A fifth brings the lights on. "After the flash", "after that flash" and "after the lightning" are one flash too, unless the last step was one |
+| flash | "flash", "lightning flashes" or "lightning lights up the house". A fifth brings the lights on. "After", "during", "in" or "at" "the flash", "that flash" or "the lightning", and "the flash fades", are one flash too, unless the last step was one |
 | go on to a time | "flash 3", "the third flash", "before the fourth flash" or "the lights come on" |
 
 The verbs of going are go, move, walk, creep, slip, sneak, enter, run, return, slide, grope, hurry,
@@ -57,7 +57,7 @@ needs a clause of its own, with no guest or room in it.
 **These aren't followed:** any other verb, such as "looks into"; a denial or a supposition (no, not,
 none, never, can't and its like, cannot, nobody, neither, nor, if, unless, whether, refuses, pretends); a taking that may not come off, as in "tries to take" or "might take", or that isn't of the thing, as in "gets rid of the key"; going past or
 near a room, or to its door; a guest who's only a landmark, as in "all but the Duchess" or "the man
-behind the Duchess"; a count of flashes, "the last flash" or "no flash"; and a clause that
+behind the Duchess"; a count of flashes, "the last flash" or "no flash"; a flash that's only spoken of, as in "afraid of the lightning"; and a clause that
 names a spell.
 
 **These words are skipped:**

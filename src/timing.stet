@@ -9,23 +9,23 @@ fn is_about_time(words: [Text]) -> Bool {
 
 // Words that count flashes, deny them, or name one in a way that isn't read.
 const not_one_flash = "one two three four five six seven eight nine ten once twice thrice times "
-  + "both couple double each every few many pair several fifth sixth final last previous same "
-  + "between no ceased ceases stopped stops"
+  + "both couple double dozen each every few many pair several fifth sixth seventh eighth ninth "
+  + "tenth final last previous same between ceased ceases stopped stops"
 
 // Phrases in which those words do no harm.
 const idioms = ["at last", "at once", "once again", "once more"]
 
 // Phrases that only sound like one flash.
 const figures_of_speech = [
+  "ahead of",
   "as a flash",
   "fast as",
   "last flash",
   "like a flash",
   "like lightning",
+  "prior to",
   "quick as",
   "a second lightning",
-  "without a flash",
-  "without lightning",
 ]
 
 // Whether the clause tells of one flash of lightning, and of nothing that a guest does.
@@ -70,11 +70,35 @@ fn flash_number(words: [Text], at: Size) -> Int? {
   words[at].to_int()
 }
 
+const kinds_of_flash = "big blinding brief bright brilliant dazzling great sudden terrible vivid"
+const which_flash = "a another any first following fourth next second that the third this"
+
+// What may lead up to "the flash" or "the third flash", if the story is to get there.
+const leading_to_a_flash = "after again also as at before but by came come comes during in is last "
+  + "later meanwhile now on once since so soon till to until upon was with"
+
+// Whether a flash is only spoken of, as in "afraid of the lightning" or "hoping for a flash".
+fn only_mentions_flash(words: [Text]) -> Bool {
+  noun = words.find_where(word => word[..] is "flash" | "lightning") else return false
+  lead = words[..noun].find_last_where(word => not which_flash.words().has(word)) else return false
+  if words[noun..].any(word => word[..] is not "flash" | "of" | "lightning") { return false }
+
+  words[lead][..] is "for" | "without"
+    or (has_any(words[lead..], "the") and not leading_to_a_flash.words().has(words[lead]))
+}
+
 // Whether it's "after the flash", which may have been told, and not "after the next flash".
 fn looks_back(words: [Text]) -> Bool {
-  at = words.find_where(word => word == "after") else return false
+  if has_any(words, "fades faded") and not has_any(words, "a another following next") {
+    return true
+  }
+
+  at = words.find_where(word => word == "after")
+    else words.find_where(word => word[..] is "at" | "during" | "following" | "in" | "since")
+    else return false
   match words[at + 1..].map(word => word[..])[..] {
     ["that", "lightning", _, ..] => false  // This is "after that, lightning strikes".
+    ["flash" | "lightning"] => words[at] != "following"
     ["the" | "that" | "this", "flash" | "lightning", ..] => true
     ["the" | "that" | "this", which, "flash", ..] =>
       which is not "next" | "following" | "the" | "a" | "another"
@@ -98,18 +122,18 @@ fn do_lights_come_on(words: [Text]) -> Bool {
 }
 
 // The time that's named, or for "before" the start of the spell that leads up to it.
-fn until(words: [Text], named: Int) -> Sentence? {
+fn until(words: [Text], named: Time) -> Sentence? {
   :until(try Time.of(if has_any(words, "before by") { named - 1 } else { named }))
 }
 
 // Reads "flash", "after the flash", "the second flash" or "before flash 3".
 fn read_flash(words: [Text]) -> Sentence? {
-  if not is_one_flash(words) { return none }
+  if not is_one_flash(words) or only_mentions_flash(words) { return none }
 
   if words.find_where(word => is_number(word)) is some(at) {
     if words[at + 1..].any(word => is_number(word)) { return none }
 
-    return until(words, try flash_number(words, at))
+    return until(words, try Time.of(try flash_number(words, at)))
   }
 
   if has_any(words, "before by") { return none }
@@ -118,14 +142,14 @@ fn read_flash(words: [Text]) -> Sentence? {
 }
 
 fn read_time(clause: [Text]) -> Sentence? {
-  words = clause.filter(word => not word.ends_with("ly"))
+  words = clause.filter(word => not word.ends_with("ly") and not kinds_of_flash.words().has(word))
+  if has_any(words, "lightning") or has_any(words, flashing) { return read_flash(words) }
+
   if has_any(words, "lights")
       and has_any(words, "out off fail failed")
       and not has_any(words, "up") {
     return until(words, 0)
   }
-
-  if has_any(words, "lightning") or has_any(words, flashing) { return read_flash(words) }
 
   if do_lights_come_on(words) { until(words, lights_on) } else { none }
 }

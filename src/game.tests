@@ -762,3 +762,11 @@ test "speaking of a flash doesn't make another, and one that's far off still cou
   )
   expect game.telling.steps()[3..] == [:flash, :go(:vicar, :hall)]
 }
+
+test "half of a clause isn't acted out without the other half" {
+  var game = case_seven()
+  game.expect_unfollowed(
+    "The Colonel goes to the study and takes the key but drops it.",
+    "takes the key but drops it",
+  )
+}

@@ -422,3 +422,22 @@ test "an item is cast exactly when the words between the names equate them" (let
     expect followed("it is the {one} that {stranger}s the {other}") is none
   }
 }
+
+test "two deeds in one clause are asked about" {
+  first = each(
+    "goes to the tureen",
+    "takes the olive",
+    "drops the olive",
+    "puts the olive in his pocket",
+    "unlocks the cabinet",
+    "waits",
+  )
+
+  expect followed("salt takes the spoon and {first}") is not none
+  for joint in ["but", "so he", "only to", "as the pepper"] {
+    for second in ["drop it", "took it", "leave the spoon", "goes to the hall", "enter the hall"] {
+      line = "salt takes the spoon and {first} {joint} {second}"
+      expect (line, followed(line)) == (line, none)
+    }
+  }
+}

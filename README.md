@@ -54,7 +54,7 @@ is about the line's previous guest. "He" and "she" are the last man and woman th
 taking or leaving, "and" with just a thing's name adds it, as in "takes the key and the ruby". A time
 needs a clause of its own, with no guest or room in it.
 
-**These aren't followed:** any other verb, such as "looks into"; a denial or a supposition (no, not,
+**These aren't followed:** any other verb, such as "looks into"; two deeds in one clause, as in "takes the key but drops it"; a denial or a supposition (no, not,
 none, never, can't and its like, cannot, nobody, neither, nor, if, unless, whether, refuses, pretends); a taking that may not come off, as in "tries to take" or "might take", or that isn't of the thing, as in "gets rid of the key"; going past or
 near a room, or to its door; a guest who's only a landmark, as in "all but the Duchess" or "the man
 behind the Duchess"; a count of flashes, "the last flash" or "no flash"; a flash that's only spoken of, as in "afraid of the lightning"; and a clause that

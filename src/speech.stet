@@ -138,6 +138,20 @@ fn is_actor(subject: [Token], handled: Name?) -> Bool {
   handled is none or is_landmark(subject, at)
 }
 
+// Whether the words after a verb hold another deed. The "step" of "goes step by step into" isn't
+// one.
+fn has_second_deed(verb: Verb, rest: [Token]) -> Bool {
+  for at in 1..rest.size {
+    match (rest[at - 1].word, rest[at].word) {
+      (:verb(_), :name(_) | :it) => return true
+      (:verb(:go), :preposition(:to | :into)) if verb != :go => return true
+      else => {}
+    }
+  }
+
+  false
+}
+
 // A deed with no subject has the implied one. "It" is the thing last handled.
 fn read_sentence(words: [Token], implied: Name?, handled: Name?, clause: Str) -> Sentence? {
   at = words.find_where(token => token.word is :verb(_)) else return read_verbless(words)
@@ -151,7 +165,7 @@ fn read_sentence(words: [Token], implied: Name?, handled: Name?, clause: Str) ->
   }
 
   if verb != :unlock and not is_actor(subject, handled) { return none }
-  if not really_does(subject, verb) { return none }
+  if not really_does(subject, verb) or has_second_deed(verb, rest) { return none }
 
   is_putting = verb == :leave or slips_something(words[at], rest, handled)
   if is_putting and read_putting(words[at], rest, handled, clause) is some(deed) {

@@ -770,3 +770,11 @@ test "half of a clause isn't acted out without the other half" {
     "takes the key but drops it",
   )
 }
+
+test "'drops the key and the ruby into the hall' doesn't drop the key in the study" {
+  var game = key_in_hand()
+  game.expect_unfollowed(
+    "The Colonel drops the key and the ruby into the hall.",
+    "the ruby into the hall",
+  )
+}

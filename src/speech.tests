@@ -441,3 +441,15 @@ test "two deeds in one clause are asked about" {
     }
   }
 }
+
+test "an ending that two things share is asked about, but a guest can follow with no verb" {
+  verb = each("drops", "takes")
+  for aside in ["", "down", "back", "together"] {
+    for preposition in ["in", "into", "inside", "at", "to"] {
+      ending = "{aside} {preposition} the tureen"
+      line = "salt {verb} the spoon and the olive {ending}"
+      expect (line, followed(line)) == (line, none)
+      expect heard("salt {verb} the spoon and pepper {ending}")[1..] == heard("pepper {ending}")
+    }
+  }
+}

@@ -198,22 +198,20 @@ pub fn read(words: [Text], casting_at_start: Casting) -> List<Sentence> {
     tokens = tokens_of(clause.words)
     if has(tokens, :negation) or has_any(clause.words, "spell spells") { fail unclear }
 
-    // In "puts the key and the ruby in the study", the ending was meant for the key as well.
-    if clause.follows_and
-        and previous?.verb == :leave
-        and tokens.map(token => token.word)[..] is [:name(_), :preposition(:within), :name(_)] {
-      fail unclear
+    // This is the deed that "and the ruby" would add a thing to.
+    shared = if clause.follows_and
+        and company.is_empty()
+        and previous?.verb is some(:pick_up | :leave) {
+      previous
+    } else {
+      none
     }
 
     var sentence: Sentence? = none
     if is_about_time(clause.words) {
       if mentions(tokens).is_empty() { sentence = read_time(clause.words) }
     } else if tokens[..] is [Token { word: :name(name), .. }] {
-      if clause.follows_and
-          and company.is_empty()
-          and not is_guest(name, casting)
-          and previous is some(deed)
-          and deed.verb is :pick_up | :leave {
+      if shared is some(deed) and not is_guest(name, casting) {
         sentence = :deed(Deed { ..deed, object: name })
       } else {
         lacks_and = not company.is_empty() and not clause.follows_and
@@ -232,6 +230,14 @@ pub fn read(words: [Text], casting_at_start: Casting) -> List<Sentence> {
     }
 
     if sentence is some(:deed(deed)) {
+      // In "puts the key and the ruby in the study", the ending was meant for the key as well.
+      if shared is not none
+          and deed.who is some(who)
+          and who != last_guest
+          and not is_guest(who, casting) {
+        fail unclear
+      }
+
       // Guests only share a verb by "and". In "Duchess, the Colonel goes", she's just spoken to.
       if company.last() is some(last) and deed.who != last { lacks_and = not clause.follows_and }
       if lacks_and { fail unclear }

@@ -31,6 +31,10 @@ data Clause { words: List<Text> = [], follows_and: Bool = false }
 
 fn Clause.is_empty(self) -> Bool { @words.all(word => meaning(word) == :filler) }
 
+fn Clause.text(self) -> Text { @words.join(" ") }
+
+fn Clause.unclear(self) -> Unclear { Unclear { clause: @text() } }
+
 fn clauses_of(words: [Text]) -> List<Clause> {
   var clauses = List<Clause>(), clause = Clause {}
   for word in words {
@@ -179,84 +183,103 @@ fn read_sentence(words: [Token], implied: Name?, handled: Name?, clause: Str) ->
   :deed(Deed { ..try read_predicate(verb, rest, handled), who, keeps })
 }
 
-fn is_guest(name: Name, casting: Casting) -> Bool {
+// A line that's partly read, with what its later clauses can refer to.
+data Reading {
+  casting: Casting,
+  sentences: List<Sentence> = [],
+  last_deed: Deed? = none,
+  last_guest: Name? = none,
+  handled: Name? = none,
+  company: List<Name> = [],  // The salt, in "the salt and the pepper go to the tureen".
+  lacks_and: Bool = false,   // Whether the company's last name was only put next to the others.
+}
+
+fn Reading.is_guest(self, name: Name) -> Bool {
   match name {
     :pronoun(_) => true
     :role(role) => role is :guest(_)
-    :item(item) => casting.role_of(item) is some(:guest(_))
+    :item(item) => @casting.role_of(item) is some(:guest(_))
   }
 }
 
-// Reads the whole line, or fails with the first clause that it can't follow.
-pub fn read(words: [Text], casting_at_start: Casting) -> List<Sentence> {
-  var casting = casting_at_start, last_guest: Name? = none
-  var sentences = List<Sentence>(), previous: Deed? = none, handled: Name? = none
-  var company = List<Name>()  // The salt, in "the salt and the pepper go to the tureen".
-  var lacks_and = false       // Whether the company's last name was only put next to the others.
-  for clause in clauses_of(words) {
-    unclear = Unclear { clause: clause.words.join(" ") }
-    tokens = tokens_of(clause.words)
-    if has(tokens, :negation) or has_any(clause.words, "spell spells") { fail unclear }
+// Whether the name that opens the clause is the ruby of "takes the key and the ruby".
+fn Reading.is_another_thing(self, clause: Clause, name: Name) -> Bool {
+  clause.follows_and
+    and @company.is_empty()
+    and @last_deed?.verb is some(:pick_up | :leave)
+    and @last_guest != name
+    and not @is_guest(name)
+}
 
-    // This is the deed that "and the ruby" would add a thing to.
-    shared = if clause.follows_and
-        and company.is_empty()
-        and previous?.verb is some(:pick_up | :leave) {
-      previous
-    } else {
-      none
-    }
+fn Reading.add_to_company(edit self, clause: Clause, name: Name) {
+  @lacks_and = not @company.is_empty() and not clause.follows_and
+  @company.push(name)
+}
 
-    var sentence: Sentence? = none
-    if is_about_time(clause.words) {
-      if mentions(tokens).is_empty() { sentence = read_time(clause.words) }
-    } else if tokens[..] is [Token { word: :name(name), .. }] {
-      if shared is some(deed) and not is_guest(name, casting) {
-        sentence = :deed(Deed { ..deed, object: name })
-      } else {
-        lacks_and = not company.is_empty() and not clause.follows_and
-        company.push(name)
-        continue
-      }
-    } else {
-      // A subject can be cut off from its verb, as in "the salt then goes to the tureen".
-      implied = company.last() else last_guest
-      sentence = read_sentence(tokens, implied, handled, unclear.clause)
-    }
-
-    if sentence is some(:cast(item, role)) {
-      casting.cast(item, role)
-      if role is :guest(_) { last_guest = :role(role) }
-    }
-
-    if sentence is some(:deed(deed)) {
-      // In "puts the key and the ruby in the study", the ending was meant for the key as well.
-      if shared is not none
-          and deed.who is some(who)
-          and who != last_guest
-          and not is_guest(who, casting) {
-        fail unclear
-      }
-
-      // Guests only share a verb by "and". In "Duchess, the Colonel goes", she's just spoken to.
-      if company.last() is some(last) and deed.who != last { lacks_and = not clause.follows_and }
-      if lacks_and { fail unclear }
-
-      for who in company {
-        if deed.who != who { sentences.push(:deed(Deed { ..deed, who })) }
-      }
-
-      company.clear()
-      previous = deed
-      last_guest = deed.who
-      if deed.verb is :pick_up | :leave { handled = deed.object }
-    }
-
-    if not company.is_empty() { fail unclear }
-    sentences.push(sentence else fail unclear)
+// Adds the deed for each guest who shares its verb.
+fn Reading.add_deed(edit self, clause: Clause, deed: Deed) {
+  if deed.who is some(who) {
+    // In "puts the key and the ruby in the study", the ending was meant for the key as well.
+    if @is_another_thing(clause, who) { fail clause.unclear() }
+    if @company.last() != who { @add_to_company(clause, who) }
   }
 
-  if sentences.is_empty() or not company.is_empty() { fail Unclear { clause: words.join(" ") } }
+  // Guests only share a verb by "and". In "Duchess, the Colonel goes", she's just spoken to.
+  if @lacks_and { fail clause.unclear() }
 
-  sentences
+  for who in @company {
+    if deed.who != who { @sentences.push(:deed(Deed { ..deed, who })) }
+  }
+
+  @sentences.push(:deed(deed))
+  @company.clear()
+  @last_deed = deed
+  @last_guest = deed.who
+  if deed.verb is :pick_up | :leave { @handled = deed.object }
+}
+
+fn Reading.add_name(edit self, clause: Clause, name: Name) {
+  if @is_another_thing(clause, name) and @last_deed is some(deed) {
+    @add_deed(clause, Deed { ..deed, object: name })
+  } else {
+    @add_to_company(clause, name)
+  }
+}
+
+fn Reading.add_clause(edit self, clause: Clause) {
+  tokens = tokens_of(clause.words)
+  if has(tokens, :negation) or has_any(clause.words, "spell spells") { fail clause.unclear() }
+
+  var found: Sentence? = none
+  if is_about_time(clause.words) {
+    if mentions(tokens).is_empty() { found = read_time(clause.words) }
+  } else if tokens[..] is [Token { word: :name(name), .. }] {
+    return @add_name(clause, name)
+  } else {
+    // A subject can be cut off from its verb, as in "the salt then goes to the tureen".
+    found = read_sentence(tokens, @company.last() else @last_guest, @handled, clause.text())
+  }
+
+  sentence = found else fail clause.unclear()
+  if sentence is :deed(deed) { return @add_deed(clause, deed) }
+  if not @company.is_empty() { fail clause.unclear() }
+
+  if sentence is :cast(item, role) {
+    @casting.cast(item, role)
+    if role is :guest(_) { @last_guest = :role(role) }
+  }
+
+  @sentences.push(sentence)
+}
+
+// Reads the whole line, or fails with the first clause that it can't follow.
+pub fn read(words: [Text], casting: Casting) -> List<Sentence> {
+  var reading = Reading { casting }
+  for clause in clauses_of(words) { reading.add_clause(clause) }
+
+  if reading.sentences.is_empty() or not reading.company.is_empty() {
+    fail Unclear { clause: words.join(" ") }
+  }
+
+  reading.sentences
 }

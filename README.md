@@ -96,11 +96,14 @@ words. The rules are in src/fairness.stet, and call none of the judge's function
 - Nobody walks through a wall, goes through two doors without a flash between, or gets the jewel out
   of its cabinet without the key. A thing only changes place when a guest takes it from their room
   or leaves it there. The time is the number of flashes in your account.
+- A clause that's read as time passing moves no guest or thing, and if it's allowed, "flash" passes
+  one flash and "flash 3" arrives at the third. One that's read as a deed passes no time. Casting,
+  staying and unlocking leave the story alone.
 
 **Retelling and casting**
 - Backing up keeps just the earlier steps, and the scene as it was.
 - `back` and `go on` only move steps between the story and those set aside, in order, and lose none.
-  `skip` drops only the next of those set aside.
+  `skip` drops steps only from the front of those set aside. That it drops just one is only tested.
 - `retell` and `strike` keep the earlier steps told, keep the later ones in order, and leave set
   aside what already was. `strike` drops just the one step.
 - An item stands for at most one thing, and a thing has at most one item. Casting changes no other

@@ -5,10 +5,11 @@ import ./casting { Casting, Item, Role }
 import ./clues { Beat }
 import ./dialogue
 import ./evidence
+import ./fairness
 import ./house { Figure, Guest, Room, Thing }
 import ./page { Page, capitalized, listed }
 import ./plan
-import ./scene { Step, Time }
+import ./scene { Scene, Step, Time }
 import ./solver
 import ./speech { Deed, Sentence, Unclear }
 import ./staging { role_name }
@@ -91,6 +92,15 @@ fn Game.thing_named(self, name: Name) -> Thing {
 
 // The step that a deed comes to, or none if it changes nothing.
 fn Game.step_for(self, guest: Guest, deed: Deed) -> Step? {
+  claim if succeeds and result is some(step) {
+    match step {
+      :go(actor, _) => deed.verb == :go and actor == guest
+      :pick_up(actor, _) => deed.verb == :pick_up and actor == guest
+      :leave(actor, _) => deed.verb == :leave and actor == guest
+      :flash => false
+    }
+  }
+
   here = @telling.scene.room_of(guest)
   if deed.place is some(place) and @room_named(place) != here {
     fail Halt.butler("As you've told it so far, {guest.title} is in the {here.title}.")
@@ -124,6 +134,7 @@ fn Game.cast(edit self, edit page: Page, item: Item, role: Role) {
 fn Game.act(edit self, edit page: Page, step: Step) {
   spec aside = old @set_aside
   claim if fails { self == old self }
+  claim if succeeds { fairness.leads_to(old @telling.scene, step, @telling.scene) }
   claim if succeeds {
     @telling.beats == (old @telling.beats) + [Beat { before: old @telling.scene, step }]
       and @set_aside == if aside.last() == step { aside[..aside.size - 1] } else { aside }
@@ -146,8 +157,16 @@ fn Game.act(edit self, edit page: Page, step: Step) {
   page.numbered(@telling.beats.size, "{gesture} {staging.in_the_house(step, time)}")
 }
 
+spec fn only_time_passed(before: Scene, after: Scene) -> Bool {
+  after.key == before.key and after.jewel == before.jewel and every guest: Guest {
+    fairness.room_of(after, guest) == fairness.room_of(before, guest)
+  }
+}
+
 fn Game.wait_until(edit self, edit page: Page, time: Time) {
   claim (old @telling.beats).is_prefix_of(@telling.beats)
+  claim only_time_passed(old @telling.scene, @telling.scene)
+  claim if succeeds { @telling.scene.time == time }
 
   if time < @telling.scene.time {
     fail Halt.butler("That moment has passed, unless you go 'back'.")
@@ -158,6 +177,8 @@ fn Game.wait_until(edit self, edit page: Page, time: Time) {
 
 fn Game.carry_out(edit self, edit page: Page, deed: Deed) {
   claim (old @telling.beats).is_prefix_of(@telling.beats)
+  claim @telling.scene.time == old @telling.scene.time
+  claim if deed.verb is :stay | :unlock { @telling == old @telling }
 
   guest = @guest_named(deed.who)
   remark: Text = match @step_for(guest, deed) {
@@ -174,6 +195,16 @@ fn Game.carry_out(edit self, edit page: Page, deed: Deed) {
 
 fn Game.perform(edit self, edit page: Page, sentence: Sentence) {
   claim (old @telling.beats).is_prefix_of(@telling.beats)
+
+  // A sentence does nothing that's another kind's to do.
+  claim match sentence {
+    :cast(_, _) => @telling == old @telling
+    :deed(_) => @telling.scene.time == old @telling.scene.time
+    :flash | :after_flash | :until(_) => only_time_passed(old @telling.scene, @telling.scene)
+  }
+
+  claim if succeeds and sentence == :flash { @telling.scene.time == (old @telling.scene.time) + 1 }
+  claim if succeeds and sentence is :until(time) { @telling.scene.time == time }
 
   match sentence {
     :cast(item, role) => @cast(edit page, item, role)

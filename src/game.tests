@@ -778,3 +778,20 @@ test "'drops the key and the ruby into the hall' doesn't drop the key in the stu
     "the ruby into the hall",
   )
 }
+
+// Random text almost never holds a word that the game knows, so it doesn't get far into the reader.
+const known_words = "the the a his her he she it and and then , , but next no doubt salt pepper "
+  + "olive spoon tureen sugar colonel vicar study hall key cabinet goes move slips takes pockets "
+  + "puts leaves waits unlocks is as to into in at from of for with door s down back pocket hold "
+  + "flash flashes lightning lights after before during that third bright on off quietly 1 3 "
+  + "retell strike skip go step"
+
+test "no jumble of known words panics, or changes the game when it isn't followed" {
+  var rng = random.new(each(1..=20))
+  (start, words) = (nearly_done(), known_words.words().map(word => "{word}"))
+  for _ in 0..500 {
+    line = List.filled_by(rng.between(1, 7), _ => pick(edit rng, words)).join(" ")
+    var game = copy start
+    if game.hear(line).contains("quite follow") { expect (line, game == start) == (line, true) }
+  }
+}

@@ -489,6 +489,8 @@ const ways_to_tell_time: List<(Passing, Text)> = [
   (:one_flash, "a far off flash lights the sky|out of nowhere lightning lights the house"),
   (:one_flash, "a bolt of lightning|without warning lightning flashes|now comes the next flash"),
   (:one_flash, "in the dark lightning flashes|outside the lightning flashes|at last the lightning"),
+  (:one_flash, "at this lightning flashes|now for the flash"),
+  (:until(3), "we reach the third flash|it's the third flash|time for the third flash"),
   (:that_flash, "during the flash|in that flash|at the flash|following the lightning|after flash"),
   (:that_flash, "after the bright lightning|after the great big flash|as the flash fades"),
   (:until(3), "at the third flash|go on to the third flash|until the third flash|on to flash 3"),

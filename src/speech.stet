@@ -94,14 +94,23 @@ const casting_words =
   "acts again cast dear for my our playing poor representing serves shaker still "
     + "that this your"
 
+// These may have a preposition after them, as in "is played by" or "plays the part of".
+const casting_phrases = "part played represented role"
+
 // Whether the words between two names say that one is the other, and not "is behind" it.
 fn equates(words: [Token]) -> Bool {
   [_, between, _] = words.split_where(token => token.word is :name(_))[..] else return false
 
   // An "as" may follow any verb, as in "the salt watches as the Duchess sleeps".
   start = between.find_where(token => token.word == :equals and token.text != "as") else 0
-  has(between, :equals)
-    and between[start..].all(token => token.word == :equals or token.is_one_of(casting_words))
+  link = between[start..]
+  has_phrase = link.any(token => token.is_one_of(casting_phrases))
+  has(link, :equals) and link.all(token => {
+    token.word == :equals
+      or token.is_one_of(casting_words)
+      or token.is_one_of(casting_phrases)
+      or (has_phrase and token.is_one_of("by of"))
+  })
 }
 
 // Reads "salt is the colonel", "salt to the tureen" or "salt is in the tureen".
@@ -135,7 +144,11 @@ fn really_does(subject: [Token], verb: Verb) -> Bool {
 // Whether the first to be named is the one who acts. "It" isn't, once a thing has been handled.
 fn is_actor(subject: [Token], handled: Name?) -> Bool {
   if subject.find_where(token => token.word is :name(_)) is some(at) {
-    return not is_landmark(subject, at)
+    // In "by now the Colonel goes", there's nobody else for him to be a landmark to.
+    return subject[at].word is :name(:pronoun(_))
+      or not is_landmark(subject, at)
+      or subject[at - 1].word == :preposition(:within)
+      or subject[..at - 1].all(token => token.is_one_of("again begin just later soon start to"))
   }
 
   at = subject.find_where(token => token.word == :it) else return true

@@ -276,6 +276,12 @@ const actions = [
 const subjects: List<(Text, List<Item>)> = [
   ("but the salt", [:salt]),
   ("later on the salt", [:salt]),
+  ("in the dark the salt", [:salt]),
+  ("somewhere in the dark salt", [:salt]),
+  ("under cover of the dark the salt", [:salt]),
+  ("by now the salt", [:salt]),
+  ("again with a grin salt", [:salt]),
+  ("to begin with the salt", [:salt]),
   ("with a grin the salt slowly but surely", [:salt]),
   ("the pepper and the salt", [:pepper, :salt]),
   ("the pepper and then the salt", [:pepper, :salt]),
@@ -309,6 +315,10 @@ test "just the guests that a clause has as its subject act" {
       expect (line, followed(line)) == (line, if guests.is_empty() { none } else { some(deeds) })
     }
   }
+}
+
+test "'he' is never a landmark" {
+  expect heard("moving with a purpose he takes the olive") == heard("he takes the olive")
 }
 
 test "a guest who stops short of a room stays out, whichever way leads there" {
@@ -402,6 +412,10 @@ test "an item is cast exactly when the words between the names equate them" (let
     ("is playing", true),
     ("is cast as", true),
     ("serves as", true),
+    ("is played by", true),
+    ("plays the part of", true),
+    ("stands by", false),
+    ("is a friend of", false),
     ("is on", false),
     ("is with", false),
     ("stands beside", false),

@@ -75,7 +75,7 @@ const which_flash = "a another any first following fourth next second that the t
 
 // What may lead up to "the flash" or "the third flash", if the story is to get there.
 const leading_to_a_flash = "after again also as at before but by came come comes during in is last "
-  + "later meanwhile now on once since so soon till to until upon was with"
+  + "later meanwhile now on once reach s since so soon till to until upon was with"
 
 // Whether a flash is only spoken of, as in "afraid of the lightning" or "hoping for a flash".
 fn only_mentions_flash(words: [Text]) -> Bool {
@@ -83,7 +83,9 @@ fn only_mentions_flash(words: [Text]) -> Bool {
   lead = words[..noun].find_last_where(word => not which_flash.words().has(word)) else return false
   if words[noun..].any(word => word[..] is not "flash" | "of" | "lightning") { return false }
 
-  words[lead][..] is "for" | "without"
+  if words[lead] == "for" { return not has_any(words[..lead].last_items(1), "now time") }
+
+  words[lead] == "without"
     or (has_any(words[lead..], "the") and not leading_to_a_flash.words().has(words[lead]))
 }
 
@@ -97,7 +99,7 @@ fn looks_back(words: [Text]) -> Bool {
     else words.find_where(word => word[..] is "at" | "during" | "following" | "in" | "since")
     else return false
   match words[at + 1..].map(word => word[..])[..] {
-    ["that", "lightning", _, ..] => false  // This is "after that, lightning strikes".
+    ["that" | "this", "lightning", _, ..] => false  // This is "after that, lightning strikes".
     ["flash" | "lightning"] => words[at] != "following"
     ["the" | "that" | "this", "flash" | "lightning", ..] => true
     ["the" | "that" | "this", which, "flash", ..] =>

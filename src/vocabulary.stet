@@ -147,7 +147,12 @@ fn drop_description(edit tokens: List<Token>, article: Size?) {
     tokens.truncate(start)
   }
 
-  while tokens.last() is some(last) and last.is_one_of(adjectives) { _ = tokens.pop() }
+  // The "dark" of "in the dark the Colonel" comes before his article, and doesn't describe him.
+  while tokens.size > (article else 0)
+      and tokens.last() is some(last)
+      and last.is_one_of(adjectives) {
+    _ = tokens.pop()
+  }
 }
 
 // The words of a clause that matter. "The wretched Colonel Blunt" is one token.

@@ -8,6 +8,17 @@
   one possible thief, and accounts differ only in who went where, and when.
 - Should a fifth flash be asked about? Here it brings the lights on, however it's worded, since
   `help` says that a flash ends a spell and `hint` suggests 'flash' for the last one.
+- Should "nearly" and "hardly" be denials? The owner asked for words in -ly to be skipped, so "the
+  Colonel nearly drops the key" drops it, against rule 7.
+- Should every unknown word be asked about? Here some are skipped, to allow a flowery speech, and so
+  is "?". So "I doubt the Colonel went to the study" and "Did the Colonel go to the study?" move
+  him, and "afraid of lightning" is a flash.
+- Should a time at the end of a sentence apply to all of it? Here clauses happen in order, so in
+  "the Duchess goes to the library, after the first flash" she goes before it.
+- Should "he" mean a guest whose step was just refused? Here that step changes nothing, so "he" is
+  still the man before.
+- Should unlocking and hiding places be judged? Here neither changes the story, so nobody objects if
+  a guest "unlocks the cabinet" with no key, or hides a thing "in the flour bin" in the study.
 
 ## Rules that must always hold
 1. Nobody interrupts me unless I've said something impossible, or something that clashes with a clue

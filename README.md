@@ -49,16 +49,23 @@ The verbs of going are go, move, walk, creep, slip, sneak, enter, run, return, s
 tiptoe, blunder, glide, slink, head, come, cross, dash, rush, dart, stroll, step and wander.
 
 Guests can share a verb, if "and" comes before the last of them, as in "the Vicar and Miss Vane go
-to the study". A clause with no subject
-is about the line's previous guest. "He" and "she" are the last man and woman that a clause was about, and "it" is the thing last handled in that line. Straight after
-taking or leaving, "and" with just a thing's name adds it, as in "takes the key and the ruby". A time
-needs a clause of its own, with no guest or room in it.
+to the study". A clause with no subject is about the line's previous guest. "He" and "she" are the
+last man and woman that a clause was about, and "it" is the thing last handled in that line.
+Straight after taking or leaving, "and" with just a thing's name adds it, as in "takes the key and
+the ruby". A time needs a clause of its own, with no guest or room in it. Clauses happen in the
+order that you say them, so put "after the flash" first.
 
-**These aren't followed:** any other verb, such as "looks into"; two deeds in one clause, as in "takes the key but drops it"; a denial or a supposition (no, not,
-none, never, can't and its like, cannot, nobody, neither, nor, if, unless, whether, refuses, pretends); a taking that may not come off, as in "tries to take" or "might take", or that isn't of the thing, as in "gets rid of the key"; going past or
-near a room, or to its door; a guest who's only a landmark, as in "all but the Duchess" or "the man
-behind the Duchess"; a count of flashes, "the last flash" or "no flash"; a flash that's only spoken of, as in "afraid of the lightning"; and a clause that
-names a spell.
+**These aren't followed:**
+- Any other verb, such as "looks into", or two deeds in a clause, as in "takes the key but drops it".
+- A denial or a supposition: no (but for "no doubt"), not, none, never, can't and its like, cannot,
+  nobody, neither, nor, if, unless, whether, refuses or pretends.
+- A guest who's only a landmark, as in "all but the Duchess" or "the man behind the Duchess".
+- An item and a role that aren't said to be the same, as in "the salt is entering the library".
+- Going past or near a room, or to its door.
+- A taking that may not come off, as in "tries to take" or "might take", or that isn't of the thing,
+  as in "gets rid of the key".
+- A count of flashes, "the last flash", a flash that's only spoken of, as in "afraid of the
+  lightning", or a clause that names a spell.
 
 **These words are skipped:**
 - Anywhere: the, a, an, next, now, meanwhile, also, so, but, and words that end in -ly. The
@@ -71,8 +78,8 @@ names a spell.
   "at once", "at last" and "in the dark". No other word is.
 - Words that the game doesn't know: before the guest's name, if there's a verb; on the way to a room
   and after it, as in "creeps like a cat into the study unseen"; after "in his" or "in her"; around
-  a flash, as in "lightning splits the sky"; and in casting, taking, staying and unlocking, once the
-  guest is named.
+  a flash, as in "lightning splits the sky"; in casting, except between "is" and the second name;
+  and in taking, staying and unlocking, once the guest is named.
 
 ## What's proved
 The proofs begin once your words have been read as steps, and stop before anything is put into
@@ -124,7 +131,8 @@ Tests read the printed page back with a reader of their own, and compare it with
 - The rest of retelling: which step a number means, where `go on` and `retell` stop, and that a
   refused `retell` leaves the story alone. After each command of 200 random runs, `story`, `table`
   and `cast` have to show what the model does.
-- Reading your sentences. That a guest leaves a thing or goes through a door, and that time passes,
-  only when you said so is tested on clauses built from lists of right and wrong pieces. Correct
-  accounts of many cases are told in a random mix of the sentences above, and have to win.
+- Reading your sentences. That a guest takes or leaves a thing or goes through a door, that an item
+  is cast, and that time passes, only when you said so is tested on clauses built from lists of
+  right and wrong pieces. A skipped word can still change what you meant. Correct accounts of many
+  cases are told in a random mix of the sentences above, joined in every way, and have to win.
 - That the game reaches its confession, the words of it, and the butler's `check` and `hint`.

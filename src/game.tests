@@ -797,3 +797,26 @@ test "no jumble of known words panics, or changes the game when it isn't followe
     if game.hear(line).contains("quite follow") { expect (line, game == start) == (line, true) }
   }
 }
+
+// Says each line in turn, and returns the reply to the last.
+fn Game.hear_all(edit self, lines: [Str]) -> Text {
+  var reply = ""
+  for line in lines { reply = @hear(line) }
+  reply
+}
+
+test "'he', 'she' or no subject is the guest whose step was just refused" {
+  var game = case_seven()
+  _ = game.hear_all([
+    "The Vicar stays. The Duchess stays.",
+    "The Colonel goes to the gallery. The Vicar goes to the study.",
+    "The Vicar looks about.",
+    "He goes to the study.",
+    "Miss Vane is in the hall.",
+    "She goes to the library.",
+    "The Vicar takes the key.",
+    "Goes to the study and takes the key.",
+  ])
+  expect game.telling.steps()
+    == [:go(:colonel, :study), :go(:actress, :library), :go(:vicar, :study), :pick_up(:vicar, :key)]
+}

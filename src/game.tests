@@ -820,3 +820,81 @@ test "'he', 'she' or no subject is the guest whose step was just refused" {
   expect game.telling.steps()
     == [:go(:colonel, :study), :go(:actress, :library), :go(:vicar, :study), :pick_up(:vicar, :key)]
 }
+
+// Whom "he", "she" and no subject mean, by the rules in NOTES.md.
+data Meant { he: Guest? = none, she: Guest? = none, last: Guest? = none }
+
+fn Meant.guest(self, subject: Str) -> Guest? {
+  match subject {
+    "he" => @he
+    "she" => @she
+    "" => @last
+    else => Guest.from_name(subject)
+  }
+}
+
+fn Meant.note(edit self, guest: Guest) {
+  @last = guest
+  if guest is :colonel | :vicar { @he = guest } else { @she = guest }
+}
+
+// A second game, which is told one clause at a time, and always by the guest's own name.
+data Twin { game: Game, meant: Meant = Meant {}, before_each_step: List<Meant> = [] }
+
+// Returns whether the rest of the line happens.
+fn Twin.tell(edit self, subject: Str, predicate: Str) -> Bool {
+  guest = @meant.guest(subject) else return false
+  reply = @game.hear("{guest.title} {predicate}")
+  @before_each_step.grow_to(@game.telling.beats.size, @meant)
+  @meant.note(guest)
+  not reply.contains("step back") and not reply.contains("The butler")
+}
+
+fn Twin.back(edit self) {
+  _ = @game.respond("back")
+  if @before_each_step.pop() is some(earlier) { @meant = earlier }
+}
+
+// Many of these draw an objection, or a question from the butler.
+fn any_predicate(edit rng: Rng) -> Text {
+  room = pick(edit rng, Room.all).title
+  any_of(
+    edit rng,
+    "goes to the {room}|enters the {room}|waits|waits in the {room}|takes the key|drops the key"
+      + "|unlocks the cabinet|goes to the sugar",
+  )
+}
+
+test "whatever is said, refused or backed up over, the guest who acts is the one who was meant" {
+  var rng = random.new(each(1..=40)), game = laid_table(), twin = Twin { game: laid_table() }
+  for _ in 0..60 {
+    var clauses = List<(Text, Text)>()
+    for _ in 0..rng.between(1, 3) {
+      clauses.push(
+        (any_of(edit rng, "colonel|vicar|duchess|actress|he|she|"), any_predicate(edit rng))
+      )
+    }
+
+    line = clauses.map(((subject, predicate)) => "{subject} {predicate}").join(". ")
+    match rng.below(8) {
+      0 => {
+        _ = game.respond("back")
+        twin.back()
+      }
+      1 => _ = game.respond("{line}. The Vicar sings.")
+      2 => _ = game.respond("retell 1 {line}. The Vicar drops the ruby.")
+      else => {
+        _ = game.respond(line)
+        _ = clauses.all(((subject, predicate)) => twin.tell(subject, predicate))
+      }
+    }
+
+    expect (line, game.telling.steps()) == (line, twin.game.telling.steps())
+    for subject in ["he", "she", ""] {
+      var asked = copy game
+      answer = twin.meant.guest(subject).map(guest => capitalized(guest.title)) else "Who does"
+      expect (line, subject, asked.hear("{subject} waits").contains(answer))
+        == (line, subject, true)
+    }
+  }
+}

@@ -15,8 +15,6 @@
   him, and "afraid of lightning" is a flash.
 - Should a time at the end of a sentence apply to all of it? Here clauses happen in order, so in
   "the Duchess goes to the library, after the first flash" she goes before it.
-- Should "he" mean a guest whose step was just refused? Here that step changes nothing, so "he" is
-  still the man before.
 - Should unlocking and hiding places be judged? Here neither changes the story, so nobody objects if
   a guest "unlocks the cabinet" with no key, or hides a thing "in the flour bin" in the study.
 
@@ -32,6 +30,7 @@
 7. A guest parts with a thing, or goes through a door, only when I said so.
 8. Lightning flashes, and the lights come on, only when I said so.
 9. A correct account, in words that README.md says are understood, ends in a confession.
+10. The guest who acts is the one that I named, or that my last words were about.
 
 ## Other rules
 - A step needs an item for the guest, room or thing that it names, whichever name is used for it.
@@ -42,8 +41,10 @@
 - A sighting is judged at its flash. What was found afterwards is judged when the lights come on.
   Every clue that clashes is raised at once.
 - "He", "she" or no subject means the last man, woman or guest that a clause was about. Keeping,
-  staying, unlocking and being cast count, though they're no steps. A step that's refused doesn't.
-  `go on` and `retell` only tell steps again, and not those clauses.
+  staying, unlocking and being cast count, though they're no steps. So does a clause that draws an
+  objection, or a question from the butler such as "As you've told it so far". The clauses after it
+  don't, nor does a line that isn't followed or a `retell` that's refused. `go on` and `retell` only
+  tell steps again, and not those clauses, so a step that they stop at doesn't count.
 - A hiding place, such as "in the inkwell", isn't checked against the room. A room that's named is.
 - Steps that are backed up over are set aside, ahead of any that were set aside before. Saying the
   next of them again uses it up. `go on` stops at the first that won't do, which stays set aside.

@@ -175,12 +175,11 @@ fn Game.wait_until(edit self, edit page: Page, time: Time) {
   while @telling.scene.time < time { @act(edit page, :flash) }
 }
 
-fn Game.carry_out(edit self, edit page: Page, deed: Deed) {
+fn Game.attempt(edit self, edit page: Page, guest: Guest, deed: Deed) {
   claim (old @telling.beats).is_prefix_of(@telling.beats)
   claim @telling.scene.time == old @telling.scene.time
   claim if deed.verb is :stay | :unlock { @telling == old @telling }
 
-  guest = @guest_named(deed.who)
   remark: Text = match @step_for(guest, deed) {
     some(:pick_up(_, thing)) if deed.keeps and @telling.scene.spot_of(thing) == :pocket(guest) =>
       "{capitalized(guest.title)} keeps the {thing}."
@@ -191,6 +190,18 @@ fn Game.carry_out(edit self, edit page: Page, deed: Deed) {
 
   @mention(guest)
   page.item("     ", remark)
+}
+
+fn Game.carry_out(edit self, edit page: Page, deed: Deed) {
+  claim (old @telling.beats).is_prefix_of(@telling.beats)
+  claim @telling.scene.time == old @telling.scene.time
+  claim if deed.verb is :stay | :unlock { @telling == old @telling }
+
+  guest = @guest_named(deed.who)
+  @attempt(edit page, guest, deed) catch halt {
+    @mention(guest)  // Nothing happened, but the player's last words were about this guest.
+    fail halt
+  }
 }
 
 fn Game.perform(edit self, edit page: Page, sentence: Sentence) {

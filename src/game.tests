@@ -78,6 +78,9 @@ test "the guests object to just what's impossible or against a clue that was sho
         var tried = copy start
         page = tried.respond(staging.as_spoken(step))
         Attempt { case: shown, story: start.telling.steps(), step }.expect_fair(page.lines)
+
+        // A step that's refused changes nothing but whom "he" and "she" mean.
+        tried.mentions = start.mentions
         expect (tried == start) == not protests.protests_on(page.lines).is_empty()
       }
     }

@@ -901,3 +901,18 @@ test "whatever is said, refused or backed up over, the guest who acts is the one
     }
   }
 }
+
+test "in 'the Vicar and he', he isn't the Vicar" {
+  var game = case_seven()
+  _ = game.hear_all([
+    "The Colonel stays. The Duchess stays.",
+    "The Vicar and he go to the study.",
+    "Miss Vane and she go to the library.",
+  ])
+  expect game.telling.steps() == [
+    :go(:vicar, :study),
+    :go(:colonel, :study),
+    :go(:actress, :library),
+    :go(:duchess, :library),
+  ]
+}

@@ -844,13 +844,22 @@ fn Meant.note(edit self, guest: Guest) {
 // A second game, which is told one clause at a time, and always by the guest's own name.
 data Twin { game: Game, meant: Meant = Meant {}, before_each_step: List<Meant> = [] }
 
+// One deed, and all who share its verb.
+data Said { subjects: List<Text>, predicate: Text }
+
+fn Said.text(self) -> Text { "{@subjects.join(" and ")} {@predicate}" }
+
 // Returns whether the rest of the line happens.
-fn Twin.tell(edit self, subject: Str, predicate: Str) -> Bool {
-  guest = @meant.guest(subject) else return false
-  reply = @game.hear("{guest.title} {predicate}")
-  @before_each_step.grow_to(@game.telling.beats.size, @meant)
-  @meant.note(guest)
-  not reply.contains("step back") and not reply.contains("The butler")
+fn Twin.tell(edit self, said: Said) -> Bool {
+  for meant in said.subjects.map(subject => @meant.guest(subject)) {
+    guest = meant else return false
+    reply = @game.hear("{guest.title} {said.predicate}")
+    @before_each_step.grow_to(@game.telling.beats.size, @meant)
+    @meant.note(guest)
+    if reply.contains("step back") or reply.contains("The butler") { return false }
+  }
+
+  true
 }
 
 fn Twin.back(edit self) {
@@ -859,26 +868,26 @@ fn Twin.back(edit self) {
 }
 
 // Many of these draw an objection, or a question from the butler.
-fn any_predicate(edit rng: Rng) -> Text {
+fn any_deed(edit rng: Rng) -> Said {
+  var subjects: List<Text> = ["colonel", "vicar", "duchess", "actress", "he", "she"]
+  rng.shuffle(edit subjects)
+  subjects.truncate(rng.between(0, 3))
+
   room = pick(edit rng, Room.all).title
-  any_of(
+  predicate = any_of(
     edit rng,
     "goes to the {room}|enters the {room}|waits|waits in the {room}|takes the key|drops the key"
       + "|unlocks the cabinet|goes to the sugar",
   )
+
+  Said { subjects: if subjects.is_empty() { [""] } else { subjects }, predicate }
 }
 
 test "whatever is said, refused or backed up over, the guest who acts is the one who was meant" {
   var rng = random.new(each(1..=40)), game = laid_table(), twin = Twin { game: laid_table() }
   for _ in 0..60 {
-    var clauses = List<(Text, Text)>()
-    for _ in 0..rng.between(1, 3) {
-      clauses.push(
-        (any_of(edit rng, "colonel|vicar|duchess|actress|he|she|"), any_predicate(edit rng))
-      )
-    }
-
-    line = clauses.map(((subject, predicate)) => "{subject} {predicate}").join(". ")
+    deeds = List.filled_by(rng.between(1, 3), _ => any_deed(edit rng))
+    line = deeds.map(said => said.text()).join(". ")
     match rng.below(8) {
       0 => {
         _ = game.respond("back")
@@ -888,7 +897,7 @@ test "whatever is said, refused or backed up over, the guest who acts is the one
       2 => _ = game.respond("retell 1 {line}. The Vicar drops the ruby.")
       else => {
         _ = game.respond(line)
-        _ = clauses.all(((subject, predicate)) => twin.tell(subject, predicate))
+        _ = deeds.all(said => twin.tell(said))
       }
     }
 

@@ -45,6 +45,7 @@
   objection, or a question from the butler such as "As you've told it so far". The clauses after it
   don't, nor does a line that isn't followed or a `retell` that's refused. `go on` and `retell` only
   tell steps again, and not those clauses, so a step that they stop at doesn't count.
+- Guests who share a verb act in the order named, and those after one who's stopped don't count.
 - A hiding place, such as "in the inkwell", isn't checked against the room. A room that's named is.
 - Steps that are backed up over are set aside, ahead of any that were set aside before. Saying the
   next of them again uses it up. `go on` stops at the first that won't do, which stays set aside.

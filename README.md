@@ -50,9 +50,10 @@ tiptoe, blunder, glide, slink, head, come, cross, dash, rush, dart, stroll, step
 
 Guests can share a verb, if "and" comes before the last of them, as in "the Vicar and Miss Vane go
 to the study". A clause with no subject is about the line's previous guest. "He" and "she" are the
-last man and woman that a clause was about, and "it" is the thing last handled in that line.
-Straight after taking or leaving, "and" with just a thing's name adds it, as in "takes the key and
-the ruby". A time needs a clause of its own, with no guest or room in it. Clauses happen in the
+last man and woman that a clause was about, even one that drew an objection. Among guests who share
+a verb, they mean whom they meant before the first was named. "It" is the thing last handled in that
+line. Straight after taking or leaving, "and" with just a thing's name adds it, as in "takes the key
+and the ruby". A time needs a clause of its own, with no guest or room in it. Clauses happen in the
 order that you say them, so put "after the flash" first.
 
 **These aren't followed:**

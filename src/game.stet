@@ -49,8 +49,17 @@ fn Game.last_guest(self, figure: Figure?) -> Guest? {
   mention.map(((_, guest)) => guest)
 }
 
-fn Game.last_actor(self, figure: Figure?) -> Guest {
-  @last_guest(figure) else fail Halt.butler("Who does, if I may ask?")
+fn who_does() -> Halt { :butler("Who does, if I may ask?") }
+
+fn Game.last_actor(self, figure: Figure?) -> Guest { @last_guest(figure) else fail who_does() }
+
+// Puts the guest that's meant just now in place of "he", "she" or no subject, if anyone is.
+fn Game.spelled_out(self, subject: Name?) -> Name? {
+  match subject {
+    none => :role(:guest(try @last_guest(none)))
+    some(:pronoun(figure)) => :role(:guest(try @last_guest(figure)))
+    some(name) => name
+  }
 }
 
 fn Game.mention(edit self, guest: Guest) {
@@ -74,9 +83,8 @@ fn Game.miscast(self, name: Name, wanted: Str) -> Halt {
   })
 }
 
-fn Game.guest_named(self, name: Name?) -> Guest {
-  who = name else return @last_actor(none)
-  :guest(guest) = @role_named(who) else fail @miscast(who, "a guest")
+fn Game.guest_named(self, name: Name) -> Guest {
+  :guest(guest) = @role_named(name) else fail @miscast(name, "a guest")
   guest
 }
 
@@ -197,10 +205,14 @@ fn Game.carry_out(edit self, edit page: Page, deed: Deed) {
   claim @telling.scene.time == old @telling.scene.time
   claim if deed.verb is :stay | :unlock { @telling == old @telling }
 
-  guest = @guest_named(deed.who)
-  @attempt(edit page, guest, deed) catch halt {
-    @mention(guest)  // Nothing happened, but the player's last words were about this guest.
-    fail halt
+  // This is settled before anyone acts, or the "he" of "the Vicar and he" would be the Vicar.
+  names = deed.subjects().map(subject => @spelled_out(subject))
+  for name in names {
+    guest = @guest_named(name else fail who_does())
+    @attempt(edit page, guest, deed) catch halt {
+      @mention(guest)  // Nothing happened, but the player's last words were about this guest.
+      fail halt
+    }
   }
 }
 
@@ -243,15 +255,16 @@ fn Game.check_pockets(self, sentences: [Sentence]) {
   var casting = @casting
   for sentence in sentences {
     if sentence is :cast(item, role) { casting.cast(item, role) }
-    :deed(Deed { who, pocket: some(pocket), .. }) = sentence else continue
+    :deed(deed) = sentence else continue
+    pocket = deed.pocket else continue
 
-    is_anothers = match who {
+    is_anothers = deed.subjects().any(who => match who {
       none => @last_actor(none).figure != pocket.owner
       some(:pronoun(figure)) => figure != pocket.owner
       some(:role(role)) => role is :guest(guest) and guest.figure != pocket.owner
       some(:item(item)) =>
         casting.role_of(item) is some(:guest(guest)) and guest.figure != pocket.owner
-    }
+    })
 
     if is_anothers or pocket.items.any(item => casting.role_of(item) is some(:room(_))) {
       fail unfollowed(pocket.clause)

@@ -394,6 +394,14 @@ test "a pocket that names a room, or is somebody else's, isn't followed" {
   game.expect_unfollowed("retell 3 {clause}", clause)
 }
 
+test "a pocket has to suit every guest who shares the verb" {
+  var game = key_in_hand()
+  game.expect_unfollowed(
+    "The Duchess and the Colonel put the key in his pocket.",
+    "the colonel put the key in his pocket",
+  )
+}
+
 test "keeping a thing counts as doing something, until it's backed up over" {
   var game = key_in_hand()
   _ = game.respond("The Colonel puts the key in his pocket. Flash.")

@@ -10,13 +10,17 @@ import ./vocabulary {
 }
 
 pub data Deed {
-  who: Name? = none,  // If it's none, whoever acted last.
+  company: List<Name> = [],  // Those who share the verb, and are named before `who`.
+  who: Name? = none,         // If it's none, whoever acted last.
   verb: Verb,
   object: Name? = none,    // The room that's entered, or the thing that's handled.
   place: Name? = none,     // Where the player says that the guest is beforehand.
   pocket: Pocket? = none,  // Where a thing that's picked up goes.
   keeps: Bool = false,     // Whether the guest may already have the thing that's picked up.
 }
+
+// Everyone who does the deed, in the order that they do it.
+pub fn Deed.subjects(self) -> List<Name?> { @company.map(name => some(name)) + [@who] }
 
 pub type Sentence =
   | cast(Item, Role)
@@ -229,7 +233,7 @@ fn Reading.add_to_company(edit self, clause: Clause, name: Name) {
   @company.push(name)
 }
 
-// Adds the deed for each guest who shares its verb.
+// Adds the deed, with the guests who share its verb.
 fn Reading.add_deed(edit self, clause: Clause, deed: Deed) {
   if deed.who is some(who) {
     // In "puts the key and the ruby in the study", the ending was meant for the key as well.
@@ -240,11 +244,7 @@ fn Reading.add_deed(edit self, clause: Clause, deed: Deed) {
   // Guests only share a verb by "and". In "Duchess, the Colonel goes", she's just spoken to.
   if @lacks_and { fail clause.unclear() }
 
-  for who in @company {
-    if deed.who != who { @sentences.push(:deed(Deed { ..deed, who })) }
-  }
-
-  @sentences.push(:deed(deed))
+  @sentences.push(:deed(Deed { ..deed, company: @company.filter(who => deed.who != who) }))
   @company.clear()
   @last_deed = deed
   @last_guest = deed.who

@@ -17,6 +17,12 @@ fn deed(who: Item?, verb: Verb, object: Item?, place: Item? = none) -> Sentence 
   })
 }
 
+fn together(guests: [Item], verb: Verb, object: Item) -> Sentence {
+  var company = guests.map(item => Name.item(item))
+  who = company.pop()
+  :deed(Deed { company, who, verb, object: :item(object) })
+}
+
 test "casting can be said either way round" {
   line = each("salt is colonel", "Colonel Blunt is the salt cellar.", "salt = Blunt")
   expect heard(line) == [:cast(:salt, :guest(:colonel))]
@@ -50,7 +56,7 @@ test "clauses share their subjects and objects" {
     == deed(:salt, :leave, :olive)
   expect heard("salt drops the olive and the spoon")[1] == deed(:salt, :leave, :teaspoon)
   expect heard("the pepper pot and the salt go to the tureen")
-    == [deed(:pepper, :go, :tureen), deed(:salt, :go, :tureen)]
+    == [together([:pepper, :salt], :go, :tureen)]
   expect heard("takes the olive from the cabinet") == [deed(none, :pick_up, :olive)]
   expect heard("she takes the olive")
     == [:deed(Deed { who: :pronoun(:woman), verb: :pick_up, object: :item(:olive) })]
@@ -263,7 +269,7 @@ test "however a subject is set off from its verb, nobody else acts" {
   before = followed(earlier) else []
   expect heard("{earlier} the salt {pause} {action}") == before + [deed(:salt, verb, object)]
   expect heard("{earlier} the vinegar and the salt {pause} {action}")
-    == before + [deed(:vinegar, verb, object), deed(:salt, verb, object)]
+    == before + [together([:vinegar, :salt], verb, object)]
 }
 
 const actions = [
@@ -311,7 +317,7 @@ test "just the guests that a clause has as its subject act" {
   for (subject, guests) in subjects {
     for (action, verb, object) in actions {
       line = "{earlier} {subject} {action}"
-      deeds = heard(earlier) + guests.map(guest => deed(guest, verb, object))
+      deeds = heard(earlier) + [together(guests, verb, object)]
       expect (line, followed(line)) == (line, if guests.is_empty() { none } else { some(deeds) })
     }
   }

@@ -933,3 +933,20 @@ test "in 'the Vicar and he', he isn't the Vicar" {
     :go(:duchess, :library),
   ]
 }
+
+test "a guest doesn't go ahead of a time that ends the sentence" {
+  var game = key_in_hand()
+  game.expect_unfollowed(
+    "The Duchess goes to the library, after the first flash.",
+    "after the first flash",
+  )
+  game.expect_unfollowed(
+    "The Duchess goes to the library, before flash 3. The Vicar stays.",
+    "before flash 3",
+  )
+
+  _ = game.respond("The Duchess stays, and after the first flash, she goes to the library.")
+  _ = game.respond("The Colonel goes to the kitchen. After the flash.")
+  expect game.telling.steps()[3..]
+    == [:flash, :go(:duchess, :library), :go(:colonel, :kitchen), :flash]
+}

@@ -101,6 +101,12 @@ fn followed(line: Str) -> List<Sentence>? {
   some(heard(line)) catch _ { none }
 }
 
+// The clause that the butler asks about, if there is one.
+fn quoted(line: Str) -> Text? {
+  _ = heard(line) catch Unclear(unclear) { return unclear.clause }
+  none
+}
+
 const between_guest_and_verb = [
   ("", true),
   ("quietly", true),
@@ -470,6 +476,70 @@ test "an ending that two things share is asked about, but a guest can follow wit
       line = "salt {verb} the spoon and the olive {ending}"
       expect (line, followed(line)) == (line, none)
       expect heard("salt {verb} the spoon and pepper {ending}")[1..] == heard("pepper {ending}")
+    }
+  }
+}
+
+// Each is marked with whether it says when an earlier deed of its sentence was done.
+const times = [
+  ("after the flash", true),
+  ("after the next flash", true),
+  ("after flash 2", true),
+  ("after the lights come on", true),
+  ("following the lightning", true),
+  ("following the third flash", true),
+  ("before the fourth flash", true),
+  ("before the lights come on", true),
+  ("but shortly after the first flash", true),
+  ("just before flash 3", true),
+  ("a moment after the flash", true),
+  ("flash", false),
+  ("the third flash", false),
+  ("the following flash", false),
+  ("at the third flash", false),
+  ("at the following flash", false),
+  ("during the flash", false),
+  ("by flash 4", false),
+  ("lightning flashes soon after", false),
+  ("the lights come on", false),
+]
+
+// Each is marked with whether it has a deed in its last sentence.
+const openings = [
+  ("salt goes to the tureen", true),
+  ("salt and pepper take the olive", true),
+  ("salt drops the olive, flash", true),
+  ("salt waits", true),
+  ("salt unlocks the cabinet", true),
+  ("salt takes the olive. And the spoon", true),
+  ("flash", false),
+  ("the sugar is the colonel", false),
+  ("salt goes to the tureen. Flash", false),
+]
+
+test "a time is asked about exactly when it ends a sentence, too late for a deed that it dates" {
+  (opening, has_deed) = each(openings)
+  for (time, dates_a_deed) in times {
+    for joint in [",", ":", "and", ", then", ".", "!", ";", ". And", ", quietly."] {
+      for (ending, ends_sentence, sequel) in [
+        ("", true, ""),
+        (", quietly,", true, ""),
+        (".", true, "pepper waits"),
+        ("!", true, "pepper waits"),
+        (", then;", true, "flash"),
+        (",", false, "pepper waits"),
+        (":", false, "pepper waits"),
+        ("and", false, "flash"),
+      ] {
+        line = "{opening} {joint} {time} {ending} {sequel}"
+        is_same_sentence = not joint.bytes.any(byte => byte is '.' | '!' | ';')
+        if has_deed and dates_a_deed and is_same_sentence and ends_sentence {
+          expect (line, quoted(line)) == (line, some("{time}"))
+        } else {
+          in_order = heard(opening) + heard(time) + (followed(sequel) else [])
+          expect (line, followed(line)) == (line, some(in_order))
+        }
+      }
     }
   }
 }

@@ -13,8 +13,6 @@
 - Should every unknown word be asked about? Here some are skipped, to allow a flowery speech, and so
   is "?". So "I doubt the Colonel went to the study" and "Did the Colonel go to the study?" move
   him, and "afraid of lightning" is a flash.
-- Should a time at the end of a sentence apply to all of it? Here clauses happen in order, so in
-  "the Duchess goes to the library, after the first flash" she goes before it.
 - Should unlocking and hiding places be judged? Here neither changes the story, so nobody objects if
   a guest "unlocks the cabinet" with no key, or hides a thing "in the flour bin" in the study.
 
@@ -31,6 +29,7 @@
 8. Lightning flashes, and the lights come on, only when I said so.
 9. A correct account, in words that README.md says are understood, ends in a confession.
 10. The guest who acts is the one that I named, or that my last words were about.
+11. Nothing happens before the time that I gave for it.
 
 ## Other rules
 - A step needs an item for the guest, room or thing that it names, whichever name is used for it.

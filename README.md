@@ -67,6 +67,9 @@ order that you say them, so put "after the flash" first.
   as in "gets rid of the key".
 - A count of flashes, "the last flash", a flash that's only spoken of, as in "afraid of the
   lightning", or a clause that names a spell.
+- A time that begins with "after", "following" or "before", if it ends a sentence that has a deed
+  earlier in it, as in "the Duchess goes to the library, after the first flash". Skipped words ahead
+  of it, as in "just after", make no difference. A sentence ends at `. ! ;` or the end of the line.
 
 **These words are skipped:**
 - Anywhere: the, a, an, next, now, meanwhile, also, so, but, and words that end in -ly. The

@@ -306,7 +306,8 @@ fn Game.list_items(self, edit page: Page) {
 const help: [u8] = embed "help.txt"
 
 fn Game.obey(edit self, edit page: Page, words: [Text]) {
-  match words.map(word => word[..]).filter(word => word is not "the" | "step" | "steps")[..] {
+  command = vocabulary.lightly_punctuated(words)
+  match command.map(word => word[..]).filter(word => word is not "the" | "step" | "steps")[..] {
     ["help"] => page.lines += help.utf8_lossy().lines().map(line => "{line}")
     ["evidence" | "clues"] => evidence.write(edit page, @telling.case, @casting)
     ["table" | "look" | "map"] => @draw_table(edit page)
@@ -328,8 +329,9 @@ fn Game.obey(edit self, edit page: Page, words: [Text]) {
     ["skip", "all"] => @skip(edit page, @set_aside.size)
     ["strike", number] => @retell(edit page, @step_index(number), [])
     ["retell", number, ..] => {
+      index = @step_index(number)
       at = words.find_where(word => word == number) else panic("the number is one of the words")
-      @retell(edit page, @step_index(number), @understood(words[at + 1..]))
+      @retell(edit page, index, @understood(words[at + 1..]))
     }
     ["quit" | "exit"] => {
       page.say("You sit down. Somebody at the table breathes out.")
@@ -368,10 +370,9 @@ pub fn Game.respond(edit self, line: [u8]) -> Page {
   var page = Page {}
   if line.trim().is_empty() { return page }
 
-  words = vocabulary.words_of(line)
   (count, time, aside) = (@telling.beats.size, @telling.scene.time, @set_aside.size)
   var was_interrupted = false
-  @obey(edit page, if words.last() == "," { words[..words.size - 1] } else { words }) catch halt {
+  @obey(edit page, vocabulary.words_of(line)) catch halt {
     match halt {
       :interrupted => was_interrupted = true
       :butler(remark) => whisper(edit page, remark)

@@ -167,6 +167,7 @@ test "a retelling that won't do leaves the story alone" {
       "retell 5 pepper goes to the cheese board",
       "retell 5 sugar goes to the hall",
       "retell 5",
+      "retell. 5 flash",
       "retell 10 flash",
       "strike 0",
       "back 10",
@@ -793,7 +794,7 @@ test "'drops the key and the ruby into the hall' doesn't drop the key in the stu
 }
 
 // Random text almost never holds a word that the game knows, so it doesn't get far into the reader.
-const known_words = "the the a his her he she it and and then , , but next no doubt salt pepper "
+const known_words = "the the a his her he she it and and then , , . but next no doubt salt pepper "
   + "olive spoon tureen sugar colonel vicar study hall key cabinet goes move slips takes pockets "
   + "puts leaves waits unlocks is as to into in at from of for with door s down back pocket hold "
   + "flash flashes lightning lights after before during that third bright on off quietly 1 3 "

@@ -6,7 +6,8 @@ import ./evidence { hiding_place, ordinals }
 import ./house { Figure, Room }
 import ./scene { Time, lights_on }
 import ./vocabulary {
-  Name, Preposition, Token, Verb, Word, is_landmark, meaning, tokens_of, words_of,
+  Name, Preposition, Token, Verb, Word, is_landmark, lightly_punctuated, meaning, tokens_of,
+  words_of,
 }
 
 pub data Deed {
@@ -31,7 +32,7 @@ pub type Sentence =
 
 pub data Unclear { clause: Text }
 
-data Clause { words: List<Text> = [], follows_and: Bool = false }
+data Clause { words: List<Text> = [], follows_and: Bool = false, ends_sentence: Bool = false }
 
 fn Clause.is_empty(self) -> Bool { @words.all(word => meaning(word) == :filler) }
 
@@ -41,17 +42,20 @@ fn Clause.unclear(self) -> Unclear { Unclear { clause: @text() } }
 
 fn clauses_of(words: [Text]) -> List<Clause> {
   var clauses = List<Clause>(), clause = Clause {}
-  for word in words {
-    if word[..] is "," | "and" | "then" | "while" {
-      follows_and = word == "and" or (clause.follows_and and clause.is_empty())
-      clauses.push(clause)
-      clause = Clause { follows_and }
-    } else {
+  for word in words + ["."] {
+    if word[..] is not "," | "." | "and" | "then" | "while" {
       clause.words.push(word)
+      continue
     }
+
+    is_empty = clause.is_empty()
+    follows_and = word == "and" or (clause.follows_and and is_empty)
+    if not is_empty { clauses.push(clause) }
+    if word == "." and not clauses.is_empty() { clauses[clauses.size - 1].ends_sentence = true }
+    clause = Clause { follows_and }
   }
 
-  (clauses + [clause]).filter(each => not each.is_empty())
+  clauses
 }
 
 fn has_any(words: [Text], choices: Str) -> Bool { words.any(word => choices.words().has(word)) }
@@ -209,6 +213,7 @@ data Reading {
   handled: Name? = none,
   company: List<Name> = [],  // The salt, in "the salt and the pepper go to the tureen".
   lacks_and: Bool = false,   // Whether the company's last name was only put next to the others.
+  has_deed: Bool = false,    // Whether there's been a deed since the last full stop.
 }
 
 fn Reading.is_guest(self, name: Name) -> Bool {
@@ -246,6 +251,7 @@ fn Reading.add_deed(edit self, clause: Clause, deed: Deed) {
 
   @sentences.push(:deed(Deed { ..deed, company: @company.filter(who => deed.who != who) }))
   @company.clear()
+  @has_deed = true
   @last_deed = deed
   @last_guest = deed.who
   if deed.verb is :pick_up | :leave { @handled = deed.object }
@@ -265,7 +271,9 @@ fn Reading.add_clause(edit self, clause: Clause) {
 
   var found: Sentence? = none
   if is_about_time(clause.words) {
-    if mentions(tokens).is_empty() { found = read_time(clause.words) }
+    // Clauses happen in order, so in "she goes in, after the flash" she'd go too soon.
+    is_too_late = @has_deed and clause.ends_sentence and dates_a_deed(clause.words)
+    if mentions(tokens).is_empty() and not is_too_late { found = read_time(clause.words) }
   } else if tokens[..] is [Token { word: :name(name), .. }] {
     return @add_name(clause, name)
   } else {
@@ -288,10 +296,13 @@ fn Reading.add_clause(edit self, clause: Clause) {
 // Reads the whole line, or fails with the first clause that it can't follow.
 pub fn read(words: [Text], casting: Casting) -> List<Sentence> {
   var reading = Reading { casting }
-  for clause in clauses_of(words) { reading.add_clause(clause) }
+  for clause in clauses_of(words) {
+    reading.add_clause(clause)
+    if clause.ends_sentence { reading.has_deed = false }
+  }
 
   if reading.sentences.is_empty() or not reading.company.is_empty() {
-    fail Unclear { clause: words.join(" ") }
+    fail Unclear { clause: lightly_punctuated(words).join(" ") }
   }
 
   reading.sentences

@@ -7,6 +7,16 @@ fn is_about_time(words: [Text]) -> Bool {
   has_any(words, "lightning lights") or has_any(words, flashing)
 }
 
+// Whether a time begins with "after", "following" or "before", but for words that are skipped, as
+// in "just after the flash". "The following flash" is only the next one.
+fn dates_a_deed(words: [Text]) -> Bool {
+  at = words.find_where(word => word[..] is "after" | "following" | "before") else return false
+  lead = words[..at]
+  if words[at] == "following" and has_any(lead.last_items(1), "the a") { return false }
+
+  not is_about_time(lead) and tokens_of(lead).all(token => token.word == :unknown)
+}
+
 // Words that count flashes, deny them, or name one in a way that isn't read.
 const not_one_flash = "one two three four five six seven eight nine ten once twice thrice times "
   + "both couple double dozen each every few many pair several fifth sixth seventh eighth ninth "

@@ -17,20 +17,29 @@ pub type Word =
   | filler
   | unknown
 
-// Splits a line into lower-case words. Punctuation that ends a clause becomes a word of its own,
-// the comma, and no other character is kept. So the words are safe to print.
+// Splits a line into lower-case words. Punctuation becomes a word of its own: "," if it ends a
+// clause, and "." if it ends a sentence. No other character is kept, so the words are safe to
+// print.
 pub fn words_of(line: [u8]) -> List<Text> {
   var spaced = ""
   for byte in line {
     match byte {
       'a'..='z' | 'A'..='Z' | '0'..='9' => spaced.push(byte.lower_ascii())
-      ',' | ';' | '.' | '!' | ':' => spaced += " , "
+      ',' | ':' => spaced += " , "
+      '.' | '!' | ';' => spaced += " . "
       '=' => spaced += " is "
       else => spaced += " "
     }
   }
 
   spaced.words().map(word => "{word}")
+}
+
+// A whole line, as it's matched to a command or quoted: with only commas, less one at the end.
+pub fn lightly_punctuated(words: [Text]) -> List<Text> {
+  var plain: List<Text> = words.map(word => if word == "." { "," } else { copy word })
+  if plain.last() == "," { _ = plain.pop() }
+  plain
 }
 
 table alias(word: Str) -> Name? {
@@ -186,7 +195,7 @@ pub fn tokens_of(words: [Text]) -> List<Token> {
   tokens
 }
 
-expect words_of("Salt=Colonel; \u{1b}[0m é!") == ["salt", "is", "colonel", ",", "0m", ","]
+expect words_of("Salt=Colonel; \u{1b}[0m é!") == ["salt", "is", "colonel", ".", "0m", "."]
 
 test "every item, guest and room answers to the name that's printed for it" {
   for item in Item.all {

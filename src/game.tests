@@ -951,3 +951,13 @@ test "a guest doesn't go ahead of a time that ends the sentence" {
   expect game.telling.steps()[3..]
     == [:flash, :go(:duchess, :library), :go(:colonel, :kitchen), :flash]
 }
+
+test "asking whether a guest went doesn't move him" {
+  var game = case_seven()
+  game.expect_unfollowed("Did the Colonel go to the study?", "did the colonel go to the study?")
+  game.expect_unfollowed(
+    "The Vicar goes to the gallery. The Colonel goes to the study? Flash.",
+    "the colonel goes to the study?",
+  )
+  expect game.hear("hint?").ends_with("Might I suggest 'Colonel Blunt goes to the study'?\"")
+}

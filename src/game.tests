@@ -961,3 +961,44 @@ test "asking whether a guest went doesn't move him" {
   )
   expect game.hear("hint?").ends_with("Might I suggest 'Colonel Blunt goes to the study'?\"")
 }
+
+test "nothing in a line happens if any step or casting in it is a question" {
+  number = each(1..=20)
+  mystery.Mystery { case, truth } = mystery.generate(number)
+  var game = Game(case), rng = random.new(number)
+  _ = game.respond("lay the table")
+  for step in truth.steps() {
+    told = game.in_any_words(edit rng, step)
+    for asked in [told[..], "the sugar is the Vicar", "the Vicar waits", "{told}, really"] {
+      for mark in ["?", " ?", "??", "?!", "!?", "...?", ", then?"] {
+        before = any_of(edit rng, "|The Duchess waits. |The napkin is the hall and |retell 1 ")
+        if before.starts_with("retell") and game.telling.beats.is_empty() { continue }
+
+        line = before + asked + mark + any_of(edit rng, "| The Duchess waits.")
+        var tried = copy game
+        reply = tried.hear(line)
+        is_quoted = reply.contains("?'. You may say") or reply.contains("follow that.")
+        expect (line, is_quoted, tried == game) == (line, true, true)
+      }
+    }
+
+    _ = game.respond(told)
+  }
+}
+
+test "a question mark makes no difference to a command, or to a line with no words" {
+  command = each(
+    "help|evidence|table|cast|lay the table|check|hint|story|back|back 2|back to step 4|go on|skip".split(
+      '|'
+    ).list() + ["skip all", "strike 5", "retell 5", "quit", "hint!", "!", "..."]
+  )
+
+  var expected = nearly_done()
+  _ = expected.respond("back")
+  var game = copy expected
+  expect game.hear(each("{command}?", "{command} ??", "?{command}")) == expected.hear(command)
+  expect game == expected
+  if not game.is_over {
+    expect game.hear("?").contains("I didn't quite follow that.")
+  }
+}

@@ -10,9 +10,8 @@
   `help` says that a flash ends a spell and `hint` suggests 'flash' for the last one.
 - Should "nearly" and "hardly" be denials? The owner asked for words in -ly to be skipped, so "the
   Colonel nearly drops the key" drops it, against rule 7.
-- Should every unknown word be asked about? Here some are skipped, to allow a flowery speech, and so
-  is "?". So "I doubt the Colonel went to the study" and "Did the Colonel go to the study?" move
-  him, and "afraid of lightning" is a flash.
+- Should every unknown word be asked about? Here some are skipped, to allow a flowery speech. So
+  "I doubt the Colonel went to the study" moves him, and "afraid of lightning" is a flash.
 - Should unlocking and hiding places be judged? Here neither changes the story, so nobody objects if
   a guest "unlocks the cabinet" with no key, or hides a thing "in the flour bin" in the study.
 
@@ -37,6 +36,8 @@
   up doesn't undo any casting. Nor does a `retell` that's refused.
 - If any part of a line can't be understood, none of it happens. Otherwise it's acted out up to the
   first objection, or the first question from the butler. The butler never objects to the story.
+- A "?" with no word straight before it, as in "!?", makes a question of the clause before. One that
+  has no clause before it is ignored.
 - A sighting is judged at its flash. What was found afterwards is judged when the lights come on.
   Every clue that clashes is raised at once.
 - "He", "she" or no subject means the last man, woman or guest that a clause was about. Keeping,

@@ -30,7 +30,7 @@ one door. Nobody lies. `story`, `back`, `retell` and `go on` let you change your
 `check` and `hint` ask the butler.
 
 ## What you can say
-A line is split into clauses at `, ; . ! :` and at "and", "then" and "while". If any clause isn't
+A line is split into clauses at `, ; . ! : ?` and at "and", "then" and "while". If any clause isn't
 followed, the butler quotes it and none of the line happens. Call a guest, a room or a thing by its
 own name or by its item's. Verbs can be in the present or the past.
 
@@ -58,6 +58,7 @@ order that you say them, so put "after the flash" first.
 
 **These aren't followed:**
 - Any other verb, such as "looks into", or two deeds in a clause, as in "takes the key but drops it".
+- A clause that ends in "?". A command such as `hint?` is still obeyed.
 - A denial or a supposition: no (but for "no doubt"), not, none, never, can't and its like, cannot,
   nobody, neither, nor, if, unless, whether, refuses or pretends.
 - A guest who's only a landmark, as in "all but the Duchess" or "the man behind the Duchess".

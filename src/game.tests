@@ -794,11 +794,12 @@ test "'drops the key and the ruby into the hall' doesn't drop the key in the stu
 }
 
 // Random text almost never holds a word that the game knows, so it doesn't get far into the reader.
-const known_words = "the the a his her he she it and and then , , . but next no doubt salt pepper "
-  + "olive spoon tureen sugar colonel vicar study hall key cabinet goes move slips takes pockets "
-  + "puts leaves waits unlocks is as to into in at from of for with door s down back pocket hold "
-  + "flash flashes lightning lights after before during that third bright on off quietly 1 3 "
-  + "retell strike skip go step"
+const known_words =
+  "the the a his her he she it and and then , , . ? but next no doubt salt pepper "
+    + "olive spoon tureen sugar colonel vicar study hall key cabinet goes move slips takes pockets "
+    + "puts leaves waits unlocks is as to into in at from of for with door s down back pocket hold "
+    + "flash flashes lightning lights after before during that third bright on off quietly 1 3 "
+    + "retell strike skip go step"
 
 test "no jumble of known words panics, or changes the game when it isn't followed" {
   var rng = random.new(each(1..=20))

@@ -32,27 +32,39 @@ pub type Sentence =
 
 pub data Unclear { clause: Text }
 
-data Clause { words: List<Text> = [], follows_and: Bool = false, ends_sentence: Bool = false }
+data Clause {
+  words: List<Text> = [],
+  follows_and: Bool = false,
+  ends_sentence: Bool = false,
+  is_question: Bool = false,
+}
 
 fn Clause.is_empty(self) -> Bool { @words.all(word => meaning(word) == :filler) }
 
-fn Clause.text(self) -> Text { @words.join(" ") }
+fn Clause.text(self) -> Text {
+  @words.join(" ") + if @is_question { "?" } else { "" }
+}
 
 fn Clause.unclear(self) -> Unclear { Unclear { clause: @text() } }
 
 fn clauses_of(words: [Text]) -> List<Clause> {
   var clauses = List<Clause>(), clause = Clause {}
   for word in words + ["."] {
-    if word[..] is not "," | "." | "and" | "then" | "while" {
+    if word[..] is not "," | "." | "?" | "and" | "then" | "while" {
       clause.words.push(word)
       continue
     }
 
     is_empty = clause.is_empty()
     follows_and = word == "and" or (clause.follows_and and is_empty)
-    if not is_empty { clauses.push(clause) }
-    if word == "." and not clauses.is_empty() { clauses[clauses.size - 1].ends_sentence = true }
+    if not is_empty or (word == "?" and not clause.words.is_empty()) { clauses.push(clause) }
     clause = Clause { follows_and }
+
+    // A mark that comes straight after another, as in "!?", belongs to the same clause.
+    if clauses.is_empty() { continue }
+    edit last = clauses[clauses.size - 1]
+    if word == "." { last.ends_sentence = true }
+    if word == "?" { last.is_question = true }
   }
 
   clauses
@@ -266,6 +278,8 @@ fn Reading.add_name(edit self, clause: Clause, name: Name) {
 }
 
 fn Reading.add_clause(edit self, clause: Clause) {
+  if clause.is_question { fail clause.unclear() }
+
   tokens = tokens_of(clause.words)
   if has(tokens, :negation) or has_any(clause.words, "spell spells") { fail clause.unclear() }
 

@@ -18,7 +18,7 @@ pub type Word =
   | unknown
 
 // Splits a line into lower-case words. Punctuation becomes a word of its own: "," if it ends a
-// clause, and "." if it ends a sentence. No other character is kept, so the words are safe to
+// clause, "." if it ends a sentence, or "?". No other character is kept, so the words are safe to
 // print.
 pub fn words_of(line: [u8]) -> List<Text> {
   var spaced = ""
@@ -27,6 +27,7 @@ pub fn words_of(line: [u8]) -> List<Text> {
       'a'..='z' | 'A'..='Z' | '0'..='9' => spaced.push(byte.lower_ascii())
       ',' | ':' => spaced += " , "
       '.' | '!' | ';' => spaced += " . "
+      '?' => spaced += " ? "
       '=' => spaced += " is "
       else => spaced += " "
     }
@@ -37,7 +38,8 @@ pub fn words_of(line: [u8]) -> List<Text> {
 
 // A whole line, as it's matched to a command or quoted: with only commas, less one at the end.
 pub fn lightly_punctuated(words: [Text]) -> List<Text> {
-  var plain: List<Text> = words.map(word => if word == "." { "," } else { copy word })
+  var plain: List<Text> =
+    words.filter(word => word != "?").map(word => if word == "." { "," } else { copy word })
   if plain.last() == "," { _ = plain.pop() }
   plain
 }

@@ -1003,3 +1003,19 @@ test "a question mark makes no difference to a command, or to a line with no wor
     expect game.hear("?").contains("I didn't quite follow that.")
   }
 }
+
+test "what's doubted, or only nearly done, doesn't happen" {
+  var game = case_seven()
+  game.expect_unfollowed(
+    "I doubt the Colonel went to the study.",
+    "i doubt the colonel went to the study",
+  )
+
+  _ = game.respond("No doubt the Colonel went to the study and quietly took the key.")
+  game.expect_unfollowed("The Colonel nearly drops the key.", "the colonel nearly drops the key")
+  game.expect_unfollowed(
+    "The Duchess hardly goes to the library.",
+    "the duchess hardly goes to the library",
+  )
+  expect game.telling.steps() == [:go(:colonel, :study), :pick_up(:colonel, :key)]
+}

@@ -543,3 +543,32 @@ test "a time is asked about exactly when it ends a sentence, too late for a deed
     }
   }
 }
+
+// All that README.md lists as a denial or a supposition.
+const denials = "no not none never can't cannot nobody neither nor if unless whether refuses "
+  + "pretends nearly hardly scarcely barely doubt"
+
+test "a denial stops a line of any kind, wherever it's put" {
+  sentence = each(
+    "no doubt the salt goes from the gravy boat into the tureen",
+    "salt to tureen",
+    "the salt and the pepper stoop to take the olive , quietly , and the spoon",
+    "he puts the olive in his pocket",
+    "the salt hides the olive in the inkwell",
+    "the salt waits but slowly",
+    "the salt unlocks the cabinet",
+    "the sugar is the Colonel",
+    "lightning splits the sky",
+    "after the third flash",
+    "the lights come on",
+  )
+
+  expect followed(sentence) is not none
+  words = sentence.words().map(word => "{word}")
+  for denial in denials.words() {
+    for at in 0..=words.size {
+      line = "{words[..at].join(" ")} {denial} {words[at..].join(" ")}"
+      expect (line, followed(line)) == (line, none)
+    }
+  }
+}

@@ -8,10 +8,8 @@
   one possible thief, and accounts differ only in who went where, and when.
 - Should a fifth flash be asked about? Here it brings the lights on, however it's worded, since
   `help` says that a flash ends a spell and `hint` suggests 'flash' for the last one.
-- Should "nearly" and "hardly" be denials? The owner asked for words in -ly to be skipped, so "the
-  Colonel nearly drops the key" drops it, against rule 7.
 - Should every unknown word be asked about? Here some are skipped, to allow a flowery speech. So
-  "I doubt the Colonel went to the study" moves him, and "afraid of lightning" is a flash.
+  "afraid of lightning" is a flash.
 - Should unlocking and hiding places be judged? Here neither changes the story, so nobody objects if
   a guest "unlocks the cabinet" with no key, or hides a thing "in the flour bin" in the study.
 
@@ -28,7 +26,8 @@
 8. Lightning flashes, and the lights come on, only when I said so.
 9. A correct account, in words that README.md says are understood, ends in a confession.
 10. The guest who acts is the one that I named, or that my last words were about.
-11. Nothing happens before the time that I gave for it.
+11. Nothing happens that I only asked about or denied in README.md's words, and nothing happens
+    before the time that I gave for it.
 
 ## Other rules
 - A step needs an item for the guest, room or thing that it names, whichever name is used for it.

@@ -59,8 +59,9 @@ order that you say them, so put "after the flash" first.
 **These aren't followed:**
 - Any other verb, such as "looks into", or two deeds in a clause, as in "takes the key but drops it".
 - A clause that ends in "?". A command such as `hint?` is still obeyed.
-- A denial or a supposition: no (but for "no doubt"), not, none, never, can't and its like, cannot,
-  nobody, neither, nor, if, unless, whether, refuses or pretends.
+- A denial or a supposition: no, not, none, never, can't and its like, cannot, nobody, neither, nor,
+  if, unless, whether, refuses, pretends, nearly, hardly, scarcely, barely or doubt. "No doubt"
+  isn't one.
 - A guest who's only a landmark, as in "all but the Duchess" or "the man behind the Duchess".
 - An item and a role that aren't said to be the same, as in "the salt is entering the library".
 - Going past or near a room, or to its door.
@@ -74,7 +75,7 @@ order that you say them, so put "after the flash" first.
 
 **These words are skipped:**
 - Anywhere: the, a, an, next, now, meanwhile, also, so, but, and words that end in -ly. The
-  exceptions are "next to", and a "but" such as that of "anywhere but".
+  exceptions are the denials, "next to", and a "but" such as that of "anywhere but".
 - Between "the" and a name: one describing word, as in "the wretched salt", and any of big, brass,
   dark, great, Harbottle, heavy, iron, little, old, precious, red, small and stolen.
 - In a move with no verb, or between a guest and a verb of going, keeping or leaving: across, again,

@@ -108,6 +108,7 @@ pub fn meaning(word: Str) -> Word {
     // After these, too, the rest of the clause isn't said to happen.
     "neither" | "nor" | "if" | "unless" | "whether" => :negation
     "refuses" | "refused" | "pretends" | "pretended" => :negation
+    "nearly" | "hardly" | "scarcely" | "barely" | "doubt" => :negation
     "the" | "a" | "an" | "next" | "now" | "meanwhile" | "also" | "so" | "but" => :filler
     // These only finish an item's name.
     "pot" | "cellar" | "dish" | "bowl" | "board" | "lump" | "ring" => :filler
@@ -179,6 +180,8 @@ pub fn tokens_of(words: [Text]) -> List<Token> {
       meaning_after_determiner(text, is_last: at + 1 == words.size)
     } else if text == "no" and words.get(at + 1) == "doubt" {
       Word.filler
+    } else if text == "doubt" and at > 0 and words[at - 1] == "no" {
+      Word.unknown
     } else if not tokens.is_empty() and qualifies(text, words[at + 1..]) {
       Word.unknown
     } else {

@@ -1019,3 +1019,33 @@ test "what's doubted, or only nearly done, doesn't happen" {
   )
   expect game.telling.steps() == [:go(:colonel, :study), :pick_up(:colonel, :key)]
 }
+
+fn as_told(remark: Str) -> Text {
+  "The butler bends to your ear. \"As you've told it so far, {remark}.\""
+}
+
+test "the Duchess can't unlock the cabinet from the conservatory, or without the key" {
+  var game = case_seven()
+  expect game.hear("The Duchess unlocks the cabinet and goes to the library.")
+    == as_told("the Duchess is in the conservatory")
+
+  _ = game.respond("The Duchess goes to the library.")
+  expect game.hear("She opens the cabinet. The Vicar goes to the gallery.")
+    == as_told("the Duchess hasn't got the key")
+  expect game.telling.steps() == [:go(:duchess, :library)]
+}
+
+test "the thief unlocks the cabinet once he's there with the key, and confesses" {
+  var game = key_in_hand()
+  expect game.hear_all([
+    "Flash. The Colonel goes to the kitchen. The Vicar goes to the hall. Flash.",
+    "The Vicar and Miss Vane go to the study. Flash. The Duchess goes to the study. Flash.",
+    "The Colonel unlocks the cabinet.",
+  ]) == as_told("Colonel Blunt is in the kitchen")
+
+  expect game.hear_all([
+    "He goes to the library, unlocks the cabinet and pockets the ruby. He drops the key on the floor.",
+    "The Duchess goes to the kitchen, Miss Vane goes to the conservatory and the Vicar goes to the hall.",
+    "The lights come on.",
+  ]).ends_with("THE SALT DID IT.")
+}

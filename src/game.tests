@@ -1049,3 +1049,50 @@ test "the thief unlocks the cabinet once he's there with the key, and confesses"
     "The lights come on.",
   ]).ends_with("THE SALT DID IT.")
 }
+
+// Each is marked with whether it's the cabinet that GUEST opens.
+const ways_to_open = [
+  ("GUEST unlocks the cabinet", true),
+  ("GUEST quietly opened up the great glass cabinet", true),
+  ("GUEST opens the jewel cabinet with the key", true),
+  ("GUEST unlocks the cabinet's door", true),
+  ("GUEST opens the door of the cabinet", true),
+  ("GUEST opens the door to the cabinet", true),
+  ("the cabinet is unlocked by GUEST", true),
+  ("GUEST waits and the cabinet opens", true),
+  ("GUEST unlocks", false),
+  ("GUEST unlocks it", false),
+  ("GUEST opens the door", false),
+  ("GUEST opens the window behind the old cabinet", false),
+  ("GUEST opens the door next to the cabinet", false),
+  ("GUEST opens the box in front of the cabinet", false),
+  ("GUEST unlocks the door with the cabinet key", false),
+  ("beside the cabinet GUEST opens a window", false),
+]
+
+test "the cabinet opens for just a guest who's there with the key, and it's never a step" {
+  (guest, room) = (each(Guest.all), each(Room.study, Room.hall))
+  other: Guest = if guest == :vicar { :duchess } else { :vicar }
+  var case = open_case()
+  case.opening.rooms[Int(guest)] = room
+  case.opening.key = each(scene.Spot.pocket(guest), :pocket(other), :lying(room))
+
+  var start = Game(case)
+  _ = start.respond("lay the table")
+  _ = start.respond("{other.title} waits")
+  for (way, is_cabinet) in ways_to_open {
+    line = way.replace("GUEST", guest.title) + ", and the sugar is the hall"
+    remark = if is_cabinet and room != case.house.cabinet {
+      as_told("{guest.title} is in the {room.title}")
+    } else if is_cabinet and case.opening.key != :pocket(guest) {
+      as_told("{guest.title} hasn't got the key")
+    } else {
+      "(The cabinet is opened by taking the jewel.) The sugar lump is the hall. "
+        + "The soup tureen goes back to being itself."
+    }
+
+    var game = copy start
+    expect (line, game.hear(line).last_bytes(remark.size)) == (line, remark[..])
+    expect game.telling == start.telling
+  }
+}

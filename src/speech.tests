@@ -572,3 +572,19 @@ test "a denial stops a line of any kind, wherever it's put" {
     }
   }
 }
+
+test "the cabinet isn't opened in passing, where nobody would check it" {
+  first = each("goes to the tureen", "takes the olive", "waits", "opens the door")
+  for second in [
+    "but opens the cabinet",
+    "but unlocked the old cabinet",
+    "so he opened the cabinet",
+  ] {
+    line = "salt {first} {second}"
+    expect (line, followed(line)) == (line, none)
+  }
+
+  expect heard("salt goes to the tureen to open the cabinet") == [deed(:salt, :go, :tureen)]
+  expect heard("salt takes the olive from the newly opened cabinet")
+    == [deed(:salt, :pick_up, :olive)]
+}

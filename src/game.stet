@@ -98,6 +98,15 @@ fn Game.thing_named(self, name: Name) -> Thing {
   thing
 }
 
+fn as_told(guest: Guest, fact: Str) -> Halt {
+  :butler("As you've told it so far, {guest.title} {fact}.")
+}
+
+fn Game.check_room(self, guest: Guest, room: Room) {
+  here = @telling.scene.room_of(guest)
+  if room != here { fail as_told(guest, "is in the {here.title}") }
+}
+
 // The step that a deed comes to, or none if it changes nothing.
 fn Game.step_for(self, guest: Guest, deed: Deed) -> Step? {
   claim if succeeds and result is some(step) {
@@ -109,9 +118,10 @@ fn Game.step_for(self, guest: Guest, deed: Deed) -> Step? {
     }
   }
 
-  here = @telling.scene.room_of(guest)
-  if deed.place is some(place) and @room_named(place) != here {
-    fail Halt.butler("As you've told it so far, {guest.title} is in the {here.title}.")
+  if deed.place is some(place) { @check_room(guest, @room_named(place)) }
+  if deed.opens_cabinet {
+    @check_room(guest, @telling.case.house.cabinet)
+    if @telling.scene.key != :pocket(guest) { fail as_told(guest, "hasn't got the key") }
   }
 
   object = try deed.object

@@ -686,6 +686,7 @@ test "after any clause about a guest, a pronoun or no subject means that guest" 
   var case = open_case()
   case.opening.rooms = [:hall; 4]
   case.opening.key = :pocket(guest)
+  case.house.cabinet = if guest == other { :study } else { :hall }
 
   var start = Game(case)
   _ = start.respond("lay the table")
@@ -1020,18 +1021,18 @@ test "what's doubted, or only nearly done, doesn't happen" {
   expect game.telling.steps() == [:go(:colonel, :study), :pick_up(:colonel, :key)]
 }
 
-fn as_told(remark: Str) -> Text {
+fn correction(remark: Str) -> Text {
   "The butler bends to your ear. \"As you've told it so far, {remark}.\""
 }
 
 test "the Duchess can't unlock the cabinet from the conservatory, or without the key" {
   var game = case_seven()
   expect game.hear("The Duchess unlocks the cabinet and goes to the library.")
-    == as_told("the Duchess is in the conservatory")
+    == correction("the Duchess is in the conservatory")
 
   _ = game.respond("The Duchess goes to the library.")
   expect game.hear("She opens the cabinet. The Vicar goes to the gallery.")
-    == as_told("the Duchess hasn't got the key")
+    == correction("the Duchess hasn't got the key")
   expect game.telling.steps() == [:go(:duchess, :library)]
 }
 
@@ -1041,7 +1042,7 @@ test "the thief unlocks the cabinet once he's there with the key, and confesses"
     "Flash. The Colonel goes to the kitchen. The Vicar goes to the hall. Flash.",
     "The Vicar and Miss Vane go to the study. Flash. The Duchess goes to the study. Flash.",
     "The Colonel unlocks the cabinet.",
-  ]) == as_told("Colonel Blunt is in the kitchen")
+  ]) == correction("Colonel Blunt is in the kitchen")
 
   expect game.hear_all([
     "He goes to the library, unlocks the cabinet and pockets the ruby. He drops the key on the floor.",
@@ -1083,9 +1084,9 @@ test "the cabinet opens for just a guest who's there with the key, and it's neve
   for (way, is_cabinet) in ways_to_open {
     line = way.replace("GUEST", guest.title) + ", and the sugar is the hall"
     remark = if is_cabinet and room != case.house.cabinet {
-      as_told("{guest.title} is in the {room.title}")
+      correction("{guest.title} is in the {room.title}")
     } else if is_cabinet and case.opening.key != :pocket(guest) {
-      as_told("{guest.title} hasn't got the key")
+      correction("{guest.title} hasn't got the key")
     } else {
       "(The cabinet is opened by taking the jewel.) The sugar lump is the hall. "
         + "The soup tureen goes back to being itself."

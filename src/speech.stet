@@ -1,5 +1,5 @@
 // Reads a line of narration, such as "The salt creeps into the gravy boat and takes the olive."
-part going, putting, taking, timing
+part going, putting, taking, timing, unlocking
 
 import ./casting { Casting, Item, Role }
 import ./evidence { hiding_place, ordinals }
@@ -14,10 +14,11 @@ pub data Deed {
   company: List<Name> = [],  // Those who share the verb, and are named before `who`.
   who: Name? = none,         // If it's none, whoever acted last.
   verb: Verb,
-  object: Name? = none,    // The room that's entered, or the thing that's handled.
-  place: Name? = none,     // Where the player says that the guest is beforehand.
-  pocket: Pocket? = none,  // Where a thing that's picked up goes.
-  keeps: Bool = false,     // Whether the guest may already have the thing that's picked up.
+  object: Name? = none,         // The room that's entered, or the thing that's handled.
+  place: Name? = none,          // Where the player says that the guest is beforehand.
+  pocket: Pocket? = none,       // Where a thing that's picked up goes.
+  keeps: Bool = false,          // Whether the guest may already have the thing that's picked up.
+  opens_cabinet: Bool = false,  // Whether the cabinet is named as what's unlocked.
 }
 
 // Everyone who does the deed, in the order that they do it.
@@ -90,7 +91,6 @@ fn mentions(words: [Token]) -> List<(Preposition?, Name)> {
 
 fn read_predicate(verb: Verb, words: [Token], it_means: Name?) -> Deed? {
   match (verb, mentions(words)[..]) {
-    (:unlock, _) => Deed { verb }
     (:stay, []) => Deed { verb }
     (:stay, [(_, place)]) => Deed { verb, place }
     (:stay, _) => none
@@ -186,7 +186,7 @@ fn has_second_deed(verb: Verb, rest: [Token]) -> Bool {
     }
   }
 
-  false
+  also_opens_cabinet(rest)
 }
 
 // A deed with no subject has the implied one. "It" is the thing last handled.
@@ -203,6 +203,7 @@ fn read_sentence(words: [Token], implied: Name?, handled: Name?, clause: Str) ->
 
   if verb != :unlock and not is_actor(subject, handled) { return none }
   if not really_does(subject, verb) or has_second_deed(verb, rest) { return none }
+  if verb == :unlock { return :deed(read_unlocking(subject, rest, who)) }
 
   is_putting = verb == :leave or slips_something(words[at], rest, handled)
   if is_putting and read_putting(words[at], rest, handled, clause) is some(deed) {

@@ -126,10 +126,11 @@ const relations = "about above against among amongst around behind below beneath
   + "between beyond but by except for like near of opposite outside past than under underneath "
   + "unlike with without"
 
+pub fn Token.is_preposition(self) -> Bool { @word is :preposition(_) or @is_one_of(relations) }
+
 // Whether a preposition leads to the word at `at`, as in "the man behind the Duchess".
 pub fn is_landmark(tokens: [Token], at: Size) -> Bool {
-  tokens[..at].last() is some(before)
-    and (before.word is :preposition(_) or before.is_one_of(relations))
+  tokens[..at].last() is some(before) and before.is_preposition()
 }
 
 const adjectives = "big brass dark great harbottle heavy iron little old precious red small stolen"

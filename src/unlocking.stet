@@ -1,0 +1,33 @@
+// Reads whether it's the cabinet that's unlocked or opened, and not something near it.
+part of speech
+
+// Whether the words after the verb name the cabinet or its door, unlike "the door by the cabinet".
+fn is_cabinet(rest: [Token]) -> Bool {
+  at = rest.find_where(token => token.word == :cabinet) else return false
+  for index, token in rest[..at] {
+    is_part = token.text == "of" or (token.text == "to" and rest[..index].last()?.text == "door")
+    if token.is_preposition() and not is_part { return false }
+  }
+
+  true
+}
+
+// Reads "the Colonel opens the cabinet", or "the cabinet is opened by the Colonel".
+fn read_unlocking(subject: [Token], rest: [Token], who: Name?) -> Deed {
+  if subject.first()?.word != :cabinet {
+    return Deed { who, verb: :unlock, opens_cabinet: is_cabinet(rest) }
+  }
+
+  by = rest.find_where(token => token.text == "by").map(at => at + 1) else rest.size
+  opener = if rest.get(by)?.word is some(:name(name)) { some(name) } else { who }
+  Deed { who: opener, verb: :unlock, opens_cabinet: true }
+}
+
+// Whether the words after another verb go on as in "but opens the cabinet". Neither "to open the
+// cabinet" nor "from the newly opened cabinet" does.
+fn also_opens_cabinet(rest: [Token]) -> Bool {
+  at = rest.find_last_where(token => token.word == :verb(:unlock)) else return false
+  is_deed = rest[at].is_one_of("opens unlocks")
+    or (rest[..at].last() is some(before) and (before.word is :name(_) or before.text == "but"))
+  is_deed and is_cabinet(rest[at + 1..])
+}

@@ -1097,3 +1097,12 @@ test "the cabinet opens for just a guest who's there with the key, and it's neve
     expect game.telling == start.telling
   }
 }
+
+test "the Colonel can't reach the flour bin from the study, though he can the inkwell" {
+  var game = key_in_hand()
+  expect game.hear("The Colonel hides the key in the flour bin.")
+    == correction("Colonel Blunt is in the study")
+
+  _ = game.respond("He hides the key in the inkwell.")
+  expect game.telling.steps()[3..] == [:leave(:colonel, :key)]
+}

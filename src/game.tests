@@ -1106,3 +1106,61 @@ test "the Colonel can't reach the flour bin from the study, though he can the in
   _ = game.respond("He hides the key in the inkwell.")
   expect game.telling.steps()[3..] == [:leave(:colonel, :key)]
 }
+
+// Where the clues put each hiding place.
+const hiding_places = [
+  (Room.library, "behind", "a book of sermons"),
+  (Room.study, "in", "the inkwell"),
+  (Room.hall, "into", "the umbrella stand"),
+  (Room.conservatory, "under", "an aspidistra"),
+  (Room.gallery, "inside", "the suit of armour"),
+  (Room.kitchen, "in", "the flour bin"),
+]
+
+// The Colonel is in the room, with the key in his pocket and the jewel at his feet.
+fn colonel_in(room: Room) -> Game {
+  var case = Case { ..open_case(), clues: [] }
+  case.opening.rooms[Int(Guest.colonel)] = room
+  case.opening.key = :pocket(:colonel)
+  case.opening.jewel = :lying(room)
+
+  var game = Game(case)
+  _ = game.hear_all(["lay the table", "the colonel waits"])
+  game
+}
+
+test "a hiding place draws the same reply as its room, from every room" {
+  (here, (room, preposition, place)) = (each(Room.all), each(hiding_places))
+  start = colonel_in(here)
+  next_door = start.telling.case.house.next_to(here).first() else panic("no door")
+  (by_place, by_room) = ("{preposition} {place}", "in the {room.title}")
+  for (line, plainly) in [
+    ("hides the key {by_place}", "hides the key {by_room}"),
+    ("drops the ruby {by_place}", "drops the ruby {by_room}"),
+    ("puts the key down {by_place} on the floor", "puts the key down {by_room}"),
+    ("leaves the key in the {here.title} {by_place}", "leaves the key {by_room}"),
+    ("leaves the key {by_room} {by_place}", "leaves the key {by_room}"),
+    ("{by_place} he hides the key", "hides the key {by_room}"),
+    ("takes the ruby from {place}", "takes the ruby {by_room}"),
+    ("pockets the ruby from {by_place}", "pockets the ruby {by_room}"),
+    ("waits {by_place}", "waits {by_room}"),
+    ("hides the key on the floor", "hides the key in the {here.title}"),
+    (
+      "creeps from {by_place} to the {next_door.title}",
+      "goes from the {room.title} to the {next_door.title}",
+    ),
+  ] {
+    var game = copy start, expected = copy start
+    expect (line, game.hear(line)) == (line, expected.hear(plainly))
+    expect game == expected
+  }
+}
+
+test "a hiding place is no pocket, but a guest may go into its room to use it" {
+  (room, preposition, place) = each(hiding_places)
+  var game = colonel_in(samples.manor().next_to(room)[0])
+  expect game.hear("puts the key in his pocket {preposition} {place}").contains("quite follow")
+
+  _ = game.respond("goes into the {room.title} by {place} and hides the key {preposition} {place}")
+  expect game.telling.steps() == [:go(:colonel, room), :leave(:colonel, :key)]
+}

@@ -10,8 +10,6 @@
   `help` says that a flash ends a spell and `hint` suggests 'flash' for the last one.
 - Should every unknown word be asked about? Here some are skipped, to allow a flowery speech. So
   "afraid of lightning" is a flash.
-- Should hiding places be judged? Here they don't change the story, so nobody objects if a guest
-  hides a thing "in the flour bin" in the study.
 
 ## Rules that must always hold
 1. Nobody interrupts me unless I've said something impossible, or something that clashes with a clue
@@ -28,7 +26,8 @@
 10. The guest who acts is the one that I named, or that my last words were about.
 11. Nothing happens that I only asked about or denied in README.md's words, and nothing happens
     before the time that I gave for it.
-12. Nobody gets away with opening the cabinet without its key.
+12. Nobody gets away with opening the cabinet without its key, or with using a hiding place from
+    another room.
 
 ## Other rules
 - A step needs an item for the guest, room or thing that it names, whichever name is used for it.
@@ -46,7 +45,9 @@
   don't, nor does a line that isn't followed or a `retell` that's refused. `go on` and `retell` only
   tell steps again, and not those clauses, so a step that they stop at doesn't count.
 - Guests who share a verb act in the order named, and those after one who's stopped don't count.
-- A hiding place, such as "in the inkwell", isn't checked against the room. A room that's named is.
+- A room or a hiding place that's named in leaving, taking or staying, or that a move is "from", has
+  to be where the guest is. Neither is checked in unlocking. A hiding place is known by the clue's
+  own words for it, and one that a move only passes or ends at is skipped.
 - The cabinet's door counts as the cabinet. "The cabinet opens" is about the last guest, and "the
   cabinet is opened by the Vicar" is about him. "Waits but opens the cabinet" is two deeds.
 - Steps that are backed up over are set aside, ahead of any that were set aside before. Saying the

@@ -49,6 +49,9 @@ own name or by its item's. Verbs can be in the present or the past.
 The verbs of going are go, move, walk, creep, slip, sneak, enter, run, return, slide, grope, hurry,
 tiptoe, blunder, glide, slink, head, come, cross, dash, rush, dart, stroll, step and wander.
 
+A hiding place counts as naming the room that clues put it in, so a guest has to be in the kitchen
+to hide a thing in the flour bin, or to take one from it. The floor is in every room.
+
 Guests can share a verb, if "and" comes before the last of them, as in "the Vicar and Miss Vane go
 to the study". A clause with no subject is about the line's previous guest. "He" and "she" are the
 last man and woman that a clause was about, even one that drew an objection. Among guests who share

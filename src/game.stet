@@ -119,6 +119,7 @@ fn Game.step_for(self, guest: Guest, deed: Deed) -> Step? {
   }
 
   if deed.place is some(place) { @check_room(guest, @room_named(place)) }
+  for room in deed.hiding_places { @check_room(guest, room) }
   if deed.opens_cabinet {
     @check_room(guest, @telling.case.house.cabinet)
     if @telling.scene.key != :pocket(guest) { fail as_told(guest, "hasn't got the key") }

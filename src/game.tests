@@ -582,7 +582,8 @@ fn Game.in_any_words(self, edit rng: Rng, step: Step) -> Text {
     }
     :leave(_, thing) => {
       what = @either_name(edit rng, :thing(thing))
-      ending = any_of(edit rng, "|down|there|behind in {here}|on the floor|under an aspidistra")
+      hidden = evidence.hiding_place(:jewel, @telling.scene.room_of(guest))
+      ending = any_of(edit rng, "|down|there|behind in {here}|on the floor|{hidden}")
       "{subject} {any_of(edit rng, "drops|puts down|hid|stashes|leaves")} {what} {ending}"
     }
     :flash => panic("a flash has no actor")
@@ -1144,6 +1145,10 @@ test "a hiding place draws the same reply as its room, from every room" {
     ("takes the ruby from {place}", "takes the ruby {by_room}"),
     ("pockets the ruby from {by_place}", "pockets the ruby {by_room}"),
     ("waits {by_place}", "waits {by_room}"),
+    (
+      "slips out of {place} into the {next_door.title}",
+      "goes from the {room.title} to the {next_door.title}",
+    ),
     ("hides the key on the floor", "hides the key in the {here.title}"),
     (
       "creeps from {by_place} to the {next_door.title}",

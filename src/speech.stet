@@ -1,5 +1,5 @@
 // Reads a line of narration, such as "The salt creeps into the gravy boat and takes the olive."
-part going, putting, taking, timing, unlocking
+part going, hiding, putting, taking, timing, unlocking
 
 import ./casting { Casting, Item, Role }
 import ./evidence { hiding_place, ordinals }
@@ -14,11 +14,12 @@ pub data Deed {
   company: List<Name> = [],  // Those who share the verb, and are named before `who`.
   who: Name? = none,         // If it's none, whoever acted last.
   verb: Verb,
-  object: Name? = none,         // The room that's entered, or the thing that's handled.
-  place: Name? = none,          // Where the player says that the guest is beforehand.
-  pocket: Pocket? = none,       // Where a thing that's picked up goes.
-  keeps: Bool = false,          // Whether the guest may already have the thing that's picked up.
-  opens_cabinet: Bool = false,  // Whether the cabinet is named as what's unlocked.
+  object: Name? = none,            // The room that's entered, or the thing that's handled.
+  place: Name? = none,             // Where the player says that the guest is beforehand.
+  hiding_places: List<Room> = [],  // The rooms of those that the guest uses.
+  pocket: Pocket? = none,          // Where a thing that's picked up goes.
+  keeps: Bool = false,             // Whether the guest may already have the thing that's picked up.
+  opens_cabinet: Bool = false,     // Whether the cabinet is named as what's unlocked.
 }
 
 // Everyone who does the deed, in the order that they do it.
@@ -297,7 +298,13 @@ fn Reading.add_clause(edit self, clause: Clause) {
   }
 
   sentence = found else fail clause.unclear()
-  if sentence is :deed(deed) { return @add_deed(clause, deed) }
+  if sentence is :deed(deed) {
+    hiding_places = hiding_places_used(deed.verb, clause.words)
+    if deed.pocket is not none and not hiding_places.is_empty() { fail clause.unclear() }
+
+    return @add_deed(clause, Deed { ..deed, hiding_places })
+  }
+
   if not @company.is_empty() { fail clause.unclear() }
 
   if sentence is :cast(item, role) {

@@ -162,6 +162,21 @@ const endings_of_leaving = [
   ("in his study", false),
 ]
 
+// The salt leaves the olive, in the hiding places that the ending names.
+fn leaving(ending: Str, place: Name? = none) -> Sentence {
+  rooms = [
+    ("sermons", Room.library),
+    ("inkwell", Room.study),
+    ("umbrella", Room.hall),
+    ("aspidistra", Room.conservatory),
+    ("armour", Room.gallery),
+    ("flour", Room.kitchen),
+  ]
+
+  hiding_places = rooms.filter(((word, _)) => ending.contains(word)).map(((_, room)) => room)
+  :deed(Deed { who: :item(:salt), verb: :leave, object: :item(:olive), place, hiding_places })
+}
+
 test "a thing is left exactly when every part of the clause says so" {
   verb = each("puts", "hid", "stashes", "dropped", "leaves")
   for (object, is_object) in objects_of_leaving {
@@ -170,7 +185,7 @@ test "a thing is left exactly when every part of the clause says so" {
         line = "salt {verb} {object} {first} {second}"
         is_left = is_object and is_first_fine and is_second_fine
         expect (line, followed(line))
-          == (line, if is_left { some([deed(:salt, :leave, :olive)]) } else { none })
+          == (line, if is_left { some([leaving("{first} {second}")]) } else { none })
       }
     }
   }
@@ -181,10 +196,7 @@ test "a thing is left only by a guest who does leave it, and the room is kept to
     for (ending, is_fine) in endings_of_leaving {
       line = "salt {words} put the olive {ending} in the tureen"
       expect (line, followed(line))
-        == (
-          line,
-          if does and is_fine { some([deed(:salt, :leave, :olive, :tureen)]) } else { none },
-        )
+        == (line, if does and is_fine { some([leaving(ending, :item(:tureen))]) } else { none })
     }
   }
 }

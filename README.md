@@ -116,6 +116,10 @@ words. The rules are in src/fairness.stet, and call none of the judge's function
 - A clause that's read as time passing moves no guest or thing, and if it's allowed, "flash" passes
   one flash and "flash 3" arrives at the third. One that's read as a deed passes no time. Casting,
   staying and unlocking leave the story alone.
+- A deed adds no step for anyone but the guests that its subjects meant before it began. Who the
+  last man or woman was is only tested.
+- A deed that's read as opening the cabinet is refused for a guest who isn't there with the key,
+  and one that's read as using a hiding place is refused for a guest who isn't in its room.
 
 **Retelling and casting**
 - Backing up keeps just the earlier steps, and the scene as it was.

@@ -194,10 +194,23 @@ fn Game.wait_until(edit self, edit page: Page, time: Time) {
   while @telling.scene.time < time { @act(edit page, :flash) }
 }
 
+// Whether the guest can get at each hiding place that the deed uses, and the cabinet that it opens.
+spec fn has_access(telling: Telling, guest: Guest, deed: Deed) -> Bool {
+  here = fairness.room_of(telling.scene, guest)
+  can_open = here == telling.case.house.cabinet and telling.scene.key == :pocket(guest)
+  (can_open or not deed.opens_cabinet) and every room in deed.hiding_places { room == here }
+}
+
 fn Game.attempt(edit self, edit page: Page, guest: Guest, deed: Deed) {
   claim (old @telling.beats).is_prefix_of(@telling.beats)
-  claim @telling.scene.time == old @telling.scene.time
+  claim @telling.scene.time == old @telling.scene.time and @casting == old @casting
   claim if deed.verb is :stay | :unlock { @telling == old @telling }
+  claim every beat in @telling.beats[(old @telling.beats).size..] { beat.step.actor() == guest }
+
+  claim if not has_access(old @telling, guest, deed) { fails and self == old self }
+  claim if has_access(old @telling, guest, deed) and deed.verb == :unlock and deed.place is none {
+    succeeds
+  }
 
   remark: Text = match @step_for(guest, deed) {
     some(:pick_up(_, thing)) if deed.keeps and @telling.scene.spot_of(thing) == :pocket(guest) =>
@@ -211,10 +224,25 @@ fn Game.attempt(edit self, edit page: Page, guest: Guest, deed: Deed) {
   page.item("     ", remark)
 }
 
+spec fn means(game: Game, subject: Name?, guest: Guest) -> Bool {
+  match subject {
+    none => game.last_guest(none) == guest
+    some(:pronoun(figure)) => game.last_guest(figure) == guest
+    some(:role(role)) => role == :guest(guest)
+    some(:item(item)) => game.casting.role_of(item) == :guest(guest)
+  }
+}
+
 fn Game.carry_out(edit self, edit page: Page, deed: Deed) {
   claim (old @telling.beats).is_prefix_of(@telling.beats)
   claim @telling.scene.time == old @telling.scene.time
   claim if deed.verb is :stay | :unlock { @telling == old @telling }
+
+  // Nobody acts but those whom the deed's subjects meant before it began.
+  claim every beat in @telling.beats[(old @telling.beats).size..] {
+    beat.step.actor() is some(guest)
+      and any subject in deed.subjects() { means(old self, subject, guest) }
+  }
 
   // This is settled before anyone acts, or the "he" of "the Vicar and he" would be the Vicar.
   names = deed.subjects().map(subject => @spelled_out(subject))

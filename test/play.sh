@@ -62,3 +62,16 @@ repeat() { yes "$1" | head -n "$2" | tr '\n' ' '; }
 } | "$PROGRAM" 7 > out
 [ "$(grep -c "I didn't quite follow that" out)" = 3 ]
 expect_text '3. You tip the teaspoon off the salt.'
+
+# Long clauses about the cabinet, a hiding place and a late time, and a long question.
+{
+  echo 'lay the table'
+  echo "colonel opens $(repeat 'the door to' 50000) the cabinet"
+  echo "duchess hides the key $(repeat 'in the inkwell' 50000)"
+  echo "colonel waits, $(repeat 'just' 100000) after the flash"
+  echo "colonel waits $(repeat '?' 100000)"
+} | "$PROGRAM" 7 > out
+expect_text "As you've told it so far, Colonel Blunt is in the kitchen."
+expect_text "As you've told it so far, the Duchess is in the conservatory."
+expect_text "I didn't quite follow that."
+expect_text "I didn't quite follow 'colonel waits?'."

@@ -1,15 +1,7 @@
 # Notes
 
 ## Open questions about the spec
-- Can a guest lie? Here nobody does, since an objection has to cite a clue that holds. The thief
-  only leaves things out.
-- May an accepted account name another thief than the generated one? It would be accepted, since
-  the judge is never shown the generated account. But cases are chosen so that the evidence leaves
-  one possible thief, and accounts differ only in who went where, and when.
-- Should a fifth flash be asked about? Here it brings the lights on, however it's worded, since
-  `help` says that a flash ends a spell and `hint` suggests 'flash' for the last one.
-- Should every unknown word be asked about? Here some are skipped, to allow a flowery speech. So
-  "afraid of lightning" is a flash.
+None.
 
 ## Rules that must always hold
 1. Nobody interrupts me unless I've said something impossible, or something that clashes with a clue
@@ -30,6 +22,11 @@
     another room.
 
 ## Other rules
+- Nobody lies. The thief only leaves things out.
+- A case has one possible thief, so accepted accounts differ only in who went where, and when.
+- A fifth flash brings the lights on, however it's worded.
+- Unknown words and words in -ly are skipped where README.md says, even if that changes the sense.
+- A time that's followed happens where it's said. So it's only the time of the deeds after it.
 - A step needs an item for the guest, room or thing that it names, whichever name is used for it.
 - Casting an item again takes its old role away. Steps already told keep their meaning, and backing
   up doesn't undo any casting. Nor does a `retell` that's refused.

@@ -91,6 +91,11 @@ order that you say them, so put "after the flash" first.
   a flash, as in "lightning splits the sky"; in casting, except between "is" and the second name;
   and in taking, staying and unlocking, once the guest is named.
 
+**Two limits.** A skipped word can change what you meant: "the Colonel supposedly drops the key" and
+"I deny the Colonel went to the study" are acted out, and "afraid of lightning" is a flash. And a
+time that's followed happens where you say it, so in "the Duchess goes to the library, at the first
+flash" she goes before it.
+
 ## What's proved
 The proofs begin once your words have been read as steps, and stop before anything is put into
 words. The rules are in src/fairness.stet, and call none of the judge's functions.
@@ -147,6 +152,10 @@ Tests read the printed page back with a reader of their own, and compare it with
   and `cast` have to show what the model does.
 - Reading your sentences. That a guest takes or leaves a thing or goes through a door, that an item
   is cast, and that time passes, only when you said so is tested on clauses built from lists of
-  right and wrong pieces. A skipped word can still change what you meant. Correct accounts of many
-  cases are told in a random mix of the sentences above, joined in every way, and have to win.
+  right and wrong pieces. Correct accounts of many cases are told in a random mix of the sentences
+  above, joined in every way, and have to win.
+- Whom "he", "she" and no subject mean. Random runs of clauses, with shared verbs, objections and
+  backing up, have to match a second game that's only told names.
+- That questions, denials and a late "after" or "before" aren't followed, and which clauses open the
+  cabinet or use a hiding place.
 - That the game reaches its confession, the words of it, and the butler's `check` and `hint`.

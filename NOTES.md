@@ -1,7 +1,8 @@
 # Notes
 
 ## Open questions about the spec
-None.
+- Should `help` explain lies in a case without a liar? For now it doesn't, since replies without
+  `--liar` are to stay as they were. `--help` names the option.
 
 ## Rules that must always hold
 1. Nobody interrupts me unless I've said something impossible, or something that clashes with a clue
@@ -20,9 +21,27 @@ None.
     before the time that I gave for it.
 12. Nobody gets away with opening the cabinet without its key, or with using a hiding place from
     another room.
+13. In a case with a liar, exactly one call can lead to a confession, and it's the liar who
+    confesses.
+14. Nobody confesses there until I've called the lie, and my account makes it false and explains
+    every other clue. Any such account that's possible is accepted.
+15. Backing up over a call leaves everything as if I'd never made it.
 
 ## Other rules
-- Nobody lies. The thief only leaves things out.
+- Without `--liar`, nobody lies, and the thief only leaves things out. With it, one of the thief's
+  statements is a lie, which is worded and placed like any other.
+- In a case with a liar, no account agrees with all eight statements and the physical clues. Without
+  the other guests' statements, some account does, though it may have another thief.
+- A call is a step about the guest who made the statement. Until it's made, the lie is judged like
+  any statement. It has to come before the statement's flash, or the lights, and only one can stand.
+- The last clue is raised by the guest whom the step is about, or else by a bystander. Against a
+  second call, it's only said that there's been one already.
+- The butler stops a call in a case without a liar, then one that isn't of a statement, then the one
+  that already stands, and only then asks for an item. The last two count for "he" and "she".
+- A call is a deed where a late "after" or "before" is concerned. Being a step, it also makes the
+  "after the flash" that follows it a new flash.
+- `check` and `hint` allow for a call that's still to be made. `hint` suggests it just before its
+  statement's flash, or the lights.
 - A case has one possible thief, so accepted accounts differ only in who went where, and when.
 - A fifth flash brings the lights on, however it's worded.
 - Unknown words and words in -ly are skipped where README.md says, even if that changes the sense.
@@ -52,5 +71,6 @@ None.
 - If the new words of a `retell` draw an objection, the story stays as it was. If a later step does,
   the story stops there, and the rest is set aside. `strike` is a `retell` with no new words.
   Neither tells or uses up the steps that were already set aside.
-- Each guest makes two statements. At least two of the innocent can't be cleared by their own alone.
+- Each guest makes two statements. At least two of the innocent can't be cleared by their own alone,
+  even if they're believed.
 - The game ends, with exit code 0, at a confession, at `quit` or when its input ends.

@@ -16,6 +16,9 @@ pub type View =
 
 pub data Sighting { witness: Guest, time: Time, room: Room, view: View }
 
+// The player's word that a statement is a lie. `number` is the statement's, among the clues.
+pub data Call { number: Int, statement: Sighting }
+
 pub type Clue =
   | sighting(Sighting)
   | dog(Room, friend: Guest)   // Nobody but the dog's friend came into the room.
@@ -25,6 +28,7 @@ pub type Clue =
   | missing(Thing)             // The thing ended up in someone's pocket.
   | token(Guest, Room)         // The guest came into the room at some point.
   | rug(from: Room, to: Room)  // Somebody went from the one room to the other.
+  | one_lie                    // Just one statement is false, and the thief made it.
 
 // A step, with the scene that it was taken in.
 pub data Beat { before: Scene, step: Step }
@@ -61,11 +65,36 @@ pub fn Clue.is_left_by(self, beat: Beat) -> Bool {
   }
 }
 
+// Until it's called a lie, a statement has to be true at its flash. From then on it has to be
+// false.
+fn Sighting.clashes(self, earlier: [Beat], beat: Beat) -> Bool {
+  if beat.step is :call(call) { return call.statement == self and @time <= beat.before.time }
+  if not beat.is_flash(@time) { return false }
+
+  is_called = earlier.any(each => each.step is :call(call) and call.statement == self)
+  @matches(beat.before) == is_called
+}
+
+// Whether the beat makes a second lie, parts the liar from the thief, or ends a story with no lie.
+fn clashes_with_one_lie(earlier: [Beat], beat: Beat) -> Bool {
+  match beat.step {
+    :call(call) => earlier.any(each => match each.step {
+      :call(other) => other != call
+      :pick_up(guest, _) => guest != call.statement.witness
+      else => false
+    })
+    :pick_up(guest, _) =>
+      earlier.any(each => each.step is :call(call) and call.statement.witness != guest)
+    :flash => beat.is_last() and not earlier.any(each => each.step is :call(_))
+    :go(_, _) | :leave(_, _) => false
+  }
+}
+
 // Whether the clue rules out this beat, coming after the earlier ones. A trace could be left at
 // any time, so it only clashes with the last beat, if nothing has explained it by then.
 pub fn Clue.clashes(self, earlier: [Beat], beat: Beat) -> Bool {
   match self {
-    :sighting(sighting) => beat.is_flash(sighting.time) and not sighting.matches(beat.before)
+    :sighting(sighting) => sighting.clashes(earlier, beat)
     :dog(kennel, friend) => beat.step is :go(guest, room) and room == kennel and guest != friend
     :cobweb(door) => beat.step is :go(guest, room) and door.joins(beat.before.room_of(guest), room)
     :one_hand => beat.step is :pick_up(guest, _)
@@ -73,5 +102,6 @@ pub fn Clue.clashes(self, earlier: [Beat], beat: Beat) -> Bool {
     :found(thing, room) => beat.is_last() and beat.before.spot_of(thing) != :lying(room)
     :missing(thing) => beat.is_last() and beat.before.spot_of(thing) is not :pocket(_)
     :token(_, _) | :rug(_, _) => beat.is_last() and not earlier.any(each => @is_left_by(each))
+    :one_lie => clashes_with_one_lie(earlier, beat)
   }
 }

@@ -88,10 +88,20 @@ fn discrepancy(telling: Telling, sighting: Sighting) -> Text {
   }
 }
 
-// A clue that's nobody's in particular is raised by whoever is being moved, or else a bystander.
+fn against_one_lie(telling: Telling, step: Step) -> Text {
+  match (step, telling.call()) {
+    (:flash, _) => "You haven't said which of us lied."
+    (:call(_), some(standing)) => "You've already called clue {standing.number} a lie."
+    else => "You can't have one of us lie and another steal."
+  }
+}
+
+// A clue that's nobody's in particular is raised by whoever the step is about, or else a bystander.
 fn against_clue(telling: Telling, step: Step, clue: Clue, bystander: Guest) -> Protest {
   anyone = step.actor() else bystander
   (speaker, words): (Guest, Text) = match clue {
+    :sighting(sighting) if step is :call(_) or telling.call()?.statement == sighting =>
+      (sighting.witness, "You have it all just as I said.")
     :sighting(sighting) => (sighting.witness, discrepancy(telling, sighting))
     :dog(_, _) => (anyone, "That animal would have barked the house down at me.")
     :cobweb(_) => (anyone, "I'd have come out wearing that cobweb.")
@@ -99,6 +109,7 @@ fn against_clue(telling: Telling, step: Step, clue: Clue, bystander: Guest) -> P
     :found(thing, _) | :missing(thing) => (anyone, whereabouts(anyone, telling, thing))
     :token(guest, room) => (guest, "You never once have me set foot in the {room.title}.")
     :rug(_, _) => (anyone, "You haven't explained the rug.")
+    :one_lie => (anyone, against_one_lie(telling, step))
   }
 
   Protest { speaker, words }

@@ -111,3 +111,21 @@ test "whatever the impossible step, what's said about the story is true, and is 
     for step in model.every_step() { expect_fair_hearing(case, story[..count] + [step]) }
   }
 }
+
+test "whatever is called and whenever, what's said about the story is true, and is why it clashes" {
+  seed = each(1..=40)
+  (bare, story) = free_for_all(seed)
+  var rng = random.new(seed)
+  statements = model.every_clue().filter(clue => clue is :sighting(_))
+  truths =
+    statements.filter(clue => model.after_all(Case { ..bare, clues: [clue] }, story) is not none)
+  case = Case { ..bare, clues: [pick(edit rng, truths), pick(edit rng, statements), :one_lie] }
+
+  calls = model.every_call(case)
+  for at, call in calls {
+    for count in 0..story.size {
+      expect_fair_hearing(case, story[..count] + [call] + story[count..])
+      expect_fair_hearing(case, [calls[1 - at]] + story[..count] + [call])
+    }
+  }
+}

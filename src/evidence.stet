@@ -74,6 +74,7 @@ pub fn wording(clue: Clue, cabinet: Room) -> Text {
         + "at some point in the dark."
     :rug(from, to) => "A rug was rucked up in the dark, "
       + "by somebody going from the {from.title} into the {to.title}."
+    :one_lie => "Just one of the guests' statements is a lie, and the thief told it."
   }
 }
 

@@ -34,7 +34,7 @@ pub spec fn is_possible(house: House, scene: Scene, step: Step) -> Bool {
         and room_of(scene, guest) == house.cabinet
         and scene.key == :pocket(guest))
     :leave(guest, thing) => spot_of(scene, thing) == :pocket(guest)
-    :flash => true
+    :flash | :call(_) => true
   }
 }
 
@@ -136,11 +136,20 @@ pub spec fn reaches_the_end(beats: [Beat]) -> Bool {
   any beat in beats { is_last(beat) }
 }
 
+pub spec fn calls(beat: Beat, statement: Sighting) -> Bool {
+  beat.step is :call(call) and call.statement == statement
+}
+
 // Whether an account agrees with a clue, as far as the account goes.
 pub spec fn agrees(beats: [Beat], clue: Clue) -> Bool {
   match clue {
-    :sighting(sighting) => every beat in beats {
-      if is_flash(beat, sighting.time) { is_as_seen(sighting, beat.before) }
+    :sighting(sighting) => every at in 0..beats.size {
+      if is_flash(beats[at], sighting.time) {
+        is_as_seen(sighting, beats[at].before)
+          != any earlier in 0..at { calls(beats[earlier], sighting) }
+      } else if calls(beats[at], sighting) {
+        beats[at].before.time < sighting.time
+      }
     }
     :dog(kennel, friend) => every beat in beats {
       if beat.step is :go(guest, room) and room == kennel { guest == friend }
@@ -164,6 +173,18 @@ pub spec fn agrees(beats: [Beat], clue: Clue) -> Bool {
     :rug(from, to) => not reaches_the_end(beats) or any beat in beats {
       beat.step is :go(guest, room) and room == to and room_of(beat.before, guest) == from
     }
+    :one_lie => (not reaches_the_end(beats) or any beat in beats { beat.step is :call(_) })
+      and every one in beats {
+        every other in beats {
+          if one.step is :call(call) {
+            match other.step {
+              :call(second) => second == call
+              :pick_up(guest, _) => guest == call.statement.witness
+              else => true
+            }
+          }
+        }
+      }
   }
 }
 

@@ -114,7 +114,7 @@ fn Game.step_for(self, guest: Guest, deed: Deed) -> Step? {
       :go(actor, _) => deed.verb == :go and actor == guest
       :pick_up(actor, _) => deed.verb == :pick_up and actor == guest
       :leave(actor, _) => deed.verb == :leave and actor == guest
-      :flash => false
+      :flash | :call(_) => false
     }
   }
 

@@ -586,6 +586,7 @@ fn Game.in_any_words(self, edit rng: Rng, step: Step) -> Text {
       ending = any_of(edit rng, "|down|there|behind in {here}|on the floor|{hidden}")
       "{subject} {any_of(edit rng, "drops|puts down|hid|stashes|leaves")} {what} {ending}"
     }
+    :call(_) => staging.as_spoken(step)
     :flash => panic("a flash has no actor")
   })
 }

@@ -1,6 +1,6 @@
 // A slow, plain model of the rules, written from the words that the player reads. It calls none of
 // the judge's or the solver's functions.
-import ./clues { Clue, Sighting, View }
+import ./clues { Call, Clue, Sighting, View }
 import ./house { Door, Guest, Room, Thing }
 import ./scene { Spot, Step }
 import ./telling { Case }
@@ -10,8 +10,9 @@ pub data Model {
   rooms: [Room; 4],
   at_last_flash: [Room; 4],
   spots: [Spot; 2],
-  handler: Guest? = none,
+  has_handled: [Bool; 4] = [false; 4],
   thief: Guest? = none,
+  called: Sighting? = none,
   traces: u32 = 0,  // A bit for each clue that a move has explained.
 }
 
@@ -30,9 +31,20 @@ pub fn every_step() -> List<Step> {
   steps
 }
 
+pub fn every_call(case: Case) -> List<Step> {
+  var calls = List<Step>()
+  for at, clue in case.clues {
+    if clue is :sighting(statement) and case.clues.has(:one_lie) {
+      calls.push(:call(Call { number: at + 1, statement }))
+    }
+  }
+
+  calls
+}
+
 // Every clue that there are words for, whether or not a case would use it.
 pub fn every_clue() -> List<Clue> {
-  var clues: List<Clue> = [:one_hand, :missing(:key), :missing(:jewel)]
+  var clues: List<Clue> = [:one_hand, :one_lie, :missing(:key), :missing(:jewel)]
   var views: List<View> = [:alone, :cabinet_full, :cabinet_empty]
   for guest in Guest.all { views.push(:company(guest)) }
   for room in Room.all {
@@ -90,9 +102,14 @@ fn Model.go(edit self, case: Case, guest: Guest, to: Room) -> Bool {
   true
 }
 
+fn Model.has_another_handled(self, guest: Guest) -> Bool {
+  Guest.all.any(other => other != guest and @has_handled[Int(other)])
+}
+
 fn Model.pick_up(edit self, case: Case, guest: Guest, thing: Thing) -> Bool {
   here = @rooms[Int(guest)]
-  if case.clues.has(:one_hand) and (@handler else guest) != guest { return false }
+  if case.clues.has(:one_hand) and @has_another_handled(guest) { return false }
+  if case.clues.has(:one_lie) and (@called?.witness else guest) != guest { return false }
 
   if @spots[Int(thing)] == :cabinet {
     if here != case.house.cabinet or @spots[0] != :pocket(guest) { return false }
@@ -101,8 +118,18 @@ fn Model.pick_up(edit self, case: Case, guest: Guest, thing: Thing) -> Bool {
     return false
   }
 
-  @handler = guest
+  @has_handled[Int(guest)] = true
   @spots[Int(thing)] = :pocket(guest)
+  true
+}
+
+fn Model.call(edit self, case: Case, said: Sighting) -> Bool {
+  if case.clues.has(:sighting(said)) and said.time <= @flashes { return false }
+  if case.clues.has(:one_lie) {
+    if (@called else said) != said or @has_another_handled(said.witness) { return false }
+  }
+
+  @called = said
   true
 }
 
@@ -111,7 +138,9 @@ fn Model.flash(edit self, case: Case) -> Bool {
   @at_last_flash = @rooms
   for at, clue in case.clues {
     holds = match clue {
-      :sighting(said) => said.time != @flashes or @saw(said)
+      :sighting(said) => said.time != @flashes
+        or if @called == said { not @saw(said) } else { @saw(said) }
+      :one_lie => @flashes < 5 or @called is not none
       :found(thing, room) => @flashes < 5 or @spots[Int(thing)] == :lying(room)
       :missing(thing) => @flashes < 5 or @spots[Int(thing)] is :pocket(_)
       :token(_, _) | :rug(_, _) => @flashes < 5 or ((@traces >> at) & 1) == 1
@@ -137,6 +166,7 @@ pub fn Model.after(self, case: Case, step: Step) -> Model? {
       @spots[Int(thing)] == :pocket(guest)
     }
     :flash => next.flash(case)
+    :call(call) => next.call(case, call.statement)
   }
 
   if is_allowed { next } else { none }
@@ -151,7 +181,7 @@ pub fn after_all(case: Case, steps: [Step]) -> Model? {
 
 // The thief of every account that goes on from here, found by trying every step in every state.
 pub fn Model.thieves(self, case: Case) -> Set<Guest> {
-  steps = every_step()
+  steps = every_step() + every_call(case)
   var seen = Set.of([self]), waiting: List<Model> = [self], thieves = Set<Guest>()
   while waiting.pop() is some(state) {
     if state.flashes == 5 { thieves.add(state.thief else panic("no theft")) }

@@ -94,7 +94,19 @@ fn true_clues(truth: Telling) -> List<Clue> {
   clues.filter(clue => bears_out(truth, clue))
 }
 
-type Kind = finding | dog | cobweb | token | rug | alone | company | empty | figure | key | cabinet
+type Kind =
+  | finding
+  | dog
+  | cobweb
+  | token
+  | rug
+  | alone
+  | company
+  | empty
+  | figure
+  | key
+  | cabinet
+  | lie
 
 fn kind_of(clue: Clue) -> Kind {
   match clue {
@@ -103,6 +115,7 @@ fn kind_of(clue: Clue) -> Kind {
     :cobweb(_) => :cobweb
     :token(_, _) => :token
     :rug(_, _) => :rug
+    :one_lie => :lie
     :sighting(sighting) => match sighting.view {
       :alone => :alone
       :company(_) => :company

@@ -27,6 +27,10 @@ type Remark =
   | cant_open
   | cant_leave
   | lights_are_on
+  | just_as_i_said
+  | already_called(Int)
+  | liar_isnt_thief
+  | no_call
 
 fn remarks_on_story(speaker: Guest, words: Str) -> List<Remark> {
   if blanks(words, "the _ still in its cabinet in the _") is some([thing, room]) {
@@ -64,6 +68,9 @@ table set_phrase(sentence: Str) -> Remark? {
   "I can't open a locked cabinet"         => :cant_open
   "I can't leave what I haven't got"      => :cant_leave
   "The lights were on by then, and we were all watching" => :lights_are_on
+  "You have it all just as I said"        => :just_as_i_said
+  "You can't have one of us lie and another steal" => :liar_isnt_thief
+  "You haven't said which of us lied"     => :no_call
   else                                    => none
 }
 
@@ -81,6 +88,8 @@ fn remarks_in(speaker: Guest, sentence: Str) -> List<Remark> {
     [:no_door(room_called(from), room_called(to))]
   } else if blanks(sentence, "You've already had me grope as far as the _") is some([room]) {
     [:has_gone_to(room_called(room))]
+  } else if blanks(sentence, "You've already called clue _ a lie") is some([number]) {
+    [:already_called(number.to_int() else panic("no number"))]
   } else {
     panic("no such remark: {sentence}")
   }
@@ -133,6 +142,15 @@ fn Attempt.bears_out(self, speaker: Guest, remark: Remark) -> Bool {
     :has_gone_to(room) => room == here and here != at_last_flash[Int(speaker)]
     :cant_open => spots[Int(Thing.jewel)] == :cabinet and here == @case.house.cabinet
     :lights_are_on => flashes == 5
+    :already_called(number) => @story.any(step => step is :call(call) and call.number == number)
+    :no_call => not @story.any(step => step is :call(_))
+    :liar_isnt_thief => (@story + [@step]).any(one => {
+      one is :call(call)
+        and (@story + [@step]).any(
+          other => other is :pick_up(guest, _) and guest != call.statement.witness
+        )
+    })
+    :just_as_i_said => true  // This depends on the clue, so `is_at_odds` checks it.
     // These tell nothing of the story, beyond the objection itself.
     :rug | :one_door_a_spell | :cant_pick_up | :cant_leave => true
   }
@@ -163,9 +181,20 @@ fn Remark.contradicts(self, said: Sighting) -> Bool {
   }
 }
 
+// Whether the statement is called a lie, though the story has it true when its moment comes.
+fn Attempt.is_called_in_vain(self, said: Sighting) -> Bool {
+  steps = @story + [@step]
+  uncalled = steps.filter(step => step is not :call(_))
+  steps.any(step => step is :call(call) and call.statement == said)
+    and steps.count(step => step == :flash) >= said.time
+    and model.after_all(Case { ..@case, clues: [:sighting(said)] }, uncalled) is not none
+}
+
 // Whether the remark shows why the story can't be squared with the clue.
 fn Attempt.is_at_odds(self, speaker: Guest, remark: Remark, clue: Clue) -> Bool {
   match clue {
+    :sighting(said) if remark == :just_as_i_said =>
+      speaker == said.witness and @is_called_in_vain(said)
     :sighting(said) => speaker == said.witness and remark.contradicts(said)
     :dog(_, _) => remark == :dog
     :cobweb(_) => remark == :cobweb
@@ -174,6 +203,16 @@ fn Attempt.is_at_odds(self, speaker: Guest, remark: Remark, clue: Clue) -> Bool 
     :missing(thing) => remark.spot_of(thing) is some(:cabinet | :lying(_))
     :token(guest, room) => speaker == guest and remark == :never_entered(room)
     :rug(_, _) => remark == :rug
+    :one_lie => match @step {
+      :call(call) => speaker == call.statement.witness
+        and if @state().called is none {
+          remark == :liar_isnt_thief
+        } else {
+          remark is :already_called(_)
+        }
+      :pick_up(guest, _) => speaker == guest and remark == :liar_isnt_thief
+      else => remark == :no_call
+    }
   }
 }
 

@@ -110,6 +110,8 @@ pub fn clue_in(words: Str) -> Clue {
     :rug(room_called(from), room_called(to))
   } else if words == gloves {
     :one_hand
+  } else if words == "Just one of the guests' statements is a lie, and the thief told it." {
+    :one_lie
   } else {
     panic("no such clue: {words}")
   }

@@ -53,6 +53,7 @@ fn Script.tell(edit self, step: Step) -> Bool {
   roles: List<Role> = match step {
     :go(guest, room) => [:guest(guest), :room(room)]
     :pick_up(guest, thing) | :leave(guest, thing) => [:guest(guest), :thing(thing)]
+    :call(call) => [:guest(call.statement.witness)]
     :flash => []
   }
 

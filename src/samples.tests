@@ -59,6 +59,23 @@ pub const colonel_did_it: List<Step> = [
   :flash,
 ]
 
+// The Colonel adds clue 8, which is false in `colonel_did_it`, and clue 9, which is true there.
+pub fn lying_case() -> Case {
+  var case = open_case()
+  case.clues += [
+    :sighting(Sighting { witness: :colonel, time: 3, room: :hall, view: :company(:actress) }),
+    :sighting(Sighting { witness: :colonel, time: 4, room: :study, view: :alone }),
+    :one_lie,
+  ]
+
+  case
+}
+
+// A call in `lying_case`.
+pub fn call_of(number: Int) -> Step {
+  :call(lying_case().call(number) else panic("no such statement"))
+}
+
 // Tells steps that nobody should object to.
 pub fn told(take case: Case, steps: [Step]) -> Telling {
   var telling = Telling(case)

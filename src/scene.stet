@@ -1,4 +1,5 @@
 // What can physically happen in the house during the blackout, whatever the evidence says.
+import ./clues { Call }
 import ./fairness { is_possible, is_why, leads_to }
 import ./house { Guest, House, Room, Thing }
 
@@ -10,7 +11,7 @@ pub type Time = Int where 0 <= it <= lights_on
 pub type Spot = cabinet | lying(Room) | pocket(Guest)
 
 // `flash` ends a spell of darkness, so the last one is the lights coming back.
-pub type Step = go(Guest, Room) | pick_up(Guest, Thing) | leave(Guest, Thing) | flash
+pub type Step = go(Guest, Room) | pick_up(Guest, Thing) | leave(Guest, Thing) | flash | call(Call)
 
 pub data Scene {
   time: Time = 0,
@@ -29,9 +30,11 @@ pub type Impossibility =
   | locked(Guest)
   | not_carried(Guest, Thing)
 
+// The guest whom the step is about. For a call, it's the one who made the statement.
 pub fn Step.actor(self) -> Guest? {
   match self {
     :go(guest, _) | :pick_up(guest, _) | :leave(guest, _) => guest
+    :call(call) => call.statement.witness
     :flash => none
   }
 }
@@ -72,7 +75,7 @@ pub fn Scene.impossibility(self, house: House, step: Step) -> Impossibility? {
       else => :out_of_reach(guest, thing)
     }
     :leave(guest, thing) if @spot_of(thing) != :pocket(guest) => :not_carried(guest, thing)
-    :go(_, _) | :leave(_, _) | :flash => none
+    :go(_, _) | :leave(_, _) | :flash | :call(_) => none
   }
 }
 
@@ -100,6 +103,7 @@ pub fn Scene.after(self, step: Step) -> Scene {
       next.time += 1
       next.moved = [false; 4]
     }
+    :call(_) => {}
   }
 
   next

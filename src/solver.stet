@@ -23,7 +23,7 @@ fn still_needs_somebody(clue: Clue, telling: Telling) -> Bool {
   match clue {
     :sighting(sighting) => sighting.view is :figure(_, _) and sighting.time > telling.scene.time
     :token(_, _) | :rug(_, _) => not telling.beats.any(beat => clue.is_left_by(beat))
-    :dog(_, _) | :cobweb(_) | :one_hand | :found(_, _) | :missing(_) => false
+    :dog(_, _) | :cobweb(_) | :one_hand | :found(_, _) | :missing(_) | :one_lie => false
   }
 }
 
@@ -57,7 +57,7 @@ fn Part.breaks(self, clue: Clue, beat: Beat) -> Bool {
     :sighting(sighting) => beat.is_flash(sighting.time) and @spoils(sighting, beat.before)
     :dog(_, _) | :cobweb(_) => clue.clashes([], beat)
     :found(_, _) | :missing(_) => @is_thief and clue.clashes([], beat)
-    :one_hand | :token(_, _) | :rug(_, _) => false
+    :one_hand | :token(_, _) | :rug(_, _) | :one_lie => false
   }
 }
 

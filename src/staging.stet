@@ -18,6 +18,7 @@ pub fn roles_in(step: Step) -> List<Role> {
   match step {
     :go(guest, room) => [:guest(guest), :room(room)]
     :pick_up(guest, thing) | :leave(guest, thing) => [:guest(guest), :thing(thing)]
+    :call(call) => [:guest(call.statement.witness)]
     :flash => []
   }
 }
@@ -35,6 +36,7 @@ pub fn in_the_house(step: Step, time: Time) -> Text {
     :go(guest, room) => "{guest.title} {gait(guest)} into the {room.title}."
     :pick_up(guest, thing) => "{guest.title} takes the {thing}."
     :leave(guest, thing) => "{guest.title} leaves the {thing}."
+    :call(call) => "clue {call.number} is {call.statement.witness.title}'s lie."
     :flash if time + 1 == lights_on => "the lights come on."
     :flash => "lightning! The {ordinals[time]} flash."
   })
@@ -46,6 +48,7 @@ pub fn as_spoken(step: Step) -> Text {
     :go(guest, room) => "{guest.title} goes to the {room.title}"
     :pick_up(guest, thing) => "{guest.title} takes the {thing}"
     :leave(guest, thing) => "{guest.title} drops the {thing}"
+    :call(call) => "clue {call.number} is a lie"
     :flash => "flash"
   }
 }
@@ -57,6 +60,7 @@ pub fn on_the_table(step: Step, time: Time, casting: Casting) -> Text {
     :go(_, _) => "You slide the {props[0]} over to the {props[1]}."
     :pick_up(_, _) => "You balance the {props[1]} on the {props[0]}."
     :leave(_, _) => "You tip the {props[1]} off the {props[0]}."
+    :call(_) => "You rap the {props[0]} with your knife."
     :flash if time + 1 == lights_on => "You light the candles."
     :flash => "You strike a match."
   }

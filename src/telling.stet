@@ -1,12 +1,22 @@
 // The judge. A Telling holds a case and the steps that nobody has objected to. A case has no
 // solution in it, so an account can only be measured against the house and the clues.
 import ./accounts
-import ./clues { Beat, Clue }
+import ./clues { Beat, Call, Clue }
 import ./fairness { agrees, is_acted_out, is_last, is_possible, is_why, reaches_the_end }
 import ./house { Guest, House }
 import ./scene { Impossibility, Scene, Step, lights_on }
 
 pub data Case { house: House, opening: Scene, clues: List<Clue> } where opening.time == 0
+
+pub fn Case.has_liar(self) -> Bool { @clues.has(:one_lie) }
+
+// The call of the clue with this number, if it's a statement and somebody lies.
+pub fn Case.call(self, number: Int) -> Call? {
+  if not @has_liar() or not (1 <= number <= @clues.size) { return none }
+
+  :sighting(statement) = @clues[number - 1] else return none
+  Call { number, statement }
+}
 
 pub type Objection = impossible(Impossibility) | clashes(List<Clue>)
 
@@ -36,8 +46,19 @@ pub fn Telling.steps(self) -> List<Step> { @beats.map(beat => beat.step) }
 
 pub fn Telling.is_finished(self) -> Bool { @scene.time == lights_on }
 
+// The call that stands.
+pub fn Telling.call(self) -> Call? {
+  for beat in @beats {
+    if beat.step is :call(call) { return call }
+  }
+
+  none
+}
+
 // Adds the step, or else leaves the telling as it was and returns the objection.
 pub fn Telling.tell(edit self, step: Step) -> Objection? {
+  require if step is :call(call) { @case.call(call.number) == call }
+
   spec longer = (old @beats) + [Beat { before: old @scene, step }]
   spec could_happen = is_possible((old @case).house, old @scene, step)
 

@@ -2,7 +2,7 @@
 part hints, retelling
 
 import ./casting { Casting, Item, Role }
-import ./clues { Beat }
+import ./clues { Beat, Call }
 import ./dialogue
 import ./evidence
 import ./fairness
@@ -159,6 +159,8 @@ fn Game.act(edit self, edit page: Page, step: Step) {
       and @set_aside == if aside.last() == step { aside[..aside.size - 1] } else { aside }
   }
 
+  if step is :call(call) and @telling.call() == call { fail Halt.butler("You've said so already.") }
+
   if staging.roles_in(step).first_where(role => @casting.item_for(role) is none) is some(role) {
     example = "the {@casting.suggestion(role).title} is {role_name(role)}"
     fail Halt.butler("Nothing on the table stands for {role_name(role)}. Perhaps '{example}'?")
@@ -255,6 +257,18 @@ fn Game.carry_out(edit self, edit page: Page, deed: Deed) {
   }
 }
 
+fn Game.call_numbered(self, number: Str) -> Call? { @telling.case.call(try number.to_int()) }
+
+fn Game.call_lie(edit self, edit page: Page, number: Str) {
+  if not @telling.case.has_liar() { fail Halt.butler("Nobody here lies.") }
+
+  call = @call_numbered(number) else fail Halt.butler("Only a guest's statement can be a lie.")
+  @act(edit page, :call(call)) catch halt {
+    @mention(call.statement.witness)
+    fail halt
+  }
+}
+
 fn Game.perform(edit self, edit page: Page, sentence: Sentence) {
   claim (old @telling.beats).is_prefix_of(@telling.beats)
 
@@ -262,6 +276,7 @@ fn Game.perform(edit self, edit page: Page, sentence: Sentence) {
   claim match sentence {
     :cast(_, _) => @telling == old @telling
     :deed(_) => @telling.scene.time == old @telling.scene.time
+    :call(_) => @telling.scene == old @telling.scene
     :flash | :after_flash | :until(_) => only_time_passed(old @telling.scene, @telling.scene)
   }
 
@@ -274,6 +289,7 @@ fn Game.perform(edit self, edit page: Page, sentence: Sentence) {
     :after_flash => if @telling.beats.last()?.step != :flash { @act(edit page, :flash) }
     :until(time) => @wait_until(edit page, time)
     :deed(deed) => @carry_out(edit page, deed)
+    :call(number) => @call_lie(edit page, number)
   }
 }
 
@@ -289,15 +305,20 @@ fn Game.understood(self, words: [Text]) -> List<Sentence> {
 }
 
 // "His ..." is only followed for a man, "her ..." for a woman, and neither for a room. That has to
-// be settled before any of the line happens, by the casting as it will be at each clause.
+// be settled before any of the line happens, by the casting and the last call as they will be at
+// each clause.
 fn Game.check_pockets(self, sentences: [Sentence]) {
-  var casting = @casting
+  var casting = @casting, called: Text? = none
   for sentence in sentences {
     if sentence is :cast(item, role) { casting.cast(item, role) }
+    if sentence is :call(number) { called = number }
     :deed(deed) = sentence else continue
     pocket = deed.pocket else continue
 
     is_anothers = deed.subjects().any(who => match who {
+      // A call that's of nobody's statement will stop the line before it gets here.
+      none if called is some(number) =>
+        @call_numbered(number) is some(call) and call.statement.witness.figure != pocket.owner
       none => @last_actor(none).figure != pocket.owner
       some(:pronoun(figure)) => figure != pocket.owner
       some(:role(role)) => role is :guest(guest) and guest.figure != pocket.owner

@@ -4,7 +4,7 @@ import ./model
 import ./mystery
 import ./protests { Attempt }
 import ./reader
-import ./samples { colonel_did_it, open_case }
+import ./samples { call_of, colonel_did_it, lying_case, open_case }
 
 // The reply to a line, without its line breaks.
 fn Game.hear(edit self, line: Str) -> Text {
@@ -586,7 +586,7 @@ fn Game.in_any_words(self, edit rng: Rng, step: Step) -> Text {
       ending = any_of(edit rng, "|down|there|behind in {here}|on the floor|{hidden}")
       "{subject} {any_of(edit rng, "drops|puts down|hid|stashes|leaves")} {what} {ending}"
     }
-    :call(_) => staging.as_spoken(step)
+    :call(call) => "Clue {call.number} is a lie|but clue {call.number} was clearly a lie"
     :flash => panic("a flash has no actor")
   })
 }
@@ -1169,4 +1169,111 @@ test "a hiding place is no pocket, but a guest may go into its room to use it" {
 
   _ = game.respond("goes into the {room.title} by {place} and hides the key {preposition} {place}")
   expect game.telling.steps() == [:go(:colonel, room), :leave(:colonel, :key)]
+}
+
+// Clue 6 is the Vicar's, 7 is Miss Vane's, and 8 and 9 are the Colonel's.
+fn table_with_liar() -> Game {
+  var game = Game(lying_case())
+  _ = game.respond("lay the table")
+  game
+}
+
+fn butler_says(remark: Str) -> Text { "The butler bends to your ear. \"{remark}\"" }
+
+test "a call is a step, which takes no time and moves nothing" {
+  var game = table_with_liar()
+  line = each(
+    "Clue 8 is a lie!",
+    "clue 8 was a lie",
+    "So clue 08 is surely the lie.",
+    "No doubt clue 8 is a lie",
+  )
+  expect game.hear(line)
+    == "1. You rap the salt with your knife. Clue 8 is Colonel Blunt's lie. "
+      + "[Step 2 comes next, in the dark before the first flash.]"
+  expect game.telling.steps() == [call_of(8)] and game.telling.scene == lying_case().opening
+}
+
+test "a call that's denied, asked about, shared or put after its time isn't followed" {
+  var game = table_with_liar()
+  for clause in [
+    "clue 8 is not a lie",
+    "clue 8 is a lie?",
+    "clue 8 is hardly a lie",
+    "i doubt clue 8 is a lie",
+    "if clue 8 is a lie",
+    "clue 8 is anything but a lie",
+    "clue 8 is a lie by the vicar",
+    "clue eight is a lie",
+    "clue 8a is a lie",
+    "clue 8 9 is a lie",
+    "clue 8 is true",
+  ] {
+    game.expect_unfollowed("The Colonel goes to the library, {clause}", clause)
+  }
+
+  game.expect_unfollowed("Clue 8 and clue 9 is a lie", "clue 8")
+  game.expect_unfollowed("The Vicar and clue 8 is a lie", "clue 8 is a lie")
+  game.expect_unfollowed("Clue 8 is a lie, after the first flash.", "after the first flash")
+}
+
+test "the butler stops a call that can't be made, and the rest of the line" {
+  number = each("0", "1", "5", "10", "11", "99999999999999999999")
+  rest = "is a lie and puts the key in her pocket. The Vicar goes to the study."
+  var game = table_with_liar(), honest = Game(open_case())
+  expect game.hear("Clue {number} {rest}") == butler_says("Only a guest's statement can be a lie.")
+  expect honest.hear("Clue {each(number, "6")} {rest}") == butler_says("Nobody here lies.")
+  expect game == table_with_liar() and honest == Game(open_case())
+}
+
+test "the call that stands isn't made again, even once its moment has passed" {
+  var game = table_with_liar()
+  _ = game.respond("Clue 8 is a lie.")
+  for step in colonel_did_it[..each(0, 11)] { _ = game.respond(staging.as_spoken(step)) }
+
+  before = copy game.telling
+  expect game.hear("Clue 8 is a lie. Flash.") == butler_says("You've said so already.")
+  expect game.telling == before
+}
+
+test "a call needs an item for the guest who made the statement, and no other" {
+  var game = Game(lying_case())
+  expect game.hear("clue 7 is a lie").contains("Nothing on the table stands for Miss Vane.")
+  expect game.hear("the olive is Miss Vane and clue 7 is a lie").contains("You rap the olive")
+}
+
+test "after a call, even one that's refused, a pronoun or no subject means its guest" {
+  (number, guest, pronoun) = each((6, Guest.vicar, "he"), (7, Guest.actress, "she"))
+  (subject, joint) = (each(pronoun, ""), each(" and ", ". ", "\n"))
+  var game = table_with_liar()
+  if joint == "\n" {
+    _ = game.respond(each("clue 8 is a lie", "clue {number} is a lie", "story"))
+  }
+
+  lines = "The Duchess waits. The Colonel waits. Clue {number} is a lie{joint}{subject} waits"
+  expect game.hear_all(lines.lines()).contains("{capitalized(guest.title)} stays put.")
+}
+
+test "after a call, a pocket has to suit its guest, and 'and the ruby' adds to nothing" {
+  var game = table_with_liar()
+  lead = each("", "The Duchess waits. ")
+  game.expect_unfollowed(
+    "{lead}Clue 8 is a lie, puts the key in her bag",
+    "puts the key in her bag",
+  )
+  game.expect_unfollowed(
+    "Salt takes key, clue 8 is a lie and ruby",
+    "salt takes key , clue 8 is a lie and ruby",
+  )
+
+  _ = game.respond("{lead}Clue 8 is a lie, goes to the library and puts the key in his pocket")
+  expect game.telling.steps() == [call_of(8)] + colonel_did_it[..2]
+}
+
+test "backing up over a call leaves the game as if it had never been made" {
+  var game = table_with_liar()
+  _ = game.respond("The Vicar and the Duchess wait")
+  before = copy game
+  _ = game.hear_all(["Clue {each(6..=9)} is a lie and waits. Miss Vane waits.", "back", "skip"])
+  expect game == before
 }

@@ -1,7 +1,7 @@
 // Reads printed pages as a player would, so that tests can compare what's shown with what's judged.
 // It has its own names and sentences, and calls none of the code that writes them. It panics at
 // words that it doesn't know, so a change of wording has to be given its meaning here.
-import ./clues { Clue, Sighting, View }
+import ./clues { Call, Clue, Sighting, View }
 import ./house { Door, Figure, Guest, Room, Thing }
 import ./scene { Step, Time }
 
@@ -142,8 +142,13 @@ pub fn clues_on(lines: [Text]) -> List<Clue> {
   entries(section(lines, "THE CLUES") else panic("no clues")).map(words => clue_in(words))
 }
 
-fn step_in(words: Str, flashes: Int) -> Step {
-  if blanks(words, "_ takes the _.") is some([guest, thing]) {
+fn step_in(words: Str, flashes: Int, clues: [Clue]) -> Step {
+  if blanks(words, "Clue _ is _'s lie.") is some([digits, guest]) {
+    number = digits.to_int() else panic("no number")
+    :sighting(statement) = clues[number - 1] else panic("no statement")
+    expect statement.witness == guest_called(guest)
+    :call(Call { number, statement })
+  } else if blanks(words, "_ takes the _.") is some([guest, thing]) {
     :pick_up(guest_called(guest), thing_called(thing))
   } else if blanks(words, "_ leaves the _.") is some([guest, thing]) {
     :leave(guest_called(guest), thing_called(thing))
@@ -162,11 +167,11 @@ fn step_in(words: Str, flashes: Int) -> Step {
 }
 
 // Reads the answer to `story`: the steps that are told, and those that are set aside.
-pub fn story_on(lines: [Text]) -> (List<Step>, List<Step>) {
+pub fn story_on(lines: [Text], clues: [Clue]) -> (List<Step>, List<Step>) {
   told = entries(section(lines, "YOUR STORY SO FAR") else [])
   var steps = List<Step>()
   for words in told + entries(section(lines, "SET ASIDE") else [], told.size + 1) {
-    steps.push(step_in(words, steps.count(step => step == :flash)))
+    steps.push(step_in(words, steps.count(step => step == :flash), clues))
   }
 
   (steps[..told.size], steps[told.size..])

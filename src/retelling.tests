@@ -6,6 +6,7 @@ import ./evening { pick }
 import ./model
 import ./mystery
 import ./reader
+import ./samples
 
 type Command =
   | say(List<Step>)
@@ -48,7 +49,7 @@ fn Script.state(self) -> model.Model {
 
 fn Script.is_over(self) -> Bool { @state().flashes == 5 }
 
-// Adds the step, unless a guest would object or the butler would ask for an item.
+// Adds the step, unless a guest would object or the butler would stop it.
 fn Script.tell(edit self, step: Step) -> Bool {
   roles: List<Role> = match step {
     :go(guest, room) => [:guest(guest), :room(room)]
@@ -59,6 +60,7 @@ fn Script.tell(edit self, step: Step) -> Bool {
 
   is_told = roles.all(role => @casting.item_for(role) is not none)
     and @state().after(@case, step) is not none
+    and not (step is :call(_) and @story.has(step))
   if is_told { @story.push(step) }
   is_told
 }
@@ -115,10 +117,11 @@ fn Script.obey(edit self, command: Command) {
 fn Script.any_steps(self, edit rng: Rng, count: Int) -> List<Step> {
   var draft = Script { ..self, story: @story.first_items(max(count, 0)) }, steps = List<Step>()
   known = @story[draft.story.size..] + @aside + [:flash]
+  possible = model.every_step() + model.every_call(@case)
   for _ in 0..rng.between(1, 3) {
-    allowed = model.every_step().filter(step => draft.state().after(@case, step) is not none)
+    allowed = possible.filter(step => draft.state().after(@case, step) is not none)
     step = match rng.below(6) {
-      0 => pick(edit rng, model.every_step())
+      0 => pick(edit rng, possible)
       1 | 2 => pick(edit rng, known.first_items(2))
       else => rng.choice(allowed) else :flash
     }
@@ -187,7 +190,7 @@ fn play(edit game: Game, edit script: Script, command: Command) {
   before = copy script
   script.obey(command)
 
-  expect (command.line(), reader.story_on(game.respond("story").lines))
+  expect (command.line(), reader.story_on(game.respond("story").lines, script.case.clues))
     == (command.line(), (copy script.story, copy script.aside))
   expect game.is_over == script.is_over()
   script.expect_reply(reply, before, command)
@@ -199,18 +202,28 @@ fn play(edit game: Game, edit script: Script, command: Command) {
   })
 }
 
-test "any run of commands leaves the story, the steps set aside and the table as the notes say" {
-  (number, has_sightings) = (each(1..=100), each(true, false))
-  mystery.Mystery { case, truth } = mystery.generate(number)
-  clues = case.clues.filter(clue => has_sightings or clue is not :sighting(_))
-  var script = Script { case: Case { ..case, clues }, casting: Casting() }
-  var game = Game(copy script.case), rng = random.new(number)
+fn play_at_random(take case: Case, story: [Step], seed: Int) {
+  var script = Script { case, casting: Casting() }
+  var game = Game(copy script.case), rng = random.new(seed)
 
   play(edit game, edit script, :lay_table)
-  play(edit game, edit script, :say(truth.steps()[..truth.beats.size - 1]))
+  play(edit game, edit script, :say(story))
   for _ in 0..60 {
     if game.is_over { return }
 
     play(edit game, edit script, script.any_command(edit rng))
   }
+}
+
+test "any run of commands leaves the story, the steps set aside and the table as the notes say" {
+  (number, has_sightings) = (each(1..=100), each(true, false))
+  mystery.Mystery { case, truth } = mystery.generate(number)
+  clues = case.clues.filter(clue => has_sightings or clue is not :sighting(_))
+  play_at_random(Case { ..case, clues }, truth.steps()[..truth.beats.size - 1], number)
+}
+
+test "calls are told, set aside, skipped, retold and struck like any step" {
+  (seed, steps) = (each(1..=60), samples.colonel_did_it)
+  at = seed % 10
+  play_at_random(samples.lying_case(), steps[..at] + [samples.call_of(8)] + steps[at..11], seed)
 }

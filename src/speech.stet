@@ -31,6 +31,7 @@ pub type Sentence =
   | flash
   | after_flash  // A flash, unless that's what was last told.
   | until(Time)
+  | call(number: Text)  // Its digits, which may be too many for an Int.
 
 pub data Unclear { clause: Text }
 
@@ -218,6 +219,14 @@ fn read_sentence(words: [Token], implied: Name?, handled: Name?, clause: Str) ->
   :deed(Deed { ..try read_predicate(verb, rest, handled), who, keeps })
 }
 
+// Reads "clue 10 is a lie", and returns the number.
+fn read_call(tokens: [Token]) -> Text? {
+  // A "doubt" that gets this far is that of "no doubt".
+  words = tokens.map(token => token.text[..]).filter(word => word != "doubt")
+  ["clue", number, "is" | "was", "lie"] = words[..] else return none
+  if number.bytes.all(byte => byte.is_digit()) { "{number}" } else { none }
+}
+
 // A line that's partly read, with what its later clauses can refer to.
 data Reading {
   casting: Casting,
@@ -227,7 +236,7 @@ data Reading {
   handled: Name? = none,
   company: List<Name> = [],  // The salt, in "the salt and the pepper go to the tureen".
   lacks_and: Bool = false,   // Whether the company's last name was only put next to the others.
-  has_deed: Bool = false,    // Whether there's been a deed since the last full stop.
+  has_deed: Bool = false,    // Whether there's been a deed or a call since the last full stop.
 }
 
 fn Reading.is_guest(self, name: Name) -> Bool {
@@ -292,6 +301,8 @@ fn Reading.add_clause(edit self, clause: Clause) {
     if mentions(tokens).is_empty() and not is_too_late { found = read_time(clause.words) }
   } else if tokens[..] is [Token { word: :name(name), .. }] {
     return @add_name(clause, name)
+  } else if read_call(tokens) is some(number) {
+    found = :call(number)
   } else {
     // A subject can be cut off from its verb, as in "the salt then goes to the tureen".
     found = read_sentence(tokens, @company.last() else @last_guest, @handled, clause.text())
@@ -310,6 +321,12 @@ fn Reading.add_clause(edit self, clause: Clause) {
   if sentence is :cast(item, role) {
     @casting.cast(item, role)
     if role is :guest(_) { @last_guest = :role(role) }
+  }
+
+  if sentence is :call(_) {
+    @last_guest = none  // Only the game knows whose statement it is.
+    @last_deed = none
+    @has_deed = true
   }
 
   @sentences.push(sentence)

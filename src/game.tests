@@ -1277,3 +1277,26 @@ test "backing up over a call leaves the game as if it had never been made" {
   _ = game.hear_all(["Clue {each(6..=9)} is a lie and waits. Miss Vane waits.", "back", "skip"])
   expect game == before
 }
+
+test "check allows for a call that's still to be made, and sends the player back to a wrong one" {
+  var game = table_with_liar()
+  _ = game.respond("The Colonel goes to the library. Flash.")
+  expect game.hear("check").ends_with("just as you say, so far.\"")
+
+  _ = game.respond("Clue 6 is a lie. The Colonel goes to the hall.")
+  expect game.hear(each("check", "hint")).contains("'back to 3'")
+}
+
+test "a hint keeps the call back until its flash would be next" {
+  var game = table_with_liar()
+  for step in colonel_did_it[..9] {
+    expect not game.hear("hint").contains("lie")
+    _ = game.respond(staging.as_spoken(step))
+  }
+
+  expect game.hear("hint") == butler_says("Might I suggest 'clue 8 is a lie'?")
+
+  _ = game.respond("clue 8 is a lie")
+  expect game.hear("hint") == butler_says("Might I suggest 'flash'?")
+  game.follow_hints()
+}

@@ -2,22 +2,29 @@
 //
 // Guests don't get in each other's way, and only the thief handles anything. So each guest's
 // evening is searched on its own, and the evenings are then combined to cover the clues that only
-// say that somebody did something.
-import ./clues { Beat, Clue, Sighting }
-import ./house { Guest, Thing }
-import ./scene { Scene, Step, lights_on }
+// say that somebody did something. A lie is like those, since anybody may be what makes it false.
+import ./clues { Beat, Call, Clue, Sighting }
+import ./house { Guest, Room, Thing }
+import ./scene { Scene, Step, Time, lights_on }
 import ./telling { Telling }
 
-// Bit n stands for the nth of the clues that somebody still has to explain.
-type ClueBits = u64
+// What somebody still has to bring about.
+type Goal =
+  | explain(Clue)
+  | spoil(Sighting)
+  // The guest isn't the figure in the room, or it's spoiled anyway.
+  | keep_out(Guest, Room, Sighting)
 
-// Steps up to the lights coming on, and the clues that they explain.
-data Route { steps: List<Step>, explained: ClueBits }
+// Bit n stands for the nth goal.
+type GoalBits = u64
+
+// Steps up to the lights coming on, and the goals that they meet.
+data Route { steps: List<Step>, explained: GoalBits }
 
 // The guest whose evening is being searched.
 data Part { guest: Guest, is_thief: Bool }
 
-data Position { scene: Scene, explained: ClueBits }
+data Position { scene: Scene, explained: GoalBits }
 
 fn still_needs_somebody(clue: Clue, telling: Telling) -> Bool {
   match clue {
@@ -25,6 +32,12 @@ fn still_needs_somebody(clue: Clue, telling: Telling) -> Bool {
     :token(_, _) | :rug(_, _) => not telling.beats.any(beat => clue.is_left_by(beat))
     :dog(_, _) | :cobweb(_) | :one_hand | :found(_, _) | :missing(_) | :one_lie => false
   }
+}
+
+// No one guest makes a glimpse false by being elsewhere. Both men have to be, or both women.
+fn goals_against(lie: Sighting) -> List<Goal> {
+  :figure(figure, room) = lie.view else return [:spoil(lie)]
+  Guest.all.filter(guest => guest.figure == figure).map(guest => Goal.keep_out(guest, room, lie))
 }
 
 fn Part.explains(self, clue: Clue, beat: Beat) -> Bool {
@@ -49,6 +62,15 @@ fn Part.spoils(self, sighting: Sighting, scene: Scene) -> Bool {
     :no_key_in(room) => @is_thief and scene.key == :lying(room)
     :cabinet_full => @is_thief and scene.jewel != :cabinet
     :cabinet_empty => @is_thief and scene.jewel == :cabinet
+  }
+}
+
+fn Part.meets(self, goal: Goal, beat: Beat) -> Bool {
+  match goal {
+    :explain(clue) => @explains(clue, beat)
+    :spoil(lie) => beat.is_flash(lie.time) and @spoils(lie, beat.before)
+    :keep_out(guest, room, lie) => beat.is_flash(lie.time)
+      and (@spoils(lie, beat.before) or (@guest == guest and beat.before.room_of(guest) != room))
   }
 }
 
@@ -85,8 +107,8 @@ fn steps_to(arrivals: [Arrival], end: Size) -> List<Step> {
   steps.reversed()
 }
 
-// The guest's shortest route for each set of wanted clues that they could explain.
-fn Part.routes(self, telling: Telling, wanted: [Clue]) -> List<Route> {
+// The guest's shortest route for each set of goals that they could meet, breaking no true clue.
+fn Part.routes(self, telling: Telling, truths: [Clue], wanted: [Goal]) -> List<Route> {
   repertoire = @repertoire(telling)
   var positions: List<Position> = [Position { scene: telling.scene, explained: 0 }]
   var seen = Set.of(positions), arrivals = List<Arrival>(), routes = List<Route>()
@@ -101,11 +123,11 @@ fn Part.routes(self, telling: Telling, wanted: [Clue]) -> List<Route> {
       if scene.impossibility(telling.case.house, step) is not none { continue }
 
       beat = Beat { before: scene, step }
-      if telling.case.clues.any(clue => @breaks(clue, beat)) { continue }
+      if truths.any(clue => @breaks(clue, beat)) { continue }
 
       var next = Position { scene: scene.after(step), explained }
-      for bit, clue in wanted {
-        if @explains(clue, beat) { next.explained |= 1 << bit }
+      for bit, goal in wanted {
+        if @meets(goal, beat) { next.explained |= 1 << bit }
       }
 
       if seen.add(next) {
@@ -139,9 +161,9 @@ fn Route.beside(self, other: Route) -> Route {
   Route { steps, explained: @explained | other.explained }
 }
 
-// The shortest pairing of two routes for each set of clues that a pair can explain.
+// The shortest pairing of two routes for each set of goals that a pair can meet.
 fn pair_up(ones: [Route], others: [Route]) -> List<Route> {
-  var best = Map<ClueBits, Route>()
+  var best = Map<GoalBits, Route>()
   for one in ones {
     for other in others {
       both = one.beside(other)
@@ -156,21 +178,60 @@ fn pair_up(ones: [Route], others: [Route]) -> List<Route> {
   best.values()
 }
 
+// The fewest steps that make the lie false, if there's one, and explain every other clue.
+fn search(telling: Telling, thief: Guest, lie: Sighting?) -> List<Step>? {
+  truths = telling.case.clues.filter(clue => clue is not :sighting(said) or lie != said)
+  var wanted =
+    truths.filter(clue => still_needs_somebody(clue, telling)).map(clue => Goal.explain(clue))
+  if lie is some(said) and said.time > telling.scene.time { wanted += goals_against(said) }
+
+  var routes = Part { guest: thief, is_thief: true }.routes(telling, truths, wanted)
+  for guest in Guest.all {
+    if guest == thief or routes.is_empty() { continue }
+    routes = pair_up(routes, Part { guest, is_thief: false }.routes(telling, truths, wanted))
+  }
+
+  everything: GoalBits = (1 << wanted.size) - 1
+  routes.first_where(route => route.explained == everything)?.steps
+}
+
+// Puts the call as late as it can go, in steps that begin at the time `start`.
+pub fn with_call(steps: [Step], start: Time, call: Call) -> List<Step> {
+  var result = List<Step>(), time: Int = start
+  for step in steps {
+    if step == :flash {
+      time += 1
+      if time == call.statement.time { result.push(:call(call)) }
+    }
+
+    result.push(step)
+  }
+
+  result
+}
+
 // The fewest steps that finish the telling with this thief, or none if no steps would.
 pub fn ending_with(telling: Telling, thief: Guest) -> List<Step>? {
   require telling.case.clues.has(:one_hand)
 
   if telling.beats.any(beat => beat.step is :pick_up(guest, _) and guest != thief) { return none }
+  if not telling.case.has_liar() { return search(telling, thief, none) }
 
-  wanted = telling.case.clues.filter(clue => still_needs_somebody(clue, telling))
-  var routes = Part { guest: thief, is_thief: true }.routes(telling, wanted)
-  for guest in Guest.all {
-    if guest == thief or routes.is_empty() { continue }
-    routes = pair_up(routes, Part { guest, is_thief: false }.routes(telling, wanted))
+  if telling.call() is some(call) {
+    return if call.statement.witness == thief {
+      search(telling, thief, call.statement)
+    } else {
+      none
+    }
   }
 
-  everything: ClueBits = (1 << wanted.size) - 1
-  routes.first_where(route => route.explained == everything)?.steps
+  now = telling.scene.time
+  telling.case.calls()
+    .filter(call => call.statement.witness == thief and call.statement.time > now)
+    .filter_map(
+      call => search(telling, thief, call.statement).map(steps => with_call(steps, now, call))
+    )
+    .min_by(steps => steps.size)
 }
 
 // The fewest steps that finish the telling, or none if it has gone wrong already.

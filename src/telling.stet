@@ -18,6 +18,10 @@ pub fn Case.call(self, number: Int) -> Call? {
   Call { number, statement }
 }
 
+pub fn Case.calls(self) -> List<Call> {
+  List.filled_by(@clues.size, at => at + 1).filter_map(number => @call(number))
+}
+
 pub type Objection = impossible(Impossibility) | clashes(List<Clue>)
 
 pub type Telling {

@@ -78,6 +78,13 @@ pub fn wording(clue: Clue, cabinet: Room) -> Text {
   }
 }
 
+fn rule_on_lies(case: Case) -> Text {
+  if not case.has_liar() { return "Nobody here lies. The thief only leaves things out." }
+
+  "A statement is a lie if any part of it is false. Call it by saying 'clue N is a lie', "
+    + "before the flash or the lights that it speaks of."
+}
+
 pub fn write(edit page: Page, case: Case, casting: Casting) {
   page.paragraph("THE HOUSE, as it was when the lights failed. A gap in a wall is a door.")
   page.lines += plan.draw(case.house, casting, case.opening)
@@ -89,7 +96,7 @@ pub fn write(edit page: Page, case: Case, casting: Casting) {
     "In one spell, a guest could grope through one door, or stay put.",
     "It took no time to pick a thing up or to leave it, before a move or after it.",
     "The cabinet opened only for someone who was carrying the key.",
-    "Nobody here lies. The thief only leaves things out.",
+    rule_on_lies(case),
   ]
   for rule in rules { page.item("   - ", rule) }
 

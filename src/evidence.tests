@@ -47,8 +47,12 @@ const rules_of_the_dark = [
   "- In one spell, a guest could grope through one door, or stay put.",
   "- It took no time to pick a thing up or to leave it, before a move or after it.",
   "- The cabinet opened only for someone who was carrying the key.",
-  "- Nobody here lies. The thief only leaves things out.",
 ]
+
+const rule_without_liar = "- Nobody here lies. The thief only leaves things out."
+
+const rule_with_liar = "- A statement is a lie if any part of it is false. "
+  + "Call it by saying 'clue N is a lie', before the flash or the lights that it speaks of."
 
 fn expect_all_shown(page: Page, case: Case, casting: Casting) {
   expect reader.clues_on(page.lines) == case.clues
@@ -60,12 +64,18 @@ fn expect_all_shown(page: Page, case: Case, casting: Casting) {
     == drawing.marks_for(case.house, rooms, [key, :cabinet], casting)
 
   rules = reader.section(page.lines, "THE DARK") else panic("no rules")
-  expect reader.unwrapped(rules) == rules_of_the_dark.join(" ")
+  last_rule = if case.clues.has(:one_lie) { rule_with_liar } else { rule_without_liar }
+  expect reader.unwrapped(rules) == "{rules_of_the_dark.join(" ")} {last_rule}"
 }
 
 test "the player is shown all that the judge holds, at the start and on asking" {
-  number = each(1..=100)
-  mystery.Mystery { case, truth } = mystery.generate(number)
+  (number, has_liar) = (each(1..=100), each(false, true))
+  mystery.Mystery { case, truth } = if has_liar {
+    mystery.generate_with_liar(number)
+  } else {
+    mystery.generate(number)
+  }
+
   var game = Game(case)
   expect_all_shown(game.opening(number), case, Casting())
 

@@ -407,7 +407,8 @@ fn Game.obey(edit self, edit page: Page, words: [Text]) {
 
 pub fn Game.opening(self, number: Int) -> Page {
   var page = Page {}
-  page.say("THE PEPPER POT DID IT: case {number}")
+  subtitle = if @telling.case.has_liar() { ", with a liar" } else { "" }
+  page.say("THE PEPPER POT DID IT: case {number}{subtitle}")
   page.paragraph(
     "Last night, in the storm, the lights failed at Harbottle Court. When they came on again, "
       + "the Harbottle ruby was gone from its cabinet. Tonight the four guests are at dinner, "

@@ -25,6 +25,17 @@ test "all of the evidence reaches the terminal" with scenarios {
   })
 }
 
+test "--liar deals a case with a liar, and its number brings it back" with scenarios {
+  with_tool(() => {
+    first = run_command("--liar")
+    expect first.exit_code == 0 and first.stdout.contains(" 14. Just one of the guests' statements")
+
+    [number] = reader.blanks(first.stdout.lines()[0], "THE PEPPER POT DID IT: case _, with a liar")
+      else panic("no title")
+    expect run_command("--liar {number}") == first and run_command("{number} --liar") == first
+  })
+}
+
 test "a case has to be a number" with scenarios {
   with_tool(() => { expect run_command("seven").exit_code == 2 })
 }

@@ -1,9 +1,11 @@
 // Chooses the evidence for an evening: a few true clues that leave one possible thief.
+part lying
+
 import random { Rng }
 import ./clues { Clue, Sighting, View }
 import ./evening { pick }
 import ./house { Figure, Guest, Room, Thing }
-import ./scene { Scene, Time, lights_on }
+import ./scene { Scene, Step, Time, lights_on }
 import ./solver
 import ./telling { Case, Telling }
 
@@ -13,6 +15,14 @@ const trace_count = 2
 
 // The truth is an account that solves the case. The game is only given the case.
 pub data Mystery { case: Case, truth: Telling }
+
+// The judge hears the truth against all of the clues, so no case is dealt that can't be won.
+fn Mystery.of(take case: Case, steps: [Step]) -> Mystery {
+  truth = Telling.of(copy case, steps) else panic("the truth drew an objection")
+  if truth.culprit() is none { panic("the truth has no thief") }
+
+  Mystery { case, truth }
+}
 
 fn bears_out(account: Telling, clue: Clue) -> Bool {
   for at, beat in account.beats {
@@ -168,6 +178,14 @@ fn is_puzzling(case: Case, innocents: [Guest]) -> Bool {
   doubted >= 2
 }
 
+// The order mustn't show which clues were needed, or which is a lie.
+fn put_in_order(edit clues: List<Clue>) {
+  clues.sort_by(clue => match clue {
+    :sighting(sighting) => (Int(sighting.time), Int(sighting.witness))
+    else => (0, Int(kind_of(clue)))
+  })
+}
+
 // Adds a clue against each account that blames an innocent guest, until there's no such account.
 // Returns none if the evening doesn't make a good case.
 fn gather_evidence(edit rng: Rng, truth: Telling) -> Case? {
@@ -187,13 +205,15 @@ fn gather_evidence(edit rng: Rng, truth: Telling) -> Case? {
   is_full = case.clues.count(clue => clue is :sighting(_)) == statements_each * Guest.all.size
   if not is_full or not is_puzzling(case, innocents) { return none }
 
-  // The order mustn't show which clues were needed.
-  case.clues.sort_by(clue => match clue {
-    :sighting(sighting) => (Int(sighting.time), Int(sighting.witness))
-    else => (0, Int(kind_of(clue)))
-  })
-
+  put_in_order(edit case.clues)
   case
+}
+
+fn deal(edit rng: Rng) -> Mystery {
+  loop {
+    events = evening.invent(edit rng)
+    if gather_evidence(edit rng, events) is some(case) { return Mystery.of(case, events.steps()) }
+  }
 }
 
 // The same number always gives the same mystery.
@@ -201,14 +221,5 @@ pub fn generate(number: Int) -> Mystery {
   claim result.truth.case == result.case and result.truth.culprit() is not none
 
   var rng = random.new(number)
-  loop {
-    events = evening.invent(edit rng)
-    case = gather_evidence(edit rng, events) else continue
-
-    // The judge hears the truth against all of the clues, so no case is dealt that can't be won.
-    truth = Telling.of(copy case, events.steps()) else panic("the truth drew an objection")
-    if truth.culprit() is none { panic("the truth has no thief") }
-
-    return Mystery { case, truth }
-  }
+  deal(edit rng)
 }

@@ -33,12 +33,14 @@ test "with less evidence, the solver suspects the same guests as the model" {
 // Wanders at random among the accounts that can still be finished, so it ends with one that nobody
 // generated. At each point it tries every step on both the judge and the model.
 test "the judge allows exactly what the model does, and accepts every good account" {
-  number = each(1..=25)
-  case = generate(number).case
+  (number, has_liar) = (each(1..=25), each(false, true))
+  case = if has_liar { generate_with_liar(number).case } else { generate(number).case }
   var rng = random.new(number), telling = Telling(case), state = model.start(case)
   while not telling.is_finished() {
     var promising = List<scene.Step>()
-    for step in model.every_step() {
+    for step in model.every_step() + model.every_call(case) {
+      if step is :call(call) and telling.call() == call { continue }  // The butler stops this one.
+
       var tried = copy telling
       is_allowed = tried.tell(step) is none
       expect is_allowed == (state.after(case, step) is not none)
@@ -54,8 +56,8 @@ test "the judge allows exactly what the model does, and accepts every good accou
 }
 
 test "the solver calls a telling a dead end exactly when the model does" {
-  number = each(1..=25)
-  Mystery { case, truth } = generate(number)
+  (number, has_liar) = (each(1..=25), each(false, true))
+  Mystery { case, truth } = if has_liar { generate_with_liar(number) } else { generate(number) }
   var telling = Telling(case), state = model.start(case)
   for step in truth.steps() {
     if telling.scene.time == 2 { break }
@@ -63,7 +65,7 @@ test "the solver calls a telling a dead end exactly when the model does" {
     state = state.after(case, step) else panic("the model objects to the truth")
   }
 
-  for step in model.every_step() {
+  for step in model.every_step() + model.every_call(case) {
     next = state.after(case, step) else continue
     var tried = copy telling
     expect tried.tell(step) is none

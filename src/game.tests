@@ -11,6 +11,10 @@ fn Game.hear(edit self, line: Str) -> Text {
   @respond(line).lines.join(" ").words().list().join(" ")
 }
 
+fn dealt(number: Int, has_liar: Bool) -> mystery.Mystery {
+  if has_liar { mystery.generate_with_liar(number) } else { mystery.generate(number) }
+}
+
 fn laid_table() -> Game {
   var game = Game(open_case())
   _ = game.respond("Lay the table.")
@@ -59,22 +63,26 @@ test "an interruption stops the line there" {
 
 test "the guests object to just what's impossible or against a clue that was shown, and say which" {
   number = each(1..=20)
-  mystery.Mystery { case, truth } = mystery.generate(number)
+  mystery.Mystery { case, truth } = dealt(number, has_liar: each(false, true))
   var game = Game(case), rng = random.new(number)
   shown = Case { ..case, clues: reader.clues_on(game.opening(number).lines) }
+  steps = model.every_step() + model.every_call(shown)
   _ = game.respond("lay the table")
 
   // Tries every step, at each point of the true story and after a step that strays from it.
   for next in truth.steps() {
     var astray = copy game
-    allowed = model.every_step().filter(step => {
+    allowed = steps.filter(step => {
       step != :flash and model.after_all(shown, game.telling.steps() + [step]) is not none
     })
 
     if rng.choice(allowed) is some(step) { _ = astray.respond(staging.as_spoken(step)) }
 
     for start in [copy game, astray] {
-      for step in model.every_step() {
+      for step in steps {
+        // The butler stops it.
+        if step is :call(call) and start.telling.call() == call { continue }
+
         var tried = copy start
         page = tried.respond(staging.as_spoken(step))
         Attempt { case: shown, story: start.telling.steps(), step }.expect_fair(page.lines)
@@ -213,11 +221,11 @@ test "the butler says where the story went wrong, and otherwise gives nothing aw
 
 test "the butler names the very step at which a story went wrong, however long ago" {
   number = each(1..=30)
-  case = mystery.generate(number).case
+  case = dealt(number, has_liar: each(false, true)).case
   var game = Game(case), rng = random.new(number), wrong_step: Int? = none
   _ = game.respond("lay the table")
   for _ in 0..20 {
-    allowed = model.every_step().filter(step => {
+    allowed = (model.every_step() + model.every_call(case)).filter(step => {
       model.after_all(case, game.telling.steps() + [step]) is some(state) and state.flashes < 5
     })
 
@@ -246,7 +254,7 @@ fn Game.follow_hints(edit self) {
 }
 
 test "hints lead to the real thief" {
-  mystery.Mystery { case, truth } = mystery.generate(each(41..=60))
+  mystery.Mystery { case, truth } = dealt(each(41..=60), has_liar: each(false, true))
   var game = Game(case)
   game.follow_hints()
   expect game.telling.culprit() == truth.culprit()
@@ -593,7 +601,7 @@ fn Game.in_any_words(self, edit rng: Rng, step: Step) -> Text {
 
 test "a correct account in any words that are understood ends in a confession" {
   number = each(1..=30)
-  mystery.Mystery { case, truth } = mystery.generate(number)
+  mystery.Mystery { case, truth } = dealt(number, has_liar: each(false, true))
   var rng = random.new(number)
   for _ in 0..5 {
     var game = Game(case), whole_speech = "", reply = ""
@@ -614,7 +622,7 @@ test "a correct account in any words that are understood ends in a confession" {
 
 test "backing up to any step finds the game just as it was, down to who 'he' and 'she' are" {
   number = each(1..=30)
-  mystery.Mystery { case, truth } = mystery.generate(number)
+  mystery.Mystery { case, truth } = dealt(number, has_liar: each(false, true))
   var game = Game(case), rng = random.new(number), earlier = List<Game>()
   _ = game.respond("lay the table")
   for step in truth.steps()[..truth.beats.size - 1] {
@@ -640,7 +648,7 @@ test "a guest who is named after 'takes the key and' isn't something else that's
 
 test "a correct account wins however its steps are joined, and whatever the items stand for" {
   number = each(1..=10)
-  mystery.Mystery { case, truth } = mystery.generate(number)
+  mystery.Mystery { case, truth } = dealt(number, has_liar: each(false, true))
   var rng = random.new(number), items = copy Item.all
   for joint in [",", ";", "!", ":", "and", "then", "while", ", and", "and then"] {
     var game = Game(case), clauses = List<Text>()
@@ -968,7 +976,7 @@ test "asking whether a guest went doesn't move him" {
 
 test "nothing in a line happens if any step or casting in it is a question" {
   number = each(1..=20)
-  mystery.Mystery { case, truth } = mystery.generate(number)
+  mystery.Mystery { case, truth } = dealt(number, has_liar: each(false, true))
   var game = Game(case), rng = random.new(number)
   _ = game.respond("lay the table")
   for step in truth.steps() {
@@ -1299,4 +1307,16 @@ test "a hint keeps the call back until its flash would be next" {
   _ = game.respond("clue 8 is a lie")
   expect game.hear("hint") == butler_says("Might I suggest 'flash'?")
   game.follow_hints()
+}
+
+test "in any case, the hints make one call, just before the flash or the lights that it speaks of" {
+  mystery.Mystery { case, truth } = mystery.generate_with_liar(each(0..=20))
+  var game = Game(case)
+  game.follow_hints()
+
+  lie = truth.call() else panic("no call")
+  steps = game.telling.steps()
+  at = steps.find(:call(lie)) else panic("the lie isn't called")
+  expect steps.count(step => step is :call(_)) == 1 and steps[at + 1] == :flash
+  expect steps[..at].count(step => step == :flash) == lie.statement.time - 1
 }

@@ -364,11 +364,20 @@ fn Game.list_items(self, edit page: Page) {
 }
 
 const help: [u8] = embed "help.txt"
+const help_with_liar: [u8] = embed "help_with_liar.txt"
+
+fn add_lines(edit page: Page, text: [u8]) {
+  page.gap()
+  page.lines += text.utf8_lossy().lines().map(line => "{line}")
+}
 
 fn Game.obey(edit self, edit page: Page, words: [Text]) {
   command = vocabulary.lightly_punctuated(words)
   match command.map(word => word[..]).filter(word => word is not "the" | "step" | "steps")[..] {
-    ["help"] => page.lines += help.utf8_lossy().lines().map(line => "{line}")
+    ["help"] => {
+      add_lines(edit page, help)
+      if @telling.case.has_liar() { add_lines(edit page, help_with_liar) }
+    }
     ["evidence" | "clues"] => evidence.write(edit page, @telling.case, @casting)
     ["table" | "look" | "map"] => @draw_table(edit page)
     ["cast" | "items"] => @list_items(edit page)

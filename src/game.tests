@@ -1320,3 +1320,10 @@ test "in any case, the hints make one call, just before the flash or the lights 
   expect steps.count(step => step is :call(_)) == 1 and steps[at + 1] == :flash
   expect steps[..at].count(step => step == :flash) == lie.statement.time - 1
 }
+
+test "help explains calls where somebody lies" {
+  var honest = laid_table(), game = table_with_liar()
+  expect game.hear("help").starts_with("{honest.hear("help")} THE LIE.")
+  expect game.hear("help").contains("clue 10 is a lie") and not honest.hear("help").contains(" lie")
+  expect game.respond("help").lines.all(line => line.size <= 79)
+}

@@ -1,7 +1,7 @@
 // What can't happen in an account that the judge has let through, as a player would put it. These
 // would catch a mistake in fairness.stet's rules, which the judge would share. Nothing here runs.
 import ./clues { Beat }
-import ./fairness { has_moved, is_acted_out, is_possible, leads_to, room_of, spot_of }
+import ./fairness { has_moved, is_acted_out, is_flash, is_possible, leads_to, room_of, spot_of }
 import ./house { Guest, House, Thing }
 import ./scene { Scene, Step }
 
@@ -33,6 +33,40 @@ pub proof fn time_is_the_flashes_told(house: House, opening: Scene, beats: [Beat
 
   if beats.last() is some(last) {
     time_is_the_flashes_told(house, opening, beats[..beats.size - 1], last.before)
+  }
+}
+
+pub proof fn time_never_goes_back(house: House, opening: Scene, beats: [Beat], scene: Scene) {
+  require is_acted_out(house, opening, beats, scene)
+  claim every beat in beats {
+    beat.before.time + (if beat.step == :flash { 1 } else { 0 }) <= scene.time
+  }
+
+  claim every later in 0..beats.size {
+    every at in 0..later {
+      if beats[at].step == :flash { beats[at].before.time < beats[later].before.time }
+    }
+  }
+
+  if beats.last() is some(last) {
+    time_never_goes_back(house, opening, beats[..beats.size - 1], last.before)
+  }
+}
+
+pub proof fn no_flash_is_skipped(
+  house: House,
+  opening: Scene,
+  beats: [Beat],
+  scene: Scene,
+  number: Int,
+) {
+  require is_acted_out(house, opening, beats, scene)
+  claim if opening.time < number <= scene.time {
+    any beat in beats { is_flash(beat, number) }
+  }
+
+  if beats.last() is some(last) {
+    no_flash_is_skipped(house, opening, beats[..beats.size - 1], last.before, number)
   }
 }
 

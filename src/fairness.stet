@@ -1,7 +1,7 @@
 // What the judge is proved against: the rules as the player is told them, stated over a whole
 // account. Nothing here runs. The rules read the fields for themselves and call none of the judge's
 // functions, so that a slip in one of those can't change both.
-import ./clues { Beat, Clue, Sighting }
+import ./clues { Beat, Call, Clue, Sighting }
 import ./house { Door, Guest, House, Room, Thing }
 import ./scene { Impossibility, Scene, Spot, Step }
 
@@ -109,7 +109,7 @@ pub spec fn is_acted_out(house: House, opening: Scene, beats: [Beat], scene: Sce
     }
 }
 
-spec fn is_flash(beat: Beat, number: Int) -> Bool {
+pub spec fn is_flash(beat: Beat, number: Int) -> Bool {
   beat.step == :flash and beat.before.time == number - 1
 }
 
@@ -136,7 +136,12 @@ pub spec fn reaches_the_end(beats: [Beat]) -> Bool {
   any beat in beats { is_last(beat) }
 }
 
-pub spec fn calls(beat: Beat, statement: Sighting) -> Bool {
+// Only a statement can be called, by its own number, and only where somebody lies.
+pub spec fn is_callable(clues: [Clue], call: Call) -> Bool {
+  clues.has(:one_lie) and clues.get(call.number - 1) == :sighting(call.statement)
+}
+
+spec fn calls(beat: Beat, statement: Sighting) -> Bool {
   beat.step is :call(call) and call.statement == statement
 }
 

@@ -71,6 +71,9 @@ fn practice_case() -> Mystery {
 
 // The same number always gives the same mystery.
 pub fn generate_with_liar(number: Int) -> Mystery {
+  claim result.truth.case == result.case and result.truth.culprit() is not none
+  claim result.case.clues.has(:one_lie)
+
   if number == 0 { return practice_case() }
 
   // With the honest case's seed, a look at that case would show which statement had been changed.

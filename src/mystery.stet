@@ -18,6 +18,8 @@ pub data Mystery { case: Case, truth: Telling }
 
 // The judge hears the truth against all of the clues, so no case is dealt that can't be won.
 fn Mystery.of(take case: Case, steps: [Step]) -> Mystery {
+  claim result.case == case and result.truth.case == case and result.truth.culprit() is not none
+
   truth = Telling.of(copy case, steps) else panic("the truth drew an objection")
   if truth.culprit() is none { panic("the truth has no thief") }
 

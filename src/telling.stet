@@ -1,8 +1,11 @@
 // The judge. A Telling holds a case and the steps that nobody has objected to. A case has no
 // solution in it, so an account can only be measured against the house and the clues.
 import ./accounts
-import ./clues { Beat, Call, Clue }
-import ./fairness { agrees, is_acted_out, is_last, is_possible, is_why, reaches_the_end }
+import ./clues { Beat, Call, Clue, Sighting }
+import ./fairness {
+  agrees, is_acted_out, is_as_seen, is_callable, is_flash, is_last, is_possible, is_why,
+  reaches_the_end,
+}
 import ./house { Guest, House }
 import ./scene { Impossibility, Scene, Step, lights_on }
 
@@ -12,6 +15,10 @@ pub fn Case.has_liar(self) -> Bool { @clues.has(:one_lie) }
 
 // The call of the clue with this number, if it's a statement and somebody lies.
 pub fn Case.call(self, number: Int) -> Call? {
+  claim (result is not none)
+    == (@clues.has(:one_lie) and 1 <= number <= @clues.size and @clues[number - 1] is :sighting(_))
+  claim if result is some(call) { call.number == number and is_callable(@clues, call) }
+
   if not @has_liar() or not (1 <= number <= @clues.size) { return none }
 
   :sighting(statement) = @clues[number - 1] else return none
@@ -31,6 +38,9 @@ pub type Telling {
 }
   claim is_acted_out(@case.house, @case.opening, @beats, @scene)
   claim every clue in @case.clues { agrees(@beats, clue) }
+  claim every beat in @beats {
+    if beat.step is :call(call) { is_callable(@case.clues, call) }
+  }
 
 pub fn Telling.new(take case: Case) -> Telling { Telling { scene: case.opening, case } }
 
@@ -52,6 +62,14 @@ pub fn Telling.is_finished(self) -> Bool { @scene.time == lights_on }
 
 // The call that stands.
 pub fn Telling.call(self) -> Call? {
+  claim if result is some(call) {
+    any beat in @beats { beat.step == :call(call) }
+  }
+
+  claim every beat in @beats {
+    if beat.step is :call(call) { result == call }
+  }
+
   for beat in @beats {
     if beat.step is :call(call) { return call }
   }
@@ -121,6 +139,11 @@ pub fn Telling.culprit(self) -> Guest? {
     }
   }
 
+  // Where somebody lies, only the guest whose statement was called confesses.
+  claim if result is some(guest) and @case.clues.has(:one_lie) {
+    any beat in @beats { beat.step is :call(call) and call.statement.witness == guest }
+  }
+
   // If the evidence says that the jewel is gone, no finished account is left without a thief.
   claim if reaches_the_end(@beats) and shows_a_theft(@case) { result is not none }
 
@@ -131,4 +154,24 @@ pub fn Telling.culprit(self) -> Guest? {
   prove is_last(@beats[@beats.size - 1])
   theft = try @beats.first_where(beat => beat.step is :pick_up(_, :jewel))
   theft.step.actor()
+}
+
+// By the time that the liar confesses, each statement's moment has come, and the story has just the
+// one that was called false at it.
+pub proof fn just_the_lie_is_false(telling: Telling, lie: Call, statement: Sighting) {
+  require telling.culprit() is not none, any beat in telling.beats { beat.step == :call(lie) }
+  require telling.case.clues.has(:sighting(statement)), statement.time > 0
+  claim any beat in telling.beats { is_flash(beat, statement.time) }
+  claim every beat in telling.beats {
+    if is_flash(beat, statement.time) {
+      is_as_seen(statement, beat.before) == (statement != lie.statement)
+    }
+  }
+
+  accounts.no_flash_is_skipped(
+    telling.case.house, telling.case.opening, telling.beats, telling.scene, statement.time,
+  )
+  accounts.time_never_goes_back(
+    telling.case.house, telling.case.opening, telling.beats, telling.scene,
+  )
 }

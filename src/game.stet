@@ -168,6 +168,8 @@ fn Game.act(edit self, edit page: Page, step: Step) {
 
   time = @telling.scene.time
   gesture = staging.on_the_table(step, time, @casting)
+
+  // allow(slow-guard): only a call is checked, against 14 clues.
   if @telling.tell(step) is some(objection) {
     page.item("     ", "{gesture.trim_suffix(".")}, but...")
     dialogue.interrupt(edit page, @telling, step, objection)

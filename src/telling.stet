@@ -50,6 +50,7 @@ pub fn Telling.of(take case: Case, steps: [Step]) -> Telling? {
 
   var telling = Telling(copy case)
   for step in steps {
+    // allow(slow-guard): only a call is checked, against 14 clues.
     if telling.tell(step) is not none { return none }
   }
 

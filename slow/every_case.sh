@@ -1,6 +1,6 @@
 #!/bin/sh
-# Deals every case that the built program can choose at random. The program panics at one that
-# can't be won. This takes several minutes, so the gate doesn't run it.
+# Deals every case that the built program can choose at random, with a liar and without. The program
+# panics at one that can't be won. This takes a quarter of an hour, so the gate doesn't run it.
 #
 #     stet build && PROGRAM=tmp/main slow/every_case.sh
 set -e
@@ -8,6 +8,8 @@ set -e
 deal() {
   for number in $(seq "$1" 4 99999); do
     timeout 10 "$PROGRAM" "$number" < /dev/null > /dev/null || { echo "case $number failed"; exit 1; }
+    timeout 2 "$PROGRAM" --liar "$number" < /dev/null > /dev/null ||
+      { echo "case $number failed with a liar"; exit 1; }
   done
 }
 

@@ -75,3 +75,24 @@ expect_text "As you've told it so far, Colonel Blunt is in the kitchen."
 expect_text "As you've told it so far, the Duchess is in the conservatory."
 expect_text "I didn't quite follow that."
 expect_text "I didn't quite follow 'colonel waits?'."
+
+# Cases with a liar are dealt within two seconds.
+for number in 0 1 2 3 4 5 99999 -7 9223372036854775807; do
+  timeout 2 "$PROGRAM" --liar "$number" < /dev/null > out
+  expect_text "14. Just one of the guests' statements is a lie"
+done
+
+# A story of 10,000 steps with a call in it, then a number and a call that are far too long.
+{
+  echo 'lay the table'
+  echo 'colonel goes to the study'
+  yes 'colonel takes the key and drops it' | head -n 5000
+  printf 'clue 11 is a lie\ncheck\nback\nskip\nretell 1 clue 10 is a lie and he goes to the study\n'
+  echo "clue $(repeat 9 100000 | tr -d ' ') is a lie"
+  echo "clue 10 is $(repeat 'really' 100000) a lie"
+  echo 'check'
+} | "$PROGRAM" --liar 0 > out
+expect_text "I should go 'back to 10002'"
+expect_text "Only a guest's statement can be a lie."
+expect_text "You've said so already."
+expect_text 'It could all have happened just as you say'

@@ -6,8 +6,9 @@ by step. The guests interrupt whenever you clash with a clue or with the walls o
 and retell any part, until somebody confesses.
 
     stet build
-    tmp/main        # a random case
-    tmp/main 7      # case 7, which is the same every time
+    tmp/main           # a random case
+    tmp/main 7         # case 7, which is the same every time
+    tmp/main --liar    # a case in which the thief lies, with or without a number
 
 Type a line at a time. `help` lists what you can say. In case 7, this speech
 
@@ -26,8 +27,50 @@ such as
       Clue 7. The Vicar: "At the first flash I was alone in the gallery."
 
 Four flashes of lightning divide the blackout into five spells, and in each a guest can get through
-one door. Nobody lies. `story`, `back`, `retell` and `go on` let you change your version, and
-`check` and `hint` ask the butler.
+one door. Without `--liar`, nobody lies. `story`, `back`, `retell` and `go on` let you change your
+version, and `check` and `hint` ask the butler.
+
+## Catching the thief in a lie
+With `--liar`, one of the thief's two statements is a lie, which means that some part of it is
+false. It looks like any other, and only shows beside what the other guests say. A number always
+gives the same case, which isn't that number's honest one.
+
+Its teller objects with it like an honest guest, until you call it by saying "clue 10 is a lie".
+That's a step, which takes no time and moves nothing. It's about the guest who made the statement,
+so it needs their item, and "he" or "she" then means them. `story`, `back`, `go on`, `skip`,
+`retell` and `strike` treat it like any other step. The guests object if
+- you call a statement after its flash, or your story has it true at its flash or the lights
+- you call a second statement
+- you call one guest a liar and have another pick something up, in either order
+- the lights come on and you've made no call.
+
+The butler stops a call, and the rest of its line, if nobody lies in the case, if the number isn't a
+statement's, or if you've made that call already. `check` and `hint` allow for a call that you've
+yet to make, and send you back to a wrong one. `hint` keeps the call back until its flash, or the
+lights, would be next.
+
+`--liar 0` is for practice. It's case 7 with clue 10 changed, and this is how it goes:
+
+    lay the table
+    The Colonel goes to the study and takes the key. The Vicar goes to the gallery. Flash.
+    The Colonel goes to the kitchen. The Vicar goes to the hall. Flash.
+    The Vicar and Miss Vane go to the study. Flash.
+    The Duchess goes to the study. Flash.
+
+The Duchess has to be in the kitchen when the lights come on, by clue 12, so you've brought her next
+door to it. But the Colonel won't have that fourth flash:
+
+    Colonel Blunt snorts. "Rot! You have me in the kitchen."
+      Clue 10. Colonel Blunt: "At the fourth flash I was in the conservatory with
+               the Duchess."
+
+The conservatory has no door to the kitchen, so he and the Duchess can't both be right. Say so, and
+he confesses:
+
+    Clue 10 is a lie! Flash.
+    He goes to the library, takes the ruby and drops the key.
+    The Duchess goes to the kitchen, Miss Vane goes to the conservatory and the Vicar goes to the hall.
+    The lights come on.
 
 ## What you can say
 A line is split into clauses at `, ; . ! : ?` and at "and", "then" and "while". If any clause isn't
@@ -43,6 +86,7 @@ own name or by its item's. Verbs can be in the present or the past.
 | leave | "the Colonel drops the key", or puts (down), hides, stashes or leaves it. All that may follow is "down", "there", "behind", "on the floor", "in" a room, or a hiding place that clues use, such as "in the inkwell" |
 | change nothing | "the Colonel stays", waits or remains, or "is in the study" |
 | unlock | "the Colonel unlocks the cabinet", or opens it by name. He has to be in its room, with the key. It's never a step, and opening anything else, or just "it", isn't checked |
+| call a lie | "clue 10 is a lie", with the number in digits. Only "no doubt" and the words that are skipped anywhere may be added |
 | flash | "flash", "lightning flashes" or "lightning lights up the house". A fifth brings the lights on. "After", "during", "in" or "at" "the flash", "that flash" or "the lightning", and "the flash fades", are one flash too, unless the last step was one |
 | go on to a time | "flash 3", "the third flash", "before the fourth flash" or "the lights come on" |
 
@@ -74,8 +118,9 @@ order that you say them, so put "after the flash" first.
 - A count of flashes, "the last flash", a flash that's only spoken of, as in "afraid of the
   lightning", or a clause that names a spell.
 - A time that begins with "after", "following" or "before", if it ends a sentence that has a deed
-  earlier in it, as in "the Duchess goes to the library, after the first flash". Skipped words ahead
-  of it, as in "just after", make no difference. A sentence ends at `. ! ;` or the end of the line.
+  or a call earlier in it, as in "the Duchess goes to the library, after the first flash". Skipped
+  words ahead of it, as in "just after", make no difference. A sentence ends at `. ! ;` or the end
+  of the line.
 
 **These words are skipped:**
 - Anywhere: the, a, an, next, now, meanwhile, also, so, but, and words that end in -ly. The
@@ -102,7 +147,8 @@ words. The rules are in src/fairness.stet, and call none of the judge's function
 
 **The judge**
 - A step is refused exactly when it's physically impossible, or makes your account disagree with one
-  of the case's clues. So any account that's possible and agrees with them all is accepted.
+  of the case's clues. So any account that's possible and agrees with them all is accepted. To agree
+  with a statement that's called, it has to call it in time, and make it false.
 - An impossible step is refused for a reason that holds. A lock or a second door is only blamed when
   nothing else is in the way.
 - An objection on the evidence cites just the clues of this case that your account disagrees with,
@@ -111,23 +157,29 @@ words. The rules are in src/fairness.stet, and call none of the judge's function
   takes the jewel in it, and names a guest who does. If the clues say that the jewel is gone from
   its cabinet, every finished account has a thief. If they include the gloves, nobody else picked
   anything up. Only that guest is made to confess.
+- In a case with a liar, the judge names nobody until one of the case's statements has been called,
+  and then only the guest who made it. By then your account has that statement false at its flash,
+  or the lights, and every other statement true at its own.
 
 **The scene**
 - A step that's allowed moves its own guest or thing to where it says, or passes one flash, and does
-  nothing else. A refused step changes nothing.
+  nothing else. A call leaves the scene as it was. A refused step changes nothing.
 - Nobody walks through a wall, goes through two doors without a flash between, or gets the jewel out
   of its cabinet without the key. A thing only changes place when a guest takes it from their room
   or leaves it there. The time is the number of flashes in your account.
 - A clause that's read as time passing moves no guest or thing, and if it's allowed, "flash" passes
   one flash and "flash 3" arrives at the third. One that's read as a deed passes no time. Casting,
   staying and unlocking leave the story alone.
+- A clause that's read as a call adds just the call of the statement with that number, or else
+  leaves the story alone. In a case without a liar, it's refused and changes nothing.
 - A deed adds no step for anyone but the guests that its subjects meant before it began. Who the
   last man or woman was is only tested.
 - A deed that's read as opening the cabinet is refused for a guest who isn't there with the key,
   and one that's read as using a hiding place is refused for a guest who isn't in its room.
 
 **Retelling and casting**
-- Backing up keeps just the earlier steps, and the scene as it was.
+- Backing up keeps just the earlier steps, and the scene as it was. The judge keeps no other record
+  of a call. That "he" and "she" forget it too is only tested.
 - `back` and `go on` only move steps between the story and those set aside, in order, and lose none.
   `skip` drops steps only from the front of those set aside. That it drops just one is only tested.
 - `retell` and `strike` keep the earlier steps told, keep the later ones in order, and leave set
@@ -137,25 +189,32 @@ words. The rules are in src/fairness.stet, and call none of the judge's function
 
 ## What's checked as it runs
 - That the case can be won. Before a case is dealt, the judge has to accept a whole account of it
-  with a thief, or the program panics. slow/every_case.sh deals all 99,999 random cases.
+  with a thief, or the program panics. slow/every_case.sh deals all 99,999 random cases of
+  each kind, and allows two seconds for one with a liar.
 - That it has just one possible thief. A solver looks for an account that blames each other guest.
   The solver itself is only tested, against a search of every account on some cases.
+- With a liar, that no other call can win, that no account believes everybody, and that the thief's
+  statements don't give the lie away. The same solver checks these. For the practice case, which is
+  fixed, they're tested instead.
 
 ## What's only tested
 Tests read the printed page back with a reader of their own, and compare it with a plain model.
 - That you're shown all that the judge holds. Every clue that can be worded has to read back as
-  itself, and the clues, rules and plan of 100 cases have to be complete.
+  itself, and the clues, rules and plan of 200 cases have to be complete.
 - That what a guest says about your story is true, and is why the step won't do. That's tried for
-  every kind of clue and every impossible step along 40 stories, and in play on 20 cases.
+  every kind of clue and every impossible step along 40 stories, and in play on 40 cases. Half
+  of those cases have a liar.
 - The rest of retelling: which step a number means, where `go on` and `retell` stop, and that a
-  refused `retell` leaves the story alone. After each command of 200 random runs, `story`, `table`
+  refused `retell` leaves the story alone. After each command of 260 random runs, `story`, `table`
   and `cast` have to show what the model does.
 - Reading your sentences. That a guest takes or leaves a thing or goes through a door, that an item
   is cast, and that time passes, only when you said so is tested on clauses built from lists of
-  right and wrong pieces. Correct accounts of many cases are told in a random mix of the sentences
-  above, joined in every way, and have to win.
+  right and wrong pieces. Calls are tested on a list of right and wrong wordings. Correct accounts
+  of many cases are told in a random mix of the sentences above, joined in every way, and have to
+  win.
 - Whom "he", "she" and no subject mean. Random runs of clauses, with shared verbs, objections and
   backing up, have to match a second game that's only told names.
 - That questions, denials and a late "after" or "before" aren't followed, and which clauses open the
   cabinet or use a hiding place.
+- That a lie is worded and placed like any other statement, and what the butler says to stop a call.
 - That the game reaches its confession, the words of it, and the butler's `check` and `hint`.

@@ -1,8 +1,8 @@
 # Notes
 
 ## Open questions about the spec
-- Should `help` explain lies in a case without a liar? For now it doesn't, since replies without
-  `--liar` are to stay as they were. `--help` names the option.
+- Should the butler fetch a "sugar bowl" or a "green olive"? For now he doesn't, since those words
+  already mean the sugar lump and the olive, and fetching is never to change what stands for what.
 
 ## Rules that must always hold
 1. Nobody interrupts me unless I've said something impossible, or something that clashes with a clue
@@ -26,6 +26,8 @@
 14. Nobody confesses there until I've called the lie, and my account makes it false and explains
     every other clue. Any such account that's possible is accepted.
 15. Backing up over a call leaves everything as if I'd never made it.
+16. Fetching never changes my story, or what any item stands for.
+17. An item that I've fetched can play any part, from the first step to the confession.
 
 ## Other rules
 - Without `--liar`, nobody lies, and the thief only leaves things out. With it, one of the thief's
@@ -42,6 +44,12 @@
   "after the flash" that follows it a new flash.
 - `check` and `hint` allow for a call that's still to be made. `hint` suggests it just before its
   statement's flash, or the lights.
+- `help` explains lies only in a case with a liar.
+- Any line whose first word is "fetch" is that command, and all the rest is the name, but for
+  punctuation at its end. Anywhere else, as in a `retell`, "fetch" is an unknown word.
+- Fetching doesn't change whom "he" and "she" mean, or the steps that are set aside.
+- Where two fetched names overlap, the later words win. With a red wine and a wine glass, "the red
+  wine glass" is the wine glass.
 - A case has one possible thief, so accepted accounts differ only in who went where, and when.
 - A fifth flash brings the lights on, however it's worded.
 - Unknown words and words in -ly are skipped where README.md says, even if that changes the sense.

@@ -154,7 +154,8 @@ fn confession(guest: Guest) -> Text {
 pub fn confess(edit page: Page, telling: Telling, casting: Casting, culprit: Guest) {
   proved require telling.culprit() == culprit
 
-  prop = casting.item_for(:guest(culprit)).map(item => "the {item.title}") else culprit.title
+  prop =
+    casting.item_for(:guest(culprit)).map(item => "the {casting.title(item)}") else culprit.title
   page.paragraph("Nobody objects. One by one, the guests turn to look at {prop}.")
   page.paragraph("{capitalized(culprit.title)} breaks the silence. \"{confession(culprit)}\"")
   if telling.scene.jewel is :pocket(_) {

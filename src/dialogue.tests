@@ -40,7 +40,7 @@ test "each unexplained clue is raised at the end" {
 
 test "the verdict names the item that stands for the thief" {
   var casting = Casting(), page = Page {}
-  casting.cast(:pepper, :guest(:colonel))
+  casting.cast(:usual(:pepper), :guest(:colonel))
   confess(edit page, told(open_case(), colonel_did_it), casting, :colonel)
   expect page.lines.last() == "THE PEPPER POT DID IT."
 }

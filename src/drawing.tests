@@ -1,5 +1,5 @@
 // Reads a printed plan of the house, as reader.tests does the words.
-import ./casting { Casting, Item, Role }
+import ./casting { Casting, Role }
 import ./house { Guest, House, Room, Thing }
 import ./reader { room_called, thing_called }
 import ./scene { Spot }
@@ -21,8 +21,8 @@ pub fn marks_for(house: House, rooms: [Room; 4], spots: [Spot; 2], casting: Cast
 
   for guest in Guest.all { marks.push(:guest(guest, rooms[Int(guest)])) }
   for thing in Thing.all { marks.push(:thing(thing, spots[Int(thing)])) }
-  for item in Item.all {
-    if casting.role_of(item) is some(role) { marks.push(:prop(role, item.title)) }
+  for item in casting.items() {
+    if casting.role_of(item) is some(role) { marks.push(:prop(role, casting.title(item))) }
   }
 
   Set.of(marks)

@@ -1,7 +1,7 @@
 // One dinner party. It takes the player's lines, and returns the lines to print.
 part hints, retelling
 
-import ./casting { Casting, Item, Role }
+import ./casting { Casting, Item, Role, Tableware }
 import ./clues { Beat, Call }
 import ./dialogue
 import ./evidence
@@ -71,14 +71,14 @@ fn Game.role_named(self, name: Name) -> Role {
     :pronoun(figure) => :guest(@last_actor(figure))
     :role(role) => role
     :item(item) => @casting.role_of(item)
-      else fail Halt.butler("The {item.title} doesn't stand for anything yet.")
+      else fail Halt.butler("The {@casting.title(item)} doesn't stand for anything yet.")
   }
 }
 
 fn Game.miscast(self, name: Name, wanted: Str) -> Halt {
   role = role_name(@role_named(name))
   :butler(match name {
-    :item(item) => "The {item.title} is {role} at present, which is hardly {wanted}."
+    :item(item) => "The {@casting.title(item)} is {role} at present, which is hardly {wanted}."
     :role(_) | :pronoun(_) => "{capitalized(role)} is hardly {wanted}."
   })
 }
@@ -135,13 +135,13 @@ fn Game.step_for(self, guest: Guest, deed: Deed) -> Step? {
 }
 
 fn Game.cast(edit self, edit page: Page, item: Item, role: Role) {
-  var news = "The {item.title} is {role_name(role)}"
+  var news = "The {@casting.title(item)} is {role_name(role)}"
   if @casting.role_of(item) is some(former) and former != role {
     news += ", and is no longer {role_name(former)}"
   }
 
   if @casting.item_for(role) is some(other) and other != item {
-    news += ". The {other.title} goes back to being itself"
+    news += ". The {@casting.title(other)} goes back to being itself"
   }
 
   @casting.cast(item, role)
@@ -370,9 +370,9 @@ fn Game.say_when(self, edit page: Page) {
 
 fn Game.list_items(self, edit page: Page) {
   page.paragraph("ON THE TABLE")
-  for item in Item.all {
+  for item in @casting.items() {
     role = @casting.role_of(item).map(role => role_name(role)) else "-"
-    page.lines.push("  {item.title.pad_end(14)}{role}")
+    page.lines.push("  {@casting.title(item).pad_end(14)}{role}")
   }
 }
 
@@ -438,7 +438,7 @@ pub fn Game.opening(self, number: Int) -> Page {
   )
   evidence.write(edit page, @telling.case, @casting)
 
-  items = listed(Item.all.map(item => "{item.title}"))
+  items = listed(Tableware.all.map(piece => "{piece.title}"))
   page.paragraph("You rise, and tap your glass. Within reach are the {items}.")
   page.paragraph(
     "Begin with, say, 'the salt is the colonel and the gravy boat is the library', or have the "

@@ -264,7 +264,7 @@ type Few = Int where 1 <= it <= 6
 
 type Move =
   | say(Step)
-  | cast(Item, Role)
+  | cast(Tableware, Role)
   | back(Few)
   | retell(Few, Step)
   | strike(Few)
@@ -552,8 +552,8 @@ fn any_of(edit rng: Rng, choices: Str) -> Text {
 }
 
 fn Game.either_name(self, edit rng: Rng, role: Role) -> Text {
-  item = @casting.item_for(role) else panic("the table is laid")
-  any_of(edit rng, "{role_name(role)}|the {item.title}|the wretched old {item.title}")
+  title = @casting.title(@casting.item_for(role) else panic("the table is laid"))
+  any_of(edit rng, "{role_name(role)}|the {title}|the wretched old {title}")
 }
 
 // Puts the next step in some of the words that README.md says are understood.
@@ -649,7 +649,7 @@ test "a guest who is named after 'takes the key and' isn't something else that's
 test "a correct account wins however its steps are joined, and whatever the items stand for" {
   number = each(1..=10)
   mystery.Mystery { case, truth } = dealt(number, has_liar: each(false, true))
-  var rng = random.new(number), items = copy Item.all
+  var rng = random.new(number), items = Casting().items()
   for joint in [",", ";", "!", ":", "and", "then", "while", ", and", "and then"] {
     var game = Game(case), clauses = List<Text>()
     rng.shuffle(edit items)

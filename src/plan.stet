@@ -14,7 +14,7 @@ table short_name(guest: Guest) -> Str {
 }
 
 fn label(casting: Casting, role: Role, name: Str) -> Text {
-  if casting.item_for(role) is some(item) { "{name} ({item.title})" } else { name }
+  if casting.item_for(role) is some(item) { "{name} ({casting.title(item)})" } else { name }
 }
 
 fn things_at(casting: Casting, scene: Scene, spot: Spot, prefix: Str) -> List<Text> {
@@ -25,7 +25,7 @@ fn things_at(casting: Casting, scene: Scene, spot: Spot, prefix: Str) -> List<Te
 
 fn contents(house: House, casting: Casting, scene: Scene, room: Room) -> List<Text> {
   var lines: List<Text> = [room.title.upper_ascii()]
-  if casting.item_for(:room(room)) is some(item) { lines.push("({item.title})") }
+  if casting.item_for(:room(room)) is some(item) { lines.push("({casting.title(item)})") }
 
   for guest in scene.guests_in(room) {
     lines.push(label(casting, :guest(guest), short_name(guest)))

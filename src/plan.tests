@@ -2,13 +2,13 @@ import random
 import ./casting { Item }
 import ./drawing
 import ./evening
-import ./samples { manor, opening }
+import ./samples { full_table, manor, opening }
 
 test "the plan shows the doors, and who has what" {
   var casting = Casting()
-  casting.cast(:salt, :guest(:colonel))
-  casting.cast(:gravy, :room(:library))
-  casting.cast(:olive, :thing(:jewel))
+  casting.cast(:usual(:salt), :guest(:colonel))
+  casting.cast(:usual(:gravy), :room(:library))
+  casting.cast(:usual(:olive), :thing(:jewel))
   now = opening().after(:go(:colonel, :library)).after(:pick_up(:colonel, :key))
 
   expect draw(manor(), casting, now).join("\n") == """
@@ -29,7 +29,7 @@ test "the walls line up, whatever is cast and wherever it is" (
   choices: List<(Item, Role)>,
   now: Scene,
 ) {
-  var casting = Casting()
+  var casting = full_table()
   for (item, role) in choices { casting.cast(item, role) }
   casting.lay_table()
   expect draw(manor(), casting, now).all(line => line.size == 79)
@@ -37,7 +37,7 @@ test "the walls line up, whatever is cast and wherever it is" (
 
 test "the longest label fits its room" {
   var casting = Casting()
-  casting.cast(:bread, :thing(:jewel))
+  casting.cast(:usual(:bread), :thing(:jewel))
   now = Scene { ..opening(), jewel: :pocket(:duchess) }
   expect draw(manor(), casting, now).all(line => line.size == 79)
 }
@@ -47,7 +47,7 @@ test "a plan reads back as its doors, and where everyone and everything is" (
   choices: List<(Item, Role)>,
   now: Scene,
 ) {
-  var rng = random.new(seed), casting = Casting()
+  var rng = random.new(seed), casting = full_table()
   for (item, role) in choices { casting.cast(item, role) }
   house = evening.invent(edit rng).case.house
 

@@ -16,9 +16,9 @@ type Command =
   | skip
   | skip_all
   | retell(Int, List<Step>)
-  | recast_and_retell(Item, Role, Int, List<Step>)
+  | recast_and_retell(Tableware, Role, Int, List<Step>)
   | strike(Int)
-  | cast(Item, Role)
+  | cast(Tableware, Role)
   | lay_table
 
 fn spoken(steps: [Step]) -> Text { steps.map(step => staging.as_spoken(step)).join(". ") }
@@ -104,11 +104,11 @@ fn Script.obey(edit self, command: Command) {
     :skip_all => @aside = []
     :retell(number, steps) => @retell(number, steps)
     :recast_and_retell(item, role, number, steps) => {
-      if 1 <= number <= @story.size { @casting.cast(item, role) }
+      if 1 <= number <= @story.size { @casting.cast(:usual(item), role) }
       @retell(number, steps)
     }
     :strike(number) => @retell(number, [])
-    :cast(item, role) => @casting.cast(item, role)
+    :cast(item, role) => @casting.cast(:usual(item), role)
     :lay_table => @casting.lay_table()
   }
 }
@@ -135,7 +135,7 @@ fn Script.any_steps(self, edit rng: Rng, count: Int) -> List<Step> {
 
 fn Script.any_command(self, edit rng: Rng) -> Command {
   number = rng.between(0, @story.size + 1)  // Neither end is the number of a step.
-  (item, role) = (pick(edit rng, Item.all), pick(edit rng, casting.all_roles()))
+  (item, role) = (pick(edit rng, Tableware.all), pick(edit rng, casting.all_roles()))
   match rng.below(22) {
     0..=3 => :say(@any_steps(edit rng, @story.size))
     4..=5 => :back(rng.between(0, 4))
@@ -197,8 +197,8 @@ fn play(edit game: Game, edit script: Script, command: Command) {
   script.expect_drawn(game.respond("table"))
 
   cast = reader.section(game.respond("cast").lines, "ON THE TABLE") else panic("no items")
-  expect cast.map(line => reader.unwrapped([line])) == Item.all.map(item => {
-    "{item.title} {script.casting.role_of(item).map(role => role_name(role)) else "-"}"
+  expect cast.map(line => reader.unwrapped([line])) == Tableware.all.map(item => {
+    "{item.title} {script.casting.role_of(:usual(item)).map(role => role_name(role)) else "-"}"
   })
 }
 

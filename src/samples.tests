@@ -1,4 +1,5 @@
-// A house and an evening that several modules' tests share.
+// A house, an evening and a table that several modules' tests share.
+import ./casting { Casting }
 import ./clues { Sighting }
 import ./house { Door, House }
 import ./scene { Scene, Step }
@@ -81,4 +82,14 @@ pub fn told(take case: Case, steps: [Step]) -> Telling {
   var telling = Telling(case)
   for step in steps { expect telling.tell(step) is none }
   telling
+}
+
+// Every item that there can be is on it, and nothing is cast.
+pub fn full_table() -> Casting {
+  var casting = Casting()
+  for title in ["wine glass", "glass", "crystal vase", "butter knife", "jelly", "red wine"] {
+    casting.fetch(title)
+  }
+
+  casting
 }

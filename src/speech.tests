@@ -1,3 +1,5 @@
+import ./casting { Tableware }
+
 fn heard(line: Str) -> List<Sentence> { read(vocabulary.words_of(line), laid_table) }
 
 const laid_table = lay_table()
@@ -8,26 +10,26 @@ fn lay_table() -> Casting {
   casting
 }
 
-fn deed(who: Item?, verb: Verb, object: Item?, place: Item? = none) -> Sentence {
+fn deed(who: Tableware?, verb: Verb, object: Tableware?, place: Tableware? = none) -> Sentence {
   :deed(Deed {
-    who: who.map(item => Name.item(item)),
+    who: who.map(piece => Name.item(:usual(piece))),
     verb,
-    object: object.map(item => Name.item(item)),
-    place: place.map(item => Name.item(item)),
+    object: object.map(piece => Name.item(:usual(piece))),
+    place: place.map(piece => Name.item(:usual(piece))),
   })
 }
 
-fn together(guests: [Item], verb: Verb, object: Item) -> Sentence {
-  var company = guests.map(item => Name.item(item))
+fn together(guests: [Tableware], verb: Verb, object: Tableware) -> Sentence {
+  var company = guests.map(piece => Name.item(:usual(piece)))
   who = company.pop()
-  :deed(Deed { company, who, verb, object: :item(object) })
+  :deed(Deed { company, who, verb, object: :item(:usual(object)) })
 }
 
 test "casting can be said either way round" {
   line = each("salt is colonel", "Colonel Blunt is the salt cellar.", "salt = Blunt")
-  expect heard(line) == [:cast(:salt, :guest(:colonel))]
+  expect heard(line) == [:cast(:usual(:salt), :guest(:colonel))]
   expect heard("Cast the salt as the colonel and the gravy boat as the library")
-    == [:cast(:salt, :guest(:colonel)), :cast(:gravy, :room(:library))]
+    == [:cast(:usual(:salt), :guest(:colonel)), :cast(:usual(:gravy), :room(:library))]
 }
 
 test "a move can be plain or flowery" {
@@ -46,7 +48,7 @@ test "a place that's mentioned is kept, to be checked" {
   expect heard("salt goes from the gravy boat to the tureen") == [deed(:salt, :go, :tureen, :gravy)]
   expect heard("salt hides the olive in the tureen") == [deed(:salt, :leave, :olive, :tureen)]
   expect heard("the salt is in the library")
-    == [:deed(Deed { who: :item(:salt), verb: :stay, place: :role(:room(:library)) })]
+    == [:deed(Deed { who: :item(:usual(:salt)), verb: :stay, place: :role(:room(:library)) })]
 }
 
 test "clauses share their subjects and objects" {
@@ -59,7 +61,7 @@ test "clauses share their subjects and objects" {
     == [together([:pepper, :salt], :go, :tureen)]
   expect heard("takes the olive from the cabinet") == [deed(none, :pick_up, :olive)]
   expect heard("she takes the olive")
-    == [:deed(Deed { who: :pronoun(:woman), verb: :pick_up, object: :item(:olive) })]
+    == [:deed(Deed { who: :pronoun(:woman), verb: :pick_up, object: :item(:usual(:olive)) })]
 }
 
 test "time passes by flashes" {
@@ -174,7 +176,13 @@ fn leaving(ending: Str, place: Name? = none) -> Sentence {
   ]
 
   hiding_places = rooms.filter(((word, _)) => ending.contains(word)).map(((_, room)) => room)
-  :deed(Deed { who: :item(:salt), verb: :leave, object: :item(:olive), place, hiding_places })
+  :deed(Deed {
+    who: :item(:usual(:salt)),
+    verb: :leave,
+    object: :item(:usual(:olive)),
+    place,
+    hiding_places,
+  })
 }
 
 test "a thing is left exactly when every part of the clause says so" {
@@ -196,7 +204,10 @@ test "a thing is left only by a guest who does leave it, and the room is kept to
     for (ending, is_fine) in endings_of_leaving {
       line = "salt {words} put the olive {ending} in the tureen"
       expect (line, followed(line))
-        == (line, if does and is_fine { some([leaving(ending, :item(:tureen))]) } else { none })
+        == (
+          line,
+          if does and is_fine { some([leaving(ending, :item(:usual(:tureen)))]) } else { none },
+        )
     }
   }
 }
@@ -281,8 +292,10 @@ test "what's only supposed or denied doesn't happen" {
 test "however a subject is set off from its verb, nobody else acts" {
   earlier = each("", "pepper to gravy boat.", "pepper drops the spoon, flash,")
   pause = each("", "then", ", quietly,", ", meanwhile, ")
-  (action, verb, object) =
-    each(("goes to the tureen", Verb.go, Item.tureen), ("drops the olive", Verb.leave, Item.olive))
+  (action, verb, object) = each(
+    ("goes to the tureen", Verb.go, Tableware.tureen),
+    ("drops the olive", Verb.leave, Tableware.olive),
+  )
 
   before = followed(earlier) else []
   expect heard("{earlier} the salt {pause} {action}") == before + [deed(:salt, verb, object)]
@@ -291,13 +304,13 @@ test "however a subject is set off from its verb, nobody else acts" {
 }
 
 const actions = [
-  ("went to the tureen", Verb.go, Item.tureen),
-  ("took the olive", Verb.pick_up, Item.olive),
-  ("dropped the olive", Verb.leave, Item.olive),
+  ("went to the tureen", Verb.go, Tableware.tureen),
+  ("took the olive", Verb.pick_up, Tableware.olive),
+  ("dropped the olive", Verb.leave, Tableware.olive),
 ]
 
 // With no guests, the subject has to be asked about.
-const subjects: List<(Text, List<Item>)> = [
+const subjects: List<(Text, List<Tableware>)> = [
   ("but the salt", [:salt]),
   ("later on the salt", [:salt]),
   ("in the dark the salt", [:salt]),
@@ -452,7 +465,7 @@ test "an item is cast exactly when the words between the names equate them" (let
   for (one, other) in [("salt", "duchess"), ("duchess", "salt")] {
     for (link, equates) in links {
       line = "the {one} {link} the {other}"
-      cast: List<Sentence> = [:cast(:salt, :guest(:duchess))]
+      cast: List<Sentence> = [:cast(:usual(:salt), :guest(:duchess))]
       expect (line, followed(line)) == (line, if equates { some(cast) } else { none })
     }
 

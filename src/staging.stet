@@ -55,7 +55,8 @@ pub fn as_spoken(step: Step) -> Text {
 
 // What the player's hands do, for a step whose roles are all cast.
 pub fn on_the_table(step: Step, time: Time, casting: Casting) -> Text {
-  props = roles_in(step).map(role => (casting.item_for(role) else panic("a role isn't cast")).title)
+  props = roles_in(step)
+    .map(role => casting.title(casting.item_for(role) else panic("a role isn't cast")))
   match step {
     :go(_, _) => "You slide the {props[0]} over to the {props[1]}."
     :pick_up(_, _) => "You balance the {props[1]} on the {props[0]}."

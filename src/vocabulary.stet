@@ -1,5 +1,5 @@
 // The words that the player's speech is made of.
-import ./casting { Item, Role }
+import ./casting { Item, Role, Tableware }
 import ./house { Figure, Guest, Room }
 
 pub type Name = item(Item) | role(Role) | pronoun(Figure)
@@ -47,12 +47,12 @@ pub fn lightly_punctuated(words: [Text]) -> List<Text> {
 table alias(word: Str) -> Name? {
   "he"              => :pronoun(:man)
   "she"             => :pronoun(:woman)
-  "boat"            => :item(:gravy)
-  "soup"            => :item(:tureen)
-  "spoon"           => :item(:teaspoon)
-  "basket"          => :item(:bread)
-  "pepperpot"       => :item(:pepper)
-  "cheeseboard"     => :item(:cheese)
+  "boat"            => :item(:usual(:gravy))
+  "soup"            => :item(:usual(:tureen))
+  "spoon"           => :item(:usual(:teaspoon))
+  "basket"          => :item(:usual(:bread))
+  "pepperpot"       => :item(:usual(:pepper))
+  "cheeseboard"     => :item(:usual(:cheese))
   "blunt"           => :role(:guest(:colonel))
   "miss" or "vane"  => :role(:guest(:actress))
   "key"             => :role(:thing(:key))
@@ -61,7 +61,7 @@ table alias(word: Str) -> Name? {
 }
 
 fn name_for(word: Str) -> Name? {
-  if Item.from_name(word) is some(item) { return :item(item) }
+  if Tableware.from_name(word) is some(piece) { return :item(:usual(piece)) }
   if Guest.from_name(word) is some(guest) { return :role(:guest(guest)) }
   if Room.from_name(word) is some(room) { return :role(:room(room)) }
 
@@ -204,8 +204,8 @@ pub fn tokens_of(words: [Text]) -> List<Token> {
 expect words_of("Salt=Colonel; \u{1b}[0m é!") == ["salt", "is", "colonel", ".", "0m", "."]
 
 test "every item, guest and room answers to the name that's printed for it" {
-  for item in Item.all {
-    expect item.title.words().filter_map(name_for).first() == :item(item)
+  for piece in Tableware.all {
+    expect piece.title.words().filter_map(name_for).first() == :item(:usual(piece))
   }
 
   for room in Room.all { expect name_for(room.title) == :role(:room(room)) }

@@ -7,7 +7,7 @@ import ./house { Figure, Room }
 import ./scene { Time, lights_on }
 import ./vocabulary {
   Name, Preposition, Token, Verb, Word, is_landmark, lightly_punctuated, meaning, tokens_of,
-  words_of,
+  with_tags, words_of,
 }
 
 pub data Deed {
@@ -36,7 +36,8 @@ pub type Sentence =
 pub data Unclear { clause: Text }
 
 data Clause {
-  words: List<Text> = [],
+  said: List<Text> = [],
+  words: List<Text> = [],  // The same, with a tag for each fetched item's name.
   follows_and: Bool = false,
   ends_sentence: Bool = false,
   is_question: Bool = false,
@@ -45,19 +46,20 @@ data Clause {
 fn Clause.is_empty(self) -> Bool { @words.all(word => meaning(word) == :filler) }
 
 fn Clause.text(self) -> Text {
-  @words.join(" ") + if @is_question { "?" } else { "" }
+  @said.join(" ") + if @is_question { "?" } else { "" }
 }
 
 fn Clause.unclear(self) -> Unclear { Unclear { clause: @text() } }
 
-fn clauses_of(words: [Text]) -> List<Clause> {
+fn clauses_of(words: [Text], casting: Casting) -> List<Clause> {
   var clauses = List<Clause>(), clause = Clause {}
   for word in words + ["."] {
     if word[..] is not "," | "." | "?" | "and" | "then" | "while" {
-      clause.words.push(word)
+      clause.said.push(word)
       continue
     }
 
+    clause.words = with_tags(clause.said, casting)
     is_empty = clause.is_empty()
     follows_and = word == "and" or (clause.follows_and and is_empty)
     if not is_empty or (word == "?" and not clause.words.is_empty()) { clauses.push(clause) }
@@ -335,7 +337,7 @@ fn Reading.add_clause(edit self, clause: Clause) {
 // Reads the whole line, or fails with the first clause that it can't follow.
 pub fn read(words: [Text], casting: Casting) -> List<Sentence> {
   var reading = Reading { casting }
-  for clause in clauses_of(words) {
+  for clause in clauses_of(words, casting) {
     reading.add_clause(clause)
     if clause.ends_sentence { reading.has_deed = false }
   }

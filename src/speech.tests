@@ -1,4 +1,5 @@
 import ./casting { Tableware }
+import ./samples { full_table }
 
 fn heard(line: Str) -> List<Sentence> { read(vocabulary.words_of(line), laid_table) }
 
@@ -104,8 +105,8 @@ fn followed(line: Str) -> List<Sentence>? {
 }
 
 // The clause that the butler asks about, if there is one.
-fn quoted(line: Str) -> Text? {
-  _ = heard(line) catch Unclear(unclear) { return unclear.clause }
+fn quoted(line: Str, casting: Casting = laid_table) -> Text? {
+  _ = read(words_of(line), casting) catch Unclear(unclear) { return unclear.clause }
   none
 }
 
@@ -612,4 +613,35 @@ test "the cabinet isn't opened in passing, where nobody would check it" {
   expect heard("salt goes to the tureen to open the cabinet") == [deed(:salt, :go, :tureen)]
   expect heard("salt takes the olive from the newly opened cabinet")
     == [deed(:salt, :pick_up, :olive)]
+}
+
+test "a fetched item answers to its whole name, and the others still answer to theirs" {
+  (name, title) = each(
+    ("wine glass", "wine glass"),
+    ("the wretched old Wine Glass", "wine glass"),
+    ("the glass", "glass"),
+    ("the red wine", "red wine"),
+    ("the red wine glass", "wine glass"),
+    ("the butter knife", "butter knife"),
+    ("the butter", "butter dish"),
+    ("the butter dish", "butter dish"),
+    ("jelly", "jelly"),
+  )
+
+  line = each("{name} goes to the hall", "{name}, quietly, waits", "move {name} to the hall")
+  [:deed(Deed { who: some(:item(item)), .. })] =
+    read(words_of(line), full_table())[..] else panic("no item acts")
+  expect full_table().title(item) == title
+}
+
+test "a clause with a fetched name, or with half of one, is quoted as it was said" {
+  clause = each(
+    "the vase is the vicar",
+    "the crystal goes to the hall",
+    "the crystal old vase goes to the hall",
+    "the crystal vase sings",
+    "all but jelly go to the hall",
+  )
+
+  expect quoted(clause, full_table()) == clause
 }

@@ -1,5 +1,5 @@
 // The words that the player's speech is made of.
-import ./casting { Item, Role, Tableware }
+import ./casting { Casting, Item, Role, Tableware, max_fetched }
 import ./house { Figure, Guest, Room }
 
 pub type Name = item(Item) | role(Role) | pronoun(Figure)
@@ -60,8 +60,35 @@ table alias(word: Str) -> Name? {
   else              => none
 }
 
+// What fetched items are called as a clause is read, by slot. No line has such a word in it.
+const tags: List<Text> = List.filled_by(max_fetched, slot => "#{slot}")
+
+fn tag_for(name: Str, casting: Casting) -> Text? {
+  tags[try casting.fetched.find_where(title => title == name)]
+}
+
+// Puts a tag in place of each fetched item's whole name, so that no word of it is read by itself,
+// as the "butter" of "butter knife" would be. It works from the end, since a name comes after what
+// describes it: "the red wine glass" is the wine glass, even if there's a red wine.
+pub fn with_tags(words: [Text], casting: Casting) -> List<Text> {
+  var tagged = List<Text>(), rest = words
+  while rest.last() is some(word) {
+    if rest.last_items(2) is [first, _] and tag_for("{first} {word}", casting) is some(tag) {
+      tagged.push(tag)
+      rest = rest[..rest.size - 2]
+    } else {
+      tagged.push(tag_for(word, casting) else word)
+      rest = rest[..rest.size - 1]
+    }
+  }
+
+  tagged.reverse()
+  tagged
+}
+
 fn name_for(word: Str) -> Name? {
   if Tableware.from_name(word) is some(piece) { return :item(:usual(piece)) }
+  if tags.find(word) is some(slot) { return :item(:fetched(slot)) }
   if Guest.from_name(word) is some(guest) { return :role(:guest(guest)) }
   if Room.from_name(word) is some(room) { return :role(:room(room)) }
 

@@ -1,13 +1,13 @@
 // Reads a line of narration, such as "The salt creeps into the gravy boat and takes the olive."
-part going, hiding, putting, taking, timing, unlocking
+part going, hiding, naming, putting, taking, timing, unlocking
 
 import ./casting { Casting, Item, Role }
 import ./evidence { hiding_place, ordinals }
 import ./house { Figure, Room }
 import ./scene { Time, lights_on }
 import ./vocabulary {
-  Name, Preposition, Token, Verb, Word, is_landmark, lightly_punctuated, meaning, tokens_of,
-  with_tags, words_of,
+  Name, Preposition, Token, Verb, Word, adjectives, finishes_a_name, is_landmark,
+  lightly_punctuated, meaning, relations, tokens_of, with_tags, words_of,
 }
 
 pub data Deed {

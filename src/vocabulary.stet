@@ -113,6 +113,11 @@ const verbs: List<(Verb, Text)> = [
   (:unlock, "unlock unlocks unlocked open opens opened"),
 ]
 
+// Whether the word only finishes an item's name.
+pub fn finishes_a_name(word: Str) -> Bool {
+  word is "pot" | "cellar" | "dish" | "bowl" | "board" | "lump" | "ring"
+}
+
 pub fn meaning(word: Str) -> Word {
   if name_for(word) is some(name) { return :name(name) }
 
@@ -137,9 +142,7 @@ pub fn meaning(word: Str) -> Word {
     "refuses" | "refused" | "pretends" | "pretended" => :negation
     "nearly" | "hardly" | "scarcely" | "barely" | "doubt" => :negation
     "the" | "a" | "an" | "next" | "now" | "meanwhile" | "also" | "so" | "but" => :filler
-    // These only finish an item's name.
-    "pot" | "cellar" | "dish" | "bowl" | "board" | "lump" | "ring" => :filler
-    else => if word.ends_with("ly") { :filler } else { :unknown }
+    else => if finishes_a_name(word) or word.ends_with("ly") { :filler } else { :unknown }
   }
 }
 
@@ -149,9 +152,10 @@ pub data Token { text: Text, word: Word, has_article: Bool }
 pub fn Token.is_one_of(self, choices: Str) -> Bool { choices.words().has(@text) }
 
 // Prepositions that aren't read. They make what follows a landmark, and not the one who's meant.
-const relations = "about above against among amongst around behind below beneath beside besides "
-  + "between beyond but by except for like near of opposite outside past than under underneath "
-  + "unlike with without"
+pub const relations =
+  "about above against among amongst around behind below beneath beside besides "
+    + "between beyond but by except for like near of opposite outside past than under underneath "
+    + "unlike with without"
 
 pub fn Token.is_preposition(self) -> Bool { @word is :preposition(_) or @is_one_of(relations) }
 
@@ -160,7 +164,8 @@ pub fn is_landmark(tokens: [Token], at: Size) -> Bool {
   tokens[..at].last() is some(before) and before.is_preposition()
 }
 
-const adjectives = "big brass dark great harbottle heavy iron little old precious red small stolen"
+pub const adjectives =
+  "big brass dark great harbottle heavy iron little old precious red small stolen"
 
 // After "the" or "his" a verb is a noun, as in "his pocket". So is a word that would be skipped, if
 // it can't be describing one, as in "the cellar" or "her brolly".

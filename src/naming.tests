@@ -1,0 +1,44 @@
+fn names_in(list: Str) -> List<Text> { list.split('|').map(name => "{name}") }
+
+test "what's likely to be on a table can be a name, even if it shares a word" {
+  names = "candlestick|wine glass|glass|egg cup|butter knife|soup spoon|salad bowl|coffee pot"
+    + "|pepper mill|olive oil|pot plant|fruit basket|red wine|big bowl|cake stand|jelly|paper doily"
+    + "|table mat|map"
+  expect can_be_name(words_of(each(names_in(names))))
+}
+
+test "a name can't mean something already, or take a word that's needed" {
+  names = "salt|pepper pot|salt cellar|salt shaker|spoon|sugar bowl|green olive|old salt|bowl|pot"
+    + "|colonel|miss vane|hall|car key|ruby port|cabinet|he|it|lemon drop|pocket|is|to|and|the"
+    + "|flash|tea lights|spell|third|no|tin can|quietly|red|little old|inkwell|flour bin|stand"
+    + "|umbrella stand|floor|clue|lie|retell|undo|strike|fetch|cup of tea|big egg cup|"
+  expect not can_be_name(words_of(each(names_in(names))))
+}
+
+const going_source: [u8] = embed "going.stet"
+const hiding_source: [u8] = embed "hiding.stet"
+const putting_source: [u8] = embed "putting.stet"
+const speech_source: [u8] = embed "speech.stet"
+const taking_source: [u8] = embed "taking.stet"
+const timing_source: [u8] = embed "timing.stet"
+const unlocking_source: [u8] = embed "unlocking.stet"
+const vocabulary_source: [u8] = embed "vocabulary.stet"
+
+// If this fails, the reader has learned a word that naming.stet has to be told of.
+test "no word that the reader looks for can be a name" {
+  source = each(
+    going_source, hiding_source, putting_source, speech_source, taking_source, timing_source,
+    unlocking_source, vocabulary_source,
+  )
+
+  for line in source.utf8_lossy().cut_text("\ntest ").0.lines() {
+    code = line.cut_text("//").0.cut_text("panic(").0.replace(`ends_with("ly")`, "")
+    for at, piece in code.split('"').list() {
+      if at % 2 == 0 { continue }
+
+      for word in piece.words().filter(word => word.bytes.all(byte => byte.is_letter())) {
+        expect (word, can_be_name([word])) == (word, false)
+      }
+    }
+  }
+}

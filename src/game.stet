@@ -1,7 +1,7 @@
 // One dinner party. It takes the player's lines, and returns the lines to print.
-part hints, retelling
+part fetching, hints, retelling
 
-import ./casting { Casting, Item, Role, Tableware }
+import ./casting { Casting, Item, Role, Tableware, Title }
 import ./clues { Beat, Call }
 import ./dialogue
 import ./evidence
@@ -384,8 +384,11 @@ fn add_lines(edit page: Page, text: [u8]) {
   page.lines += text.utf8_lossy().lines().map(line => "{line}")
 }
 
-fn Game.obey(edit self, edit page: Page, words: [Text]) {
+fn Game.obey(edit self, edit page: Page, line: [u8]) {
+  words = vocabulary.words_of(line)
   command = vocabulary.lightly_punctuated(words)
+  if command.first() == "fetch" { return @fetch(edit page, name_to_fetch(line)) }
+
   match command.map(word => word[..]).filter(word => word is not "the" | "step" | "steps")[..] {
     ["help"] => {
       add_lines(edit page, help)
@@ -455,7 +458,7 @@ pub fn Game.respond(edit self, line: [u8]) -> Page {
 
   (count, time, aside) = (@telling.beats.size, @telling.scene.time, @set_aside.size)
   var was_interrupted = false
-  @obey(edit page, vocabulary.words_of(line)) catch halt {
+  @obey(edit page, line) catch halt {
     match halt {
       :interrupted => was_interrupted = true
       :butler(remark) => whisper(edit page, remark)

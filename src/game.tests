@@ -1002,7 +1002,7 @@ test "a question mark makes no difference to a command, or to a line with no wor
   command = each(
     "help|evidence|table|cast|lay the table|check|hint|story|back|back 2|back to step 4|go on|skip".split(
       '|'
-    ).list() + ["skip all", "strike 5", "retell 5", "quit", "hint!", "!", "..."]
+    ).list() + ["skip all", "strike 5", "retell 5", "fetch a fork", "quit", "hint!", "!", "..."]
   )
 
   var expected = nearly_done()
@@ -1326,4 +1326,48 @@ test "help explains calls where somebody lies" {
   expect game.hear("help").starts_with("{honest.hear("help")} THE LIE.")
   expect game.hear("help").contains("clue 10 is a lie") and not honest.hear("help").contains(" lie")
   expect game.respond("help").lines.all(line => line.size <= 79)
+}
+
+const no_such_thing = butler_says("I couldn't lay my hands on that. Another name, perhaps?")
+const no_room = butler_says("There's no more room on the table.")
+
+test "the butler fetches a thing with any article or none, and only once" {
+  var game = laid_table()
+  line = each("fetch egg cup", "Fetch an Egg Cup.", "  FETCH  THE  EGG\tCUP !", "fetch a egg cup")
+  expect game.hear(line) == "The butler fetches the egg cup."
+  expect game.hear("fetch the egg cup") == no_such_thing
+  expect game.hear("cast").ends_with("napkin ring - egg cup -")
+}
+
+const unusable_names =
+  "|an|the the|the a fork|silver goblet|candlesticked|big egg cup|2 forks|fork2"
+    + "|café|egg-cup|bob's mug|#0|fork, flash|fork. knife|step ladder|egg the cup|salt|the key"
+
+test "a name that won't do changes nothing, and isn't trimmed until it will" {
+  var game = nearly_done()
+  expect game.hear("fetch {each(unusable_names.split('|').list())}") == no_such_thing
+  expect game == nearly_done()
+}
+
+test "after six things there's no room, whatever the name" {
+  var game = laid_table()
+  for title in samples.full_table().fetched {
+    expect game.hear("fetch {title}") == "The butler fetches the {title}."
+  }
+
+  before = copy game
+  expect game.hear("fetch {each("fork", "", "jelly", "salt", "2 silver goblets")}") == no_room
+  expect game == before
+}
+
+test "fetching needs a line of its own" {
+  var game = nearly_done()
+  game.expect_unfollowed("The Vicar waits. Fetch the fork.", "fetch the fork")
+  game.expect_unfollowed("retell 5 fetch the fork", "fetch the fork")
+}
+
+test "help has a line for fetching" {
+  var game = laid_table()
+  lines = game.respond("help").lines
+  expect lines.count(line => line.contains("fetch")) == 1 and lines.all(line => line.size <= 79)
 }

@@ -2,6 +2,7 @@ CASTING. An item stands for one thing at a time, and can be cast again.
   the salt is the colonel            an item plays a guest, a room, the key or
                                      the jewel
   lay the table                      the butler casts whatever you haven't
+  fetch the wine glass               the butler adds your own item, up to six
 
 TELLING. Call things by either name. Join steps with 'and' or commas.
   the salt goes to the gravy boat    whoever you don't move stays put

@@ -36,8 +36,8 @@ test "the walls line up, whatever is cast and wherever it is" (
 }
 
 test "the longest label fits its room" {
-  var casting = Casting()
-  casting.cast(:usual(:bread), :thing(:jewel))
+  var casting = full_table()
+  casting.cast(each(casting.items()), each(Role.thing(:jewel), :guest(:actress)))
   now = Scene { ..opening(), jewel: :pocket(:duchess) }
   expect draw(manor(), casting, now).all(line => line.size == 79)
 }

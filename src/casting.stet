@@ -56,10 +56,24 @@ pub type Casting { roles: [Role?; 20] = [none; 20], pub readonly fetched: List<T
     }
   }
 
+  // What's yet to be fetched stands for nothing, so it arrives without a role.
+  claim @fetched.size <= max_fetched
+  claim every slot: Slot {
+    if slot >= @fetched.size { @roles[Item.fetched(slot).index()] is none }
+  }
+
 pub fn Casting.new() -> Casting { Casting {} }
 
 // Everything on the table, with what was fetched last.
 pub fn Casting.items(self) -> List<Item> {
+  claim every item: Item {
+    if item is :fetched(slot) and slot >= @fetched.size {
+      not result.has(item)
+    } else {
+      result.get(item.index()) == item
+    }
+  }
+
   Tableware.all.map(piece => Item.usual(piece))
     + List.filled_by(@fetched.size, slot => Item.fetched(slot))
 }
@@ -75,6 +89,9 @@ pub fn Casting.is_full(self) -> Bool { @fetched.size >= max_fetched }
 
 pub fn Casting.fetch(edit self, take title: Title) {
   require not @is_full()
+  claim @fetched == (old @fetched) + [title]
+  claim every item: Item { @role_of(item) == (old self).role_of(item) }
+  claim @role_of(:fetched((old @fetched).size)) is none
 
   @fetched.push(title)
 }
@@ -90,7 +107,7 @@ pub fn Casting.item_for(self, role: Role) -> Item? {
 // The item gives up the role that it had, and so does the item that had this one.
 pub fn Casting.cast(edit self, item: Item, role: Role) {
   require if item is :fetched(slot) { slot < @fetched.size }
-  claim @role_of(item) == role
+  claim @role_of(item) == role and @fetched == old @fetched
   claim every other: Item {
     if other != item {
       @role_of(other)
@@ -111,6 +128,11 @@ pub fn Casting.suggestion(self, role: Role) -> Tableware {
 
 // Gives an item to each role that has none.
 pub fn Casting.lay_table(edit self) {
+  // The butler neither gives a fetched item a role, nor takes one from it.
+  claim every slot: Slot {
+    @role_of(:fetched(slot)) == (old self).role_of(:fetched(slot))
+  }
+
   for role in all_roles() {
     if @item_for(role) is none { @cast(:usual(@suggestion(role)), role) }
   }

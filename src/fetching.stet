@@ -16,6 +16,17 @@ fn name_to_fetch(line: [u8]) -> Title? {
 }
 
 fn Game.fetch(edit self, edit page: Page, name: Title?) {
+  // Neither the story nor what any item stands for changes.
+  claim self == Game { ..old self, casting: @casting }
+  claim every item: Item { @casting.role_of(item) == (old @casting).role_of(item) }
+
+  spec had = old @casting.fetched
+  claim if had.size < 6 and name is some(title) and not had.has(title) {
+    succeeds and @casting.fetched == had + [title]
+  } else {
+    fails and self == old self
+  }
+
   if @casting.is_full() { fail Halt.butler("There's no more room on the table.") }
 
   if name is some(title) and not @casting.fetched.has(title) {

@@ -96,3 +96,17 @@ expect_text "I should go 'back to 10002'"
 expect_text "Only a guest's statement can be a lie."
 expect_text "You've said so already."
 expect_text 'It could all have happened just as you say'
+
+# Names that are far too long or aren't text, then a full table and long lines about it.
+{
+  echo "fetch $(repeat 'wine glass' 100000)"
+  echo "fetch $(repeat a 1000000 | tr -d ' ')"
+  printf 'fetch the for\377k\n'
+  printf 'fetch the %s\r\n' 'wine glass' glass 'red wine' 'butter knife' jelly 'soup spoon'
+  echo 'the wine glass is the Colonel, the jelly is the study and the soup spoon is the key'
+  echo "the $(repeat 'red wine glass' 100000) sings"
+  echo "wine glass to jelly, $(repeat 'the wine glass takes the soup spoon and drops it,' 5000)"
+} | "$PROGRAM" 7 > out
+[ "$(grep -c "I couldn't lay my hands on that" out)" = 3 ]
+expect_text "I didn't quite follow that."
+expect_text '10001. You tip the soup spoon off the wine glass.'

@@ -30,6 +30,29 @@ Four flashes of lightning divide the blackout into five spells, and in each a gu
 one door. Without `--liar`, nobody lies. `story`, `back`, `retell` and `go on` let you change your
 version, and `check` and `hint` ask the butler.
 
+## Using what's really on your table
+Say `fetch the wine glass`, on a line of its own, with "the", "a", "an" or none of them. From then
+on it's an item like the fourteen, and can end the game as THE WINE GLASS DID IT. Call it by its
+whole name: "the glass" won't do, so a port glass can have a part too. The butler fetches up to six
+things, and never chooses one for a role. Fetching isn't a step, and backing up doesn't undo it.
+
+**Which names he takes.** A name is one or two words of the letters a to z, and twelve characters at
+most, counting the space. So that everything else can still be said, he turns down
+- a name that means something already: one that he's fetched, one of the fourteen, or another way to
+  say one of those, such as "napkin", "salt cellar", "sugar bowl" or "green olive"
+- a name with a word that the game reads: a guest, a room, a thing or a hiding place, a verb, a
+  denial, a word for a time or a count, or a small word such as "to", "my" or "can". That covers
+  the words that "What you can say" gives a use, and their like, so there's no "ruby port", "lemon
+  drop", "tea lights" or "book". Nor can a name have "fetch", "retell", "strike" or "undo" in it
+- a word in -ly, other than belly, butterfly, doily, holly, jelly, lily and lolly.
+
+A name of two words may still share one with the fourteen, as "butter knife", "soup spoon" and
+"salad bowl" do. It may also begin with one of the describing words that are listed below, as in
+"red wine", or end in "stand".
+
+A fetched name always means its item, and is never skipped. With a wine glass and a glass, "the wine
+glass" is the first of them. With a glass, "the glass cabinet" names it too.
+
 ## Catching the thief in a lie
 With `--liar`, one of the thief's two statements is a lie, which means that some part of it is
 false. It looks like any other, and only shows beside what the other guests say. A number always
@@ -177,7 +200,7 @@ words. The rules are in src/fairness.stet, and call none of the judge's function
 - A deed that's read as opening the cabinet is refused for a guest who isn't there with the key,
   and one that's read as using a hiding place is refused for a guest who isn't in its room.
 
-**Retelling and casting**
+**Retelling, casting and fetching**
 - Backing up keeps just the earlier steps, and the scene as it was. The judge keeps no other record
   of a call. That "he" and "she" forget it too is only tested.
 - `back` and `go on` only move steps between the story and those set aside, in order, and lose none.
@@ -185,7 +208,12 @@ words. The rules are in src/fairness.stet, and call none of the judge's function
 - `retell` and `strike` keep the earlier steps told, keep the later ones in order, and leave set
   aside what already was. `strike` drops just the one step.
 - An item stands for at most one thing, and a thing has at most one item. Casting changes no other
-  item, apart from freeing the one that had the role.
+  item, apart from freeing the one that had the role. That goes for fetched items too.
+- Fetching leaves the story, the steps set aside, whom "he" and "she" mean and every item's role as
+  they were. Once a name has been read as one that will do, it's added exactly when it hasn't been
+  fetched before and fewer than six have. It comes last, and stands for nothing. Otherwise nothing
+  changes.
+- `lay the table` neither gives a fetched item a role nor takes one from it.
 
 ## What's checked as it runs
 - That the case can be won. Before a case is dealt, the judge has to accept a whole account of it
@@ -212,6 +240,10 @@ Tests read the printed page back with a reader of their own, and compare it with
   right and wrong pieces. Calls are tested on a list of right and wrong wordings. Correct accounts
   of many cases are told in a random mix of the sentences above, joined in every way, and have to
   win.
+- Which names the butler takes, and that a fetched item can play any part. No word that the reader
+  looks for may be a name by itself. Tables of random names have to win 20 cases, with a fetched
+  item in each role in turn, and in jumbles of words one has to draw the same reply as the napkin
+  ring.
 - Whom "he", "she" and no subject mean. Random runs of clauses, with shared verbs, objections and
   backing up, have to match a second game that's only told names.
 - That questions, denials and a late "after" or "before" aren't followed, and which clauses open the

@@ -165,54 +165,58 @@ time that's followed happens where you say it, so in "the Duchess goes to the li
 flash" she goes before it.
 
 ## What's proved
-The proofs begin once your words have been read as steps, and stop before anything is put into
-words. The rules are in src/fairness.stet, and call none of the judge's functions.
+The judge is the part of the program that allows or refuses each step of your story. It's proved
+against the rules in src/fairness.stet, which call none of its functions.
+
+**Where the proofs stop.** They don't cover reading your words, or wording the replies. So each rule
+below is about what the game took you to say, and it can mishear you, as REVIEWS.md shows. Nor do
+they cover all of the way from a clause to the judge. It's only tested that a move, a taking or a
+leaving becomes a step at all, that the step has the room or thing that you named, and that the
+butler lets it through when he should.
 
 **The judge**
-- A step is refused exactly when it's physically impossible, or makes your account disagree with one
-  of the case's clues. So any account that's possible and agrees with them all is accepted. To agree
-  with a statement that's called, it has to call it in time, and make it false.
-- An impossible step is refused for a reason that holds. A lock or a second door is only blamed when
-  nothing else is in the way.
-- An objection on the evidence cites just the clues of this case that your account disagrees with,
-  and all of them. Nothing that you could have gone on to say would have mended it.
-- The judge names a thief exactly when your account has reached the lights coming on and somebody
-  takes the jewel in it, and names a guest who does. If the clues say that the jewel is gone from
-  its cabinet, every finished account has a thief. If they include the gloves, nobody else picked
-  anything up. Only that guest is made to confess.
-- In a case with a liar, the judge names nobody until one of the case's statements has been called,
-  and then only the guest who made it. By then your account has that statement false at its flash,
-  or the lights, and every other statement true at its own.
+- It refuses a step exactly when the step is physically impossible, or makes your account disagree
+  with a clue. So it accepts any account that's possible and agrees with every clue. If you call a
+  statement a lie, agreeing with it means calling it in time, and making it false.
+- When it finds a step impossible, its reason is true. It only blames the lock, or a second door in
+  one spell, when nothing else is in the way.
+- When it objects on the evidence, it cites every clue that your account disagrees with, and no
+  other. It never objects too soon: had the step stood, no later step could have put things right.
+- It names a thief exactly when the lights have come on and somebody has taken the jewel in your
+  account. The thief is a guest who took it, and nobody else is made to confess.
+- Given the clue that the jewel is gone, every finished account has a thief. Given the clue about
+  the gloves, nobody but the thief picked anything up.
+- In a case with a liar, it names nobody until you've called a statement, and then only the guest
+  who made it. By then your account has that statement false, and every other one true.
 
-**The scene**
-- A step that's allowed moves its own guest or thing to where it says, or passes one flash, and does
-  nothing else. A call leaves the scene as it was. A refused step changes nothing.
+**What happens in the house**
+- A step that's allowed moves just its own guest or thing, to where the step says, or passes one
+  flash. A call moves nothing. A refused step leaves the story and the house as they were.
 - Nobody walks through a wall, goes through two doors without a flash between, or gets the jewel out
   of its cabinet without the key. A thing only changes place when a guest takes it from their room
   or leaves it there. The time is the number of flashes in your account.
-- A clause that's read as time passing moves no guest or thing, and if it's allowed, "flash" passes
-  one flash and "flash 3" arrives at the third. One that's read as a deed passes no time. Casting,
-  staying and unlocking leave the story alone.
-- A clause that's read as a call adds just the call of the statement with that number, or else
-  leaves the story alone. In a case without a liar, it's refused and changes nothing.
-- A deed adds no step for anyone but the guests that its subjects meant before it began. Who the
-  last man or woman was is only tested.
-- A deed that's read as opening the cabinet is refused for a guest who isn't there with the key,
-  and one that's read as using a hiding place is refused for a guest who isn't in its room.
+- Time passing moves no guest or thing. If it's allowed, "flash" passes one flash and "flash 3"
+  arrives at the third. How many pass for "after the flash" is only tested.
+- Moving, taking and leaving pass no time, and add no step for anyone but the clause's own guests.
+  Whom "he", "she" or no subject means is only tested.
+- Casting, staying and unlocking leave the story alone.
+- A call adds just the call of the statement with that number, or else leaves the story alone. In a
+  case without a liar, it's refused and changes nothing.
+- Opening the cabinet is refused for a guest who isn't there with the key. Using a hiding place is
+  refused for a guest who isn't in its room. Noticing that you said either is only tested.
 
 **Retelling, casting and fetching**
-- Backing up keeps just the earlier steps, and the scene as it was. The judge keeps no other record
-  of a call. That "he" and "she" forget it too is only tested.
+- Backing up keeps just the earlier steps, and puts the house back as it was. The judge forgets a
+  call that you back up over. That "he" and "she" forget it too is only tested.
 - `back` and `go on` only move steps between the story and those set aside, in order, and lose none.
   `skip` drops steps only from the front of those set aside. That it drops just one is only tested.
-- `retell` and `strike` keep the earlier steps told, keep the later ones in order, and leave set
-  aside what already was. `strike` drops just the one step.
+- `retell` and `strike` leave the earlier steps told. They keep the later ones in order, told or set
+  aside, and what was already set aside stays so. `strike` drops just the one step.
 - An item stands for at most one thing, and a thing has at most one item. Casting changes no other
   item, apart from freeing the one that had the role. That goes for fetched items too.
-- Fetching leaves the story, the steps set aside, whom "he" and "she" mean and every item's role as
-  they were. Once a name has been read as one that will do, it's added exactly when it hasn't been
-  fetched before and fewer than six have. It comes last, and stands for nothing. Otherwise nothing
-  changes.
+- Fetching changes neither the story, the steps set aside, whom "he" and "she" mean, nor any item's
+  role. A name that the butler can use is added exactly when it's new and he's fetched fewer than
+  six. It comes last, and stands for nothing. If he turns you down, nothing changes.
 - `lay the table` neither gives a fetched item a role nor takes one from it.
 
 ## What's checked as it runs

@@ -756,3 +756,105 @@ test "the butler never suggests a fetched item, though one can play the liar" wi
     """
   expect_game("--liar 0", speech, replies)
 }
+
+test "a deed that shares its clause with a flash, or with opening a door, is asked about"
+    with scenarios {
+  speech = """
+    lay the table
+    The Vicar goes to the gallery. The Colonel goes to the study, takes the key and at the first flash drops it.
+    The Vicar goes to the gallery. The Colonel goes to the study, takes the key and when the lightning flashes drops it.
+    The Colonel opens the door but goes back into the study.
+    The Vicar goes to the gallery. The Colonel goes to the study, takes the key and at the first flash, drops it.
+    story
+    """
+  replies = """
+    The butler finds something to stand for everything else.
+    The butler bends to your ear. "I didn't quite follow 'at the first flash drops
+    it'. You may say 'help'."
+    The butler bends to your ear. "I didn't quite follow 'when the lightning
+    flashes drops it'. You may say 'help'."
+    The butler bends to your ear. "I didn't quite follow 'the colonel opens the
+    door but goes back into the study'. You may say 'help'."
+      1. You slide the vinegar over to the cheese board. The Vicar tiptoes into the
+         gallery.
+      2. You slide the salt over to the butter dish. Colonel Blunt blunders into
+         the study.
+      3. You balance the teaspoon on the salt. Colonel Blunt takes the key.
+      4. You strike a match. Lightning! The first flash.
+      5. You tip the teaspoon off the salt. Colonel Blunt leaves the key.
+    [Step 6 comes next, in the dark before the second flash.]
+    YOUR STORY SO FAR
+      1. The Vicar tiptoes into the gallery.
+      2. Colonel Blunt blunders into the study.
+      3. Colonel Blunt takes the key.
+      4. Lightning! The first flash.
+      5. Colonel Blunt leaves the key.
+    """
+  expect_game("7", speech, replies)
+}
+
+test "the last taking of a speech is never lost" with scenarios {
+  speech = """
+    lay the table
+    The Colonel goes to the study and takes the key. The Vicar goes to the gallery. Flash.
+    The Colonel goes to the kitchen. The Vicar goes to the hall. Flash.
+    The Vicar and Miss Vane go to the study. Flash.
+    The Duchess goes to the study. Flash.
+    The Duchess goes to the kitchen, Miss Vane goes to the conservatory and the Vicar goes to the hall.
+    The Colonel goes to the library, takes the ruby, drops the key and in a flash picks it up again.
+    The Colonel goes to the library, opens the cabinet to pick up the ruby and drops the key. The lights come on.
+    The Colonel goes to the library and puts the key in his pocket but picks up the ruby. He drops the key. The lights come on.
+    The Colonel goes to the library, opens the cabinet with the key, picks up the ruby and drops the key. The lights come on.
+    """
+  replies = """
+    The butler finds something to stand for everything else.
+      1. You slide the salt over to the butter dish. Colonel Blunt blunders into
+         the study.
+      2. You balance the teaspoon on the salt. Colonel Blunt takes the key.
+      3. You slide the vinegar over to the cheese board. The Vicar tiptoes into the
+         gallery.
+      4. You strike a match. Lightning! The first flash.
+    [Step 5 comes next, in the dark before the second flash.]
+      5. You slide the salt over to the bread basket. Colonel Blunt blunders into
+         the kitchen.
+      6. You slide the vinegar over to the soup tureen. The Vicar tiptoes into the
+         hall.
+      7. You strike a match. Lightning! The second flash.
+    [Step 8 comes next, in the dark before the third flash.]
+      8. You slide the vinegar over to the butter dish. The Vicar tiptoes into the
+         study.
+      9. You slide the mustard over to the butter dish. Miss Vane slinks into the
+         study.
+     10. You strike a match. Lightning! The third flash.
+    [Step 11 comes next, in the dark before the fourth flash.]
+     11. You slide the pepper pot over to the butter dish. The Duchess glides into
+         the study.
+     12. You strike a match. Lightning! The fourth flash.
+    [Step 13 comes next, in the last spell of darkness, before the lights come on.]
+     13. You slide the pepper pot over to the bread basket. The Duchess glides into
+         the kitchen.
+     14. You slide the mustard over to the fruit bowl. Miss Vane slinks into the
+         conservatory.
+     15. You slide the vinegar over to the soup tureen. The Vicar tiptoes into the
+         hall.
+    [Step 16 comes next, in the last spell of darkness, before the lights come on.]
+    The butler bends to your ear. "I didn't quite follow 'in a flash picks it up
+    again'. You may say 'help'."
+    The butler bends to your ear. "I didn't quite follow 'opens the cabinet to pick
+    up the ruby'. You may say 'help'."
+    The butler bends to your ear. "I didn't quite follow 'puts the key in his
+    pocket but picks up the ruby'. You may say 'help'."
+     16. You slide the salt over to the gravy boat. Colonel Blunt blunders into the
+         library.
+         (The cabinet is opened by taking the jewel.)
+     17. You balance the olive on the salt. Colonel Blunt takes the jewel.
+     18. You tip the teaspoon off the salt. Colonel Blunt leaves the key.
+     19. You light the candles. The lights come on.
+    Nobody objects. One by one, the guests turn to look at the salt.
+    Colonel Blunt breaks the silence. "Dash it all, yes. It was a horse called
+    Certainty. I had the mess funds on him, and he's still running."
+    The ruby rolls across the tablecloth, and comes to rest against your plate.
+    THE SALT DID IT.
+    """
+  expect_game("7", speech, replies)
+}

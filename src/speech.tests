@@ -645,3 +645,130 @@ test "a clause with a fetched name, or with half of one, is quoted as it was sai
 
   expect quoted(clause, full_table()) == clause
 }
+
+// A guest's deeds in each of README.md's wordings, for a line in which "it" is the teaspoon.
+fn deeds_in_every_wording() -> List<Text> {
+  var all = List<Text>()
+  for thing in ["the olive", "olive", "it"] {
+    for verb in "takes|picked up|grabs|stole|gets hold of|snatches up|pocket|pockets".split('|') {
+      all.push("{verb} {thing}")
+    }
+
+    for verb in "drops|puts down|hid|stashes|left|left behind".split('|') {
+      all.push("{verb} {thing}")
+    }
+
+    all += ["picks {thing} up", "slips {thing} into his coat", "puts {thing} in his coat pocket"]
+  }
+
+  for verb in "goes|crept|head|steps|tiptoe|cross|slips".split('|') {
+    for way in "to|back into|left into|for|through|across|like a cat into".split('|') {
+      all.push("{verb} {way} the tureen")
+    }
+  }
+
+  all
+    + ["drops his olive", "enters the tureen", "wait", "stayed", "remains in the tureen"]
+    + ["unlocks the cabinet", "opened the cabinet", "open the cabinet", "opened cabinet"]
+    + ["unlocks it", "opens the door"]
+}
+
+// Whatever else a clause can tell of, which has a subject of its own.
+const whole_clauses = [
+  "the cabinet opens",
+  "the cabinet is unlocked",
+  "clue 8 is a lie",
+  "he is in the hall",
+  "pepper back to the hall",
+  "the sugar is the Vicar",
+]
+
+fn after_taking(clause: Str) -> List<Sentence>? { followed("salt takes the spoon and {clause}") }
+
+test "every deed is followed by itself, and none beside a time" {
+  time = each(
+    "at the first flash",
+    "in a flash",
+    "after the flash",
+    "when the lightning flashes",
+    "as lightning flashed",
+    "by flash 3",
+    "during the enormous flash",
+    "as the lights go out",
+    "when the lights come on",
+  )
+
+  for deed in deeds_in_every_wording() + whole_clauses.map(clause => "{clause}") {
+    expect (deed, after_taking(deed)?.size) == (deed, 2)
+    for clause in ["{time} {deed}", "{time} quietly {deed}", "{deed} {time}", "now {deed} {time}"] {
+      expect (clause, after_taking(clause)) == (clause, none)
+    }
+  }
+}
+
+test "no deed is followed beside another" {
+  first = each(
+    "goes to the gravy boat",
+    "takes the olive",
+    "drops it",
+    "puts it in his pocket",
+    "unlocks the cabinet",
+    "opens the door",
+    "waits",
+    "salt is in the gravy boat",
+  )
+
+  for joint in ["but", "but quietly", "so", "so he"] {
+    for deed in deeds_in_every_wording() {
+      clause = "{first} {joint} {deed}"
+      expect (clause, after_taking(clause)) == (clause, none)
+    }
+  }
+
+  for other in whole_clauses {
+    for clause in ["{first} but {other}", "{first} as {other}", "{other} so salt {first}"] {
+      expect (clause, after_taking(clause)) == (clause, none)
+    }
+  }
+
+  for step in [
+    "to pick up the olive",
+    "to get hold of it",
+    "to put down the olive",
+    "to head for the hall",
+    "before taking the olive",
+    "dropping it",
+    "before creeping back into the hall",
+  ] {
+    expect (first, step, after_taking("{first} {step}")) == (first, step, none)
+  }
+
+  expect after_taking("dropping it salt {first}") is none
+}
+
+test "a word that only looks like a deed doesn't stop a clause" {
+  (clause, plainly) = each(
+    ("goes left into the hall", "goes to the hall"),
+    ("goes step by step into the hall", "goes to the hall"),
+    ("goes through the half open door into the hall", "goes to the hall"),
+    ("goes through the door that opens into the hall", "goes to the hall"),
+    ("goes to the hall to wait", "goes to the hall"),
+    ("goes to the hall to take a look at it", "goes to the hall"),
+    ("goes to the hall without dropping it", "goes to the hall"),
+    ("taking care he goes to the hall", "he goes to the hall"),
+    ("takes the olive on tiptoe in the hall", "takes the olive in the hall"),
+    ("takes the olive that was left in the hall", "takes the olive in the hall"),
+    ("takes the olive which remains in the hall", "takes the olive in the hall"),
+    ("takes the olive from the now unlocked cabinet", "takes the olive"),
+    ("stays put in the hall open mouthed", "stays in the hall"),
+    ("opens the cabinet with the key", "opens the cabinet"),
+    ("go on to the third flash", "flash 3"),
+    ("lightning takes everyone unawares", "flash"),
+    ("a flash leaves everyone blinking", "flash"),
+    ("lightning opens the sky", "flash"),
+    ("lightning tears open the sky", "flash"),
+    ("the lights all stay off", "the lights go out"),
+  )
+
+  expect after_taking(clause) == heard("salt takes the spoon and {plainly}")
+}

@@ -1,8 +1,9 @@
 # Notes
 
 ## Open questions about the spec
-- Should the butler fetch a "sugar bowl" or a "green olive"? For now he doesn't, since those words
-  already mean the sugar lump and the olive, and fetching is never to change what stands for what.
+- Is "goes to the library to open the cabinet" two deeds? For now it's just the move, as is "goes to
+  the library to wait", since those only say why and neither is ever a step. "To pick up the ruby"
+  would be a step, so that isn't followed.
 
 ## Rules that must always hold
 1. Nobody interrupts me unless I've said something impossible, or something that clashes with a clue
@@ -28,6 +29,7 @@
 15. Backing up over a call leaves everything as if I'd never made it.
 16. Fetching never changes my story, or what any item stands for.
 17. An item that I've fetched can play any part, from the first step to the confession.
+18. Until the lights come on, no deed in README.md's words is passed over in silence.
 
 ## Other rules
 - Without `--liar`, nobody lies, and the thief only leaves things out. With it, one of the thief's
@@ -73,7 +75,11 @@
   to be where the guest is. Neither is checked in unlocking. A hiding place is known by the clue's
   own words for it, and one that a move only passes or ends at is skipped.
 - The cabinet's door counts as the cabinet. "The cabinet opens" is about the last guest, and "the
-  cabinet is opened by the Vicar" is about him. "Waits but opens the cabinet" is two deeds.
+  cabinet is opened by the Vicar" is about him.
+- A verb beside a time or another deed is only a deed if it has what it needs: a room, a thing or
+  "it", or for staying and opening a guest to do it. So "lightning takes us unawares" and "lightning
+  opens the sky" are flashes. A call or a casting counts as a deed there, and so does a step in
+  -ing, as in "before taking the ruby", but not after "without", "of" or "than".
 - Steps that are backed up over are set aside, ahead of any that were set aside before. Saying the
   next of them again uses it up. `go on` stops at the first that won't do, which stays set aside.
 - If the new words of a `retell` draw an objection, the story stays as it was. If a later step does,

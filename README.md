@@ -128,7 +128,10 @@ and the ruby". A time needs a clause of its own, with no guest or room in it. Cl
 order that you say them, so put "after the flash" first.
 
 **These aren't followed:**
-- Any other verb, such as "looks into", or two deeds in a clause, as in "takes the key but drops it".
+- Any other verb, such as "looks into".
+- Two deeds in a clause, as in "takes the key but drops it" or "opens the cabinet to pick up the
+  ruby", or a time and a deed, as in "in a flash picks it up". "To wait" and "to open the cabinet"
+  only say why, and aren't deeds.
 - A clause that ends in "?". A command such as `hint?` is still obeyed.
 - A denial or a supposition: no, not, none, never, can't and its like, cannot, nobody, neither, nor,
   if, unless, whether, refuses, pretends, nearly, hardly, scarcely, barely or doubt. "No doubt"

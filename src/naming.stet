@@ -6,7 +6,7 @@ part of speech
 const unlisted = "ahead and away begin close clue deep door doors doorway entrance faded fades "
   + "fail failed fast floor glance halfway her his hold keyhole lie lightning look nowhere number "
   + "possession prior quick spell spells start then there threshold through time toward towards "
-  + "while"
+  + "which while"
 
 // A sentence that began with one of these could be taken for a command.
 const commands = "back fetch retell strike undo"
@@ -19,12 +19,15 @@ const word_lists: List<Text> = [
   casting_phrases,
   casting_words,
   commands,
+  dating,
   doubts,
   flashing,
+  joints,
   kinds_of_flash,
   leading_to_a_flash,
   lights_coming_on,
   not_one_flash,
+  phrase_openers,
   relations,
   unlisted,
   ways_to_take,

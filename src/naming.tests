@@ -15,6 +15,7 @@ test "a name can't mean something already, or take a word that's needed" {
   expect not can_be_name(words_of(each(names_in(names))))
 }
 
+const crowding_source: [u8] = embed "crowding.stet"
 const going_source: [u8] = embed "going.stet"
 const hiding_source: [u8] = embed "hiding.stet"
 const putting_source: [u8] = embed "putting.stet"
@@ -27,12 +28,16 @@ const vocabulary_source: [u8] = embed "vocabulary.stet"
 // If this fails, the reader has learned a word that naming.stet has to be told of.
 test "no word that the reader looks for can be a name" {
   source = each(
-    going_source, hiding_source, putting_source, speech_source, taking_source, timing_source,
-    unlocking_source, vocabulary_source,
+    crowding_source, going_source, hiding_source, putting_source, speech_source, taking_source,
+    timing_source, unlocking_source, vocabulary_source,
   )
 
   for line in source.utf8_lossy().cut_text("\ntest ").0.lines() {
-    code = line.cut_text("//").0.cut_text("panic(").0.replace(`ends_with("ly")`, "")
+    code = line
+      .cut_text("//").0
+      .cut_text("panic(").0
+      .replace(`ends_with("ly")`, "")
+      .replace(`strip_suffix("ing")`, "")
     for at, piece in code.split('"').list() {
       if at % 2 == 0 { continue }
 

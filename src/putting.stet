@@ -6,8 +6,8 @@ part of speech
 // stands for a room, so it may still have to quote the clause.
 pub data Pocket { owner: Figure, items: List<Item>, clause: Text }
 
-// Finds the verb's own object, as in "puts down the key", and returns it with what follows it.
-fn object_of(verb: Token, rest: [Token], it_means: Name?) -> (Name, [Token])? {
+// Finds the verb's own object, as in "puts down the key".
+fn find_object(verb: Token, rest: [Token]) -> Size? {
   at = try rest.find_where(token => token.word is :name(_) | :it)
   particles = if verb.is_one_of("leave leaves left") { "down behind" } else { "down" }
 
@@ -17,6 +17,12 @@ fn object_of(verb: Token, rest: [Token], it_means: Name?) -> (Name, [Token])? {
     return none
   }
 
+  at
+}
+
+// The verb's own object, and what follows it.
+fn object_of(verb: Token, rest: [Token], it_means: Name?) -> (Name, [Token])? {
+  at = try find_object(verb, rest)
   object = if rest[at].word is :name(name) { name } else { try it_means }
   (object, rest[at + 1..])
 }

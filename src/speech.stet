@@ -1,13 +1,14 @@
 // Reads a line of narration, such as "The salt creeps into the gravy boat and takes the olive."
-part going, hiding, naming, putting, taking, timing, unlocking
+part crowding, going, hiding, naming, putting, taking, timing, unlocking
 
 import ./casting { Casting, Item, Role }
 import ./evidence { hiding_place, ordinals }
 import ./house { Figure, Room }
 import ./scene { Time, lights_on }
 import ./vocabulary {
-  Name, Preposition, Token, Verb, Word, adjectives, finishes_a_name, is_landmark,
-  lightly_punctuated, meaning, relations, tokens_of, with_tags, words_of,
+  Name, Preposition, Token, Verb, Word, adjectives, finishes_a_name, is_landmark, joints,
+  lightly_punctuated, meaning, phrase_openers, relations, tokens_of, verb_in_ing, with_tags,
+  words_of,
 }
 
 pub data Deed {
@@ -179,20 +180,6 @@ fn is_actor(subject: [Token], handled: Name?) -> Bool {
   handled is none or is_landmark(subject, at)
 }
 
-// Whether the words after a verb hold another deed. The "step" of "goes step by step into" isn't
-// one.
-fn has_second_deed(verb: Verb, rest: [Token]) -> Bool {
-  for at in 1..rest.size {
-    match (rest[at - 1].word, rest[at].word) {
-      (:verb(_), :name(_) | :it) => return true
-      (:verb(:go), :preposition(:to | :into)) if verb != :go => return true
-      else => {}
-    }
-  }
-
-  also_opens_cabinet(rest)
-}
-
 // A deed with no subject has the implied one. "It" is the thing last handled.
 fn read_sentence(words: [Token], implied: Name?, handled: Name?, clause: Str) -> Sentence? {
   at = words.find_where(token => token.word is :verb(_)) else return read_verbless(words)
@@ -206,7 +193,7 @@ fn read_sentence(words: [Token], implied: Name?, handled: Name?, clause: Str) ->
   }
 
   if verb != :unlock and not is_actor(subject, handled) { return none }
-  if not really_does(subject, verb) or has_second_deed(verb, rest) { return none }
+  if not really_does(subject, verb) { return none }
   if verb == :unlock { return :deed(read_unlocking(subject, rest, who)) }
 
   is_putting = verb == :leave or slips_something(words[at], rest, handled)
@@ -295,6 +282,7 @@ fn Reading.add_clause(edit self, clause: Clause) {
 
   tokens = tokens_of(clause.words)
   if has(tokens, :negation) or has_any(clause.words, "spell spells") { fail clause.unclear() }
+  if is_crowded(clause.words, tokens) { fail clause.unclear() }
 
   var found: Sentence? = none
   if is_about_time(clause.words) {

@@ -22,12 +22,3 @@ fn read_unlocking(subject: [Token], rest: [Token], who: Name?) -> Deed {
   opener = if rest.get(by)?.word is some(:name(name)) { some(name) } else { who }
   Deed { who: opener, verb: :unlock, opens_cabinet: true }
 }
-
-// Whether the words after another verb go on as in "but opens the cabinet". Neither "to open the
-// cabinet" nor "from the newly opened cabinet" does.
-fn also_opens_cabinet(rest: [Token]) -> Bool {
-  at = rest.find_last_where(token => token.word == :verb(:unlock)) else return false
-  is_deed = rest[at].is_one_of("opens unlocks")
-    or (rest[..at].last() is some(before) and (before.word is :name(_) or before.text == "but"))
-  is_deed and is_cabinet(rest[at + 1..])
-}

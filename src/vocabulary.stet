@@ -146,8 +146,19 @@ pub fn meaning(word: Str) -> Word {
   }
 }
 
+// The verb that a word such as "taking" or "dropping" is made from.
+pub fn verb_in_ing(word: Str) -> Verb? {
+  stem = try word.strip_suffix("ing")
+  is_doubled = stem.bytes.last_items(2) is [one, other] and one == other
+  for form in ["{stem}", "{stem}e", if is_doubled { "{stem[..stem.size - 1]}" } else { "" }] {
+    if meaning(form) is :verb(verb) { return verb }
+  }
+
+  none
+}
+
 // A word of a clause, with what it means there.
-pub data Token { text: Text, word: Word, has_article: Bool }
+pub data Token { text: Text, word: Word, has_article: Bool, may_be_noun: Bool }
 
 pub fn Token.is_one_of(self, choices: Str) -> Bool { choices.words().has(@text) }
 
@@ -175,6 +186,32 @@ fn meaning_after_determiner(text: Str, is_last: Bool) -> Word {
     :filler if is_last or not text.ends_with("ly") => :unknown
     word => word
   }
+}
+
+// Verbs that are often nouns, or describe one.
+const doubtful_verbs =
+  "cross dash head hurry open opened pocket pockets run rush step tiptoe unlocked wait walk"
+
+pub const phrase_openers = "a an from her his its of on that the this with"
+
+// Words that can begin another part of a clause.
+pub const joints = "after as before but since so until when"
+
+const longest_phrase = 6  // In words, ahead of its noun.
+
+// Whether the verb at `at` may only be part of a phrase, as in "on tiptoe", "his coat pocket", "a
+// creeping dread" or "the newly opened cabinet".
+fn may_be_noun(words: [Text], at: Size) -> Bool {
+  if not doubtful_verbs.words().has(words[at]) and verb_in_ing(words[at]) is none { return false }
+  if words.get(at + 1) is some(next) and next[..] is "the" | "it" | "his" | "her" { return false }
+
+  for word in reverse words[..at].last_items(longest_phrase) {
+    if phrase_openers.words().has(word) { return true }
+    if joints.words().has(word) or word[..] is "flash" | "lightning" { return false }
+    if meaning(word) is not :unknown | :filler { return false }
+  }
+
+  false
 }
 
 // Whether a word that's mostly skipped matters here, as in "all but the Duchess" or "next to".
@@ -221,13 +258,16 @@ pub fn tokens_of(words: [Text]) -> List<Token> {
       meaning(text)
     }
 
-    has_article = word is :name(_) and article is not none
+    var has_article = false
     if word is :name(_) {
-      drop_description(edit tokens, article.take())
+      drop_description(edit tokens, article)
+      has_article = article.take() == tokens.size  // Otherwise it was an earlier word's.
       if tokens.last()?.word == word { continue }
     }
 
-    if word != :filler { tokens.push(Token { text, word, has_article }) }
+    if word != :filler {
+      tokens.push(Token { text, word, has_article, may_be_noun: may_be_noun(words, at) })
+    }
   }
 
   tokens

@@ -1,0 +1,104 @@
+// Finds the deeds that share a clause with a time or with another deed. Each reader skips words
+// that it has no use for, so such a deed would be lost without a word.
+part of speech
+
+// Prepositions that can make a time of what follows, as in "during the flash".
+const dating = "after at before by during following in on since till until upon with"
+
+// Whether a verb that needs no object tells of a guest, going by the words before it. It doesn't in
+// "the lights stay off" or "the door that opens".
+fn is_guests_verb(before: [Token]) -> Bool {
+  subject = before.last_where(token => not token.is_one_of("all had has have is still was will"))
+    else return true
+  not subject.is_one_of("flash lightning lights that which")
+    or before.any(token => token.is_one_of(dating))
+}
+
+// Whether a verb of unlocking is a deed, unlike the "open" of "lightning tears open the sky".
+fn opens_something(before: [Token], verb: Token, after: [Token]) -> Bool {
+  is_cabinet(after)
+    or after.first()?.word == :it
+    or (is_guests_verb(before) and (verb.text != "open" or before.last()?.text == "but"))
+}
+
+// Where the verbs are. One in -ing only counts if it would be a step, as in "before taking it".
+fn verbs_in(tokens: [Token]) -> List<(Size, Verb)> {
+  var found = List<(Size, Verb)>()
+  for at, token in tokens {
+    if token.may_be_noun { continue }
+
+    if token.word is :verb(verb) {
+      found.push((at, verb))
+    } else if verb_in_ing(token.text) is some(verb) and verb is :go | :pick_up | :leave {
+      is_undone = tokens[..at].last() is some(before) and before.is_one_of("of than without")
+      if not is_undone { found.push((at, verb)) }
+    }
+  }
+
+  found
+}
+
+// The verbs that have all that a deed needs, unlike that of "lightning takes us unawares".
+fn deeds_in(tokens: [Token]) -> List<Verb> {
+  verbs = verbs_in(tokens)
+  last_name = tokens.find_last_where(token => token.word is :name(_)) else 0
+  var deeds = List<Verb>(), start: Size = 0
+  for index, (at, verb) in verbs {
+    end = verbs.get(index + 1).map(((next, _)) => next) else tokens.size
+    (before, after) = (tokens[start..at], tokens[at + 1..end])
+    start = at + 1
+
+    // "To wait" and "to open the cabinet" only say what a guest has in mind, and are never steps.
+    is_purpose = before.last()?.word == :preposition(:to)
+    is_deed = match verb {
+      :go => at < last_name or after.first()?.word == :it
+      :pick_up => has_object(after)
+      :leave => find_object(tokens[at], after) is not none
+      :stay => not is_purpose and is_guests_verb(before)
+      :unlock => not is_purpose and opens_something(before, tokens[at], after)
+    }
+
+    if is_deed { deeds.push(verb) }
+  }
+
+  deeds
+}
+
+// Whether the words after a verb hold another deed. The "step" of "goes step by step into" isn't
+// one.
+fn has_second_deed(verb: Verb, rest: [Token]) -> Bool {
+  for at in 1..rest.size {
+    match (rest[at - 1].word, rest[at].word) {
+      (:verb(_), :name(_) | :it) => return true
+      (:verb(:go), :preposition(:to | :into)) if verb != :go => return true
+      else => {}
+    }
+  }
+
+  deeds_in(rest).any(other => other != :go or verb != :go)
+}
+
+// Whether a part of the clause could stand alone with no verb, as in "but he is in the hall".
+fn has_verbless_part(words: [Text]) -> Bool {
+  joints.words().any(joint => {
+    words.has(joint) and words.split_where(word => word == joint).any(part => {
+      tokens = tokens_of(part)
+      not tokens.any(token => token.word is :verb(_)) and read_verbless(tokens) is not none
+    })
+  })
+}
+
+// Whether the clause has a time and a deed, or two deeds. A call or a casting counts as one.
+fn is_crowded(words: [Text], tokens: [Token]) -> Bool {
+  if has_any(words, "clue") and has_any(words, "lie") { return read_call(tokens) is none }
+  if is_about_time(words) { return not deeds_in(tokens).is_empty() }
+
+  // Names ahead of the verb are nobody's object, as in "taking care the Colonel goes".
+  at = tokens.find_where(token => token.word is :verb(_)) else tokens.size
+  if not deeds_in(tokens[..at].filter(token => token.word is not :name(_))).is_empty() {
+    return true
+  }
+
+  tokens.get(at)?.word is some(:verb(verb))
+    and (has_second_deed(verb, tokens[at + 1..]) or has_verbless_part(words))
+}

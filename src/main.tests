@@ -858,3 +858,88 @@ test "the last taking of a speech is never lost" with scenarios {
     """
   expect_game("7", speech, replies)
 }
+
+test "'move' moves nobody in place of a name that isn't known, and knows 'him' and 'her'"
+    with scenarios {
+  speech = """
+    lay the table
+    fetch the wine glass
+    The wine glass is the Duchess.
+    The Colonel stays.
+    Move the glass to the study.
+    Move the Duches to the study.
+    Slide the candlestick over to the gravy boat.
+    Move her to the study.
+    Slide him over to the gravy boat.
+    The Vicar waits, then creeps like a cat into the gallery.
+    story
+    """
+  replies = """
+    The butler finds something to stand for everything else.
+    The butler fetches the wine glass.
+    The wine glass is the Duchess. The pepper pot goes back to being itself.
+         Colonel Blunt stays put.
+    The butler bends to your ear. "I didn't quite follow 'move the glass to the
+    study'. You may say 'help'."
+    The butler bends to your ear. "I didn't quite follow 'move the duches to the
+    study'. You may say 'help'."
+    The butler bends to your ear. "I didn't quite follow 'slide the candlestick
+    over to the gravy boat'. You may say 'help'."
+      1. You slide the wine glass over to the butter dish. The Duchess glides into
+         the study.
+    [Step 2 comes next, in the dark before the first flash.]
+      2. You slide the salt over to the gravy boat. Colonel Blunt blunders into the
+         library.
+    [Step 3 comes next, in the dark before the first flash.]
+         The Vicar stays put.
+      3. You slide the vinegar over to the cheese board. The Vicar tiptoes into the
+         gallery.
+    [Step 4 comes next, in the dark before the first flash.]
+    YOUR STORY SO FAR
+      1. The Duchess glides into the study.
+      2. Colonel Blunt blunders into the library.
+      3. The Vicar tiptoes into the gallery.
+    """
+  expect_game("7", speech, replies)
+}
+
+test "a pot or a bowl by itself is nobody" with scenarios {
+  speech = """
+    lay the table
+    The Colonel goes to the study.
+    Pot takes the key.
+    Bowl takes the key.
+    The pot then goes to the kitchen.
+    The pot and the vinegar go to the study.
+    The mustard pot goes to the library.
+    The sugar bowl is the Vicar.
+    The sugar bowl goes to the gallery.
+    story
+    """
+  replies = """
+    The butler finds something to stand for everything else.
+      1. You slide the salt over to the butter dish. Colonel Blunt blunders into
+         the study.
+    [Step 2 comes next, in the dark before the first flash.]
+    The butler bends to your ear. "I didn't quite follow 'pot takes the key'. You
+    may say 'help'."
+    The butler bends to your ear. "I didn't quite follow 'bowl takes the key'. You
+    may say 'help'."
+    The butler bends to your ear. "I didn't quite follow 'the pot'. You may say
+    'help'."
+    The butler bends to your ear. "I didn't quite follow 'the pot'. You may say
+    'help'."
+      2. You slide the mustard over to the gravy boat. Miss Vane slinks into the
+         library.
+    [Step 3 comes next, in the dark before the first flash.]
+    The sugar lump is the Vicar. The vinegar goes back to being itself.
+      3. You slide the sugar lump over to the cheese board. The Vicar tiptoes into
+         the gallery.
+    [Step 4 comes next, in the dark before the first flash.]
+    YOUR STORY SO FAR
+      1. Colonel Blunt blunders into the study.
+      2. Miss Vane slinks into the library.
+      3. The Vicar tiptoes into the gallery.
+    """
+  expect_game("7", speech, replies)
+}

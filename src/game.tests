@@ -1455,3 +1455,65 @@ test "fetching in the middle of a speech changes no reply, and backing up doesn'
 
   expect game.casting.fetched == samples.full_table().fetched
 }
+
+// None of these is anybody's name, though some are half of one.
+const strangers = "glass duches candlestick pot bowl dish board lump ring cellar jelly doily"
+
+test "whatever is put for a guest's name, nobody else acts in its place" {
+  word = each(strangers.words().list())
+  var start = key_in_hand()
+  _ = start.respond("Flash. The Colonel stays.")
+  for name in ["{word}", "the {word}", "the old {word}", "her {word}"] {
+    for sentence in [
+      "NAME goes to the kitchen",
+      "NAME then goes to the kitchen",
+      "NAME, quietly, drops the key",
+      "NAME takes the key",
+      "NAME waits",
+      "NAME and the vinegar go to the hall",
+      "the vinegar and NAME go to the hall",
+      "move NAME to the kitchen",
+      "now slide NAME back over to the bread basket",
+      "move NAME from the study into the kitchen",
+      "the Vicar waits, then move NAME to the hall",
+    ] {
+      var game = copy start
+      line = sentence.replace("NAME", name)
+      expect (line, game.hear(line).contains("quite follow"), game == start) == (line, true, true)
+    }
+  }
+}
+
+test "after 'move' or 'slide', 'him' is 'he', 'her' is 'she' and nobody is the last guest" {
+  var start = case_seven()
+  _ = start.respond(
+    each("", "The Colonel stays. The Duchess stays.", "Miss Vane and the Vicar wait")
+  )
+  for verb in ["move", "slide", "now quietly move"] {
+    for (object, subject) in [("him", "he"), ("her", "she"), ("", "")] {
+      for way in [
+        "to the study",
+        "now to the study",
+        "back over to the wretched butter dish",
+        "at once into her study",
+        "through the door to the study",
+        "out of the kitchen into the study",
+        "from the flour bin to the study",
+      ] {
+        var game = copy start, expected = copy start
+        line = "{verb} {object} {way} and waits"
+        expect (line, game.hear(line)) == (line, expected.hear("{subject} goes {way} and waits"))
+        expect game == expected
+      }
+    }
+  }
+}
+
+test "unknown words may still be on the way of a guest who's named, or who 'slides'" {
+  var game = case_seven()
+  _ = game.respond(
+    each("Slide the salt like a cat to the study", "The salt waits, slides like a cat to the study")
+  )
+
+  expect game.telling.steps() == [:go(:colonel, :study)]
+}

@@ -122,7 +122,8 @@ to hide a thing in the flour bin, or to take one from it. The floor is in every 
 Guests can share a verb, if "and" comes before the last of them, as in "the Vicar and Miss Vane go
 to the study". A clause with no subject is about the line's previous guest. "He" and "she" are the
 last man and woman that a clause was about, even one that drew an objection. Among guests who share
-a verb, they mean whom they meant before the first was named. "It" is the thing last handled in that
+a verb, they mean whom they meant before the first was named. Straight after an opening "move" or
+"slide", "him" and "her" mean what "he" and "she" would. "It" is the thing last handled in that
 line. Straight after taking or leaving, "and" with just a thing's name adds it, as in "takes the key
 and the ruby". A time needs a clause of its own, with no guest or room in it. Clauses happen in the
 order that you say them, so put "after the flash" first.
@@ -137,6 +138,9 @@ order that you say them, so put "after the flash" first.
   if, unless, whether, refuses, pretends, nearly, hardly, scarcely, barely or doubt. "No doubt"
   isn't one.
 - A guest who's only a landmark, as in "all but the Duchess" or "the man behind the Duchess".
+- Half of a name, such as "pot" or "bowl" by itself.
+- A clause that begins with "move" or "slide" and names no guest, if it has an unknown word before
+  its room, as in "move the Duches to the study".
 - An item and a role that aren't said to be the same, as in "the salt is entering the library".
 - Going past or near a room, or to its door.
 - A taking that may not come off, as in "tries to take" or "might take", or that isn't of the thing,
@@ -150,7 +154,7 @@ order that you say them, so put "after the flash" first.
 
 **These words are skipped:**
 - Anywhere: the, a, an, next, now, meanwhile, also, so, but, and words that end in -ly. The
-  exceptions are the denials, "next to", and a "but" such as that of "anywhere but".
+  exceptions are the denials, nouns that can be fetched such as "jelly", "next to", and a "but" such as that of "anywhere but".
 - Between "the" and a name: one describing word, as in "the wretched salt", and any of big, brass,
   dark, great, Harbottle, heavy, iron, little, old, precious, red, small and stolen.
 - In a move with no verb, or between a guest and a verb of going, keeping or leaving: across, again,

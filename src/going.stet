@@ -52,3 +52,47 @@ fn read_moving(rest: [Token]) -> Deed? {
 
   Deed { ..try read_going(rest[1..]), who }
 }
+
+// These begin an order from the player, who may be thinking of the table and not of the last guest.
+const ordering = "move slide"
+
+// Makes "move him" into "move he", and "move her" into "move she".
+fn with_pronoun(take words: List<Text>) -> List<Text> {
+  verb = words.find_where(word => meaning(word) != :filler) else return words
+  at = words[verb + 1..].find_where(word => meaning(word) != :filler) else return words
+  if ordering.words().has(words[verb]) {
+    edit object = words[verb + 1 + at]
+    if object == "him" { object = "he" } else if object == "her" { object = "she" }
+  }
+
+  words
+}
+
+// Whether a word ahead of the room could be meant for a guest, as in "move the Duches to".
+fn has_stranger(rest: [Token], room: Name) -> Bool {
+  at = rest.find_where(token => token.word == :name(room)) else panic("the room is named there")
+  way = if at > 0 and rest[at - 1].is_one_of("his her") { rest[..at - 1] } else { rest[..at] }
+  may_be_hidden = has(way, :preposition(:from))
+  not way.all(token => {
+    token.word is :name(_) | :verb(_)
+      or token.is_preposition()
+      or is_aside(token)
+      or token.is_one_of(before_a_verb)
+      or token.is_one_of("door doors doorway next through toward towards")
+      or (may_be_hidden and hiding_words.any(place => place.has(token.text)))
+  })
+}
+
+// Reads what follows "move" or "slide".
+fn read_order(rest: [Token], implied: Name?) -> Deed? {
+  (who, way): (Name?, [Token]) = if rest.first()?.word is some(:name(:pronoun(figure))) {
+    (:pronoun(figure), rest[1..])
+  } else if read_moving(rest) is some(deed) {
+    return deed
+  } else {
+    (implied, rest)
+  }
+
+  deed = try read_going(way)
+  if has_stranger(way, try deed.object) { none } else { Deed { ..deed, who } }
+}

@@ -4,7 +4,7 @@ part of speech
 
 // Words that the reader looks for, though they're in none of its named lists.
 const unlisted = "ahead and away begin close clue deep door doors doorway entrance faded fades "
-  + "fail failed fast floor glance halfway her his hold keyhole lie lightning look nowhere number "
+  + "fail failed fast floor glance halfway her him his hold keyhole lie lightning look nowhere number "
   + "possession prior quick spell spells start then there threshold through time toward towards "
   + "which while"
 
@@ -34,12 +34,10 @@ const word_lists: List<Text> = [
   which_flash,
 ]
 
-// Any other word in -ly may be wanted as an adverb.
-const nouns_in_ly = "belly butterfly doily holly jelly lily lolly"
-
 // Whether the game has no use for the word.
 fn is_spare(word: Str) -> Bool {
-  (meaning(word) == :unknown or nouns_in_ly.words().has(word))
+  meaning(word) == :unknown
+    and not finishes_a_name(word)
     and not word_lists.any(list => list.words().has(word))
     and not hiding_words.any(place => place.has(word))
 }

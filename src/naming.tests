@@ -33,6 +33,8 @@ test "no word that the reader looks for can be a name" {
   )
 
   for line in source.utf8_lossy().cut_text("\ntest ").0.lines() {
+    if line.starts_with("const nouns_in_ly") { continue }  // These are listed so as to be names.
+
     code = line
       .cut_text("//").0
       .cut_text("panic(").0

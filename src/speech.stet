@@ -38,7 +38,7 @@ pub data Unclear { clause: Text }
 
 data Clause {
   said: List<Text> = [],
-  words: List<Text> = [],  // The same, with a tag for each fetched item's name.
+  words: List<Text> = [],  // The same as they're read, with a tag for each fetched item's name.
   follows_and: Bool = false,
   ends_sentence: Bool = false,
   is_question: Bool = false,
@@ -60,7 +60,7 @@ fn clauses_of(words: [Text], casting: Casting) -> List<Clause> {
       continue
     }
 
-    clause.words = with_tags(clause.said, casting)
+    clause.words = with_pronoun(with_tags(clause.said, casting))
     is_empty = clause.is_empty()
     follows_and = word == "and" or (clause.follows_and and is_empty)
     if not is_empty or (word == "?" and not clause.words.is_empty()) { clauses.push(clause) }
@@ -201,6 +201,7 @@ fn read_sentence(words: [Token], implied: Name?, handled: Name?, clause: Str) ->
     return :deed(Deed { ..deed, who })
   }
 
+  if at == 0 and words[0].is_one_of(ordering) { return :deed(try read_order(rest, implied)) }
   if verb == :go and at == 0 and read_moving(rest) is some(deed) { return :deed(deed) }
   if is_putting { return none }
 

@@ -118,6 +118,12 @@ pub fn finishes_a_name(word: Str) -> Bool {
   word is "pot" | "cellar" | "dish" | "bowl" | "board" | "lump" | "ring"
 }
 
+// Any other word in -ly is taken for an adverb.
+const nouns_in_ly = "belly butterfly doily holly jelly lily lolly"
+
+// Whether the word is skipped after a name, though by itself it may be meant for one.
+fn trails_a_name(word: Str) -> Bool { finishes_a_name(word) or nouns_in_ly.words().has(word) }
+
 pub fn meaning(word: Str) -> Word {
   if name_for(word) is some(name) { return :name(name) }
 
@@ -142,7 +148,7 @@ pub fn meaning(word: Str) -> Word {
     "refuses" | "refused" | "pretends" | "pretended" => :negation
     "nearly" | "hardly" | "scarcely" | "barely" | "doubt" => :negation
     "the" | "a" | "an" | "next" | "now" | "meanwhile" | "also" | "so" | "but" => :filler
-    else => if finishes_a_name(word) or word.ends_with("ly") { :filler } else { :unknown }
+    else => if word.ends_with("ly") and not trails_a_name(word) { :filler } else { :unknown }
   }
 }
 
@@ -179,7 +185,7 @@ pub const adjectives =
   "big brass dark great harbottle heavy iron little old precious red small stolen"
 
 // After "the" or "his" a verb is a noun, as in "his pocket". So is a word that would be skipped, if
-// it can't be describing one, as in "the cellar" or "her brolly".
+// it can't be describing one, as in "her brolly".
 fn meaning_after_determiner(text: Str, is_last: Bool) -> Word {
   match meaning(text) {
     :verb(_) => :unknown
@@ -248,6 +254,10 @@ pub fn tokens_of(words: [Text]) -> List<Token> {
 
     word = if at > 0 and words[at - 1][..] is "the" | "a" | "an" | "his" | "her" {
       meaning_after_determiner(text, is_last: at + 1 == words.size)
+    } else if at > 0
+        and trails_a_name(text)
+        and meaning(words[at - 1]) is :name(:item(_) | :role(_)) {
+      Word.filler
     } else if text == "no" and words.get(at + 1) == "doubt" {
       Word.filler
     } else if text == "doubt" and at > 0 and words[at - 1] == "no" {

@@ -1517,3 +1517,52 @@ test "unknown words may still be on the way of a guest who's named, or who 'slid
 
   expect game.telling.steps() == [:go(:colonel, :study)]
 }
+
+// Each is marked with whether it stays inside a room that the guest is in.
+const ways_about_a_room = [
+  ("crosses", true),
+  ("crossed back over", true),
+  ("wanders", true),
+  ("walked all over", true),
+  ("tiptoes across", true),
+  ("goes straight along", true),
+  ("creeps quietly down", true),
+  ("runs back up", true),
+  ("slips through", true),
+  ("goes in", true),
+  ("wanders about in", true),
+  ("strolls around inside", true),
+  ("enters", false),
+  ("entered through", false),
+  ("goes to", false),
+  ("crosses to", false),
+  ("goes across to", false),
+  ("creeps down into", false),
+  ("goes in to", false),
+  ("goes through to", false),
+  ("heads for", false),
+  ("heads up toward", false),
+]
+
+test "walking about a guest's own room is staying, and about any other is going there" {
+  (here, room) = (each(Room.all), each(Room.all))
+  start = colonel_in(here)
+  for (way, is_inside) in ways_about_a_room {
+    plainly = if is_inside and room == here { "stays" } else { "goes to the {room.title}" }
+    for subject in ["the Vicar waits, the Colonel", "he", ""] {
+      var game = copy start, expected = copy start
+      line = "{subject} {way} the {room.title} and takes the ruby"
+      expect (line, game.hear(line))
+        == (line, expected.hear("{subject} {plainly} and takes the ruby"))
+      expect game == expected
+    }
+  }
+}
+
+test "of guests who cross a room together, only those who are elsewhere go in" {
+  var game = case_seven()
+  _ = game.respond("The Colonel goes to the study.")
+  expect game.hear("The Vicar and the Colonel cross the study. Move him down the butter dish.")
+    .contains("tiptoes into the study. Colonel Blunt stays put. Colonel Blunt stays put.")
+  expect game.hear("He goes through the study's door.").contains("I'm in it already")
+}

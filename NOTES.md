@@ -30,6 +30,7 @@
 16. Fetching never changes my story, or what any item stands for.
 17. An item that I've fetched can play any part, from the first step to the confession.
 18. Until the lights come on, no deed in README.md's words is passed over in silence.
+19. Nobody calls it impossible to walk about the room they're in.
 
 ## Other rules
 - Without `--liar`, nobody lies, and the thief only leaves things out. With it, one of the thief's
@@ -78,6 +79,8 @@
 - A room or a hiding place that's named in leaving, taking or staying, or that a move is "from", has
   to be where the guest is. Neither is checked in unlocking. A hiding place is known by the clue's
   own words for it, and one that a move only passes or ends at is skipped.
+- Going "inside" a guest's own room is staying, like going "in" it. So is to walk, wander or stroll
+  it with no preposition, like crossing it. Going through its door is entering it.
 - The cabinet's door counts as the cabinet. "The cabinet opens" is about the last guest, and "the
   cabinet is opened by the Vicar" is about him.
 - A verb beside a time or another deed is only a deed if it has what it needs: a room, a thing or

@@ -127,7 +127,10 @@ fn Game.step_for(self, guest: Guest, deed: Deed) -> Step? {
 
   object = try deed.object
   match deed.verb {
-    :go => :go(guest, @room_named(object))
+    :go => {
+      room = @room_named(object)
+      if deed.may_stay and room == @telling.scene.room_of(guest) { none } else { :go(guest, room) }
+    }
     :pick_up => :pick_up(guest, @thing_named(object))
     :leave => :leave(guest, @thing_named(object))
     :stay | :unlock => none

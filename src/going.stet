@@ -7,6 +7,11 @@ fn names_a_door(after_room: [Token]) -> Bool {
     and next.is_one_of("door doors doorway entrance keyhole threshold")
 }
 
+// Where the word is that leads to a room, such as the "into" of "into his study", if there's one.
+fn find_lead(way: [Token]) -> Size? {
+  way.find_last_where(token => not is_aside(token) and not token.is_one_of("his her"))
+}
+
 // Whether the words after a verb of going lead into the room at `at`, and not past it, near it or
 // to its door.
 fn leads_into(rest: [Token], at: Size) -> Bool {
@@ -17,8 +22,7 @@ fn leads_into(rest: [Token], at: Size) -> Bool {
 
   if names_a_door(rest[at + 1..]) and way.last()?.text != "through" { return false }
 
-  last = way.find_last_where(token => not is_aside(token) and not token.is_one_of("his her"))
-    else return true
+  last = find_lead(way) else return true
 
   // An earlier "to" gives a purpose, as in "goes to listen at the library".
   if has(way[..last], :preposition(:to)) { return false }
@@ -32,7 +36,21 @@ fn leads_into(rest: [Token], at: Size) -> Bool {
   }
 }
 
-fn read_going(rest: [Token]) -> Deed? {
+// These can take a guest about a room with no preposition, as in "crosses the hall".
+const roaming =
+  "cross crosses crossed stroll strolls strolled walk walks walked wander wanders " + "wandered"
+
+// Whether a guest who's already in the room at `at` could do this without leaving it.
+fn stays_inside(verb: Token, rest: [Token], at: Size) -> Bool {
+  if verb.is_one_of("enter enters entered") or names_a_door(rest[at + 1..]) { return false }
+
+  way = rest[..at]
+  if find_lead(way) is some(lead) { return way[lead].is_one_of("in inside through") }
+
+  verb.is_one_of(roaming) or way.any(token => token.is_one_of("across along down up"))
+}
+
+fn read_going(verb: Token, rest: [Token]) -> Deed? {
   first = try rest.find_where(token => token.word is :name(_))
   last = try rest.find_last_where(token => token.word is :name(_))
   (at, object, place): (Size, Name, Name?) = match mentions(rest)[..] {
@@ -42,15 +60,17 @@ fn read_going(rest: [Token]) -> Deed? {
     else => return none
   }
 
-  if leads_into(rest, at) { Deed { verb: :go, object, place } } else { none }
+  if not leads_into(rest, at) { return none }
+
+  Deed { verb: :go, object, place, may_stay: stays_inside(verb, rest, at) }
 }
 
 // Reads the "salt to the tureen" that follows "move", from someone who is thinking of the table.
-fn read_moving(rest: [Token]) -> Deed? {
+fn read_moving(verb: Token, rest: [Token]) -> Deed? {
   [(none, who), (some(:to | :into), _)] = mentions(rest)[..] else return none
   if rest[0].word != :name(who) { return none }
 
-  Deed { ..try read_going(rest[1..]), who }
+  Deed { ..try read_going(verb, rest[1..]), who }
 }
 
 // These begin an order from the player, who may be thinking of the table and not of the last guest.
@@ -84,15 +104,15 @@ fn has_stranger(rest: [Token], room: Name) -> Bool {
 }
 
 // Reads what follows "move" or "slide".
-fn read_order(rest: [Token], implied: Name?) -> Deed? {
+fn read_order(verb: Token, rest: [Token], implied: Name?) -> Deed? {
   (who, way): (Name?, [Token]) = if rest.first()?.word is some(:name(:pronoun(figure))) {
     (:pronoun(figure), rest[1..])
-  } else if read_moving(rest) is some(deed) {
+  } else if read_moving(verb, rest) is some(deed) {
     return deed
   } else {
     (implied, rest)
   }
 
-  deed = try read_going(way)
+  deed = try read_going(verb, way)
   if has_stranger(way, try deed.object) { none } else { Deed { ..deed, who } }
 }

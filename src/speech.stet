@@ -20,6 +20,7 @@ pub data Deed {
   hiding_places: List<Room> = [],  // The rooms of those that the guest uses.
   pocket: Pocket? = none,          // Where a thing that's picked up goes.
   keeps: Bool = false,             // Whether the guest may already have the thing that's picked up.
+  may_stay: Bool = false,          // Whether the guest may already be in the room that's entered.
   opens_cabinet: Bool = false,     // Whether the cabinet is named as what's unlocked.
 }
 
@@ -94,12 +95,12 @@ fn mentions(words: [Token]) -> List<(Preposition?, Name)> {
   found
 }
 
+// Reads what follows a verb of staying or taking.
 fn read_predicate(verb: Verb, words: [Token], it_means: Name?) -> Deed? {
   match (verb, mentions(words)[..]) {
     (:stay, []) => Deed { verb }
     (:stay, [(_, place)]) => Deed { verb, place }
     (:stay, _) => none
-    (:go, _) => read_going(words)
     (_, _) if not has_object(words) => none
     (_, []) if has(words, :it) => Deed { verb, object: try it_means }
     (_, [(some(_), place)]) if has(words, :it) => Deed { verb, object: try it_means, place }
@@ -201,9 +202,15 @@ fn read_sentence(words: [Token], implied: Name?, handled: Name?, clause: Str) ->
     return :deed(Deed { ..deed, who })
   }
 
-  if at == 0 and words[0].is_one_of(ordering) { return :deed(try read_order(rest, implied)) }
-  if verb == :go and at == 0 and read_moving(rest) is some(deed) { return :deed(deed) }
+  if verb == :go and at == 0 {
+    if words[at].is_one_of(ordering) { return :deed(try read_order(words[at], rest, implied)) }
+    if read_moving(words[at], rest) is some(deed) { return :deed(deed) }
+  }
+
   if is_putting { return none }
+  if verb == :go {
+    return :deed(Deed { ..try read_going(words[at], rest), who })
+  }
 
   keeps = words[at].is_one_of("pocket pockets pocketed")
   :deed(Deed { ..try read_predicate(verb, rest, handled), who, keeps })

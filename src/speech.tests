@@ -239,8 +239,9 @@ const ways_to_a_room = [
   ("it into the tureen", false),
 ]
 
-fn move_if(is_said: Bool) -> List<Sentence>? {
-  if is_said { some([deed(:salt, :go, :tureen)]) } else { none }
+fn move_if(is_said: Bool, may_stay: Bool = false) -> List<Sentence>? {
+  :deed(move) = deed(:salt, :go, :tureen) else panic("it's a deed")
+  if is_said { some([:deed(Deed { ..move, may_stay })]) } else { none }
 }
 
 test "a guest goes through a door exactly when every part of the clause says so" {
@@ -248,7 +249,9 @@ test "a guest goes through a door exactly when every part of the clause says so"
     for (words, does) in between_guest_and_verb {
       for (way, enters) in ways_to_a_room {
         line = "the salt {words} {verb} {way}"
-        expect (line, followed(line)) == (line, move_if(does and enters))
+        may_stay = way == "the tureen"
+          and ["cross", "stroll", "walk", "wander"].any(stem => verb.starts_with(stem))
+        expect (line, followed(line)) == (line, move_if(does and enters, may_stay))
       }
     }
   }

@@ -980,3 +980,45 @@ test "crossing the room that a guest is in is staying" with scenarios {
     """
   expect_game("7", speech, replies)
 }
+
+test "taking the key out of one's own pocket is keeping it" with scenarios {
+  speech = """
+    lay the table
+    The Colonel goes to the study and takes the key.
+    He takes the key out of his pocket.
+    He takes the key out, drops it and takes it from the floor.
+    The Duchess takes the key from her handbag.
+    The Colonel takes the key.
+    story
+    """
+  replies = """
+    The butler finds something to stand for everything else.
+      1. You slide the salt over to the butter dish. Colonel Blunt blunders into
+         the study.
+      2. You balance the teaspoon on the salt. Colonel Blunt takes the key.
+    [Step 3 comes next, in the dark before the first flash.]
+         Colonel Blunt keeps the key.
+         Colonel Blunt keeps the key.
+      3. You tip the teaspoon off the salt. Colonel Blunt leaves the key.
+      4. You balance the teaspoon on the salt. Colonel Blunt takes the key.
+    [Step 5 comes next, in the dark before the first flash.]
+         You balance the teaspoon on the pepper pot, but...
+    The Duchess lays down her fork. "I think not. I can't pick that up. You have me
+    in the conservatory. You have the key in Colonel Blunt's pocket."
+    (That's physically impossible.)
+    You take that step back. Say what's missing, or go 'back', or 'retell' a step.
+    [Step 5 comes next, in the dark before the first flash.]
+         You balance the teaspoon on the salt, but...
+    Colonel Blunt turns the colour of the port. "Now look here! I can't pick that
+    up. You have me in the study. You have the key in my pocket."
+    (That's physically impossible.)
+    You take that step back. Say what's missing, or go 'back', or 'retell' a step.
+    [Step 5 comes next, in the dark before the first flash.]
+    YOUR STORY SO FAR
+      1. Colonel Blunt blunders into the study.
+      2. Colonel Blunt takes the key.
+      3. Colonel Blunt leaves the key.
+      4. Colonel Blunt takes the key.
+    """
+  expect_game("7", speech, replies)
+}

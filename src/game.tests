@@ -1566,3 +1566,52 @@ test "of guests who cross a room together, only those who are elsewhere go in" {
     .contains("tiptoes into the study. Colonel Blunt stays put. Colonel Blunt stays put.")
   expect game.hear("He goes through the study's door.").contains("I'm in it already")
 }
+
+// Each has what it should come to. OWN is the guest's "his" or "her", and OTHER is the other one.
+const ways_to_take_out = [
+  ("GUEST takes the key out", "pockets the key"),
+  ("GUEST gets the teaspoon back out again", "pockets the key"),
+  ("GUEST takes the key out with a flourish", "pockets the key"),
+  ("GUEST takes out the key", "pockets the key"),
+  ("GUEST took out OWN key", "pockets the key"),
+  ("GUEST takes the key from OWN pocket", "pockets the key"),
+  ("GUEST snatches the key out of OWN left boot", "pockets the key"),
+  ("GUEST picks the key out from OWN inside coat pocket", "pockets the key"),
+  ("GUEST takes the key from deep inside OWN coat", "pockets the key"),
+  ("GUEST takes the key from OWN jewel case", "pockets the key"),
+  ("GUEST grabs the key from OWN napkin", "pockets the key"),
+  ("out of OWN pocket GUEST takes the key", "pockets the key"),
+  ("GUEST reaches into OWN pocket to take the key", "pockets the key"),
+  ("GUEST takes the key from OWN pocket in the hall", "pockets the key in the hall"),
+  ("GUEST takes the key out in the study", "pockets the key in the study"),
+  ("GUEST takes the key from OTHER pocket", "takes the key"),
+  ("GUEST takes the key out of OTHER hat", "takes the key"),
+  ("GUEST takes the key from OWN", "takes the key"),
+  ("GUEST takes OWN key", "takes the key"),
+  ("GUEST takes the key out of the drawer", "takes the key"),
+  ("GUEST takes the key out from the drawer of OWN desk", "takes the key"),
+  ("GUEST takes the key from the floor with OWN hand", "takes the key"),
+  ("GUEST takes the key out of the hall", "takes the key in the hall"),
+  ("GUEST takes the key from OWN hall", "takes the key in the hall"),
+  ("GUEST takes the key out of OWN soup tureen", "takes the key in the hall"),
+  ("GUEST takes the key from OWN umbrella stand", "takes the key in the hall"),
+]
+
+test "taking a thing out is pocketing it, just when it's from the guest's own person" {
+  guest = each(Guest.all)
+  other: Guest = if guest == :vicar { :duchess } else { :vicar }
+  (own, others) = if guest.figure == :man { ("his", "her") } else { ("her", "his") }
+  var case = open_case()
+  case.opening.rooms = [:hall; 4]
+  case.opening.key = each(scene.Spot.pocket(guest), :pocket(other), :lying(:hall), :lying(:study))
+
+  var start = Game(case)
+  _ = start.respond("lay the table")
+  for (way, plainly) in ways_to_take_out {
+    var game = copy start, expected = copy start
+    line = way.replace("GUEST", guest.title).replace("OWN", own).replace("OTHER", others)
+    expect (line, game.hear("{line} and drops it"))
+      == (line, expected.hear("{guest.title} {plainly} and drops it"))
+    expect game == expected
+  }
+}

@@ -661,7 +661,8 @@ fn deeds_in_every_wording() -> List<Text> {
       all.push("{verb} {thing}")
     }
 
-    all += ["picks {thing} up", "slips {thing} into his coat", "puts {thing} in his coat pocket"]
+    all += ["picks {thing} up", "takes {thing} out", "takes out {thing}"]
+    all += ["slips {thing} into his coat", "puts {thing} in his coat pocket"]
   }
 
   for verb in "goes|crept|head|steps|tiptoe|cross|slips".split('|') {

@@ -4,6 +4,9 @@
 - Is "goes to the library to open the cabinet" two deeds? For now it's just the move, as is "goes to
   the library to wait", since those only say why and neither is ever a step. "To pick up the ruby"
   would be a step, so that isn't followed.
+- Should "takes the key from his pocket in the study" be keeping it, though it names a room? For now
+  it is, and the room is checked, since otherwise he'd object against rule 19. "From his study" and
+  "from his inkwell" are plain takings.
 
 ## Rules that must always hold
 1. Nobody interrupts me unless I've said something impossible, or something that clashes with a clue
@@ -30,7 +33,8 @@
 16. Fetching never changes my story, or what any item stands for.
 17. An item that I've fetched can play any part, from the first step to the confession.
 18. Until the lights come on, no deed in README.md's words is passed over in silence.
-19. Nobody calls it impossible to walk about the room they're in.
+19. Nobody calls it impossible to walk about the room they're in, or to take out what they're
+    carrying.
 
 ## Other rules
 - Without `--liar`, nobody lies, and the thief only leaves things out. With it, one of the thief's
@@ -79,6 +83,8 @@
 - A room or a hiding place that's named in leaving, taking or staying, or that a move is "from", has
   to be where the guest is. Neither is checked in unlocking. A hiding place is known by the clue's
   own words for it, and one that a move only passes or ends at is skipped.
+- "Takes out the key", "out of his pocket he takes the key" and "reaches into his pocket to take the
+  key" are all taking it out. For a man, "from her ..." is a plain taking, and the other way round.
 - Going "inside" a guest's own room is staying, like going "in" it. So is to walk, wander or stroll
   it with no preposition, like crossing it. Going through its door is entering it.
 - The cabinet's door counts as the cabinet. "The cabinet opens" is about the last guest, and "the

@@ -105,7 +105,7 @@ own name or by its item's. Verbs can be in the present or the past.
 | cast | "the salt is the Colonel", either way round, or "cast the salt as the Colonel" |
 | move | "the Colonel goes to the study", "enters the study", "goes from the hall into the study", "heads for the study" or "move the salt to the tureen". With no verb, "salt to tureen" or "salt back to the tureen" |
 | take | "the Colonel takes the key", or picks up, grabs, steals, gets or snatches it. He may stoop, bend, kneel, reach, pause, stop or manage to |
-| keep | "the Colonel pockets the key" or "puts the key in his pocket", or hides, stashes, drops, slips or leaves it "in", "into" or "inside" "his ..." for a man, or "her ..." for a woman, naming no room. A guest who hasn't got the thing takes it |
+| keep | "the Colonel pockets the key" or "puts the key in his pocket", or hides, stashes, drops, slips or leaves it "in", "into" or "inside" "his ..." for a man, or "her ..." for a woman, naming no room. Or he takes it just "out", or "from" or "out of" such a place. A guest who hasn't got the thing takes it |
 | leave | "the Colonel drops the key", or puts (down), hides, stashes or leaves it. All that may follow is "down", "there", "behind", "on the floor", "in" a room, or a hiding place that clues use, such as "in the inkwell" |
 | change nothing | "the Colonel stays", waits or remains, or "is in the study". Or he crosses the room that he's in, or goes across, along, down, up, through or in it. Said of another room, those are moves |
 | unlock | "the Colonel unlocks the cabinet", or opens it by name. He has to be in its room, with the key. It's never a step, and opening anything else, or just "it", isn't checked |

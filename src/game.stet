@@ -220,8 +220,9 @@ fn Game.attempt(edit self, edit page: Page, guest: Guest, deed: Deed) {
   }
 
   remark: Text = match @step_for(guest, deed) {
-    some(:pick_up(_, thing)) if deed.keeps and @telling.scene.spot_of(thing) == :pocket(guest) =>
-      "{capitalized(guest.title)} keeps the {thing}."
+    some(:pick_up(_, thing))
+      if deed.lets_keep(guest.figure) and @telling.scene.spot_of(thing) == :pocket(guest) =>
+        "{capitalized(guest.title)} keeps the {thing}."
     some(step) => return @act(edit page, step)
     none if deed.verb == :unlock => "(The cabinet is opened by taking the jewel.)"
     none => "{capitalized(guest.title)} stays put."

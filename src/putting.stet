@@ -27,6 +27,10 @@ fn object_of(verb: Token, rest: [Token], it_means: Name?) -> (Name, [Token])? {
   (object, rest[at + 1..])
 }
 
+fn owner_for(whose: Token) -> Figure {
+  if whose.text == "his" { :man } else { :woman }
+}
+
 fn read_pocket(ending: [Token], clause: Str) -> Pocket? {
   at = try ending.find_where(token => not token.is_one_of("back away deep"))
   [preposition, whose, _, ..] = ending[at..] else return none
@@ -38,8 +42,7 @@ fn read_pocket(ending: [Token], clause: Str) -> Pocket? {
     if name is :item(item) { items.push(item) }
   }
 
-  owner: Figure = if whose.text == "his" { :man } else { :woman }
-  Pocket { owner, items, clause }
+  Pocket { owner: owner_for(whose), items, clause }
 }
 
 // "In", "into" and "inside" are as good as each other.

@@ -20,12 +20,16 @@ pub data Deed {
   hiding_places: List<Room> = [],  // The rooms of those that the guest uses.
   pocket: Pocket? = none,          // Where a thing that's picked up goes.
   keeps: Bool = false,             // Whether the guest may already have the thing that's picked up.
+  taken_from: Figure? = none,      // That's also so for a man, if it's "from his ...", or a woman.
   may_stay: Bool = false,          // Whether the guest may already be in the room that's entered.
   opens_cabinet: Bool = false,     // Whether the cabinet is named as what's unlocked.
 }
 
 // Everyone who does the deed, in the order that they do it.
 pub fn Deed.subjects(self) -> List<Name?> { @company.map(name => some(name)) + [@who] }
+
+// Whether a guest who has the thing already just keeps it.
+pub fn Deed.lets_keep(self, figure: Figure) -> Bool { @keeps or @taken_from == figure }
 
 pub type Sentence =
   | cast(Item, Role)
@@ -182,7 +186,13 @@ fn is_actor(subject: [Token], handled: Name?) -> Bool {
 }
 
 // A deed with no subject has the implied one. "It" is the thing last handled.
-fn read_sentence(words: [Token], implied: Name?, handled: Name?, clause: Str) -> Sentence? {
+fn read_sentence(
+  words: [Token],
+  implied: Name?,
+  handled: Name?,
+  clause: Str,
+  casting: Casting,
+) -> Sentence? {
   at = words.find_where(token => token.word is :verb(_)) else return read_verbless(words)
   :verb(verb) = words[at].word else panic("a verb was found there")
   (subject, rest) = (words[..at], words[at + 1..])
@@ -208,12 +218,14 @@ fn read_sentence(words: [Token], implied: Name?, handled: Name?, clause: Str) ->
   }
 
   if is_putting { return none }
-  if verb == :go {
-    return :deed(Deed { ..try read_going(words[at], rest), who })
+
+  deed = try match verb {
+    :go => read_going(words[at], rest)
+    :pick_up => read_taking(words, at, handled, casting)
+    else => read_predicate(verb, rest, handled)
   }
 
-  keeps = words[at].is_one_of("pocket pockets pocketed")
-  :deed(Deed { ..try read_predicate(verb, rest, handled), who, keeps })
+  :deed(Deed { ..deed, who })
 }
 
 // Reads "clue 10 is a lie", and returns the number.
@@ -303,7 +315,8 @@ fn Reading.add_clause(edit self, clause: Clause) {
     found = :call(number)
   } else {
     // A subject can be cut off from its verb, as in "the salt then goes to the tureen".
-    found = read_sentence(tokens, @company.last() else @last_guest, @handled, clause.text())
+    found =
+      read_sentence(tokens, @company.last() else @last_guest, @handled, clause.text(), @casting)
   }
 
   sentence = found else fail clause.unclear()

@@ -19,5 +19,67 @@ fn really_takes(between: [Token]) -> Bool {
 fn has_object(rest: [Token]) -> Bool {
   at = rest.find_where(token => token.word is :name(_) | :it) else return false
   not is_landmark(rest, at)
-    or rest[..at].map(token => token.text[..])[..] is ["hold" | "possession", "of"]
+    or rest[..at].map(token => token.text[..])[..] is ["out"] | ["hold" | "possession", "of"]
+}
+
+// Whether the words name a room, a hiding place or a guest, as "his study" does.
+fn names_somewhere_else(tokens: [Token], casting: Casting) -> Bool {
+  words = tokens.map(token => copy token.text)
+  Room.all.any(room => names_hiding_place(words, room)) or tokens.any(token => match token.word {
+    :name(:role(role)) => role is not :thing(_)
+    :name(:item(item)) => casting.role_of(item) is some(:room(_) | :guest(_))
+    else => false
+  })
+}
+
+// Finds "from his pocket" or the like, where one of `leads` comes in place of "from". Returns whose
+// it is, and the other words.
+fn without_source(tokens: [Token], leads: Str, casting: Casting) -> (Figure, List<Token>)? {
+  for at, whose in tokens {
+    if not whose.is_one_of("his her") { continue }
+
+    start = tokens[..at].find_last_where(token => not token.is_one_of("deep inside of one under"))
+      else continue
+    if not tokens[start].is_one_of(leads) { continue }
+
+    after = tokens[at + 1..]
+    size = after.find_where(token => token.is_preposition() and not token.is_one_of("inside of"))
+      else after.size
+    if after[..size].all(is_aside) or names_somewhere_else(after[..size], casting) { return none }
+
+    return (owner_for(whose), tokens[..start] + after[size..])
+  }
+
+  none
+}
+
+// Whether it's "out" with nothing that it's out of, unlike "out of the drawer".
+fn is_just_out(tokens: [Token]) -> Bool {
+  at = tokens.find_last_where(token => token.word == :preposition(:from)) else return false
+  next = tokens.get(at + 1)
+  tokens[at].text == "out"
+    and not has(tokens[..at], :preposition(:from))
+    and not (next is some(token) and (token.text == "of" or token.word is :name(_)))
+}
+
+// Reads a clause of taking, whose verb is at `at`.
+fn read_taking(words: [Token], at: Size, it_means: Name?, casting: Casting) -> Deed? {
+  var rest = copy words[at + 1..]
+  object = try rest.find_where(token => token.word is :name(_) | :it)
+
+  // "Takes out the key" is "takes the key out".
+  if rest[..object].map(token => token.text[..])[..] is ["out"] | ["out", "his" | "her"] {
+    rest.insert(object, rest.remove(0))
+  }
+
+  keeps = words[at].is_one_of("pocket pockets pocketed")
+  if without_source(rest, "from out", casting) is some((owner, others)) {
+    return Deed { ..try read_predicate(:pick_up, others, it_means), keeps, taken_from: owner }
+  }
+
+  // This finds "out of his pocket he takes it", and "he reaches into his pocket to take it".
+  lead = words[..at].filter(token => token.word is not :name(_))
+  taken_from = without_source(lead, "from into out", casting).map(((owner, _)) => owner)
+  deed = try read_predicate(:pick_up, rest, it_means)
+  Deed { ..deed, keeps: keeps or is_just_out(rest), taken_from }
 }

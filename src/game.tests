@@ -1615,3 +1615,57 @@ test "taking a thing out is pocketing it, just when it's from the guest's own pe
     expect game == expected
   }
 }
+
+// Each is marked with how many flashes it holds the story back by, or none if it isn't followed.
+const ahead_of_a_time: List<(Text, Int?)> = [
+  ("", 0),
+  ("now", 0),
+  ("by now", 0),
+  ("so by now", 0),
+  ("just by now", 0),
+  ("by", 1),
+  ("but now surely by", 1),
+  ("before", 1),
+  ("just before", 1),
+  ("by now before", 1),
+  ("lit by", none),
+  ("just by", none),
+  ("bright by", none),
+  ("by now lit by", none),
+  ("by by", none),
+]
+
+test "only a 'before' ahead of a time, or a 'by' that opens its clause, holds it back" {
+  (time, named) = each(
+    ("the first flash", 1),
+    ("the second flash goes", 2),
+    ("flash 3", 3),
+    ("the fourth flash is followed", 4),
+    ("the lights come on", 5),
+    ("the lights are on", 5),
+  )
+
+  for (opening, held_back) in ahead_of_a_time {
+    for ending in ["", "by", "by now", "as before", "just as before"] {
+      var game = Game(Case { ..open_case(), clues: [] })
+      line = "{opening} {time} {ending}"
+      is_followed = not game.hear(line).contains("quite follow")
+      expect (line, is_followed, Int(game.telling.scene.time))
+        == (line, held_back is not none, held_back.map(count => named - count) else 0)
+    }
+  }
+}
+
+test "'by now' is 'now' in any clause" {
+  line = each(
+    "NOW, the lights are on",
+    "NOW lightning flashes",
+    "NOW the flash fades",
+    "the Duchess NOW goes to the library",
+    "NOW the Colonel drops the key",
+  )
+
+  var game = key_in_hand(), expected = key_in_hand()
+  expect game.hear(line.replace("NOW", "by now")) == expected.hear(line.replace("NOW", "now"))
+  expect game == expected
+}

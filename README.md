@@ -111,7 +111,7 @@ own name or by its item's. Verbs can be in the present or the past.
 | unlock | "the Colonel unlocks the cabinet", or opens it by name. He has to be in its room, with the key. It's never a step, and opening anything else, or just "it", isn't checked |
 | call a lie | "clue 10 is a lie", with the number in digits. Only "no doubt" and the words that are skipped anywhere may be added |
 | flash | "flash", "lightning flashes" or "lightning lights up the house". A fifth brings the lights on. "After", "during", "in" or "at" "the flash", "that flash" or "the lightning", and "the flash fades", are one flash too, unless the last step was one |
-| go on to a time | "flash 3", "the third flash", "before the fourth flash" or "the lights come on" |
+| go on to a time | "flash 3", "the third flash", "before the fourth flash", "by the fourth flash" or "the lights come on". A "by" or "before" that comes afterwards, as in "the first flash goes by", holds nothing back |
 
 The verbs of going are go, move, walk, creep, slip, sneak, enter, run, return, slide, grope, hurry,
 tiptoe, blunder, glide, slink, head, come, cross, dash, rush, dart, stroll, step and wander.
@@ -147,13 +147,15 @@ order that you say them, so put "after the flash" first.
   as in "gets rid of the key".
 - A count of flashes, "the last flash", a flash that's only spoken of, as in "afraid of the
   lightning", or a clause that names a spell.
+- A "by" ahead of a numbered flash or the lights that doesn't open its clause, as in "lit by the
+  first flash". Words that are skipped anywhere may come before it.
 - A time that begins with "after", "following" or "before", if it ends a sentence that has a deed
   or a call earlier in it, as in "the Duchess goes to the library, after the first flash". Skipped
   words ahead of it, as in "just after", make no difference. A sentence ends at `. ! ;` or the end
   of the line.
 
 **These words are skipped:**
-- Anywhere: the, a, an, next, now, meanwhile, also, so, but, and words that end in -ly. The
+- Anywhere: the, a, an, next, now, by now, meanwhile, also, so, but, and words that end in -ly. The
   exceptions are the denials, nouns that can be fetched such as "jelly", "next to", and a "but" such as that of "anywhere but".
 - Between "the" and a name: one describing word, as in "the wretched salt", and any of big, brass,
   dark, great, Harbottle, heavy, iron, little, old, precious, red, small and stolen.

@@ -65,7 +65,7 @@ fn clauses_of(words: [Text], casting: Casting) -> List<Clause> {
       continue
     }
 
-    clause.words = with_pronoun(with_tags(clause.said, casting))
+    clause.words = with_pronoun(with_plain_now(with_tags(clause.said, casting)))
     is_empty = clause.is_empty()
     follows_and = word == "and" or (clause.follows_and and is_empty)
     if not is_empty or (word == "?" and not clause.words.is_empty()) { clauses.push(clause) }
@@ -174,7 +174,7 @@ fn really_does(subject: [Token], verb: Verb) -> Bool {
 // Whether the first to be named is the one who acts. "It" isn't, once a thing has been handled.
 fn is_actor(subject: [Token], handled: Name?) -> Bool {
   if subject.find_where(token => token.word is :name(_)) is some(at) {
-    // In "by now the Colonel goes", there's nobody else for him to be a landmark to.
+    // In "to begin with the Colonel goes", there's nobody else for him to be a landmark to.
     return subject[at].word is :name(:pronoun(_))
       or not is_landmark(subject, at)
       or subject[at - 1].word == :preposition(:within)

@@ -7,6 +7,16 @@ fn is_about_time(words: [Text]) -> Bool {
   has_any(words, "lightning lights") or has_any(words, flashing)
 }
 
+// Makes "by now" into just "now".
+fn with_plain_now(words: [Text]) -> List<Text> {
+  var plain = List<Text>()
+  for at, word in words {
+    if word != "by" or words.get(at + 1) != "now" { plain.push(word) }
+  }
+
+  plain
+}
+
 // Whether a time begins with "after", "following" or "before", but for words that are skipped, as
 // in "just after the flash". "The following flash" is only the next one.
 fn dates_a_deed(words: [Text]) -> Bool {
@@ -133,19 +143,32 @@ fn do_lights_come_on(words: [Text]) -> Bool {
     and (has_any(words, lights_coming_on) or words.last() == "lights")
 }
 
-// The time that's named, or for "before" the start of the spell that leads up to it.
-fn until(words: [Text], named: Time) -> Sentence? {
-  :until(try Time.of(if has_any(words, "before by") { named - 1 } else { named }))
+fn undescribed(clause: [Text]) -> List<Text> {
+  clause.filter(word => not word.ends_with("ly") and not kinds_of_flash.words().has(word))
+}
+
+// The time that's named at `at`, or after "before" or "by" the start of the spell that leads up to
+// it. The "by" of "lit by the first flash" may not say when.
+fn until(clause: [Text], at: Size, named: Time) -> Sentence? {
+  lead = clause[..at]
+  if lead.find_last_where(word => word == "by") is some(by)
+      and not without_fillers(lead[..by]).is_empty() {
+    return none
+  }
+
+  :until(try Time.of(if has_any(lead, "before by") { named - 1 } else { named }))
 }
 
 // Reads "flash", "after the flash", "the second flash" or "before flash 3".
-fn read_flash(words: [Text]) -> Sentence? {
+fn read_flash(clause: [Text]) -> Sentence? {
+  words = undescribed(clause)
   if not is_one_flash(words) or only_mentions_flash(words) { return none }
 
   if words.find_where(word => is_number(word)) is some(at) {
     if words[at + 1..].any(word => is_number(word)) { return none }
 
-    return until(words, try Time.of(try flash_number(words, at)))
+    named = try Time.of(try flash_number(words, at))
+    return until(clause, clause.find(words[at]) else panic("it's one of the words"), named)
   }
 
   if has_any(words, "before by") { return none }
@@ -154,14 +177,13 @@ fn read_flash(words: [Text]) -> Sentence? {
 }
 
 fn read_time(clause: [Text]) -> Sentence? {
-  words = clause.filter(word => not word.ends_with("ly") and not kinds_of_flash.words().has(word))
-  if has_any(words, "lightning") or has_any(words, flashing) { return read_flash(words) }
+  if has_any(clause, "lightning") or has_any(clause, flashing) { return read_flash(clause) }
 
-  if has_any(words, "lights")
-      and has_any(words, "out off fail failed")
-      and not has_any(words, "up") {
-    return until(words, 0)
+  lights = try clause.find_where(word => word == "lights")
+  words = undescribed(clause)
+  if has_any(words, "out off fail failed") and not has_any(words, "up") {
+    return until(clause, lights, 0)
   }
 
-  if do_lights_come_on(words) { until(words, lights_on) } else { none }
+  if do_lights_come_on(words) { until(clause, lights, lights_on) } else { none }
 }

@@ -766,6 +766,7 @@ test "a word that only looks like a deed doesn't stop a clause" {
     ("takes the olive from the now unlocked cabinet", "takes the olive"),
     ("stays put in the hall open mouthed", "stays in the hall"),
     ("opens the cabinet with the key", "opens the cabinet"),
+    ("at the end of a long wait the lightning flashes", "flash"),
     ("go on to the third flash", "flash 3"),
     ("lightning takes everyone unawares", "flash"),
     ("a flash leaves everyone blinking", "flash"),

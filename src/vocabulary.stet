@@ -209,7 +209,10 @@ const longest_phrase = 6  // In words, ahead of its noun.
 // creeping dread" or "the newly opened cabinet".
 fn may_be_noun(words: [Text], at: Size) -> Bool {
   if not doubtful_verbs.words().has(words[at]) and verb_in_ing(words[at]) is none { return false }
-  if words.get(at + 1) is some(next) and next[..] is "the" | "it" | "his" | "her" { return false }
+
+  // An object shows that it's a verb. "Wait" takes none, as in "after a long wait the sky flashes".
+  has_object = words.get(at + 1) is some(next) and next[..] is "the" | "it" | "his" | "her"
+  if has_object and words[at] != "wait" { return false }
 
   for word in reverse words[..at].last_items(longest_phrase) {
     if phrase_openers.words().has(word) { return true }

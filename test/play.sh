@@ -110,3 +110,19 @@ expect_text 'It could all have happened just as you say'
 [ "$(grep -c "I couldn't lay my hands on that" out)" = 3 ]
 expect_text "I didn't quite follow that."
 expect_text '10001. You tip the soup spoon off the wine glass.'
+
+# Long clauses full of verbs that aren't deeds, and of the words around a pocket, a move or a "by".
+{
+  echo 'lay the table'
+  echo 'colonel goes to the study and takes the key'
+  echo "colonel opens the door $(repeat 'takes left going that opens' 20000) but picks up the key"
+  echo "colonel opens the door $(repeat 'after as before but since so until when' 20000) waits"
+  echo "move $(repeat 'back over' 50000) the duches to the kitchen"
+  echo "colonel takes the key $(repeat 'of his' 50000) out of his $(repeat 'coat pocket' 50000)"
+  echo "colonel creeps $(repeat 'back across' 50000) the study"
+  echo 'vicar goes to the gallery'
+  echo "$(repeat 'by now' 50000) the first flash $(repeat 'goes by' 50000)"
+} | "$PROGRAM" 7 > out
+[ "$(grep -c "I didn't quite follow that" out)" = 3 ]
+expect_text 'Colonel Blunt keeps the key. Colonel Blunt stays put.'
+expect_text 'The first flash.'

@@ -211,6 +211,8 @@ butler lets it through when he should.
 - Casting, staying and unlocking leave the story alone.
 - A call adds just the call of the statement with that number, or else leaves the story alone. In a
   case without a liar, it's refused and changes nothing.
+- Walking about the room that a guest is in, or taking out or keeping a thing that they have, is
+  never put to the judge, so nobody objects to it. Noticing that you said either is only tested.
 - Opening the cabinet is refused for a guest who isn't there with the key. Using a hiding place is
   refused for a guest who isn't in its room. Noticing that you said either is only tested.
 

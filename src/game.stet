@@ -208,11 +208,24 @@ spec fn has_access(telling: Telling, guest: Guest, deed: Deed) -> Bool {
   (can_open or not deed.opens_cabinet) and every room in deed.hiding_places { room == here }
 }
 
+// Whether the step has the guest enter the room that they're only said to walk about, or pick up
+// what they're only said to take out or keep. The judge would call either impossible.
+spec fn mishears(scene: Scene, guest: Guest, deed: Deed, step: Step) -> Bool {
+  match step {
+    :go(_, room) => deed.may_stay and room == fairness.room_of(scene, guest)
+    :pick_up(_, thing) => (deed.keeps or deed.taken_from == guest.figure)
+      and (if thing == :key { scene.key } else { scene.jewel }) == :pocket(guest)
+    else => false
+  }
+}
+
 fn Game.attempt(edit self, edit page: Page, guest: Guest, deed: Deed) {
   claim (old @telling.beats).is_prefix_of(@telling.beats)
   claim @telling.scene.time == old @telling.scene.time and @casting == old @casting
   claim if deed.verb is :stay | :unlock { @telling == old @telling }
   claim every beat in @telling.beats[(old @telling.beats).size..] { beat.step.actor() == guest }
+
+  claim before Game.act(_, _, step) { not mishears(old @telling.scene, guest, deed, step) }
 
   claim if not has_access(old @telling, guest, deed) { fails and self == old self }
   claim if has_access(old @telling, guest, deed) and deed.verb == :unlock and deed.place is none {

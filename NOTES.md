@@ -75,8 +75,8 @@
   objection, or a question from the butler such as "As you've told it so far". The clauses after it
   don't, nor does a line that isn't followed or a `retell` that's refused. `go on` and `retell` only
   tell steps again, and not those clauses, so a step that they stop at doesn't count.
-- "Pot", "bowl", "cellar", "dish", "board", "lump" and "ring" are only skipped straight after a name,
-  as are the nouns in -ly that can be fetched. Anywhere else they're unknown words.
+- "Pot", "bowl", "cellar", "dish", "board", "lump" and "ring" are only skipped straight after a
+  name, as are the nouns in -ly that can be fetched. Anywhere else they're unknown words.
 - After "move" or "slide", "him" and "her" don't count as naming a guest, so "move her glass to the
   study" isn't followed. A describing word before the room's name is still skipped.
 - Guests who share a verb act in the order named, and those after one who's stopped don't count.

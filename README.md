@@ -156,7 +156,8 @@ order that you say them, so put "after the flash" first.
 
 **These words are skipped:**
 - Anywhere: the, a, an, next, now, by now, meanwhile, also, so, but, and words that end in -ly. The
-  exceptions are the denials, nouns that can be fetched such as "jelly", "next to", and a "but" such as that of "anywhere but".
+  exceptions are the denials, nouns that can be fetched such as "jelly", "next to", and a "but" such
+  as that of "anywhere but".
 - Between "the" and a name: one describing word, as in "the wretched salt", and any of big, brass,
   dark, great, Harbottle, heavy, iron, little, old, precious, red, small and stolen.
 - In a move with no verb, or between a guest and a verb of going, keeping or leaving: across, again,
@@ -166,19 +167,35 @@ order that you say them, so put "after the flash" first.
 - Words that the game doesn't know: before the guest's name, if there's a verb; on the way to a room
   and after it, as in "creeps like a cat into the study unseen"; after "in his" or "in her"; around
   a flash, as in "lightning splits the sky"; in casting, except between "is" and the second name;
-  and in taking, staying and unlocking, once the guest is named.
+  and in taking, staying and unlocking, once the guest is named. The exceptions are listed above.
 
-**Two limits.** A skipped word can change what you meant: "the Colonel supposedly drops the key" and
-"I deny the Colonel went to the study" are acted out, and "afraid of lightning" is a flash. And a
-time that's followed happens where you say it, so in "the Duchess goes to the library, at the first
-flash" she goes before it.
+## Limits
+The game can still mishear you. REVIEWS.md has examples of most of these.
+- **A skipped word can change what you meant.** "The Colonel supposedly drops the key" and "I deny
+  the Colonel went to the study" are acted out, as is a question with no "?", or a "shant" with no
+  apostrophe. "Drops the key in his haste" and "slips it into his friend the Vicar's pocket" keep
+  it. A second deed is lost if its verb is unknown, as in "opens the cabinet to remove the ruby".
+- **Things happen in the order that you say them.** In "the Duchess goes to the library, at the
+  first flash" she goes before it, and "before he drops the key, he takes the ruby" drops it first.
+  What's said after the lights come on is ignored.
+- **Some words pass a flash that you didn't mean:** "after that lightning flash", "the flash is
+  over", "afraid of lightning", "until the next flash" and "in a split second lightning flashes".
+  After the first flash, "the lights are still out" is a moment that has passed.
+- **Some places are misread.** "Walks past the door to the study" goes in, and "stays out of the
+  study" is staying in it. "Opens the doors to the cabinet", "throws the cabinet open" and taking a
+  thing "from the cabinet" aren't checked. Any hiding place will do, if it's in the right room.
+- **The wrong guest can act.** A name by itself, even of someone who's spoken to, joins the next
+  verb. After a pair of guests, a clause with no subject is about just the last. "He" in a `retell`
+  goes by the steps before that one. "The cheese grater" means the cheese board.
+- A `retell` whose words make no step strikes the old one. "The fifth flash" and "the Colonel and
+  Miss Vane are in the kitchen" aren't followed.
 
 ## What's proved
 The judge is the part of the program that allows or refuses each step of your story. It's proved
 against the rules in src/fairness.stet, which call none of its functions.
 
 **Where the proofs stop.** They don't cover reading your words, or wording the replies. So each rule
-below is about what the game took you to say, and it can mishear you, as REVIEWS.md shows. Nor do
+below is about what the game took you to say, and it can mishear you, as "Limits" says. Nor do
 they cover all of the way from a clause to the judge. It's only tested that a move, a taking or a
 leaving becomes a step at all, that the step has the room or thing that you named, and that the
 butler lets it through when he should.
@@ -261,6 +278,11 @@ Tests read the printed page back with a reader of their own, and compare it with
   ring.
 - Whom "he", "she" and no subject mean. Random runs of clauses, with shared verbs, objections and
   backing up, have to match a second game that's only told names.
+- That no deed is lost. Each wording of each deed is tried beside nine times and eight other deeds,
+  and mustn't be followed there.
+- That nobody acts in place of a name that isn't known, which words walk about a room or take a
+  thing out, and when "by" or "before" holds a time back. Each is tried on lists of right and wrong
+  pieces.
 - That questions, denials and a late "after" or "before" aren't followed, and which clauses open the
   cabinet or use a hiding place.
 - That a lie is worded and placed like any other statement, and what the butler says to stop a call.

@@ -4,9 +4,9 @@ part of speech
 
 // Words that the reader looks for, though they're in none of its named lists.
 const unlisted = "ahead and away begin close clue deep door doors doorway entrance faded fades "
-  + "fail failed fast floor glance halfway her him his hold keyhole lie lightning look nowhere number "
-  + "possession prior quick spell spells start then there threshold through time toward towards "
-  + "which while"
+  + "fail failed fast floor glance halfway her him his hold keyhole lie lightning look nowhere "
+  + "number possession prior quick spell spells start then there threshold through time toward "
+  + "towards which while"
 
 // A sentence that began with one of these could be taken for a command.
 const commands = "back fetch retell strike undo"

@@ -20,7 +20,7 @@ pub data Deed {
   hiding_places: List<Room> = [],  // The rooms of those that the guest uses.
   pocket: Pocket? = none,          // Where a thing that's picked up goes.
   keeps: Bool = false,             // Whether the guest may already have the thing that's picked up.
-  taken_from: Figure? = none,      // That's also so for a man, if it's "from his ...", or a woman.
+  taken_from: Figure? = none,      // Whom "from his pocket" or "from her bag" would suit.
   may_stay: Bool = false,          // Whether the guest may already be in the room that's entered.
   opens_cabinet: Bool = false,     // Whether the cabinet is named as what's unlocked.
 }

@@ -50,6 +50,24 @@ test "the game answers each line until the player quits" with scenarios {
   })
 }
 
+// Each is a whole game. After a "#" comes what it shows, after the "$" the command, and after each
+// ">" a line that the player types. The rest is what the game replies.
+const transcripts: [(Str, Str)] = embed "transcripts/"
+
+fn expect_transcript(name: Str, transcript: Str) {
+  [_, command, ..] = transcript.lines()[..] else panic("{name} is too short")
+  arguments = command.strip_prefix("$ pepper-pot ") else panic("{name} has no command")
+  lines = transcript.lines()[2..].filter(line => not line.is_empty())
+  input = lines.filter_map(line => line.strip_prefix("> ")).join("\n")
+  replies = lines.filter(line => not line.starts_with("> "))
+  expect_game(arguments, input, replies.join("\n"))
+}
+
+test "each game in transcripts/ is answered word for word" with scenarios {
+  (name, transcript) = each(transcripts)
+  expect_transcript(name, transcript)
+}
+
 // Plays a whole game, and expects the replies word for word, less their plans and blank lines.
 fn expect_game(arguments: Str, input: Str, replies: Str) {
   with_tool(() => {
@@ -60,397 +78,6 @@ fn expect_game(arguments: Str, input: Str, replies: Str) {
       after_opening.lines().filter(line => line.get(0) is some(first) and first is not '+' | '|')
     expect result.exit_code == 0 and words == replies.lines()
   })
-}
-
-test "the practice case is won by calling clue 10" with scenarios {
-  speech = """
-    lay the table
-    The Colonel goes to the study and takes the key. The Vicar goes to the gallery.
-    Flash. The Colonel goes to the kitchen. The Vicar goes to the hall. Flash. The Vicar and Miss Vane go to the study. Flash.
-    The Duchess goes to the study. Flash.
-    Clue 10 is a lie! Flash.
-    He goes to the library, takes the ruby and drops the key.
-    The Duchess goes to the kitchen, Miss Vane goes to the conservatory and the Vicar goes to the hall.
-    The lights come on.
-    """
-  replies = """
-    The butler finds something to stand for everything else.
-      1. You slide the salt over to the butter dish. Colonel Blunt blunders into
-         the study.
-      2. You balance the teaspoon on the salt. Colonel Blunt takes the key.
-      3. You slide the vinegar over to the cheese board. The Vicar tiptoes into the
-         gallery.
-    [Step 4 comes next, in the dark before the first flash.]
-      4. You strike a match. Lightning! The first flash.
-      5. You slide the salt over to the bread basket. Colonel Blunt blunders into
-         the kitchen.
-      6. You slide the vinegar over to the soup tureen. The Vicar tiptoes into the
-         hall.
-      7. You strike a match. Lightning! The second flash.
-      8. You slide the vinegar over to the butter dish. The Vicar tiptoes into the
-         study.
-      9. You slide the mustard over to the butter dish. Miss Vane slinks into the
-         study.
-     10. You strike a match. Lightning! The third flash.
-    [Step 11 comes next, in the dark before the fourth flash.]
-     11. You slide the pepper pot over to the butter dish. The Duchess glides into
-         the study.
-         You strike a match, but...
-    Colonel Blunt snorts. "Rot! You have me in the kitchen."
-      Clue 10. Colonel Blunt: "At the fourth flash I was in the conservatory with
-               the Duchess."
-    You take that step back. Say what's missing, or go 'back', or 'retell' a step.
-    [Step 12 comes next, in the dark before the fourth flash.]
-     12. You rap the salt with your knife. Clue 10 is Colonel Blunt's lie.
-     13. You strike a match. Lightning! The fourth flash.
-    [Step 14 comes next, in the last spell of darkness, before the lights come on.]
-     14. You slide the salt over to the gravy boat. Colonel Blunt blunders into the
-         library.
-     15. You balance the olive on the salt. Colonel Blunt takes the jewel.
-     16. You tip the teaspoon off the salt. Colonel Blunt leaves the key.
-    [Step 17 comes next, in the last spell of darkness, before the lights come on.]
-     17. You slide the pepper pot over to the bread basket. The Duchess glides into
-         the kitchen.
-     18. You slide the mustard over to the fruit bowl. Miss Vane slinks into the
-         conservatory.
-     19. You slide the vinegar over to the soup tureen. The Vicar tiptoes into the
-         hall.
-    [Step 20 comes next, in the last spell of darkness, before the lights come on.]
-     20. You light the candles. The lights come on.
-    Nobody objects. One by one, the guests turn to look at the salt.
-    Colonel Blunt breaks the silence. "Dash it all, yes. It was a horse called
-    Certainty. I had the mess funds on him, and he's still running."
-    The ruby rolls across the tablecloth, and comes to rest against your plate.
-    THE SALT DID IT.
-    """
-  expect_game("--liar 0", speech, replies)
-}
-
-test "a call against the Vicar clashes with the Colonel's theft, and with the Vicar's own words"
-    with scenarios {
-  speech = """
-    lay the table
-    Clue 7 is a lie. He goes to the gallery.
-    The Colonel goes to the study and takes the key.
-    Flash.
-    Clue 10 is a lie.
-    Clue 7 is a lie. The Duchess goes to the library.
-    check
-    story
-    """
-  replies = """
-    The butler finds something to stand for everything else.
-      1. You rap the vinegar with your knife. Clue 7 is the Vicar's lie.
-      2. You slide the vinegar over to the cheese board. The Vicar tiptoes into the
-         gallery.
-    [Step 3 comes next, in the dark before the first flash.]
-      3. You slide the salt over to the butter dish. Colonel Blunt blunders into
-         the study.
-         You balance the teaspoon on the salt, but...
-    Colonel Blunt turns the colour of the port. "Now look here! You can't have one
-    of us lie and another steal."
-      Clue 14. Just one of the guests' statements is a lie, and the thief told it.
-    You take that step back. Say what's missing, or go 'back', or 'retell' a step.
-    [Step 4 comes next, in the dark before the first flash.]
-         You strike a match, but...
-    The Duchess draws herself up. "How very inventive. You have the key lying in
-    the study."
-      Clue 6. The Duchess: "At the first flash I was in the conservatory, and could
-              see that the key wasn't lying in the study."
-    The Vicar coughs gently. "Oh dear, no. You have it all just as I said."
-      Clue 7. The Vicar: "At the first flash I was alone in the gallery."
-    You take that step back. Say what's missing, or go 'back', or 'retell' a step.
-    [Step 4 comes next, in the dark before the first flash.]
-         You rap the salt with your knife, but...
-    Colonel Blunt turns the colour of the port. "Now look here! You've already
-    called clue 7 a lie."
-      Clue 14. Just one of the guests' statements is a lie, and the thief told it.
-    You take that step back. Say what's missing, or go 'back', or 'retell' a step.
-    [Step 4 comes next, in the dark before the first flash.]
-    The butler bends to your ear. "You've said so already."
-    The butler bends to your ear. "I fear that no ending would suit the story so
-    far. I should go 'back to 1'."
-    YOUR STORY SO FAR
-      1. Clue 7 is the Vicar's lie.
-      2. The Vicar tiptoes into the gallery.
-      3. Colonel Blunt blunders into the study.
-    """
-  expect_game("--liar 0", speech, replies)
-}
-
-test "a call comes too late, or after another guest's theft, or after another call" with scenarios {
-  speech = """
-    lay the table
-    The Colonel goes to the study and takes the key. The Vicar goes to the gallery.
-    Flash.
-    Clue 7 is a lie.
-    Clue 9 is a lie.
-    check
-    Clue 11 is a lie.
-    back
-    Clue 10 is a lie.
-    story
-    go on
-    """
-  replies = """
-    The butler finds something to stand for everything else.
-      1. You slide the salt over to the butter dish. Colonel Blunt blunders into
-         the study.
-      2. You balance the teaspoon on the salt. Colonel Blunt takes the key.
-      3. You slide the vinegar over to the cheese board. The Vicar tiptoes into the
-         gallery.
-    [Step 4 comes next, in the dark before the first flash.]
-      4. You strike a match. Lightning! The first flash.
-    [Step 5 comes next, in the dark before the second flash.]
-         You rap the vinegar with your knife, but...
-    The Vicar lifts a timid finger. "I hate to be a nuisance. You have it all just
-    as I said."
-      Clue 7. The Vicar: "At the first flash I was alone in the gallery."
-    The Vicar looks pained. "I hate to be a nuisance. You can't have one of us lie
-    and another steal."
-      Clue 14. Just one of the guests' statements is a lie, and the thief told it.
-    You take that step back. Say what's missing, or go 'back', or 'retell' a step.
-    [Step 5 comes next, in the dark before the second flash.]
-         You rap the vinegar with your knife, but...
-    The Vicar looks pained. "I hate to be a nuisance. You can't have one of us lie
-    and another steal."
-      Clue 14. Just one of the guests' statements is a lie, and the thief told it.
-    You take that step back. Say what's missing, or go 'back', or 'retell' a step.
-    [Step 5 comes next, in the dark before the second flash.]
-    The butler bends to your ear. "It could all have happened just as you say, so
-    far."
-      5. You rap the salt with your knife. Clue 11 is Colonel Blunt's lie.
-    [Step 6 comes next, in the dark before the second flash.]
-    "Or so the thief would have us think," you say, and put things back as they
-    were.
-    [Step 5 comes next, in the dark before the second flash. Set aside: 1 step, to
-    'go on' with or 'skip'.]
-      5. You rap the salt with your knife. Clue 10 is Colonel Blunt's lie.
-    [Step 6 comes next, in the dark before the second flash. Set aside: 1 step, to
-    'go on' with or 'skip'.]
-    YOUR STORY SO FAR
-      1. Colonel Blunt blunders into the study.
-      2. Colonel Blunt takes the key.
-      3. The Vicar tiptoes into the gallery.
-      4. Lightning! The first flash.
-      5. Clue 10 is Colonel Blunt's lie.
-    SET ASIDE
-      6. Clue 11 is Colonel Blunt's lie.
-         You rap the salt with your knife, but...
-    Colonel Blunt thumps the table. "Poppycock! You've already called clue 10 a
-    lie."
-      Clue 14. Just one of the guests' statements is a lie, and the thief told it.
-    You take that step back. Say what's missing, or go 'back', or 'retell' a step.
-    [Step 6 comes next, in the dark before the second flash. Set aside: 1 step, to
-    'go on' with or 'skip'.]
-    """
-  expect_game("--liar 0", speech, replies)
-}
-
-test "a call is retold and struck, and a hint brings the right one" with scenarios {
-  speech = """
-    lay the table
-    Clue 11 is a lie.
-    The Colonel goes to the study and takes the key. The Vicar goes to the gallery.
-    Flash.
-    retell 1 clue 8 is a lie
-    strike 1
-    go on
-    The Colonel goes to the kitchen. The Vicar goes to the hall. Flash. The Vicar and Miss Vane go to the study. Flash.
-    The Colonel goes to the library, takes the ruby and drops the key. The Duchess goes to the study, Miss Vane goes to the conservatory and the Vicar goes to the hall.
-    hint
-    story
-    """
-  replies = """
-    The butler finds something to stand for everything else.
-      1. You rap the salt with your knife. Clue 11 is Colonel Blunt's lie.
-    [Step 2 comes next, in the dark before the first flash.]
-      2. You slide the salt over to the butter dish. Colonel Blunt blunders into
-         the study.
-      3. You balance the teaspoon on the salt. Colonel Blunt takes the key.
-      4. You slide the vinegar over to the cheese board. The Vicar tiptoes into the
-         gallery.
-    [Step 5 comes next, in the dark before the first flash.]
-      5. You strike a match. Lightning! The first flash.
-    [Step 6 comes next, in the dark before the second flash.]
-    "Let me put that another way," you say.
-      1. You rap the mustard with your knife. Clue 8 is Miss Vane's lie.
-      2. You slide the salt over to the butter dish. Colonel Blunt blunders into
-         the study.
-         You balance the teaspoon on the salt, but...
-    Colonel Blunt thumps the table. "Rot! You can't have one of us lie and another
-    steal."
-      Clue 14. Just one of the guests' statements is a lie, and the thief told it.
-    You take that step back. Say what's missing, or go 'back', or 'retell' a step.
-    [Step 3 comes next, in the dark before the first flash. Set aside: 3 steps, to
-    'go on' with or 'skip'.]
-    "Let me put that another way," you say.
-      1. You slide the salt over to the butter dish. Colonel Blunt blunders into
-         the study.
-    [Step 2 comes next, in the dark before the first flash. Set aside: 3 steps, to
-    'go on' with or 'skip'.]
-      2. You balance the teaspoon on the salt. Colonel Blunt takes the key.
-      3. You slide the vinegar over to the cheese board. The Vicar tiptoes into the
-         gallery.
-      4. You strike a match. Lightning! The first flash.
-    [Step 5 comes next, in the dark before the second flash.]
-      5. You slide the salt over to the bread basket. Colonel Blunt blunders into
-         the kitchen.
-      6. You slide the vinegar over to the soup tureen. The Vicar tiptoes into the
-         hall.
-      7. You strike a match. Lightning! The second flash.
-      8. You slide the vinegar over to the butter dish. The Vicar tiptoes into the
-         study.
-      9. You slide the mustard over to the butter dish. Miss Vane slinks into the
-         study.
-     10. You strike a match. Lightning! The third flash.
-    [Step 11 comes next, in the dark before the fourth flash.]
-     11. You slide the salt over to the gravy boat. Colonel Blunt blunders into the
-         library.
-     12. You balance the olive on the salt. Colonel Blunt takes the jewel.
-     13. You tip the teaspoon off the salt. Colonel Blunt leaves the key.
-     14. You slide the pepper pot over to the butter dish. The Duchess glides into
-         the study.
-     15. You slide the mustard over to the fruit bowl. Miss Vane slinks into the
-         conservatory.
-     16. You slide the vinegar over to the soup tureen. The Vicar tiptoes into the
-         hall.
-    [Step 17 comes next, in the dark before the fourth flash.]
-    The butler bends to your ear. "Might I suggest 'clue 10 is a lie'?"
-    YOUR STORY SO FAR
-      1. Colonel Blunt blunders into the study.
-      2. Colonel Blunt takes the key.
-      3. The Vicar tiptoes into the gallery.
-      4. Lightning! The first flash.
-      5. Colonel Blunt blunders into the kitchen.
-      6. The Vicar tiptoes into the hall.
-      7. Lightning! The second flash.
-      8. The Vicar tiptoes into the study.
-      9. Miss Vane slinks into the study.
-     10. Lightning! The third flash.
-     11. Colonel Blunt blunders into the library.
-     12. Colonel Blunt takes the jewel.
-     13. Colonel Blunt leaves the key.
-     14. The Duchess glides into the study.
-     15. Miss Vane slinks into the conservatory.
-     16. The Vicar tiptoes into the hall.
-    """
-  expect_game("--liar 0", speech, replies)
-}
-
-test "the lights can't come on without a call, and by then it's too late for clue 10"
-    with scenarios {
-  speech = """
-    lay the table
-    The Colonel goes to the study and takes the key. The Vicar goes to the gallery.
-    Flash. The Colonel goes to the kitchen. The Vicar goes to the hall. Flash. The Vicar and Miss Vane go to the study. The Colonel goes to the library. Flash.
-    The Colonel goes to the conservatory. Flash.
-    The Colonel goes to the library, takes the ruby and drops the key. Miss Vane goes to the conservatory and the Vicar goes to the hall. The lights come on.
-    Clue 10 is a lie.
-    check
-    """
-  replies = """
-    The butler finds something to stand for everything else.
-      1. You slide the salt over to the butter dish. Colonel Blunt blunders into
-         the study.
-      2. You balance the teaspoon on the salt. Colonel Blunt takes the key.
-      3. You slide the vinegar over to the cheese board. The Vicar tiptoes into the
-         gallery.
-    [Step 4 comes next, in the dark before the first flash.]
-      4. You strike a match. Lightning! The first flash.
-      5. You slide the salt over to the bread basket. Colonel Blunt blunders into
-         the kitchen.
-      6. You slide the vinegar over to the soup tureen. The Vicar tiptoes into the
-         hall.
-      7. You strike a match. Lightning! The second flash.
-      8. You slide the vinegar over to the butter dish. The Vicar tiptoes into the
-         study.
-      9. You slide the mustard over to the butter dish. Miss Vane slinks into the
-         study.
-     10. You slide the salt over to the gravy boat. Colonel Blunt blunders into the
-         library.
-     11. You strike a match. Lightning! The third flash.
-    [Step 12 comes next, in the dark before the fourth flash.]
-     12. You slide the salt over to the fruit bowl. Colonel Blunt blunders into the
-         conservatory.
-     13. You strike a match. Lightning! The fourth flash.
-    [Step 14 comes next, in the last spell of darkness, before the lights come on.]
-     14. You slide the salt over to the gravy boat. Colonel Blunt blunders into the
-         library.
-     15. You balance the olive on the salt. Colonel Blunt takes the jewel.
-     16. You tip the teaspoon off the salt. Colonel Blunt leaves the key.
-     17. You slide the mustard over to the fruit bowl. Miss Vane slinks into the
-         conservatory.
-     18. You slide the vinegar over to the soup tureen. The Vicar tiptoes into the
-         hall.
-         You light the candles, but...
-    The Duchess draws herself up. "I think not. You have me in the conservatory."
-      Clue 12. The Duchess: "When the lights came on I was in the kitchen, and
-               glimpsed a man in the library."
-    The Duchess lays down her fork. "Certainly not. You haven't said which of us
-    lied."
-      Clue 14. Just one of the guests' statements is a lie, and the thief told it.
-    You take that step back. Say what's missing, or go 'back', or 'retell' a step.
-    [Step 19 comes next, in the last spell of darkness, before the lights come on.]
-         You rap the salt with your knife, but...
-    Colonel Blunt thumps the table. "Rot! You have it all just as I said."
-      Clue 10. Colonel Blunt: "At the fourth flash I was in the conservatory with
-               the Duchess."
-    You take that step back. Say what's missing, or go 'back', or 'retell' a step.
-    [Step 19 comes next, in the last spell of darkness, before the lights come on.]
-    The butler bends to your ear. "I fear that no ending would suit the story so
-    far. I should go 'back to 13'."
-    """
-  expect_game("--liar 0", speech, replies)
-}
-
-test "the butler stops calls that can't be made" with scenarios {
-  speech = """
-    Clue 10 is a lie.
-    lay the table
-    Clue 4 is a lie.
-    Clue 14 is a lie.
-    The Vicar goes to the gallery. Clue 15 is a lie. The Duchess goes to the library.
-    Clue 10 is not a lie.
-    Clue 10 is a lie?
-    story
-    """
-  replies = """
-    The butler bends to your ear. "Nothing on the table stands for Colonel Blunt.
-    Perhaps 'the salt is Colonel Blunt'?"
-    The butler finds something to stand for everything else.
-    The butler bends to your ear. "Only a guest's statement can be a lie."
-    The butler bends to your ear. "Only a guest's statement can be a lie."
-      1. You slide the vinegar over to the cheese board. The Vicar tiptoes into the
-         gallery.
-    The butler bends to your ear. "Only a guest's statement can be a lie."
-    [Step 2 comes next, in the dark before the first flash.]
-    The butler bends to your ear. "I didn't quite follow 'clue 10 is not a lie'.
-    You may say 'help'."
-    The butler bends to your ear. "I didn't quite follow 'clue 10 is a lie?'. You
-    may say 'help'."
-    YOUR STORY SO FAR
-      1. The Vicar tiptoes into the gallery.
-    """
-  expect_game("--liar 0", speech, replies)
-}
-
-test "nobody lies in case 7" with scenarios {
-  speech = """
-    lay the table
-    The Vicar goes to the gallery. Clue 10 is a lie. Flash.
-    story
-    """
-  replies = """
-    The butler finds something to stand for everything else.
-      1. You slide the vinegar over to the cheese board. The Vicar tiptoes into the
-         gallery.
-    The butler bends to your ear. "Nobody here lies."
-    [Step 2 comes next, in the dark before the first flash.]
-    YOUR STORY SO FAR
-      1. The Vicar tiptoes into the gallery.
-    """
-  expect_game("7", speech, replies)
 }
 
 test "the practice case is case 7, with a last clue and with clue 10 changed" with scenarios {

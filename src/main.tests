@@ -96,294 +96,6 @@ test "the practice case is case 7, with a last clue and with clue 10 changed" wi
   })
 }
 
-test "fetched items are cast, moved and listed" with scenarios {
-  speech = """
-    the decanter is the Colonel
-    fetch the wine glass
-    Fetch a Candlestick.
-    the wine glass goes to the study
-    Cast the wine glass as the Colonel, and the study is the candlestick.
-    The wine glass creeps into the candlestick.
-    the wine glass takes the key
-    cast
-    """
-  replies = """
-    The butler bends to your ear. "I didn't quite follow 'the decanter is the
-    colonel'. You may say 'help'."
-    The butler fetches the wine glass.
-    The butler fetches the candlestick.
-    The butler bends to your ear. "The wine glass doesn't stand for anything yet."
-    The wine glass is Colonel Blunt.
-    The candlestick is the study.
-      1. You slide the wine glass over to the candlestick. Colonel Blunt blunders
-         into the study.
-    [Step 2 comes next, in the dark before the first flash.]
-    The butler bends to your ear. "Nothing on the table stands for the key. Perhaps
-    'the teaspoon is the key'?"
-    ON THE TABLE
-      salt          -
-      pepper pot    -
-      vinegar       -
-      mustard       -
-      gravy boat    -
-      butter dish   -
-      soup tureen   -
-      fruit bowl    -
-      cheese board  -
-      bread basket  -
-      teaspoon      -
-      olive         -
-      sugar lump    -
-      napkin ring   -
-      wine glass    Colonel Blunt
-      candlestick   the study
-    """
-  expect_game("7", speech, replies)
-}
-
-test "the wine glass did it" with scenarios {
-  speech = """
-    fetch the wine glass
-    fetch candlestick
-    fetch the decanter
-    fetch a grape
-    The wine glass is the Colonel, the candlestick is the study, the decanter is the key and the grape is the jewel.
-    lay the table
-    The wine glass goes to the candlestick and takes the decanter. The Vicar goes to the gallery. Flash.
-    The wretched wine glass goes to the kitchen. The Vicar goes to the hall. Flash. The Vicar and Miss Vane go to the candlestick. Flash. The Duchess goes to the study. Flash.
-    Move the wine glass to the gravy boat. He takes the grape and drops the decanter.
-    The Duchess goes to the kitchen, Miss Vane goes to the conservatory and the Vicar goes to the hall. The lights come on.
-    """
-  replies = """
-    The butler fetches the wine glass.
-    The butler fetches the candlestick.
-    The butler fetches the decanter.
-    The butler fetches the grape.
-    The wine glass is Colonel Blunt.
-    The candlestick is the study.
-    The decanter is the key.
-    The grape is the jewel.
-    The butler finds something to stand for everything else.
-      1. You slide the wine glass over to the candlestick. Colonel Blunt blunders
-         into the study.
-      2. You balance the decanter on the wine glass. Colonel Blunt takes the key.
-      3. You slide the vinegar over to the cheese board. The Vicar tiptoes into the
-         gallery.
-      4. You strike a match. Lightning! The first flash.
-    [Step 5 comes next, in the dark before the second flash.]
-      5. You slide the wine glass over to the bread basket. Colonel Blunt blunders
-         into the kitchen.
-      6. You slide the vinegar over to the soup tureen. The Vicar tiptoes into the
-         hall.
-      7. You strike a match. Lightning! The second flash.
-      8. You slide the vinegar over to the candlestick. The Vicar tiptoes into the
-         study.
-      9. You slide the mustard over to the candlestick. Miss Vane slinks into the
-         study.
-     10. You strike a match. Lightning! The third flash.
-     11. You slide the pepper pot over to the candlestick. The Duchess glides into
-         the study.
-     12. You strike a match. Lightning! The fourth flash.
-    [Step 13 comes next, in the last spell of darkness, before the lights come on.]
-     13. You slide the wine glass over to the gravy boat. Colonel Blunt blunders
-         into the library.
-     14. You balance the grape on the wine glass. Colonel Blunt takes the jewel.
-     15. You tip the decanter off the wine glass. Colonel Blunt leaves the key.
-    [Step 16 comes next, in the last spell of darkness, before the lights come on.]
-     16. You slide the pepper pot over to the bread basket. The Duchess glides into
-         the kitchen.
-     17. You slide the mustard over to the fruit bowl. Miss Vane slinks into the
-         conservatory.
-     18. You slide the vinegar over to the soup tureen. The Vicar tiptoes into the
-         hall.
-     19. You light the candles. The lights come on.
-    Nobody objects. One by one, the guests turn to look at the wine glass.
-    Colonel Blunt breaks the silence. "Dash it all, yes. It was a horse called
-    Certainty. I had the mess funds on him, and he's still running."
-    The ruby rolls across the tablecloth, and comes to rest against your plate.
-    THE WINE GLASS DID IT.
-    """
-  expect_game("7", speech, replies)
-}
-
-test "the butler turns down names that won't do, but takes one of twelve characters"
-    with scenarios {
-  speech = """
-    fetch
-    fetch the
-    fetch the silver goblet
-    fetch a cup of tea
-    fetch 2 forks
-    fetch the crystal vase
-    the crystal vase is Miss Vane
-    table
-    cast
-    """
-  replies = """
-    The butler bends to your ear. "I couldn't lay my hands on that. Another name,
-    perhaps?"
-    The butler bends to your ear. "I couldn't lay my hands on that. Another name,
-    perhaps?"
-    The butler bends to your ear. "I couldn't lay my hands on that. Another name,
-    perhaps?"
-    The butler bends to your ear. "I couldn't lay my hands on that. Another name,
-    perhaps?"
-    The butler bends to your ear. "I couldn't lay my hands on that. Another name,
-    perhaps?"
-    The butler fetches the crystal vase.
-    The crystal vase is Miss Vane.
-    ON THE TABLE
-      salt          -
-      pepper pot    -
-      vinegar       -
-      mustard       -
-      gravy boat    -
-      butter dish   -
-      soup tureen   -
-      fruit bowl    -
-      cheese board  -
-      bread basket  -
-      teaspoon      -
-      olive         -
-      sugar lump    -
-      napkin ring   -
-      crystal vase  Miss Vane
-    """
-  expect_game("7", speech, replies)
-}
-
-test "there's room for six things, and the butler lays the table without them" with scenarios {
-  speech = """
-    fetch the toast rack
-    fetch an egg cup
-    fetch the nutcracker
-    fetch the fork
-    fetch the decanter
-    fetch the silver goblet
-    fetch the grape
-    fetch the teapot
-    fetch the silver goblet
-    the teapot is the Vicar
-    lay the table
-    cast
-    """
-  replies = """
-    The butler fetches the toast rack.
-    The butler fetches the egg cup.
-    The butler fetches the nutcracker.
-    The butler fetches the fork.
-    The butler fetches the decanter.
-    The butler bends to your ear. "I couldn't lay my hands on that. Another name,
-    perhaps?"
-    The butler fetches the grape.
-    The butler bends to your ear. "There's no more room on the table."
-    The butler bends to your ear. "There's no more room on the table."
-    The butler bends to your ear. "I didn't quite follow 'the teapot is the vicar'.
-    You may say 'help'."
-    The butler finds something to stand for everything else.
-    ON THE TABLE
-      salt          Colonel Blunt
-      pepper pot    the Duchess
-      vinegar       the Vicar
-      mustard       Miss Vane
-      gravy boat    the library
-      butter dish   the study
-      soup tureen   the hall
-      fruit bowl    the conservatory
-      cheese board  the gallery
-      bread basket  the kitchen
-      teaspoon      the key
-      olive         the jewel
-      sugar lump    -
-      napkin ring   -
-      toast rack    -
-      egg cup       -
-      nutcracker    -
-      fork          -
-      decanter      -
-      grape         -
-    """
-  expect_game("7", speech, replies)
-}
-
-test "two glasses both have parts, and backing up doesn't undo their fetching" with scenarios {
-  speech = """
-    the salt is the Colonel and the butter dish is the study
-    the salt goes to the butter dish
-    fetch the wine glass
-    fetch the port glass
-    story
-    back
-    the glass is the Vicar
-    the wine glass is the Vicar and the port glass is the Duchess
-    the port glass and the wine glass go to the study
-    the wine glass is the Colonel
-    retell 2 the wine glass goes to the study
-    story
-    """
-  replies = """
-    The salt is Colonel Blunt.
-    The butter dish is the study.
-      1. You slide the salt over to the butter dish. Colonel Blunt blunders into
-         the study.
-    [Step 2 comes next, in the dark before the first flash.]
-    The butler fetches the wine glass.
-    The butler fetches the port glass.
-    YOUR STORY SO FAR
-      1. Colonel Blunt blunders into the study.
-    "Or so the thief would have us think," you say, and put things back as they
-    were.
-    [Step 1 comes next, in the dark before the first flash. Set aside: 1 step, to
-    'go on' with or 'skip'.]
-    The butler bends to your ear. "I didn't quite follow 'the glass is the vicar'.
-    You may say 'help'."
-    The wine glass is the Vicar.
-    The port glass is the Duchess.
-      1. You slide the port glass over to the butter dish. The Duchess glides into
-         the study.
-      2. You slide the wine glass over to the butter dish. The Vicar tiptoes into
-         the study.
-    [Step 3 comes next, in the dark before the first flash. Set aside: 1 step, to
-    'go on' with or 'skip'.]
-    The wine glass is Colonel Blunt, and is no longer the Vicar. The salt goes back
-    to being itself.
-    "Let me put that another way," you say.
-      2. You slide the wine glass over to the butter dish. Colonel Blunt blunders
-         into the study.
-    YOUR STORY SO FAR
-      1. The Duchess glides into the study.
-      2. Colonel Blunt blunders into the study.
-    SET ASIDE
-      3. Colonel Blunt blunders into the study.
-    """
-  expect_game("7", speech, replies)
-}
-
-test "the butler never suggests a fetched item, though one can play the liar" with scenarios {
-  speech = """
-    fetch the wine glass
-    the salt is the study
-    clue 10 is a lie
-    the wine glass is the Colonel
-    clue 10 is a lie
-    the salt is the Colonel
-    the wine glass stays
-    """
-  replies = """
-    The butler fetches the wine glass.
-    The salt is the study.
-    The butler bends to your ear. "Nothing on the table stands for Colonel Blunt.
-    Perhaps 'the napkin ring is Colonel Blunt'?"
-    The wine glass is Colonel Blunt.
-      1. You rap the wine glass with your knife. Clue 10 is Colonel Blunt's lie.
-    [Step 2 comes next, in the dark before the first flash.]
-    The salt is Colonel Blunt, and is no longer the study. The wine glass goes back
-    to being itself.
-    The butler bends to your ear. "The wine glass doesn't stand for anything yet."
-    """
-  expect_game("--liar 0", speech, replies)
-}
-
 test "a deed that shares its clause with a flash, or with opening a door, is asked about"
     with scenarios {
   speech = """

@@ -37,7 +37,10 @@ test "--liar deals a case with a liar, and its number brings it back" with scena
 }
 
 test "a case has to be a number" with scenarios {
-  with_tool(() => { expect run_command("seven").exit_code == 2 })
+  with_tool(() => {
+    result = run_command("seven")
+    expect result.exit_code == 2 and result.stdout == "" and result.stderr.contains("integer")
+  })
 }
 
 test "the game answers each line until the player quits" with scenarios {
@@ -67,21 +70,25 @@ test "the practice case is case 7, with a last clue and with clue 10 changed" wi
 }
 
 // Each is a whole game. After the "#" comes what it shows, after the "$" its command, and after
-// each ">" a line that the player types. The rest is what the game replies, less its plans.
+// each ">" a line that the player types. The rest is what the game replies after its opening.
 const transcripts: [(Str, Str)] = embed "transcripts/"
 
-// Plays the game, and expects its replies word for word, apart from blank lines.
+fn is_plan(line: Str) -> Bool { line.starts_with("+") or line.starts_with("|") }
+
+// Plays the game, and expects its replies word for word, apart from blank lines. A transcript has
+// either all of its plans or none.
 fn expect_transcript(name: Str, transcript: Str) {
   lines = transcript.lines().filter(line => not line.is_empty() and not line.starts_with("# "))
   arguments = lines[0].strip_prefix("$ pepper-pot ") else panic("{name} has no command")
   input = lines.filter_map(line => line.strip_prefix("> ")).join("\n")
   expected = lines[1..].filter(line => not line.starts_with("> "))
+  has_plans = expected.any(line => is_plan(line))
   with_tool(() => {
     result = run_command(arguments, input: input)
     (_, some(after_opening)) =
       result.stdout.cut_text("'help' has the rest.") else panic("no opening")
     replies =
-      after_opening.lines().filter(line => line.get(0) is some(first) and first is not '+' | '|')
+      after_opening.lines().filter(line => not line.is_empty() and (has_plans or not is_plan(line)))
     expect (name, result.exit_code, replies) == (name, 0, expected)
   })
 }

@@ -3,7 +3,7 @@ import ./evening { pick }
 import ./model
 import ./mystery
 import ./protests { Attempt }
-import ./reader
+import ./readback
 import ./samples { colonel_did_it, open_case, told }
 import ./telling { Case }
 
@@ -51,12 +51,12 @@ test "it's the thief who confesses, and the ruby only appears if they kept it" {
   var page = Page {}
   confess(edit page, truth, Casting(), thief)
 
-  words = reader.unwrapped(page.lines)
-  [stared_at, speaker, _] = reader.blanks(
+  words = readback.unwrapped(page.lines)
+  [stared_at, speaker, _] = readback.blanks(
     words,
     "Nobody objects. One by one, the guests turn to look at _. _ breaks the silence. _",
   ) else panic("no confession")
-  expect reader.guest_called(stared_at) == thief and reader.guest_called(speaker) == thief
+  expect readback.guest_called(stared_at) == thief and readback.guest_called(speaker) == thief
   expect words.ends_with("{speaker.upper_ascii()} DID IT.")
   expect words.contains("The ruby rolls") == case.clues.has(:missing(:jewel))
 }

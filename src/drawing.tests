@@ -1,7 +1,7 @@
-// Reads a printed plan of the house, as reader.tests does the words.
+// Reads a printed plan of the house, as readback.tests does the words.
 import ./casting { Casting, Role }
 import ./house { Guest, House, Room, Thing }
-import ./reader { room_called, thing_called }
+import ./readback { room_called, thing_called }
 import ./scene { Spot }
 
 // Something that a plan tells the player.

@@ -2,7 +2,7 @@ import ./drawing
 import ./game { Game }
 import ./model
 import ./mystery
-import ./reader
+import ./readback
 import ./scene { Scene }
 import ./staging
 
@@ -39,7 +39,7 @@ test "different clues never read alike" (one: Clue, other: Clue) {
 
 test "every clue reads as what the judge takes it to mean" {
   cabinet = each(Room.all)
-  for clue in model.every_clue() { expect reader.clue_in(wording(clue, cabinet)) == clue }
+  for clue in model.every_clue() { expect readback.clue_in(wording(clue, cabinet)) == clue }
 }
 
 const rules_of_the_dark = [
@@ -55,7 +55,7 @@ const rule_with_liar = "- A statement is a lie if any part of it is false. "
   + "Call it by saying 'clue N is a lie', before the flash or the lights that it speaks of."
 
 fn expect_all_shown(page: Page, case: Case, casting: Casting) {
-  expect reader.clues_on(page.lines) == case.clues
+  expect readback.clues_on(page.lines) == case.clues
 
   // The judge starts from nothing but what a plan can show.
   Scene { rooms, key, .. } = case.opening
@@ -63,9 +63,9 @@ fn expect_all_shown(page: Page, case: Case, casting: Casting) {
   expect drawing.marks_on(page.lines)
     == drawing.marks_for(case.house, rooms, [key, :cabinet], casting)
 
-  rules = reader.section(page.lines, "THE DARK") else panic("no rules")
+  rules = readback.section(page.lines, "THE DARK") else panic("no rules")
   last_rule = if case.clues.has(:one_lie) { rule_with_liar } else { rule_without_liar }
-  expect reader.unwrapped(rules) == "{rules_of_the_dark.join(" ")} {last_rule}"
+  expect readback.unwrapped(rules) == "{rules_of_the_dark.join(" ")} {last_rule}"
 }
 
 test "the player is shown all that the judge holds, at the start and on asking" {

@@ -3,7 +3,7 @@ import ./evening { pick }
 import ./model
 import ./mystery
 import ./protests { Attempt }
-import ./reader
+import ./readback
 import ./samples { call_of, colonel_did_it, lying_case, open_case }
 
 // The reply to a line, without its line breaks.
@@ -65,7 +65,7 @@ test "the guests object to just what's impossible or against a clue that was sho
   number = each(1..=20)
   mystery.Mystery { case, truth } = dealt(number, has_liar: each(false, true))
   var game = Game(case), rng = random.new(number)
-  shown = Case { ..case, clues: reader.clues_on(game.opening(number).lines) }
+  shown = Case { ..case, clues: readback.clues_on(game.opening(number).lines) }
   steps = model.every_step() + model.every_call(shown)
   _ = game.respond("lay the table")
 
@@ -804,7 +804,7 @@ test "'drops the key and the ruby into the hall' doesn't drop the key in the stu
   )
 }
 
-// Random text almost never holds a word that the game knows, so it doesn't get far into the reader.
+// Random text almost never holds a word that the game knows, so little of speech.stet sees it.
 const known_words =
   "the the a his her he she it and and then , , . ? but next no doubt salt pepper "
     + "olive spoon tureen sugar colonel vicar study hall key cabinet goes move slips takes pockets "

@@ -1,7 +1,7 @@
 import server/scenarios { run_command }
 import ./casting { Casting }
 import ./drawing
-import ./reader
+import ./readback
 
 fn with_tool(scene: fn()) { scenarios.run(main, autostart: false, scene) }
 
@@ -19,7 +19,7 @@ test "all of the evidence reaches the terminal" with scenarios {
   with_tool(() => {
     case = mystery.generate(1).case
     lines = run_command("1").stdout.lines().map(line => "{line}")
-    expect reader.clues_on(lines) == case.clues
+    expect readback.clues_on(lines) == case.clues
     expect drawing.marks_on(lines)
       == drawing.marks_for(case.house, case.opening.rooms, [case.opening.key, :cabinet], Casting())
   })
@@ -30,8 +30,10 @@ test "--liar deals a case with a liar, and its number brings it back" with scena
     first = run_command("--liar")
     expect first.exit_code == 0 and first.stdout.contains(" 14. Just one of the guests' statements")
 
-    [number] = reader.blanks(first.stdout.lines()[0], "THE PEPPER POT DID IT: case _, with a liar")
-      else panic("no title")
+    [number] = readback.blanks(
+      first.stdout.lines()[0],
+      "THE PEPPER POT DID IT: case _, with a liar",
+    ) else panic("no title")
     expect run_command("--liar {number}") == first and run_command("{number} --liar") == first
   })
 }
@@ -60,11 +62,11 @@ test "the practice case is case 7, with a last clue and with clue 10 changed" wi
 
     (lines, honest_lines) =
       (lying.lines().map(line => "{line}"), honest.lines().map(line => "{line}"))
-    var clues = reader.clues_on(honest_lines) + [:one_lie]
-    clues[9] = reader.clue_in(
+    var clues = readback.clues_on(honest_lines) + [:one_lie]
+    clues[9] = readback.clue_in(
       `Colonel Blunt: "At the fourth flash I was in the conservatory with the Duchess."`
     )
-    expect reader.clues_on(lines) == clues
+    expect readback.clues_on(lines) == clues
     expect drawing.marks_on(lines) == drawing.marks_on(honest_lines)
   })
 }

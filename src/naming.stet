@@ -2,7 +2,7 @@
 // mustn't take away words that the player needs for something else.
 part of speech
 
-// Words that the reader looks for, though they're in none of its named lists.
+// Words that the game looks for, though they're in none of its named lists.
 const unlisted = "ahead and away begin close clue deep door doors doorway entrance faded fades "
   + "fail failed fast floor glance halfway her him his hold keyhole lie lightning look nowhere "
   + "number possession prior quick spell spells start then there threshold through time toward "

@@ -25,8 +25,8 @@ const timing_source: [u8] = embed "timing.stet"
 const unlocking_source: [u8] = embed "unlocking.stet"
 const vocabulary_source: [u8] = embed "vocabulary.stet"
 
-// If this fails, the reader has learned a word that naming.stet has to be told of.
-test "no word that the reader looks for can be a name" {
+// If this fails, the game has learned a word that naming.stet has to be told of.
+test "no word that the game looks for can be a name" {
   source = each(
     crowding_source, going_source, hiding_source, putting_source, speech_source, taking_source,
     timing_source, unlocking_source, vocabulary_source,

@@ -3,7 +3,7 @@
 import ./clues { Clue, Sighting }
 import ./house { Door, Figure, Guest, Room, Thing }
 import ./model { Model }
-import ./reader { blanks, figure_called, guest_called, room_called, thing_called }
+import ./readback { blanks, figure_called, guest_called, room_called, thing_called }
 import ./scene { Spot, Step }
 import ./telling { Case }
 
@@ -242,7 +242,7 @@ fn Attempt.is_ruled_out(self, speaker: Guest, remarks: [Remark]) -> Bool {
 pub fn protests_on(lines: [Text]) -> List<Text> {
   lines
     .split_where(line => line.is_empty())
-    .map(paragraph => reader.unwrapped(paragraph))
+    .map(paragraph => readback.unwrapped(paragraph))
     .filter(words => words.contains(`" Clue `) or words.contains(`" (`))
 }
 
@@ -255,7 +255,7 @@ fn Attempt.expect_true(self, paragraph: Str) {
 fn Attempt.clue_cited_in(self, paragraph: Str) -> Clue {
   (speaker, remarks, grounds) = protest_in(paragraph)
   [number, words] = blanks(grounds, "Clue _. _") else panic("no clue is cited: {paragraph}")
-  clue = reader.clue_in(words)
+  clue = readback.clue_in(words)
   expect @case.clues[(number.to_int() else panic("no number")) - 1] == clue
   expect (paragraph, remarks.all(remark => @is_at_odds(speaker, remark, clue))) == (paragraph, true)
   clue

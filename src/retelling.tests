@@ -5,7 +5,7 @@ import ./drawing
 import ./evening { pick }
 import ./model
 import ./mystery
-import ./reader
+import ./readback
 import ./samples
 
 type Command =
@@ -178,7 +178,7 @@ fn Script.expect_reply(self, reply: Page, before: Script, command: Command) {
   expect has_plan == (command == :lay_table or @state().flashes != before.state().flashes)
   if has_plan { @expect_drawn(reply) }
 
-  words = reader.unwrapped(reply.lines)
+  words = readback.unwrapped(reply.lines)
   expect words.ends_with("DID IT.") == @is_over()
   has_changed = @story.size != before.story.size or @aside.size != before.aside.size
   if words.has('[') or (has_changed and not @is_over()) { expect words.ends_with(@note()) }
@@ -190,14 +190,14 @@ fn play(edit game: Game, edit script: Script, command: Command) {
   before = copy script
   script.obey(command)
 
-  expect (command.line(), reader.story_on(game.respond("story").lines, script.case.clues))
+  expect (command.line(), readback.story_on(game.respond("story").lines, script.case.clues))
     == (command.line(), (copy script.story, copy script.aside))
   expect game.is_over == script.is_over()
   script.expect_reply(reply, before, command)
   script.expect_drawn(game.respond("table"))
 
-  cast = reader.section(game.respond("cast").lines, "ON THE TABLE") else panic("no items")
-  expect cast.map(line => reader.unwrapped([line])) == Tableware.all.map(item => {
+  cast = readback.section(game.respond("cast").lines, "ON THE TABLE") else panic("no items")
+  expect cast.map(line => readback.unwrapped([line])) == Tableware.all.map(item => {
     "{item.title} {script.casting.role_of(:usual(item)).map(role => role_name(role)) else "-"}"
   })
 }

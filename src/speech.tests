@@ -279,7 +279,7 @@ test "with no verb of going, a guest moves only if there's no verb at all" {
   }
 }
 
-test "a word that the reader has never heard of moves nobody" (letters: List<u8>) {
+test "a word that the game has never heard of moves nobody" (letters: List<u8>) {
   var verb = "zz"
   for letter in letters { verb.push('a' + letter % 26) }
   for preposition in ["to", "into", "in", "at"] {

@@ -12,7 +12,7 @@ fn interruption(steps: [Step], step: Step) -> Text {
   var telling = told(open_case(), steps), page = Page {}
   objection = telling.tell(step) else panic("nobody objects")
   interrupt(edit page, telling, step, objection)
-  page.lines.join(" ").words().list().join(" ")
+  readback.unwrapped(page.lines)
 }
 
 test "an impossible step is explained by the guest who would have to take it" {

@@ -3,6 +3,7 @@ import ./game { Game }
 import ./model
 import ./mystery
 import ./readback
+import ./samples { dealt }
 import ./scene { Scene }
 import ./staging
 
@@ -70,11 +71,7 @@ fn expect_all_shown(page: Page, case: Case, casting: Casting) {
 
 test "the player is shown all that the judge holds, at the start and on asking" {
   (number, has_liar) = (each(1..=100), each(false, true))
-  mystery.Mystery { case, truth } = if has_liar {
-    mystery.generate_with_liar(number)
-  } else {
-    mystery.generate(number)
-  }
+  mystery.Mystery { case, truth } = dealt(number, has_liar)
 
   var game = Game(case)
   expect_all_shown(game.opening(number), case, Casting())

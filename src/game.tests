@@ -4,16 +4,12 @@ import ./model
 import ./mystery
 import ./protests { Attempt }
 import ./readback
-import ./samples { call_of, colonel_did_it, lying_case, open_case }
+import ./samples { call_of, colonel_did_it, dealt, lying_case, open_case }
 
 // The reply to a line, without its line breaks.
-fn Game.hear(edit self, line: Str) -> Text {
-  @respond(line).lines.join(" ").words().list().join(" ")
-}
+fn Game.hear(edit self, line: Str) -> Text { readback.unwrapped(@respond(line).lines) }
 
-fn dealt(number: Int, has_liar: Bool) -> mystery.Mystery {
-  if has_liar { mystery.generate_with_liar(number) } else { mystery.generate(number) }
-}
+fn butler_says(remark: Str) -> Text { "The butler bends to your ear. \"{remark}\"" }
 
 fn laid_table() -> Game {
   var game = Game(open_case())
@@ -130,7 +126,7 @@ test "the butler asks about what isn't clear, and nothing happens" {
   )
 
   var game = laid_table()
-  expect game.hear(line) == "The butler bends to your ear. \"{remark}\""
+  expect game.hear(line) == butler_says(remark)
   expect game.telling.beats.is_empty()
 }
 
@@ -317,8 +313,7 @@ fn key_in_hand() -> Game {
 // Expects the butler to quote the clause, and none of the line to happen.
 fn Game.expect_unfollowed(edit self, line: Str, clause: Str) {
   before = copy self
-  expect @hear(line)
-    == "The butler bends to your ear. \"I didn't quite follow '{clause}'. You may say 'help'.\""
+  expect @hear(line) == butler_says("I didn't quite follow '{clause}'. You may say 'help'.")
   expect self == before
 }
 
@@ -1031,9 +1026,7 @@ test "what's doubted, or only nearly done, doesn't happen" {
   expect game.telling.steps() == [:go(:colonel, :study), :pick_up(:colonel, :key)]
 }
 
-fn correction(remark: Str) -> Text {
-  "The butler bends to your ear. \"As you've told it so far, {remark}.\""
-}
+fn correction(remark: Str) -> Text { butler_says("As you've told it so far, {remark}.") }
 
 test "the Duchess can't unlock the cabinet from the conservatory, or without the key" {
   var game = case_seven()
@@ -1185,8 +1178,6 @@ fn table_with_liar() -> Game {
   _ = game.respond("lay the table")
   game
 }
-
-fn butler_says(remark: Str) -> Text { "The butler bends to your ear. \"{remark}\"" }
 
 test "a call is a step, which takes no time and moves nothing" {
   var game = table_with_liar()

@@ -1,4 +1,5 @@
 import ./model
+import ./samples { dealt }
 
 test "the evidence is true, and leaves only the real thief" {
   Mystery { case, truth } = generate(each(1..=40))
@@ -34,7 +35,7 @@ test "with less evidence, the solver suspects the same guests as the model" {
 // generated. At each point it tries every step on both the judge and the model.
 test "the judge allows exactly what the model does, and accepts every good account" {
   (number, has_liar) = (each(1..=25), each(false, true))
-  case = if has_liar { generate_with_liar(number).case } else { generate(number).case }
+  case = dealt(number, has_liar).case
   var rng = random.new(number), telling = Telling(case), state = model.start(case)
   while not telling.is_finished() {
     var promising = List<scene.Step>()
@@ -57,7 +58,7 @@ test "the judge allows exactly what the model does, and accepts every good accou
 
 test "the solver calls a telling a dead end exactly when the model does" {
   (number, has_liar) = (each(1..=25), each(false, true))
-  Mystery { case, truth } = if has_liar { generate_with_liar(number) } else { generate(number) }
+  Mystery { case, truth } = dealt(number, has_liar)
   var telling = Telling(case), state = model.start(case)
   for step in truth.steps() {
     if telling.scene.time == 2 { break }

@@ -2,6 +2,7 @@
 import ./casting { Casting }
 import ./clues { Sighting }
 import ./house { Door, House }
+import ./mystery { Mystery }
 import ./scene { Scene, Step }
 import ./telling { Case, Telling }
 
@@ -82,6 +83,11 @@ pub fn told(take case: Case, steps: [Step]) -> Telling {
   var telling = Telling(case)
   for step in steps { expect telling.tell(step) is none }
   telling
+}
+
+// The case that the program deals for a number.
+pub fn dealt(number: Int, has_liar: Bool) -> Mystery {
+  if has_liar { mystery.generate_with_liar(number) } else { mystery.generate(number) }
 }
 
 // Every item that there can be is on it, and nothing is cast.

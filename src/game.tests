@@ -9,7 +9,21 @@ import ./samples { call_of, colonel_did_it, dealt, lying_case, open_case }
 // The reply to a line, without its line breaks.
 fn Game.hear(edit self, line: Str) -> Text { readback.unwrapped(@respond(line).lines) }
 
+// Says each line in turn, and returns the reply to the last.
+fn Game.hear_all(edit self, lines: [Str]) -> Text {
+  var reply = ""
+  for line in lines { reply = @hear(line) }
+  reply
+}
+
 fn butler_says(remark: Str) -> Text { "The butler bends to your ear. \"{remark}\"" }
+
+// Expects the butler to quote the clause, and none of the line to happen.
+fn Game.expect_unfollowed(edit self, line: Str, clause: Str) {
+  before = copy self
+  expect @hear(line) == butler_says("I didn't quite follow '{clause}'. You may say 'help'.")
+  expect self == before
+}
 
 fn laid_table() -> Game {
   var game = Game(open_case())
@@ -23,6 +37,120 @@ const speech_for_the_colonel = [
   "salt to butter dish",
   "He unlocks the cabinet, takes the olive and drops the teaspoon",
 ]
+
+// Nine steps in, with only the last three flashes to come.
+fn nearly_done() -> Game {
+  var game = laid_table()
+  for line in speech_for_the_colonel { _ = game.respond(line) }
+  game
+}
+
+fn case_seven() -> Game {
+  var game = Game(mystery.generate(7).case)
+  _ = game.respond("lay the table")
+  game
+}
+
+// Case 7, three steps in. The Colonel is in the study with the key, and a flash may come next.
+fn key_in_hand() -> Game {
+  var game = case_seven()
+  _ = game.respond(
+    "The Colonel goes to the study and takes the key. The Vicar goes to the gallery."
+  )
+  game
+}
+
+// The Colonel is in the room, with the key in his pocket and the jewel at his feet.
+fn colonel_in(room: Room) -> Game {
+  var case = Case { ..open_case(), clues: [] }
+  case.opening.rooms[Int(Guest.colonel)] = room
+  case.opening.key = :pocket(:colonel)
+  case.opening.jewel = :lying(room)
+
+  var game = Game(case)
+  _ = game.hear_all(["lay the table", "the colonel waits"])
+  game
+}
+
+// Clue 6 is the Vicar's, 7 is Miss Vane's, and 8 and 9 are the Colonel's.
+fn table_with_liar() -> Game {
+  var game = Game(lying_case())
+  _ = game.respond("lay the table")
+  game
+}
+
+// Does what the butler suggests until somebody confesses.
+fn Game.follow_hints(edit self) {
+  _ = @respond("lay the table")
+  for _ in 0..40 {
+    if @is_over { return }
+
+    advice = @hear("hint")
+    expect not @hear(advice.split('\'').get(1) else panic("no advice")).contains("step back")
+  }
+
+  panic("the hints go round in circles")
+}
+
+fn any_of(edit rng: Rng, choices: Str) -> Text {
+  pick(edit rng, choices.split('|').map(choice => "{choice}"))
+}
+
+fn Game.either_name(self, edit rng: Rng, role: Role) -> Text {
+  title = @casting.title(@casting.item_for(role) else panic("the table is laid"))
+  any_of(edit rng, "{role_name(role)}|the {title}|the wretched old {title}")
+}
+
+// Puts the next step in some of the words that README.md says are understood.
+fn Game.in_any_words(self, edit rng: Rng, step: Step) -> Text {
+  guest = step.actor() else {
+    time = @telling.scene.time + 1
+    if time == scene.lights_on { return any_of(edit rng, "flash|the lights come on") }
+
+    flash = any_of(
+      edit rng,
+      "flash|Lightning lights up the house|flash {time}|the {evidence.ordinals[time - 1]} flash",
+    )
+
+    return flash + any_of(edit rng, "|. After the flash|. After the lightning")
+  }
+
+  who = @either_name(edit rng, :guest(guest))
+  subject = who + any_of(edit rng, "| quietly| then| at once|, meanwhile,")
+  here = @either_name(edit rng, :room(@telling.scene.room_of(guest)))
+  own = if guest.figure == :man { "his" } else { "her" }
+  any_of(edit rng, match step {
+    :go(_, room) => {
+      there = @either_name(edit rng, :room(room))
+      verb = any_of(edit rng, "goes|crept|slips|slunk|heads|came|crosses|steps|wandered")
+      "{subject} {verb} to {there}|{subject} {verb} from {here} into {there}|{who} back to {there}"
+        + "|{subject} enters {there}|{subject} {verb} like a cat into {there} unseen"
+        + "|move {who} to {there}"
+    }
+    :pick_up(_, thing) => {
+      what = @either_name(edit rng, :thing(thing))
+      verb = any_of(edit rng, "puts|hid|stashes|drops|slips|left")
+      "{subject} takes {what}|{subject} {verb} {what} into {own} sleeve"
+        + "|{subject} picked up {what} and {verb} it in {own} pocket"
+    }
+    :leave(_, thing) => {
+      what = @either_name(edit rng, :thing(thing))
+      hidden = evidence.hiding_place(:jewel, @telling.scene.room_of(guest))
+      ending = any_of(edit rng, "|down|there|behind in {here}|on the floor|{hidden}")
+      "{subject} {any_of(edit rng, "drops|puts down|hid|stashes|leaves")} {what} {ending}"
+    }
+    :call(call) => "Clue {call.number} is a lie|but clue {call.number} was clearly a lie"
+    :flash => panic("a flash has no actor")
+  })
+}
+
+// Random text almost never holds a word that the game knows, so little of speech.stet sees it.
+const known_words =
+  "the the a his her he she it and and then , , . ? but next no doubt salt pepper "
+    + "olive spoon tureen sugar colonel vicar study hall key cabinet goes move slips takes pockets "
+    + "puts leaves waits unlocks is as to into in at from of for with door s down back pocket hold "
+    + "flash flashes lightning lights after before during that third bright on off quietly 1 3 "
+    + "retell strike skip go step"
 
 test "a whole speech ends in a confession" {
   var game = laid_table()
@@ -130,13 +258,6 @@ test "the butler asks about what isn't clear, and nothing happens" {
   expect game.telling.beats.is_empty()
 }
 
-// Nine steps in, with only the last three flashes to come.
-fn nearly_done() -> Game {
-  var game = laid_table()
-  for line in speech_for_the_colonel { _ = game.respond(line) }
-  game
-}
-
 test "the player can back up, and then go on" {
   (line, count) = each(("back", 8), ("back up 3 steps", 6), ("back to step 4", 3), ("back to 1", 0))
   var game = nearly_done()
@@ -236,19 +357,6 @@ test "the butler names the very step at which a story went wrong, however long a
   }
 }
 
-// Does what the butler suggests until somebody confesses.
-fn Game.follow_hints(edit self) {
-  _ = @respond("lay the table")
-  for _ in 0..40 {
-    if @is_over { return }
-
-    advice = @hear("hint")
-    expect not @hear(advice.split('\'').get(1) else panic("no advice")).contains("step back")
-  }
-
-  panic("the hints go round in circles")
-}
-
 test "hints lead to the real thief" {
   mystery.Mystery { case, truth } = dealt(each(41..=60), has_liar: each(false, true))
   var game = Game(case)
@@ -293,28 +401,6 @@ test "whatever the player does, the lines fit and the case can still be won" (mo
   }
 
   game.follow_hints()
-}
-
-fn case_seven() -> Game {
-  var game = Game(mystery.generate(7).case)
-  _ = game.respond("lay the table")
-  game
-}
-
-// Case 7, three steps in. The Colonel is in the study with the key, and a flash may come next.
-fn key_in_hand() -> Game {
-  var game = case_seven()
-  _ = game.respond(
-    "The Colonel goes to the study and takes the key. The Vicar goes to the gallery."
-  )
-  game
-}
-
-// Expects the butler to quote the clause, and none of the line to happen.
-fn Game.expect_unfollowed(edit self, line: Str, clause: Str) {
-  before = copy self
-  expect @hear(line) == butler_says("I didn't quite follow '{clause}'. You may say 'help'.")
-  expect self == before
 }
 
 test "a thief who pockets the ruby still has it, and confesses" {
@@ -542,58 +628,6 @@ test "every way of telling time passes just the time that it says" {
   }
 }
 
-fn any_of(edit rng: Rng, choices: Str) -> Text {
-  pick(edit rng, choices.split('|').map(choice => "{choice}"))
-}
-
-fn Game.either_name(self, edit rng: Rng, role: Role) -> Text {
-  title = @casting.title(@casting.item_for(role) else panic("the table is laid"))
-  any_of(edit rng, "{role_name(role)}|the {title}|the wretched old {title}")
-}
-
-// Puts the next step in some of the words that README.md says are understood.
-fn Game.in_any_words(self, edit rng: Rng, step: Step) -> Text {
-  guest = step.actor() else {
-    time = @telling.scene.time + 1
-    if time == scene.lights_on { return any_of(edit rng, "flash|the lights come on") }
-
-    flash = any_of(
-      edit rng,
-      "flash|Lightning lights up the house|flash {time}|the {evidence.ordinals[time - 1]} flash",
-    )
-
-    return flash + any_of(edit rng, "|. After the flash|. After the lightning")
-  }
-
-  who = @either_name(edit rng, :guest(guest))
-  subject = who + any_of(edit rng, "| quietly| then| at once|, meanwhile,")
-  here = @either_name(edit rng, :room(@telling.scene.room_of(guest)))
-  own = if guest.figure == :man { "his" } else { "her" }
-  any_of(edit rng, match step {
-    :go(_, room) => {
-      there = @either_name(edit rng, :room(room))
-      verb = any_of(edit rng, "goes|crept|slips|slunk|heads|came|crosses|steps|wandered")
-      "{subject} {verb} to {there}|{subject} {verb} from {here} into {there}|{who} back to {there}"
-        + "|{subject} enters {there}|{subject} {verb} like a cat into {there} unseen"
-        + "|move {who} to {there}"
-    }
-    :pick_up(_, thing) => {
-      what = @either_name(edit rng, :thing(thing))
-      verb = any_of(edit rng, "puts|hid|stashes|drops|slips|left")
-      "{subject} takes {what}|{subject} {verb} {what} into {own} sleeve"
-        + "|{subject} picked up {what} and {verb} it in {own} pocket"
-    }
-    :leave(_, thing) => {
-      what = @either_name(edit rng, :thing(thing))
-      hidden = evidence.hiding_place(:jewel, @telling.scene.room_of(guest))
-      ending = any_of(edit rng, "|down|there|behind in {here}|on the floor|{hidden}")
-      "{subject} {any_of(edit rng, "drops|puts down|hid|stashes|leaves")} {what} {ending}"
-    }
-    :call(call) => "Clue {call.number} is a lie|but clue {call.number} was clearly a lie"
-    :flash => panic("a flash has no actor")
-  })
-}
-
 test "a correct account in any words that are understood ends in a confession" {
   number = each(1..=30)
   mystery.Mystery { case, truth } = dealt(number, has_liar: each(false, true))
@@ -799,14 +833,6 @@ test "'drops the key and the ruby into the hall' doesn't drop the key in the stu
   )
 }
 
-// Random text almost never holds a word that the game knows, so little of speech.stet sees it.
-const known_words =
-  "the the a his her he she it and and then , , . ? but next no doubt salt pepper "
-    + "olive spoon tureen sugar colonel vicar study hall key cabinet goes move slips takes pockets "
-    + "puts leaves waits unlocks is as to into in at from of for with door s down back pocket hold "
-    + "flash flashes lightning lights after before during that third bright on off quietly 1 3 "
-    + "retell strike skip go step"
-
 test "no jumble of known words panics, or changes the game when it isn't followed" {
   var rng = random.new(each(1..=20))
   (start, words) = (nearly_done(), known_words.words().map(word => "{word}"))
@@ -815,13 +841,6 @@ test "no jumble of known words panics, or changes the game when it isn't followe
     var game = copy start
     if game.hear(line).contains("quite follow") { expect (line, game == start) == (line, true) }
   }
-}
-
-// Says each line in turn, and returns the reply to the last.
-fn Game.hear_all(edit self, lines: [Str]) -> Text {
-  var reply = ""
-  for line in lines { reply = @hear(line) }
-  reply
 }
 
 test "'he', 'she' or no subject is the guest whose step was just refused" {
@@ -1120,18 +1139,6 @@ const hiding_places = [
   (Room.kitchen, "in", "the flour bin"),
 ]
 
-// The Colonel is in the room, with the key in his pocket and the jewel at his feet.
-fn colonel_in(room: Room) -> Game {
-  var case = Case { ..open_case(), clues: [] }
-  case.opening.rooms[Int(Guest.colonel)] = room
-  case.opening.key = :pocket(:colonel)
-  case.opening.jewel = :lying(room)
-
-  var game = Game(case)
-  _ = game.hear_all(["lay the table", "the colonel waits"])
-  game
-}
-
 test "a hiding place draws the same reply as its room, from every room" {
   (here, (room, preposition, place)) = (each(Room.all), each(hiding_places))
   start = colonel_in(here)
@@ -1170,13 +1177,6 @@ test "a hiding place is no pocket, but a guest may go into its room to use it" {
 
   _ = game.respond("goes into the {room.title} by {place} and hides the key {preposition} {place}")
   expect game.telling.steps() == [:go(:colonel, room), :leave(:colonel, :key)]
-}
-
-// Clue 6 is the Vicar's, 7 is Miss Vane's, and 8 and 9 are the Colonel's.
-fn table_with_liar() -> Game {
-  var game = Game(lying_case())
-  _ = game.respond("lay the table")
-  game
 }
 
 test "a call is a step, which takes no time and moves nothing" {

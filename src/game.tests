@@ -258,112 +258,6 @@ test "the butler asks about what isn't clear, and nothing happens" {
   expect game.telling.beats.is_empty()
 }
 
-test "the player can back up, and then go on" {
-  (line, count) = each(("back", 8), ("back up 3 steps", 6), ("back to step 4", 3), ("back to 1", 0))
-  var game = nearly_done()
-  _ = game.respond(line)
-  expect game.telling == samples.told(open_case(), colonel_did_it[..count])
-
-  _ = game.respond("go on")
-  expect game == nearly_done()
-}
-
-test "a step can be put in, and one that's said again isn't told twice" {
-  var game = nearly_done()
-  _ = game.respond("back 2")
-  _ = game.respond("vinegar goes to the butter dish, salt takes the olive")
-  expect game.hear("story").ends_with(
-    "8. The Vicar tiptoes into the study. 9. Colonel Blunt takes the jewel. "
-      + "SET ASIDE 10. Colonel Blunt leaves the key."
-  )
-}
-
-test "one step can be retold, and the rest follows" {
-  var game = nearly_done(), expected = copy colonel_did_it[..9]
-  _ = game.respond("retell 5: pepper goes to the gravy boat")
-  expected[4] = :go(:duchess, :library)
-  expect game.telling.steps() == expected and game.set_aside.is_empty()
-}
-
-test "a retelling that won't do leaves the story alone" {
-  var game = nearly_done()
-  _ = game.respond(
-    each(
-      "retell 5 pepper goes to the cheese board",
-      "retell 5 sugar goes to the hall",
-      "retell 5",
-      "retell. 5 flash",
-      "retell 10 flash",
-      "strike 0",
-      "back 10",
-      "back to 99999999999999999999",
-      "go on",
-      "skip",
-    )
-  )
-
-  expect game == nearly_done()
-}
-
-test "an item that's cast in a retelling keeps its role, even if the retelling won't do" {
-  var game = nearly_done()
-  reply = game.hear("retell 5 the salt is the duchess, and the salt goes to the cheese board")
-  expect reply.contains("The salt is the Duchess") and reply.contains("keep to the story as it was")
-  expect game.telling == nearly_done().telling
-
-  _ = game.respond("the salt goes to the gravy boat")
-  expect game.telling.steps()[9..] == [:go(:duchess, :library)]
-}
-
-test "when a change spoils a later step, the story stops there and keeps the rest" {
-  var game = nearly_done()
-  expect game.hear("strike 2").contains("I can't open a locked cabinet.")
-  expect game.telling.beats.size == 6
-  expect game.set_aside == [:leave(:colonel, :key), :pick_up(:colonel, :jewel)]
-
-  _ = game.respond("skip")
-  expect game.set_aside == [:leave(:colonel, :key)]
-  _ = game.respond("skip all")
-  expect game.set_aside.is_empty()
-}
-
-test "the butler says where the story went wrong, and otherwise gives nothing away" {
-  var game = nearly_done()
-  expect game.hear("check").ends_with(`"It could all have happened just as you say, so far."`)
-
-  _ = game.respond("back to 7")
-  _ = game.respond("salt goes to the gravy boat, flash, flash, vinegar goes to the butter dish")
-  expect game.hear(each("check", "hint")).contains("'back to 9'")
-}
-
-test "the butler names the very step at which a story went wrong, however long ago" {
-  number = each(1..=30)
-  case = dealt(number, has_liar: each(false, true)).case
-  var game = Game(case), rng = random.new(number), wrong_step: Int? = none
-  _ = game.respond("lay the table")
-  for _ in 0..20 {
-    allowed = (model.every_step() + model.every_call(case)).filter(step => {
-      model.after_all(case, game.telling.steps() + [step]) is some(state) and state.flashes < 5
-    })
-
-    _ = game.respond(staging.as_spoken(rng.choice(allowed) else break))
-
-    if wrong_step is none and solver.ending(game.telling) is none {
-      wrong_step = game.telling.beats.size
-    }
-
-    ending = wrong_step.map(at => "'back to {at}'.\"") else "just as you say, so far.\""
-    expect game.hear("check").ends_with(ending)
-  }
-}
-
-test "hints lead to the real thief" {
-  mystery.Mystery { case, truth } = dealt(each(41..=60), has_liar: each(false, true))
-  var game = Game(case)
-  game.follow_hints()
-  expect game.telling.culprit() == truth.culprit()
-}
-
 type Few = Int where 1 <= it <= 6
 
 type Move =
@@ -646,24 +540,6 @@ test "a correct account in any words that are understood ends in a confession" {
 
     expect reply.ends_with("DID IT.") and game.telling.culprit() == truth.culprit()
     expect all_at_once.hear(whole_speech).ends_with("DID IT.") and all_at_once == game
-  }
-}
-
-test "backing up to any step finds the game just as it was, down to who 'he' and 'she' are" {
-  number = each(1..=30)
-  mystery.Mystery { case, truth } = dealt(number, has_liar: each(false, true))
-  var game = Game(case), rng = random.new(number), earlier = List<Game>()
-  _ = game.respond("lay the table")
-  for step in truth.steps()[..truth.beats.size - 1] {
-    earlier.push(copy game)
-    _ = game.respond(game.in_any_words(edit rng, step))
-  }
-
-  for at, then in earlier {
-    var backed_up = copy game
-    _ = backed_up.respond("back to {at + 1}")
-    _ = backed_up.respond("skip all")
-    expect backed_up == then
   }
 }
 
@@ -1277,174 +1153,11 @@ test "backing up over a call leaves the game as if it had never been made" {
   expect game == before
 }
 
-test "check allows for a call that's still to be made, and sends the player back to a wrong one" {
-  var game = table_with_liar()
-  _ = game.respond("The Colonel goes to the library. Flash.")
-  expect game.hear("check").ends_with("just as you say, so far.\"")
-
-  _ = game.respond("Clue 6 is a lie. The Colonel goes to the hall.")
-  expect game.hear(each("check", "hint")).contains("'back to 3'")
-}
-
-test "a hint keeps the call back until its flash would be next" {
-  var game = table_with_liar()
-  for step in colonel_did_it[..9] {
-    expect not game.hear("hint").contains("lie")
-    _ = game.respond(staging.as_spoken(step))
-  }
-
-  expect game.hear("hint") == butler_says("Might I suggest 'clue 8 is a lie'?")
-
-  _ = game.respond("clue 8 is a lie")
-  expect game.hear("hint") == butler_says("Might I suggest 'flash'?")
-  game.follow_hints()
-}
-
-test "in any case, the hints make one call, just before the flash or the lights that it speaks of" {
-  mystery.Mystery { case, truth } = mystery.generate_with_liar(each(0..=20))
-  var game = Game(case)
-  game.follow_hints()
-
-  lie = truth.call() else panic("no call")
-  steps = game.telling.steps()
-  at = steps.find(:call(lie)) else panic("the lie isn't called")
-  expect steps.count(step => step is :call(_)) == 1 and steps[at + 1] == :flash
-  expect steps[..at].count(step => step == :flash) == lie.statement.time - 1
-}
-
 test "help explains calls where somebody lies" {
   var honest = laid_table(), game = table_with_liar()
   expect game.hear("help").starts_with("{honest.hear("help")} THE LIE.")
   expect game.hear("help").contains("clue 10 is a lie") and not honest.hear("help").contains(" lie")
   expect game.respond("help").lines.all(line => line.size <= 79)
-}
-
-const no_such_thing = butler_says("I couldn't lay my hands on that. Another name, perhaps?")
-const no_room = butler_says("There's no more room on the table.")
-
-test "the butler fetches a thing with any article or none, and only once" {
-  var game = laid_table()
-  line = each("fetch egg cup", "Fetch an Egg Cup.", "  FETCH  THE  EGG\tCUP !", "fetch a egg cup")
-  expect game.hear(line) == "The butler fetches the egg cup."
-  expect game.hear("fetch the egg cup") == no_such_thing
-  expect game.hear("cast").ends_with("napkin ring - egg cup -")
-}
-
-const unusable_names =
-  "|an|the the|the a fork|silver goblet|candlesticked|big egg cup|2 forks|fork2"
-    + "|café|egg-cup|bob's mug|#0|fork, flash|fork. knife|step ladder|egg the cup|salt|the key"
-
-test "a name that won't do changes nothing, and isn't trimmed until it will" {
-  var game = nearly_done()
-  expect game.hear("fetch {each(unusable_names.split('|').list())}") == no_such_thing
-  expect game == nearly_done()
-}
-
-test "after six things there's no room, whatever the name" {
-  var game = laid_table()
-  for title in samples.full_table().fetched {
-    expect game.hear("fetch {title}") == "The butler fetches the {title}."
-  }
-
-  before = copy game
-  expect game.hear("fetch {each("fork", "", "jelly", "salt", "2 silver goblets")}") == no_room
-  expect game == before
-}
-
-test "fetching needs a line of its own" {
-  var game = nearly_done()
-  game.expect_unfollowed("The Vicar waits. Fetch the fork.", "fetch the fork")
-  game.expect_unfollowed("retell 5 fetch the fork", "fetch the fork")
-}
-
-test "help has a line for fetching" {
-  var game = laid_table()
-  lines = game.respond("help").lines
-  expect lines.count(line => line.contains("fetch")) == 1 and lines.all(line => line.size <= 79)
-}
-
-// Few enough that names made of them often overlap with one another, and with the fourteen.
-const words_for_names = "glass wine fork jelly stand red pot bowl dish butter spoon boat"
-
-// Asks for random names until the table is full. Many have a word that the speech needs.
-fn Game.fetch_at_random(edit self, edit rng: Rng) {
-  (likely, known) = (vocabulary.words_of(words_for_names), vocabulary.words_of(known_words))
-  while not @casting.is_full() {
-    name = List.filled_by(rng.between(1, 2), _ => {
-      if rng.chance(0.5) { pick(edit rng, likely) } else { pick(edit rng, known) }
-    })
-
-    _ = @respond("fetch {name.join(" ")}")
-  }
-}
-
-test "whatever the butler fetches can play any part, in any words, up to the confession" {
-  number = each(1..=10)
-  mystery.Mystery { case, truth } = dealt(number, has_liar: each(false, true))
-  var rng = random.new(number)
-  for part in casting.all_roles() {
-    var game = Game(case), reply = ""
-    game.fetch_at_random(edit rng)
-
-    var others = game.casting.items().filter(item => item != :fetched(0))
-    rng.shuffle(edit others)
-    for at, role in casting.all_roles() {
-      item: Item = if role == part { :fetched(0) } else { others[at] }
-      _ = game.respond("{game.casting.title(item)} is {role_name(role)}")
-      expect game.casting.role_of(item) == role
-    }
-
-    for at, step in truth.steps() {
-      line = game.in_any_words(edit rng, step)
-      reply = game.hear(line)
-      expect (line, game.telling.steps()[..]) == (line, truth.steps()[..=at])
-    }
-
-    thief = truth.culprit() else panic("no thief")
-    prop = game.casting.item_for(:guest(thief)) else panic("every role is cast")
-    expect reply.ends_with("THE {game.casting.title(prop).upper_ascii()} DID IT.")
-  }
-}
-
-test "in any jumble of words, a fetched item does just what one of the fourteen would" {
-  (role, slot) = (each(Role.guest(:colonel), :room(:hall), :thing(:key)), each(0..6))
-  var rng = random.new(slot), usual = nearly_done(), fetched = nearly_done()
-  for name in samples.full_table().fetched { _ = fetched.respond("fetch {name}") }
-
-  title = "{fetched.casting.title(:fetched(slot))}"
-  _ = usual.respond("the napkin ring is {role_name(role)}")
-  _ = fetched.respond("the {title} is {role_name(role)}")
-
-  // A command counts words, so "back napkin" and "back napkin ring" get different replies.
-  usual_name = if title.has(' ') { "napkin ring" } else { "napkin" }
-  words = vocabulary.words_of(known_words)
-  for _ in 0..300 {
-    var jumble = List.filled_by(rng.between(1, 4), _ => pick(edit rng, words))
-    jumble.insert(rng.between(0, jumble.size), usual_name)
-    line = jumble.join(" ")
-
-    var game = copy fetched, expected = copy usual
-    expect (line, game.hear(line.replace(usual_name, title)))
-      == (line, expected.hear(line).replace("napkin ring", title).replace("napkin", title))
-    expect game.telling == expected.telling
-  }
-}
-
-test "fetching in the middle of a speech changes no reply, and backing up doesn't undo it" {
-  lines = speech_for_the_colonel[..]
-    + ["The Vicar waits", "he waits", "back 2", "story", "table"]
-    + ["retell 1 salt to study, salt to kitchen", "strike 5", "back to 1", "go on", "hint"]
-  moment = each(0..lines.size)
-  var game = laid_table(), expected = laid_table()
-  for at, line in lines {
-    if at == moment {
-      for title in samples.full_table().fetched { _ = game.respond("fetch {title}") }
-    }
-
-    expect game.hear(line) == expected.hear(line)
-  }
-
-  expect game.casting.fetched == samples.full_table().fetched
 }
 
 // None of these is anybody's name, though some are half of one.

@@ -1,12 +1,100 @@
-// Plays random runs of telling and retelling, against a plain model of what NOTES.md says they do.
-// The game is only seen through what it prints.
 import random { Rng }
 import ./drawing
 import ./evening { pick }
 import ./model
 import ./mystery
 import ./readback
-import ./samples
+import ./samples { colonel_did_it, dealt, open_case }
+
+test "the player can back up, and then go on" {
+  (line, count) = each(("back", 8), ("back up 3 steps", 6), ("back to step 4", 3), ("back to 1", 0))
+  var game = nearly_done()
+  _ = game.respond(line)
+  expect game.telling == samples.told(open_case(), colonel_did_it[..count])
+
+  _ = game.respond("go on")
+  expect game == nearly_done()
+}
+
+test "a step can be put in, and one that's said again isn't told twice" {
+  var game = nearly_done()
+  _ = game.respond("back 2")
+  _ = game.respond("vinegar goes to the butter dish, salt takes the olive")
+  expect game.hear("story").ends_with(
+    "8. The Vicar tiptoes into the study. 9. Colonel Blunt takes the jewel. "
+      + "SET ASIDE 10. Colonel Blunt leaves the key."
+  )
+}
+
+test "one step can be retold, and the rest follows" {
+  var game = nearly_done(), expected = copy colonel_did_it[..9]
+  _ = game.respond("retell 5: pepper goes to the gravy boat")
+  expected[4] = :go(:duchess, :library)
+  expect game.telling.steps() == expected and game.set_aside.is_empty()
+}
+
+test "a retelling that won't do leaves the story alone" {
+  var game = nearly_done()
+  _ = game.respond(
+    each(
+      "retell 5 pepper goes to the cheese board",
+      "retell 5 sugar goes to the hall",
+      "retell 5",
+      "retell. 5 flash",
+      "retell 10 flash",
+      "strike 0",
+      "back 10",
+      "back to 99999999999999999999",
+      "go on",
+      "skip",
+    )
+  )
+
+  expect game == nearly_done()
+}
+
+test "an item that's cast in a retelling keeps its role, even if the retelling won't do" {
+  var game = nearly_done()
+  reply = game.hear("retell 5 the salt is the duchess, and the salt goes to the cheese board")
+  expect reply.contains("The salt is the Duchess") and reply.contains("keep to the story as it was")
+  expect game.telling == nearly_done().telling
+
+  _ = game.respond("the salt goes to the gravy boat")
+  expect game.telling.steps()[9..] == [:go(:duchess, :library)]
+}
+
+test "when a change spoils a later step, the story stops there and keeps the rest" {
+  var game = nearly_done()
+  expect game.hear("strike 2").contains("I can't open a locked cabinet.")
+  expect game.telling.beats.size == 6
+  expect game.set_aside == [:leave(:colonel, :key), :pick_up(:colonel, :jewel)]
+
+  _ = game.respond("skip")
+  expect game.set_aside == [:leave(:colonel, :key)]
+  _ = game.respond("skip all")
+  expect game.set_aside.is_empty()
+}
+
+test "backing up to any step finds the game just as it was, down to who 'he' and 'she' are" {
+  number = each(1..=30)
+  mystery.Mystery { case, truth } = dealt(number, has_liar: each(false, true))
+  var game = Game(case), rng = random.new(number), earlier = List<Game>()
+  _ = game.respond("lay the table")
+  for step in truth.steps()[..truth.beats.size - 1] {
+    earlier.push(copy game)
+    _ = game.respond(game.in_any_words(edit rng, step))
+  }
+
+  for at, then in earlier {
+    var backed_up = copy game
+    _ = backed_up.respond("back to {at + 1}")
+    _ = backed_up.respond("skip all")
+    expect backed_up == then
+  }
+}
+
+// The rest plays random runs of telling and retelling, against a plain model of what NOTES.md says
+// they do. The game is only seen through what it prints.
 
 type Command =
   | say(List<Step>)

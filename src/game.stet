@@ -1,5 +1,5 @@
 // One dinner party. It takes the player's lines, and returns the lines to print.
-part fetching, hints, retelling
+part fetching, hints, retelling, subjects
 
 import ./casting { Casting, Item, Role, Tableware, Title }
 import ./clues { Beat, Call }
@@ -35,68 +35,6 @@ fn whisper(edit page: Page, remark: Str) {
 }
 
 pub fn Game.new(take case: Case) -> Game { Game { telling: Telling(case), casting: Casting() } }
-
-// The last guest that a clause was about, or else the last man or woman.
-fn Game.last_guest(self, figure: Figure?) -> Guest? {
-  mention = @mentions.last_where(((_, guest)) => figure is none or figure == guest.figure)
-  since = mention.map(((told, _)) => told) else 0
-  for beat in reverse @telling.beats[since..] {
-    if beat.step.actor() is some(guest) and (figure is none or figure == guest.figure) {
-      return guest
-    }
-  }
-
-  mention.map(((_, guest)) => guest)
-}
-
-fn who_does() -> Halt { :butler("Who does, if I may ask?") }
-
-fn Game.last_actor(self, figure: Figure?) -> Guest { @last_guest(figure) else fail who_does() }
-
-// Puts the guest that's meant just now in place of "he", "she" or no subject, if anyone is.
-fn Game.spelled_out(self, subject: Name?) -> Name? {
-  match subject {
-    none => :role(:guest(try @last_guest(none)))
-    some(:pronoun(figure)) => :role(:guest(try @last_guest(figure)))
-    some(name) => name
-  }
-}
-
-fn Game.mention(edit self, guest: Guest) {
-  if @last_guest(none) != guest { @mentions.push((@telling.beats.size, guest)) }
-}
-
-fn Game.role_named(self, name: Name) -> Role {
-  match name {
-    :pronoun(figure) => :guest(@last_actor(figure))
-    :role(role) => role
-    :item(item) => @casting.role_of(item)
-      else fail Halt.butler("The {@casting.title(item)} doesn't stand for anything yet.")
-  }
-}
-
-fn Game.miscast(self, name: Name, wanted: Str) -> Halt {
-  role = role_name(@role_named(name))
-  :butler(match name {
-    :item(item) => "The {@casting.title(item)} is {role} at present, which is hardly {wanted}."
-    :role(_) | :pronoun(_) => "{capitalized(role)} is hardly {wanted}."
-  })
-}
-
-fn Game.guest_named(self, name: Name) -> Guest {
-  :guest(guest) = @role_named(name) else fail @miscast(name, "a guest")
-  guest
-}
-
-fn Game.room_named(self, name: Name) -> Room {
-  :room(room) = @role_named(name) else fail @miscast(name, "a room")
-  room
-}
-
-fn Game.thing_named(self, name: Name) -> Thing {
-  :thing(thing) = @role_named(name) else fail @miscast(name, "a thing to carry about")
-  thing
-}
 
 fn as_told(guest: Guest, fact: Str) -> Halt {
   :butler("As you've told it so far, {guest.title} {fact}.")

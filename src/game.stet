@@ -1,5 +1,5 @@
 // One dinner party. It takes the player's lines, and returns the lines to print.
-part fetching, hints, retelling, subjects
+part calling, fetching, hints, retelling, subjects, waiting
 
 import ./casting { Casting, Item, Role, Tableware, Title }
 import ./clues { Beat, Call }
@@ -121,24 +121,6 @@ fn Game.act(edit self, edit page: Page, step: Step) {
   page.numbered(@telling.beats.size, "{gesture} {staging.in_the_house(step, time)}")
 }
 
-spec fn only_time_passed(before: Scene, after: Scene) -> Bool {
-  after.key == before.key and after.jewel == before.jewel and every guest: Guest {
-    fairness.room_of(after, guest) == fairness.room_of(before, guest)
-  }
-}
-
-fn Game.wait_until(edit self, edit page: Page, time: Time) {
-  claim (old @telling.beats).is_prefix_of(@telling.beats)
-  claim only_time_passed(old @telling.scene, @telling.scene)
-  claim if succeeds { @telling.scene.time == time }
-
-  if time < @telling.scene.time {
-    fail Halt.butler("That moment has passed, unless you go 'back'.")
-  }
-
-  while @telling.scene.time < time { @act(edit page, :flash) }
-}
-
 // Whether the guest can get at each hiding place that the deed uses, and the cabinet that it opens.
 spec fn has_access(telling: Telling, guest: Guest, deed: Deed) -> Bool {
   here = fairness.room_of(telling.scene, guest)
@@ -211,29 +193,6 @@ fn Game.carry_out(edit self, edit page: Page, deed: Deed) {
       @mention(guest)  // Nothing happened, but the player's last words were about this guest.
       fail halt
     }
-  }
-}
-
-fn Game.call_numbered(self, number: Str) -> Call? { @telling.case.call(try number.to_int()) }
-
-fn Game.call_lie(edit self, edit page: Page, number: Str) {
-  claim if not (old @telling.case).clues.has(:one_lie) { fails and self == old self }
-  claim @telling.scene == old @telling.scene and @casting == old @casting
-  claim if fails {
-    @telling == old @telling
-  } else {
-    @telling.beats.last()?.step is some(:call(call))
-      and number.to_int() == call.number
-      and @telling.beats
-        == (old @telling.beats) + [Beat { before: @telling.scene, step: :call(call) }]
-  }
-
-  if not @telling.case.has_liar() { fail Halt.butler("Nobody here lies.") }
-
-  call = @call_numbered(number) else fail Halt.butler("Only a guest's statement can be a lie.")
-  @act(edit page, :call(call)) catch halt {
-    @mention(call.statement.witness)
-    fail halt
   }
 }
 

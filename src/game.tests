@@ -413,97 +413,6 @@ test "looking isn't walking" {
     == [:go(:duchess, :library), :go(:colonel, :study), :go(:vicar, :gallery)]
 }
 
-test "'after the flash' is the flash that was just told, or else a new one" {
-  var game = key_in_hand()
-  _ = game.respond("Flash. After the flash, the Vicar goes to the hall.")
-  _ = game.respond("The Colonel goes to the kitchen.")
-  _ = game.respond("After the flash, the Vicar goes to the study.")
-  expect game.telling.steps()[3..]
-    == [:flash, :go(:vicar, :hall), :go(:colonel, :kitchen), :flash, :go(:vicar, :study)]
-}
-
-test "time passes only as the player says" {
-  var game = key_in_hand()
-  game.expect_unfollowed("Lightning flashes twice.", "lightning flashes twice")
-  game.expect_unfollowed("2 flashes", "2 flashes")
-  game.expect_unfollowed(
-    "In the third spell the Duchess goes to the library.",
-    "in the third spell the duchess goes to the library",
-  )
-
-  expect not game.hear("Lightning lights up the house.").contains("step back")
-  expect game.telling.steps()[3..] == [:flash]
-}
-
-// What a clause should do to the time.
-type Passing = one_flash | that_flash | until(Time) | unfollowed
-
-const ways_to_tell_time: List<(Passing, Text)> = [
-  (:one_flash, "flash|lightning|another flash|the next flash|there comes a great flash"),
-  (:one_flash, "lightning lights up the house|a flash lights the sky|as lightning flashes"),
-  (:one_flash, "at last lightning flashes once more|after the next flash|after a flash"),
-  (
-    :one_flash,
-    "at last there is a flash|after that lightning flashes|in a flash of lightning|it flashes again",
-  ),
-  (:that_flash, "after the flash|after that flash|after the lightning|just after the bright flash"),
-  (:that_flash, "shortly after the flash of lightning|after the lightning lights up the house"),
-  (:until(3), "flash 3|flash number 3|the third flash|after the third flash|after flash 3"),
-  (:until(3), "the third flash lights up the house|before the fourth flash|by flash 4"),
-  (:until(4), "before the lights come on"),
-  (:until(5), "lights|the lights come on|at last the lights came back|when the lights go up again"),
-  (:until(0), "the lights go out|the lights failed"),
-  (:unfollowed, "lightning flashes twice|two flashes|2 flashes|flash flash|flash 2 times|flash x2"),
-  (:unfollowed, "three more flashes|a couple of flashes|more flashes|flash two|one flash"),
-  (:unfollowed, "the last flash|after the final flash|the fifth flash|the 3rd flash|flash 2 3"),
-  (:unfollowed, "the third spell|in the next spell lightning flashes|before the flash"),
-  (:unfollowed, "in the first spell the vicar waits|the salt takes the key in spell 2"),
-  (:unfollowed, "there is no flash|the lightning stops|waits for the flash|flashes a smile"),
-  (:unfollowed, "in a flash|quick as a flash|like lightning|lightning flashes for a second"),
-  (:unfollowed, "lights a candle|lights the lamp on the desk|the lights flicker|no lights"),
-  (:unfollowed, "lights up the house|the house lights up|at last flash"),
-  (:unfollowed, "looks for the lights|if the lights come on|the lights cannot come on"),
-  (:one_flash, "a far off flash lights the sky|out of nowhere lightning lights the house"),
-  (:one_flash, "a bolt of lightning|without warning lightning flashes|now comes the next flash"),
-  (:one_flash, "in the dark lightning flashes|outside the lightning flashes|at last the lightning"),
-  (:one_flash, "at this lightning flashes|now for the flash"),
-  (:until(3), "we reach the third flash|it's the third flash|time for the third flash"),
-  (:that_flash, "during the flash|in that flash|at the flash|following the lightning|after flash"),
-  (:that_flash, "after the bright lightning|after the great big flash|as the flash fades"),
-  (:until(3), "at the third flash|go on to the third flash|until the third flash|on to flash 3"),
-  (:unfollowed, "afraid of the lightning|waiting for the flash|dreads the next flash"),
-  (:unfollowed, "runs like the lightning|hoping for a flash|without any lightning"),
-  (:unfollowed, "prior to the third flash|ahead of flash 3|expecting the third flash of lightning"),
-  (:unfollowed, "before flash 6|the seventh flash|a dozen lightning flashes"),
-]
-
-test "every way of telling time passes just the time that it says" {
-  (flashes, has_just_flashed) = (each(0..=4), each(false, true))
-  var start = Game(Case { ..open_case(), clues: [] })
-  _ = start.respond("lay the table")
-  for _ in 0..flashes { _ = start.respond("flash") }
-  if not has_just_flashed { _ = start.respond("colonel goes to the study") }
-  expect start.telling.beats.size == flashes + if has_just_flashed { 0 } else { 1 }
-
-  for (passing, clauses) in ways_to_tell_time {
-    for clause in clauses.split('|') {
-      var game = copy start
-      time: Int = match passing {
-        :one_flash => flashes + 1
-        :that_flash => if has_just_flashed and flashes > 0 { flashes } else { flashes + 1 }
-        :until(named) => max(named, flashes)
-        :unfollowed => {
-          game.expect_unfollowed("flash, {clause}", clause)
-          continue
-        }
-      }
-
-      expect not game.hear(clause).contains("quite follow")
-      expect (clause, Int(game.telling.scene.time)) == (clause, time)
-    }
-  }
-}
-
 test "a correct account in any words that are understood ends in a confession" {
   number = each(1..=30)
   mystery.Mystery { case, truth } = dealt(number, has_liar: each(false, true))
@@ -603,20 +512,6 @@ test "a sentence about the story doesn't cast an item again" {
   game.expect_unfollowed("{clause}, and the salt goes to the study", clause)
 }
 
-test "speaking of a flash doesn't make another, and one that's far off still counts" {
-  var game = key_in_hand()
-  game.expect_unfollowed(
-    "Afraid of the lightning, the Duchess goes to the library.",
-    "afraid of the lightning",
-  )
-
-  _ = game.respond("A far-off flash lights the sky.")
-  _ = game.respond(
-    "During the flash, the Vicar is in the gallery. After flash, he goes to the hall."
-  )
-  expect game.telling.steps()[3..] == [:flash, :go(:vicar, :hall)]
-}
-
 test "half of a clause isn't acted out without the other half" {
   var game = case_seven()
   game.expect_unfollowed(
@@ -641,23 +536,6 @@ test "no jumble of known words panics, or changes the game when it isn't followe
     var game = copy start
     if game.hear(line).contains("quite follow") { expect (line, game == start) == (line, true) }
   }
-}
-
-test "a guest doesn't go ahead of a time that ends the sentence" {
-  var game = key_in_hand()
-  game.expect_unfollowed(
-    "The Duchess goes to the library, after the first flash.",
-    "after the first flash",
-  )
-  game.expect_unfollowed(
-    "The Duchess goes to the library, before flash 3. The Vicar stays.",
-    "before flash 3",
-  )
-
-  _ = game.respond("The Duchess stays, and after the first flash, she goes to the library.")
-  _ = game.respond("The Colonel goes to the kitchen. After the flash.")
-  expect game.telling.steps()[3..]
-    == [:flash, :go(:duchess, :library), :go(:colonel, :kitchen), :flash]
 }
 
 test "asking whether a guest went doesn't move him" {
@@ -861,68 +739,6 @@ test "a hiding place is no pocket, but a guest may go into its room to use it" {
   expect game.telling.steps() == [:go(:colonel, room), :leave(:colonel, :key)]
 }
 
-test "a call is a step, which takes no time and moves nothing" {
-  var game = table_with_liar()
-  line = each(
-    "Clue 8 is a lie!",
-    "clue 8 was a lie",
-    "So clue 08 is surely the lie.",
-    "No doubt clue 8 is a lie",
-  )
-  expect game.hear(line)
-    == "1. You rap the salt with your knife. Clue 8 is Colonel Blunt's lie. "
-      + "[Step 2 comes next, in the dark before the first flash.]"
-  expect game.telling.steps() == [call_of(8)] and game.telling.scene == lying_case().opening
-}
-
-test "a call that's denied, asked about, shared or put after its time isn't followed" {
-  var game = table_with_liar()
-  for clause in [
-    "clue 8 is not a lie",
-    "clue 8 is a lie?",
-    "clue 8 is hardly a lie",
-    "i doubt clue 8 is a lie",
-    "if clue 8 is a lie",
-    "clue 8 is anything but a lie",
-    "clue 8 is a lie by the vicar",
-    "clue eight is a lie",
-    "clue 8a is a lie",
-    "clue 8 9 is a lie",
-    "clue 8 is true",
-  ] {
-    game.expect_unfollowed("The Colonel goes to the library, {clause}", clause)
-  }
-
-  game.expect_unfollowed("Clue 8 and clue 9 is a lie", "clue 8")
-  game.expect_unfollowed("The Vicar and clue 8 is a lie", "clue 8 is a lie")
-  game.expect_unfollowed("Clue 8 is a lie, after the first flash.", "after the first flash")
-}
-
-test "the butler stops a call that can't be made, and the rest of the line" {
-  number = each("0", "1", "5", "10", "11", "99999999999999999999")
-  rest = "is a lie and puts the key in her pocket. The Vicar goes to the study."
-  var game = table_with_liar(), honest = Game(open_case())
-  expect game.hear("Clue {number} {rest}") == butler_says("Only a guest's statement can be a lie.")
-  expect honest.hear("Clue {each(number, "6")} {rest}") == butler_says("Nobody here lies.")
-  expect game == table_with_liar() and honest == Game(open_case())
-}
-
-test "the call that stands isn't made again, even once its moment has passed" {
-  var game = table_with_liar()
-  _ = game.respond("Clue 8 is a lie.")
-  for step in colonel_did_it[..each(0, 11)] { _ = game.respond(staging.as_spoken(step)) }
-
-  before = copy game.telling
-  expect game.hear("Clue 8 is a lie. Flash.") == butler_says("You've said so already.")
-  expect game.telling == before
-}
-
-test "a call needs an item for the guest who made the statement, and no other" {
-  var game = Game(lying_case())
-  expect game.hear("clue 7 is a lie").contains("Nothing on the table stands for Miss Vane.")
-  expect game.hear("the olive is Miss Vane and clue 7 is a lie").contains("You rap the olive")
-}
-
 test "after a call, a pocket has to suit its guest, and 'and the ruby' adds to nothing" {
   var game = table_with_liar()
   lead = each("", "The Duchess waits. ")
@@ -937,21 +753,6 @@ test "after a call, a pocket has to suit its guest, and 'and the ruby' adds to n
 
   _ = game.respond("{lead}Clue 8 is a lie, goes to the library and puts the key in his pocket")
   expect game.telling.steps() == [call_of(8)] + colonel_did_it[..2]
-}
-
-test "backing up over a call leaves the game as if it had never been made" {
-  var game = table_with_liar()
-  _ = game.respond("The Vicar and the Duchess wait")
-  before = copy game
-  _ = game.hear_all(["Clue {each(6..=9)} is a lie and waits. Miss Vane waits.", "back", "skip"])
-  expect game == before
-}
-
-test "help explains calls where somebody lies" {
-  var honest = laid_table(), game = table_with_liar()
-  expect game.hear("help").starts_with("{honest.hear("help")} THE LIE.")
-  expect game.hear("help").contains("clue 10 is a lie") and not honest.hear("help").contains(" lie")
-  expect game.respond("help").lines.all(line => line.size <= 79)
 }
 
 // Each is marked with whether it stays inside a room that the guest is in.
@@ -1050,58 +851,4 @@ test "taking a thing out is pocketing it, just when it's from the guest's own pe
       == (line, expected.hear("{guest.title} {plainly} and drops it"))
     expect game == expected
   }
-}
-
-// Each is marked with how many flashes it holds the story back by, or none if it isn't followed.
-const ahead_of_a_time: List<(Text, Int?)> = [
-  ("", 0),
-  ("now", 0),
-  ("by now", 0),
-  ("so by now", 0),
-  ("just by now", 0),
-  ("by", 1),
-  ("but now surely by", 1),
-  ("before", 1),
-  ("just before", 1),
-  ("by now before", 1),
-  ("lit by", none),
-  ("just by", none),
-  ("bright by", none),
-  ("by now lit by", none),
-  ("by by", none),
-]
-
-test "only a 'before' ahead of a time, or a 'by' that opens its clause, holds it back" {
-  (time, named) = each(
-    ("the first flash", 1),
-    ("the second flash goes", 2),
-    ("flash 3", 3),
-    ("the fourth flash is followed", 4),
-    ("the lights come on", 5),
-    ("the lights are on", 5),
-  )
-
-  for (opening, held_back) in ahead_of_a_time {
-    for ending in ["", "by", "by now", "as before", "just as before"] {
-      var game = Game(Case { ..open_case(), clues: [] })
-      line = "{opening} {time} {ending}"
-      is_followed = not game.hear(line).contains("quite follow")
-      expect (line, is_followed, Int(game.telling.scene.time))
-        == (line, held_back is not none, held_back.map(count => named - count) else 0)
-    }
-  }
-}
-
-test "'by now' is 'now' in any clause" {
-  line = each(
-    "NOW, the lights are on",
-    "NOW lightning flashes",
-    "NOW the flash fades",
-    "the Duchess NOW goes to the library",
-    "NOW the Colonel drops the key",
-  )
-
-  var game = key_in_hand(), expected = key_in_hand()
-  expect game.hear(line.replace("NOW", "by now")) == expected.hear(line.replace("NOW", "now"))
-  expect game == expected
 }

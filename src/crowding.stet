@@ -17,7 +17,7 @@ fn is_guests_verb(before: [Token]) -> Bool {
 // Whether a verb of unlocking is a deed, unlike the "open" of "lightning tears open the sky".
 fn opens_something(before: [Token], verb: Token, after: [Token]) -> Bool {
   is_cabinet(after)
-    or after.first()?.word == :it
+    or after.first()?.meaning == :it
     or (is_guests_verb(before) and (verb.text != "open" or before.last()?.text == "but"))
 }
 
@@ -27,7 +27,7 @@ fn verbs_in(tokens: [Token]) -> List<(Size, Verb)> {
   for at, token in tokens {
     if token.may_be_noun { continue }
 
-    if token.word is :verb(verb) {
+    if token.meaning is :verb(verb) {
       found.push((at, verb))
     } else if verb_in_ing(token.text) is some(verb) and verb is :go | :pick_up | :leave {
       is_undone = tokens[..at].last() is some(before) and before.is_one_of("of than without")
@@ -41,7 +41,7 @@ fn verbs_in(tokens: [Token]) -> List<(Size, Verb)> {
 // The verbs that have all that a deed needs, unlike that of "lightning takes us unawares".
 fn deeds_in(tokens: [Token]) -> List<Verb> {
   verbs = verbs_in(tokens)
-  last_name = tokens.find_last_where(token => token.word is :name(_)) else 0
+  last_name = tokens.find_last_where(token => token.meaning is :name(_)) else 0
   var deeds = List<Verb>(), start: Size = 0
   for index, (at, verb) in verbs {
     end = verbs.get(index + 1).map(((next, _)) => next) else tokens.size
@@ -49,11 +49,11 @@ fn deeds_in(tokens: [Token]) -> List<Verb> {
     start = at + 1
 
     // "To wait" and "to open the cabinet" only say what a guest has in mind, and are never steps.
-    is_purpose = before.last()?.word == :preposition(:to)
+    is_purpose = before.last()?.meaning == :preposition(:to)
     is_deed = match verb {
-      :go => at < last_name or after.first()?.word == :it
-      :pick_up => has_object(after)
-      :leave => find_object(tokens[at], after) is not none
+      :go => at < last_name or after.first()?.meaning == :it
+      :pick_up => takes_something(after)
+      :leave => find_thing_put(tokens[at], after) is not none
       :stay => not is_purpose and is_guests_verb(before)
       :unlock => not is_purpose and opens_something(before, tokens[at], after)
     }
@@ -68,7 +68,7 @@ fn deeds_in(tokens: [Token]) -> List<Verb> {
 // one.
 fn has_second_deed(verb: Verb, rest: [Token]) -> Bool {
   for at in 1..rest.size {
-    match (rest[at - 1].word, rest[at].word) {
+    match (rest[at - 1].meaning, rest[at].meaning) {
       (:verb(_), :name(_) | :it) => return true
       (:verb(:go), :preposition(:to | :into)) if verb != :go => return true
       else => {}
@@ -83,7 +83,7 @@ fn has_verbless_part(words: [Text]) -> Bool {
   joints.words().any(joint => {
     words.has(joint) and words.split_where(word => word == joint).any(part => {
       tokens = tokens_of(part)
-      not tokens.any(token => token.word is :verb(_)) and read_verbless(tokens) is not none
+      not tokens.any(token => token.meaning is :verb(_)) and read_verbless(tokens) is not none
     })
   })
 }
@@ -94,11 +94,11 @@ fn is_crowded(words: [Text], tokens: [Token]) -> Bool {
   if is_about_time(words) { return not deeds_in(tokens).is_empty() }
 
   // Names ahead of the verb are nobody's object, as in "taking care the Colonel goes".
-  at = tokens.find_where(token => token.word is :verb(_)) else tokens.size
-  if not deeds_in(tokens[..at].filter(token => token.word is not :name(_))).is_empty() {
+  at = tokens.find_where(token => token.meaning is :verb(_)) else tokens.size
+  if not deeds_in(tokens[..at].filter(token => token.meaning is not :name(_))).is_empty() {
     return true
   }
 
-  tokens.get(at)?.word is some(:verb(verb))
+  tokens.get(at)?.meaning is some(:verb(verb))
     and (has_second_deed(verb, tokens[at + 1..]) or has_verbless_part(words))
 }

@@ -30,7 +30,7 @@ fn leads_into(rest: [Token], at: Size) -> Bool {
     return false
   }
 
-  match way[last].word {
+  match way[last].meaning {
     :preposition(:to | :into | :within) => true
     else => way[last].is_one_of("for through toward towards")
   }
@@ -51,9 +51,9 @@ fn stays_inside(verb: Token, rest: [Token], at: Size) -> Bool {
 }
 
 fn read_going(verb: Token, rest: [Token]) -> Deed? {
-  first = try rest.find_where(token => token.word is :name(_))
-  last = try rest.find_last_where(token => token.word is :name(_))
-  (at, object, place): (Size, Name, Name?) = match mentions(rest)[..] {
+  first = try rest.find_where(token => token.meaning is :name(_))
+  last = try rest.find_last_where(token => token.meaning is :name(_))
+  (at, object, place): (Size, Name, Name?) = match names_in(rest)[..] {
     [(some(:from), place), (_, object)] => (last, object, place)
     [(_, object), (some(:from), place)] => (first, object, place)
     [(leading, object)] if leading != :from => (first, object, none)
@@ -67,8 +67,8 @@ fn read_going(verb: Token, rest: [Token]) -> Deed? {
 
 // Reads the "salt to the tureen" that follows "move", from someone who is thinking of the table.
 fn read_moving(verb: Token, rest: [Token]) -> Deed? {
-  [(none, who), (some(:to | :into), _)] = mentions(rest)[..] else return none
-  if rest[0].word != :name(who) { return none }
+  [(none, who), (some(:to | :into), _)] = names_in(rest)[..] else return none
+  if rest[0].meaning != :name(who) { return none }
 
   Deed { ..try read_going(verb, rest[1..]), who }
 }
@@ -90,11 +90,11 @@ fn with_pronoun(take words: List<Text>) -> List<Text> {
 
 // Whether a word ahead of the room could be meant for a guest, as in "move the Duches to".
 fn has_stranger(rest: [Token], room: Name) -> Bool {
-  at = rest.find_where(token => token.word == :name(room)) else panic("the room is named there")
+  at = rest.find_where(token => token.meaning == :name(room)) else panic("the room is named there")
   way = if at > 0 and rest[at - 1].is_one_of("his her") { rest[..at - 1] } else { rest[..at] }
   may_be_hidden = has(way, :preposition(:from))
   not way.all(token => {
-    token.word is :name(_) | :verb(_)
+    token.meaning is :name(_) | :verb(_)
       or token.is_preposition()
       or is_aside(token)
       or token.is_one_of(before_a_verb)
@@ -105,7 +105,7 @@ fn has_stranger(rest: [Token], room: Name) -> Bool {
 
 // Reads what follows "move" or "slide".
 fn read_order(verb: Token, rest: [Token], implied: Name?) -> Deed? {
-  (who, way): (Name?, [Token]) = if rest.first()?.word is some(:name(:pronoun(figure))) {
+  (who, way): (Name?, [Token]) = if rest.first()?.meaning is some(:name(:pronoun(figure))) {
     (:pronoun(figure), rest[1..])
   } else if read_moving(verb, rest) is some(deed) {
     return deed

@@ -48,7 +48,7 @@ fn is_tableware(word: Str) -> Bool { meaning(word) is :name(:item(_)) or finishe
 // Whether the words can name a fetched item, and leave every sentence without them as it was.
 pub fn can_be_name(words: [Text]) -> Bool {
   // "The salt cellar" and "the green olive" mean something already.
-  if tokens_of(["the"] + words)[..] is [Token { word: :name(_), .. }] { return false }
+  if tokens_of(["the"] + words)[..] is [Token { meaning: :name(_), .. }] { return false }
 
   match words {
     [word] => is_spare(word)

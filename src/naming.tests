@@ -1,10 +1,10 @@
-fn names_in(list: Str) -> List<Text> { list.split('|').map(name => "{name}") }
+fn split_names(list: Str) -> List<Text> { list.split('|').map(name => "{name}") }
 
 test "what's likely to be on a table can be a name, even if it shares a word" {
   names = "candlestick|wine glass|glass|egg cup|butter knife|soup spoon|salad bowl|coffee pot"
     + "|pepper mill|olive oil|pot plant|fruit basket|red wine|big bowl|cake stand|jelly|paper doily"
     + "|table mat|map"
-  expect can_be_name(words_of(each(names_in(names))))
+  expect can_be_name(words_of(each(split_names(names))))
 }
 
 test "a name can't mean something already, or take a word that's needed" {
@@ -12,7 +12,7 @@ test "a name can't mean something already, or take a word that's needed" {
     + "|colonel|miss vane|hall|car key|ruby port|cabinet|he|it|lemon drop|pocket|is|to|and|the"
     + "|flash|tea lights|spell|third|no|tin can|quietly|red|little old|inkwell|flour bin|stand"
     + "|umbrella stand|floor|clue|lie|retell|undo|strike|fetch|cup of tea|big egg cup|"
-  expect not can_be_name(words_of(each(names_in(names))))
+  expect not can_be_name(words_of(each(split_names(names))))
 }
 
 const crowding_source: [u8] = embed "crowding.stet"

@@ -6,13 +6,13 @@ part of speech
 // stands for a room, so it may still have to quote the clause.
 pub data Pocket { owner: Figure, items: List<Item>, clause: Text }
 
-// Finds the verb's own object, as in "puts down the key".
-fn find_object(verb: Token, rest: [Token]) -> Size? {
-  at = try rest.find_where(token => token.word is :name(_) | :it)
+// Finds the thing that's put somewhere, as in "puts down the key".
+fn find_thing_put(verb: Token, rest: [Token]) -> Size? {
+  at = try rest.find_where(token => token.meaning is :name(_) | :it)
   particles = if verb.is_one_of("leave leaves left") { "down behind" } else { "down" }
 
   // "Her key" is an object, but "her the key" is a gift.
-  determiners = if rest[at].has_article or rest[at].word == :it { "" } else { "his her that" }
+  determiners = if rest[at].has_article or rest[at].meaning == :it { "" } else { "his her that" }
   if not rest[..at].all(token => token.is_one_of(particles) or token.is_one_of(determiners)) {
     return none
   }
@@ -20,10 +20,10 @@ fn find_object(verb: Token, rest: [Token]) -> Size? {
   at
 }
 
-// The verb's own object, and what follows it.
-fn object_of(verb: Token, rest: [Token], it_means: Name?) -> (Name, [Token])? {
-  at = try find_object(verb, rest)
-  object = if rest[at].word is :name(name) { name } else { try it_means }
+// The thing that's put somewhere, and the words that follow it.
+fn thing_put(verb: Token, rest: [Token], it_means: Name?) -> (Name, [Token])? {
+  at = try find_thing_put(verb, rest)
+  object = if rest[at].meaning is :name(name) { name } else { try it_means }
   (object, rest[at + 1..])
 }
 
@@ -37,7 +37,7 @@ fn read_pocket(ending: [Token], clause: Str) -> Pocket? {
   if not preposition.is_one_of("in into inside") or not whose.is_one_of("his her") { return none }
 
   var items = List<Item>()
-  for (_, name) in mentions(ending) {
+  for (_, name) in names_in(ending) {
     if name is :role(:room(_)) { return none }
     if name is :item(item) { items.push(item) }
   }
@@ -68,7 +68,7 @@ fn read_leaving(object: Name, ending: [Token]) -> Deed? {
     if places_to_leave.first_where(known => ahead.first_items(known.size) == known) is some(known) {
       at += known.size
     } else if place is none and ending[at].is_one_of("in into inside at") {
-      :name(name) = (try ending.get(at + 1)).word else return none
+      :name(name) = (try ending.get(at + 1)).meaning else return none
       place = name
       at += 2
     } else {
@@ -81,17 +81,17 @@ fn read_leaving(object: Name, ending: [Token]) -> Deed? {
 
 // Reads what follows a verb of leaving, or "slips", which can only put a thing in a pocket.
 fn read_putting(verb: Token, rest: [Token], it_means: Name?, clause: Str) -> Deed? {
-  (object, ending) = try object_of(verb, rest, it_means)
+  (object, ending) = try thing_put(verb, rest, it_means)
   if read_pocket(ending, clause) is some(pocket) {
     return Deed { verb: :pick_up, object, pocket, keeps: true }
   }
 
-  if verb.word == :verb(:leave) { read_leaving(object, ending) } else { none }
+  if verb.meaning == :verb(:leave) { read_leaving(object, ending) } else { none }
 }
 
 // Whether this is the "slips" of "slips it into the lock", and not that of "slips into the hall".
 fn slips_something(verb: Token, rest: [Token], it_means: Name?) -> Bool {
   verb.is_one_of("slip slips slipped")
-    and object_of(verb, rest, it_means) is some((_, ending))
+    and thing_put(verb, rest, it_means) is some((_, ending))
     and not ending.is_empty()
 }

@@ -6,7 +6,7 @@ import ./evidence { hiding_place, ordinals }
 import ./house { Figure, Room }
 import ./scene { Time, lights_on }
 import ./vocabulary {
-  Name, Preposition, Token, Verb, Word, adjectives, finishes_a_name, is_landmark, joints,
+  Name, Preposition, Token, Verb, Meaning, adjectives, finishes_a_name, is_landmark, joints,
   lightly_punctuated, meaning, phrase_openers, relations, tokens_of, verb_in_ing, with_tags,
   words_of,
 }
@@ -83,14 +83,14 @@ fn clauses_of(words: [Text], casting: Casting) -> List<Clause> {
 
 fn has_any(words: [Text], choices: Str) -> Bool { words.any(word => choices.words().has(word)) }
 
-fn has(tokens: [Token], word: Word) -> Bool { tokens.any(token => token.word == word) }
+fn has(tokens: [Token], word: Meaning) -> Bool { tokens.any(token => token.meaning == word) }
 
 // The names in some words, each with the preposition that led to it.
-fn mentions(words: [Token]) -> List<(Preposition?, Name)> {
+fn names_in(words: [Token]) -> List<(Preposition?, Name)> {
   var found = List<(Preposition?, Name)>(), leading: Preposition? = none
   for token in words {
-    if token.word is :preposition(preposition) { leading = preposition }
-    if token.word is :name(name) {
+    if token.meaning is :preposition(preposition) { leading = preposition }
+    if token.meaning is :name(name) {
       found.push((leading, name))
       leading = none
     }
@@ -101,11 +101,11 @@ fn mentions(words: [Token]) -> List<(Preposition?, Name)> {
 
 // Reads what follows a verb of staying or taking.
 fn read_predicate(verb: Verb, words: [Token], it_means: Name?) -> Deed? {
-  match (verb, mentions(words)[..]) {
+  match (verb, names_in(words)[..]) {
     (:stay, []) => Deed { verb }
     (:stay, [(_, place)]) => Deed { verb, place }
     (:stay, _) => none
-    (_, _) if not has_object(words) => none
+    (_, _) if not takes_something(words) => none
     (_, []) if has(words, :it) => Deed { verb, object: try it_means }
     (_, [(some(_), place)]) if has(words, :it) => Deed { verb, object: try it_means, place }
     (_, [(none, object)]) => Deed { verb, object }
@@ -129,14 +129,14 @@ const casting_phrases = "part played represented role"
 
 // Whether the words between two names say that one is the other, and not "is behind" it.
 fn equates(words: [Token]) -> Bool {
-  [_, between, _] = words.split_where(token => token.word is :name(_))[..] else return false
+  [_, between, _] = words.split_where(token => token.meaning is :name(_))[..] else return false
 
   // An "as" may follow any verb, as in "the salt watches as the Duchess sleeps".
-  start = between.find_where(token => token.word == :equals and token.text != "as") else 0
+  start = between.find_where(token => token.meaning == :equals and token.text != "as") else 0
   link = between[start..]
   has_phrase = link.any(token => token.is_one_of(casting_phrases))
   has(link, :equals) and link.all(token => {
-    token.word == :equals
+    token.meaning == :equals
       or token.is_one_of(casting_words)
       or token.is_one_of(casting_phrases)
       or (has_phrase and token.is_one_of("by of"))
@@ -146,8 +146,8 @@ fn equates(words: [Token]) -> Bool {
 // Reads "salt is the colonel", "salt to the tureen" or "salt is in the tureen".
 fn read_verbless(words: [Token]) -> Sentence? {
   // Any other word may be a verb that isn't known, such as "looks".
-  is_bare = words.all(token => token.word is :name(_) | :preposition(_) or is_aside(token))
-  match mentions(words)[..] {
+  is_bare = words.all(token => token.meaning is :name(_) | :preposition(_) or is_aside(token))
+  match names_in(words)[..] {
     [(none, who), (some(:to | :into), object)] if is_bare => :deed(Deed { who, verb: :go, object })
     [(none, who), (some(:within), place)] if is_bare or has(words, :equals) =>
       :deed(Deed { who, verb: :stay, place })
@@ -162,7 +162,7 @@ const before_a_verb = "did do does had has have must will at last once still in 
 
 // Whether the guest does what the verb says, unlike one who "refuses to" or "almost" does it.
 fn really_does(subject: [Token], verb: Verb) -> Bool {
-  start = subject.find_where(token => token.word is :name(_) | :it).map(at => at + 1) else 0
+  start = subject.find_where(token => token.meaning is :name(_) | :it).map(at => at + 1) else 0
   between = subject[start..]
   match verb {
     :go | :leave => between.all(token => is_aside(token) or token.is_one_of(before_a_verb))
@@ -173,15 +173,15 @@ fn really_does(subject: [Token], verb: Verb) -> Bool {
 
 // Whether the first to be named is the one who acts. "It" isn't, once a thing has been handled.
 fn is_actor(subject: [Token], handled: Name?) -> Bool {
-  if subject.find_where(token => token.word is :name(_)) is some(at) {
+  if subject.find_where(token => token.meaning is :name(_)) is some(at) {
     // In "to begin with the Colonel goes", there's nobody else for him to be a landmark to.
-    return subject[at].word is :name(:pronoun(_))
+    return subject[at].meaning is :name(:pronoun(_))
       or not is_landmark(subject, at)
-      or subject[at - 1].word == :preposition(:within)
+      or subject[at - 1].meaning == :preposition(:within)
       or subject[..at - 1].all(token => token.is_one_of("again begin just later soon start to"))
   }
 
-  at = subject.find_where(token => token.word == :it) else return true
+  at = subject.find_where(token => token.meaning == :it) else return true
   handled is none or is_landmark(subject, at)
 }
 
@@ -193,10 +193,10 @@ fn read_sentence(
   clause: Str,
   casting: Casting,
 ) -> Sentence? {
-  at = words.find_where(token => token.word is :verb(_)) else return read_verbless(words)
-  :verb(verb) = words[at].word else panic("a verb was found there")
+  at = words.find_where(token => token.meaning is :verb(_)) else return read_verbless(words)
+  :verb(verb) = words[at].meaning else panic("a verb was found there")
   (subject, rest) = (words[..at], words[at + 1..])
-  who = match mentions(subject)[..] {
+  who = match names_in(subject)[..] {
     [(_, name)] => some(name)
     // An unknown word here may be a misspelled name, and nobody else should act in its place.
     [] if not has(subject, :unknown) => implied
@@ -308,8 +308,8 @@ fn Reading.add_clause(edit self, clause: Clause) {
   if is_about_time(clause.words) {
     // Clauses happen in order, so in "she goes in, after the flash" she'd go too soon.
     is_too_late = @has_deed and clause.ends_sentence and dates_a_deed(clause.words)
-    if mentions(tokens).is_empty() and not is_too_late { found = read_time(clause.words) }
-  } else if tokens[..] is [Token { word: :name(name), .. }] {
+    if names_in(tokens).is_empty() and not is_too_late { found = read_time(clause.words) }
+  } else if tokens[..] is [Token { meaning: :name(name), .. }] {
     return @add_name(clause, name)
   } else if read_call(tokens) is some(number) {
     found = :call(number)

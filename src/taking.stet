@@ -11,13 +11,13 @@ const ways_to_take = "bend bends bent kneel kneels knelt manage manages managed 
 fn really_takes(between: [Token]) -> Bool {
   if between.any(token => token.is_one_of(doubts)) { return false }
 
-  to = between.find_where(token => token.word == :preposition(:to)) else return true
+  to = between.find_where(token => token.meaning == :preposition(:to)) else return true
   between[..to].any(token => token.is_one_of(ways_to_take)) and between[to + 1..].all(is_aside)
 }
 
-// Whether the first thing after the verb is its object, unlike that of "gets rid of the key".
-fn has_object(rest: [Token]) -> Bool {
-  at = rest.find_where(token => token.word is :name(_) | :it) else return false
+// Whether the first thing after a verb of taking is taken, unlike that of "gets rid of the key".
+fn takes_something(rest: [Token]) -> Bool {
+  at = rest.find_where(token => token.meaning is :name(_) | :it) else return false
   not is_landmark(rest, at)
     or rest[..at].map(token => token.text[..])[..] is ["out"] | ["hold" | "possession", "of"]
 }
@@ -25,7 +25,7 @@ fn has_object(rest: [Token]) -> Bool {
 // Whether the words name a room, a hiding place or a guest, as "his study" does.
 fn names_somewhere_else(tokens: [Token], casting: Casting) -> Bool {
   words = tokens.map(token => copy token.text)
-  Room.all.any(room => names_hiding_place(words, room)) or tokens.any(token => match token.word {
+  Room.all.any(room => names_hiding_place(words, room)) or tokens.any(token => match token.meaning {
     :name(:role(role)) => role is not :thing(_)
     :name(:item(item)) => casting.role_of(item) is some(:room(_) | :guest(_))
     else => false
@@ -55,17 +55,17 @@ fn without_source(tokens: [Token], leads: Str, casting: Casting) -> (Figure, Lis
 
 // Whether it's "out" with nothing that it's out of, unlike "out of the drawer".
 fn is_just_out(tokens: [Token]) -> Bool {
-  at = tokens.find_last_where(token => token.word == :preposition(:from)) else return false
+  at = tokens.find_last_where(token => token.meaning == :preposition(:from)) else return false
   next = tokens.get(at + 1)
   tokens[at].text == "out"
     and not has(tokens[..at], :preposition(:from))
-    and not (next is some(token) and (token.text == "of" or token.word is :name(_)))
+    and not (next is some(token) and (token.text == "of" or token.meaning is :name(_)))
 }
 
 // Reads a clause of taking, whose verb is at `at`.
 fn read_taking(words: [Token], at: Size, it_means: Name?, casting: Casting) -> Deed? {
   var rest = copy words[at + 1..]
-  object = try rest.find_where(token => token.word is :name(_) | :it)
+  object = try rest.find_where(token => token.meaning is :name(_) | :it)
 
   // "Takes out the key" is "takes the key out".
   if rest[..object].map(token => token.text[..])[..] is ["out"] | ["out", "his" | "her"] {
@@ -78,7 +78,7 @@ fn read_taking(words: [Token], at: Size, it_means: Name?, casting: Casting) -> D
   }
 
   // This finds "out of his pocket he takes it", and "he reaches into his pocket to take it".
-  lead = words[..at].filter(token => token.word is not :name(_))
+  lead = words[..at].filter(token => token.meaning is not :name(_))
   taken_from = without_source(lead, "from into out", casting).map(((owner, _)) => owner)
   deed = try read_predicate(:pick_up, rest, it_means)
   Deed { ..deed, keeps: keeps or is_just_out(rest), taken_from }

@@ -24,7 +24,7 @@ fn dates_a_deed(words: [Text]) -> Bool {
   lead = words[..at]
   if words[at] == "following" and has_any(lead.last_items(1), "the a") { return false }
 
-  not is_about_time(lead) and tokens_of(lead).all(token => token.word == :unknown)
+  not is_about_time(lead) and tokens_of(lead).all(token => token.meaning == :unknown)
 }
 
 // Words that count flashes, deny them, or name one in a way that isn't read.

@@ -3,7 +3,7 @@ part of speech
 
 // Whether the words after the verb name the cabinet or its door, unlike "the door by the cabinet".
 fn is_cabinet(rest: [Token]) -> Bool {
-  at = rest.find_where(token => token.word == :cabinet) else return false
+  at = rest.find_where(token => token.meaning == :cabinet) else return false
   for index, token in rest[..at] {
     is_part = token.text == "of" or (token.text == "to" and rest[..index].last()?.text == "door")
     if token.is_preposition() and not is_part { return false }
@@ -14,11 +14,11 @@ fn is_cabinet(rest: [Token]) -> Bool {
 
 // Reads "the Colonel opens the cabinet", or "the cabinet is opened by the Colonel".
 fn read_unlocking(subject: [Token], rest: [Token], who: Name?) -> Deed {
-  if subject.first()?.word != :cabinet {
+  if subject.first()?.meaning != :cabinet {
     return Deed { who, verb: :unlock, opens_cabinet: is_cabinet(rest) }
   }
 
   by = rest.find_where(token => token.text == "by").map(at => at + 1) else rest.size
-  opener = if rest.get(by)?.word is some(:name(name)) { some(name) } else { who }
+  opener = if rest.get(by)?.meaning is some(:name(name)) { some(name) } else { who }
   Deed { who: opener, verb: :unlock, opens_cabinet: true }
 }

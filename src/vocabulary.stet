@@ -6,7 +6,7 @@ pub type Name = item(Item) | role(Role) | pronoun(Figure)
 pub type Verb = go | pick_up | leave | stay | unlock
 pub type Preposition = to | into | within | from
 
-pub type Word =
+pub type Meaning =
   | name(Name)
   | verb(Verb)
   | preposition(Preposition)
@@ -124,7 +124,7 @@ const nouns_in_ly = "belly butterfly doily holly jelly lily lolly"
 // Whether the word is skipped after a name, though by itself it may be meant for one.
 fn trails_a_name(word: Str) -> Bool { finishes_a_name(word) or nouns_in_ly.words().has(word) }
 
-pub fn meaning(word: Str) -> Word {
+pub fn meaning(word: Str) -> Meaning {
   if name_for(word) is some(name) { return :name(name) }
 
   for (verb, forms) in verbs {
@@ -164,7 +164,7 @@ pub fn verb_in_ing(word: Str) -> Verb? {
 }
 
 // A word of a clause, with what it means there.
-pub data Token { text: Text, word: Word, has_article: Bool, may_be_noun: Bool }
+pub data Token { text: Text, meaning: Meaning, has_article: Bool, may_be_noun: Bool }
 
 pub fn Token.is_one_of(self, choices: Str) -> Bool { choices.words().has(@text) }
 
@@ -174,7 +174,7 @@ pub const relations =
     + "between beyond but by except for like near of opposite outside past than under underneath "
     + "unlike with without"
 
-pub fn Token.is_preposition(self) -> Bool { @word is :preposition(_) or @is_one_of(relations) }
+pub fn Token.is_preposition(self) -> Bool { @meaning is :preposition(_) or @is_one_of(relations) }
 
 // Whether a preposition leads to the word at `at`, as in "the man behind the Duchess".
 pub fn is_landmark(tokens: [Token], at: Size) -> Bool {
@@ -186,7 +186,7 @@ pub const adjectives =
 
 // After "the" or "his" a verb is a noun, as in "his pocket". So is a word that would be skipped, if
 // it can't be describing one, as in "her brolly".
-fn meaning_after_determiner(text: Str, is_last: Bool) -> Word {
+fn meaning_after_determiner(text: Str, is_last: Bool) -> Meaning {
   match meaning(text) {
     :verb(_) => :unknown
     :filler if is_last or not text.ends_with("ly") => :unknown
@@ -211,8 +211,8 @@ fn may_be_noun(words: [Text], at: Size) -> Bool {
   if not doubtful_verbs.words().has(words[at]) and verb_in_ing(words[at]) is none { return false }
 
   // An object shows that it's a verb. "Wait" takes none, as in "after a long wait the sky flashes".
-  has_object = words.get(at + 1) is some(next) and next[..] is "the" | "it" | "his" | "her"
-  if has_object and words[at] != "wait" { return false }
+  is_before_object = words.get(at + 1) is some(next) and next[..] is "the" | "it" | "his" | "her"
+  if is_before_object and words[at] != "wait" { return false }
 
   for word in reverse words[..at].last_items(longest_phrase) {
     if phrase_openers.words().has(word) { return true }
@@ -233,7 +233,7 @@ fn qualifies(text: Str, ahead: [Text]) -> Bool {
 // one. Only one of them may be a stranger, or "the room with key" would be a kind of key.
 fn drop_description(edit tokens: List<Token>, article: Size?) {
   if article is some(start)
-      and tokens[start..].all(token => token.word == :unknown)
+      and tokens[start..].all(token => token.meaning == :unknown)
       and tokens[start..].count(token => not token.is_one_of(adjectives)) <= 1 {
     tokens.truncate(start)
   }
@@ -260,13 +260,13 @@ pub fn tokens_of(words: [Text]) -> List<Token> {
     } else if at > 0
         and trails_a_name(text)
         and meaning(words[at - 1]) is :name(:item(_) | :role(_)) {
-      Word.filler
+      Meaning.filler
     } else if text == "no" and words.get(at + 1) == "doubt" {
-      Word.filler
+      Meaning.filler
     } else if text == "doubt" and at > 0 and words[at - 1] == "no" {
-      Word.unknown
+      Meaning.unknown
     } else if not tokens.is_empty() and qualifies(text, words[at + 1..]) {
-      Word.unknown
+      Meaning.unknown
     } else {
       meaning(text)
     }
@@ -275,11 +275,11 @@ pub fn tokens_of(words: [Text]) -> List<Token> {
     if word is :name(_) {
       drop_description(edit tokens, article)
       has_article = article.take() == tokens.size  // Otherwise it was an earlier word's.
-      if tokens.last()?.word == word { continue }
+      if tokens.last()?.meaning == word { continue }
     }
 
     if word != :filler {
-      tokens.push(Token { text, word, has_article, may_be_noun: may_be_noun(words, at) })
+      tokens.push(Token { text, meaning: word, has_article, may_be_noun: may_be_noun(words, at) })
     }
   }
 

@@ -45,8 +45,13 @@ pub fn all_roles() -> List<Role> {
     + Thing.all.map(thing => Role.thing(thing))
 }
 
+const max_items = Tableware.all.size + max_fetched
+
 // Each item has one place in `roles`, so it can't stand for two things.
-pub type Casting { roles: [Role?; 20] = [none; 20], pub readonly fetched: List<Title> = [] }
+pub type Casting {
+  roles: [Role?; max_items] = [none; max_items],
+  pub readonly fetched: List<Title> = [],
+}
   // Nor can two items stand for the same thing.
   claim every one: Item {
     every other: Item {

@@ -1,8 +1,6 @@
 // Reads the hiding places that clues use, such as "the inkwell". Each counts as naming its room.
 part of speech
 
-fn without_fillers(words: [Text]) -> List<Text> { words.filter(word => meaning(word) != :filler) }
-
 // By room. They have no preposition, so that "from the inkwell" is found as well.
 const hiding_words: List<List<Text>> =
   Room.all.map(room => without_fillers(words_of(hiding_place(:jewel, room))[1..]))

@@ -22,6 +22,7 @@ const putting_source: [u8] = embed "putting.stet"
 const speech_source: [u8] = embed "speech.stet"
 const taking_source: [u8] = embed "taking.stet"
 const timing_source: [u8] = embed "timing.stet"
+const tokens_source: [u8] = embed "tokens.stet"
 const unlocking_source: [u8] = embed "unlocking.stet"
 const vocabulary_source: [u8] = embed "vocabulary.stet"
 
@@ -29,7 +30,7 @@ const vocabulary_source: [u8] = embed "vocabulary.stet"
 test "no word that the game looks for can be a name" {
   source = each(
     crowding_source, going_source, hiding_source, putting_source, speech_source, taking_source,
-    timing_source, unlocking_source, vocabulary_source,
+    timing_source, tokens_source, unlocking_source, vocabulary_source,
   )
 
   for line in source.utf8_lossy().cut_text("\ntest ").0.lines() {

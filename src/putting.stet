@@ -27,10 +27,6 @@ fn thing_put(verb: Token, rest: [Token], it_means: Name?) -> (Name, [Token])? {
   (object, rest[at + 1..])
 }
 
-fn owner_for(whose: Token) -> Figure {
-  if whose.text == "his" { :man } else { :woman }
-}
-
 fn read_pocket(ending: [Token], clause: Str) -> Pocket? {
   at = try ending.find_where(token => not token.is_one_of("back away deep"))
   [preposition, whose, _, ..] = ending[at..] else return none

@@ -1,14 +1,13 @@
 // Reads a line of narration, such as "The salt creeps into the gravy boat and takes the olive."
-part crowding, going, hiding, naming, putting, taking, timing, unlocking
+part crowding, going, hiding, naming, putting, taking, timing, tokens, unlocking
 
 import ./casting { Casting, Item, Role }
 import ./evidence { hiding_place, ordinals }
 import ./house { Figure, Room }
 import ./scene { Time, lights_on }
 import ./vocabulary {
-  Name, Preposition, Token, Verb, Meaning, adjectives, finishes_a_name, is_landmark, joints,
-  lightly_punctuated, meaning, phrase_openers, relations, tokens_of, verb_in_ing, with_tags,
-  words_of,
+  Meaning, Name, Preposition, Verb, finishes_a_name, lightly_punctuated, meaning, trails_a_name,
+  verb_in_ing, with_tags, words_of,
 }
 
 pub data Deed {
@@ -81,24 +80,6 @@ fn clauses_of(words: [Text], casting: Casting) -> List<Clause> {
   clauses
 }
 
-fn has_any(words: [Text], choices: Str) -> Bool { words.any(word => choices.words().has(word)) }
-
-fn has(tokens: [Token], word: Meaning) -> Bool { tokens.any(token => token.meaning == word) }
-
-// The names in some words, each with the preposition that led to it.
-fn names_in(words: [Token]) -> List<(Preposition?, Name)> {
-  var found = List<(Preposition?, Name)>(), leading: Preposition? = none
-  for token in words {
-    if token.meaning is :preposition(preposition) { leading = preposition }
-    if token.meaning is :name(name) {
-      found.push((leading, name))
-      leading = none
-    }
-  }
-
-  found
-}
-
 // Reads what follows a verb of staying or taking.
 fn read_predicate(verb: Verb, words: [Token], it_means: Name?) -> Deed? {
   match (verb, names_in(words)[..]) {
@@ -113,12 +94,6 @@ fn read_predicate(verb: Verb, words: [Token], it_means: Name?) -> Deed? {
     else => none
   }
 }
-
-const asides = "across again all alone along back both down each first herself himself just later "
-  + "off on over please soon straight together too up"
-
-// Whether the word is sure to be no verb, and can't take back what the clause says.
-fn is_aside(token: Token) -> Bool { token.is_one_of(asides) }
 
 const casting_words =
   "acts again cast dear for my our playing poor representing serves shaker still "

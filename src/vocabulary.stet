@@ -122,7 +122,7 @@ pub fn finishes_a_name(word: Str) -> Bool {
 const nouns_in_ly = "belly butterfly doily holly jelly lily lolly"
 
 // Whether the word is skipped after a name, though by itself it may be meant for one.
-fn trails_a_name(word: Str) -> Bool { finishes_a_name(word) or nouns_in_ly.words().has(word) }
+pub fn trails_a_name(word: Str) -> Bool { finishes_a_name(word) or nouns_in_ly.words().has(word) }
 
 pub fn meaning(word: Str) -> Meaning {
   if name_for(word) is some(name) { return :name(name) }
@@ -161,129 +161,6 @@ pub fn verb_in_ing(word: Str) -> Verb? {
   }
 
   none
-}
-
-// A word of a clause, with what it means there.
-pub data Token { text: Text, meaning: Meaning, has_article: Bool, may_be_noun: Bool }
-
-pub fn Token.is_one_of(self, choices: Str) -> Bool { choices.words().has(@text) }
-
-// Prepositions that aren't read. They make what follows a landmark, and not the one who's meant.
-pub const relations =
-  "about above against among amongst around behind below beneath beside besides "
-    + "between beyond but by except for like near of opposite outside past than under underneath "
-    + "unlike with without"
-
-pub fn Token.is_preposition(self) -> Bool { @meaning is :preposition(_) or @is_one_of(relations) }
-
-// Whether a preposition leads to the word at `at`, as in "the man behind the Duchess".
-pub fn is_landmark(tokens: [Token], at: Size) -> Bool {
-  tokens[..at].last() is some(before) and before.is_preposition()
-}
-
-pub const adjectives =
-  "big brass dark great harbottle heavy iron little old precious red small stolen"
-
-// After "the" or "his" a verb is a noun, as in "his pocket". So is a word that would be skipped, if
-// it can't be describing one, as in "her brolly".
-fn meaning_after_determiner(text: Str, is_last: Bool) -> Meaning {
-  match meaning(text) {
-    :verb(_) => :unknown
-    :filler if is_last or not text.ends_with("ly") => :unknown
-    word => word
-  }
-}
-
-// Verbs that are often nouns, or describe one.
-const doubtful_verbs =
-  "cross dash head hurry open opened pocket pockets run rush step tiptoe unlocked wait walk"
-
-pub const phrase_openers = "a an from her his its of on that the this with"
-
-// Words that can begin another part of a clause.
-pub const joints = "after as before but since so until when"
-
-const longest_phrase = 6  // In words, ahead of its noun.
-
-// Whether the verb at `at` may only be part of a phrase, as in "on tiptoe", "his coat pocket", "a
-// creeping dread" or "the newly opened cabinet".
-fn may_be_noun(words: [Text], at: Size) -> Bool {
-  if not doubtful_verbs.words().has(words[at]) and verb_in_ing(words[at]) is none { return false }
-
-  // An object shows that it's a verb. "Wait" takes none, as in "after a long wait the sky flashes".
-  is_before_object = words.get(at + 1) is some(next) and next[..] is "the" | "it" | "his" | "her"
-  if is_before_object and words[at] != "wait" { return false }
-
-  for word in reverse words[..at].last_items(longest_phrase) {
-    if phrase_openers.words().has(word) { return true }
-    if joints.words().has(word) or word[..] is "flash" | "lightning" { return false }
-    if meaning(word) is not :unknown | :filler { return false }
-  }
-
-  false
-}
-
-// Whether a word that's mostly skipped matters here, as in "all but the Duchess" or "next to".
-fn qualifies(text: Str, ahead: [Text]) -> Bool {
-  next = ahead.first() else return false
-  (text == "but" and not next.ends_with("ly")) or (text == "next" and next == "to")
-}
-
-// Drops the words that describe a name that comes next. `article` is where its "the" was, if it has
-// one. Only one of them may be a stranger, or "the room with key" would be a kind of key.
-fn drop_description(edit tokens: List<Token>, article: Size?) {
-  if article is some(start)
-      and tokens[start..].all(token => token.meaning == :unknown)
-      and tokens[start..].count(token => not token.is_one_of(adjectives)) <= 1 {
-    tokens.truncate(start)
-  }
-
-  // The "dark" of "in the dark the Colonel" comes before his article, and doesn't describe him.
-  while tokens.size > (article else 0)
-      and tokens.last() is some(last)
-      and last.is_one_of(adjectives) {
-    _ = tokens.pop()
-  }
-}
-
-// The words of a clause that matter. "The wretched Colonel Blunt" is one token.
-pub fn tokens_of(words: [Text]) -> List<Token> {
-  var tokens = List<Token>(), article: Size? = none
-  for at, text in words {
-    if text[..] is "the" | "a" | "an" {
-      article = tokens.size
-      continue
-    }
-
-    word = if at > 0 and words[at - 1][..] is "the" | "a" | "an" | "his" | "her" {
-      meaning_after_determiner(text, is_last: at + 1 == words.size)
-    } else if at > 0
-        and trails_a_name(text)
-        and meaning(words[at - 1]) is :name(:item(_) | :role(_)) {
-      Meaning.filler
-    } else if text == "no" and words.get(at + 1) == "doubt" {
-      Meaning.filler
-    } else if text == "doubt" and at > 0 and words[at - 1] == "no" {
-      Meaning.unknown
-    } else if not tokens.is_empty() and qualifies(text, words[at + 1..]) {
-      Meaning.unknown
-    } else {
-      meaning(text)
-    }
-
-    var has_article = false
-    if word is :name(_) {
-      drop_description(edit tokens, article)
-      has_article = article.take() == tokens.size  // Otherwise it was an earlier word's.
-      if tokens.last()?.meaning == word { continue }
-    }
-
-    if word != :filler {
-      tokens.push(Token { text, meaning: word, has_article, may_be_noun: may_be_noun(words, at) })
-    }
-  }
-
-  tokens
 }
 
 expect words_of("Salt=Colonel; \u{1b}[0m é!") == ["salt", "is", "colonel", ".", "0m", "."]

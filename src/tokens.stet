@@ -113,6 +113,33 @@ fn drop_description(edit tokens: List<Token>, article: Size?) {
   }
 }
 
+// Whether the word at `at` is the "pot" of "pepper pot", or the like.
+fn is_end_of_name(words: [Text], at: Size) -> Bool {
+  at > 0 and trails_a_name(words[at]) and meaning(words[at - 1]) is :name(:item(_) | :role(_))
+}
+
+// Whether the word at `at` is half of "no doubt", which denies nothing, though either word would.
+fn is_in_no_doubt(words: [Text], at: Size) -> Bool {
+  (words[at] == "no" and words.get(at + 1) == "doubt")
+    or (words[at] == "doubt" and words.get(at - 1) == "no")
+}
+
+// What the word at `at` means beside its neighbours. `is_first` if all before it was skipped.
+fn meaning_in_clause(words: [Text], at: Size, is_first: Bool) -> Meaning {
+  word = words[at]
+  if at > 0 and words[at - 1][..] is "the" | "a" | "an" | "his" | "her" {
+    meaning_after_determiner(word, is_last: at + 1 == words.size)
+  } else if is_end_of_name(words, at) {
+    :filler
+  } else if is_in_no_doubt(words, at) {
+    if word == "doubt" { :unknown } else { :filler }  // The two count as one unknown word.
+  } else if not is_first and qualifies(word, words[at + 1..]) {
+    :unknown
+  } else {
+    meaning(word)
+  }
+}
+
 // The words of a clause that matter. "The wretched Colonel Blunt" is one token.
 fn tokens_of(words: [Text]) -> List<Token> {
   var tokens = List<Token>(), article: Size? = none
@@ -122,31 +149,16 @@ fn tokens_of(words: [Text]) -> List<Token> {
       continue
     }
 
-    word = if at > 0 and words[at - 1][..] is "the" | "a" | "an" | "his" | "her" {
-      meaning_after_determiner(text, is_last: at + 1 == words.size)
-    } else if at > 0
-        and trails_a_name(text)
-        and meaning(words[at - 1]) is :name(:item(_) | :role(_)) {
-      Meaning.filler
-    } else if text == "no" and words.get(at + 1) == "doubt" {
-      Meaning.filler
-    } else if text == "doubt" and at > 0 and words[at - 1] == "no" {
-      Meaning.unknown
-    } else if not tokens.is_empty() and qualifies(text, words[at + 1..]) {
-      Meaning.unknown
-    } else {
-      meaning(text)
-    }
-
+    meant = meaning_in_clause(words, at, is_first: tokens.is_empty())
     var has_article = false
-    if word is :name(_) {
+    if meant is :name(_) {
       drop_description(edit tokens, article)
-      has_article = article.take() == tokens.size  // Otherwise it was an earlier word's.
-      if tokens.last()?.meaning == word { continue }
+      has_article = article.take() == tokens.size      // Otherwise it was an earlier word's.
+      if tokens.last()?.meaning == meant { continue }  // This is the "Blunt" of "Colonel Blunt".
     }
 
-    if word != :filler {
-      tokens.push(Token { text, meaning: word, has_article, may_be_noun: may_be_noun(words, at) })
+    if meant != :filler {
+      tokens.push(Token { text, meaning: meant, has_article, may_be_noun: may_be_noun(words, at) })
     }
   }
 

@@ -2,16 +2,11 @@
 // that it has no use for, so such a deed would be lost without a word.
 part of speech
 
-// Prepositions that can make a time of what follows, as in "during the flash".
-const dating = "after at before by during following in on since till until upon with"
-
 // Whether a verb that needs no object tells of a guest, going by the words before it. It doesn't in
 // "the lights stay off" or "the door that opens".
 fn is_guests_verb(before: [Token]) -> Bool {
-  subject = before.last_where(token => not token.is_one_of("all had has have is still was will"))
-    else return true
-  not subject.is_one_of("flash lightning lights that which")
-    or before.any(token => token.is_one_of(dating))
+  subject = before.last_where(token => not token.matches(:after_a_subject)) else return true
+  not subject.matches(:not_a_guest) or before.any(token => token.matches(:dating))
 }
 
 // Whether a verb of unlocking is a deed, unlike the "open" of "lightning tears open the sky".
@@ -30,7 +25,7 @@ fn verbs_in(tokens: [Token]) -> List<(Size, Verb)> {
     if token.meaning is :verb(verb) {
       found.push((at, verb))
     } else if verb_in_ing(token.text) is some(verb) and verb is :go | :pick_up | :leave {
-      is_undone = tokens[..at].last() is some(before) and before.is_one_of("of than without")
+      is_undone = tokens[..at].last() is some(before) and before.matches(:not_doing)
       if not is_undone { found.push((at, verb)) }
     }
   }
@@ -80,7 +75,7 @@ fn has_second_deed(verb: Verb, rest: [Token]) -> Bool {
 
 // Whether a part of the clause could stand alone with no verb, as in "but he is in the hall".
 fn has_verbless_part(words: [Text]) -> Bool {
-  joints.words().any(joint => {
+  WordList.joints.words.words().any(joint => {
     words.has(joint) and words.split_where(word => word == joint).any(part => {
       tokens = tokens_of(part)
       not tokens.any(token => token.meaning is :verb(_)) and read_verbless(tokens) is not none
@@ -90,7 +85,7 @@ fn has_verbless_part(words: [Text]) -> Bool {
 
 // Whether the clause has a time and a deed, or two deeds. A call or a casting counts as one.
 fn is_crowded(words: [Text], tokens: [Token]) -> Bool {
-  if has_any(words, "clue") and has_any(words, "lie") { return read_call(tokens) is none }
+  if has_any(words, :clue) and has_any(words, :lie) { return read_call(tokens) is none }
   if is_about_time(words) { return not deeds_in(tokens).is_empty() }
 
   // Names ahead of the verb are nobody's object, as in "taking care the Colonel goes".

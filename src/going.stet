@@ -3,22 +3,19 @@ part of speech
 
 // Whether the room before these words only says which door, as in "the study's door".
 fn names_a_door(after_room: [Token]) -> Bool {
-  after_room.first_where(token => token.text != "s") is some(next)
-    and next.is_one_of("door doors doorway entrance keyhole threshold")
+  after_room.first_where(token => token.text != "s") is some(next) and next.matches(:doors)
 }
 
 // Where the word is that leads to a room, such as the "into" of "into his study", if there's one.
 fn find_lead(way: [Token]) -> Size? {
-  way.find_last_where(token => not is_aside(token) and not token.is_one_of("his her"))
+  way.find_last_where(token => not is_aside(token) and not token.matches(:possessives))
 }
 
 // Whether the words after a verb of going lead into the room at `at`, and not past it, near it or
 // to its door.
 fn leads_into(rest: [Token], at: Size) -> Bool {
   way = rest[..at]
-  if has(way, :it) or way.any(token => token.is_one_of("close glance halfway look near nowhere")) {
-    return false
-  }
+  if has(way, :it) or way.any(token => token.matches(:not_going_in)) { return false }
 
   if names_a_door(rest[at + 1..]) and way.last()?.text != "through" { return false }
 
@@ -26,28 +23,22 @@ fn leads_into(rest: [Token], at: Size) -> Bool {
 
   // An earlier "to" gives a purpose, as in "goes to listen at the library".
   if has(way[..last], :preposition(:to)) { return false }
-  if way[..last].last() is some(limit) and limit.is_one_of("almost but except next") {
-    return false
-  }
+  if way[..last].last() is some(limit) and limit.matches(:not_quite) { return false }
 
   match way[last].meaning {
     :preposition(:to | :into | :within) => true
-    else => way[last].is_one_of("for through toward towards")
+    else => way[last].matches(:towards)
   }
 }
 
-// These can take a guest about a room with no preposition, as in "crosses the hall".
-const roaming =
-  "cross crosses crossed stroll strolls strolled walk walks walked wander wanders " + "wandered"
-
 // Whether a guest who's already in the room at `at` could do this without leaving it.
 fn stays_inside(verb: Token, rest: [Token], at: Size) -> Bool {
-  if verb.is_one_of("enter enters entered") or names_a_door(rest[at + 1..]) { return false }
+  if verb.matches(:entering) or names_a_door(rest[at + 1..]) { return false }
 
   way = rest[..at]
-  if find_lead(way) is some(lead) { return way[lead].is_one_of("in inside through") }
+  if find_lead(way) is some(lead) { return way[lead].matches(:inside_a_room) }
 
-  verb.is_one_of(roaming) or way.any(token => token.is_one_of("across along down up"))
+  verb.matches(:roaming) or way.any(token => token.matches(:about_a_room))
 }
 
 fn read_going(verb: Token, rest: [Token]) -> Deed? {
@@ -73,14 +64,11 @@ fn read_moving(verb: Token, rest: [Token]) -> Deed? {
   Deed { ..try read_going(verb, rest[1..]), who }
 }
 
-// These begin an order from the player, who may be thinking of the table and not of the last guest.
-const ordering = "move slide"
-
 // Makes "move him" into "move he", and "move her" into "move she".
 fn with_pronoun(take words: List<Text>) -> List<Text> {
   verb = words.find_where(word => meaning(word) != :filler) else return words
   at = words[verb + 1..].find_where(word => meaning(word) != :filler) else return words
-  if ordering.words().has(words[verb]) {
+  if WordList.ordering.has(words[verb]) {
     edit object = words[verb + 1 + at]
     if object == "him" { object = "he" } else if object == "her" { object = "she" }
   }
@@ -91,14 +79,14 @@ fn with_pronoun(take words: List<Text>) -> List<Text> {
 // Whether a word ahead of the room could be meant for a guest, as in "move the Duches to".
 fn has_stranger(rest: [Token], room: Name) -> Bool {
   at = rest.find_where(token => token.meaning == :name(room)) else panic("the room is named there")
-  way = if at > 0 and rest[at - 1].is_one_of("his her") { rest[..at - 1] } else { rest[..at] }
+  way = if at > 0 and rest[at - 1].matches(:possessives) { rest[..at - 1] } else { rest[..at] }
   may_be_hidden = has(way, :preposition(:from))
   not way.all(token => {
     token.meaning is :name(_) | :verb(_)
       or token.is_preposition()
       or is_aside(token)
-      or token.is_one_of(before_a_verb)
-      or token.is_one_of("door doors doorway next through toward towards")
+      or token.matches(:before_a_verb)
+      or token.matches(:on_the_way)
       or (may_be_hidden and hiding_words.any(place => place.has(token.text)))
   })
 }

@@ -25,12 +25,13 @@ const timing_source: [u8] = embed "timing.stet"
 const tokens_source: [u8] = embed "tokens.stet"
 const unlocking_source: [u8] = embed "unlocking.stet"
 const vocabulary_source: [u8] = embed "vocabulary.stet"
+const word_lists_source: [u8] = embed "word_lists.stet"
 
 // If this fails, the game has learned a word that naming.stet has to be told of.
 test "no word that the game looks for can be a name" {
   source = each(
     crowding_source, going_source, hiding_source, putting_source, speech_source, taking_source,
-    timing_source, tokens_source, unlocking_source, vocabulary_source,
+    timing_source, tokens_source, unlocking_source, vocabulary_source, word_lists_source,
   )
 
   for line in source.utf8_lossy().cut_text("\ntest ").0.lines() {
@@ -48,5 +49,11 @@ test "no word that the game looks for can be a name" {
         expect (word, can_be_name([word])) == (word, false)
       }
     }
+  }
+}
+
+test "no word in any list can be a name" {
+  for word in each(WordList.all).words.words() {
+    expect (word, can_be_name([word])) == (word, false)
   }
 }

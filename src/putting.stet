@@ -9,15 +9,16 @@ pub data Pocket { owner: Figure, items: List<Item>, clause: Text }
 // Finds the thing that's put somewhere, as in "puts down the key".
 fn find_thing_put(verb: Token, rest: [Token]) -> Size? {
   at = try rest.find_where(token => token.meaning is :name(_) | :it)
-  particles = if verb.is_one_of("leave leaves left") { "down behind" } else { "down" }
 
   // "Her key" is an object, but "her the key" is a gift.
-  determiners = if rest[at].has_article or rest[at].meaning == :it { "" } else { "his her that" }
-  if not rest[..at].all(token => token.is_one_of(particles) or token.is_one_of(determiners)) {
-    return none
-  }
+  is_bare = not rest[at].has_article and rest[at].meaning != :it
+  is_object = rest[..at].all(token => {
+    token.matches(:down)
+      or (verb.matches(:leaving) and token.matches(:behind))
+      or (is_bare and token.matches(:which_thing))
+  })
 
-  at
+  if is_object { at } else { none }
 }
 
 // The thing that's put somewhere, and the words that follow it.
@@ -28,9 +29,9 @@ fn thing_put(verb: Token, rest: [Token], it_means: Name?) -> (Name, [Token])? {
 }
 
 fn read_pocket(ending: [Token], clause: Str) -> Pocket? {
-  at = try ending.find_where(token => not token.is_one_of("back away deep"))
+  at = try ending.find_where(token => not token.matches(:stowing))
   [preposition, whose, _, ..] = ending[at..] else return none
-  if not preposition.is_one_of("in into inside") or not whose.is_one_of("his her") { return none }
+  if not preposition.matches(:inward) or not whose.matches(:possessives) { return none }
 
   var items = List<Item>()
   for (_, name) in names_in(ending) {
@@ -43,7 +44,7 @@ fn read_pocket(ending: [Token], clause: Str) -> Pocket? {
 
 // "In", "into" and "inside" are as good as each other.
 fn plainly(tokens: [Token]) -> List<Text> {
-  tokens.map(token => if token.is_one_of("into inside") { "in" } else { copy token.text })
+  tokens.map(token => if token.matches(:inward) { "in" } else { copy token.text })
 }
 
 // What may follow a thing that's left, apart from a room. "Behind a book" is ahead of "behind".
@@ -63,7 +64,7 @@ fn read_leaving(object: Name, ending: [Token]) -> Deed? {
     ahead = words[at..]
     if places_to_leave.first_where(known => ahead.first_items(known.size) == known) is some(known) {
       at += known.size
-    } else if place is none and ending[at].is_one_of("in into inside at") {
+    } else if place is none and ending[at].matches(:in_a_room) {
       :name(name) = (try ending.get(at + 1)).meaning else return none
       place = name
       at += 2
@@ -87,7 +88,7 @@ fn read_putting(verb: Token, rest: [Token], it_means: Name?, clause: Str) -> Dee
 
 // Whether this is the "slips" of "slips it into the lock", and not that of "slips into the hall".
 fn slips_something(verb: Token, rest: [Token], it_means: Name?) -> Bool {
-  verb.is_one_of("slip slips slipped")
+  verb.matches(:slipping)
     and thing_put(verb, rest, it_means) is some((_, ending))
     and not ending.is_empty()
 }

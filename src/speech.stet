@@ -9,6 +9,7 @@ import ./vocabulary {
   Meaning, Name, Preposition, Verb, finishes_a_name, lightly_punctuated, meaning, trails_a_name,
   verb_in_ing, with_tags, words_of,
 }
+import ./word_lists { WordList }
 
 pub data Deed {
   company: List<Name> = [],  // Those who share the verb, and are named before `who`.
@@ -95,13 +96,6 @@ fn read_predicate(verb: Verb, words: [Token], it_means: Name?) -> Deed? {
   }
 }
 
-const casting_words =
-  "acts again cast dear for my our playing poor representing serves shaker still "
-    + "that this your"
-
-// These may have a preposition after them, as in "is played by" or "plays the part of".
-const casting_phrases = "part played represented role"
-
 // Whether the words between two names say that one is the other, and not "is behind" it.
 fn equates(words: [Token]) -> Bool {
   [_, between, _] = words.split_where(token => token.meaning is :name(_))[..] else return false
@@ -109,12 +103,12 @@ fn equates(words: [Token]) -> Bool {
   // An "as" may follow any verb, as in "the salt watches as the Duchess sleeps".
   start = between.find_where(token => token.meaning == :equals and token.text != "as") else 0
   link = between[start..]
-  has_phrase = link.any(token => token.is_one_of(casting_phrases))
+  has_phrase = link.any(token => token.matches(:casting_phrases))
   has(link, :equals) and link.all(token => {
     token.meaning == :equals
-      or token.is_one_of(casting_words)
-      or token.is_one_of(casting_phrases)
-      or (has_phrase and token.is_one_of("by of"))
+      or token.matches(:casting_words)
+      or token.matches(:casting_phrases)
+      or (has_phrase and token.matches(:casting_links))
   })
 }
 
@@ -132,15 +126,12 @@ fn read_verbless(words: [Token]) -> Sentence? {
   }
 }
 
-// What else can come between a guest and a verb, as in "must have crept" or "at once goes".
-const before_a_verb = "did do does had has have must will at last once still in dark darkness"
-
 // Whether the guest does what the verb says, unlike one who "refuses to" or "almost" does it.
 fn really_does(subject: [Token], verb: Verb) -> Bool {
   start = subject.find_where(token => token.meaning is :name(_) | :it).map(at => at + 1) else 0
   between = subject[start..]
   match verb {
-    :go | :leave => between.all(token => is_aside(token) or token.is_one_of(before_a_verb))
+    :go | :leave => between.all(token => is_aside(token) or token.matches(:before_a_verb))
     :pick_up => really_takes(between)
     :stay | :unlock => true
   }
@@ -153,7 +144,7 @@ fn is_actor(subject: [Token], handled: Name?) -> Bool {
     return subject[at].meaning is :name(:pronoun(_))
       or not is_landmark(subject, at)
       or subject[at - 1].meaning == :preposition(:within)
-      or subject[..at - 1].all(token => token.is_one_of("again begin just later soon start to"))
+      or subject[..at - 1].all(token => token.matches(:before_a_subject))
   }
 
   at = subject.find_where(token => token.meaning == :it) else return true
@@ -188,7 +179,7 @@ fn read_sentence(
   }
 
   if verb == :go and at == 0 {
-    if words[at].is_one_of(ordering) { return :deed(try read_order(words[at], rest, implied)) }
+    if words[at].matches(:ordering) { return :deed(try read_order(words[at], rest, implied)) }
     if read_moving(words[at], rest) is some(deed) { return :deed(deed) }
   }
 
@@ -276,7 +267,7 @@ fn Reading.add_clause(edit self, clause: Clause) {
   if clause.is_question { fail clause.unclear() }
 
   tokens = tokens_of(clause.words)
-  if has(tokens, :negation) or has_any(clause.words, "spell spells") { fail clause.unclear() }
+  if has(tokens, :negation) or has_any(clause.words, :spells) { fail clause.unclear() }
   if is_crowded(clause.words, tokens) { fail clause.unclear() }
 
   var found: Sentence? = none

@@ -1,18 +1,12 @@
 // Reads whether a thing is taken. A verb of taking and a thing's name aren't enough.
 part of speech
 
-const doubts = "almost can could may might should would"
-
-// A guest who does one of these "to take" a thing takes it, unlike one who "tries to".
-const ways_to_take = "bend bends bent kneel kneels knelt manage manages managed pause pauses "
-  + "paused reach reaches reached stoop stoops stooped stop stops stopped"
-
 // Whether the guest takes a thing, going by the words between the guest and the verb.
 fn really_takes(between: [Token]) -> Bool {
-  if between.any(token => token.is_one_of(doubts)) { return false }
+  if between.any(token => token.matches(:doubts)) { return false }
 
   to = between.find_where(token => token.meaning == :preposition(:to)) else return true
-  between[..to].any(token => token.is_one_of(ways_to_take)) and between[to + 1..].all(is_aside)
+  between[..to].any(token => token.matches(:ways_to_take)) and between[to + 1..].all(is_aside)
 }
 
 // Whether the first thing after a verb of taking is taken, unlike that of "gets rid of the key".
@@ -34,16 +28,16 @@ fn names_somewhere_else(tokens: [Token], casting: Casting) -> Bool {
 
 // Finds "from his pocket" or the like, where one of `leads` comes in place of "from". Returns whose
 // it is, and the other words.
-fn without_source(tokens: [Token], leads: Str, casting: Casting) -> (Figure, List<Token>)? {
+fn without_source(tokens: [Token], leads: WordList, casting: Casting) -> (Figure, List<Token>)? {
   for at, whose in tokens {
-    if not whose.is_one_of("his her") { continue }
+    if not whose.matches(:possessives) { continue }
 
-    start = tokens[..at].find_last_where(token => not token.is_one_of("deep inside of one under"))
-      else continue
-    if not tokens[start].is_one_of(leads) { continue }
+    start =
+      tokens[..at].find_last_where(token => not token.matches(:where_in_a_pocket)) else continue
+    if not tokens[start].matches(leads) { continue }
 
     after = tokens[at + 1..]
-    size = after.find_where(token => token.is_preposition() and not token.is_one_of("inside of"))
+    size = after.find_where(token => token.is_preposition() and not token.matches(:which_pocket))
       else after.size
     if after[..size].all(is_aside) or names_somewhere_else(after[..size], casting) { return none }
 
@@ -72,14 +66,14 @@ fn read_taking(words: [Token], at: Size, it_means: Name?, casting: Casting) -> D
     rest.insert(object, rest.remove(0))
   }
 
-  keeps = words[at].is_one_of("pocket pockets pocketed")
-  if without_source(rest, "from out", casting) is some((owner, others)) {
+  keeps = words[at].matches(:pocketing)
+  if without_source(rest, :from_a_pocket, casting) is some((owner, others)) {
     return Deed { ..try read_predicate(:pick_up, others, it_means), keeps, taken_from: owner }
   }
 
   // This finds "out of his pocket he takes it", and "he reaches into his pocket to take it".
   lead = words[..at].filter(token => token.meaning is not :name(_))
-  taken_from = without_source(lead, "from into out", casting).map(((owner, _)) => owner)
+  taken_from = without_source(lead, :reaching_a_pocket, casting).map(((owner, _)) => owner)
   deed = try read_predicate(:pick_up, rest, it_means)
   Deed { ..deed, keeps: keeps or is_just_out(rest), taken_from }
 }

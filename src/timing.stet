@@ -1,10 +1,8 @@
 // Reads the clauses that make time pass: flashes of lightning, and the lights.
 part of speech
 
-const flashing = "flash flashes flashed"
-
 fn is_about_time(words: [Text]) -> Bool {
-  has_any(words, "lightning lights") or has_any(words, flashing)
+  has_any(words, :sources_of_light) or has_any(words, :flashing)
 }
 
 // Makes "by now" into just "now".
@@ -22,15 +20,10 @@ fn with_plain_now(words: [Text]) -> List<Text> {
 fn dates_a_deed(words: [Text]) -> Bool {
   at = words.find_where(word => word[..] is "after" | "following" | "before") else return false
   lead = words[..at]
-  if words[at] == "following" and has_any(lead.last_items(1), "the a") { return false }
+  if words[at] == "following" and has_any(lead.last_items(1), :the_or_a) { return false }
 
   not is_about_time(lead) and tokens_of(lead).all(token => token.meaning == :unknown)
 }
-
-// Words that count flashes, deny them, or name one in a way that isn't read.
-const not_one_flash = "one two three four five six seven eight nine ten once twice thrice times "
-  + "both couple double dozen each every few many pair several fifth sixth seventh eighth ninth "
-  + "tenth final last previous same between ceased ceases stopped stops"
 
 // Phrases in which those words do no harm.
 const idioms = ["at last", "at once", "once again", "once more"]
@@ -57,13 +50,13 @@ fn is_one_flash(words: [Text]) -> Bool {
   }
 
   for idiom in idioms { phrase = phrase.replace(" {idiom} ", " ") }
-  if phrase.words().any(word => not_one_flash.words().has(word)) { return false }
-  if words.count(word => flashing.words().has(word)) > 1 { return false }
+  if phrase.words().any(word => WordList.not_one_flash.has(word)) { return false }
+  if words.count(word => WordList.flashing.has(word)) > 1 { return false }
   if words.count(word => word == "lightning") > 1 { return false }
 
   // "Flashes" may be a plural, or what a guest does with a torch, unless it's the lightning's verb.
   if words.find_where(word => word[..] is "flashes" | "flashed") is some(at) {
-    return has_any(words[..at], "lightning lights")
+    return has_any(words[..at], :sources_of_light)
       or words.all(word => word[..] is "it" | "flashes" | "flashed" | "again")
   }
 
@@ -79,41 +72,31 @@ fn is_number(word: Str) -> Bool {
 fn flash_number(words: [Text], at: Size) -> Int? {
   ahead = words[at + 1..]
   if ordinals.find(words[at]) is some(index) {
-    names_a_flash =
-      has_any(ahead.first_items(1), "lightning time") or has_any(ahead.first_items(2), "flash")
+    names_a_flash = has_any(ahead.first_items(1), :ranked) or has_any(ahead.first_items(2), :flash)
     return if names_a_flash { index + 1 } else { none }
   }
 
-  if not has_any(words[..at].last_items(1), "flash lightning number") { return none }
-  if has_any(words, "flashes flashed") { return none }
+  if not has_any(words[..at].last_items(1), :numbered) { return none }
+  if has_any(words, :flashes) { return none }
 
   words[at].to_int()
 }
 
-const kinds_of_flash = "big blinding brief bright brilliant dazzling great sudden terrible vivid"
-const which_flash = "a another any first following fourth next second that the third this"
-
-// What may lead up to "the flash" or "the third flash", if the story is to get there.
-const leading_to_a_flash = "after again also as at before but by came come comes during in is last "
-  + "later meanwhile now on once reach s since so soon till to until upon was with"
-
 // Whether a flash is only spoken of, as in "afraid of the lightning" or "hoping for a flash".
 fn only_mentions_flash(words: [Text]) -> Bool {
   noun = words.find_where(word => word[..] is "flash" | "lightning") else return false
-  lead = words[..noun].find_last_where(word => not which_flash.words().has(word)) else return false
+  lead = words[..noun].find_last_where(word => not WordList.which_flash.has(word)) else return false
   if words[noun..].any(word => word[..] is not "flash" | "of" | "lightning") { return false }
 
-  if words[lead] == "for" { return not has_any(words[..lead].last_items(1), "now time") }
+  if words[lead] == "for" { return not has_any(words[..lead].last_items(1), :time_for) }
 
   words[lead] == "without"
-    or (has_any(words[lead..], "the") and not leading_to_a_flash.words().has(words[lead]))
+    or (has_any(words[lead..], :the) and not WordList.leading_to_a_flash.has(words[lead]))
 }
 
 // Whether it's "after the flash", which may have been told, and not "after the next flash".
 fn looks_back(words: [Text]) -> Bool {
-  if has_any(words, "fades faded") and not has_any(words, "a another following next") {
-    return true
-  }
+  if has_any(words, :fading) and not has_any(words, :new_flash) { return true }
 
   at = words.find_where(word => word == "after")
     else words.find_where(word => word[..] is "at" | "during" | "following" | "in" | "since")
@@ -128,23 +111,17 @@ fn looks_back(words: [Text]) -> Bool {
   }
 }
 
-const lights_coming_on = "on up back return returned restored"
-
-const about_the_lights = "after again all are as at before blaze blazed but by came come comes "
-  + "electric flicker flickered go house in just last lights meanwhile more next now once over so "
-  + "soon switch switched the till turn turned until went were when"
-
 // Whether it's "the lights come on", or just "lights", and not "lights a candle".
 fn do_lights_come_on(words: [Text]) -> Bool {
   // Without its article it may be a verb, as in "lightning flashes, and the house lights up".
-  if has_any(words, "house") and not words.join(" ").contains("the lights") { return false }
+  if has_any(words, :house) and not words.join(" ").contains("the lights") { return false }
 
-  words.all(word => lights_coming_on.words().has(word) or about_the_lights.words().has(word))
-    and (has_any(words, lights_coming_on) or words.last() == "lights")
+  words.all(word => WordList.lights_coming_on.has(word) or WordList.about_the_lights.has(word))
+    and (has_any(words, :lights_coming_on) or words.last() == "lights")
 }
 
 fn undescribed(clause: [Text]) -> List<Text> {
-  clause.filter(word => not word.ends_with("ly") and not kinds_of_flash.words().has(word))
+  clause.filter(word => not word.ends_with("ly") and not WordList.kinds_of_flash.has(word))
 }
 
 // The time that's named at `at`, or after "before" or "by" the start of the spell that leads up to
@@ -156,7 +133,7 @@ fn until(clause: [Text], at: Size, named: Time) -> Sentence? {
     return none
   }
 
-  :until(try Time.of(if has_any(lead, "before by") { named - 1 } else { named }))
+  :until(try Time.of(if has_any(lead, :holding_back) { named - 1 } else { named }))
 }
 
 // Reads "flash", "after the flash", "the second flash" or "before flash 3".
@@ -171,17 +148,17 @@ fn read_flash(clause: [Text]) -> Sentence? {
     return until(clause, clause.find(words[at]) else panic("it's one of the words"), named)
   }
 
-  if has_any(words, "before by") { return none }
+  if has_any(words, :holding_back) { return none }
 
   if looks_back(words) { :after_flash } else { :flash }
 }
 
 fn read_time(clause: [Text]) -> Sentence? {
-  if has_any(clause, "lightning") or has_any(clause, flashing) { return read_flash(clause) }
+  if has_any(clause, :lightning) or has_any(clause, :flashing) { return read_flash(clause) }
 
   lights = try clause.find_where(word => word == "lights")
   words = undescribed(clause)
-  if has_any(words, "out off fail failed") and not has_any(words, "up") {
+  if has_any(words, :lights_going_out) and not has_any(words, :up) {
     return until(clause, lights, 0)
   }
 

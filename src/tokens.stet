@@ -1,34 +1,23 @@
 // Picks out the words of a clause that matter, and has the helpers that the other parts share.
 part of speech
 
-// Prepositions that aren't read. They make what follows a landmark, and not the one who's meant.
-const relations = "about above against among amongst around behind below beneath beside besides "
-  + "between beyond but by except for like near of opposite outside past than under underneath "
-  + "unlike with without"
-
-const adjectives = "big brass dark great harbottle heavy iron little old precious red small stolen"
-
 // A word of a clause, with what it means there.
 data Token { text: Text, meaning: Meaning, has_article: Bool, may_be_noun: Bool }
 
-fn Token.is_one_of(self, choices: Str) -> Bool { choices.words().has(@text) }
+fn Token.matches(self, list: WordList) -> Bool { list.has(@text) }
 
-fn Token.is_preposition(self) -> Bool { @meaning is :preposition(_) or @is_one_of(relations) }
+fn Token.is_preposition(self) -> Bool { @meaning is :preposition(_) or @matches(:relations) }
 
 // Whether a preposition leads to the word at `at`, as in "the man behind the Duchess".
 fn is_landmark(tokens: [Token], at: Size) -> Bool {
   tokens[..at].last() is some(before) and before.is_preposition()
 }
 
-const asides = "across again all alone along back both down each first herself himself just later "
-  + "off on over please soon straight together too up"
-
-// Whether the word is sure to be no verb, and can't take back what the clause says.
-fn is_aside(token: Token) -> Bool { token.is_one_of(asides) }
+fn is_aside(token: Token) -> Bool { token.matches(:asides) }
 
 fn has(tokens: [Token], wanted: Meaning) -> Bool { tokens.any(token => token.meaning == wanted) }
 
-fn has_any(words: [Text], choices: Str) -> Bool { words.any(word => choices.words().has(word)) }
+fn has_any(words: [Text], list: WordList) -> Bool { words.any(word => list.has(word)) }
 
 // The names in some words, each with the preposition that led to it.
 fn names_in(tokens: [Token]) -> List<(Preposition?, Name)> {
@@ -61,29 +50,20 @@ fn meaning_after_determiner(text: Str, is_last: Bool) -> Meaning {
   }
 }
 
-// Verbs that are often nouns, or describe one.
-const doubtful_verbs =
-  "cross dash head hurry open opened pocket pockets run rush step tiptoe unlocked wait walk"
-
-const phrase_openers = "a an from her his its of on that the this with"
-
-// Words that can begin another part of a clause.
-const joints = "after as before but since so until when"
-
 const longest_phrase = 6  // In words, ahead of its noun.
 
 // Whether the verb at `at` may only be part of a phrase, as in "on tiptoe", "his coat pocket", "a
 // creeping dread" or "the newly opened cabinet".
 fn may_be_noun(words: [Text], at: Size) -> Bool {
-  if not doubtful_verbs.words().has(words[at]) and verb_in_ing(words[at]) is none { return false }
+  if not WordList.doubtful_verbs.has(words[at]) and verb_in_ing(words[at]) is none { return false }
 
   // An object shows that it's a verb. "Wait" takes none, as in "after a long wait the sky flashes".
   is_before_object = words.get(at + 1) is some(next) and next[..] is "the" | "it" | "his" | "her"
   if is_before_object and words[at] != "wait" { return false }
 
   for word in reverse words[..at].last_items(longest_phrase) {
-    if phrase_openers.words().has(word) { return true }
-    if joints.words().has(word) or word[..] is "flash" | "lightning" { return false }
+    if WordList.phrase_openers.has(word) { return true }
+    if WordList.joints.has(word) or word[..] is "flash" | "lightning" { return false }
     if meaning(word) is not :unknown | :filler { return false }
   }
 
@@ -101,14 +81,14 @@ fn qualifies(text: Str, ahead: [Text]) -> Bool {
 fn drop_description(edit tokens: List<Token>, article: Size?) {
   if article is some(start)
       and tokens[start..].all(token => token.meaning == :unknown)
-      and tokens[start..].count(token => not token.is_one_of(adjectives)) <= 1 {
+      and tokens[start..].count(token => not token.matches(:adjectives)) <= 1 {
     tokens.truncate(start)
   }
 
   // The "dark" of "in the dark the Colonel" comes before his article, and doesn't describe him.
   while tokens.size > (article else 0)
       and tokens.last() is some(last)
-      and last.is_one_of(adjectives) {
+      and last.matches(:adjectives) {
     _ = tokens.pop()
   }
 }

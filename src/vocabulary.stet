@@ -1,6 +1,7 @@
 // The words that the player's speech is made of.
 import ./casting { Casting, Item, Role, Tableware, max_fetched }
 import ./house { Figure, Guest, Room }
+import ./word_lists { WordList }
 
 pub type Name = item(Item) | role(Role) | pronoun(Figure)
 pub type Verb = go | pick_up | leave | stay | unlock
@@ -95,28 +96,21 @@ fn name_for(word: Str) -> Name? {
   alias(word)
 }
 
-const verbs: List<(Verb, Text)> = [
-  (:go, "go goes went move moves moved walk walks walked creep creeps crept slip slips slipped"),
-  (:go, "sneak sneaks sneaked enter enters entered run runs ran return returns returned"),
-  (:go, "slide slides slid grope gropes groped hurry hurries hurried tiptoe tiptoes tiptoed"),
-  (:go, "blunder blunders blundered glide glides glided slink slinks slunk slinked"),
-  (:go, "head heads headed come comes came cross crosses crossed dash dashes dashed"),
-  (:go, "rush rushes rushed dart darts darted stroll strolls strolled step steps stepped"),
-  (:go, "wander wanders wandered"),
-  (
-    :pick_up,
-    "take takes took pick picks picked grab grabs grabbed steal steals stole get gets got",
-  ),
-  (:pick_up, "pocket pockets pocketed snatch snatches snatched"),
-  (:leave, "leave leaves left drop drops dropped hide hides hid put puts stash stashes stashed"),
-  (:stay, "stay stays stayed wait waits waited remain remains remained"),
-  (:unlock, "unlock unlocks unlocked open opens opened"),
+const verbs: List<(Verb, WordList)> = [
+  (:go, :going),
+  (:go, :entering),
+  (:go, :roaming),
+  (:go, :slipping),
+  (:pick_up, :taking),
+  (:pick_up, :pocketing),
+  (:leave, :putting),
+  (:leave, :leaving),
+  (:stay, :staying),
+  (:unlock, :unlocking),
 ]
 
 // Whether the word only finishes an item's name.
-pub fn finishes_a_name(word: Str) -> Bool {
-  word is "pot" | "cellar" | "dish" | "bowl" | "board" | "lump" | "ring"
-}
+pub fn finishes_a_name(word: Str) -> Bool { WordList.name_endings.has(word) }
 
 // Any other word in -ly is taken for an adverb.
 const nouns_in_ly = "belly butterfly doily holly jelly lily lolly"
@@ -128,7 +122,7 @@ pub fn meaning(word: Str) -> Meaning {
   if name_for(word) is some(name) { return :name(name) }
 
   for (verb, forms) in verbs {
-    if forms.words().has(word) { return :verb(verb) }
+    if forms.has(word) { return :verb(verb) }
   }
 
   match word {

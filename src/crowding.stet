@@ -13,7 +13,7 @@ fn is_guests_verb(before: [Token]) -> Bool {
 fn opens_something(before: [Token], verb: Token, after: [Token]) -> Bool {
   is_cabinet(after)
     or after.first()?.meaning == :it
-    or (is_guests_verb(before) and (verb.text != "open" or before.last()?.text == "but"))
+    or (is_guests_verb(before) and (not verb.matches(:open) or ends_in(before, :but)))
 }
 
 // Where the verbs are. One in -ing only counts if it would be a step, as in "before taking it".
@@ -24,9 +24,8 @@ fn verbs_in(tokens: [Token]) -> List<(Size, Verb)> {
 
     if token.meaning is :verb(verb) {
       found.push((at, verb))
-    } else if verb_in_ing(token.text) is some(verb) and verb is :go | :pick_up | :leave {
-      is_undone = tokens[..at].last() is some(before) and before.matches(:not_doing)
-      if not is_undone { found.push((at, verb)) }
+    } else if token.word.verb_in_ing() is some(verb) and verb is :go | :pick_up | :leave {
+      if not ends_in(tokens[..at], :not_doing) { found.push((at, verb)) }
     }
   }
 
@@ -73,9 +72,11 @@ fn has_second_deed(verb: Verb, rest: [Token]) -> Bool {
   deeds_in(rest).any(other => other != :go or verb != :go)
 }
 
+const joints = words_in(WordList.joints.words)
+
 // Whether a part of the clause could stand alone with no verb, as in "but he is in the hall".
-fn has_verbless_part(words: [Text]) -> Bool {
-  WordList.joints.words.words().any(joint => {
+fn has_verbless_part(words: [Word]) -> Bool {
+  joints.any(joint => {
     words.has(joint) and words.split_where(word => word == joint).any(part => {
       tokens = tokens_of(part)
       not tokens.any(token => token.meaning is :verb(_)) and read_verbless(tokens) is not none
@@ -84,7 +85,7 @@ fn has_verbless_part(words: [Text]) -> Bool {
 }
 
 // Whether the clause has a time and a deed, or two deeds. A call or a casting counts as one.
-fn is_crowded(words: [Text], tokens: [Token]) -> Bool {
+fn is_crowded(words: [Word], tokens: [Token]) -> Bool {
   if has_any(words, :clue) and has_any(words, :lie) { return read_call(tokens) is none }
   if is_about_time(words) { return not deeds_in(tokens).is_empty() }
 

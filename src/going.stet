@@ -3,7 +3,7 @@ part of speech
 
 // Whether the room before these words only says which door, as in "the study's door".
 fn names_a_door(after_room: [Token]) -> Bool {
-  after_room.first_where(token => token.text != "s") is some(next) and next.matches(:doors)
+  after_room.first_where(token => not token.matches(:s)) is some(next) and next.matches(:doors)
 }
 
 // Where the word is that leads to a room, such as the "into" of "into his study", if there's one.
@@ -17,7 +17,7 @@ fn leads_into(rest: [Token], at: Size) -> Bool {
   way = rest[..at]
   if has(way, :it) or way.any(token => token.matches(:not_going_in)) { return false }
 
-  if names_a_door(rest[at + 1..]) and way.last()?.text != "through" { return false }
+  if names_a_door(rest[at + 1..]) and not ends_in(way, :through) { return false }
 
   last = find_lead(way) else return true
 
@@ -65,12 +65,16 @@ fn read_moving(verb: Token, rest: [Token]) -> Deed? {
 }
 
 // Makes "move him" into "move he", and "move her" into "move she".
-fn with_pronoun(take words: List<Text>) -> List<Text> {
-  verb = words.find_where(word => meaning(word) != :filler) else return words
-  at = words[verb + 1..].find_where(word => meaning(word) != :filler) else return words
-  if WordList.ordering.has(words[verb]) {
+fn with_pronoun(take words: List<Word>) -> List<Word> {
+  verb = words.find_where(word => word.meaning != :filler) else return words
+  at = words[verb + 1..].find_where(word => word.meaning != :filler) else return words
+  if words[verb].matches(:ordering) {
     edit object = words[verb + 1 + at]
-    if object == "him" { object = "he" } else if object == "her" { object = "she" }
+    if object.matches(:him) {
+      object = Word("he")
+    } else if object.matches(:her) {
+      object = Word("she")
+    }
   }
 
   words
@@ -87,7 +91,7 @@ fn has_stranger(rest: [Token], room: Name) -> Bool {
       or is_aside(token)
       or token.matches(:before_a_verb)
       or token.matches(:on_the_way)
-      or (may_be_hidden and hiding_words.any(place => place.has(token.text)))
+      or (may_be_hidden and hiding_words.any(place => place.has(token.word)))
   })
 }
 

@@ -2,21 +2,28 @@
 part of speech
 
 // By room. They have no preposition, so that "from the inkwell" is found as well.
-const hiding_words: List<List<Text>> =
-  Room.all.map(room => without_fillers(words_of(hiding_place(:jewel, room))[1..]))
+const hiding_words: List<List<Word>> =
+  Room.all.map(room => without_fillers(words_in(hiding_place(:jewel, room))[1..]))
 
 // This reads words and not tokens, which lose the inkwell of "in the inkwell he hides it".
-fn names_hiding_place(words: [Text], room: Room) -> Bool {
+fn names_hiding_place(words: [Word], room: Room) -> Bool {
   place = hiding_words[Int(room)]
-  words.has(place[0]) and " {without_fillers(words).join(" ")} ".contains(" {place.join(" ")} ")
+  if not words.has(place[0]) { return false }
+
+  kept = without_fillers(words)
+  for at in 0..kept.size {
+    if kept[at..].first_items(place.size) == place { return true }
+  }
+
+  false
 }
 
 // The words of a move that say where it starts, as in "from behind a book of sermons".
-fn starting_point(words: [Text]) -> [Text] {
+fn starting_point(words: [Word]) -> [Word] {
   for at, word in words {
-    if word == "from" or (word == "out" and words.get(at + 1) == "of") {
+    if word.matches(:from) or (word.matches(:out) and has_at(words, at + 1, :of)) {
       rest = words[at..]
-      return rest[..rest.find_where(each => meaning(each) is :name(_)) else rest.size]
+      return rest[..rest.find_where(each => each.meaning is :name(_)) else rest.size]
     }
   }
 
@@ -24,7 +31,7 @@ fn starting_point(words: [Text]) -> [Text] {
 }
 
 // The rooms of the hiding places that a clause has its guest use.
-fn hiding_places_used(verb: Verb, words: [Text]) -> List<Room> {
+fn hiding_places_used(verb: Verb, words: [Word]) -> List<Room> {
   if verb == :unlock { return [] }  // A room that's named there isn't checked either.
 
   relevant = if verb == :go { starting_point(words) } else { words }

@@ -43,16 +43,14 @@ fn read_pocket(ending: [Token], clause: Str) -> Pocket? {
 }
 
 // "In", "into" and "inside" are as good as each other.
-fn plainly(tokens: [Token]) -> List<Text> {
-  tokens.map(token => if token.matches(:inward) { "in" } else { copy token.text })
+fn plainly(tokens: [Token]) -> List<Word> {
+  tokens.map(token => if token.matches(:inward) { Word("in") } else { copy token.word })
 }
 
 // What may follow a thing that's left, apart from a room. "Behind a book" is ahead of "behind".
-fn resting_places() -> List<List<Text>> {
-  hiding_places = Room.all.map(room => "{hiding_place(:jewel, room)}")
-  (hiding_places + ["on the floor", "down", "there", "behind"]).map(
-    place => plainly(tokens_of(words_of(place)))
-  )
+fn resting_places() -> List<List<Word>> {
+  phrases = Room.all.map(room => hiding_place(:jewel, room)) + WordList.resting_places.phrases()
+  phrases.map(phrase => plainly(tokens_of(words_in(phrase))))
 }
 
 const places_to_leave = resting_places()

@@ -2,12 +2,12 @@
 part crowding, going, hiding, naming, putting, taking, timing, tokens, unlocking
 
 import ./casting { Casting, Item, Role }
-import ./evidence { hiding_place, ordinals }
+import ./evidence { hiding_place }
 import ./house { Figure, Room }
 import ./scene { Time, lights_on }
 import ./vocabulary {
-  Meaning, Name, Preposition, Verb, finishes_a_name, lightly_punctuated, meaning, trails_a_name,
-  verb_in_ing, with_tags, words_of,
+  Meaning, Name, Preposition, Verb, Word, has_phrase, is_phrase, lightly_punctuated, stop_for,
+  with_tags, without_phrases, words_in, words_of,
 }
 import ./word_lists { WordList }
 
@@ -43,13 +43,13 @@ pub data Unclear { clause: Text }
 
 data Clause {
   said: List<Text> = [],
-  words: List<Text> = [],  // The same as they're read, with a tag for each fetched item's name.
+  words: List<Word> = [],  // The same as they're read, with a tag for each fetched item's name.
   follows_and: Bool = false,
   ends_sentence: Bool = false,
   is_question: Bool = false,
 }
 
-fn Clause.is_empty(self) -> Bool { @words.all(word => meaning(word) == :filler) }
+fn Clause.is_empty(self) -> Bool { @words.all(word => word.meaning == :filler) }
 
 fn Clause.text(self) -> Text {
   @said.join(" ") + if @is_question { "?" } else { "" }
@@ -60,22 +60,25 @@ fn Clause.unclear(self) -> Unclear { Unclear { clause: @text() } }
 fn clauses_of(words: [Text], casting: Casting) -> List<Clause> {
   var clauses = List<Clause>(), clause = Clause {}
   for word in words + ["."] {
-    if word[..] is not "," | "." | "?" | "and" | "then" | "while" {
+    stop = stop_for(word) else {
       clause.said.push(word)
       continue
     }
 
     clause.words = with_pronoun(with_plain_now(with_tags(clause.said, casting)))
     is_empty = clause.is_empty()
-    follows_and = word == "and" or (clause.follows_and and is_empty)
-    if not is_empty or (word == "?" and not clause.words.is_empty()) { clauses.push(clause) }
+    follows_and = stop == :addition or (clause.follows_and and is_empty)
+    if not is_empty or (stop == :question_mark and not clause.words.is_empty()) {
+      clauses.push(clause)
+    }
+
     clause = Clause { follows_and }
 
     // A mark that comes straight after another, as in "!?", belongs to the same clause.
     if clauses.is_empty() { continue }
     edit last = clauses[clauses.size - 1]
-    if word == "." { last.ends_sentence = true }
-    if word == "?" { last.is_question = true }
+    if stop == :full_stop { last.ends_sentence = true }
+    if stop == :question_mark { last.is_question = true }
   }
 
   clauses
@@ -101,14 +104,14 @@ fn equates(words: [Token]) -> Bool {
   [_, between, _] = words.split_where(token => token.meaning is :name(_))[..] else return false
 
   // An "as" may follow any verb, as in "the salt watches as the Duchess sleeps".
-  start = between.find_where(token => token.meaning == :equals and token.text != "as") else 0
+  start = between.find_where(token => token.meaning == :equals and not token.matches(:as)) else 0
   link = between[start..]
-  has_phrase = link.any(token => token.matches(:casting_phrases))
+  is_linked = link.any(token => token.matches(:casting_phrases))
   has(link, :equals) and link.all(token => {
     token.meaning == :equals
       or token.matches(:casting_words)
       or token.matches(:casting_phrases)
-      or (has_phrase and token.matches(:casting_links))
+      or (is_linked and token.matches(:casting_links))
   })
 }
 
@@ -197,9 +200,11 @@ fn read_sentence(
 // Reads "clue 10 is a lie", and returns the number.
 fn read_call(tokens: [Token]) -> Text? {
   // A "doubt" that gets this far is that of "no doubt".
-  words = tokens.map(token => token.text[..]).filter(word => word != "doubt")
-  ["clue", number, "is" | "was", "lie"] = words[..] else return none
-  if number.bytes.all(byte => byte.is_digit()) { "{number}" } else { none }
+  words = tokens.filter(token => not token.matches(:doubt))
+  [clue, number, verb, lie] = words[..] else return none
+  if not (clue.matches(:clue) and verb.matches(:is_or_was) and lie.matches(:lie)) { return none }
+
+  "{try number.word.digits()}"
 }
 
 // A line that's partly read, with what its later clauses can refer to.

@@ -12,13 +12,12 @@ fn really_takes(between: [Token]) -> Bool {
 // Whether the first thing after a verb of taking is taken, unlike that of "gets rid of the key".
 fn takes_something(rest: [Token]) -> Bool {
   at = rest.find_where(token => token.meaning is :name(_) | :it) else return false
-  not is_landmark(rest, at)
-    or rest[..at].map(token => token.text[..])[..] is ["out"] | ["hold" | "possession", "of"]
+  not is_landmark(rest, at) or is_phrase(words_for(rest[..at]), :before_what_is_taken)
 }
 
 // Whether the words name a room, a hiding place or a guest, as "his study" does.
 fn names_somewhere_else(tokens: [Token], casting: Casting) -> Bool {
-  words = tokens.map(token => copy token.text)
+  words = words_for(tokens)
   Room.all.any(room => names_hiding_place(words, room)) or tokens.any(token => match token.meaning {
     :name(:role(role)) => role is not :thing(_)
     :name(:item(item)) => casting.role_of(item) is some(:room(_) | :guest(_))
@@ -51,9 +50,9 @@ fn without_source(tokens: [Token], leads: WordList, casting: Casting) -> (Figure
 fn is_just_out(tokens: [Token]) -> Bool {
   at = tokens.find_last_where(token => token.meaning == :preposition(:from)) else return false
   next = tokens.get(at + 1)
-  tokens[at].text == "out"
+  tokens[at].matches(:out)
     and not has(tokens[..at], :preposition(:from))
-    and not (next is some(token) and (token.text == "of" or token.meaning is :name(_)))
+    and not (next is some(token) and (token.matches(:of) or token.meaning is :name(_)))
 }
 
 // Reads a clause of taking, whose verb is at `at`.
@@ -62,9 +61,7 @@ fn read_taking(words: [Token], at: Size, it_means: Name?, casting: Casting) -> D
   object = try rest.find_where(token => token.meaning is :name(_) | :it)
 
   // "Takes out the key" is "takes the key out".
-  if rest[..object].map(token => token.text[..])[..] is ["out"] | ["out", "his" | "her"] {
-    rest.insert(object, rest.remove(0))
-  }
+  if is_phrase(words_for(rest[..object]), :taking_out) { rest.insert(object, rest.remove(0)) }
 
   keeps = words[at].matches(:pocketing)
   if without_source(rest, :from_a_pocket, casting) is some((owner, others)) {

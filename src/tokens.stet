@@ -2,9 +2,9 @@
 part of speech
 
 // A word of a clause, with what it means there.
-data Token { text: Text, meaning: Meaning, has_article: Bool, may_be_noun: Bool }
+data Token { word: Word, meaning: Meaning, has_article: Bool, may_be_noun: Bool }
 
-fn Token.matches(self, list: WordList) -> Bool { list.has(@text) }
+fn Token.matches(self, list: WordList) -> Bool { @word.matches(list) }
 
 fn Token.is_preposition(self) -> Bool { @meaning is :preposition(_) or @matches(:relations) }
 
@@ -17,7 +17,18 @@ fn is_aside(token: Token) -> Bool { token.matches(:asides) }
 
 fn has(tokens: [Token], wanted: Meaning) -> Bool { tokens.any(token => token.meaning == wanted) }
 
-fn has_any(words: [Text], list: WordList) -> Bool { words.any(word => list.has(word)) }
+fn has_any(words: [Word], list: WordList) -> Bool { words.any(word => word.matches(list)) }
+
+// Whether there's a word at `at`, and it's in the list.
+fn has_at(words: [Word], at: Int, list: WordList) -> Bool {
+  words.get(at) is some(word) and word.matches(list)
+}
+
+fn ends_in(tokens: [Token], list: WordList) -> Bool {
+  tokens.last() is some(last) and last.matches(list)
+}
+
+fn words_for(tokens: [Token]) -> List<Word> { tokens.map(token => copy token.word) }
 
 // The names in some words, each with the preposition that led to it.
 fn names_in(tokens: [Token]) -> List<(Preposition?, Name)> {
@@ -35,18 +46,18 @@ fn names_in(tokens: [Token]) -> List<(Preposition?, Name)> {
 
 // Whom a "his" or a "her" suits.
 fn owner_for(whose: Token) -> Figure {
-  if whose.text == "his" { :man } else { :woman }
+  if whose.matches(:his) { :man } else { :woman }
 }
 
-fn without_fillers(words: [Text]) -> List<Text> { words.filter(word => meaning(word) != :filler) }
+fn without_fillers(words: [Word]) -> List<Word> { words.filter(word => word.meaning != :filler) }
 
 // After "the" or "his" a verb is a noun, as in "his pocket". So is a word that would be skipped, if
 // it can't be describing one, as in "her brolly".
-fn meaning_after_determiner(text: Str, is_last: Bool) -> Meaning {
-  match meaning(text) {
+fn meaning_after_determiner(word: Word, is_last: Bool) -> Meaning {
+  match word.meaning {
     :verb(_) => :unknown
-    :filler if is_last or not text.ends_with("ly") => :unknown
-    word => word
+    :filler if is_last or not word.ends_in_ly() => :unknown
+    meaning => meaning
   }
 }
 
@@ -54,26 +65,25 @@ const longest_phrase = 6  // In words, ahead of its noun.
 
 // Whether the verb at `at` may only be part of a phrase, as in "on tiptoe", "his coat pocket", "a
 // creeping dread" or "the newly opened cabinet".
-fn may_be_noun(words: [Text], at: Size) -> Bool {
-  if not WordList.doubtful_verbs.has(words[at]) and verb_in_ing(words[at]) is none { return false }
+fn may_be_noun(words: [Word], at: Size) -> Bool {
+  if not words[at].matches(:doubtful_verbs) and words[at].verb_in_ing() is none { return false }
 
   // An object shows that it's a verb. "Wait" takes none, as in "after a long wait the sky flashes".
-  is_before_object = words.get(at + 1) is some(next) and next[..] is "the" | "it" | "his" | "her"
-  if is_before_object and words[at] != "wait" { return false }
+  if has_at(words, at + 1, :before_an_object) and not words[at].matches(:wait) { return false }
 
   for word in reverse words[..at].last_items(longest_phrase) {
-    if WordList.phrase_openers.has(word) { return true }
-    if WordList.joints.has(word) or word[..] is "flash" | "lightning" { return false }
-    if meaning(word) is not :unknown | :filler { return false }
+    if word.matches(:phrase_openers) { return true }
+    if word.matches(:joints) or word.matches(:flash_nouns) { return false }
+    if word.meaning is not :unknown | :filler { return false }
   }
 
   false
 }
 
 // Whether a word that's mostly skipped matters here, as in "all but the Duchess" or "next to".
-fn qualifies(text: Str, ahead: [Text]) -> Bool {
+fn qualifies(word: Word, ahead: [Word]) -> Bool {
   next = ahead.first() else return false
-  (text == "but" and not next.ends_with("ly")) or (text == "next" and next == "to")
+  (word.matches(:but) and not next.ends_in_ly()) or (word.matches(:next) and next.matches(:to))
 }
 
 // Drops the words that describe a name that comes next. `article` is where its "the" was, if it has
@@ -94,51 +104,51 @@ fn drop_description(edit tokens: List<Token>, article: Size?) {
 }
 
 // Whether the word at `at` is the "pot" of "pepper pot", or the like.
-fn is_end_of_name(words: [Text], at: Size) -> Bool {
-  at > 0 and trails_a_name(words[at]) and meaning(words[at - 1]) is :name(:item(_) | :role(_))
+fn is_end_of_name(words: [Word], at: Size) -> Bool {
+  at > 0 and words[at].trails_a_name() and words[at - 1].meaning is :name(:item(_) | :role(_))
 }
 
 // Whether the word at `at` is half of "no doubt", which denies nothing, though either word would.
-fn is_in_no_doubt(words: [Text], at: Size) -> Bool {
-  (words[at] == "no" and words.get(at + 1) == "doubt")
-    or (words[at] == "doubt" and words.get(at - 1) == "no")
+fn is_in_no_doubt(words: [Word], at: Size) -> Bool {
+  (words[at].matches(:no) and has_at(words, at + 1, :doubt))
+    or (words[at].matches(:doubt) and has_at(words, at - 1, :no))
 }
 
 // What the word at `at` means beside its neighbours. `is_first` if all before it was skipped.
-fn meaning_in_clause(words: [Text], at: Size, is_first: Bool) -> Meaning {
+fn meaning_in_clause(words: [Word], at: Size, is_first: Bool) -> Meaning {
   word = words[at]
-  if at > 0 and words[at - 1][..] is "the" | "a" | "an" | "his" | "her" {
+  if has_at(words, at - 1, :articles) or has_at(words, at - 1, :possessives) {
     meaning_after_determiner(word, is_last: at + 1 == words.size)
   } else if is_end_of_name(words, at) {
     :filler
   } else if is_in_no_doubt(words, at) {
-    if word == "doubt" { :unknown } else { :filler }  // The two count as one unknown word.
+    if word.matches(:doubt) { :unknown } else { :filler }  // The two count as one unknown word.
   } else if not is_first and qualifies(word, words[at + 1..]) {
     :unknown
   } else {
-    meaning(word)
+    word.meaning
   }
 }
 
 // The words of a clause that matter. "The wretched Colonel Blunt" is one token.
-fn tokens_of(words: [Text]) -> List<Token> {
+fn tokens_of(words: [Word]) -> List<Token> {
   var tokens = List<Token>(), article: Size? = none
-  for at, text in words {
-    if text[..] is "the" | "a" | "an" {
+  for at, word in words {
+    if word.matches(:articles) {
       article = tokens.size
       continue
     }
 
-    meant = meaning_in_clause(words, at, is_first: tokens.is_empty())
+    meaning = meaning_in_clause(words, at, is_first: tokens.is_empty())
     var has_article = false
-    if meant is :name(_) {
+    if meaning is :name(_) {
       drop_description(edit tokens, article)
-      has_article = article.take() == tokens.size      // Otherwise it was an earlier word's.
-      if tokens.last()?.meaning == meant { continue }  // This is the "Blunt" of "Colonel Blunt".
+      has_article = article.take() == tokens.size        // Otherwise it was an earlier word's.
+      if tokens.last()?.meaning == meaning { continue }  // This is the "Blunt" of "Colonel Blunt".
     }
 
-    if meant != :filler {
-      tokens.push(Token { text, meaning: meant, has_article, may_be_noun: may_be_noun(words, at) })
+    if meaning != :filler {
+      tokens.push(Token { word, meaning, has_article, may_be_noun: may_be_noun(words, at) })
     }
   }
 

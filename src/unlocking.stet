@@ -5,7 +5,7 @@ part of speech
 fn is_cabinet(rest: [Token]) -> Bool {
   at = rest.find_where(token => token.meaning == :cabinet) else return false
   for index, token in rest[..at] {
-    is_part = token.text == "of" or (token.text == "to" and rest[..index].last()?.text == "door")
+    is_part = token.matches(:of) or (token.matches(:to) and ends_in(rest[..index], :door))
     if token.is_preposition() and not is_part { return false }
   }
 
@@ -18,7 +18,7 @@ fn read_unlocking(subject: [Token], rest: [Token], who: Name?) -> Deed {
     return Deed { who, verb: :unlock, opens_cabinet: is_cabinet(rest) }
   }
 
-  by = rest.find_where(token => token.text == "by").map(at => at + 1) else rest.size
+  by = rest.find_where(token => token.matches(:by)).map(at => at + 1) else rest.size
   opener = if rest.get(by)?.meaning is some(:name(name)) { some(name) } else { who }
   Deed { who: opener, verb: :unlock, opens_cabinet: true }
 }

@@ -1,5 +1,7 @@
-// The words that the player's speech is made of.
+// The words that the player's speech is made of. Every word that the game reads is spelled here or
+// in word_lists.stet.
 import ./casting { Casting, Item, Role, Tableware, max_fetched }
+import ./evidence { ordinals }
 import ./house { Figure, Guest, Room }
 import ./word_lists { WordList }
 
@@ -45,6 +47,17 @@ pub fn lightly_punctuated(words: [Text]) -> List<Text> {
   plain
 }
 
+// What ends a clause.
+pub type Stop = pause | addition | full_stop | question_mark
+
+pub table stop_for(word: Str) -> Stop? {
+  "," or "then" or "while" => :pause
+  "and"                    => :addition
+  "."                      => :full_stop
+  "?"                      => :question_mark
+  else                     => none
+}
+
 table alias(word: Str) -> Name? {
   "he"              => :pronoun(:man)
   "she"             => :pronoun(:woman)
@@ -71,14 +84,14 @@ fn tag_for(name: Str, casting: Casting) -> Text? {
 // Puts a tag in place of each fetched item's whole name, so that no word of it is read by itself,
 // as the "butter" of "butter knife" would be. It works from the end, since a name comes after what
 // describes it: "the red wine glass" is the wine glass, even if there's a red wine.
-pub fn with_tags(words: [Text], casting: Casting) -> List<Text> {
-  var tagged = List<Text>(), rest = words
+pub fn with_tags(words: [Text], casting: Casting) -> List<Word> {
+  var tagged = List<Word>(), rest = words
   while rest.last() is some(word) {
     if rest.last_items(2) is [first, _] and tag_for("{first} {word}", casting) is some(tag) {
-      tagged.push(tag)
+      tagged.push(Word(tag))
       rest = rest[..rest.size - 2]
     } else {
-      tagged.push(tag_for(word, casting) else word)
+      tagged.push(Word(tag_for(word, casting) else word))
       rest = rest[..rest.size - 1]
     }
   }
@@ -109,16 +122,10 @@ const verbs: List<(Verb, WordList)> = [
   (:unlock, :unlocking),
 ]
 
-// Whether the word only finishes an item's name.
-pub fn finishes_a_name(word: Str) -> Bool { WordList.name_endings.has(word) }
-
 // Any other word in -ly is taken for an adverb.
 const nouns_in_ly = "belly butterfly doily holly jelly lily lolly"
 
-// Whether the word is skipped after a name, though by itself it may be meant for one.
-pub fn trails_a_name(word: Str) -> Bool { finishes_a_name(word) or nouns_in_ly.words().has(word) }
-
-pub fn meaning(word: Str) -> Meaning {
+fn meaning_of(word: Str) -> Meaning {
   if name_for(word) is some(name) { return :name(name) }
 
   for (verb, forms) in verbs {
@@ -142,19 +149,77 @@ pub fn meaning(word: Str) -> Meaning {
     "refuses" | "refused" | "pretends" | "pretended" => :negation
     "nearly" | "hardly" | "scarcely" | "barely" | "doubt" => :negation
     "the" | "a" | "an" | "next" | "now" | "meanwhile" | "also" | "so" | "but" => :filler
-    else => if word.ends_with("ly") and not trails_a_name(word) { :filler } else { :unknown }
+    else => if word.ends_with("ly") and not nouns_in_ly.words().has(word) {
+      :filler
+    } else {
+      :unknown
+    }
   }
 }
 
+// A word of a clause, with what it means by itself. Its spelling is private, so a rule can only
+// look for it by a WordList, and `is_read` knows of every word that any rule looks for.
+pub type Word { text: Text, pub readonly meaning: Meaning }
+
+pub fn Word.new(take text: Text) -> Word { Word { meaning: meaning_of(text), text } }
+
+pub fn Word.matches(self, list: WordList) -> Bool { list.has(@text) }
+
+// Whether the game has a use for the word.
+pub fn Word.is_read(self) -> Bool {
+  @meaning != :unknown
+    or stop_for(@text) is not none
+    or @ordinal() is not none
+    or WordList.all.any(list => @matches(list))
+}
+
+pub fn Word.ends_in_ly(self) -> Bool { @text.ends_with("ly") }
+
+// Whether the word is skipped after a name, though by itself it may be meant for one.
+pub fn Word.trails_a_name(self) -> Bool {
+  @matches(:name_endings) or nouns_in_ly.words().has(@text)
+}
+
+// 1 for "first", and so on for each flash.
+pub fn Word.ordinal(self) -> Int? { ordinals.find(@text).map(index => index + 1) }
+
+pub fn Word.has_digit(self) -> Bool { @text.bytes.any(byte => byte.is_digit()) }
+
+// The word, if it's all digits. They may be too many for an Int.
+pub fn Word.digits(self) -> Str? {
+  if @text.bytes.all(byte => byte.is_digit()) { @text[..] } else { none }
+}
+
 // The verb that a word such as "taking" or "dropping" is made from.
-pub fn verb_in_ing(word: Str) -> Verb? {
-  stem = try word.strip_suffix("ing")
+pub fn Word.verb_in_ing(self) -> Verb? {
+  stem = try @text.strip_suffix("ing")
   is_doubled = stem.bytes.last_items(2) is [one, other] and one == other
   for form in ["{stem}", "{stem}e", if is_doubled { "{stem[..stem.size - 1]}" } else { "" }] {
-    if meaning(form) is :verb(verb) { return verb }
+    if meaning_of(form) is :verb(verb) { return verb }
   }
 
   none
+}
+
+// The words of one of the game's own phrases, such as a hiding place.
+pub fn words_in(phrase: Str) -> List<Word> { words_of(phrase).map(word => Word(word)) }
+
+fn spaced(words: [Word]) -> Text { " {words.map(word => word.text[..]).join(" ")} " }
+
+pub fn is_phrase(words: [Word], list: WordList) -> Bool {
+  text = spaced(words)
+  list.phrases().any(phrase => text.trim() == phrase)
+}
+
+pub fn has_phrase(words: [Word], list: WordList) -> Bool {
+  text = spaced(words)
+  list.phrases().any(phrase => text.contains(" {phrase} "))
+}
+
+pub fn without_phrases(words: [Word], list: WordList) -> List<Word> {
+  var text = spaced(words)
+  for phrase in list.phrases() { text = text.replace(" {phrase} ", " ") }
+  text.words().map(word => Word(word))
 }
 
 expect words_of("Salt=Colonel; \u{1b}[0m é!") == ["salt", "is", "colonel", ".", "0m", "."]

@@ -122,15 +122,15 @@ const verbs: List<(Verb, WordList)> = [
   (:unlock, :unlocking),
 ]
 
+const verb_forms: Map<Text, Verb> =
+  Map.of_pairs(verbs.flat_map(((verb, forms)) => words_of(forms.words).map(form => (form, verb))))
+
 // Any other word in -ly is taken for an adverb.
 const nouns_in_ly = "belly butterfly doily holly jelly lily lolly"
 
 fn meaning_of(word: Str) -> Meaning {
   if name_for(word) is some(name) { return :name(name) }
-
-  for (verb, forms) in verbs {
-    if forms.has(word) { return :verb(verb) }
-  }
+  if verb_forms.get(word) is some(verb) { return :verb(verb) }
 
   match word {
     "to" => :preposition(:to)
@@ -163,14 +163,16 @@ pub type Word { text: Text, pub readonly meaning: Meaning }
 
 pub fn Word.new(take text: Text) -> Word { Word { meaning: meaning_of(text), text } }
 
-pub fn Word.matches(self, list: WordList) -> Bool { list.has(@text) }
+pub fn Word.matches(self, list: WordList) -> Bool { list.words.words().has(@text) }
+
+const listed_words = Set.of(WordList.all.flat_map(list => words_of(list.words)))
 
 // Whether the game has a use for the word.
 pub fn Word.is_read(self) -> Bool {
   @meaning != :unknown
     or stop_for(@text) is not none
     or @ordinal() is not none
-    or WordList.all.any(list => @matches(list))
+    or listed_words.has(@text)
 }
 
 pub fn Word.ends_in_ly(self) -> Bool { @text.ends_with("ly") }

@@ -195,6 +195,4 @@ pub table WordList     | words: Str = name {
   without
 }
 
-pub fn WordList.has(self, word: Str) -> Bool { @words.words().has(word) }
-
 pub fn WordList.phrases(self) -> List<Str> { @words.split('/').map(phrase => phrase.trim()) }

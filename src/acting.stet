@@ -10,33 +10,42 @@ fn Game.check_room(self, guest: Guest, room: Room) {
   if room != here { fail as_told(guest, "is in the {here.title}") }
 }
 
-// The step that a deed comes to, or none if it changes nothing.
-fn Game.step_for(self, guest: Guest, deed: Deed) -> Step? {
-  claim if succeeds and result is some(step) {
+// Stops a deed whose guest isn't where it has them, or hasn't the key that it needs.
+fn Game.check_access(self, guest: Guest, deed: Deed) {
+  if deed.place is some(place) { @check_room(guest, @room_named(place)) }
+  for room in deed.hiding_places { @check_room(guest, room) }
+  if deed.action == :open_cabinet {
+    @check_room(guest, @telling.case.house.cabinet)
+    if @telling.scene.key != :pocket(guest) { fail as_told(guest, "hasn't got the key") }
+  }
+}
+
+// A deed that would change nothing is never put to the judge. It's only remarked on.
+type Outcome = step(Step) | remark(Text)
+
+fn stays_put(guest: Guest) -> Outcome { :remark("{capitalized(guest.title)} stays put.") }
+
+fn Game.outcome_of(self, guest: Guest, action: Action) -> Outcome {
+  claim if succeeds and result is :step(step) {
     match step {
-      :go(actor, _) => deed.verb == :go and actor == guest
-      :pick_up(actor, _) => deed.verb == :pick_up and actor == guest
-      :leave(actor, _) => deed.verb == :leave and actor == guest
+      :go(actor, _) => action is :go(_) | :walk_about(_) and actor == guest
+      :pick_up(actor, _) => action is :pick_up(_) | :keep(_, _) and actor == guest
+      :leave(actor, _) => action is :leave(_) and actor == guest
       :flash | :call(_) => false
     }
   }
 
-  if deed.place is some(place) { @check_room(guest, @room_named(place)) }
-  for room in deed.hiding_places { @check_room(guest, room) }
-  if deed.opens_cabinet {
-    @check_room(guest, @telling.case.house.cabinet)
-    if @telling.scene.key != :pocket(guest) { fail as_told(guest, "hasn't got the key") }
-  }
-
-  object = try deed.object
-  match deed.verb {
-    :go => {
-      room = @room_named(object)
-      if deed.may_stay and room == @telling.scene.room_of(guest) { none } else { :go(guest, room) }
-    }
-    :pick_up => :pick_up(guest, @thing_named(object))
-    :leave => :leave(guest, @thing_named(object))
-    :stay | :unlock => none
+  match action {
+    :walk_about(room) if @room_named(room) == @telling.scene.room_of(guest) => stays_put(guest)
+    :go(room) | :walk_about(room) => :step(:go(guest, @room_named(room)))
+    :keep(thing, pocket)
+      if pocket.is_own(guest.figure)
+        and @telling.scene.spot_of(@thing_named(thing)) == :pocket(guest) =>
+          :remark("{capitalized(guest.title)} keeps the {@thing_named(thing)}.")
+    :pick_up(thing) | :keep(thing, _) => :step(:pick_up(guest, @thing_named(thing)))
+    :leave(thing) => :step(:leave(guest, @thing_named(thing)))
+    :stay => stays_put(guest)
+    :open_cabinet | :open_other => :remark("(The cabinet is opened by taking the jewel.)")
   }
 }
 
@@ -44,15 +53,16 @@ fn Game.step_for(self, guest: Guest, deed: Deed) -> Step? {
 spec fn has_access(telling: Telling, guest: Guest, deed: Deed) -> Bool {
   here = fairness.room_of(telling.scene, guest)
   can_open = here == telling.case.house.cabinet and telling.scene.key == :pocket(guest)
-  (can_open or not deed.opens_cabinet) and every room in deed.hiding_places { room == here }
+  (can_open or deed.action != :open_cabinet) and every room in deed.hiding_places { room == here }
 }
 
 // Whether the step has the guest enter the room that they're only said to walk about, or pick up
 // what they're only said to take out or keep. The judge would call either impossible.
 spec fn mishears(scene: Scene, guest: Guest, deed: Deed, step: Step) -> Bool {
   match step {
-    :go(_, room) => deed.may_stay and room == fairness.room_of(scene, guest)
-    :pick_up(_, thing) => (deed.keeps or deed.taken_from == guest.figure)
+    :go(_, room) => deed.action is :walk_about(_) and room == fairness.room_of(scene, guest)
+    :pick_up(_, thing) => deed.action is :keep(_, pocket)
+      and (if pocket is :out_of(owner) { owner == guest.figure } else { true })
       and (if thing == :key { scene.key } else { scene.jewel }) == :pocket(guest)
     else => false
   }
@@ -61,27 +71,26 @@ spec fn mishears(scene: Scene, guest: Guest, deed: Deed, step: Step) -> Bool {
 fn Game.attempt(edit self, edit page: Page, guest: Guest, deed: Deed) {
   claim (old @telling.beats).is_prefix_of(@telling.beats)
   claim @telling.scene.time == old @telling.scene.time and @casting == old @casting
-  claim if deed.verb is :stay | :unlock { @telling == old @telling }
+  claim if deed.action is :stay | :open_cabinet | :open_other { @telling == old @telling }
   claim every beat in @telling.beats[(old @telling.beats).size..] { beat.step.actor() == guest }
 
   claim before Game.act(_, _, step) { not mishears(old @telling.scene, guest, deed, step) }
 
   claim if not has_access(old @telling, guest, deed) { fails and self == old self }
-  claim if has_access(old @telling, guest, deed) and deed.verb == :unlock and deed.place is none {
+  claim if has_access(old @telling, guest, deed)
+      and deed.action is :open_cabinet | :open_other
+      and deed.place is none {
     succeeds
   }
 
-  remark: Text = match @step_for(guest, deed) {
-    some(:pick_up(_, thing))
-      if deed.lets_keep(guest.figure) and @telling.scene.spot_of(thing) == :pocket(guest) =>
-        "{capitalized(guest.title)} keeps the {thing}."
-    some(step) => return @act(edit page, step)
-    none if deed.verb == :unlock => "(The cabinet is opened by taking the jewel.)"
-    none => "{capitalized(guest.title)} stays put."
+  @check_access(guest, deed)
+  match @outcome_of(guest, deed.action) {
+    :step(step) => @act(edit page, step)
+    :remark(remark) => {
+      @mention(guest)
+      page.item("     ", remark)
+    }
   }
-
-  @mention(guest)
-  page.item("     ", remark)
 }
 
 spec fn means(game: Game, subject: Name?, guest: Guest) -> Bool {
@@ -96,7 +105,7 @@ spec fn means(game: Game, subject: Name?, guest: Guest) -> Bool {
 fn Game.carry_out(edit self, edit page: Page, deed: Deed) {
   claim (old @telling.beats).is_prefix_of(@telling.beats)
   claim @telling.scene.time == old @telling.scene.time
-  claim if deed.verb is :stay | :unlock { @telling == old @telling }
+  claim if deed.action is :stay | :open_cabinet | :open_other { @telling == old @telling }
 
   // Nobody acts but those whom the deed's subjects meant before it began.
   claim every beat in @telling.beats[(old @telling.beats).size..] {

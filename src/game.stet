@@ -11,7 +11,7 @@ import ./page { Page, capitalized, listed }
 import ./plan
 import ./scene { Scene, Step, Time }
 import ./solver
-import ./speech { Deed, Sentence, Unclear }
+import ./speech { Action, Deed, Sentence, Unclear }
 import ./staging { role_name }
 import ./telling { Case, Telling }
 import ./vocabulary { Name }
@@ -126,21 +126,20 @@ fn Game.check_pockets(self, sentences: [Sentence]) {
     if sentence is :cast(item, role) { casting.cast(item, role) }
     if sentence is :call(number) { called = number }
     :deed(deed) = sentence else continue
-    pocket = deed.pocket else continue
+    :keep(_, :into(owner, items, clause)) = deed.action else continue
 
     is_anothers = deed.subjects().any(who => match who {
       // A call that's of nobody's statement will stop the line before it gets here.
       none if called is some(number) =>
-        @call_numbered(number) is some(call) and call.statement.witness.figure != pocket.owner
-      none => @last_actor(none).figure != pocket.owner
-      some(:pronoun(figure)) => figure != pocket.owner
-      some(:role(role)) => role is :guest(guest) and guest.figure != pocket.owner
-      some(:item(item)) =>
-        casting.role_of(item) is some(:guest(guest)) and guest.figure != pocket.owner
+        @call_numbered(number) is some(call) and call.statement.witness.figure != owner
+      none => @last_actor(none).figure != owner
+      some(:pronoun(figure)) => figure != owner
+      some(:role(role)) => role is :guest(guest) and guest.figure != owner
+      some(:item(item)) => casting.role_of(item) is some(:guest(guest)) and guest.figure != owner
     })
 
-    if is_anothers or pocket.items.any(item => casting.role_of(item) is some(:room(_))) {
-      fail unfollowed(pocket.clause)
+    if is_anothers or items.any(item => casting.role_of(item) is some(:room(_))) {
+      fail unfollowed(clause)
     }
   }
 }

@@ -44,16 +44,16 @@ fn stays_inside(verb: Token, rest: [Token], at: Size) -> Bool {
 fn read_going(verb: Token, rest: [Token]) -> Deed? {
   first = try rest.find_where(token => token.meaning is :name(_))
   last = try rest.find_last_where(token => token.meaning is :name(_))
-  (at, object, place): (Size, Name, Name?) = match names_in(rest)[..] {
-    [(some(:from), place), (_, object)] => (last, object, place)
-    [(_, object), (some(:from), place)] => (first, object, place)
-    [(leading, object)] if leading != :from => (first, object, none)
+  (at, room, place): (Size, Name, Name?) = match names_in(rest)[..] {
+    [(some(:from), place), (_, room)] => (last, room, place)
+    [(_, room), (some(:from), place)] => (first, room, place)
+    [(leading, room)] if leading != :from => (first, room, none)
     else => return none
   }
 
   if not leads_into(rest, at) { return none }
 
-  Deed { verb: :go, object, place, may_stay: stays_inside(verb, rest, at) }
+  Deed { action: if stays_inside(verb, rest, at) { :walk_about(room) } else { :go(room) }, place }
 }
 
 // Reads the "salt to the tureen" that follows "move", from someone who is thinking of the table.
@@ -106,5 +106,6 @@ fn read_order(verb: Token, rest: [Token], implied: Name?) -> Deed? {
   }
 
   deed = try read_going(verb, way)
-  if has_stranger(way, try deed.object) { none } else { Deed { ..deed, who } }
+  :go(room) | :walk_about(room) = deed.action else panic("it's a move")
+  if has_stranger(way, room) { none } else { Deed { ..deed, who } }
 }

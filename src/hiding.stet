@@ -31,9 +31,12 @@ fn starting_point(words: [Word]) -> [Word] {
 }
 
 // The rooms of the hiding places that a clause has its guest use.
-fn hiding_places_used(verb: Verb, words: [Word]) -> List<Room> {
-  if verb == :unlock { return [] }  // A room that's named there isn't checked either.
+fn hiding_places_used(action: Action, words: [Word]) -> List<Room> {
+  relevant = match action {
+    :go(_) | :walk_about(_) => starting_point(words)
+    :pick_up(_) | :keep(_, _) | :leave(_) | :stay => words
+    :open_cabinet | :open_other => return []  // A room that's named there isn't checked either.
+  }
 
-  relevant = if verb == :go { starting_point(words) } else { words }
   Room.all.filter(room => names_hiding_place(relevant, room))
 }

@@ -2,10 +2,6 @@
 // thing if the rest of the clause agrees, so no word of it goes unread.
 part of speech
 
-// "In his pocket". Only the game knows whether that's the guest's own, and whether an item in it
-// stands for a room, so it may still have to quote the clause.
-pub data Pocket { owner: Figure, items: List<Item>, clause: Text }
-
 // Finds the thing that's put somewhere, as in "puts down the key".
 fn find_thing_put(verb: Token, rest: [Token]) -> Size? {
   at = try rest.find_where(token => token.meaning is :name(_) | :it)
@@ -39,7 +35,7 @@ fn read_pocket(ending: [Token], clause: Str) -> Pocket? {
     if name is :item(item) { items.push(item) }
   }
 
-  Pocket { owner: owner_for(whose), items, clause }
+  :into(owner_for(whose), items, clause)
 }
 
 // "In", "into" and "inside" are as good as each other.
@@ -71,15 +67,13 @@ fn read_leaving(object: Name, ending: [Token]) -> Deed? {
     }
   }
 
-  Deed { verb: :leave, object, place }
+  Deed { action: :leave(object), place }
 }
 
 // Reads what follows a verb of leaving, or "slips", which can only put a thing in a pocket.
 fn read_putting(verb: Token, rest: [Token], it_means: Name?, clause: Str) -> Deed? {
   (object, ending) = try thing_put(verb, rest, it_means)
-  if read_pocket(ending, clause) is some(pocket) {
-    return Deed { verb: :pick_up, object, pocket, keeps: true }
-  }
+  if read_pocket(ending, clause) is some(pocket) { return Deed { action: :keep(object, pocket) } }
 
   if verb.meaning == :verb(:leave) { read_leaving(object, ending) } else { none }
 }

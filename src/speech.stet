@@ -11,25 +11,56 @@ import ./vocabulary {
 }
 import ./word_lists { WordList }
 
+// A pocket, or anywhere else on a guest's person, as a clause speaks of it.
+pub type Pocket =
+  | own                    // "Pockets the key", or "takes it out".
+  | out_of(owner: Figure)  // "Takes it from his pocket", which for a woman is a plain taking.
+  // "Puts it in his pocket". The clause isn't followed if that's another's, or an item that it
+  // names stands for a room.
+  | into(owner: Figure, items: List<Item>, clause: Text)
+
+pub fn Pocket.is_own(self, figure: Figure) -> Bool {
+  match self {
+    :own | :into(_, _, _) => true
+    :out_of(owner) => owner == figure
+  }
+}
+
+pub type Action =
+  | go(room: Name)
+  | walk_about(room: Name)  // Going there, unless the guest is there already.
+  | pick_up(thing: Name)
+  | keep(thing: Name, pocket: Pocket)  // Picking it up, unless it's in their own pocket already.
+  | leave(thing: Name)
+  | stay
+  | open_cabinet
+  | open_other  // Opening or unlocking anything else.
+
+// The thing that's handled.
+fn Action.thing(self) -> Name? {
+  if self is :pick_up(thing) | :keep(thing, _) | :leave(thing) { thing } else { none }
+}
+
+// The same handling of another thing.
+fn Action.with_thing(self, thing: Name) -> Action? {
+  match self {
+    :pick_up(_) => :pick_up(thing)
+    :keep(_, pocket) => :keep(thing, pocket)
+    :leave(_) => :leave(thing)
+    :go(_) | :walk_about(_) | :stay | :open_cabinet | :open_other => none
+  }
+}
+
 pub data Deed {
   company: List<Name> = [],  // Those who share the verb, and are named before `who`.
   who: Name? = none,         // If it's none, whoever acted last.
-  verb: Verb,
-  object: Name? = none,            // The room that's entered, or the thing that's handled.
+  action: Action,
   place: Name? = none,             // Where the player says that the guest is beforehand.
   hiding_places: List<Room> = [],  // The rooms of those that the guest uses.
-  pocket: Pocket? = none,          // Where a thing that's picked up goes.
-  keeps: Bool = false,             // Whether the guest may already have the thing that's picked up.
-  taken_from: Figure? = none,      // Whom "from his pocket" or "from her bag" would suit.
-  may_stay: Bool = false,          // Whether the guest may already be in the room that's entered.
-  opens_cabinet: Bool = false,     // Whether the cabinet is named as what's unlocked.
 }
 
 // Everyone who does the deed, in the order that they do it.
 pub fn Deed.subjects(self) -> List<Name?> { @company.map(name => some(name)) + [@who] }
-
-// Whether a guest who has the thing already just keeps it.
-pub fn Deed.lets_keep(self, figure: Figure) -> Bool { @keeps or @taken_from == figure }
 
 pub type Sentence =
   | cast(Item, Role)
@@ -84,17 +115,10 @@ fn clauses_of(words: [Text], casting: Casting) -> List<Clause> {
   clauses
 }
 
-// Reads what follows a verb of staying or taking.
-fn read_predicate(verb: Verb, words: [Token], it_means: Name?) -> Deed? {
-  match (verb, names_in(words)[..]) {
-    (:stay, []) => Deed { verb }
-    (:stay, [(_, place)]) => Deed { verb, place }
-    (:stay, _) => none
-    (_, _) if not takes_something(words) => none
-    (_, []) if has(words, :it) => Deed { verb, object: try it_means }
-    (_, [(some(_), place)]) if has(words, :it) => Deed { verb, object: try it_means, place }
-    (_, [(none, object)]) => Deed { verb, object }
-    (_, [(none, object), (some(:from | :into | :within), place)]) => Deed { verb, object, place }
+fn read_staying(rest: [Token]) -> Deed? {
+  match names_in(rest)[..] {
+    [] => Deed { action: :stay }
+    [(_, place)] => Deed { action: :stay, place }
     else => none
   }
 }
@@ -120,9 +144,10 @@ fn read_verbless(words: [Token]) -> Sentence? {
   // Any other word may be a verb that isn't known, such as "looks".
   is_bare = words.all(token => token.meaning is :name(_) | :preposition(_) or is_aside(token))
   match names_in(words)[..] {
-    [(none, who), (some(:to | :into), object)] if is_bare => :deed(Deed { who, verb: :go, object })
+    [(none, who), (some(:to | :into), object)] if is_bare =>
+      :deed(Deed { who, action: :go(object) })
     [(none, who), (some(:within), place)] if is_bare or has(words, :equals) =>
-      :deed(Deed { who, verb: :stay, place })
+      :deed(Deed { who, action: :stay, place })
     [(none, :item(item)), (none, :role(role))] if equates(words) => :cast(item, role)
     [(none, :role(role)), (none, :item(item))] if equates(words) => :cast(item, role)
     else => none
@@ -191,7 +216,7 @@ fn read_sentence(
   deed = try match verb {
     :go => read_going(words[at], rest)
     :pick_up => read_taking(words, at, handled, casting)
-    else => read_predicate(verb, rest, handled)
+    else => read_staying(rest)
   }
 
   :deed(Deed { ..deed, who })
@@ -231,7 +256,7 @@ fn Reading.is_guest(self, name: Name) -> Bool {
 fn Reading.is_another_thing(self, clause: Clause, name: Name) -> Bool {
   clause.follows_and
     and @company.is_empty()
-    and @last_deed?.verb is some(:pick_up | :leave)
+    and @last_deed?.action.thing() is not none
     and @last_guest != name
     and not @is_guest(name)
 }
@@ -257,12 +282,14 @@ fn Reading.add_deed(edit self, clause: Clause, deed: Deed) {
   @has_deed = true
   @last_deed = deed
   @last_guest = deed.who
-  if deed.verb is :pick_up | :leave { @handled = deed.object }
+  if deed.action.thing() is some(thing) { @handled = thing }
 }
 
 fn Reading.add_name(edit self, clause: Clause, name: Name) {
-  if @is_another_thing(clause, name) and @last_deed is some(deed) {
-    @add_deed(clause, Deed { ..deed, object: name })
+  if @is_another_thing(clause, name)
+      and @last_deed is some(deed)
+      and deed.action.with_thing(name) is some(action) {
+    @add_deed(clause, Deed { ..deed, action })
   } else {
     @add_to_company(clause, name)
   }
@@ -292,8 +319,10 @@ fn Reading.add_clause(edit self, clause: Clause) {
 
   sentence = found else fail clause.unclear()
   if sentence is :deed(deed) {
-    hiding_places = hiding_places_used(deed.verb, clause.words)
-    if deed.pocket is not none and not hiding_places.is_empty() { fail clause.unclear() }
+    hiding_places = hiding_places_used(deed.action, clause.words)
+    if deed.action is :keep(_, :into(_, _, _)) and not hiding_places.is_empty() {
+      fail clause.unclear()
+    }
 
     return @add_deed(clause, Deed { ..deed, hiding_places })
   }

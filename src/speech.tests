@@ -11,19 +11,29 @@ fn lay_table() -> Casting {
   casting
 }
 
-fn deed(who: Tableware?, verb: Verb, object: Tableware?, place: Tableware? = none) -> Sentence {
+fn named(piece: Tableware) -> Name { :item(:usual(piece)) }
+
+fn action_for(verb: Verb, object: Tableware) -> Action {
+  match verb {
+    :go => :go(named(object))
+    :pick_up => :pick_up(named(object))
+    :leave => :leave(named(object))
+    :stay | :unlock => panic("it takes no object")
+  }
+}
+
+fn deed(who: Tableware?, verb: Verb, object: Tableware, place: Tableware? = none) -> Sentence {
   :deed(Deed {
-    who: who.map(piece => Name.item(:usual(piece))),
-    verb,
-    object: object.map(piece => Name.item(:usual(piece))),
-    place: place.map(piece => Name.item(:usual(piece))),
+    who: who.map(piece => named(piece)),
+    action: action_for(verb, object),
+    place: place.map(piece => named(piece)),
   })
 }
 
 fn together(guests: [Tableware], verb: Verb, object: Tableware) -> Sentence {
-  var company = guests.map(piece => Name.item(:usual(piece)))
+  var company = guests.map(piece => named(piece))
   who = company.pop()
-  :deed(Deed { company, who, verb, object: :item(:usual(object)) })
+  :deed(Deed { company, who, action: action_for(verb, object) })
 }
 
 test "casting can be said either way round" {
@@ -49,7 +59,7 @@ test "a place that's mentioned is kept, to be checked" {
   expect heard("salt goes from the gravy boat to the tureen") == [deed(:salt, :go, :tureen, :gravy)]
   expect heard("salt hides the olive in the tureen") == [deed(:salt, :leave, :olive, :tureen)]
   expect heard("the salt is in the library")
-    == [:deed(Deed { who: :item(:usual(:salt)), verb: :stay, place: :role(:room(:library)) })]
+    == [:deed(Deed { who: :item(:usual(:salt)), action: :stay, place: :role(:room(:library)) })]
 }
 
 test "clauses share their subjects and objects" {
@@ -62,7 +72,7 @@ test "clauses share their subjects and objects" {
     == [together([:pepper, :salt], :go, :tureen)]
   expect heard("takes the olive from the cabinet") == [deed(none, :pick_up, :olive)]
   expect heard("she takes the olive")
-    == [:deed(Deed { who: :pronoun(:woman), verb: :pick_up, object: :item(:usual(:olive)) })]
+    == [:deed(Deed { who: :pronoun(:woman), action: :pick_up(named(:olive)) })]
 }
 
 test "time passes by flashes" {
@@ -177,13 +187,7 @@ fn leaving(ending: Str, place: Name? = none) -> Sentence {
   ]
 
   hiding_places = rooms.filter(((word, _)) => ending.contains(word)).map(((_, room)) => room)
-  :deed(Deed {
-    who: :item(:usual(:salt)),
-    verb: :leave,
-    object: :item(:usual(:olive)),
-    place,
-    hiding_places,
-  })
+  :deed(Deed { who: named(:salt), action: :leave(named(:olive)), place, hiding_places })
 }
 
 test "a thing is left exactly when every part of the clause says so" {
@@ -240,8 +244,8 @@ const ways_to_a_room = [
 ]
 
 fn move_if(is_said: Bool, may_stay: Bool = false) -> List<Sentence>? {
-  :deed(move) = deed(:salt, :go, :tureen) else panic("it's a deed")
-  if is_said { some([:deed(Deed { ..move, may_stay })]) } else { none }
+  action: Action = if may_stay { :walk_about(named(:tureen)) } else { :go(named(:tureen)) }
+  if is_said { some([:deed(Deed { who: named(:salt), action })]) } else { none }
 }
 
 test "a guest goes through a door exactly when every part of the clause says so" {

@@ -55,6 +55,21 @@ fn is_just_out(tokens: [Token]) -> Bool {
     and not (next is some(token) and (token.matches(:of) or token.meaning is :name(_)))
 }
 
+// Reads what follows a verb of taking, less the words for any pocket that the thing comes from.
+fn read_thing_taken(rest: [Token], it_means: Name?, pocket: Pocket?) -> Deed? {
+  if not takes_something(rest) { return none }
+
+  (thing, place): (Name, Name?) = match names_in(rest)[..] {
+    [] if has(rest, :it) => (try it_means, none)
+    [(some(_), room)] if has(rest, :it) => (try it_means, room)
+    [(none, name)] => (name, none)
+    [(none, name), (some(:from | :into | :within), room)] => (name, room)
+    else => return none
+  }
+
+  Deed { action: if pocket is some(from) { :keep(thing, from) } else { :pick_up(thing) }, place }
+}
+
 // Reads a clause of taking, whose verb is at `at`.
 fn read_taking(words: [Token], at: Size, it_means: Name?, casting: Casting) -> Deed? {
   var rest = copy words[at + 1..]
@@ -63,14 +78,15 @@ fn read_taking(words: [Token], at: Size, it_means: Name?, casting: Casting) -> D
   // "Takes out the key" is "takes the key out".
   if is_phrase(words_for(rest[..object]), :taking_out) { rest.insert(object, rest.remove(0)) }
 
-  keeps = words[at].matches(:pocketing)
+  is_pocketed = words[at].matches(:pocketing)
   if without_source(rest, :from_a_pocket, casting) is some((owner, others)) {
-    return Deed { ..try read_predicate(:pick_up, others, it_means), keeps, taken_from: owner }
+    return read_thing_taken(others, it_means, if is_pocketed { :own } else { :out_of(owner) })
   }
+
+  if is_pocketed or is_just_out(rest) { return read_thing_taken(rest, it_means, :own) }
 
   // This finds "out of his pocket he takes it", and "he reaches into his pocket to take it".
   lead = words[..at].filter(token => token.meaning is not :name(_))
-  taken_from = without_source(lead, :reaching_a_pocket, casting).map(((owner, _)) => owner)
-  deed = try read_predicate(:pick_up, rest, it_means)
-  Deed { ..deed, keeps: keeps or is_just_out(rest), taken_from }
+  source = without_source(lead, :reaching_a_pocket, casting)
+  read_thing_taken(rest, it_means, source.map(((owner, _)) => Pocket.out_of(owner)))
 }

@@ -15,10 +15,10 @@ fn is_cabinet(rest: [Token]) -> Bool {
 // Reads "the Colonel opens the cabinet", or "the cabinet is opened by the Colonel".
 fn read_unlocking(subject: [Token], rest: [Token], who: Name?) -> Deed {
   if subject.first()?.meaning != :cabinet {
-    return Deed { who, verb: :unlock, opens_cabinet: is_cabinet(rest) }
+    return Deed { who, action: if is_cabinet(rest) { :open_cabinet } else { :open_other } }
   }
 
   by = rest.find_where(token => token.matches(:by)).map(at => at + 1) else rest.size
   opener = if rest.get(by)?.meaning is some(:name(name)) { some(name) } else { who }
-  Deed { who: opener, verb: :unlock, opens_cabinet: true }
+  Deed { who: opener, action: :open_cabinet }
 }

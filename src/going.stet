@@ -64,22 +64,6 @@ fn read_moving(verb: Token, rest: [Token]) -> Deed? {
   Deed { ..try read_going(verb, rest[1..]), who }
 }
 
-// Makes "move him" into "move he", and "move her" into "move she".
-fn with_pronoun(take words: List<Word>) -> List<Word> {
-  verb = words.find_where(word => word.meaning != :filler) else return words
-  at = words[verb + 1..].find_where(word => word.meaning != :filler) else return words
-  if words[verb].matches(:ordering) {
-    edit object = words[verb + 1 + at]
-    if object.matches(:him) {
-      object = Word("he")
-    } else if object.matches(:her) {
-      object = Word("she")
-    }
-  }
-
-  words
-}
-
 // Whether a word ahead of the room could be meant for a guest, as in "move the Duches to".
 fn has_stranger(rest: [Token], room: Name) -> Bool {
   at = rest.find_where(token => token.meaning == :name(room)) else panic("the room is named there")

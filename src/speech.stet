@@ -1,5 +1,5 @@
 // Reads a line of narration, such as "The salt creeps into the gravy boat and takes the olive."
-part crowding, going, hiding, naming, putting, taking, timing, tokens, unlocking
+part clauses, crowding, going, hiding, naming, putting, taking, timing, tokens, unlocking
 
 import ./casting { Casting, Item, Role }
 import ./evidence { hiding_place }
@@ -71,49 +71,6 @@ pub type Sentence =
   | call(number: Text)  // Its digits, which may be too many for an Int.
 
 pub data Unclear { clause: Text }
-
-data Clause {
-  said: List<Text> = [],
-  words: List<Word> = [],  // The same as they're read, with a tag for each fetched item's name.
-  follows_and: Bool = false,
-  ends_sentence: Bool = false,
-  is_question: Bool = false,
-}
-
-fn Clause.is_empty(self) -> Bool { @words.all(word => word.meaning == :filler) }
-
-fn Clause.text(self) -> Text {
-  @said.join(" ") + if @is_question { "?" } else { "" }
-}
-
-fn Clause.unclear(self) -> Unclear { Unclear { clause: @text() } }
-
-fn clauses_of(words: [Text], casting: Casting) -> List<Clause> {
-  var clauses = List<Clause>(), clause = Clause {}
-  for word in words + ["."] {
-    stop = stop_for(word) else {
-      clause.said.push(word)
-      continue
-    }
-
-    clause.words = with_pronoun(with_plain_now(with_tags(clause.said, casting)))
-    is_empty = clause.is_empty()
-    follows_and = stop == :addition or (clause.follows_and and is_empty)
-    if not is_empty or (stop == :question_mark and not clause.words.is_empty()) {
-      clauses.push(clause)
-    }
-
-    clause = Clause { follows_and }
-
-    // A mark that comes straight after another, as in "!?", belongs to the same clause.
-    if clauses.is_empty() { continue }
-    edit last = clauses[clauses.size - 1]
-    if stop == :full_stop { last.ends_sentence = true }
-    if stop == :question_mark { last.is_question = true }
-  }
-
-  clauses
-}
 
 fn read_staying(rest: [Token]) -> Deed? {
   match names_in(rest)[..] {

@@ -5,16 +5,6 @@ fn is_about_time(words: [Word]) -> Bool {
   has_any(words, :sources_of_light) or has_any(words, :flashing)
 }
 
-// Makes "by now" into just "now".
-fn with_plain_now(words: [Word]) -> List<Word> {
-  var plain = List<Word>()
-  for at, word in words {
-    if not word.matches(:by) or not has_at(words, at + 1, :now) { plain.push(word) }
-  }
-
-  plain
-}
-
 // Whether a time begins with "after", "following" or "before", but for words that are skipped, as
 // in "just after the flash". "The following flash" is only the next one.
 fn dates_a_deed(words: [Word]) -> Bool {

@@ -80,13 +80,13 @@ fn has_stranger(rest: [Token], room: Name) -> Bool {
 }
 
 // Reads what follows "move" or "slide".
-fn read_order(verb: Token, rest: [Token], implied: Name?) -> Deed? {
+fn read_order(verb: Token, rest: [Token]) -> Deed? {
   (who, way): (Name?, [Token]) = if rest.first()?.meaning is some(:name(:pronoun(figure))) {
     (:pronoun(figure), rest[1..])
   } else if read_moving(verb, rest) is some(deed) {
     return deed
   } else {
-    (implied, rest)
+    (none, rest)
   }
 
   deed = try read_going(verb, way)

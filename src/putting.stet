@@ -24,7 +24,7 @@ fn thing_put(verb: Token, rest: [Token], it_means: Name?) -> (Name, [Token])? {
   (object, rest[at + 1..])
 }
 
-fn read_pocket(ending: [Token], clause: Str) -> Pocket? {
+fn read_pocket(ending: [Token], clause: Clause) -> Pocket? {
   at = try ending.find_where(token => not token.matches(:stowing))
   [preposition, whose, _, ..] = ending[at..] else return none
   if not preposition.matches(:inward) or not whose.matches(:possessives) { return none }
@@ -35,7 +35,7 @@ fn read_pocket(ending: [Token], clause: Str) -> Pocket? {
     if name is :item(item) { items.push(item) }
   }
 
-  :into(owner_for(whose), items, clause)
+  :into(owner_for(whose), items, clause.text())
 }
 
 // "In", "into" and "inside" are as good as each other.
@@ -71,7 +71,7 @@ fn read_leaving(object: Name, ending: [Token]) -> Deed? {
 }
 
 // Reads what follows a verb of leaving, or "slips", which can only put a thing in a pocket.
-fn read_putting(verb: Token, rest: [Token], it_means: Name?, clause: Str) -> Deed? {
+fn read_putting(verb: Token, rest: [Token], it_means: Name?, clause: Clause) -> Deed? {
   (object, ending) = try thing_put(verb, rest, it_means)
   if read_pocket(ending, clause) is some(pocket) { return Deed { action: :keep(object, pocket) } }
 

@@ -1,5 +1,5 @@
 // Reads a line of narration, such as "The salt creeps into the gravy boat and takes the olive."
-part clauses, crowding, going, hiding, naming, putting, taking, timing, tokens, unlocking
+part clauses, crowding, deeds, going, hiding, naming, putting, taking, timing, tokens, unlocking
 
 import ./casting { Casting, Item, Role }
 import ./evidence { hiding_place }
@@ -72,14 +72,6 @@ pub type Sentence =
 
 pub data Unclear { clause: Text }
 
-fn read_staying(rest: [Token]) -> Deed? {
-  match names_in(rest)[..] {
-    [] => Deed { action: :stay }
-    [(_, place)] => Deed { action: :stay, place }
-    else => none
-  }
-}
-
 // Whether the words between two names say that one is the other, and not "is behind" it.
 fn equates(words: [Token]) -> Bool {
   [_, between, _] = words.split_where(token => token.meaning is :name(_))[..] else return false
@@ -111,74 +103,6 @@ fn read_verbless(words: [Token]) -> Sentence? {
   }
 }
 
-// Whether the guest does what the verb says, unlike one who "refuses to" or "almost" does it.
-fn really_does(subject: [Token], verb: Verb) -> Bool {
-  start = subject.find_where(token => token.meaning is :name(_) | :it).map(at => at + 1) else 0
-  between = subject[start..]
-  match verb {
-    :go | :leave => between.all(token => is_aside(token) or token.matches(:before_a_verb))
-    :pick_up => really_takes(between)
-    :stay | :unlock => true
-  }
-}
-
-// Whether the first to be named is the one who acts. "It" isn't, once a thing has been handled.
-fn is_actor(subject: [Token], handled: Name?) -> Bool {
-  if subject.find_where(token => token.meaning is :name(_)) is some(at) {
-    // In "to begin with the Colonel goes", there's nobody else for him to be a landmark to.
-    return subject[at].meaning is :name(:pronoun(_))
-      or not is_landmark(subject, at)
-      or subject[at - 1].meaning == :preposition(:within)
-      or subject[..at - 1].all(token => token.matches(:before_a_subject))
-  }
-
-  at = subject.find_where(token => token.meaning == :it) else return true
-  handled is none or is_landmark(subject, at)
-}
-
-// A deed with no subject has the implied one. "It" is the thing last handled.
-fn read_sentence(
-  words: [Token],
-  implied: Name?,
-  handled: Name?,
-  clause: Str,
-  casting: Casting,
-) -> Sentence? {
-  at = words.find_where(token => token.meaning is :verb(_)) else return read_verbless(words)
-  :verb(verb) = words[at].meaning else panic("a verb was found there")
-  (subject, rest) = (words[..at], words[at + 1..])
-  who = match names_in(subject)[..] {
-    [(_, name)] => some(name)
-    // An unknown word here may be a misspelled name, and nobody else should act in its place.
-    [] if not has(subject, :unknown) => implied
-    else => return none
-  }
-
-  if verb != :unlock and not is_actor(subject, handled) { return none }
-  if not really_does(subject, verb) { return none }
-  if verb == :unlock { return :deed(read_unlocking(subject, rest, who)) }
-
-  is_putting = verb == :leave or slips_something(words[at], rest, handled)
-  if is_putting and read_putting(words[at], rest, handled, clause) is some(deed) {
-    return :deed(Deed { ..deed, who })
-  }
-
-  if verb == :go and at == 0 {
-    if words[at].matches(:ordering) { return :deed(try read_order(words[at], rest, implied)) }
-    if read_moving(words[at], rest) is some(deed) { return :deed(deed) }
-  }
-
-  if is_putting { return none }
-
-  deed = try match verb {
-    :go => read_going(words[at], rest)
-    :pick_up => read_taking(words, at, handled, casting)
-    else => read_staying(rest)
-  }
-
-  :deed(Deed { ..deed, who })
-}
-
 // Reads "clue 10 is a lie", and returns the number.
 fn read_call(tokens: [Token]) -> Text? {
   // A "doubt" that gets this far is that of "no doubt".
@@ -200,6 +124,9 @@ data Reading {
   lacks_and: Bool = false,   // Whether the company's last name was only put next to the others.
   has_deed: Bool = false,    // Whether there's been a deed or a call since the last full stop.
 }
+
+// A subject can be cut off from its verb, as in "the salt then goes to the tureen".
+fn Reading.implied_subject(self) -> Name? { @company.last() else @last_guest }
 
 fn Reading.is_guest(self, name: Name) -> Bool {
   match name {
@@ -268,10 +195,10 @@ fn Reading.add_clause(edit self, clause: Clause) {
     return @add_name(clause, name)
   } else if read_call(tokens) is some(number) {
     found = :call(number)
+  } else if tokens.find_where(token => token.meaning is :verb(_)) is some(at) {
+    if @read_deed(tokens, at, clause) is some(deed) { found = :deed(deed) }
   } else {
-    // A subject can be cut off from its verb, as in "the salt then goes to the tureen".
-    found =
-      read_sentence(tokens, @company.last() else @last_guest, @handled, clause.text(), @casting)
+    found = read_verbless(tokens)
   }
 
   sentence = found else fail clause.unclear()

@@ -13,12 +13,12 @@ fn is_cabinet(rest: [Token]) -> Bool {
 }
 
 // Reads "the Colonel opens the cabinet", or "the cabinet is opened by the Colonel".
-fn read_unlocking(subject: [Token], rest: [Token], who: Name?) -> Deed {
+fn read_unlocking(subject: [Token], rest: [Token]) -> Deed {
   if subject.first()?.meaning != :cabinet {
-    return Deed { who, action: if is_cabinet(rest) { :open_cabinet } else { :open_other } }
+    return Deed { action: if is_cabinet(rest) { :open_cabinet } else { :open_other } }
   }
 
   by = rest.find_where(token => token.matches(:by)).map(at => at + 1) else rest.size
-  opener = if rest.get(by)?.meaning is some(:name(name)) { some(name) } else { who }
+  opener = if rest.get(by)?.meaning is some(:name(name)) { some(name) } else { none }
   Deed { who: opener, action: :open_cabinet }
 }

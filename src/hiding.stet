@@ -40,3 +40,10 @@ fn hiding_places_used(action: Action, words: [Word]) -> List<Room> {
 
   Room.all.filter(room => names_hiding_place(relevant, room))
 }
+
+// Adds the hiding places that the clause names. A thing can't go both in one and in a pocket.
+fn with_hiding_places(take deed: Deed, words: [Word]) -> Deed? {
+  deed.hiding_places = hiding_places_used(deed.action, words)
+  is_both = deed.action is :keep(_, :into(_, _, _)) and not deed.hiding_places.is_empty()
+  if is_both { none } else { deed }
+}

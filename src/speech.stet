@@ -1,4 +1,7 @@
 // Reads a line of narration, such as "The salt creeps into the gravy boat and takes the olive."
+//
+// clauses.stet splits the line up. `Reading.gist_of` then finds what each clause says, with the
+// help of the other parts, and `Reading.add_clause` notes what later clauses may refer to.
 part clauses, crowding, deeds, going, hiding, naming, putting, taking, timing, tokens, unlocking
 
 import ./casting { Casting, Item, Role }
@@ -179,38 +182,8 @@ fn Reading.add_name(edit self, clause: Clause, name: Name) {
   }
 }
 
-fn Reading.add_clause(edit self, clause: Clause) {
-  if clause.is_question { fail clause.unclear() }
-
-  tokens = tokens_of(clause.words)
-  if has(tokens, :negation) or has_any(clause.words, :spells) { fail clause.unclear() }
-  if is_crowded(clause.words, tokens) { fail clause.unclear() }
-
-  var found: Sentence? = none
-  if is_about_time(clause.words) {
-    // Clauses happen in order, so in "she goes in, after the flash" she'd go too soon.
-    is_too_late = @has_deed and clause.ends_sentence and dates_a_deed(clause.words)
-    if names_in(tokens).is_empty() and not is_too_late { found = read_time(clause.words) }
-  } else if tokens[..] is [Token { meaning: :name(name), .. }] {
-    return @add_name(clause, name)
-  } else if read_call(tokens) is some(number) {
-    found = :call(number)
-  } else if tokens.find_where(token => token.meaning is :verb(_)) is some(at) {
-    if @read_deed(tokens, at, clause) is some(deed) { found = :deed(deed) }
-  } else {
-    found = read_verbless(tokens)
-  }
-
-  sentence = found else fail clause.unclear()
-  if sentence is :deed(deed) {
-    hiding_places = hiding_places_used(deed.action, clause.words)
-    if deed.action is :keep(_, :into(_, _, _)) and not hiding_places.is_empty() {
-      fail clause.unclear()
-    }
-
-    return @add_deed(clause, Deed { ..deed, hiding_places })
-  }
-
+// Adds a time, a casting or a call. Guests can't share one.
+fn Reading.add_other(edit self, clause: Clause, sentence: Sentence) {
   if not @company.is_empty() { fail clause.unclear() }
 
   if sentence is :cast(item, role) {
@@ -219,7 +192,7 @@ fn Reading.add_clause(edit self, clause: Clause) {
   }
 
   if sentence is :call(_) {
-    @last_guest = none  // Only the game knows whose statement it is.
+    @last_guest = none  // The game will take that for the guest whose statement it is.
     @last_deed = none
     @has_deed = true
   }
@@ -227,13 +200,59 @@ fn Reading.add_clause(edit self, clause: Clause) {
   @sentences.push(sentence)
 }
 
+// Whether a clause has something in it that mustn't be skipped, whatever else it says.
+fn must_refuse(words: [Word], tokens: [Token]) -> Bool {
+  has(tokens, :negation) or has_any(words, :spells) or is_crowded(words, tokens)
+}
+
+fn Reading.read_when(self, clause: Clause, tokens: [Token]) -> Sentence? {
+  // Clauses happen in order, so in "she goes in, after the flash" she'd go too soon.
+  is_too_late = @has_deed and clause.ends_sentence and dates_a_deed(clause.words)
+  if is_too_late or not names_in(tokens).is_empty() { none } else { read_time(clause.words) }
+}
+
+// A name by itself is left for the clauses around it to explain.
+type Gist = name(Name) | sentence(Sentence)
+
+// What the clause says, or none if it isn't followed.
+fn Reading.gist_of(self, clause: Clause) -> Gist? {
+  if clause.is_question { return none }
+
+  // Refusing comes first, since each way of reading below skips words that it has no use for.
+  tokens = tokens_of(clause.words)
+  if must_refuse(clause.words, tokens) { return none }
+
+  // A time comes next, since it can have a verb that's no deed, as in "the lights come on".
+  if is_about_time(clause.words) { return :sentence(try @read_when(clause, tokens)) }
+
+  // No clause fits more than one of the rest.
+  if tokens[..] is [Token { meaning: :name(name), .. }] { return :name(name) }
+  if read_call(tokens) is some(number) { return :sentence(:call(number)) }
+
+  sentence = match tokens.find_where(token => token.meaning is :verb(_)) {
+    some(at) => Sentence.deed(try @read_deed(tokens, at, clause))
+    none => try read_verbless(tokens)
+  }
+
+  :deed(deed) = sentence else return :sentence(sentence)
+  :sentence(:deed(try with_hiding_places(deed, clause.words)))
+}
+
+fn Reading.add_clause(edit self, clause: Clause) {
+  match @gist_of(clause) {
+    none => fail clause.unclear()
+    some(:name(name)) => @add_name(clause, name)
+    some(:sentence(:deed(deed))) => @add_deed(clause, deed)
+    some(:sentence(other)) => @add_other(clause, other)
+  }
+
+  if clause.ends_sentence { @has_deed = false }
+}
+
 // Reads the whole line, or fails with the first clause that it can't follow.
 pub fn read(words: [Text], casting: Casting) -> List<Sentence> {
   var reading = Reading { casting }
-  for clause in clauses_of(words, casting) {
-    reading.add_clause(clause)
-    if clause.ends_sentence { reading.has_deed = false }
-  }
+  for clause in clauses_of(words, casting) { reading.add_clause(clause) }
 
   if reading.sentences.is_empty() or not reading.company.is_empty() {
     fail Unclear { clause: lightly_punctuated(words).join(" ") }

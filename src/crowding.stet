@@ -58,18 +58,26 @@ fn deeds_in(tokens: [Token]) -> List<Verb> {
   deeds
 }
 
-// Whether the words after a verb hold another deed. The "step" of "goes step by step into" isn't
-// one.
-fn has_second_deed(verb: Verb, rest: [Token]) -> Bool {
+// Whether a verb comes straight before a name or "it". After a first verb that isn't of going, one
+// of going also counts before "to" or "into", unlike the "step" of "goes step by step into".
+fn has_verb_with_object(first: Verb, rest: [Token]) -> Bool {
   for at in 1..rest.size {
     match (rest[at - 1].meaning, rest[at].meaning) {
       (:verb(_), :name(_) | :it) => return true
-      (:verb(:go), :preposition(:to | :into)) if verb != :go => return true
+      (:verb(:go), :preposition(:to | :into)) if first != :go => return true
       else => {}
     }
   }
 
-  deeds_in(rest).any(other => other != :go or verb != :go)
+  false
+}
+
+// Whether the words after a clause's first verb hold another deed. It takes two rules. `deeds_in`
+// finds an object that's further off, as in "but picks up the key", but passes over a verb that may
+// be a noun or a purpose, and can't tell a second move from the way of the first. An object
+// straight after the verb settles those, as in "to open it" or "but enters the hall".
+fn has_second_deed(first: Verb, rest: [Token]) -> Bool {
+  has_verb_with_object(first, rest) or deeds_in(rest).any(other => other != :go or first != :go)
 }
 
 const joints = words_in(WordList.joints.words)

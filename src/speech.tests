@@ -754,6 +754,20 @@ test "no deed is followed beside another" {
   expect after_taking("dropping it salt {first}") is none
 }
 
+test "each rule for a second deed finds one that the other misses" {
+  (first, clause, is_adjacent) = each(
+    (Verb.stay, "waits to open it", true),
+    (Verb.go, "goes to the hall but enters the gallery", true),
+    (Verb.pick_up, "takes the key on tiptoe into the hall", true),
+    (Verb.stay, "waits but picks up the key", false),
+  )
+
+  rest = tokens_of(words_in(clause))[1..]
+  expect has_verb_with_object(first, rest) == is_adjacent
+  expect deeds_in(rest).any(other => other != :go or first != :go) == not is_adjacent
+  expect after_taking(clause) is none
+}
+
 test "a word that only looks like a deed doesn't stop a clause" {
   (clause, plainly) = each(
     ("goes left into the hall", "goes to the hall"),

@@ -226,6 +226,19 @@ test "after a call, a pocket has to suit its guest, and 'and the ruby' adds to n
   expect game.telling.steps() == [call_of(8)] + colonel_did_it[..2]
 }
 
+test "with no subject, a pocket has to suit whoever acted last, by that point in the story" {
+  var game = case_seven()
+  expect game.hear("Flash, puts the key in his pocket") == butler_says("Who does, if I may ask?")
+  game.expect_unfollowed("Puts the key in his pocket, sings", "sings")
+
+  _ = game.respond("The Colonel goes to the study. The Duchess goes to the library and waits.")
+  game.expect_unfollowed("puts the key in his pocket", "puts the key in his pocket")
+  game.expect_unfollowed("retell 2 puts the key in her pocket", "puts the key in her pocket")
+
+  _ = game.respond("retell 2 puts the key in his pocket")
+  expect game.telling.steps() == [:go(:colonel, :study), :pick_up(:colonel, :key)]
+}
+
 test "keeping a thing counts as doing something, until it's backed up over" {
   var game = key_in_hand()
   _ = game.respond("The Colonel puts the key in his pocket. Flash.")

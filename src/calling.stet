@@ -1,8 +1,6 @@
 // Calling a statement a lie.
 part of game
 
-fn Game.call_numbered(self, number: Str) -> Call? { @telling.case.call(try number.to_int()) }
-
 fn Game.call_lie(edit self, edit page: Page, number: Str) {
   claim if not (old @telling.case).clues.has(:one_lie) { fails and self == old self }
   claim @telling.scene == old @telling.scene and @casting == old @casting
@@ -17,7 +15,8 @@ fn Game.call_lie(edit self, edit page: Page, number: Str) {
 
   if not @telling.case.has_liar() { fail Halt.butler("Nobody here lies.") }
 
-  call = @call_numbered(number) else fail Halt.butler("Only a guest's statement can be a lie.")
+  call = @telling.case.call_numbered(number)
+    else fail Halt.butler("Only a guest's statement can be a lie.")
   @act(edit page, :call(call)) catch halt {
     @mention(call.statement.witness)
     fail halt

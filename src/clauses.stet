@@ -15,7 +15,7 @@ fn Clause.text(self) -> Text {
   @said.join(" ") + if @is_question { "?" } else { "" }
 }
 
-fn Clause.unclear(self) -> Unclear { Unclear { clause: @text() } }
+fn Clause.unclear(self) -> Unclear { :clause(@text()) }
 
 // Makes "by now" into just "now".
 fn with_plain_now(take words: List<Word>) -> List<Word> {

@@ -11,7 +11,7 @@ import ./page { Page, capitalized, listed }
 import ./plan
 import ./scene { Scene, Step, Time }
 import ./solver
-import ./speech { Action, Deed, Sentence, Unclear }
+import ./speech { Action, Deed, Sentence }
 import ./staging { role_name }
 import ./telling { Case, Telling }
 import ./vocabulary { Name }
@@ -113,33 +113,12 @@ fn unfollowed(clause: Str) -> Halt {
   :butler("I didn't quite follow {what}. You may say 'help'.")
 }
 
-fn Game.understood(self, words: [Text]) -> List<Sentence> {
-  speech.read(words, @casting) catch Unclear(unclear) { fail unfollowed(unclear.clause) }
-}
-
-// "His ..." is only followed for a man, "her ..." for a woman, and neither for a room. That has to
-// be settled before any of the line happens, by the casting and the last call as they will be at
-// each clause.
-fn Game.check_pockets(self, sentences: [Sentence]) {
-  var casting = @casting, called: Text? = none
-  for sentence in sentences {
-    if sentence is :cast(item, role) { casting.cast(item, role) }
-    if sentence is :call(number) { called = number }
-    :deed(deed) = sentence else continue
-    :keep(_, :into(owner, items, clause)) = deed.action else continue
-
-    is_anothers = deed.subjects().any(who => match who {
-      // A call that's of nobody's statement will stop the line before it gets here.
-      none if called is some(number) =>
-        @call_numbered(number) is some(call) and call.statement.witness.figure != owner
-      none => @last_actor(none).figure != owner
-      some(:pronoun(figure)) => figure != owner
-      some(:role(role)) => role is :guest(guest) and guest.figure != owner
-      some(:item(item)) => casting.role_of(item) is some(:guest(guest)) and guest.figure != owner
-    })
-
-    if is_anothers or items.any(item => casting.role_of(item) is some(:room(_))) {
-      fail unfollowed(clause)
+// Reads words that are to follow the first `told` steps of the story.
+fn Game.understood(self, words: [Text], told: Size) -> List<Sentence> {
+  speech.read(words, @casting, @telling.case, @last_guest_by(told, none)) catch unclear {
+    fail match unclear {
+      :clause(clause) => unfollowed(clause)
+      :subject => who_does()
     }
   }
 }
@@ -215,17 +194,13 @@ fn Game.obey(edit self, edit page: Page, line: [u8]) {
     ["retell", number, ..] => {
       index = @step_index(number)
       at = words.find_where(word => word == number) else panic("the number is one of the words")
-      @retell(edit page, index, @understood(words[at + 1..]))
+      @retell(edit page, index, @understood(words[at + 1..], told: index))
     }
     ["quit" | "exit"] => {
       page.say("You sit down. Somebody at the table breathes out.")
       @is_over = true
     }
-    else => {
-      sentences = @understood(words)
-      @check_pockets(sentences)
-      @narrate(edit page, sentences)
-    }
+    else => @narrate(edit page, @understood(words, told: @telling.beats.size))
   }
 }
 

@@ -84,3 +84,20 @@ fn slips_something(verb: Token, rest: [Token], it_means: Name?) -> Bool {
     and thing_put(verb, rest, it_means) is some((_, ending))
     and not ending.is_empty()
 }
+
+// A thing can only be put in "his ..." by a man, in "her ..." by a woman, and in neither if it's a
+// room. A name or a call that's nobody's is left for the butler to stop when he gets to it.
+fn Reading.pocket_problem(self, deed: Deed) -> Unclear? {
+  :keep(_, :into(owner, items, clause)) = deed.action else return none
+  for subject in deed.subjects() {
+    figure: Figure? = match subject {
+      some(name) => @figure_of(name)
+      none if @last_call is some(number) => @case.call_numbered(number)?.statement.witness.figure
+      none => (@earlier_guest else return :subject).figure
+    }
+
+    if figure is not none and figure != owner { return :clause(clause) }
+  }
+
+  if items.any(item => @casting.role_of(item) is some(:room(_))) { :clause(clause) } else { none }
+}

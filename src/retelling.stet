@@ -117,7 +117,6 @@ fn Game.retell(edit self, edit page: Page, index: Size, sentences: [Sentence]) {
   later = @telling.beats[index + 1..].map(beat => beat.step)
   var draft = Game { ..self, set_aside: [] }
   draft.back_up(index)
-  draft.check_pockets(sentences)
   page.say("\"Let me put that another way,\" you say.")
   draft.narrate(edit page, sentences) catch halt {
     @casting = draft.casting  // The player has been told of any new roles.

@@ -6,8 +6,9 @@ part clauses, crowding, deeds, going, hiding, naming, putting, taking, timing, t
 
 import ./casting { Casting, Item, Role }
 import ./evidence { hiding_place }
-import ./house { Figure, Room }
+import ./house { Figure, Guest, Room }
 import ./scene { Time, lights_on }
+import ./telling { Case }
 import ./vocabulary {
   Meaning, Name, Preposition, Verb, Word, has_phrase, is_phrase, lightly_punctuated, stop_for,
   with_tags, without_phrases, words_in, words_of,
@@ -73,7 +74,9 @@ pub type Sentence =
   | until(Time)
   | call(number: Text)  // Its digits, which may be too many for an Int.
 
-pub data Unclear { clause: Text }
+pub type Unclear =
+  | clause(Text)
+  | subject  // A pocket has to suit whoever acted last, and nobody has.
 
 // Whether the words between two names say that one is the other, and not "is behind" it.
 fn equates(words: [Token]) -> Bool {
@@ -118,24 +121,30 @@ fn read_call(tokens: [Token]) -> Text? {
 
 // A line that's partly read, with what its later clauses can refer to.
 data Reading {
-  casting: Casting,
+  case: read Case,
+  earlier_guest: Guest?,  // Whom the story was last about, before this line.
+  casting: Casting,       // As it will be when the clause is acted out.
   sentences: List<Sentence> = [],
   last_deed: Deed? = none,
   last_guest: Name? = none,
+  last_call: Text? = none,
   handled: Name? = none,
   company: List<Name> = [],  // The salt, in "the salt and the pepper go to the tureen".
-  lacks_and: Bool = false,   // Whether the company's last name was only put next to the others.
-  has_deed: Bool = false,    // Whether there's been a deed or a call since the last full stop.
+  lacks_and: Bool = false,  // Whether the company's last name was only put next to the others.
+  has_deed: Bool = false,  // Whether there's been a deed or a call since the last full stop.
+  wrong_pocket: Unclear? = none,  // The first that doesn't suit.
 }
 
 // A subject can be cut off from its verb, as in "the salt then goes to the tureen".
 fn Reading.implied_subject(self) -> Name? { @company.last() else @last_guest }
 
-fn Reading.is_guest(self, name: Name) -> Bool {
+// Whether a name is a man's or a woman's, or none if it isn't a guest's.
+fn Reading.figure_of(self, name: Name) -> Figure? {
   match name {
-    :pronoun(_) => true
-    :role(role) => role is :guest(_)
-    :item(item) => @casting.role_of(item) is some(:guest(_))
+    :pronoun(figure) => figure
+    :role(:guest(guest)) => guest.figure
+    :role(_) => none
+    :item(item) => if @casting.role_of(item) is some(:guest(guest)) { guest.figure } else { none }
   }
 }
 
@@ -145,7 +154,7 @@ fn Reading.is_another_thing(self, clause: Clause, name: Name) -> Bool {
     and @company.is_empty()
     and @last_deed?.action.thing() is not none
     and @last_guest != name
-    and not @is_guest(name)
+    and @figure_of(name) is none
 }
 
 fn Reading.add_to_company(edit self, clause: Clause, name: Name) {
@@ -164,7 +173,9 @@ fn Reading.add_deed(edit self, clause: Clause, deed: Deed) {
   // Guests only share a verb by "and". In "Duchess, the Colonel goes", she's just spoken to.
   if @lacks_and { fail clause.unclear() }
 
-  @sentences.push(:deed(Deed { ..deed, company: @company.filter(who => deed.who != who) }))
+  shared = Deed { ..deed, company: @company.filter(who => deed.who != who) }
+  if @wrong_pocket is none { @wrong_pocket = @pocket_problem(shared) }
+  @sentences.push(:deed(shared))
   @company.clear()
   @has_deed = true
   @last_deed = deed
@@ -191,7 +202,8 @@ fn Reading.add_other(edit self, clause: Clause, sentence: Sentence) {
     if role is :guest(_) { @last_guest = :role(role) }
   }
 
-  if sentence is :call(_) {
+  if sentence is :call(number) {
+    @last_call = number
     @last_guest = none  // The game will take that for the guest whose statement it is.
     @last_deed = none
     @has_deed = true
@@ -250,13 +262,16 @@ fn Reading.add_clause(edit self, clause: Clause) {
 }
 
 // Reads the whole line, or fails with the first clause that it can't follow.
-pub fn read(words: [Text], casting: Casting) -> List<Sentence> {
-  var reading = Reading { casting }
+pub fn read(words: [Text], casting: Casting, case: Case, earlier_guest: Guest?) -> List<Sentence> {
+  var reading = Reading { case, earlier_guest, casting }
   for clause in clauses_of(words, casting) { reading.add_clause(clause) }
 
   if reading.sentences.is_empty() or not reading.company.is_empty() {
-    fail Unclear { clause: lightly_punctuated(words).join(" ") }
+    fail Unclear.clause(lightly_punctuated(words).join(" "))
   }
+
+  // This comes last, so that a clause that makes no sense at all is the one that's quoted.
+  if reading.wrong_pocket is some(unclear) { fail unclear }
 
   reading.sentences
 }

@@ -1,8 +1,12 @@
 import ./casting { Tableware }
-import ./samples { full_table }
+import ./samples { full_table, open_case }
 
-fn heard(line: Str) -> List<Sentence> { read(vocabulary.words_of(line), laid_table) }
+// Reads a line that follows one about the Colonel.
+fn heard(line: Str, casting: Casting = laid_table) -> List<Sentence> {
+  read(words_of(line), casting, case, :colonel)
+}
 
+const case = open_case()
 const laid_table = lay_table()
 
 fn lay_table() -> Casting {
@@ -100,7 +104,7 @@ test "what might be misread isn't guessed at" {
     "salt to tureen, flsh",
   )
 
-  expect heard(line) fails Unclear { .. }
+  expect heard(line) fails :clause(_)
 }
 
 test "no line makes it panic" (line: Text) {
@@ -116,7 +120,11 @@ fn followed(line: Str) -> List<Sentence>? {
 
 // The clause that the butler asks about, if there is one.
 fn quoted(line: Str, casting: Casting = laid_table) -> Text? {
-  _ = read(words_of(line), casting) catch Unclear(unclear) { return unclear.clause }
+  _ = heard(line, casting) catch unclear {
+    :clause(clause) = unclear else panic("the Colonel acted last")
+    return clause
+  }
+
   none
 }
 
@@ -637,7 +645,7 @@ test "a fetched item answers to its whole name, and the others still answer to t
 
   line = each("{name} goes to the hall", "{name}, quietly, waits", "move {name} to the hall")
   [:deed(Deed { who: some(:item(item)), .. })] =
-    read(words_of(line), full_table())[..] else panic("no item acts")
+    heard(line, full_table())[..] else panic("no item acts")
   expect full_table().title(item) == title
 }
 

@@ -1,11 +1,15 @@
 // Whom "he", "she" or no subject means, and what the other names in a clause stand for.
 part of game
 
-// The last guest that a clause was about, or else the last man or woman.
-fn Game.last_guest(self, figure: Figure?) -> Guest? {
-  mention = @mentions.last_where(((_, guest)) => figure is none or figure == guest.figure)
-  since = mention.map(((told, _)) => told) else 0
-  for beat in reverse @telling.beats[since..] {
+// The last guest that a clause was about, or else the last man or woman, when the story had just
+// its first `told` steps.
+fn Game.last_guest_by(self, told: Size, figure: Figure?) -> Guest? {
+  mention = @mentions.last_where(((after, guest)) => {
+    after <= told and (figure is none or figure == guest.figure)
+  })
+
+  since = mention.map(((after, _)) => after) else 0
+  for beat in reverse @telling.beats[since..told] {
     if beat.step.actor() is some(guest) and (figure is none or figure == guest.figure) {
       return guest
     }
@@ -14,9 +18,9 @@ fn Game.last_guest(self, figure: Figure?) -> Guest? {
   mention.map(((_, guest)) => guest)
 }
 
-fn who_does() -> Halt { :butler("Who does, if I may ask?") }
+fn Game.last_guest(self, figure: Figure?) -> Guest? { @last_guest_by(@telling.beats.size, figure) }
 
-fn Game.last_actor(self, figure: Figure?) -> Guest { @last_guest(figure) else fail who_does() }
+fn who_does() -> Halt { :butler("Who does, if I may ask?") }
 
 // Puts the guest that's meant just now in place of "he", "she" or no subject, if anyone is.
 fn Game.spelled_out(self, subject: Name?) -> Name? {
@@ -33,7 +37,7 @@ fn Game.mention(edit self, guest: Guest) {
 
 fn Game.role_named(self, name: Name) -> Role {
   match name {
-    :pronoun(figure) => :guest(@last_actor(figure))
+    :pronoun(figure) => :guest(@last_guest(figure) else fail who_does())
     :role(role) => role
     :item(item) => @casting.role_of(item)
       else fail Halt.butler("The {@casting.title(item)} doesn't stand for anything yet.")

@@ -25,6 +25,8 @@ pub fn Case.call(self, number: Int) -> Call? {
   Call { number, statement }
 }
 
+pub fn Case.call_numbered(self, digits: Str) -> Call? { @call(try digits.to_int()) }
+
 pub fn Case.calls(self) -> List<Call> {
   List.filled_by(@clues.size, at => at + 1).filter_map(number => @call(number))
 }

@@ -1,4 +1,4 @@
-// Finds the deeds that share a clause with a time or with another deed. Reading either skips words
+// Finds the deeds that share a clause with a time or with another deed. Reading skips the words
 // that it has no use for, so such a deed would be lost without a word.
 part of speech
 

@@ -157,8 +157,9 @@ fn meaning_of(word: Str) -> Meaning {
   }
 }
 
-// A word of a clause, with what it means by itself. Its spelling is private, so a rule can only
-// look for it by a WordList, and `is_read` knows of every word that any rule looks for.
+// A word of a clause, with what it means by itself. Its spelling is private, so that a rule looks
+// for it by a WordList, which `is_read` knows of. Don't get round that by comparing it with a new
+// Word, or a fetched item could take that word as its name.
 pub type Word { text: Text, pub readonly meaning: Meaning }
 
 pub fn Word.new(take text: Text) -> Word { Word { meaning: meaning_of(text), text } }

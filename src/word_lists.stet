@@ -27,7 +27,9 @@ pub table WordList     | words: Str = name {
   unlocking            | "unlock unlocks unlocked open opens opened"
 
   // Any clause.
-  adjectives           | "big brass dark great harbottle heavy iron little old precious red small stolen"
+  adjectives           | """
+    big brass dark great harbottle heavy iron little old precious red small stolen
+    """
   articles             | "the a an"
   // These are sure to be no verb, and can't take back what the clause says.
   asides               | """
@@ -41,8 +43,10 @@ pub table WordList     | words: Str = name {
   doubtful_verbs       | """
     cross dash head hurry open opened pocket pockets run rush step tiptoe unlocked wait walk
     """
-  joints               | "after as before but since so until when"  // Each can begin another part of a clause.
-  name_endings         | "pot cellar dish bowl board lump ring"  // These only finish an item's name.
+  // Each can begin another part of a clause.
+  joints               | "after as before but since so until when"
+  // These only finish an item's name.
+  name_endings         | "pot cellar dish bowl board lump ring"
   phrase_openers       | "a an from her his its of on that the this with"
   possessives          | "his her"
   // Prepositions that aren't read. They make what follows a landmark, and not the one who's meant.
@@ -72,7 +76,8 @@ pub table WordList     | words: Str = name {
   about_a_room         | "across along down up"
   doors                | "door doors doorway entrance keyhole threshold"
   inside_a_room        | "in inside through"
-  not_going_in         | "close glance halfway look near nowhere"  // Anywhere on the way to the room.
+  // Anywhere on the way to the room.
+  not_going_in         | "close glance halfway look near nowhere"
   not_quite            | "almost but except next"  // Just ahead of the word that leads to the room.
   on_the_way           | "door doors doorway next through toward towards"
   // These begin an order from a player who may be thinking of the table, and not of the last guest.

@@ -1,76 +1,256 @@
 # The Pepper Pot Did It
 
-The last chapter of a detective novel, and you give the speech. A ruby was stolen during a blackout.
-Read the evidence, cast the things on the dinner table as guests and rooms, and tell the theft step
-by step. The guests interrupt whenever you clash with a clue or with the walls of the house. Back up
-and retell any part, until somebody confesses.
+This is a game for anyone who has reached the last chapter of a detective novel and wanted to give
+the speech. A ruby was stolen during a blackout, and the four suspects are at dinner with you. You
+read the evidence, let the things on the table stand for guests and rooms, and tell the theft step
+by step in plain English. The guests interrupt whenever your story clashes with a clue, or with the
+walls of the house. You can back up and retell any part of it. When your story explains every clue,
+the thief confesses.
+
+## How to play
+The game runs in a terminal. Build it once, and then start a case:
 
     stet build
     tmp/main           # a random case
     tmp/main 7         # case 7, which is the same every time
     tmp/main --liar    # a case in which the thief lies, with or without a number
 
-Type a line at a time. `help` lists what you can say. In case 7, this speech
+1. **Read the evidence.** Four flashes of lightning divide the blackout into five spells, and in
+   each spell a guest can get through one door. Nobody lies, though the thief leaves things out.
+2. **Cast the table.** Say "the salt is the Colonel", or have the butler `lay the table`. A step
+   needs an item for each guest, room or thing that it names. An item stands for one thing at a
+   time, so casting it again takes its old role away.
+3. **Tell the story,** a line at a time. Say who goes where, and who takes or drops the key or the
+   ruby. Say "flash" to end a spell. A guest whom you don't move stays put.
+4. **Finish with "the lights come on".** Any story that fits the evidence wins.
 
-    Cast the salt as the colonel and the gravy boat as the library.
-    The salt creeps into the gravy boat.
+You can type these commands at any time:
 
-is acted out as
+| Type | To |
+|-|-|
+| `help` | list what you can say |
+| `evidence`, `table`, `cast` | see the clues again, where you have everyone, or what stands for what |
+| `story` | list your steps so far, with their numbers |
+| `back`, `back to 7` | back up, and set those steps aside |
+| `go on`, `skip` | tell the steps that were set aside, or forget the next of them |
+| `retell 7 ...`, `strike 7` | change or drop a step, and tell the rest again |
+| `check`, `hint` | ask the butler whether your story can still come right, or for a next step |
+| `quit` | leave the table |
 
-      1. You slide the salt over to the gravy boat. Colonel Blunt blunders into the
-         library.
+## A whole game
+This is case 7, from start to finish. You type what follows each `>`, and the game prints the rest.
+Run `stet build`, and then:
 
-and then, after `lay the table` has cast everything else, `flash` brings two interruptions,
-such as
+```console
+$ tmp/main 7
+THE PEPPER POT DID IT: case 7
 
-    The Vicar lifts a timid finger. "Forgive me. You have me in the hall."
-      Clue 7. The Vicar: "At the first flash I was alone in the gallery."
+Last night, in the storm, the lights failed at Harbottle Court. When they came
+on again, the Harbottle ruby was gone from its cabinet. Tonight the four guests
+are at dinner, and you, the celebrated detective, have been over your notes.
 
-Four flashes of lightning divide the blackout into five spells, and in each a guest can get through
-one door. Without `--liar`, nobody lies. `story`, `back`, `retell` and `go on` let you change your
-version, and `check` and `hint` ask the butler.
+THE HOUSE, as it was when the lights failed. A gap in a wall is a door.
++-------------------------+-------------------------+-------------------------+
+| HALL                    | STUDY                   | KITCHEN                 |
+| Vicar                     * key                     Colonel                 |
+|                         |                         | Miss Vane               |
++---------       ---------+---------       ---------+---------       ---------+
+| GALLERY                 | CONSERVATORY            | LIBRARY                 |
+|                         | Duchess                   * cabinet, with the     |
+|                         |                         |   jewel                 |
++-------------------------+-------------------------+-------------------------+
 
-## Using what's really on your table
-Say `fetch the wine glass`, on a line of its own, with "the", "a", "an" or none of them. From then
-on it's an item like the fourteen, and can end the game as THE WINE GLASS DID IT. Call it by its
-whole name: "the glass" won't do, so a port glass can have a part too. The butler fetches up to six
-things, and never chooses one for a role. Fetching isn't a step, and backing up doesn't undo it.
+THE DARK
+   - Lightning flashed four times, and then the lights came on. That makes five
+     spells of darkness.
+   - In one spell, a guest could grope through one door, or stay put.
+   - It took no time to pick a thing up or to leave it, before a move or after
+     it.
+   - The cabinet opened only for someone who was carrying the key.
+   - Nobody here lies. The thief only leaves things out.
 
-**Which names he takes.** A name is one or two words of the letters a to z, and twelve characters at
-most, counting the space. So that everything else can still be said, he turns down
-- a name that means something already: one that he's fetched, one of the fourteen, or another way to
-  say one of those, such as "napkin", "salt cellar", "sugar bowl" or "green olive"
-- a name with a word that the game reads: a guest, a room, a thing or a hiding place, a verb, a
-  denial, a word for a time or a count, or a small word such as "to", "my" or "can". That covers
-  the words that "What you can say" gives a use, and their like, so there's no "ruby port", "lemon
-  drop", "tea lights" or "book". Nor can a name have "fetch", "retell", "strike" or "undo" in it
-- a word in -ly, other than belly, butterfly, doily, holly, jelly, lily and lolly.
+THE CLUES
+  1. The jewel is in none of the rooms, so somebody at this table still has it.
+  2. The key was found afterwards in the library, on the floor.
+  3. The marks of just one pair of gloves show that the thief alone touched the
+     key and the jewel.
+  4. Miss Vane dropped a hatpin in the conservatory at some point in the dark.
+  5. A rug was rucked up in the dark, by somebody going from the study into the
+     conservatory.
+  6. The Duchess: "At the first flash I was in the conservatory, and could see
+     that the key wasn't lying in the study."
+  7. The Vicar: "At the first flash I was alone in the gallery."
+  8. Miss Vane: "At the second flash I was in the kitchen with Colonel Blunt."
+  9. The Vicar: "At the third flash I was in the study with Miss Vane."
+ 10. Colonel Blunt: "At the fourth flash I was in the kitchen, and glimpsed a
+     woman in the study."
+ 11. Colonel Blunt: "When the lights came on I was in the library, and saw that
+     the cabinet was empty."
+ 12. The Duchess: "When the lights came on I was in the kitchen, and glimpsed a
+     man in the library."
+ 13. Miss Vane: "When the lights came on I was in the conservatory, and could
+     see that nobody was in the study."
 
-A name of two words may still share one with the fourteen, as "butter knife", "soup spoon" and
-"salad bowl" do. It may also begin with one of the describing words that are listed below, as in
-"red wine", or end in "stand".
+You rise, and tap your glass. Within reach are the salt, pepper pot, vinegar,
+mustard, gravy boat, butter dish, soup tureen, fruit bowl, cheese board, bread
+basket, teaspoon, olive, sugar lump and napkin ring.
 
-A fetched name always means its item, and is never skipped. With a wine glass and a glass, "the wine
-glass" is the first of them. With a glass, "the glass cabinet" names it too.
+Begin with, say, 'the salt is the colonel and the gravy boat is the library',
+or have the butler 'lay the table'. Then tell them who went where, and say
+'flash' for the lightning. 'help' has the rest.
+```
+
+Choose two parts yourself, and let the butler cast the others.
+
+```console
+> Cast the salt as the Colonel and the gravy boat as the library.
+The salt is Colonel Blunt.
+The gravy boat is the library.
+
+> lay the table
+The butler finds something to stand for everything else.
+
++-------------------------+-------------------------+-------------------------+
+| HALL                    | STUDY                   | KITCHEN                 |
+| (soup tureen)             (butter dish)             (bread basket)          |
+| Vicar (vinegar)           * key (teaspoon)          Colonel (salt)          |
+|                         |                         | Miss Vane (mustard)     |
++---------       ---------+---------       ---------+---------       ---------+
+| GALLERY                 | CONSERVATORY            | LIBRARY                 |
+| (cheese board)          | (fruit bowl)              (gravy boat)            |
+|                         | Duchess (pepper pot)      * cabinet, with the     |
+|                         |                         |   jewel (olive)         |
++-------------------------+-------------------------+-------------------------+
+```
+
+By clue 6, the key was gone from the study at the first flash, and the Colonel is next door to it.
+You can call anything by its own name or by its item's. If you forget somebody, they'll tell you.
+
+```console
+> The salt goes to the butter dish and takes the teaspoon.
+  1. You slide the salt over to the butter dish. Colonel Blunt blunders into
+     the study.
+  2. You balance the teaspoon on the salt. Colonel Blunt takes the key.
+
+[Step 3 comes next, in the dark before the first flash.]
+
+> Flash.
+     You strike a match, but...
+
+The Vicar looks pained. "Oh dear, no. You have me in the hall."
+  Clue 7. The Vicar: "At the first flash I was alone in the gallery."
+
+You take that step back. Say what's missing, or go 'back', or 'retell' a step.
+
+[Step 3 comes next, in the dark before the first flash.]
+```
+
+Put the Vicar where he says that he was, and then follow clues 8 to 10 through the other flashes.
+
+```console
+> The Vicar goes to the gallery. Flash.
+  3. You slide the vinegar over to the cheese board. The Vicar tiptoes into the
+     gallery.
+  4. You strike a match. Lightning! The first flash.
+
++-------------------------+-------------------------+-------------------------+
+| HALL                    | STUDY                   | KITCHEN                 |
+| (soup tureen)             (butter dish)             (bread basket)          |
+|                           Colonel (salt)            Miss Vane (mustard)     |
+|                         | has key (teaspoon)      |                         |
++---------       ---------+---------       ---------+---------       ---------+
+| GALLERY                 | CONSERVATORY            | LIBRARY                 |
+| (cheese board)          | (fruit bowl)              (gravy boat)            |
+| Vicar (vinegar)         | Duchess (pepper pot)      * cabinet, with the     |
+|                         |                         |   jewel (olive)         |
++-------------------------+-------------------------+-------------------------+
+
+[Step 5 comes next, in the dark before the second flash.]
+
+> The Colonel goes to the kitchen. The Vicar goes to the hall. Flash. The Vicar and Miss Vane go to the study. Flash. The Duchess goes to the study. Flash.
+  5. You slide the salt over to the bread basket. Colonel Blunt blunders into
+     the kitchen.
+  6. You slide the vinegar over to the soup tureen. The Vicar tiptoes into the
+     hall.
+  7. You strike a match. Lightning! The second flash.
+  8. You slide the vinegar over to the butter dish. The Vicar tiptoes into the
+     study.
+  9. You slide the mustard over to the butter dish. Miss Vane slinks into the
+     study.
+ 10. You strike a match. Lightning! The third flash.
+ 11. You slide the pepper pot over to the butter dish. The Duchess glides into
+     the study.
+ 12. You strike a match. Lightning! The fourth flash.
+
++-------------------------+-------------------------+-------------------------+
+| HALL                    | STUDY                   | KITCHEN                 |
+| (soup tureen)             (butter dish)             (bread basket)          |
+|                           Duchess (pepper pot)      Colonel (salt)          |
+|                           Vicar (vinegar)           has key (teaspoon)      |
+|                         | Miss Vane (mustard)     |                         |
++---------       ---------+---------       ---------+---------       ---------+
+| GALLERY                 | CONSERVATORY            | LIBRARY                 |
+| (cheese board)          | (fruit bowl)              (gravy boat)            |
+|                         |                           * cabinet, with the     |
+|                         |                         |   jewel (olive)         |
++-------------------------+-------------------------+-------------------------+
+
+[Step 13 comes next, in the last spell of darkness, before the lights come on.]
+```
+
+In the last spell the Colonel can reach the cabinet, and the others have the rug, the hatpin and
+their own statements to explain.
+
+```console
+> The Colonel goes to the library, takes the ruby and drops the key.
+ 13. You slide the salt over to the gravy boat. Colonel Blunt blunders into the
+     library.
+ 14. You balance the olive on the salt. Colonel Blunt takes the jewel.
+ 15. You tip the teaspoon off the salt. Colonel Blunt leaves the key.
+
+[Step 16 comes next, in the last spell of darkness, before the lights come on.]
+
+> The Duchess goes to the kitchen, Miss Vane goes to the conservatory and the Vicar goes to the hall.
+ 16. You slide the pepper pot over to the bread basket. The Duchess glides into
+     the kitchen.
+ 17. You slide the mustard over to the fruit bowl. Miss Vane slinks into the
+     conservatory.
+ 18. You slide the vinegar over to the soup tureen. The Vicar tiptoes into the
+     hall.
+
+[Step 19 comes next, in the last spell of darkness, before the lights come on.]
+
+> The lights come on.
+ 19. You light the candles. The lights come on.
+
++-------------------------+-------------------------+-------------------------+
+| HALL                    | STUDY                   | KITCHEN                 |
+| (soup tureen)             (butter dish)             (bread basket)          |
+| Vicar (vinegar)         |                         | Duchess (pepper pot)    |
++---------       ---------+---------       ---------+---------       ---------+
+| GALLERY                 | CONSERVATORY            | LIBRARY                 |
+| (cheese board)          | (fruit bowl)              (gravy boat)            |
+|                         | Miss Vane (mustard)       Colonel (salt)          |
+|                         |                           has jewel (olive)       |
+|                         |                           * key (teaspoon)        |
+|                         |                         | * cabinet, empty        |
++-------------------------+-------------------------+-------------------------+
+
+Nobody objects. One by one, the guests turn to look at the salt.
+
+Colonel Blunt breaks the silence. "Dash it all, yes. It was a horse called
+Certainty. I had the mess funds on him, and he's still running."
+
+The ruby rolls across the tablecloth, and comes to rest against your plate.
+
+THE SALT DID IT.
+```
 
 ## Catching the thief in a lie
 With `--liar`, one of the thief's two statements is a lie, which means that some part of it is
-false. It looks like any other, and only shows beside what the other guests say. A number always
-gives the same case, which isn't that number's honest one.
-
-Its teller objects with it like an honest guest, until you call it by saying "clue 10 is a lie".
-That's a step, which takes no time and moves nothing. It's about the guest who made the statement,
-so it needs their item, and "he" or "she" then means them. `story`, `back`, `go on`, `skip`,
-`retell` and `strike` treat it like any other step. The guests object if
-- you call a statement after its flash, or your story has it true at its flash or the lights
-- you call a second statement
-- you call one guest a liar and have another pick something up, in either order
-- the lights come on and you've made no call.
-
-The butler stops a call, and the rest of its line, if nobody lies in the case, if the number isn't a
-statement's, or if you've made that call already. `check` and `hint` allow for a call that you've
-yet to make, and send you back to a wrong one. `hint` keeps the call back until its flash, or the
-lights, would be next.
+false. It's worded and placed like any other, and only shows beside what the other guests say. Its
+teller objects with it like an honest guest, until you call it by saying "clue 10 is a lie". A
+number always gives the same case, which isn't that number's honest one.
 
 `--liar 0` is for practice. It's case 7 with clue 10 changed, and this is how it goes:
 
@@ -94,6 +274,72 @@ he confesses:
     He goes to the library, takes the ruby and drops the key.
     The Duchess goes to the kitchen, Miss Vane goes to the conservatory and the Vicar goes to the hall.
     The lights come on.
+
+## Using what's really on your table
+Say `fetch the wine glass`, on a line of its own. From then on it's an item like the fourteen, and
+can end the game as THE WINE GLASS DID IT. Call it by its whole name: "the glass" won't do, so a
+port glass can have a part too. The butler fetches up to six things, and never chooses one for a
+role. Fetching isn't a step, and backing up doesn't undo it.
+
+## What's proved, and what's only tested
+The judge, which allows or refuses each step of your story, is proved to be fair. Reading your words
+is only tested, and so is wording the replies. So everything that's proved is about what the game
+took you to say, and it can mishear you, as [Limits](#limits) says. `stet prove --thorough` runs the
+proofs, and `stet test --thorough --scripts` runs the tests.
+
+**These are proved.** The judge is held to the rules in src/fairness.stet, which call none of its
+functions.
+- The judge refuses a step exactly when it's physically impossible, or makes your account disagree
+  with a clue. So it accepts any account that's possible and agrees with every clue. If you call a
+  statement a lie, agreeing with it means calling it in time, and making it false.
+- Its reason for an impossible step is true. When it objects on the evidence, it cites every clue
+  that your account disagrees with and no other, and no later step could have put things right.
+- It names a thief exactly when the lights have come on and somebody has taken the jewel in your
+  account, and the thief is a guest who took it. Given the clues that the jewel is gone and about
+  the gloves, every finished account has a thief, and nobody else picked anything up.
+- In a case with a liar, it only names the guest whose statement you called. By then your account
+  has that statement false, and every other one true.
+- Nobody walks through a wall, goes through two doors in one spell, or gets the jewel out of its
+  cabinet without the key. A step moves just its own guest or thing, or passes one flash. A refused
+  step leaves the story and the house as they were.
+- Time passing moves nothing. If it's allowed, "flash" passes one flash and "flash 3" arrives at the
+  third. A deed passes no time, and adds no step for anyone but its own guests. A call adds just
+  itself, and is refused in a case without a liar. Casting, staying and unlocking add no step.
+- Walking about the room that a guest is in, or keeping a thing that they have, is never put to the
+  judge. Opening the cabinet is refused for a guest who isn't there with the key, and using a hiding
+  place for one who isn't in its room.
+- Backing up keeps just the earlier steps, and puts the house back as it was. `back` and `go on`
+  lose no step, and `skip` only drops steps from the front of those set aside. `retell` and `strike`
+  keep the earlier steps told, and the later ones in order. `strike` drops just the one step.
+- An item stands for at most one thing, and a thing has at most one item. Casting changes no other
+  item, apart from freeing the one that had the role.
+- Fetching changes neither the story, the steps set aside, whom "he" and "she" mean, nor any item's
+  role. A name that the butler can use is added, after the other items, exactly when it's new and
+  he's fetched fewer than six. `lay the table` leaves fetched items alone.
+
+**These are checked each time that a case is dealt.**
+- The case can be won. The judge has to accept a whole account of it with a thief, or the program
+  panics. slow/every_case.sh deals all 99,999 random cases of each kind, and allows two seconds for
+  one with a liar.
+- It has just one possible thief. With a liar, no other call can win, no account believes everybody,
+  and the thief's statements don't give the lie away. A solver checks these, and the solver is only
+  tested, against a search of every account on some cases. The practice case is tested instead.
+
+**These are only tested.**
+- Reading your words is tested on clauses built from right and wrong pieces. That covers whether a
+  clause is followed, the step, room and thing that it comes to, whom "he" and "she" mean, whose
+  pocket it is, and how much time passes. Correct accounts of many cases are told in a random mix of
+  the wordings below, and have to win.
+- You're shown all that the judge holds, and what a guest says about your story is true. Tests read
+  the printed page back, and compare it with a plain model of the rules.
+- Random runs of commands are compared with a model, for which step a number means, how many steps
+  `skip` drops, where `go on` and `retell` stop, and that a refused `retell` changes no step.
+- The butler's own part is tested: which names he'll fetch, which steps he stops before they reach
+  the judge, and his `check` and `hint`. So is that a fetched item can play any part.
+- A lie looks like any other statement, and a game reaches its confession. The whole game above, and
+  those in src/transcripts, are played and have to match word for word.
+
+The rest of this page is for looking things up.
 
 ## What you can say
 A line is split into clauses at `, ; . ! : ?` and at "and", "then" and "while". If any clause isn't
@@ -132,7 +378,7 @@ order that you say them, so put "after the flash" first.
 - Any other verb, such as "looks into".
 - Two deeds in a clause, as in "takes the key but drops it" or "opens the cabinet to pick up the
   ruby", or a time and a deed, as in "in a flash picks it up". "To wait" and "to open the cabinet"
-  only say why, and aren't deeds.
+  only say why, and aren't deeds, so "goes to the library to open the cabinet" is just the move.
 - A clause that ends in "?". A command such as `hint?` is still obeyed.
 - A denial or a supposition: no, not, none, never, can't and its like, cannot, nobody, neither, nor,
   if, unless, whether, refuses, pretends, nearly, hardly, scarcely, barely or doubt. "No doubt"
@@ -169,8 +415,40 @@ order that you say them, so put "after the flash" first.
   a flash, as in "lightning splits the sky"; in casting, except between "is" and the second name;
   and in taking, staying and unlocking, once the guest is named. The exceptions are listed above.
 
+## The rules for calling a lie
+A call is a step, which takes no time and moves nothing. It's about the guest who made the
+statement, so it needs their item, and "he" or "she" then means them. `story`, `back`, `go on`,
+`skip`, `retell` and `strike` treat it like any other step. The guests object if
+- you call a statement after its flash, or your story has it true at its flash or the lights
+- you call a second statement
+- you call one guest a liar and have another pick something up, in either order
+- the lights come on and you've made no call.
+
+The butler stops a call, and the rest of its line, if nobody lies in the case, if the number isn't a
+statement's, or if you've made that call already. `check` and `hint` allow for a call that you've
+yet to make, and send you back to a wrong one. `hint` keeps the call back until its flash, or the
+lights, would be next.
+
+## Names that the butler will fetch
+A name is one or two words of the letters a to z, and twelve characters at most, counting the space.
+Say it with "the", "a", "an" or none of them. So that everything else can still be said, he turns down
+- a name that means something already: one that he's fetched, one of the fourteen, or another way to
+  say one of those, such as "napkin", "salt cellar", "sugar bowl" or "green olive"
+- a name with a word that the game reads: a guest, a room, a thing or a hiding place, a verb, a
+  denial, a word for a time or a count, or a small word such as "to", "my" or "can". That covers
+  the words that "What you can say" gives a use, and their like, so there's no "ruby port", "lemon
+  drop", "tea lights" or "book". Nor can a name have "fetch", "retell", "strike" or "undo" in it
+- a word in -ly, other than belly, butterfly, doily, holly, jelly, lily and lolly.
+
+A name of two words may still share one with the fourteen, as "butter knife", "soup spoon" and
+"salad bowl" do. It may also begin with one of the describing words that are listed below, as in
+"red wine", or end in "stand".
+
+A fetched name always means its item, and is never skipped. With a wine glass and a glass, "the wine
+glass" is the first of them. With a glass, "the glass cabinet" names it too.
+
 ## Limits
-The game can still mishear you. REVIEWS.md has examples of most of these.
+The game can still mishear you.
 - **A skipped word can change what you meant.** "The Colonel supposedly drops the key" and "I deny
   the Colonel went to the study" are acted out, as is a question with no "?", or a "shant" with no
   apostrophe. "Drops the key in his haste" and "slips it into his friend the Vicar's pocket" keep
@@ -183,107 +461,11 @@ The game can still mishear you. REVIEWS.md has examples of most of these.
   After the first flash, "the lights are still out" is a moment that has passed.
 - **Some places are misread.** "Walks past the door to the study" goes in, and "stays out of the
   study" is staying in it. "Opens the doors to the cabinet", "throws the cabinet open" and taking a
-  thing "from the cabinet" aren't checked. Any hiding place will do, if it's in the right room.
+  thing "from the cabinet" or "from the suit of armor", in that spelling, aren't checked. Any hiding
+  place will do, if it's in the right room.
 - **The wrong guest can act.** A name by itself, even of someone who's spoken to, joins the next
   verb. After a pair of guests, a clause with no subject is about just the last. "He" in a `retell`
-  goes by the steps before that one. "The cheese grater" means the cheese board.
+  goes by the steps before that one. "The cheese grater" means the cheese board. "Moves her to the
+  study" moves the last guest, though "move her to the study" moves the last woman.
 - A `retell` whose words make no step strikes the old one. "The fifth flash" and "the Colonel and
   Miss Vane are in the kitchen" aren't followed.
-
-## What's proved
-The judge is the part of the program that allows or refuses each step of your story. It's proved
-against the rules in src/fairness.stet, which call none of its functions.
-
-**Where the proofs stop.** They don't cover reading your words, or wording the replies. So each rule
-below is about what the game took you to say, and it can mishear you, as "Limits" says. Nor do
-they cover all of the way from a clause to the judge. It's only tested that a move, a taking or a
-leaving becomes a step at all, that the step has the room or thing that you named, and that the
-butler lets it through when he should.
-
-**The judge**
-- It refuses a step exactly when the step is physically impossible, or makes your account disagree
-  with a clue. So it accepts any account that's possible and agrees with every clue. If you call a
-  statement a lie, agreeing with it means calling it in time, and making it false.
-- When it finds a step impossible, its reason is true. It only blames the lock, or a second door in
-  one spell, when nothing else is in the way.
-- When it objects on the evidence, it cites every clue that your account disagrees with, and no
-  other. It never objects too soon: had the step stood, no later step could have put things right.
-- It names a thief exactly when the lights have come on and somebody has taken the jewel in your
-  account. The thief is a guest who took it, and nobody else is made to confess.
-- Given the clue that the jewel is gone, every finished account has a thief. Given the clue about
-  the gloves, nobody but the thief picked anything up.
-- In a case with a liar, it names nobody until you've called a statement, and then only the guest
-  who made it. By then your account has that statement false, and every other one true.
-
-**What happens in the house**
-- A step that's allowed moves just its own guest or thing, to where the step says, or passes one
-  flash. A call moves nothing. A refused step leaves the story and the house as they were.
-- Nobody walks through a wall, goes through two doors without a flash between, or gets the jewel out
-  of its cabinet without the key. A thing only changes place when a guest takes it from their room
-  or leaves it there. The time is the number of flashes in your account.
-- Time passing moves no guest or thing. If it's allowed, "flash" passes one flash and "flash 3"
-  arrives at the third. How many pass for "after the flash" is only tested.
-- Moving, taking and leaving pass no time, and add no step for anyone but the clause's own guests.
-  Whom "he", "she" or no subject means is only tested.
-- Casting, staying and unlocking leave the story alone.
-- A call adds just the call of the statement with that number, or else leaves the story alone. In a
-  case without a liar, it's refused and changes nothing.
-- Walking about the room that a guest is in, or taking out or keeping a thing that they have, is
-  never put to the judge, so nobody objects to it. Noticing that you said either is only tested.
-- Opening the cabinet is refused for a guest who isn't there with the key. Using a hiding place is
-  refused for a guest who isn't in its room. Noticing that you said either is only tested.
-
-**Retelling, casting and fetching**
-- Backing up keeps just the earlier steps, and puts the house back as it was. The judge forgets a
-  call that you back up over. That "he" and "she" forget it too is only tested.
-- `back` and `go on` only move steps between the story and those set aside, in order, and lose none.
-  `skip` drops steps only from the front of those set aside. That it drops just one is only tested.
-- `retell` and `strike` leave the earlier steps told. They keep the later ones in order, told or set
-  aside, and what was already set aside stays so. `strike` drops just the one step.
-- An item stands for at most one thing, and a thing has at most one item. Casting changes no other
-  item, apart from freeing the one that had the role. That goes for fetched items too.
-- Fetching changes neither the story, the steps set aside, whom "he" and "she" mean, nor any item's
-  role. A name that the butler can use is added exactly when it's new and he's fetched fewer than
-  six. It comes last, and stands for nothing. If he turns you down, nothing changes.
-- `lay the table` neither gives a fetched item a role nor takes one from it.
-
-## What's checked as it runs
-- That the case can be won. Before a case is dealt, the judge has to accept a whole account of it
-  with a thief, or the program panics. slow/every_case.sh deals all 99,999 random cases of
-  each kind, and allows two seconds for one with a liar.
-- That it has just one possible thief. A solver looks for an account that blames each other guest.
-  The solver itself is only tested, against a search of every account on some cases.
-- With a liar, that no other call can win, that no account believes everybody, and that the thief's
-  statements don't give the lie away. The same solver checks these. For the practice case, which is
-  fixed, they're tested instead.
-
-## What's only tested
-Tests read the printed page back with a reader of their own, and compare it with a plain model.
-- That you're shown all that the judge holds. Every clue that can be worded has to read back as
-  itself, and the clues, rules and plan of 200 cases have to be complete.
-- That what a guest says about your story is true, and is why the step won't do. That's tried for
-  every kind of clue and every impossible step along 40 stories, and in play on 40 cases. Half
-  of those cases have a liar.
-- The rest of retelling: which step a number means, where `go on` and `retell` stop, and that a
-  refused `retell` leaves the story alone. After each command of 260 random runs, `story`, `table`
-  and `cast` have to show what the model does.
-- Reading your sentences. That a guest takes or leaves a thing or goes through a door, that an item
-  is cast, and that time passes, only when you said so is tested on clauses built from lists of
-  right and wrong pieces. Calls are tested on a list of right and wrong wordings. Correct accounts
-  of many cases are told in a random mix of the sentences above, joined in every way, and have to
-  win.
-- Which names the butler takes, and that a fetched item can play any part. No word that the reader
-  looks for may be a name by itself. Tables of random names have to win 20 cases, with a fetched
-  item in each role in turn, and in jumbles of words one has to draw the same reply as the napkin
-  ring.
-- Whom "he", "she" and no subject mean. Random runs of clauses, with shared verbs, objections and
-  backing up, have to match a second game that's only told names.
-- That no deed is lost. Each wording of each deed is tried beside nine times and eight other deeds,
-  and mustn't be followed there.
-- That nobody acts in place of a name that isn't known, which words walk about a room or take a
-  thing out, and when "by" or "before" holds a time back. Each is tried on lists of right and wrong
-  pieces.
-- That questions, denials and a late "after" or "before" aren't followed, and which clauses open the
-  cabinet or use a hiding place.
-- That a lie is worded and placed like any other statement, and what the butler says to stop a call.
-- That the game reaches its confession, the words of it, and the butler's `check` and `hint`.

@@ -99,3 +99,17 @@ test "each game in transcripts/ is answered word for word" with scenarios {
   (name, transcript) = each(transcripts)
   expect_transcript(name, transcript)
 }
+
+const readme: Str = embed "../README.md"
+
+test "the whole game in README.md runs as it's shown" with scenarios {
+  blocks = readme.split_text("```").filter_map(block => block.strip_prefix("console\n"))
+  lines = blocks.flat_map(block => block.lines()).filter(line => not line.is_empty())
+  input = lines.filter_map(line => line.strip_prefix("> ")).join("\n")
+  expect lines[0] == "$ tmp/main 7" and lines.last() == "THE SALT DID IT."
+  with_tool(() => {
+    printed = run_command("7", input: input).stdout
+    expect printed.lines().filter(line => not line.is_empty())
+      == lines[1..].filter(line => not line.starts_with("> "))
+  })
+}

@@ -282,10 +282,10 @@ port glass can have a part too. The butler fetches up to six things, and never c
 role. Fetching isn't a step, and backing up doesn't undo it.
 
 ## What's proved, and what's only tested
-The judge, which allows or refuses each step of your story, is proved to be fair. Reading your words
-is only tested, and so is wording the replies. So everything that's proved is about what the game
-took you to say, and it can mishear you, as [Limits](#limits) says. `stet prove --thorough` runs the
-proofs, and `stet test --thorough --scripts` runs the tests.
+The judge, which allows or refuses each step of your story, is proved to be fair. Reading your
+words, turning them into the right steps and wording the replies are only tested. So everything
+that's proved is about what the game took you to say, and it can mishear you, as [Limits](#limits)
+says. `stet prove --thorough` runs the proofs, and `stet test --thorough --scripts` runs the tests.
 
 **These are proved.** The judge is held to the rules in src/fairness.stet, which call none of its
 functions.
@@ -327,9 +327,9 @@ functions.
 
 **These are only tested.**
 - Reading your words is tested on clauses built from right and wrong pieces. That covers whether a
-  clause is followed, the step, room and thing that it comes to, whom "he" and "she" mean, whose
-  pocket it is, and how much time passes. Correct accounts of many cases are told in a random mix of
-  the wordings below, and have to win.
+  clause is followed, the step, room and thing that it comes to, whom "he" and "she" mean, how much
+  time passes, and whether it uses a pocket, a hiding place or the cabinet. Correct accounts of many
+  cases are told in a random mix of the wordings below, and have to win.
 - You're shown all that the judge holds, and what a guest says about your story is true. Tests read
   the printed page back, and compare it with a plain model of the rules.
 - Random runs of commands are compared with a model, for which step a number means, how many steps
@@ -431,7 +431,7 @@ lights, would be next.
 
 ## Names that the butler will fetch
 A name is one or two words of the letters a to z, and twelve characters at most, counting the space.
-Say it with "the", "a", "an" or none of them. So that everything else can still be said, he turns down
+Say it with "the", "a", "an" or none of them. To leave the game its own words, he turns down
 - a name that means something already: one that he's fetched, one of the fourteen, or another way to
   say one of those, such as "napkin", "salt cellar", "sugar bowl" or "green olive"
 - a name with a word that the game reads: a guest, a room, a thing or a hiding place, a verb, a

@@ -441,7 +441,7 @@ Say it with "the", "a", "an" or none of them. To leave the game its own words, h
 - a word in -ly, other than belly, butterfly, doily, holly, jelly, lily and lolly.
 
 A name of two words may still share one with the fourteen, as "butter knife", "soup spoon" and
-"salad bowl" do. It may also begin with one of the describing words that are listed below, as in
+"salad bowl" do. It may also begin with one of the describing words that are listed above, as in
 "red wine", or end in "stand".
 
 A fetched name always means its item, and is never skipped. With a wine glass and a glass, "the wine

@@ -47,6 +47,8 @@ fn with_pronoun(take words: List<Word>) -> List<Word> {
 // Fetched names come first, while their words are as they were said. "By now" goes next, so that
 // the "move" of "by now move him" opens its clause.
 fn plain_words(said: [Text], casting: Casting) -> List<Word> {
+  if said.is_empty() { return [] }
+
   with_pronoun(with_plain_now(with_tags(said, casting)))
 }
 

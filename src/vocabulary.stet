@@ -164,9 +164,11 @@ pub type Word { text: Text, pub readonly meaning: Meaning }
 
 pub fn Word.new(take text: Text) -> Word { Word { meaning: meaning_of(text), text } }
 
-pub fn Word.matches(self, list: WordList) -> Bool { list.words.words().has(@text) }
+const words_by_list: List<List<Text>> = WordList.all.map(list => words_of(list.words))
 
-const listed_words = Set.of(WordList.all.flat_map(list => words_of(list.words)))
+pub fn Word.matches(self, list: WordList) -> Bool { words_by_list[Int(list)].has(@text) }
+
+const listed_words = Set.of(words_by_list.flat_map(words => copy words))
 
 // Whether the game has a use for the word.
 pub fn Word.is_read(self) -> Bool {

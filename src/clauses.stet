@@ -19,6 +19,8 @@ fn Clause.unclear(self) -> Unclear { :clause(@text()) }
 
 // Makes "by now" into just "now".
 fn with_plain_now(take words: List<Word>) -> List<Word> {
+  if not has_any(words, :now) { return words }
+
   var plain = List<Word>()
   for word in take words {
     if word.matches(:now) and has_at(plain, plain.size - 1, :by) { _ = plain.pop() }
